@@ -1,0 +1,42 @@
+// What can be wrong with a program, and the short sentences that explain it.
+
+// Something that's wrong with a program.
+pub data Problem {
+  // The line to move the cursor to. The first line is 1.
+  line: Size,
+  kind: ProblemKind,
+}
+
+// What's wrong at a problem's line.
+pub type ProblemKind =
+  // A string starts here, and has no closing quote.
+  | unclosed_string
+  // The code has this character, which looks like a space or a line break but isn't one.
+  | unusual_space(Char)
+
+// Why a program couldn't be read.
+pub data Refusal {
+  // There is at least one.
+  problems: List<Problem>,
+}
+
+pub fn refusal(line: Size, take kind: ProblemKind) -> Refusal {
+  Refusal { problems: [Problem { line, kind }] }
+}
+
+pub Problem is Shown {
+  fn text(self) -> Text { "Line {@line}: {explain(@kind)}" }
+}
+
+pub Refusal is Shown {
+  fn text(self) -> Text { @problems.map(problem => problem.text()).join("\n") }
+}
+
+// These are meant to be heard, so they use words where a compiler might draw a caret.
+fn explain(kind: ProblemKind) -> Text {
+  match kind {
+    :unclosed_string => "This string is never closed."
+    :unusual_space(char) =>
+      "There is an unusual space, U+{Int(char).hex(4).upper_ascii()}. Retype it or remove it."
+  }
+}

@@ -1,0 +1,102 @@
+// Splits a program into tokens. Spaces and comments are tokens too, so that nothing is lost.
+
+import ./problems { refusal }
+
+pub type TokenKind =
+  | name
+  | symbol
+  | opening_bracket
+  | closing_bracket
+  | string
+  | comment
+  | space
+  | line_break
+  | backslash
+
+pub data Token { kind: TokenKind, text: Str }
+
+pub const triple_quote = "\"\"\""
+
+const blanks = ascii_set(" \t")
+const line_break_bytes = ascii_set("\r\n")
+
+pub fn split(source: Str) -> List<Token> {
+  var tokens = List<Token>(), at = 0
+  while at < source.size {
+    (kind, size) = measure(source[at..]) catch Unreadable(e) {
+      fail refusal(source[..at].count("\n") + 1, e.kind)
+    }
+
+    tokens.push(Token { kind, text: source[at..at + size] })
+    at += size
+  }
+
+  tokens
+}
+
+// Is it part of what the program says, and not a comment or layout?
+pub fn Token.is_code(self) -> Bool {
+  match @kind {
+    :name | :symbol | :opening_bracket | :closing_bracket | :string => true
+    :comment | :space | :line_break | :backslash => false
+  }
+}
+
+type Unreadable { kind: problems.ProblemKind }
+
+// Returns the kind and the size of the token that `rest` starts with.
+fn measure(rest: Str) -> (TokenKind, Int) {
+  match rest[0] {
+    ' ' | '\t' => (:space, rest.bytes.skip(0, blanks))
+    '\n' => (:line_break, 1)
+    '\r' if rest.starts_with("\r\n") => (:line_break, 2)
+    '#' => (:comment, comment_size(rest))
+    '"' => (:string, string_size(rest) else fail Unreadable { kind: :unclosed_string })
+    '(' | '[' | '{' => (:opening_bracket, 1)
+    ')' | ']' | '}' => (:closing_bracket, 1)
+    '\\' => (:backslash, 1)
+    else => measure_name_or_symbol(rest)
+  }
+}
+
+fn measure_name_or_symbol(rest: Str) -> (TokenKind, Int) {
+  var size = 0
+  for char in rest.chars {
+    if is_name_char(char) {
+      size += char.utf8_size()
+    } else if size > 0 {
+      break
+    } else if is_space_like(char) {
+      // It would pass for indentation or a line break, and put a line in the wrong block unnoticed.
+      fail Unreadable { kind: :unusual_space(char) }
+    } else {
+      return (:symbol, 1)
+    }
+  }
+
+  (:name, size)
+}
+
+fn is_name_char(char: Char) -> Bool {
+  char is 'a'..='z' | 'A'..='Z' | '0'..='9' | '_' or (Int(char) > 127 and not is_space_like(char))
+}
+
+fn is_space_like(char: Char) -> Bool { char.is_space() or char is '\u{200B}' | '\u{FEFF}' }
+
+fn comment_size(rest: Str) -> Int { rest.find_in(line_break_bytes) else rest.size }
+
+// A triple-quoted string has no escapes, and may span lines. An ordinary one is the opposite.
+fn string_size(rest: Str) -> Int? {
+  if rest.strip_prefix(triple_quote) is some(inside) {
+    return (try inside.find_bytes(triple_quote)) + 2 * triple_quote.size
+  }
+
+  var is_escaped = false
+  for at in 1..rest.size {
+    if line_break_bytes.has(rest[at]) { return none }
+    if rest[at] == '"' and not is_escaped { return at + 1 }
+    is_escaped = rest[at] == '\\' and not is_escaped
+  }
+
+  none
+}

@@ -1,0 +1,54 @@
+fn texts(source: Str) -> List<Str> { split(source).map(token => token.text) }
+
+fn kinds(source: Str) -> List<TokenKind> { split(source).map(token => token.kind) }
+
+fn complaint(source: Str) -> Text {
+  _ = split(source) catch e { return e.text() }
+  "accepted"
+}
+
+test "each kind of token is recognized" {
+  source = "größe_2 <(\"a\")\\# note\r\n"
+  expect texts(source) == ["größe_2", " ", "<", "(", "\"a\"", ")", "\\", "# note", "\r\n"]
+  expect kinds(source) == [
+    :name,
+    :space,
+    :symbol,
+    :opening_bracket,
+    :string,
+    :closing_bracket,
+    :backslash,
+    :comment,
+    :line_break,
+  ]
+}
+
+test "a string hides a comment, and a comment hides a string" {
+  expect texts(`"a # b" # "c`) == [`"a # b"`, " ", `# "c`]
+}
+
+test "a backslash escapes one character of an ordinary string" {
+  expect texts(`"a\"b""c\\"d`) == [`"a\"b"`, `"c\\"`, "d"]
+}
+
+test "a triple-quoted string spans lines, and has no escapes" {
+  string = "\"\"\"one \"\r\n  # two:\n\\\"\"\""
+  expect texts("{string}x") == [string, "x"]
+}
+
+test "an unclosed string is reported where it starts" {
+  source = each("a\nb = \"c\nd\"", "a\n\"\"\"b\nc\"\"", "a\n\"b\\", "a\n\"b\\\nc\"")
+  expect complaint(source) == "Line 2: This string is never closed."
+}
+
+test "an unusual space is refused in code, and allowed in a string or a comment" {
+  expect complaint("a:\n\u{A0}b")
+    == "Line 2: There is an unusual space, U+00A0. Retype it or remove it."
+  expect complaint("# a\rb") == "Line 1: There is an unusual space, U+000D. Retype it or remove it."
+  expect complaint("\"\u{A0}\" # \u{A0}") == "accepted"
+}
+
+test "the tokens add up to the source" (source: Text) {
+  parts = texts(source) catch _ { return }
+  expect parts.join("") == source
+}
