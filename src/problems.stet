@@ -13,6 +13,16 @@ pub type ProblemKind =
   | unclosed_string
   // The code has this character, which looks like a space or a line break but isn't one.
   | unusual_space(Char)
+  // A bracket opens here, and the file ends before it's closed.
+  | unclosed_bracket
+  // A bracket closes here, and none is open.
+  | unopened_bracket
+  // A bracket closes here, and the open one is of another shape.
+  | mismatched_bracket(opening_line: Size)
+  // A backslash has more code after it on its line, or no code after it at all.
+  | stray_backslash
+  // The line is just a colon.
+  | empty_header
 
 // Why a program couldn't be read.
 pub data Refusal {
@@ -38,5 +48,11 @@ fn explain(kind: ProblemKind) -> Text {
     :unclosed_string => "This string is never closed."
     :unusual_space(char) =>
       "There is an unusual space, U+{Int(char).hex(4).upper_ascii()}. Retype it or remove it."
+    :unclosed_bracket => "This bracket is never closed."
+    :unopened_bracket => "This closing bracket has no opening bracket."
+    :mismatched_bracket(opening_line) =>
+      "This closing bracket does not match the opening one on line {opening_line}."
+    :stray_backslash => "A backslash must end its line, and more code must follow."
+    :empty_header => "This colon has no header before it."
   }
 }

@@ -1,0 +1,108 @@
+// Groups tokens into logical lines, and says which of those are headers and endings.
+
+import ./problems { refusal }
+import ./tokens { Token }
+
+pub type LineKind = blank | comment | statement | header | ending
+
+// One line of the file, or several that a bracket, a backslash or a string holds together.
+pub data Line {
+  kind: LineKind,
+  number: Size,
+  last_number: Size,
+  // The break that comes before the line, which is empty for the first. Keeping it on this side
+  // lets an ending be added or removed without changing whether the file ends in a line break.
+  line_break: Str,
+  indent: Str,
+  // All that follows the indentation.
+  tokens: [Token],
+}
+
+pub const ending_word = "end"
+
+// There is always a last line, which is blank if the file ends in a line break.
+pub fn group(all_tokens: [Token]) -> List<Line> {
+  var lines = List<Line>(), start = 0, number = 1, line_break: Str = ""
+  loop {
+    (size, last_number) = measure(all_tokens[start..], number)
+    (indent, rest) = split_indent(all_tokens[start..start + size])
+    kind = classify(rest, number)
+    lines.push(Line { kind, number, last_number, line_break, indent, tokens: rest })
+
+    next_break = all_tokens.get(start + size) else return lines
+    line_break = next_break.text
+    start += size + 1
+    number = last_number + 1
+  }
+}
+
+pub fn Line.is_code(self) -> Bool {
+  match @kind {
+    :statement | :header | :ending => true
+    :blank | :comment => false
+  }
+}
+
+// Is `indent` all of `outer` and then more? Comparing the text means that a tab needs no width.
+pub fn is_deeper(indent: Str, outer: Str) -> Bool {
+  indent.size > outer.size and indent.starts_with(outer)
+}
+
+type OpenBracket { text: Str, line: Size }
+
+// Returns how many tokens the first logical line has, and the number of the line that it ends on.
+fn measure(rest: [Token], first_number: Size) -> (Size, Size) {
+  var number = first_number, brackets = List<OpenBracket>()
+  var backslash_line: Size? = none  // It's set until code follows the backslash.
+  for at, token in rest {
+    if token.is_code() {
+      if backslash_line == number { fail refusal(number, :stray_backslash) }
+      backslash_line = none
+    }
+
+    match token.kind {
+      :line_break if brackets.is_empty() and backslash_line is none => return (at, number)
+      :line_break | :string => number += token.text.count("\n")
+      :backslash => backslash_line = number
+      :opening_bracket => brackets.push(OpenBracket { text: token.text, line: number })
+      :closing_bracket => {
+        opening = brackets.pop() else fail refusal(number, :unopened_bracket)
+        if not is_pair(opening.text, token.text) {
+          fail refusal(number, :mismatched_bracket(opening.line))
+        }
+      }
+      :name | :symbol | :comment | :space => {}
+    }
+  }
+
+  if brackets.last() is some(opening) { fail refusal(opening.line, :unclosed_bracket) }
+  if backslash_line is some(line) { fail refusal(line, :stray_backslash) }
+  (rest.size, number)
+}
+
+fn is_pair(opening: Str, closing: Str) -> Bool {
+  (opening, closing) is ("(", ")") | ("[", "]") | ("\{", "\}")
+}
+
+fn split_indent(line: [Token]) -> (Str, [Token]) {
+  if line.first() is some(first) and first.kind == :space {
+    (first.text, line[1..])
+  } else {
+    ("", line)
+  }
+}
+
+fn classify(line: [Token], number: Size) -> LineKind {
+  first = line.find_where(token => token.is_code())
+    else return if line.is_empty() { :blank } else { :comment }
+  last = line.find_last_where(token => token.is_code()) else panic("the line has code")
+
+  // `end` has to stand apart, so `end(x)` and `end.x` are ordinary code.
+  if line[first].text == ending_word and (first == last or not line[first + 1].is_code()) {
+    return :ending
+  }
+
+  if line[last].text != ":" { return :statement }
+  if first == last { fail refusal(number, :empty_header) }
+  :header
+}

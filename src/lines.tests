@@ -1,0 +1,44 @@
+fn kinds(source: Str) -> List<LineKind> { group(tokens.split(source)).map(line => line.kind) }
+
+fn spans(source: Str) -> List<(Int, Int)> {
+  group(tokens.split(source)).map(line => (Int(line.number), Int(line.last_number)))
+}
+
+fn complaint(source: Str) -> Text {
+  _ = kinds(source) catch e { return e.text() }
+  "accepted"
+}
+
+test "each kind of line is recognized" {
+  expect kinds("loop:  # why\n  say x\n  # note:\n \nend loop")
+    == [:header, :statement, :comment, :blank, :ending]
+  expect kinds("") == [:blank]
+  expect kinds("a\r\n") == [:statement, :blank]
+}
+
+test "only a colon that ends the code makes a header" {
+  expect kinds(each("if a: b", `say ":"`, "a # b:", "f(a:\n b)", "a: \\\n b")) == [:statement]
+  expect kinds(each("if (a,\n b):", "if a \\\n and b :", "end:")) == [:header]
+}
+
+test "only an `end` that stands apart makes an ending" {
+  expect kinds(each("end", "  end loop", "end# note", "end \\\n loop", "end loop:")) == [:ending]
+  expect kinds(each("ending", "end(a)", "end.a", "End", "the end", "f(\nend\n)")) == [:statement]
+}
+
+test "brackets, backslashes and strings continue a line" {
+  expect spans("a [\n(b), # )\n\n]\nc") == [(1, 4), (5, 5)]
+  expect spans("a \\ # why\n\n b\nc") == [(1, 3), (4, 4)]
+  expect spans("a \"\"\"\nend\n\"\"\" b\nc") == [(1, 3), (4, 4)]
+  expect spans("a # \\\nb") == [(1, 1), (2, 2)]
+}
+
+test "a line that can't be finished is explained" {
+  expect complaint("a\nb (\nc") == "Line 2: This bracket is never closed."
+  expect complaint("a\nb)") == "Line 2: This closing bracket has no opening bracket."
+  expect complaint("a (\n\nb]")
+    == "Line 3: This closing bracket does not match the opening one on line 1."
+  expect complaint(each("a\nb \\ c", "a\nb \\\n# note\n"))
+    == "Line 2: A backslash must end its line, and more code must follow."
+  expect complaint("a\n  :") == "Line 2: This colon has no header before it."
+}
