@@ -23,6 +23,12 @@ pub type ProblemKind =
   | stray_backslash
   // The line is just a colon.
   | empty_header
+  // In the indented form, the line is deeper than the one before, which isn't a header.
+  | unexpected_indent
+  // In the indented form, the line's indentation is that of no open block.
+  | uneven_indent
+  // In the indented form, the line starts with `end`.
+  | unexpected_ending
 
 // Why a program couldn't be read.
 pub data Refusal {
@@ -54,5 +60,8 @@ fn explain(kind: ProblemKind) -> Text {
       "This closing bracket does not match the opening one on line {opening_line}."
     :stray_backslash => "A backslash must end its line, and more code must follow."
     :empty_header => "This colon has no header before it."
+    :unexpected_indent => "This line is indented, but no header comes just before it."
+    :uneven_indent => "This line does not line up with any open block. Check its spaces and tabs."
+    :unexpected_ending => "This line starts with end, which only the named form allows."
   }
 }

@@ -1,0 +1,48 @@
+import ./tokens
+
+fn depths(source: Str) -> List<Int> {
+  all_tokens = tokens.split(source)
+  read_rows(lines.group(all_tokens)).map(row => Int(row.depth))
+}
+
+fn spans(source: Str) -> List<(Int, Int)> {
+  all_tokens = tokens.split(source)
+  tree.blocks(read_rows(lines.group(all_tokens)))
+    .map(block => (Int(block.first_line), Int(block.last_line)))
+}
+
+fn complaint(source: Str) -> Text {
+  _ = depths(source) catch e { return e.text() }
+  "accepted"
+}
+
+test "a block holds the lines that are deeper than its header" {
+  source = "a:\n  b:\n  \tc\n  d\ne:\n f(\ng)\n"
+  expect depths(source) == [0, 1, 2, 1, 0, 1, 0]
+  expect spans(source) == [(1, 4), (2, 3), (5, 7)]
+}
+
+test "a block may be empty" {
+  expect spans("a:\nb:\n  c:\n\nd") == [(1, 1), (2, 3), (3, 3)]
+}
+
+test "a comment in the middle of a block is in it, wherever it starts" {
+  expect depths("a:\n# one\n\n        # two\n  b") == [0, 1, 1, 1, 1]
+}
+
+test "a comment after a block's code is in it only while comments stay deeper than its header" {
+  expect depths("a:\n  b:\n    c\n\n    # b's\n  # a's\n    # a's\n\n# top\nd")
+    == [0, 1, 2, 2, 2, 1, 1, 0, 0, 0]
+}
+
+test "indentation that fits no block is explained" {
+  expect complaint(each("a\n  b", "# a:\n  b"))
+    == "Line 2: This line is indented, but no header comes just before it."
+  expect complaint(each("a:\n    b\n  c", "a:\n\tb\n    c", "a:\n    b:\n  c"))
+    == "Line 3: This line does not line up with any open block. Check its spaces and tabs."
+}
+
+test "an ending is refused, since the named form would take it for one of its own" {
+  expect complaint(each("a:\nend a", "a:\n  end = 1"))
+    == "Line 2: This line starts with end, which only the named form allows."
+}

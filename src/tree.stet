@@ -1,0 +1,42 @@
+// The block tree, which both forms are read into and written from. It's kept as a flat list of
+// lines with depths, so that no nesting is too deep for the caller's stack.
+
+import ./lines { Line }
+import ./words { Word }
+
+pub data Row {
+  line: Line,
+  // How many blocks the line is inside. A header and an ending are outside their own block.
+  depth: Size,
+}
+
+pub data Block {
+  header: List<Word>,
+  depth: Size,
+  first_line: Size,
+  // The last of its lines that isn't blank, which in the named form is its ending.
+  last_line: Size,
+}
+
+// Lists the blocks in the order of their headers.
+pub fn blocks(rows: [Row]) -> List<Block> {
+  var found = List<Block>(), open = List<Size>(), previous_line: Size = 0
+  for Row { line, depth } in rows {
+    if line.kind == :blank { continue }
+
+    while open.size > depth and open.pop() is some(closed) {
+      found[closed].last_line = if line.kind == :ending { line.last_number } else { previous_line }
+    }
+
+    if line.kind == :header {
+      open.push(found.size)
+      first_line = line.number
+      found.push(Block { header: words.of_line(line), depth, first_line, last_line: first_line })
+    }
+
+    previous_line = line.last_number
+  }
+
+  for closed in open { found[closed].last_line = previous_line }
+  found
+}
