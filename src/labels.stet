@@ -1,0 +1,74 @@
+// Chooses how much of its header each block's ending repeats.
+
+import unicode
+import ./tree { Block }
+import ./words { Word, are_same }
+
+// These count names and strings, and not symbols.
+const longest_uncut_header = 5
+const usual_label = 3
+const usual_label_before_bracket = 2
+
+// Returns a label for each block. It depends only on the blocks around and inside that one, so an
+// edit elsewhere in the file doesn't change it.
+pub fn choose(blocks: [Block]) -> List<List<Word>> {
+  needed = needed_sizes(blocks)
+  List.filled_by(blocks.size, at => shorten(blocks[at].header, needed[at]))
+}
+
+// Cuts a header at the first natural place that keeps at least `needed` of its words.
+pub fn shorten(header: [Word], needed: Int) -> List<Word> {
+  if header.count(word => is_spoken(word)) <= longest_uncut_header { return header }
+
+  var spoken = 0, brackets = 0
+  for at, word in header {
+    // A cut inside brackets would make the ending continue onto the next line.
+    if at > 0 and at >= needed and brackets == 0 and is_pause(header[at - 1], word, spoken) {
+      return header[..at]
+    }
+
+    if is_spoken(word) { spoken += 1 }
+    if word.kind == :opening_bracket { brackets += 1 }
+    if word.kind == :closing_bracket { brackets -= 1 }
+  }
+
+  header
+}
+
+// For each block, counts the words that it takes to get past what its header shares with that of
+// any block around it or inside it. That may be one more than the header has.
+fn needed_sizes(blocks: [Block]) -> List<Int> {
+  var needed = List.filled(blocks.size, 0)
+  for outer in 0..blocks.size {
+    for inner in outer + 1..blocks.size {
+      if blocks[inner].depth <= blocks[outer].depth { break }
+      if are_same(blocks[outer].header, blocks[inner].header) { continue }
+
+      size = shared_size(blocks[outer].header, blocks[inner].header) + 1
+      needed[outer] = max(needed[outer], size)
+      needed[inner] = max(needed[inner], size)
+    }
+  }
+
+  needed
+}
+
+fn shared_size(a: [Word], b: [Word]) -> Int {
+  var size = 0
+  while size < a.size and size < b.size and sound_alike(a[size], b[size]) { size += 1 }
+  size
+}
+
+// A screen reader says `Rows` and `rows` the same way, so a label doesn't stop at that difference.
+fn sound_alike(a: Word, b: Word) -> Bool {
+  a.text == b.text or unicode.equals_no_case(a.text, b.text)
+}
+
+fn is_spoken(word: Word) -> Bool { word.kind is :name | :string }
+
+// Could a label that has said `spoken` words stop between these two?
+fn is_pause(last: Word, next: Word, spoken: Int) -> Bool {
+  if last.kind == :symbol { return false }
+  if next.kind == :opening_bracket { return spoken >= usual_label_before_bracket }
+  spoken >= usual_label and (next.is_spaced or next.text == ",")
+}

@@ -1,0 +1,47 @@
+import ./indented
+import ./lines
+import ./tokens
+
+fn labels_of(source: Str) -> List<Text> {
+  all_tokens = tokens.split(source)
+  choose(tree.blocks(indented.read_rows(lines.group(all_tokens)))).map(label => words.spell(label))
+}
+
+test "a short header is repeated whole" {
+  header = each("else", "loop over rows", "while queue is not empty", "define area(width, height)")
+  expect labels_of("{header}:") == [header]
+}
+
+test "a long header is cut at a natural place" {
+  expect labels_of("for each row in the big table:") == ["for each row"]
+  expect labels_of("define render(page, width, height, margin):") == ["define render"]
+  expect labels_of("if row.total.cents > limit and row.is_open:") == ["if row.total.cents"]
+  expect labels_of("if (a or b or c) and d:") == ["if (a or b or c)"]
+  expect labels_of("with a, b, c, d, e:") == ["with a, b"]
+}
+
+test "nested labels go on until they differ, however far apart the blocks are" {
+  source = "for each row in the old table today:\n if a:\n  for each row in the new table today:"
+  expect labels_of(source) == ["for each row in the old", "if a", "for each row in the new"]
+}
+
+test "an outer label differs from each of the blocks inside it" {
+  expect labels_of("a b c d e f g:\n a b c d e x y:\n a b c x y z:")
+    == ["a b c d e f", "a b c d e x", "a b c x"]
+}
+
+test "a header that begins another is said whole, and the other says more" {
+  expect labels_of("a b c d e f:\n a b c d e f g h:") == ["a b c d e f", "a b c d e f g"]
+  expect labels_of("a b c d e f g h:\n a b c d e f:") == ["a b c d e f g", "a b c d e f"]
+}
+
+test "neighbors and equal headers don't lengthen a label" {
+  expect labels_of("a b c d e f:\na b c d e x:") == ["a b c", "a b c"]
+  expect labels_of("a b c d e f:\n a b c d e f:") == ["a b c", "a b c"]
+}
+
+test "a label doesn't stop at a difference of case, or at a symbol" {
+  expect labels_of("a b É d e f:\n a b é d x y:") == ["a b É d e", "a b é d x"]
+  expect labels_of("a b c < d e f:\n a b c > d e f:") == ["a b c < d", "a b c > d"]
+  expect labels_of("a b c d e f:\n A b c d e f:") == ["a b c d e f", "A b c d e f"]
+}
