@@ -1,0 +1,19 @@
+//! Calls the library as an editor would.
+use stet_endings::{stet, to_named, ProblemKind};
+
+#[test]
+fn an_indented_buffer_gets_its_endings() {
+    let named = to_named("loop over rows:\n  say row\n").unwrap();
+    assert_eq!(named, "loop over rows:\n  say row\nend loop over rows\n");
+}
+
+#[test]
+fn a_refusal_has_a_line_to_go_to_and_a_sentence_to_speak() {
+    let Err(stet::Error::Failed(refusal)) = to_named("say 1\nsay (2\n") else {
+        panic!("the bracket should be refused");
+    };
+    let problem = &refusal.problems[0];
+    assert_eq!(problem.line, 2);
+    assert_eq!(problem.kind, ProblemKind::UnclosedBracket);
+    assert_eq!(problem.to_string(), "Line 2: This bracket is never closed.");
+}
