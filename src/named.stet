@@ -1,9 +1,28 @@
 // The form in which a closing line names the block that it ends.
 
 import ./labels
-import ./lines { ending_word }
+import ./lines { Line, ending_word }
+import ./matching { Mismatch }
+import ./problems { LeftOpen, Problem, Quote, Refusal, UnknownEnding }
 import ./tree { Row }
 import ./words { Word }
+
+// Reports every mismatch, in the order that a reader would come upon them.
+pub fn read_rows(all_lines: [Line]) -> List<Row> {
+  mismatches = matching.find_mismatches(all_lines)
+  if not mismatches.is_empty() {
+    fail Refusal { problems: mismatches.map(mismatch => describe(all_lines, mismatch)) }
+  }
+
+  var rows = List<Row>(), depth: Size = 0
+  for line in all_lines {
+    if line.kind == :ending { depth -= 1 }
+    rows.push(Row { line, depth })
+    if line.kind == :header { depth += 1 }
+  }
+
+  rows
+}
 
 // Adds an ending to each block of rows that have none, and changes nothing else.
 pub fn write(rows: [Row]) -> Text {
@@ -29,6 +48,36 @@ pub fn write(rows: [Row]) -> Text {
   text
 }
 
-pub fn spell_ending(label: [Word]) -> Text {
+fn spell_ending(label: [Word]) -> Text {
   if label.is_empty() { ending_word } else { "{ending_word} {words.spell(label)}" }
+}
+
+fn describe(all_lines: [Line], mismatch: Mismatch) -> Problem {
+  match mismatch {
+    :left_open(header, outer_ending) => {
+      before = all_lines[..outer_ending else all_lines.size]
+      last = before.last_where(line => line.kind != :blank) else panic("the header isn't blank")
+      block = LeftOpen {
+        header: quote(all_lines[header]).text,
+        outer_ending: outer_ending.map(at => quote(all_lines[at])),
+        after_line: last.last_number,
+      }
+
+      Problem { line: all_lines[header].number, kind: :left_open(block) }
+    }
+    :unknown_ending(ending, innermost) => {
+      unknown = UnknownEnding {
+        ending: quote(all_lines[ending]).text,
+        innermost: innermost.map(at => quote(all_lines[at])),
+      }
+
+      Problem { line: all_lines[ending].number, kind: :unknown_ending(unknown) }
+    }
+  }
+}
+
+fn quote(line: Line) -> Quote {
+  said = words.of_line(line)
+  text = if line.kind == :ending { spell_ending(said) } else { words.spell(said) }
+  Quote { line: line.number, text }
 }

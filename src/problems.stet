@@ -29,6 +29,30 @@ pub type ProblemKind =
   | uneven_indent
   // In the indented form, the line starts with `end`.
   | unexpected_ending
+  // In the named form, the block that starts here has no ending.
+  | left_open(LeftOpen)
+  // In the named form, this ending names none of the open blocks.
+  | unknown_ending(UnknownEnding)
+
+// A header without its colon, or an ending, spelled on one line.
+pub data Quote { line: Size, text: Text }
+
+// A block whose ending was probably forgotten.
+pub data LeftOpen {
+  // The block's header. `end`, a space and this text make an ending for it.
+  header: Text,
+  // The ending that named an outer block, or none if the file ended first.
+  outer_ending: Quote?,
+  // A guess at the line that the missing ending should follow.
+  after_line: Size,
+}
+
+// An ending that's misspelled, out of date or spare.
+pub data UnknownEnding {
+  ending: Text,
+  // The header of the innermost open block, if there is one.
+  innermost: Quote?,
+}
 
 // Why a program couldn't be read.
 pub data Refusal {
@@ -63,5 +87,19 @@ fn explain(kind: ProblemKind) -> Text {
     :unexpected_indent => "This line is indented, but no header comes just before it."
     :uneven_indent => "This line does not line up with any open block. Check its spaces and tabs."
     :unexpected_ending => "This line starts with end, which only the named form allows."
+    :left_open(block) => {
+      event = match block.outer_ending {
+        some(ending) => "line {ending.line} says \"{ending.text}\""
+        none => "the file ends"
+      }
+
+      "\"{block.header}\" is still open when {event}. "
+        + "Its ending probably belongs after line {block.after_line}."
+    }
+    :unknown_ending(UnknownEnding { ending, innermost }) => match innermost {
+      some(header) => "\"{ending}\" names no open block. "
+        + "The innermost is \"{header.text}\", on line {header.line}."
+      none => "\"{ending}\" has no open block to close."
+    }
   }
 }

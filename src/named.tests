@@ -1,0 +1,49 @@
+import ./tokens
+
+fn depths(source: Str) -> List<Int> {
+  all_tokens = tokens.split(source)
+  read_rows(lines.group(all_tokens)).map(row => Int(row.depth))
+}
+
+fn complaints(source: Str) -> List<Text> {
+  _ = depths(source) catch e { return e.problems.map(problem => problem.text()) }
+  []
+}
+
+test "endings make the tree, whatever the indentation" {
+  expect depths("  a:\nb:\n      c\n end b\n# note\n    end a\nd") == [0, 1, 2, 1, 1, 0, 0]
+}
+
+test "a label may be any start of its header, or be left out" {
+  expect complaints("loop over rows:\n{each("end", "end loop", "end  loop over rows # x")}") == []
+}
+
+test "a label that fits several blocks closes the innermost" {
+  expect complaints("loop over rows:\nloop over cells:\nend loop\nend loop over rows") == []
+}
+
+test "an ending that names an outer block reports each inner block, and then reading goes on" {
+  expect complaints("a:\nb:\nc:\nx\n\nend a\nd:\nend d") == [
+    `Line 3: "c" is still open when line 6 says "end a". Its ending probably belongs after line 4.`,
+    `Line 2: "b" is still open when line 6 says "end a". Its ending probably belongs after line 4.`,
+  ]
+}
+
+test "a whole header is preferred to the start of an inner one" {
+  expect complaints("a:\na b:\nend a") == [
+    `Line 2: "a b" is still open when line 3 says "end a". Its ending probably belongs after line 2.`,
+  ]
+}
+
+test "each block that's open at the end of the file is reported" {
+  expect complaints("a:\nb:\nf(\n)\n") == [
+    `Line 2: "b" is still open when the file ends. Its ending probably belongs after line 4.`,
+    `Line 1: "a" is still open when the file ends. Its ending probably belongs after line 4.`,
+  ]
+}
+
+test "a spare ending is reported alone" {
+  expect complaints("a:\nb:\nend b\nend b\nend a")
+    == [`Line 4: "end b" names no open block. The innermost is "a", on line 1.`]
+  expect complaints("a:\nend a\nend") == [`Line 3: "end" has no open block to close.`]
+}
