@@ -20,6 +20,34 @@ test "converting to the named form adds the endings, and changes nothing else" {
   expect to_named(indented_text) == named_text
 }
 
+test "converting back gives the indented program byte for byte" {
+  (indented_text, named_text) = each(pairs)
+  expect to_indented(named_text) == indented_text
+}
+
+test "a program with no indentation gets four spaces a level" {
+  expect to_indented("a:\n# note\nb:\nc\n\nend b\nend a\nd\n")
+    == "a:\n    # note\n    b:\n        c\n\nd\n"
+}
+
+test "wrong indentation is mended, by the step that the file already uses" {
+  expect to_indented("  a:\n  \tb\n c:\nd\n end\nend\n   e") == "a:\n\tb\n\tc:\n\t\td\ne"
+}
+
+test "continued lines move with their statement, and the lines of a string don't" {
+  expect to_indented("a:\nf(\n  b,\n\n\"\"\"\n  c\n\"\"\")\nend")
+    == "a:\n    f(\n      b,\n\n    \"\"\"\n  c\n\"\"\")"
+}
+
+test "a comment on an ending is kept, just after the block" {
+  expect to_indented("a:\n  b:\n    c\n  end b  # done\nend \\ # one\n a # two\n")
+    == "a:\n  b:\n    c\n  # done\n# one\n# two\n"
+}
+
+test "a comment is moved if its indentation would put it in another block" {
+  expect to_indented("a:\n  b\n# in\nend a\n  # out\nc") == "a:\n  b\n  # in\n# out\nc"
+}
+
 test "a program with a problem isn't converted" {
   expect to_named("a\n  b") fails Refusal {
     problems: [problems.Problem { line: 2, kind: :unexpected_indent }],

@@ -4,6 +4,8 @@ import ./lines { Line, is_deeper }
 import ./problems { refusal }
 import ./tree { Row }
 
+const usual_step = "    "
+
 // Stops at the first problem, since one missing colon would otherwise be reported on every line.
 pub fn read_rows(all_lines: [Line]) -> List<Row> {
   var rows = List<Row>(), open = List<OpenBlock>()
@@ -35,6 +37,43 @@ pub fn read_rows(all_lines: [Line]) -> List<Row> {
   rows
 }
 
+// Drops the endings. Indentation that already shows the tree is kept, and the rest is mended.
+pub fn write(rows: [Row]) -> Text {
+  next_code = next_code_rows(rows)
+  default_step = first_step(rows, next_code) else usual_step
+
+  var text = "", bodies: List<Body> = [Body { indent: "", is_moved: false }]
+  var follows_ending = false
+  for at, Row { line, depth } in rows {
+    match line.kind {
+      :blank => add_line(edit text, line, line.indent)
+      :comment => {
+        precedes_ending = next_code[at] is some(next) and rows[next].line.kind == :ending
+        indent = comment_indent(line, bodies, follows_ending, precedes_ending)
+        add_line(edit text, line, indent)
+      }
+      :statement => add_line(edit text, line, bodies[depth].indent)
+      :header => {
+        add_line(edit text, line, bodies[depth].indent)
+        first = first_in_body(rows, next_code, at)
+        bodies.push(plan_body(line, bodies[depth].indent, first, default_step))
+      }
+      :ending => {
+        bodies.truncate(depth + 1)
+        for token in line.tokens {
+          if token.kind == :comment {
+            text.add("{line.line_break}{bodies[depth].indent}{token.text}")
+          }
+        }
+      }
+    }
+
+    if line.kind != :blank { follows_ending = line.kind == :ending }
+  }
+
+  text
+}
+
 type OpenBlock { header_indent: Str, body_indent: Str? = none }
 
 fn depth_by_indent(open: [OpenBlock], indent: Str) -> Size {
@@ -59,4 +98,87 @@ fn line_up(edit open: List<OpenBlock>, line: Line) {
   if line.indent == expected { return }
   is_step_in = not closes_a_block and is_deeper(line.indent, expected)
   fail refusal(line.number, if is_step_in { :unexpected_indent } else { :uneven_indent })
+}
+
+// How a block's lines are written. It's moved if they don't keep the indentation that they had.
+type Body { indent: Text, is_moved: Bool }
+
+// For each row, finds the next one that has code.
+fn next_code_rows(rows: [Row]) -> List<Size?> {
+  var next = List<Size?>.filled(rows.size, none)
+  for at in reverse 1..rows.size {
+    next[at - 1] = if rows[at].line.is_code() { at } else { next[at] }
+  }
+
+  next
+}
+
+// Returns the indentation of the first code in a block, or none if the block has no code.
+fn first_in_body(rows: [Row], next_code: [Size?], header: Size) -> Str? {
+  from rows
+
+  next = try next_code[header]
+  if rows[next].depth > rows[header].depth { rows[next].line.indent } else { none }
+}
+
+// Returns what `indent` adds to `outer`, if it's deeper.
+fn step_between(outer: Str, indent: Str) -> Str? {
+  from indent
+
+  if is_deeper(indent, outer) { indent.strip_prefix(outer) } else { none }
+}
+
+fn first_step(rows: [Row], next_code: [Size?]) -> Str? {
+  from rows
+
+  for at, row in rows {
+    first = first_in_body(rows, next_code, at) else continue
+    if row.line.kind == :header and step_between(row.line.indent, first) is some(step) {
+      return step
+    }
+  }
+
+  none
+}
+
+fn plan_body(header: Line, header_indent: Str, first: Str?, default_step: Str) -> Body {
+  if first is some(old_indent) {
+    indent = header_indent + (step_between(header.indent, old_indent) else default_step)
+    Body { indent, is_moved: indent != old_indent }
+  } else {
+    Body { indent: header_indent + default_step, is_moved: header_indent != header.indent }
+  }
+}
+
+// A comment stays where its author put it, unless its block has moved, or it would be read back as
+// part of another block.
+fn comment_indent(
+  comment: Line,
+  bodies: [Body],
+  follows_ending: Bool,
+  precedes_ending: Bool,
+) -> Str {
+  body = bodies[bodies.size - 1]
+  would_fall_in = follows_ending and is_deeper(comment.indent, body.indent)
+  would_fall_out = precedes_ending and not is_deeper(comment.indent, bodies[bodies.size - 2].indent)
+  if body.is_moved or would_fall_in or would_fall_out { body.indent } else { comment.indent }
+}
+
+// Continued lines move with their first line. A line break inside a string is part of that token,
+// so what follows it never moves.
+fn add_line(edit text: Text, line: Line, indent: Str) {
+  text.add(line.line_break)
+  text.add(indent)
+
+  for at, token in line.tokens {
+    starts_a_line = at > 0 and line.tokens[at - 1].kind == :line_break
+    if starts_a_line
+        and token.kind != :line_break
+        and token.text.strip_prefix(line.indent) is some(rest) {
+      text.add(indent)
+      text.add(rest)
+    } else {
+      text.add(token.text)
+    }
+  }
 }
