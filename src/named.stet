@@ -1,5 +1,6 @@
 // The form in which a closing line names the block that it ends.
 
+import ./hints
 import ./labels
 import ./lines { Line, ending_word }
 import ./matching { Mismatch }
@@ -55,12 +56,10 @@ fn spell_ending(label: [Word]) -> Text {
 fn describe(all_lines: [Line], mismatch: Mismatch) -> Problem {
   match mismatch {
     :left_open(header, outer_ending) => {
-      before = all_lines[..outer_ending else all_lines.size]
-      last = before.last_where(line => line.kind != :blank) else panic("the header isn't blank")
       block = LeftOpen {
         header: quote(all_lines[header]).text,
         outer_ending: outer_ending.map(at => quote(all_lines[at])),
-        after_line: last.last_number,
+        after_line: hints.guess_last_line(all_lines, header, outer_ending else all_lines.size),
       }
 
       Problem { line: all_lines[header].number, kind: :left_open(block) }

@@ -47,3 +47,39 @@ test "a spare ending is reported alone" {
     == [`Line 4: "end b" names no open block. The innermost is "a", on line 1.`]
   expect complaints("a:\nend a\nend") == [`Line 3: "end" has no open block to close.`]
 }
+
+// Returns the line of each header that's reported, and the line that its ending should follow.
+fn repairs(source: Str) -> List<(Int, Int)> {
+  _ = depths(source) catch e {
+    return e.problems.map(problem => {
+      :left_open(block) = problem.kind else panic("{problem}")
+      (Int(problem.line), Int(block.after_line))
+    })
+  }
+
+  []
+}
+
+test "indentation shows where the missing ending belongs" {
+  expect repairs("a:\n  b:\n    x\n    # b's\n\n  # a's\n  y\nend a") == [(2, 4)]
+  expect repairs("a:\n  x\n\nb:\n  y\nend b\n") == [(1, 2)]
+}
+
+test "indentation shows which of two equal headers lost its ending" {
+  expect repairs("a:\n  a:\n    x\nend a") == [(2, 3)]
+  expect repairs("a:\n  a:\n    x\n  end a") == [(1, 4)]
+}
+
+test "indentation shows which block lost a bare ending" {
+  expect repairs("a:\n  b:\n    c:\n      x\n    y\n  end\nend") == [(3, 4)]
+}
+
+test "a block that lost its ending doesn't take the next block's" {
+  expect repairs("a:\n  x\na b:\n  y\nend a") == [(1, 2)]
+}
+
+test "misleading indentation doesn't make a mismatch, hide one or add to one" {
+  expect complaints("a:\n  a:\n    x\nend a\nend a") == []
+  expect repairs("a:\n  a:\n    x\nend a\nend a\nb:") == [(6, 6)]
+  expect complaints("a:\n  x\na b:\n  y\nend a\nend a").size == 2
+}
