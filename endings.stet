@@ -1,24 +1,78 @@
 // Converts a program between indentation and named closing lines, such as `end loop over rows`.
 
 import ./src/indented
+import ./src/labels
 import ./src/lines
 import ./src/named
-import ./src/problems { Refusal }
-import ./src/tokens
+import ./src/problems { Problem, Refusal }
+import ./src/tokens { Token }
+import ./src/tree { Row }
+import ./src/words
+
+// How a program shows where its blocks end.
+pub type Form = indented | named
+
+// One block of a program's outline.
+pub data Block {
+  // Its header, on one line and without the colon.
+  header: Text,
+  // What `to_named` would write after `end`.
+  label: Text,
+  // How many blocks it's inside.
+  depth: Size,
+  first_line: Size,
+  // The last of its lines that isn't blank, which in the named form is its ending.
+  last_line: Size,
+}
 
 // Converts an indented program to the named form, by adding an ending to each block.
 export fn to_named(source: Str) -> Text fails Refusal {
   (mark, program) = split_byte_order_mark(source)
-  all_tokens = tokens.split(program)
-  mark + named.write(indented.read_rows(lines.group(all_tokens)))
+  mark + named.write(read_rows(tokens.split(program), :indented))
 }
 
 // Converts a program with named endings to the indented form. Its own indentation doesn't have to
 // be right. A comment on an ending gets a line of its own.
 export fn to_indented(source: Str) -> Text fails Refusal {
   (mark, program) = split_byte_order_mark(source)
-  all_tokens = tokens.split(program)
-  mark + indented.write(named.read_rows(lines.group(all_tokens)))
+  mark + indented.write(read_rows(tokens.split(program), :named))
+}
+
+// Lists what's wrong with a program. The list is empty if the program can be converted.
+export fn check(source: Str, form: Form) -> List<Problem> {
+  (_, program) = split_byte_order_mark(source)
+  _ = read_rows(tokens.split(program), form) catch refusal { return refusal.problems }
+  []
+}
+
+// Lists a program's blocks, in the order of their headers.
+export fn outline(source: Str, form: Form) -> List<Block> fails Refusal {
+  (_, program) = split_byte_order_mark(source)
+  blocks = tree.blocks(read_rows(tokens.split(program), form))
+  chosen = labels.choose(blocks)
+  List.filled_by(blocks.size, at => Block {
+    header: words.spell(blocks[at].header),
+    label: words.spell(chosen[at]),
+    depth: blocks[at].depth,
+    first_line: blocks[at].first_line,
+    last_line: blocks[at].last_line,
+  })
+}
+
+// Says that a program is in the named form if it has an ending. A named program that has lost all
+// of its endings looks indented, so an editor that knows the form shouldn't ask.
+export fn guess_form(source: Str) -> Form fails Refusal {
+  (_, program) = split_byte_order_mark(source)
+  has_ending = lines.group(tokens.split(program)).any(line => line.kind == :ending)
+  if has_ending { :named } else { :indented }
+}
+
+fn read_rows(all_tokens: [Token], form: Form) -> List<Row> {
+  all_lines = lines.group(all_tokens)
+  match form {
+    :indented => indented.read_rows(all_lines)
+    :named => named.read_rows(all_lines)
+  }
 }
 
 fn split_byte_order_mark(source: Str) -> (Str, Str) {

@@ -50,6 +50,33 @@ test "a comment is moved if its indentation would put it in another block" {
 
 test "a program with a problem isn't converted" {
   expect to_named("a\n  b") fails Refusal {
-    problems: [problems.Problem { line: 2, kind: :unexpected_indent }],
+    problems: [Problem { line: 2, kind: :unexpected_indent }],
   }
+}
+
+test "check lists the problems, or none" {
+  (indented_text, named_text) = each(pairs)
+  expect check(indented_text, :indented) == [] and check(named_text, :named) == []
+  expect check("a:\nb:\nend a\nend c", :named).map(problem => problem.line) == [2, 4]
+}
+
+test "an outline has each block's header, label, depth and lines" {
+  source = "for each row in the big table:\n  if (a,\n b):\n    c\n\nd"
+  outer = Block {
+    header: "for each row in the big table",
+    label: "for each row",
+    depth: 0,
+    first_line: 1,
+    last_line: 4,
+  }
+
+  inner = Block { header: "if (a, b)", label: "if (a, b)", depth: 1, first_line: 2, last_line: 4 }
+  expect outline(source, :indented) == [outer, inner]
+  expect outline(to_named(source), :named)
+    == [Block { ..outer, last_line: 6 }, Block { ..inner, last_line: 5 }]
+}
+
+test "the form is guessed from real endings alone" {
+  expect guess_form("a:\nb:\nend") == :named
+  expect guess_form("a:\n  # end\n  \"\"\"\nend\n\"\"\"") == :indented
 }

@@ -7,10 +7,10 @@ import ./tree { Row }
 const usual_step = "    "
 
 // Stops at the first problem, since one missing colon would otherwise be reported on every line.
-pub fn read_rows(all_lines: [Line]) -> List<Row> {
+pub fn read_rows(take all_lines: List<Line>) -> List<Row> {
   var rows = List<Row>(), open = List<OpenBlock>()
   var comment_depth: Size = 0  // Once a comment has left a block, the next can't go back in.
-  for line in all_lines {
+  for line in take all_lines {
     match line.kind {
       :blank => rows.push(Row { line, depth: 0 })
       :comment => {

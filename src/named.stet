@@ -9,14 +9,14 @@ import ./tree { Row }
 import ./words { Word }
 
 // Reports every mismatch, in the order that a reader would come upon them.
-pub fn read_rows(all_lines: [Line]) -> List<Row> {
+pub fn read_rows(take all_lines: List<Line>) -> List<Row> {
   mismatches = matching.find_mismatches(all_lines)
   if not mismatches.is_empty() {
     fail Refusal { problems: mismatches.map(mismatch => describe(all_lines, mismatch)) }
   }
 
   var rows = List<Row>(), depth: Size = 0
-  for line in all_lines {
+  for line in take all_lines {
     if line.kind == :ending { depth -= 1 }
     rows.push(Row { line, depth })
     if line.kind == :header { depth += 1 }
