@@ -1,5 +1,6 @@
 // Converts a program between indentation and named closing lines, such as `end loop over rows`.
 
+import ./src/contents
 import ./src/indented
 import ./src/labels
 import ./src/lines
@@ -26,17 +27,11 @@ pub data Block {
 }
 
 // Converts an indented program to the named form, by adding an ending to each block.
-export fn to_named(source: Str) -> Text fails Refusal {
-  (mark, program) = split_byte_order_mark(source)
-  mark + named.write(read_rows(tokens.split(program), :indented))
-}
+export fn to_named(source: Str) -> Text fails Refusal { convert(source, :indented, :named) }
 
 // Converts a program with named endings to the indented form. Its own indentation doesn't have to
 // be right. A comment on an ending gets a line of its own.
-export fn to_indented(source: Str) -> Text fails Refusal {
-  (mark, program) = split_byte_order_mark(source)
-  mark + indented.write(read_rows(tokens.split(program), :named))
-}
+export fn to_indented(source: Str) -> Text fails Refusal { convert(source, :named, :indented) }
 
 // Lists what's wrong with a program. The list is empty if the program can be converted.
 export fn check(source: Str, form: Form) -> List<Problem> {
@@ -65,6 +60,24 @@ export fn guess_form(source: Str) -> Form fails Refusal {
   (_, program) = split_byte_order_mark(source)
   has_ending = lines.group(tokens.split(program)).any(line => line.kind == :ending)
   if has_ending { :named } else { :indented }
+}
+
+fn convert(source: Str, old_form: Form, new_form: Form) -> Text {
+  (mark, program) = split_byte_order_mark(source)
+  all_tokens = tokens.split(program)
+  rows = read_rows(all_tokens, old_form)
+  converted = match new_form {
+    :indented => indented.write(rows)
+    :named => named.write(rows)
+  }
+
+  // The editor will save this over someone's work, so a bug here must stop the call.
+  if not reads_back(converted, new_form, rows) { panic("converting would change the program") }
+  mark + converted
+}
+
+fn reads_back(converted: Str, form: Form, original: [Row]) -> Bool {
+  contents.are_same(original, read_rows(tokens.split(converted), form)) catch _ { false }
 }
 
 fn read_rows(all_tokens: [Token], form: Form) -> List<Row> {
