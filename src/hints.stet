@@ -8,12 +8,14 @@ import ./lines { Line }
 pub fn find_outdent(all_lines: [Line], header: Size) -> Size? {
   var has_body = false
   for at in header + 1..all_lines.size {
-    if not all_lines[at].is_code() { continue }
-    if not is_right_of(all_lines[at], all_lines[header]) {
+    line = all_lines[at]
+    if line.kind == :blank { continue }
+
+    if is_right_of(line, all_lines[header]) {
+      has_body = true
+    } else if line.is_code() {
       return if has_body { at } else { none }
     }
-
-    has_body = true
   }
 
   none

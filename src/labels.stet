@@ -9,22 +9,26 @@ const longest_uncut_header = 5
 const usual_label = 3
 const usual_label_before_bracket = 2
 
-// Returns a label for each block. It depends only on the blocks around and inside that one, so an
-// edit elsewhere in the file doesn't change it.
+// Returns a label for each block.
 pub fn choose(blocks: [Block]) -> List<List<Word>> {
   needed = needed_sizes(blocks)
-  List.filled_by(blocks.size, at => shorten(blocks[at].header, needed[at]))
+  all_headers = Set.of(blocks.map(block => texts(block.header)))
+  List.filled_by(blocks.size, at => {
+    header = blocks[at].header
+    copy header[..label_size(header, needed[at], all_headers)]
+  })
 }
 
-// Cuts a header at the first natural place that keeps at least `needed` of its words.
-pub fn shorten(header: [Word], needed: Int) -> List<Word> {
-  if header.count(word => is_spoken(word)) <= longest_uncut_header { return header }
+// Finds the first natural place to cut a header that keeps at least `needed` of its words.
+fn label_size(header: [Word], needed: Int, all_headers: Set<List<Text>>) -> Size {
+  if header.count(word => is_spoken(word)) <= longest_uncut_header { return header.size }
 
   var spoken = 0, brackets = 0
   for at, word in header {
     // A cut inside brackets would make the ending continue onto the next line.
     if at > 0 and at >= needed and brackets == 0 and is_pause(header[at - 1], word, spoken) {
-      return header[..at]
+      // If a block with just these words lost its ending, it would take this one for its own.
+      if not all_headers.has(texts(header[..at])) { return at }
     }
 
     if is_spoken(word) { spoken += 1 }
@@ -32,8 +36,10 @@ pub fn shorten(header: [Word], needed: Int) -> List<Word> {
     if word.kind == :closing_bracket { brackets -= 1 }
   }
 
-  header
+  header.size
 }
+
+fn texts(said: [Word]) -> List<Text> { said.map(word => word.text) }
 
 // For each block, counts the words that it takes to get past what its header shares with that of
 // any block around it or inside it. That may be one more than the header has.

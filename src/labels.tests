@@ -45,3 +45,7 @@ test "a label doesn't stop at a difference of case, or at a symbol" {
   expect labels_of("a b c < d e f:\n a b c > d e f:") == ["a b c < d", "a b c > d"]
   expect labels_of("a b c d e f:\n A b c d e f:") == ["a b c d e f", "A b c d e f"]
 }
+
+test "a cut label is never the whole header of another block" {
+  expect labels_of("a b c:\nx:\n a b c d e f:") == ["a b c", "x", "a b c d"]
+}

@@ -83,3 +83,7 @@ test "misleading indentation doesn't make a mismatch, hide one or add to one" {
   expect repairs("a:\n  a:\n    x\nend a\nend a\nb:") == [(6, 6)]
   expect complaints("a:\n  x\na b:\n  y\nend a\nend a").size == 2
 }
+
+test "an indented comment is enough to show where a block ends" {
+  expect repairs("a:\n  # to do\nx\n") == [(1, 2)]
+}

@@ -1,0 +1,125 @@
+// Tries the rules in NOTES.md on generated programs.
+
+import random
+import ../endings { Form, check, outline, to_indented, to_named }
+import ../src/problems { LeftOpen }
+import ./samples { Sample }
+
+fn expect_preserved(sample: Sample, text: Str, form: Form) {
+  expect outline(text, form).map(block => (block.header, block.depth))
+    == sample.blocks.map(block => (block.header, block.depth))
+
+  var rest = text
+  for keepsake in sample.keepsakes {
+    (_, after) = rest.cut_text(keepsake)
+    rest = after else panic("{keepsake} is lost or out of order")
+  }
+}
+
+test "converting keeps the tree, the comments and the strings" (seed: Int) {
+  sample = samples.make(seed)
+  expect_preserved(sample, to_named(sample.indented), :named)
+  expect_preserved(sample, to_indented(sample.scrambled), :indented)
+}
+
+test "an indented file comes back byte for byte" (seed: Int) {
+  source = samples.make(seed).indented
+  expect to_indented(to_named(source)) == source
+}
+
+test "nested blocks with different headers are written with different endings" (seed: Int) {
+  named = to_named(samples.make(seed).indented)
+  lines = named.lines()
+  blocks = outline(named, :named)
+  for outer in blocks {
+    expect lines[outer.last_line - 1].trim() == "end {outer.label}"
+    for inner in blocks {
+      if outer.first_line < inner.first_line < outer.last_line and outer.header != inner.header {
+        expect outer.label != inner.label
+      }
+    }
+  }
+}
+
+test "a forgotten ending is traced to its block and its place" (seed: Int, choice: u16) {
+  sample = samples.make(seed)
+  named = to_named(sample.indented)
+  blocks = outline(named, :named)
+  if blocks.is_empty() { return }
+
+  at = choice % blocks.size
+  var lines = named.split_inclusive('\n')
+  _ = lines.remove(blocks[at].last_line - 1)
+  (line, report) = only_report(lines.join(""))
+  expect line == blocks[at].first_line
+
+  // A block with no code may have no indentation to show where it ended.
+  if sample.blocks[at].has_code { expect report.after_line == blocks[at].last_line - 1 }
+
+  // With no indentation at all, the labels still single out the header.
+  (_, flat_report) = only_report(lines.map(text => text.trim_start_chars(blanks)).join(""))
+  expect flat_report.header == blocks[at].header
+}
+
+const blanks = ascii_set(" \t")
+
+fn only_report(source: Str) -> (Size, LeftOpen) {
+  [problem] = check(source, :named) else panic("there should be just one problem")
+  :left_open(report) = problem.kind else panic("{problem}")
+  (problem.line, report)
+}
+
+test "an ending that names the outermost block reports all of the others" (picks: List<u8>) {
+  headers = picks.map(pick => ["a", "a b", "outer b", "c"][pick % 4])
+  source = "outer:\n" + headers.map(header => "{header}:\n").join("") + "end outer"
+  expect check(source, :named).map(problem => Int(problem.line))
+    == List.filled_by(picks.size, at => picks.size + 1 - at)
+}
+
+const scraps = (
+  "\n|\n|\n|\r\n|\n |\n  |\n\t|:\n |:\n  |:\n|\nend|\n end|a:\nend\n| |a|a|b c d |end|:|,"
+    + "|#| # c|\\|\\\n|(|)|(a)|(\n)|\"|\"\"|\"\"\"|\"\"\"\n\\\"\"\"|é|\u{FEFF}|\r"
+).split('|').map(scrap => "{scrap}")
+
+// Most of these texts are broken, and the rest are odd.
+fn expect_converted_or_refused(source: Str) {
+  for form in Form.all {
+    problems = check(source, form)
+    expect problems.all(problem => 1 <= problem.line <= source.count("\n") + 1)
+    if not problems.is_empty() { continue }
+
+    indented = if form == :indented { "{source}" } else { to_indented(source) }
+    expect to_indented(to_named(indented)) == indented
+  }
+}
+
+test "any text is either converted or refused at one of its lines" (seed: Int) {
+  var rng = random.new(seed), readable = ""
+  for _ in 0..60 {
+    var source = copy readable
+    at = rng.below(source.size + 1)
+    for _ in 0..=rng.below(3) {
+      source.insert(source.first_bytes(at).size, scraps[rng.below(scraps.size)])
+    }
+
+    expect_converted_or_refused(source)
+
+    // Building only on what could be read gets further than starting afresh.
+    if Form.all.any(form => check(source, form).is_empty()) { readable = source }
+  }
+}
+
+test "so is every file of four short lines" {
+  var lines: List<Text> = [""]
+  for indent in ["", " ", "  "] {
+    for text in ["a:", "b", "end", "# c"] { lines.push(indent + text) }
+  }
+
+  for a in lines {
+    for b in lines {
+      for c in lines {
+        for d in lines { expect_converted_or_refused("{a}\n{b}\n{c}\n{d}") }
+      }
+    }
+  }
+}

@@ -1,0 +1,91 @@
+// Makes up programs whose trees are known, without using any of the library's code.
+
+import random
+
+pub data SampleBlock { header: Text, depth: Size, has_code: Bool = false }
+
+pub data Sample {
+  indented: Text = "",
+  // The same program with endings, indented at random.
+  scrambled: Text = "",
+  blocks: List<SampleBlock> = [],
+  // Each comment and string, in order. No two are alike.
+  keepsakes: List<Text> = [],
+}
+
+// Most of these share their first words, so that labels have to grow.
+const headers: List<Text> = [
+  "else",
+  "loop",
+  "loop over rows",
+  "loop over Rows",
+  "loop over rows of the table",
+  "loop over rows of the table again",
+  "loop over rows of the other table",
+  "loop over rows (a, b) of the table",
+  "loop over rows \"# :\" of the table",
+  "loop over rows < é of the table",
+  "loop over rows > é of the table",
+]
+
+const steps: List<Text> = [" ", "  ", "    ", "\t"]
+
+pub fn make(seed: Int) -> Sample {
+  var writer = Writer { rng: random.new(seed) }
+  writer.line_break = writer.pick(["\n", "\r\n"])
+  _ = writer.add_body("", 0)
+  writer.sample
+}
+
+type Writer { rng: random.Rng, sample: Sample = Sample {}, line_break: Text = "\n" }
+
+fn Writer.pick(edit self, choices: [Text]) -> Text { choices[@rng.below(choices.size)] }
+
+// Returns whether it wrote any code.
+fn Writer.add_body(edit self, indent: Str, depth: Size) -> Bool {
+  var has_code = false
+  for _ in 0..(if depth == 0 { 6 } else { @rng.below(5) }) {
+    choice = @rng.below(if depth < 5 { 10 } else { 5 })
+    match choice {
+      0 => @add_line("", "")
+      1 => @add_line(indent, @comment())
+      2 => @add_line(indent, "say {@keep("\"", ` \" # end: "`)} {@comment()}")
+      3 => @add_line(indent, "say {@keep("\"\"\"", "\r\nend loop\n\t # \\\n  \"\"\"")}")
+      4 => @add_line(indent, "say [a: {@comment()}{@line_break}end ] \\{@line_break}  end")
+      else => @add_block(indent, depth)
+    }
+
+    if choice >= 2 { has_code = true }
+  }
+
+  has_code
+}
+
+fn Writer.add_block(edit self, indent: Str, depth: Size) {
+  header = @pick(headers)
+  at = @sample.blocks.size
+  @sample.blocks.push(SampleBlock { header, depth })
+
+  written = header.replace_first(" ", @pick([" ", "  ", " \\\n"]))
+  @add_line(indent, if @rng.chance(0.3) { "{written}: {@comment()}" } else { "{written}:" })
+  has_code = @add_body(indent + @pick(steps), depth + 1)
+  @sample.blocks[at].has_code = has_code
+
+  ending = @pick(["end", "end {header}"])
+  @sample.scrambled.add("{@random_indent()}{ending}{@line_break}")
+}
+
+fn Writer.add_line(edit self, indent: Str, text: Str) {
+  @sample.indented.add("{indent}{text}{@line_break}")
+  @sample.scrambled.add("{@random_indent()}{text}{@line_break}")
+}
+
+fn Writer.random_indent(edit self) -> Text { @pick(steps).repeat(@rng.below(3)) }
+
+fn Writer.comment(edit self) -> Text { @keep("#", " end \"loop\": (\\ ") }
+
+fn Writer.keep(edit self, start: Str, end: Str) -> Text {
+  keepsake = "{start}{@sample.keepsakes.size}{end}"
+  @sample.keepsakes.push(keepsake)
+  keepsake
+}
