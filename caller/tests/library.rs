@@ -1,5 +1,5 @@
 //! Calls the library as an editor would.
-use stet_endings::{stet, to_named, ProblemKind};
+use stet_endings::{check, stet, to_indented, to_named, Form, ProblemKind};
 
 #[test]
 fn an_indented_buffer_gets_its_endings() {
@@ -16,4 +16,17 @@ fn a_refusal_has_a_line_to_go_to_and_a_sentence_to_speak() {
     assert_eq!(problem.line, 2);
     assert_eq!(problem.kind, ProblemKind::UnclosedBracket);
     assert_eq!(problem.to_string(), "Line 2: This bracket is never closed.");
+}
+
+#[test]
+fn an_editor_can_insert_the_forgotten_endings() {
+    let source = "a:\n  b:\n    c:\n      x\n  y\nend a";
+    let mut lines: Vec<String> = source.lines().map(String::from).collect();
+    for problem in check(source, Form::Named).unwrap() {
+        let ProblemKind::LeftOpen(block) = problem.kind else {
+            panic!("{problem}");
+        };
+        lines[block.after_line - 1] += &format!("\nend {}", block.header);
+    }
+    assert_eq!(to_indented(&lines.join("\n")).unwrap(), "a:\n  b:\n    c:\n      x\n  y");
 }

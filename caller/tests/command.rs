@@ -1,0 +1,49 @@
+//! Runs the built caller on the files in examples/.
+use std::process::Command;
+
+const EXAMPLES: &str = concat!(env!("CARGO_MANIFEST_DIR"), "/../examples");
+const INDENTED: &str = include_str!("../../examples/indented.txt");
+const NAMED: &str = include_str!("../../examples/named.txt");
+
+/// Returns the exit code, the output and the errors.
+fn run(arguments: &[&str]) -> (i32, String, String) {
+    let mut command = Command::new(env!("CARGO_BIN_EXE_endings"));
+    let output = command.current_dir(EXAMPLES).args(arguments).output().unwrap();
+    let text = |bytes| String::from_utf8(bytes).unwrap();
+    (output.status.code().unwrap(), text(output.stdout), text(output.stderr))
+}
+
+fn printed(text: &str) -> (i32, String, String) {
+    (0, text.into(), String::new())
+}
+
+#[test]
+fn it_converts_both_ways() {
+    assert_eq!(run(&["to-named", "indented.txt"]), printed(NAMED));
+    assert_eq!(run(&["to-indented", "named.txt"]), printed(INDENTED));
+}
+
+#[test]
+fn it_checks_and_outlines_either_form() {
+    assert_eq!(run(&["check", "indented.txt"]), printed("No problems in the indented form.\n"));
+    assert_eq!(run(&["check", "named.txt"]), printed("No problems in the named form.\n"));
+    let outline = "Lines 2 to 9, level 1: loop over rows.\n\
+        Lines 3 to 5, level 2: for each cell in the visible columns of row.\n";
+    assert_eq!(run(&["outline", "named.txt"]), printed(outline));
+}
+
+#[test]
+fn a_forgotten_ending_is_explained_and_nothing_is_printed() {
+    let report = "Line 2: \"loop over columns\" is still open when line 5 says \
+        \"end loop over rows\". Its ending probably belongs after line 3.\n";
+    for command in ["check", "to-indented", "outline"] {
+        assert_eq!(run(&[command, "forgotten.txt"]), (1, String::new(), report.into()));
+    }
+}
+
+#[test]
+fn a_bad_command_or_a_missing_file_exits_with_2() {
+    assert_eq!(run(&[]).0, 2);
+    assert_eq!(run(&["sing", "named.txt"]).0, 2);
+    assert_eq!(run(&["check", "missing.txt"]).0, 2);
+}

@@ -1,0 +1,5 @@
+loop over rows:
+    loop over columns:
+        say cell
+    say "next row"
+end loop over rows
