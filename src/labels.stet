@@ -11,6 +11,23 @@ const usual_label_before_bracket = 2
 
 // Returns a label for each block.
 pub fn choose(blocks: [Block]) -> List<List<Word>> {
+  // Each label is the start of its own header.
+  claim result.size == blocks.size
+  claim every at in 0..blocks.size { is_start_of(result[at], blocks[at].header) }
+
+  // Nested blocks with different headers get different labels.
+  claim every outer in 0..blocks.size, inner in 0..blocks.size {
+    if are_rivals(blocks, outer, inner) { not is_same(result[outer], result[inner]) }
+  }
+
+  // Nor can one's label be taken for a shortening of the other's header, unless it's a whole
+  // header.
+  claim every a in 0..blocks.size, b in 0..blocks.size {
+    if are_rivals(blocks, a, b) or are_rivals(blocks, b, a) {
+      result[a].size == blocks[a].header.size or not is_start_of(result[a], blocks[b].header)
+    }
+  }
+
   needed = needed_sizes(blocks)
   all_headers = Set.of(blocks.map(block => texts(block.header)))
   List.filled_by(blocks.size, at => {
@@ -21,6 +38,8 @@ pub fn choose(blocks: [Block]) -> List<List<Word>> {
 
 // Finds the first natural place to cut a header that keeps at least `needed` of its words.
 fn label_size(header: [Word], needed: Int, all_headers: Set<List<Text>>) -> Size {
+  claim min(needed, header.size) <= result <= header.size
+
   if header.count(word => is_spoken(word)) <= longest_uncut_header { return header.size }
 
   var spoken = 0, brackets = 0
@@ -44,9 +63,19 @@ fn texts(said: [Word]) -> List<Text> { said.map(word => word.text) }
 // For each block, counts the words that it takes to get past what its header shares with that of
 // any block around it or inside it. That may be one more than the header has.
 fn needed_sizes(blocks: [Block]) -> List<Int> {
+  claim result.size == blocks.size
+  claim every a in 0..blocks.size, b in 0..blocks.size { is_settled(blocks, result, a, b) }
+
   var needed = List.filled(blocks.size, 0)
   for outer in 0..blocks.size {
+    invariant needed.size == blocks.size
+    invariant every a in 0..outer, b in 0..blocks.size { is_settled(blocks, needed, a, b) }
+
     for inner in outer + 1..blocks.size {
+      invariant needed.size == blocks.size
+      invariant every a in 0..outer, b in 0..blocks.size { is_settled(blocks, needed, a, b) }
+      invariant every b in 0..inner { is_settled(blocks, needed, outer, b) }
+
       if blocks[inner].depth <= blocks[outer].depth { break }
       if are_same(blocks[outer].header, blocks[inner].header) { continue }
 
@@ -60,6 +89,9 @@ fn needed_sizes(blocks: [Block]) -> List<Int> {
 }
 
 fn shared_size(a: [Word], b: [Word]) -> Int {
+  claim 0 <= result <= min(a.size, b.size)
+  claim result == a.size or result == b.size or a[result].text != b[result].text
+
   var size = 0
   while size < a.size and size < b.size and sound_alike(a[size], b[size]) { size += 1 }
   size
@@ -77,4 +109,30 @@ fn is_pause(last: Word, next: Word, spoken: Int) -> Bool {
   if last.kind == :symbol { return false }
   if next.kind == :opening_bracket { return spoken >= usual_label_before_bracket }
   spoken >= usual_label and (next.is_spaced or next.text == ",")
+}
+
+spec fn is_start_of(label: [Word], header: [Word]) -> Bool {
+  label.size <= header.size and every at in 0..label.size { label[at].text == header[at].text }
+}
+
+spec fn is_same(a: [Word], b: [Word]) -> Bool { a.size == b.size and is_start_of(a, b) }
+
+// Is `inner` inside `outer`, at any depth, and with another header?
+spec fn are_rivals(blocks: [Block], outer: Int, inner: Int) -> Bool {
+  0 <= outer < inner < blocks.size
+    and (every at in outer + 1..inner + 1 { blocks[at].depth > blocks[outer].depth })
+    and not is_same(blocks[outer].header, blocks[inner].header)
+}
+
+// Do the first `size` words reach a difference between the two, or go past the end of one?
+spec fn part_within(a: [Word], b: [Word], size: Int) -> Bool {
+  size > min(a.size, b.size) or any at in 0..size { a[at].text != b[at].text }
+}
+
+spec fn is_settled(blocks: [Block], needed: [Int], outer: Int, inner: Int) -> Bool {
+  if are_rivals(blocks, outer, inner) and needed.size == blocks.size {
+    part_within(blocks[outer].header, blocks[inner].header, min(needed[outer], needed[inner]))
+  } else {
+    true
+  }
 }
