@@ -2,7 +2,7 @@
 
 import unicode
 import ./tree { Block }
-import ./words { Word, are_same }
+import ./words { Word, are_same, is_same, is_start_of }
 
 // These count names and strings, and not symbols.
 const longest_uncut_header = 5
@@ -110,12 +110,6 @@ fn is_pause(last: Word, next: Word, spoken: Int) -> Bool {
   if next.kind == :opening_bracket { return spoken >= usual_label_before_bracket }
   spoken >= usual_label and (next.is_spaced or next.text == ",")
 }
-
-spec fn is_start_of(label: [Word], header: [Word]) -> Bool {
-  label.size <= header.size and every at in 0..label.size { label[at].text == header[at].text }
-}
-
-spec fn is_same(a: [Word], b: [Word]) -> Bool { a.size == b.size and is_start_of(a, b) }
 
 // Is `inner` inside `outer`, at any depth, and with another header?
 spec fn are_rivals(blocks: [Block], outer: Int, inner: Int) -> Bool {

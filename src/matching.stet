@@ -2,7 +2,7 @@
 
 import ./hints
 import ./lines { Line }
-import ./words { Word, are_same, starts_with }
+import ./words { Word, are_same, is_same, is_start_of, starts_with }
 
 // Each number is a position in the list of lines.
 pub type Mismatch =
@@ -12,6 +12,9 @@ pub type Mismatch =
 // The labels alone decide whether the endings match. But when an ending fits several blocks, they
 // can blame the wrong one, so the indentation's account is preferred if it's no longer than theirs.
 pub fn find_mismatches(all_lines: [Line]) -> List<Mismatch> {
+  // Each ending that's missing or spare costs a report, so such a file is never accepted.
+  claim result.size >= missing_endings(all_lines).abs()
+
   by_labels = match_endings(all_lines, uses_hints: false)
   if by_labels.is_empty() { return by_labels }
 
@@ -24,18 +27,19 @@ type OpenBlock { at: Size, header: List<Word>, outdent: Size? }
 type Matcher { open: List<OpenBlock> = [], mismatches: List<Mismatch> = [] }
 
 fn match_endings(all_lines: [Line], uses_hints: Bool) -> List<Mismatch> {
+  claim result.size >= missing_endings(all_lines).abs()
+
   var matcher = Matcher {}
   for at, line in all_lines {
+    invariant matcher.mismatches.size
+      >= (missing_endings(all_lines[..at]) - matcher.open.size).abs()
+
     match line.kind {
       :header => {
         outdent = if uses_hints { hints.find_outdent(all_lines, at) } else { none }
         matcher.open.push(OpenBlock { at, header: words.of_line(line), outdent })
       }
-      :ending => {
-        label = words.of_line(line)
-        likely = if uses_hints { find_likely(matcher.open, label, all_lines, at) } else { none }
-        matcher.read_ending(at, likely else find_named(matcher.open, label, _ => true))
-      }
+      :ending => matcher.read_ending(all_lines, at, words.of_line(line), uses_hints)
       :blank | :comment | :statement => {}
     }
   }
@@ -44,9 +48,40 @@ fn match_endings(all_lines: [Line], uses_hints: Bool) -> List<Mismatch> {
   take matcher.mismatches
 }
 
-// `named` is the position among the open blocks of the one that the ending names.
-fn Matcher.read_ending(edit self, at: Size, named: Size?) {
-  if named is some(position) {
+fn Matcher.read_ending(edit self, all_lines: [Line], at: Size, label: [Word], uses_hints: Bool) {
+  spec was_open = old @open
+  spec fits_a_block = any block in was_open { is_start_of(label, block.header) }
+
+  // It closes a block that it names, and reports each block inside that one, and nothing else.
+  claim if fits_a_block {
+    @open.size < was_open.size
+      and @open == was_open[..@open.size]
+      and is_start_of(label, was_open[@open.size].header)
+      and @mismatches.size == (old @mismatches).size + was_open.size - @open.size - 1
+      and every inner in @open.size + 1..was_open.size {
+        @mismatches.has(:left_open(was_open[inner].at, at))
+      }
+  }
+
+  // By the labels alone, a whole header closes the innermost block that has that header.
+  claim if not uses_hints {
+    every position in 0..was_open.size {
+      if is_same(label, was_open[position].header) {
+        position <= @open.size < was_open.size and is_same(label, was_open[@open.size].header)
+      }
+    }
+  }
+
+  claim if not fits_a_block {
+    @open == was_open
+      and @mismatches == old @mismatches + [:unknown_ending(at, was_open.last()?.at)]
+  }
+
+  // No earlier report is lost.
+  claim every mismatch in old @mismatches { @mismatches.has(mismatch) }
+
+  likely = if uses_hints { find_likely(@open, label, all_lines, at) } else { none }
+  if (likely else find_named(@open, label, _ => true)) is some(position) {
     @abandon_from(position + 1, at)
     @open.truncate(position)
   } else {
@@ -57,6 +92,12 @@ fn Matcher.read_ending(edit self, at: Size, named: Size?) {
 
 // Reports and closes the open blocks from position `first` inward, the innermost first.
 fn Matcher.abandon_from(edit self, first: Size, outer_ending: Size?) {
+  require first <= @open.size
+  claim @open == (old @open)[..first]
+  claim @mismatches.size == (old @mismatches).size + (old @open).size - first
+  claim every block in (old @open)[first..] { @mismatches.has(:left_open(block.at, outer_ending)) }
+  claim every mismatch in old @mismatches { @mismatches.has(mismatch) }
+
   for inner in reverse first..@open.size {
     @mismatches.push(:left_open(@open[inner].at, outer_ending))
   }
@@ -73,4 +114,8 @@ fn find_named(open: [OpenBlock], label: [Word], is_eligible: pure fn(OpenBlock) 
 
 fn find_likely(open: [OpenBlock], label: [Word], all_lines: [Line], ending: Size) -> Size? {
   find_named(open, label, block => not hints.looks_over(all_lines, block.at, block.outdent, ending))
+}
+
+spec fn missing_endings(all_lines: [Line]) -> Int {
+  all_lines.count(line => line.kind == :header) - all_lines.count(line => line.kind == :ending)
 }

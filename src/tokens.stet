@@ -21,8 +21,14 @@ const blanks = ascii_set(" \t")
 const line_break_bytes = ascii_set("\r\n")
 
 pub fn split(source: Str) -> List<Token> {
+  // Every byte of the source is in just one token, in order.
+  claim if succeeds { result.flat_map(token => token.text.bytes) == source.bytes }
+
   var tokens = List<Token>(), at = 0
   while at < source.size {
+    invariant 0 <= at <= source.size
+    invariant tokens.flat_map(token => token.text.bytes) == source.bytes[..at]
+
     (kind, size) = measure(source[at..]) catch Unreadable(e) {
       fail refusal(source[..at].count("\n") + 1, e.kind)
     }

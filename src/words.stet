@@ -75,3 +75,10 @@ fn needs_space(before: Word, word: Word) -> Bool {
   if before.kind == :string and word.kind == :string { return true }
   word.is_spaced and before.kind != :opening_bracket and word.kind != :closing_bracket
 }
+
+// These two are for claims, and are kept apart from the code that those check.
+pub spec fn is_start_of(label: [Word], header: [Word]) -> Bool {
+  label.size <= header.size and every at in 0..label.size { label[at].text == header[at].text }
+}
+
+pub spec fn is_same(a: [Word], b: [Word]) -> Bool { a.size == b.size and is_start_of(a, b) }
