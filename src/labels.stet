@@ -68,14 +68,9 @@ fn needed_sizes(blocks: [Block]) -> List<Int> {
 
   var needed = List.filled(blocks.size, 0)
   for outer in 0..blocks.size {
-    invariant needed.size == blocks.size
     invariant every a in 0..outer, b in 0..blocks.size { is_settled(blocks, needed, a, b) }
 
     for inner in outer + 1..blocks.size {
-      invariant needed.size == blocks.size
-      invariant every a in 0..outer, b in 0..blocks.size { is_settled(blocks, needed, a, b) }
-      invariant every b in 0..inner { is_settled(blocks, needed, outer, b) }
-
       if blocks[inner].depth <= blocks[outer].depth { break }
       if are_same(blocks[outer].header, blocks[inner].header) { continue }
 

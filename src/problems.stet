@@ -11,7 +11,7 @@ pub data Problem {
 pub type ProblemKind =
   // A string starts here, and has no closing quote.
   | unclosed_string
-  // The code has this character, which looks like a space or a line break but isn't one.
+  // The code has this character, which is invisible, but isn't a space, a tab or a line break.
   | unusual_space(Char)
   // A bracket opens here, and the file ends before it's closed.
   | unclosed_bracket

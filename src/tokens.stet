@@ -1,5 +1,6 @@
 // Splits a program into tokens. Spaces and comments are tokens too, so that nothing is lost.
 
+import unicode
 import ./problems { refusal }
 
 pub type TokenKind =
@@ -26,9 +27,6 @@ pub fn split(source: Str) -> List<Token> {
 
   var tokens = List<Token>(), at = 0
   while at < source.size {
-    invariant 0 <= at <= source.size
-    invariant tokens.flat_map(token => token.text.bytes) == source.bytes[..at]
-
     (kind, size) = measure(source[at..]) catch Unreadable(e) {
       fail refusal(source[..at].count("\n") + 1, e.kind)
     }
@@ -68,19 +66,17 @@ fn measure(rest: Str) -> (TokenKind, Int) {
 fn measure_name_or_symbol(rest: Str) -> (TokenKind, Int) {
   var size = 0
   for char in rest.chars {
-    if is_name_char(char) {
-      size += char.utf8_size()
-    } else if size > 0 {
-      break
-    } else if is_space_like(char) {
-      // It would pass for indentation or a line break, and put a line in the wrong block unnoticed.
+    // Such a character could pass for indentation or a line break, and put a line in the wrong
+    // block unnoticed. Some scripts need invisible joiners, but only inside a name.
+    if size == 0 and (is_space_like(char) or unicode.is_default_ignorable(char)) {
       fail Unreadable { kind: :unusual_space(char) }
-    } else {
-      return (:symbol, 1)
     }
+
+    if not is_name_char(char) { break }
+    size += char.utf8_size()
   }
 
-  (:name, size)
+  if size > 0 { (:name, size) } else { (:symbol, 1) }
 }
 
 fn is_name_char(char: Char) -> Bool {

@@ -48,6 +48,12 @@ test "an unusual space is refused in code, and allowed in a string or a comment"
   expect complaint("\"\u{A0}\" # \u{A0}") == "accepted"
 }
 
+test "an invisible mark is refused before indentation, and allowed inside a name" {
+  expect complaint("a:\n\u{200F}  b")
+    == "Line 2: There is an unusual space, U+200F. Retype it or remove it."
+  expect kinds("a\u{200C}b") == [:name]
+}
+
 test "the tokens add up to the source" (source: Text) {
   parts = texts(source) catch _ { return }
   expect parts.join("") == source
