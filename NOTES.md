@@ -17,3 +17,30 @@
 5. When an ending names an outer block, I'm told of every inner block that it left open.
 6. A file with a mistake in it is refused with a line number, and never converted by a guess.
 7. My indented file comes back byte for byte after a trip through the named form.
+
+## Other rules that a user would notice
+- A line's first word can't be `end` unless it's an ending, so `end = 1` is refused. `end(x)` and
+  `end.x` are ordinary code.
+- Labels are compared word by word. Case counts and spacing doesn't, and a triple-quoted string
+  counts as the ordinary string with the same contents, which is how a label spells it.
+- A written label isn't cut inside brackets, after a symbol, where it would differ from a nested
+  block's header only by case, or where it would be another block's whole header.
+- Nested blocks with the same header may get the same label.
+- Labels aren't remembered, so a trip through the indented form replaces hand-written ones.
+- A comment on an ending moves to a line of its own, just after the block.
+- In the indented form, a comment after a block's last code is inside it while comments stay deeper
+  than its header. A written ending goes after those, and before any blank lines that follow.
+- A tab has no width. A line is deeper than another if its indentation starts with all of the other's.
+- A block with no indentation gets the first step that the file uses, or else four spaces. Continued
+  lines move with their first line, unless they start to the left of it.
+- Line breaks may be LF or CR LF, and are kept, as are a byte order mark and a missing final break.
+  A new ending uses the break that follows the file's first logical line.
+- Outside strings and comments, an unusual space such as U+00A0 is refused, and so is an invisible
+  mark that isn't inside a name. A lone CR is refused outside triple-quoted strings.
+- Every mismatched ending is reported, in the order found, with inner blocks first. Any other
+  problem stops the reading, and is reported alone.
+- Indentation never decides whether the named form is accepted. Once it's refused, indentation helps
+  to choose among blocks that an ending fits, and to guess where a missing ending belongs. With no
+  such hint, the guess is the last code before the outer ending or the end of the file.
+- An ending that names no open block closes nothing. So a misspelled one gets two reports: one for
+  itself, and one for the block that's left open.

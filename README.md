@@ -1,3 +1,91 @@
 # Spoken Block Endings
 
-A library for Rust that converts a program between indentation and named closing lines.
+A library for Rust that converts a program between indentation and named closing lines. It keeps
+every comment and string, runs nothing, and says which ending was probably forgotten. The caller
+keeps the files and the screen reader.
+
+This is the named form. The indented form is the same without the two endings.
+
+    loop over rows:
+        for each cell in the visible columns of row:
+            say cell  # one at a time
+        end for each cell
+    end loop over rows
+
+## Try it
+Build the crate, and then run the small command in caller/:
+
+    stet release endings.stet --lib rust -o dist/rust
+    cargo build --manifest-path caller/Cargo.toml
+    caller/target/debug/endings to-named examples/indented.txt
+    caller/target/debug/endings to-indented examples/named.txt
+    caller/target/debug/endings outline examples/named.txt
+    caller/target/debug/endings check examples/forgotten.txt
+
+The last one says:
+
+    Line 2: "loop over columns" is still open when line 5 says "end loop over rows". Its ending probably belongs after line 3.
+
+test/hosts.sh builds the crate and runs the caller's tests.
+
+## Call it from Rust
+Add `stet_endings = { path = "dist/rust" }` to your dependencies, with the path from your crate.
+
+```rust
+use stet_endings::{check, to_indented, to_named, Form};
+
+fn main() -> Result<(), Box<dyn std::error::Error>> {
+    let source = "loop over rows:\n    say row\n";
+    let named = to_named(source)?;
+    assert_eq!(named, "loop over rows:\n    say row\nend loop over rows\n");
+    assert_eq!(to_indented(&named)?, source);
+
+    for problem in check("loop over rows:\nif ready:\nend loop", Form::Named)? {
+        println!("{problem}"); // Speak this, and move the cursor to problem.line.
+    }
+    Ok(())
+}
+```
+
+- `to_named(source)` adds the endings, and changes nothing else.
+- `to_indented(source)` removes them, and mends the indentation where it doesn't show the tree.
+- `check(source, form)` lists the problems. Each has a line, a kind to match on, and text to speak.
+- `outline(source, form)` lists the blocks, with their headers, labels, depths and lines.
+- `guess_form(source)` says that a file is in the named form if it has an ending.
+
+Apart from `check`, a call that can't read its source returns `stet::Error::Failed(refusal)`, which
+holds the problems. No size or depth is refused. Time grows with the lines times their depth, and a
+22 MB file converts in about a second, in 1 GB of memory.
+
+## The language
+- A **comment** runs from `#` to the end of the line.
+- A **string** is `"…"`, on one line and with backslash escapes, or `"""…"""`, which may span lines
+  and has no escapes.
+- A line is **continued** while a `(`, `[` or `{` is open, or if its code ends in a backslash.
+- A **header** is a line whose code ends in a colon. It opens a block, which may be empty.
+- In the **indented form**, a block holds the lines that are indented further than its header.
+- In the **named form**, an **ending** closes each block, and indentation is free. An ending is the
+  word `end` and then a **label**: the header, its first words, or nothing. It closes the innermost
+  block whose whole header is the label, or else the innermost whose header starts with it.
+
+The library repeats a header of up to five words whole. It cuts a longer one to about three, and
+adds as many as it takes to tell it from the blocks around it and inside it.
+
+## What's proved, checked and tested
+**Proved,** for every call that returns:
+- Nested blocks whose headers have different words get labels with different words, and each label
+  is the start of its own header. Finding the blocks, and spelling the labels, are only tested.
+- An ending whose label fits an open block closes one that it fits, and reports each block that's
+  still open inside that one. Which it picks when several fit, and how the reports are then worded
+  and passed to the caller, are only tested.
+- A file with more headers than endings, or fewer, gets at least that many mismatches. Telling
+  headers and endings from other lines is only tested.
+- Splitting a file into tokens loses no byte, and adds none.
+
+**Checked on every conversion:** the result is read back, and must have the same code, strings and
+comments, in the same order and the same blocks. If it didn't, the call would return an error and
+no text. This check uses the library's own reader.
+
+**Only tested,** on examples and on generated programs whose trees are known: that the reader finds
+the right tree, that a valid file always converts, that an indented file comes back byte for byte,
+and the guesses at which ending was forgotten and where it belongs.
