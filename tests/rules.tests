@@ -3,6 +3,7 @@
 import random
 import ../endings { Form, check, outline, to_indented, to_named }
 import ../src/problems { LeftOpen }
+import ./model { Program }
 import ./samples { Sample }
 
 fn expect_preserved(sample: Sample, text: Str, form: Form) {
@@ -14,6 +15,48 @@ fn expect_preserved(sample: Sample, text: Str, form: Form) {
     (_, after) = rest.cut_text(keepsake)
     rest = after else panic("{keepsake} is lost or out of order")
   }
+}
+
+fn read_plainly(source: Str, form: Form) -> Program? {
+  match form {
+    :indented => model.read_indented(source)
+    :named => model.read_named(source)
+  }
+}
+
+// The model has to accept the same files, and find each word and comment in the same blocks before
+// and after a conversion.
+fn expect_model_agrees(source: Str, form: Form) {
+  expected = read_plainly(source, form)
+  expect check(source, form).is_empty() == (expected is not none)
+  original = expected else return
+
+  indented = if form == :indented { "{source}" } else { to_indented(source) }
+  expect model.read_indented(indented)?.items == original.items
+
+  named = model.read_named(to_named(indented)) else panic("the written endings don't match")
+  expect named.items == original.items
+  expect_distinct_labels(named.endings)
+}
+
+fn expect_distinct_labels(endings: [model.Ending]) {
+  for at, inner in endings {
+    expect not inner.label.is_empty()
+
+    for level, header in inner.inside[..inner.inside.size - 1] {
+      outer = endings[at..].first_where(ending => ending.inside.size == level + 1)
+        else panic("each block has an ending")
+      if inner.inside.last() != header { expect inner.label != outer.label }
+    }
+  }
+}
+
+test "a plain reader finds the same program before and after a conversion" (seed: Int) {
+  sample = samples.make(seed)
+  expect model.read_indented(sample.indented) is not none
+  expect model.read_named(sample.scrambled)?.items == model.read_indented(sample.indented)?.items
+  expect_model_agrees(sample.indented, :indented)
+  expect_model_agrees(sample.scrambled, :named)
 }
 
 test "converting keeps the tree, the comments and the strings" (seed: Int) {
@@ -84,6 +127,8 @@ const scraps = (
 // Most of these texts are broken, and the rest are odd.
 fn expect_converted_or_refused(source: Str) {
   for form in Form.all {
+    expect_model_agrees(source, form)
+
     problems = check(source, form)
     expect problems.all(problem => 1 <= problem.line <= source.count("\n") + 1)
     if not problems.is_empty() { continue }
@@ -121,5 +166,30 @@ test "so is every file of four short lines" {
         for d in lines { expect_converted_or_refused("{a}\n{b}\n{c}\n{d}") }
       }
     }
+  }
+}
+
+const indents: List<Text> = ["", " ", "  ", "\t", " \t"]
+
+// Labels here fit several headers, and comments stand next to endings at every indentation.
+test "so is a longer file whose headers and endings are equal in number" (seed: Int) {
+  var rng = random.new(seed)
+  for _ in 0..20 {
+    var source = "", depth = 0
+    while depth > 0 or rng.chance(0.8) {
+      step = if depth > 0 and rng.chance(0.3) { 3 } else { rng.below(3) }
+      choices: List<Text> = match step {
+        0 => ["a:", "a b:", "a b c d e f:", "a b c d e g: # h", "b (\n  c\n):"]
+        1 => ["# d", "# e", ""]
+        2 => ["x", "# f", "\\\n y"]
+        else => ["end", "end", "end # g", "end a", "end a b"]
+      }
+
+      source.add("{indents[rng.below(indents.size)]}{choices[rng.below(choices.size)]}\n")
+      if step == 0 { depth += 1 }
+      if step == 3 { depth -= 1 }
+    }
+
+    expect_converted_or_refused(source)
   }
 }

@@ -1,0 +1,193 @@
+// A slow, plain reader, written from README.md and NOTES.md. It uses none of the library's code, so
+// it can see a mistake that the library's reader and its writers share.
+
+import unicode
+
+// A word of code or a comment, and the headers of the blocks that it's in, outermost first.
+pub data Item { text: Text, starts_line: Bool, inside: List<List<Text>> }
+
+// The words of an ending's label, and the headers of the block that it closes and those around it.
+pub data Ending { label: List<Text>, inside: List<List<Text>> }
+
+pub data Program { items: List<Item> = [], endings: List<Ending> = [] }
+
+// Each of these returns none if the source has a mistake.
+pub fn read_indented(source: Str) -> Program? {
+  lines = (try split_lines(source)).filter(line => not line.parts.is_empty())
+  var program = Program {}
+  for at, line in lines {
+    if line.is_ending { return none }
+
+    headers = headers_around(lines, at)
+    if line.has_code() {
+      var indent = ""
+      if headers.last() is some(header) {
+        indent = (try lines[header + 1..].first_where(other => other.has_code())).indent
+      }
+
+      if line.indent != indent { return none }
+    }
+
+    program.add(line, headers.map(header => lines[header].header()))
+  }
+
+  program
+}
+
+pub fn read_named(source: Str) -> Program? {
+  var program = Program {}, open = List<List<Text>>()
+  for line in try split_lines(source) {
+    if line.is_ending {
+      label = copy line.words()[1..]
+      innermost = try open.last()
+      if label != innermost and (open.has(label) or innermost.first_items(label.size) != label) {
+        return none
+      }
+
+      program.endings.push(Ending { label, inside: open })
+      _ = open.pop()
+    }
+
+    program.add(line, open)
+    if line.is_header() { open.push(line.header()) }
+  }
+
+  if open.is_empty() { program } else { none }
+}
+
+fn Program.add(edit self, line: Line, inside: [List<Text>]) {
+  var is_first = true
+  for text in line.parts {
+    is_code = not text.starts_with("#")
+    if is_code and line.is_ending { continue }
+    @items.push(Item { text, starts_line: is_code and is_first, inside: copy inside })
+    if is_code { is_first = false }
+  }
+}
+
+// A line is in a block if the block reaches it, or any line after it.
+fn headers_around(lines: [Line], at: Int) -> List<Int> {
+  var headers = List<Int>()
+  for header in 0..at {
+    if lines[header].is_header() and any last in at..lines.size { reaches(lines[header..=last]) } {
+      headers.push(header)
+    }
+  }
+
+  headers
+}
+
+// Are all of the code, and the comments that follow the last of it, deeper than the first line?
+fn reaches(lines: [Line]) -> Bool {
+  last_code = lines.find_last_where(line => line.has_code()) else panic("a header is code")
+  every at in 1..lines.size {
+    (at < last_code and not lines[at].has_code())
+      or (lines[at].indent != lines[0].indent and lines[at].indent.starts_with(lines[0].indent))
+  }
+}
+
+// Its parts are its words and its comments.
+type Line { indent: Text = "", parts: List<Text> = [], is_ending: Bool = false }
+
+fn Line.has_code(self) -> Bool { @parts.any(part => not part.starts_with("#")) }
+
+fn Line.words(self) -> List<Text> {
+  @parts.filter(part => not part.starts_with("#")).map(part => as_word(part))
+}
+
+fn Line.is_header(self) -> Bool { not @is_ending and @words().last() == ":" }
+
+fn Line.header(self) -> List<Text> { copy @words()[..@words().size - 1] }
+
+fn as_word(part: Str) -> Text {
+  if not part.starts_with("\"\"\"") { return part }
+
+  var word = "\""
+  for char in part[3..part.size - 3].chars {
+    word.add(match char {
+      '\\' | '"' => "\\{char}"
+      '\r' => `\r`
+      '\n' => `\n`
+      else => "{char}"
+    })
+  }
+
+  word + "\""
+}
+
+fn split_lines(source: Str) -> List<Line>? {
+  parts = try split_parts(source.trim_prefix("\u{FEFF}"))
+  var lines: List<Line> = [Line {}], brackets = "", at_start = true
+  var needs_code = false, needs_break = false  // A backslash needs a line break, and then code.
+  for at, part in parts {
+    edit line = lines[lines.size - 1]
+    if is_break(part) and brackets == "" and not needs_code {
+      lines.push(Line {})
+      at_start = true
+      continue
+    }
+
+    if is_blank(part) and at_start { line.indent.add(part) } else { at_start = false }
+    if is_break(part) { needs_break = false }
+    if part == `\` { (needs_code, needs_break) = (true, true) }
+    if is_word(part) {
+      if needs_break { return none }
+      needs_code = false
+      stands_apart = not is_word(parts.get(at + 1) else " ")
+      if part == "end" and stands_apart and not line.has_code() { line.is_ending = true }
+      if part is "(" | "[" | "\{" { brackets.add(part) }
+      if part is ")" | "]" | "\}" and "{try brackets.pop()}{part}" is not "()" | "[]" | "\{\}" {
+        return none
+      }
+    }
+
+    if is_word(part) or part.starts_with("#") { line.parts.push(part) }
+  }
+
+  if brackets != "" or needs_code or lines.any(line => line.words() == [":"]) { return none }
+  lines
+}
+
+fn is_break(part: Str) -> Bool { part is "\n" | "\r\n" }
+
+fn is_blank(part: Str) -> Bool { part is " " | "\t" }
+
+fn is_word(part: Str) -> Bool {
+  not (is_break(part) or is_blank(part) or part == `\` or part.starts_with("#"))
+}
+
+// Each part is the shortest start of what's left that makes a whole one.
+fn split_parts(source: Str) -> List<Text>? {
+  var parts = List<Text>(), part = "", at = 0
+  for char in source.chars {
+    part.push_char(char)
+    at += char.utf8_size()
+    if is_whole(part, source[at..]) { parts.push(replace(edit part, "")) }
+  }
+
+  if part == "" { parts } else { none }
+}
+
+fn is_whole(part: Str, rest: Str) -> Bool {
+  if part.starts_with("#") { return rest == "" or rest[0] is '\r' | '\n' }
+  if "{part}{rest.first_bytes(2)}".starts_with("\"\"\"") {
+    return part.size >= 6 and part.ends_with("\"\"\"")
+  }
+
+  if part.starts_with("\"") {
+    bare = part.replace(`\\`, "xx").replace(`\"`, "xx")
+    return bare.size >= 2 and bare.ends_with("\"") and not (bare.has('\n') or bare.has('\r'))
+  }
+
+  chars = part.char_list()
+  if is_in_name(chars[0]) and not unicode.is_default_ignorable(chars[0]) {
+    return not (rest.first_bytes(4).char_list().first() is some(next) and is_in_name(next))
+  }
+
+  is_break(part) or is_blank(part) or (part.size == 1 and not chars[0].is_space())
+}
+
+fn is_in_name(char: Char) -> Bool {
+  if Int(char) < 128 { return char is 'a'..='z' | 'A'..='Z' | '0'..='9' | '_' }
+  not char.is_space() and char is not '\u{200B}' | '\u{FEFF}'
+}
