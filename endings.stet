@@ -3,8 +3,9 @@
 import ./src/contents
 import ./src/indented
 import ./src/labels
-import ./src/lines
+import ./src/lines { Line }
 import ./src/named
+import ./src/nesting { is_well_matched }
 import ./src/problems { Problem, Refusal }
 import ./src/tokens { Token }
 import ./src/tree { Row }
@@ -35,6 +36,11 @@ export fn to_indented(source: Str) -> Text fails Refusal { convert(source, :name
 
 // Lists what's wrong with a program. The list is empty if the program can be converted.
 export fn check(source: Str, form: Form) -> List<Problem> {
+  // In the named form, the labels alone decide whether the endings match.
+  claim if form == :named and lines_of(source) is some(all_lines) {
+    result.is_empty() == is_well_matched(all_lines)
+  }
+
   (_, program) = split_byte_order_mark(source)
   _ = read_rows(tokens.split(program), form) catch refusal { return refusal.problems }
   []
@@ -91,4 +97,14 @@ fn read_rows(all_tokens: [Token], form: Form) -> List<Row> {
 fn split_byte_order_mark(source: Str) -> (Str, Str) {
   mark = "\u{FEFF}"
   if source.strip_prefix(mark) is some(rest) { (mark, rest) } else { ("", source) }
+}
+
+// The source's logical lines, or none if it has a problem such as an unclosed string or bracket.
+spec fn lines_of(source: Str) -> List<Line>? {
+  (_, program) = split_byte_order_mark(source)
+  if tokens.split(program) returns all_tokens and lines.group(all_tokens) returns all_lines {
+    all_lines
+  } else {
+    none
+  }
 }

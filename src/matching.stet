@@ -2,7 +2,8 @@
 
 import ./hints
 import ./lines { Line }
-import ./words { Word, are_same, is_same, is_start_of, starts_with }
+import ./nesting { closes_innermost, is_well_matched, matches_up_to, open_before, said_at }
+import ./words { Word, are_same, bytes_of, is_same, is_start_of, starts_with }
 
 // Each number is a position in the list of lines.
 pub type Mismatch =
@@ -12,6 +13,9 @@ pub type Mismatch =
 // The labels alone decide whether the endings match. But when an ending fits several blocks, they
 // can blame the wrong one, so the indentation's account is preferred if it's no longer than theirs.
 pub fn find_mismatches(all_lines: [Line]) -> List<Mismatch> {
+  // A well-matched file gets no report, and any other file gets one.
+  claim result.is_empty() == is_well_matched(all_lines)
+
   // Each ending that's missing or spare costs a report, so such a file is never accepted.
   claim result.size >= missing_endings(all_lines).abs()
 
@@ -28,11 +32,20 @@ type Matcher { open: List<OpenBlock> = [], mismatches: List<Mismatch> = [] }
 
 fn match_endings(all_lines: [Line], uses_hints: Bool) -> List<Mismatch> {
   claim result.size >= missing_endings(all_lines).abs()
+  claim if not uses_hints { result.is_empty() == is_well_matched(all_lines) }
 
   var matcher = Matcher {}
   for at, line in all_lines {
     invariant matcher.mismatches.size
       >= (missing_endings(all_lines[..at]) - matcher.open.size).abs()
+    invariant knows_headers(matcher.open, all_lines)
+    invariant if not uses_hints {
+      matcher.mismatches.is_empty() == matches_up_to(all_lines, at)
+    }
+
+    invariant if matcher.mismatches.is_empty() {
+      positions(matcher.open) == open_before(all_lines, at)
+    }
 
     match line.kind {
       :header => {
@@ -51,6 +64,8 @@ fn match_endings(all_lines: [Line], uses_hints: Bool) -> List<Mismatch> {
 fn Matcher.read_ending(edit self, all_lines: [Line], at: Size, label: [Word], uses_hints: Bool) {
   spec was_open = old @open
   spec fits_a_block = any block in was_open { is_start_of(label, block.header) }
+
+  proved require knows_headers(@open, all_lines) and bytes_of(label) == said_at(all_lines, at)
 
   // It closes a block that it names, and reports each block inside that one, and nothing else.
   claim if fits_a_block {
@@ -72,6 +87,11 @@ fn Matcher.read_ending(edit self, all_lines: [Line], at: Size, label: [Word], us
     }
   }
 
+  claim if not uses_hints {
+    (@mismatches.size == (old @mismatches).size)
+      == closes_innermost(all_lines, at, positions(was_open))
+  }
+
   claim if not fits_a_block {
     @open == was_open
       and @mismatches == old @mismatches + [:unknown_ending(at, was_open.last()?.at)]
@@ -79,6 +99,13 @@ fn Matcher.read_ending(edit self, all_lines: [Line], at: Size, label: [Word], us
 
   // No earlier report is lost.
   claim every mismatch in old @mismatches { @mismatches.has(mismatch) }
+
+  prove every block in @open {
+    is_start_of(label, block.header) == nesting.fits(all_lines, at, block.at)
+      and is_same(label, block.header) == nesting.repeats(all_lines, at, block.at)
+  } by {
+    words.compare_by_bytes(label, block.header)
+  }
 
   likely = if uses_hints { find_likely(@open, label, all_lines, at) } else { none }
   if (likely else find_named(@open, label, _ => true)) is some(position) {
@@ -118,4 +145,10 @@ fn find_likely(open: [OpenBlock], label: [Word], all_lines: [Line], ending: Size
 
 spec fn missing_endings(all_lines: [Line]) -> Int {
   all_lines.count(line => line.kind == :header) - all_lines.count(line => line.kind == :ending)
+}
+
+spec fn positions(open: [OpenBlock]) -> List<Int> { open.map(block => Int(block.at)) }
+
+spec fn knows_headers(open: [OpenBlock], all_lines: [Line]) -> Bool {
+  every block in open { bytes_of(block.header) == said_at(all_lines, block.at) }
 }

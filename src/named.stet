@@ -4,12 +4,18 @@ import ./hints
 import ./labels
 import ./lines { Line, ending_word }
 import ./matching { Mismatch }
+import ./nesting { is_well_matched }
 import ./problems { LeftOpen, Problem, Quote, Refusal, UnknownEnding }
 import ./tree { Row }
 import ./words { Word }
 
 // Reports every mismatch, in the order that a reader would come upon them.
 pub fn read_rows(take all_lines: List<Line>) -> List<Row> {
+  spec given = old all_lines
+
+  claim succeeds == is_well_matched(given)
+  claim if fails refusal { not refusal.problems.is_empty() }
+
   mismatches = matching.find_mismatches(all_lines)
   if not mismatches.is_empty() {
     fail Refusal { problems: mismatches.map(mismatch => describe(all_lines, mismatch)) }

@@ -13,6 +13,8 @@ pub data Word {
 
 // Returns a header's words without the colon, or an ending's without the `end`.
 pub fn of_line(line: Line) -> List<Word> {
+  claim bytes_of(result) == said_by(line)
+
   var words = List<Word>()
   match line.kind {
     :header => {
@@ -48,8 +50,12 @@ pub fn starts_with(header: [Word], label: [Word]) -> Bool {
 pub fn are_same(a: [Word], b: [Word]) -> Bool { a.size == b.size and starts_with(a, b) }
 
 fn of_tokens(line: [Token]) -> List<Word> {
+  claim bytes_of(result) == said_in(line)
+
   var words = List<Word>()
   for at, token in line {
+    invariant bytes_of(words) == said_in(line[..at])
+
     if not token.is_code() { continue }
     is_spaced = at > 0 and not line[at - 1].is_code()
     words.push(Word { text: on_one_line(token.text), kind: token.kind, is_spaced })
@@ -61,6 +67,8 @@ fn of_tokens(line: [Token]) -> List<Word> {
 // Turns a triple-quoted string into the ordinary one with the same contents, so that an ending can
 // repeat it without spanning lines.
 fn on_one_line(token: Str) -> Text {
+  claim result == as_word(token)
+
   rest = token.strip_prefix(triple_quote) else return token
   escaped = rest.trim_suffix(triple_quote)
     .replace(`\`, `\\`)
@@ -76,9 +84,38 @@ fn needs_space(before: Word, word: Word) -> Bool {
   word.is_spaced and before.kind != :opening_bracket and word.kind != :closing_bracket
 }
 
-// These two are for claims, and are kept apart from the code that those check.
+// The rest is for claims, and is kept apart from the code that those check.
 pub spec fn is_start_of(label: [Word], header: [Word]) -> Bool {
   label.size <= header.size and every at in 0..label.size { label[at].text == header[at].text }
 }
 
 pub spec fn is_same(a: [Word], b: [Word]) -> Bool { a.size == b.size and is_start_of(a, b) }
+
+pub spec fn bytes_of(words: [Word]) -> List<List<u8>> { words.map(word => word.text.bytes) }
+
+// What a header says before its colon, or an ending after its `end`.
+pub spec fn said_by(line: Line) -> List<List<u8>> {
+  all = said_in(line.tokens)
+  if all.is_empty() { return [] }
+  match line.kind {
+    :header => all[..all.size - 1]
+    :ending => all[1..]
+    :blank | :comment | :statement => []
+  }
+}
+
+spec fn said_in(line: [Token]) -> List<List<u8>> {
+  line.filter(token => token.is_code()).map(token => as_word(token.text))
+}
+
+spec fn as_word(token: [u8]) -> [u8] {
+  if not token.starts_with(triple_quote) { return token }
+  rest = token[3..]
+  inside = if rest.ends_with(triple_quote) { rest[..rest.size - 3] } else { rest }
+  "\"" + inside.replace(`\`, `\\`).replace(`"`, `\"`).replace("\r", `\r`).replace("\n", `\n`) + "\""
+}
+
+pub proof fn compare_by_bytes(label: [Word], header: [Word]) {
+  claim is_start_of(label, header) == bytes_of(label).is_prefix_of(bytes_of(header))
+  claim is_same(label, header) == (bytes_of(label) == bytes_of(header))
+}
