@@ -1,5 +1,6 @@
 // Converts a program between indentation and named closing lines, such as `end loop over rows`.
 
+import ./src/accounts { is_told_by }
 import ./src/contents
 import ./src/indented
 import ./src/labels
@@ -39,6 +40,11 @@ export fn check(source: Str, form: Form) -> List<Problem> {
   // In the named form, the labels alone decide whether the endings match.
   claim if form == :named and lines_of(source) is some(all_lines) {
     result.is_empty() == is_well_matched(all_lines)
+  }
+
+  // If they don't, the caller hears of each block that's left open and each unknown ending.
+  claim if form == :named and lines_of(source) is some(all_lines) and not result.is_empty() {
+    is_told_by(all_lines, result)
   }
 
   (_, program) = split_byte_order_mark(source)

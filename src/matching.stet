@@ -1,5 +1,6 @@
 // Pairs each ending with the block that it names.
 
+import ./accounts { abandoned, found_at, found_in, is_account_of, is_fair, is_fair_step }
 import ./hints
 import ./lines { Line }
 import ./nesting { closes_innermost, is_well_matched, matches_up_to, open_before, said_at }
@@ -15,6 +16,9 @@ pub type Mismatch =
 pub fn find_mismatches(all_lines: [Line]) -> List<Mismatch> {
   // A well-matched file gets no report, and any other file gets one.
   claim result.is_empty() == is_well_matched(all_lines)
+
+  // Whichever account is chosen, it has each block that's left open and each unknown ending.
+  claim is_account_of(all_lines, result)
 
   // Each ending that's missing or spare costs a report, so such a file is never accepted.
   claim result.size >= missing_endings(all_lines).abs()
@@ -33,8 +37,10 @@ type Matcher { open: List<OpenBlock> = [], mismatches: List<Mismatch> = [] }
 fn match_endings(all_lines: [Line], uses_hints: Bool) -> List<Mismatch> {
   claim result.size >= missing_endings(all_lines).abs()
   claim if not uses_hints { result.is_empty() == is_well_matched(all_lines) }
+  claim is_account_of(all_lines, result)
 
   var matcher = Matcher {}
+  spec var reading: List<List<Size>> = [[]]
   for at, line in all_lines {
     invariant matcher.mismatches.size
       >= (missing_endings(all_lines[..at]) - matcher.open.size).abs()
@@ -47,6 +53,9 @@ fn match_endings(all_lines: [Line], uses_hints: Bool) -> List<Mismatch> {
       positions(matcher.open) == open_before(all_lines, at)
     }
 
+    invariant reading.size == at + 1 and reading[at] == positions(matcher.open)
+    invariant is_fair(all_lines, reading) and matcher.mismatches == found_in(all_lines, reading)
+
     match line.kind {
       :header => {
         outdent = if uses_hints { hints.find_outdent(all_lines, at) } else { none }
@@ -55,9 +64,12 @@ fn match_endings(all_lines: [Line], uses_hints: Bool) -> List<Mismatch> {
       :ending => matcher.read_ending(all_lines, at, words.of_line(line), uses_hints)
       :blank | :comment | :statement => {}
     }
+
+    spec reading = reading + [positions(matcher.open)]
   }
 
   matcher.abandon_from(0, none)
+  proof accounts.is_account_by(all_lines, accounts.Reading { open: reading }, matcher.mismatches)
   take matcher.mismatches
 }
 
@@ -65,6 +77,7 @@ fn Matcher.read_ending(edit self, all_lines: [Line], at: Size, label: [Word], us
   spec was_open = old @open
   spec fits_a_block = any block in was_open { is_start_of(label, block.header) }
 
+  proved require at < all_lines.size and all_lines[at].kind == :ending
   proved require knows_headers(@open, all_lines) and bytes_of(label) == said_at(all_lines, at)
 
   // It closes a block that it names, and reports each block inside that one, and nothing else.
@@ -97,6 +110,10 @@ fn Matcher.read_ending(edit self, all_lines: [Line], at: Size, label: [Word], us
       and @mismatches == old @mismatches + [:unknown_ending(at, was_open.last()?.at)]
   }
 
+  claim is_fair_step(all_lines, at, positions(was_open), positions(@open))
+  claim @mismatches
+    == old @mismatches + found_at(all_lines, at, positions(was_open), positions(@open))
+
   // No earlier report is lost.
   claim every mismatch in old @mismatches { @mismatches.has(mismatch) }
 
@@ -122,6 +139,7 @@ fn Matcher.abandon_from(edit self, first: Size, outer_ending: Size?) {
   require first <= @open.size
   claim @open == (old @open)[..first]
   claim @mismatches.size == (old @mismatches).size + (old @open).size - first
+  claim @mismatches == old @mismatches + abandoned(positions(old @open)[first..], outer_ending)
   claim every block in (old @open)[first..] { @mismatches.has(:left_open(block.at, outer_ending)) }
   claim every mismatch in old @mismatches { @mismatches.has(mismatch) }
 
@@ -147,7 +165,7 @@ spec fn missing_endings(all_lines: [Line]) -> Int {
   all_lines.count(line => line.kind == :header) - all_lines.count(line => line.kind == :ending)
 }
 
-spec fn positions(open: [OpenBlock]) -> List<Int> { open.map(block => Int(block.at)) }
+spec fn positions(open: [OpenBlock]) -> List<Size> { open.map(block => block.at) }
 
 spec fn knows_headers(open: [OpenBlock], all_lines: [Line]) -> Bool {
   every block in open { bytes_of(block.header) == said_at(all_lines, block.at) }

@@ -1,5 +1,6 @@
 // The form in which a closing line names the block that it ends.
 
+import ./accounts { is_told_by, tells }
 import ./hints
 import ./labels
 import ./lines { Line, ending_word }
@@ -14,7 +15,9 @@ pub fn read_rows(take all_lines: List<Line>) -> List<Row> {
   spec given = old all_lines
 
   claim succeeds == is_well_matched(given)
-  claim if fails refusal { not refusal.problems.is_empty() }
+  claim if fails refusal {
+    not refusal.problems.is_empty() and is_told_by(given, refusal.problems)
+  }
 
   mismatches = matching.find_mismatches(all_lines)
   if not mismatches.is_empty() {
@@ -60,6 +63,8 @@ fn spell_ending(label: [Word]) -> Text {
 }
 
 fn describe(all_lines: [Line], mismatch: Mismatch) -> Problem {
+  claim tells(all_lines, mismatch, result)
+
   match mismatch {
     :left_open(header, outer_ending) => {
       block = LeftOpen {

@@ -1,0 +1,154 @@
+// Says what it takes for a list of mismatches to be a full and true account of a file, for claims.
+// None of it runs. It leaves open which block an ending closes if its label fits several.
+
+import ./lines { Line }
+import ./matching { Mismatch }
+import ./nesting { fits, open_before }
+import ./problems { Problem }
+
+// A reading of a file lists the headers that are open before each line, and after the last.
+pub spec data Reading { open: List<List<Size>> }
+
+// Are these the problems of a true account, one for each of its mismatches?
+pub spec fn is_told_by(all_lines: [Line], problems: [Problem]) -> Bool {
+  any mismatches: List<Mismatch> {
+    is_account_of(all_lines, mismatches) and tell_each(all_lines, mismatches, problems)
+  }
+}
+
+pub spec fn tell_each(all_lines: [Line], mismatches: [Mismatch], problems: [Problem]) -> Bool {
+  problems.size == mismatches.size
+    and every at, mismatch in mismatches { tells(all_lines, mismatch, problems[at]) }
+}
+
+// Is the problem of the right kind, and does it give the right lines?
+pub spec fn tells(all_lines: [Line], mismatch: Mismatch, problem: Problem) -> Bool {
+  match mismatch {
+    :left_open(header, outer_ending) => problem.line == number_of(all_lines, header)
+      and problem.kind is :left_open(block)
+      and block.outer_ending?.line == number_of(all_lines, outer_ending)
+      and any at in header..min(outer_ending else all_lines.size, all_lines.size) {
+        block.after_line == all_lines[at].last_number
+      }
+    :unknown_ending(ending, innermost) => problem.line == number_of(all_lines, ending)
+      and problem.kind is :unknown_ending(unknown)
+      and unknown.innermost?.line == number_of(all_lines, innermost)
+  }
+}
+
+spec fn number_of(all_lines: [Line], at: Size?) -> Size? { all_lines.get(try at)?.number }
+
+// Are these just the mismatches that some fair reading comes upon, in order?
+pub spec fn is_account_of(all_lines: [Line], mismatches: [Mismatch]) -> Bool {
+  any reading: Reading { explains(all_lines, reading.open, mismatches) }
+}
+
+pub spec fn explains(all_lines: [Line], open: [List<Size>], mismatches: [Mismatch]) -> Bool {
+  open.size == all_lines.size + 1
+    and is_fair(all_lines, open)
+    and mismatches == found_in(all_lines, open) + abandoned(open[all_lines.size], none)
+}
+
+pub spec fn is_fair(all_lines: [Line], open: [List<Size>]) -> Bool {
+  1 <= open.size <= all_lines.size + 1
+    and open[0].is_empty()
+    and every at in 0..open.size - 1 { is_fair_step(all_lines, at, open[at], open[at + 1]) }
+}
+
+// An ending closes a block that it fits and all those inside it, unless it fits none.
+pub spec fn is_fair_step(all_lines: [Line], at: Int, before: [Size], after: [Size]) -> Bool {
+  line = all_lines.get(at) else return false
+  match line.kind {
+    :header =>
+      after.size == before.size + 1 and before.is_prefix_of(after) and after[before.size] == at
+    :ending if before.any(header => fits(all_lines, at, header)) => after.size < before.size
+      and after.is_prefix_of(before)
+      and fits(all_lines, at, before[after.size])
+    else => after == before
+  }
+}
+
+pub spec fn found_in(all_lines: [Line], open: [List<Size>]) -> List<Mismatch> {
+  at = Size.of(open.size - 2) else return []
+  found_in(all_lines, open[..at + 1]) + found_at(all_lines, at, open[at], open[at + 1])
+}
+
+pub spec fn found_at(all_lines: [Line], at: Size, before: [Size], after: [Size]) -> List<Mismatch> {
+  if all_lines.get(at)?.kind != :ending { return [] }
+  if after.size >= before.size { return [:unknown_ending(at, before.last())] }
+  abandoned(before[after.size + 1..], at)
+}
+
+pub spec fn abandoned(headers: [Size], outer_ending: Size?) -> List<Mismatch> {
+  headers.reversed().map(header => Mismatch.left_open(header, outer_ending))
+}
+
+pub proof fn is_account_by(all_lines: [Line], reading: Reading, mismatches: [Mismatch]) {
+  require explains(all_lines, reading.open, mismatches)
+  claim is_account_of(all_lines, mismatches)
+}
+
+// Up to the first mismatch, this doesn't depend on the reading, so long as no label was ambiguous.
+// An ending that names an outer block reports each open block that's inside all those it could
+// name.
+pub proof fn inner_blocks_are_reported(
+  all_lines: [Line],
+  mismatches: [Mismatch],
+  ending: Size,
+  level: Size,
+) {
+  spec open = open_before(all_lines, ending)
+
+  require is_account_of(all_lines, mismatches)
+  require all_lines.get(ending)?.kind == :ending and is_plain_up_to(all_lines, ending)
+  require level < open.size and open.any(header => fits(all_lines, ending, header))
+  require not open[level..].any(header => fits(all_lines, ending, header))
+
+  claim mismatches.any(
+    mismatch => mismatch is :left_open(header, outer_ending)
+      and header == open[level]
+      and outer_ending == ending
+  )
+
+  prove every reading: Reading {
+    if explains(all_lines, reading.open, mismatches) {
+      mismatches.any(
+        mismatch => mismatch is :left_open(header, outer_ending)
+          and header == open[level]
+          and outer_ending == ending
+      )
+    }
+  } by {
+    follows_nesting(all_lines, reading.open, ending)
+    keeps_reports(all_lines, reading.open, ending)
+    prove found_at(all_lines, ending, reading.open[ending], reading.open[ending + 1])
+      .has(:left_open(reading.open[ending][level], ending))
+  }
+}
+
+// Does each ending so far fit the innermost open block, and no other?
+pub spec fn is_plain_up_to(all_lines: [Line], end: Int) -> Bool {
+  every at in 0..min(end, all_lines.size) {
+    if all_lines[at].kind == :ending {
+      open = open_before(all_lines, at)
+      not open.is_empty()
+        and every level, header in open { fits(all_lines, at, header) == (level == open.size - 1) }
+    }
+  }
+}
+
+proof fn follows_nesting(all_lines: [Line], open: [List<Size>], end: Int) {
+  require is_fair(all_lines, open), 0 <= end < open.size, is_plain_up_to(all_lines, end)
+  claim open[end] == open_before(all_lines, end)
+
+  if end > 0 { follows_nesting(all_lines, open, end - 1) }
+}
+
+proof fn keeps_reports(all_lines: [Line], open: [List<Size>], at: Size) {
+  require at + 1 < open.size <= all_lines.size + 1, all_lines.size <= 1 << 56
+  claim every mismatch in found_at(all_lines, at, open[at], open[at + 1]) {
+    found_in(all_lines, open).has(mismatch)
+  }
+
+  if at + 2 < open.size { keeps_reports(all_lines, open[..open.size - 1], at) }
+}
