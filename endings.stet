@@ -2,6 +2,7 @@
 
 import ./src/accounts { is_told_by }
 import ./src/contents
+import ./src/indentation { is_well_indented }
 import ./src/indented
 import ./src/labels
 import ./src/lines { Line }
@@ -37,12 +38,11 @@ export fn to_indented(source: Str) -> Text fails Refusal { convert(source, :name
 
 // Lists what's wrong with a program. The list is empty if the program can be converted.
 export fn check(source: Str, form: Form) -> List<Problem> {
-  // In the named form, the labels alone decide whether the endings match.
-  claim if form == :named and lines_of(source) is some(all_lines) {
-    result.is_empty() == is_well_matched(all_lines)
-  }
+  // A file gets a problem only if it has a mistake, and then it always does.
+  claim result.is_empty() == is_valid(source, form)
 
-  // If they don't, the caller hears of each block that's left open and each unknown ending.
+  // If the endings don't match, the caller hears of each block that's left open and each unknown
+  // ending.
   claim if form == :named and lines_of(source) is some(all_lines) and not result.is_empty() {
     is_told_by(all_lines, result)
   }
@@ -112,5 +112,14 @@ spec fn lines_of(source: Str) -> List<Line>? {
     all_lines
   } else {
     none
+  }
+}
+
+// In the named form, this is decided by the labels alone.
+spec fn is_valid(source: Str, form: Form) -> Bool {
+  all_lines = lines_of(source) else return false
+  match form {
+    :indented => is_well_indented(all_lines)
+    :named => is_well_matched(all_lines)
   }
 }

@@ -1,16 +1,39 @@
 // The form in which indentation says where a block ends.
 
+import ./indentation {
+  first_code, holds, is_allowed, is_open, is_under, is_well_indented, keeps_comments, reaches,
+}
 import ./lines { Line, is_deeper }
 import ./problems { refusal }
-import ./tree { Row }
+import ./tree { Row, has_lines, is_inside, is_tree }
+
+part proofs/indented
 
 const usual_step = "    "
 
 // Stops at the first problem, since one missing colon would otherwise be reported on every line.
 pub fn read_rows(take all_lines: List<Line>) -> List<Row> {
+  spec given = old all_lines
+
+  claim succeeds == is_well_indented(given)
+  claim if fails refusal {
+    refusal.problems is [problem]
+      and any at, line in given { line.number == problem.line and not is_allowed(given, at) }
+  }
+
+  // A line is in just the blocks that hold it.
+  claim if succeeds {
+    has_lines(result, given) and is_tree(result) and shows_indentation(result, given)
+  }
+
   var rows = List<Row>(), open = List<OpenBlock>()
   var comment_depth: Size = 0  // Once a comment has left a block, the next can't go back in.
-  for line in take all_lines {
+  for at, line in take all_lines {
+    invariant has_lines(rows, given[..at]) and every row in 0..at { is_allowed(given, row) }
+    invariant every row in 0..at { rows[row].depth == reached_depth(given, row) }
+    invariant open == open_blocks(given, at) and comment_depth == commented_depth(given, at)
+
+    proof lines_up_as_allowed(given, at)
     match line.kind {
       :blank => rows.push(Row { line, depth: 0 })
       :comment => {
@@ -27,14 +50,23 @@ pub fn read_rows(take all_lines: List<Line>) -> List<Row> {
     }
   }
 
-  // A comment or a blank line can't end a block that goes on after it.
+  spec reached = rows
+  bridge_gaps(edit rows)
+  proof bridged_rows_are_right(reached, rows, given)
+  rows
+}
+
+// A comment or a blank line can't end a block that goes on after it.
+fn bridge_gaps(edit rows: List<Row>) {
+  claim is_bridged(old rows, rows, 0)
+
   for at in reverse 1..rows.size {
+    invariant is_bridged(old rows, rows, at - 1)
+
     if not rows[at - 1].line.is_code() {
       rows[at - 1].depth = max(rows[at - 1].depth, rows[at].depth)
     }
   }
-
-  rows
 }
 
 // Drops the endings. Indentation that already shows the tree is kept, and the rest is mended.
@@ -77,6 +109,8 @@ pub fn write(rows: [Row]) -> Text {
 type OpenBlock { header_indent: Str, body_indent: Str? = none }
 
 fn depth_by_indent(open: [OpenBlock], indent: Str) -> Size {
+  claim result == blocks_over(open, indent)
+
   innermost = open.find_last_where(block => is_deeper(indent, block.header_indent)) else return 0
   innermost + 1
 }
@@ -84,6 +118,11 @@ fn depth_by_indent(open: [OpenBlock], indent: Str) -> Size {
 // Closes the blocks that a line of code has left, and checks that it lines up with its neighbors.
 fn line_up(edit open: List<OpenBlock>, line: Line) {
   from line
+  claim succeeds == lines_up(old open, line.indent)
+  claim if succeeds { open == around_code(old open, line.indent) }
+  claim if fails refusal {
+    refusal.problems is [problem] and problem.line == line.number
+  }
 
   depth = depth_by_indent(open, line.indent)
   closes_a_block = depth < open.size
@@ -180,5 +219,11 @@ fn add_line(edit text: Text, line: Line, indent: Str) {
     } else {
       text.add(token.text)
     }
+  }
+}
+
+pub spec fn shows_indentation(rows: [Row], all_lines: [Line]) -> Bool {
+  every header in 0..rows.size, at in 0..rows.size {
+    is_inside(rows, header, at) == holds(all_lines, header, at)
   }
 }

@@ -5,9 +5,9 @@ import ./hints
 import ./labels
 import ./lines { Line, ending_word }
 import ./matching { Mismatch }
-import ./nesting { is_well_matched }
+import ./nesting { is_well_matched, open_before }
 import ./problems { LeftOpen, Problem, Quote, Refusal, UnknownEnding }
-import ./tree { Row }
+import ./tree { Row, has_lines }
 import ./words { Word }
 
 // Reports every mismatch, in the order that a reader would come upon them.
@@ -19,18 +19,25 @@ pub fn read_rows(take all_lines: List<Line>) -> List<Row> {
     not refusal.problems.is_empty() and is_told_by(given, refusal.problems)
   }
 
+  // A line is in just the blocks that are open both before it and after it.
+  claim if succeeds { has_lines(result, given) and shows_endings(result, given) }
+
   mismatches = matching.find_mismatches(all_lines)
   if not mismatches.is_empty() {
     fail Refusal { problems: mismatches.map(mismatch => describe(all_lines, mismatch)) }
   }
 
   var rows = List<Row>(), depth: Size = 0
-  for line in take all_lines {
+  for at, line in take all_lines {
+    invariant depth == open_before(given, at).size and has_lines(rows, given[..at])
+    invariant every row in 0..at { rows[row].depth == depth_of(given, row) }
+
     if line.kind == :ending { depth -= 1 }
     rows.push(Row { line, depth })
     if line.kind == :header { depth += 1 }
   }
 
+  proof depths_show_endings(rows, given)
   rows
 }
 
@@ -90,4 +97,42 @@ fn quote(line: Line) -> Quote {
   said = words.of_line(line)
   text = if line.kind == :ending { spell_ending(said) } else { words.spell(said) }
   Quote { line: line.number, text }
+}
+
+pub spec fn shows_endings(rows: [Row], all_lines: [Line]) -> Bool {
+  every header in 0..rows.size, at in 0..rows.size {
+    tree.is_inside(rows, header, at)
+      == (open_before(all_lines, at).has(header) and open_before(all_lines, at + 1).has(header))
+  }
+}
+
+spec fn depth_of(all_lines: [Line], at: Int) -> Int {
+  min(open_before(all_lines, at).size, open_before(all_lines, at + 1).size)
+}
+
+proof fn depths_show_endings(rows: [Row], all_lines: [Line]) {
+  require has_lines(rows, all_lines), every at, row in rows { row.depth == depth_of(all_lines, at) }
+  claim shows_endings(rows, all_lines)
+
+  prove every header in 0..rows.size, at in 0..rows.size {
+    tree.is_inside(rows, header, at)
+      == (open_before(all_lines, at).has(header) and open_before(all_lines, at + 1).has(header))
+  } by {
+    stays_open(rows, all_lines, header, at)
+    stays_open(rows, all_lines, header, at + 1)
+  }
+}
+
+proof fn stays_open(rows: [Row], all_lines: [Line], header: Int, end: Int) {
+  spec open = open_before(all_lines, end)
+
+  require has_lines(rows, all_lines), every at, row in rows { row.depth == depth_of(all_lines, at) }
+  require 0 <= header < rows.size, 0 <= end <= rows.size
+
+  claim open.has(header)
+    == (rows[header].line.kind == :header
+      and (header == end - 1 or tree.is_inside(rows, header, end - 1)))
+  claim every level, at in open { rows[at].depth == level }
+
+  if end > 0 { stays_open(rows, all_lines, header, end - 1) }
 }

@@ -40,3 +40,26 @@ pub fn blocks(rows: [Row]) -> List<Block> {
   for closed in open { found[closed].last_line = previous_line }
   found
 }
+
+// The rest is for claims.
+
+// Is the row at `at` inside the block that the row at `header` opens?
+pub spec fn is_inside(rows: [Row], header: Int, at: Int) -> Bool {
+  0 <= header < at < rows.size
+    and rows[header].line.kind == :header
+    and every row in header + 1..at + 1 { rows[row].depth > rows[header].depth }
+}
+
+// Do the depths start at 0, and rise only by one, just after a header?
+pub spec fn is_tree(rows: [Row]) -> Bool {
+  every at in 0..rows.size { rows[at].depth <= depth_after(rows, at - 1) }
+}
+
+pub spec fn depth_after(rows: [Row], at: Int) -> Int {
+  row = rows.get(at) else return 0
+  if row.line.kind == :header { row.depth + 1 } else { row.depth }
+}
+
+pub spec fn has_lines(rows: [Row], all_lines: [Line]) -> Bool {
+  rows.size == all_lines.size and every at, row in rows { row.line == all_lines[at] }
+}

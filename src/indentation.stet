@@ -1,0 +1,70 @@
+// Says which lines a block of the indented form holds, for claims. None of it runs, and it keeps no
+// stack of open blocks as the reader does. Each number is a position in the list of lines.
+
+import ./lines { Line }
+
+// A block holds each line that it reaches, and any comments and blank lines on the way there.
+pub spec fn holds(all_lines: [Line], header: Int, at: Int) -> Bool {
+  header < at and any last in at..all_lines.size { reaches(all_lines, header, last) }
+}
+
+// Are all of the code, and the comments that follow the last of it, deeper than the header?
+pub spec fn reaches(all_lines: [Line], header: Int, last: Int) -> Bool {
+  header < last < all_lines.size
+    and is_open(all_lines, header, last + 1)
+    and all_lines[last].kind != :blank
+    and keeps_comments(all_lines, header, last + 1)
+}
+
+// Is it a header, and is all of the code from there up to `end` deeper than it?
+pub spec fn is_open(all_lines: [Line], header: Int, end: Int) -> Bool {
+  0 <= header < end <= all_lines.size
+    and all_lines[header].kind == :header
+    and every at in header + 1..end {
+      if all_lines[at].is_code() { is_under(all_lines[at].indent, all_lines[header].indent) }
+    }
+}
+
+// Are the comments between the last code and `end` all deeper than the header?
+pub spec fn keeps_comments(all_lines: [Line], header: Int, end: Int) -> Bool {
+  line = all_lines.get(end - 1) else return true
+  outer = all_lines.get(header) else return false
+  line.is_code()
+    or (keeps_comments(all_lines, header, end - 1)
+      and (line.kind == :blank or is_under(line.indent, outer.indent)))
+}
+
+pub spec fn is_under(indent: [u8], outer: [u8]) -> Bool {
+  outer.is_prefix_of(indent) and outer.size != indent.size
+}
+
+pub spec fn is_well_indented(all_lines: [Line]) -> Bool {
+  every at in 0..all_lines.size { is_allowed(all_lines, at) }
+}
+
+// Code starts at the margin, or else lines up with the first code of the innermost block it's in.
+pub spec fn is_allowed(all_lines: [Line], at: Int) -> Bool {
+  line = all_lines.get(at) else return false
+  if line.kind == :ending { return false }
+  if not line.is_code() { return true }
+  header = innermost(all_lines, at, at) else return line.indent.is_empty()
+  line.indent == all_lines[first_code(all_lines, header, at) else at].indent
+}
+
+// The last header before `end` whose block holds the code at `at`.
+pub spec fn innermost(all_lines: [Line], at: Int, end: Int) -> Int? {
+  claim if result is some(header) { 0 <= header < end and is_open(all_lines, header, at + 1) }
+  claim every later in (result else -1) + 1..end { not is_open(all_lines, later, at + 1) }
+
+  if end <= 0 { return none }
+  if is_open(all_lines, end - 1, at + 1) { end - 1 } else { innermost(all_lines, at, end - 1) }
+}
+
+// The first code between a header and `end`.
+pub spec fn first_code(all_lines: [Line], header: Int, end: Int) -> Int? {
+  claim if result is some(at) { 0 <= at < all_lines.size }
+
+  if not 0 <= header < end - 1 < all_lines.size { return none }
+  first_code(all_lines, header, end - 1)
+    else if all_lines[end - 1].is_code() { end - 1 } else { none }
+}

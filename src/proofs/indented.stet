@@ -1,0 +1,230 @@
+// Why the reader of the indented form puts each line in the right blocks. First come the reader's
+// steps as functions, and then the lemmas that tie those to indentation.stet, which has no stack.
+
+part of indented
+
+spec fn blocks_over(open: [OpenBlock], indent: [u8]) -> Int {
+  claim 0 <= result <= open.size
+  claim result == 0 or is_under(indent, open[result - 1].header_indent)
+  claim every level in result..open.size { not is_under(indent, open[level].header_indent) }
+
+  (open.find_last_where(block => is_under(indent, block.header_indent)) else -1) + 1
+}
+
+spec fn lines_up(open: [OpenBlock], indent: Str) -> Bool {
+  innermost = open.get(blocks_over(open, indent) - 1) else return indent == ""
+  indent == (innermost.body_indent else indent)
+}
+
+spec fn around_code(open: [OpenBlock], indent: Str) -> List<OpenBlock> {
+  claim result.size == blocks_over(open, indent)
+
+  depth = blocks_over(open, indent)
+  innermost = open.get(depth - 1) else return []
+  open[..depth - 1] + [OpenBlock { ..innermost, body_indent: innermost.body_indent else indent }]
+}
+
+spec fn open_blocks(all_lines: [Line], end: Int) -> List<OpenBlock> {
+  line = all_lines.get(end - 1) else return []
+  open = open_blocks(all_lines, end - 1)
+  if not line.is_code() { return open }
+  around_code(open, line.indent)
+    + if line.kind == :header { [OpenBlock { header_indent: line.indent }] } else { [] }
+}
+
+spec fn open_headers(all_lines: [Line], end: Int) -> List<Int> {
+  claim result.size == open_blocks(all_lines, end).size
+  claim every header in result { 0 <= header < min(end, all_lines.size) }
+
+  line = all_lines.get(end - 1) else return []
+  headers = open_headers(all_lines, end - 1)
+  if not line.is_code() { return headers }
+  headers[..blocks_over(open_blocks(all_lines, end - 1), line.indent)]
+    + if line.kind == :header { [end - 1] } else { [] }
+}
+
+spec fn commented_depth(all_lines: [Line], end: Int) -> Int {
+  claim 0 <= result <= open_blocks(all_lines, end).size
+
+  line = all_lines.get(end - 1) else return 0
+  open = open_blocks(all_lines, end)
+  if line.is_code() { return open.size }
+  depth = commented_depth(all_lines, end - 1)
+  if line.kind == :blank { depth } else { blocks_over(open[..depth], line.indent) }
+}
+
+// A line's depth before the gaps are bridged.
+spec fn reached_depth(all_lines: [Line], at: Int) -> Int {
+  line = all_lines.get(at) else return 0
+  if line.is_code() { return blocks_over(open_blocks(all_lines, at), line.indent) }
+  if line.kind == :blank { 0 } else { commented_depth(all_lines, at + 1) }
+}
+
+// From `start` on, a row with no code is as deep as the next. The rest are as they were.
+spec fn is_bridged(before: [Row], after: [Row], start: Int) -> Bool {
+  before.size == after.size and every at, row in before {
+    is_raised = start <= at < before.size - 1 and not row.line.is_code()
+    after[at].line == row.line
+      and after[at].depth == if is_raised { max(row.depth, after[at + 1].depth) } else { row.depth }
+  }
+}
+
+proof fn stack_has_indents(all_lines: [Line], end: Int) {
+  spec open = open_blocks(all_lines, end)
+
+  claim every level, header in open_headers(all_lines, end) {
+    open[level].header_indent == all_lines[header].indent
+      and reached_depth(all_lines, header) == level
+  }
+
+  claim every outer in 0..open.size, inner in outer + 1..open.size {
+    is_under(open[inner].header_indent, open[outer].header_indent)
+  }
+
+  if end > 0 { stack_has_indents(all_lines, end - 1) }
+}
+
+// A line that's deeper than one open header is deeper than all those outside it.
+proof fn depth_is_a_cut(all_lines: [Line], end: Int, size: Int, indent: [u8]) {
+  spec headers = open_headers(all_lines, end)
+
+  require 0 <= size <= headers.size
+
+  claim every level in 0..size {
+    is_under(indent, all_lines[headers[level]].indent)
+      == (level < blocks_over(open_blocks(all_lines, end)[..size], indent))
+  }
+
+  stack_has_indents(all_lines, end)
+}
+
+proof fn stack_has_open_blocks(all_lines: [Line], end: Int, header: Int) {
+  require 0 <= end <= all_lines.size
+  claim is_open(all_lines, header, end)
+    == (open_headers(all_lines, end).get(reached_depth(all_lines, header)) == header)
+
+  if end > 0 {
+    stack_has_open_blocks(all_lines, end - 1, header)
+    stack_has_indents(all_lines, end)
+    depth_is_a_cut(
+      all_lines,
+      end - 1,
+      open_headers(all_lines, end - 1).size,
+      all_lines[end - 1].indent,
+    )
+  }
+}
+
+proof fn stack_is_in_order(all_lines: [Line], end: Int) {
+  spec headers = open_headers(all_lines, end)
+
+  claim every outer in 0..headers.size, inner in outer + 1..headers.size {
+    headers[outer] < headers[inner]
+  }
+}
+
+proof fn stack_has_bodies(all_lines: [Line], end: Int) {
+  spec open = open_blocks(all_lines, end)
+
+  claim every level, header in open_headers(all_lines, end) {
+    open[level].body_indent == all_lines.get(first_code(all_lines, header, end) else -1)?.indent
+  }
+
+  claim every level in 0..open.size - 1 { open[level].body_indent is not none }
+
+  if end > 0 { stack_has_bodies(all_lines, end - 1) }
+}
+
+proof fn lines_up_as_allowed(all_lines: [Line], at: Int) {
+  require 0 <= at < all_lines.size
+  claim if all_lines[at].kind is :statement | :header {
+    is_allowed(all_lines, at) == lines_up(open_blocks(all_lines, at), all_lines[at].indent)
+  }
+
+  if all_lines[at].is_code() {
+    stack_is_in_order(all_lines, at + 1)
+    stack_has_indents(all_lines, at + 1)
+    stack_has_bodies(all_lines, at)
+    found = indentation.innermost(all_lines, at, at)
+    last = open_headers(all_lines, at).get(reached_depth(all_lines, at) - 1)
+    stack_has_open_blocks(all_lines, at + 1, found else -1)
+    stack_has_open_blocks(all_lines, at + 1, last else -1)
+    prove found == last
+  }
+}
+
+proof fn comments_stay(all_lines: [Line], header: Int, end: Int) {
+  require is_open(all_lines, header, end)
+  claim keeps_comments(all_lines, header, end)
+    == (reached_depth(all_lines, header) < commented_depth(all_lines, end))
+
+  stack_has_open_blocks(all_lines, end, header)
+  if not all_lines[end - 1].is_code() {
+    comments_stay(all_lines, header, end - 1)
+    depth_is_a_cut(all_lines, end, commented_depth(all_lines, end - 1), all_lines[end - 1].indent)
+  }
+}
+
+proof fn depth_shows_reach(all_lines: [Line], header: Int, at: Int) {
+  require is_open(all_lines, header, at), at < all_lines.size
+  claim reaches(all_lines, header, at)
+    == (reached_depth(all_lines, at) > reached_depth(all_lines, header))
+
+  if all_lines[at].is_code() {
+    stack_has_open_blocks(all_lines, at, header)
+    depth_is_a_cut(all_lines, at, open_headers(all_lines, at).size, all_lines[at].indent)
+  } else {
+    comments_stay(all_lines, header, at + 1)
+  }
+}
+
+spec fn are_final(reached: [Row], rows: [Row], all_lines: [Line]) -> Bool {
+  has_lines(reached, all_lines)
+    and is_bridged(reached, rows, 0)
+    and every at, row in reached { row.depth == reached_depth(all_lines, at) }
+}
+
+proof fn depth_shows_hold(reached: [Row], rows: [Row], all_lines: [Line], header: Int, at: Int) {
+  decreases all_lines.size - at
+  require are_final(reached, rows, all_lines), is_open(all_lines, header, at), at < all_lines.size
+  claim holds(all_lines, header, at) == (rows[at].depth > rows[header].depth)
+
+  depth_shows_reach(all_lines, header, at)
+  prove holds(all_lines, header, at)
+    == (reaches(all_lines, header, at)
+      or (not all_lines[at].is_code() and holds(all_lines, header, at + 1)))
+  if not all_lines[at].is_code() and at + 1 < all_lines.size {
+    depth_shows_hold(reached, rows, all_lines, header, at + 1)
+  }
+}
+
+proof fn inside_is_held(reached: [Row], rows: [Row], all_lines: [Line], header: Int, at: Int) {
+  require are_final(reached, rows, all_lines), 0 <= header < at < all_lines.size
+  claim is_inside(rows, header, at) == holds(all_lines, header, at)
+
+  if at > header + 1 { inside_is_held(reached, rows, all_lines, header, at - 1) }
+  if is_open(all_lines, header, at) { depth_shows_hold(reached, rows, all_lines, header, at) }
+}
+
+proof fn depth_is_open(reached: [Row], rows: [Row], all_lines: [Line], at: Int) {
+  decreases all_lines.size - at
+  require are_final(reached, rows, all_lines), 0 <= at < all_lines.size
+  claim rows[at].depth <= open_blocks(all_lines, at).size
+
+  if at + 1 < all_lines.size { depth_is_open(reached, rows, all_lines, at + 1) }
+}
+
+proof fn bridged_rows_are_right(reached: [Row], rows: [Row], all_lines: [Line]) {
+  require are_final(reached, rows, all_lines)
+  claim is_tree(rows) and shows_indentation(rows, all_lines)
+
+  prove every at in 0..rows.size { rows[at].depth <= tree.depth_after(rows, at - 1) } by {
+    depth_is_open(reached, rows, all_lines, at)
+  }
+
+  prove every at in 0..rows.size, header in 0..at {
+    is_inside(rows, header, at) == holds(all_lines, header, at)
+  } by {
+    inside_is_held(reached, rows, all_lines, header, at)
+  }
+}
