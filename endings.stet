@@ -1,7 +1,7 @@
 // Converts a program between indentation and named closing lines, such as `end loop over rows`.
 
 import ./src/accounts { is_told_by }
-import ./src/contents
+import ./src/contents { comments, kept_in, shape, strings }
 import ./src/indentation { is_well_indented }
 import ./src/indented
 import ./src/labels
@@ -30,11 +30,23 @@ pub data Block {
 }
 
 // Converts an indented program to the named form, by adding an ending to each block.
-export fn to_named(source: Str) -> Text fails Refusal { convert(source, :indented, :named) }
+export fn to_named(source: Str) -> Text fails Refusal {
+  claim succeeds == is_valid(source, :indented)
+  claim if fails refusal { refusal.problems == check(source, :indented) }
+  claim if succeeds { is_same_program(source, :indented, result, :named) }
+
+  convert(source, :indented, :named)
+}
 
 // Converts a program with named endings to the indented form. Its own indentation doesn't have to
 // be right. A comment on an ending gets a line of its own.
-export fn to_indented(source: Str) -> Text fails Refusal { convert(source, :named, :indented) }
+export fn to_indented(source: Str) -> Text fails Refusal {
+  claim succeeds == is_valid(source, :named)
+  claim if fails refusal { refusal.problems == check(source, :named) }
+  claim if succeeds { is_same_program(source, :named, result, :indented) }
+
+  convert(source, :named, :indented)
+}
 
 // Lists what's wrong with a program. The list is empty if the program can be converted.
 export fn check(source: Str, form: Form) -> List<Problem> {
@@ -78,18 +90,20 @@ fn convert(source: Str, old_form: Form, new_form: Form) -> Text {
   (mark, program) = split_byte_order_mark(source)
   all_tokens = tokens.split(program)
   rows = read_rows(all_tokens, old_form)
-  converted = match new_form {
+  converted = mark + match new_form {
     :indented => indented.write(rows)
     :named => named.write(rows)
   }
 
   // The editor will save this over someone's work, so a bug here must stop the call.
   if not reads_back(converted, new_form, rows) { panic("converting would change the program") }
-  mark + converted
+  proof contents.nothing_is_lost(rows, rows_of(converted, new_form) else [])
+  converted
 }
 
 fn reads_back(converted: Str, form: Form, original: [Row]) -> Bool {
-  contents.are_same(original, read_rows(tokens.split(converted), form)) catch _ { false }
+  (_, program) = split_byte_order_mark(converted)
+  contents.are_same(original, read_rows(tokens.split(program), form)) catch _ { false }
 }
 
 fn read_rows(all_tokens: [Token], form: Form) -> List<Row> {
@@ -121,5 +135,35 @@ spec fn is_valid(source: Str, form: Form) -> Bool {
   match form {
     :indented => is_well_indented(all_lines)
     :named => is_well_matched(all_lines)
+  }
+}
+
+// Are both valid, with the same tree, comments, strings and other code?
+spec fn is_same_program(source: Str, old_form: Form, converted: Str, new_form: Form) -> Bool {
+  before = rows_of(source, old_form) else return false
+  after = rows_of(converted, new_form) else return false
+  shape(before) == shape(after)
+    and comments(before) == comments(after)
+    and strings(before) == strings(after)
+    and kept_in(before) == kept_in(after)
+}
+
+// The reader's rows, which are those that the language's rules call for.
+spec fn rows_of(source: Str, form: Form) -> List<Row>? {
+  claim if result is some(rows) {
+    is_valid(source, form)
+      and lines_of(source) is some(all_lines)
+      and tree.has_lines(rows, all_lines)
+      and tree.is_tree(rows)
+      and match form {
+        :indented => indented.shows_indentation(rows, all_lines)
+        :named => named.shows_endings(rows, all_lines)
+      }
+  }
+
+  all_lines = lines_of(source) else return none
+  match form {
+    :indented => if indented.read_rows(all_lines) returns rows { rows } else { none }
+    :named => if named.read_rows(all_lines) returns rows { rows } else { none }
   }
 }

@@ -54,6 +54,22 @@ test "a program with a problem isn't converted" {
   }
 }
 
+test "the read-back turns down a text that a faulty writer might give" {
+  all_tokens = tokens.split("a:\n  b \"c\"  # d\ne")
+  rows = read_rows(all_tokens, :indented)
+  expect reads_back("a:\nb \"c\" # d\nend a\ne", :named, rows)
+
+  wrong = each(
+    "a:\nb \"c\" # d\ne\nend a",
+    "a:\nb \"C\" # d\nend a\ne",
+    "a:\nb \"c\"\nend a\ne",
+    "a:\nb \"c\" # d\nend b\ne",
+    "a:\nb \"c # d\nend a\ne",
+  )
+
+  expect not reads_back(wrong, :named, rows)
+}
+
 test "check lists the problems, or none" {
   (indented_text, named_text) = each(pairs)
   expect check(indented_text, :indented) == [] and check(named_text, :named) == []

@@ -7,7 +7,7 @@ import ./lines { Line, ending_word }
 import ./matching { Mismatch }
 import ./nesting { is_well_matched, open_before }
 import ./problems { LeftOpen, Problem, Quote, Refusal, UnknownEnding }
-import ./tree { Row, has_lines }
+import ./tree { Row, has_lines, is_tree }
 import ./words { Word }
 
 // Reports every mismatch, in the order that a reader would come upon them.
@@ -20,7 +20,9 @@ pub fn read_rows(take all_lines: List<Line>) -> List<Row> {
   }
 
   // A line is in just the blocks that are open both before it and after it.
-  claim if succeeds { has_lines(result, given) and shows_endings(result, given) }
+  claim if succeeds {
+    has_lines(result, given) and is_tree(result) and shows_endings(result, given)
+  }
 
   mismatches = matching.find_mismatches(all_lines)
   if not mismatches.is_empty() {
@@ -112,7 +114,7 @@ spec fn depth_of(all_lines: [Line], at: Int) -> Int {
 
 proof fn depths_show_endings(rows: [Row], all_lines: [Line]) {
   require has_lines(rows, all_lines), every at, row in rows { row.depth == depth_of(all_lines, at) }
-  claim shows_endings(rows, all_lines)
+  claim is_tree(rows) and shows_endings(rows, all_lines)
 
   prove every header in 0..rows.size, at in 0..rows.size {
     tree.is_inside(rows, header, at)
