@@ -35,6 +35,13 @@ export fn to_named(source: Str) -> Text fails Refusal {
   claim if fails refusal { refusal.problems == check(source, :indented) }
   claim if succeeds { is_same_program(source, :indented, result, :named) }
 
+  // The result is the source with an ending added after each block, and no other change.
+  claim if succeeds and rows_of(source, :indented) is some(rows) {
+    (mark, _) = split_byte_order_mark(source)
+    source == mark + tree.text_of(rows)
+      and result == mark + named.written(rows, labels.choose(tree.blocks(rows)))
+  }
+
   convert(source, :indented, :named)
 }
 
@@ -107,11 +114,17 @@ fn reads_back(converted: Str, form: Form, original: [Row]) -> Bool {
 }
 
 fn read_rows(all_tokens: [Token], form: Form) -> List<Row> {
+  claim if succeeds { tree.text_of(result) == tokens.joined(all_tokens) }
+
   all_lines = lines.group(all_tokens)
-  match form {
+  spec given = all_lines
+  rows = match form {
     :indented => indented.read_rows(all_lines)
     :named => named.read_rows(all_lines)
   }
+
+  proof flat_map_same(rows, row => lines.text_of(row.line), given, line => lines.text_of(line))
+  rows
 }
 
 fn split_byte_order_mark(source: Str) -> (Str, Str) {

@@ -1,7 +1,7 @@
 // Groups tokens into logical lines, and says which of those are headers and endings.
 
 import ./problems { refusal }
-import ./tokens { Token }
+import ./tokens { Token, joined }
 
 pub type LineKind = blank | comment | statement | header | ending
 
@@ -22,8 +22,14 @@ pub const ending_word = "end"
 
 // There is always a last line, which is blank if the file ends in a line break.
 pub fn group(all_tokens: [Token]) -> List<Line> {
+  // Every byte of the tokens is in just one line, in order.
+  claim if succeeds { result.flat_map(line => text_of(line)) == joined(all_tokens) }
+
   var lines = List<Line>(), start = 0, number = 1, line_break: Str = ""
   loop {
+    invariant start <= all_tokens.size
+    invariant lines.flat_map(line => text_of(line)) + line_break == joined(all_tokens[..start])
+
     (size, last_number) = measure(all_tokens[start..], number)
     (indent, rest) = split_indent(all_tokens[start..start + size])
     kind = classify(rest, number)
@@ -106,3 +112,7 @@ fn classify(line: [Token], number: Size) -> LineKind {
   if first == last { fail refusal(number, :empty_header) }
   :header
 }
+
+// The rest is for claims.
+
+pub spec fn text_of(line: Line) -> [u8] { line.line_break + line.indent + joined(line.tokens) }

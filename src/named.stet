@@ -7,8 +7,10 @@ import ./lines { Line, ending_word }
 import ./matching { Mismatch }
 import ./nesting { is_well_matched, open_before }
 import ./problems { LeftOpen, Problem, Quote, Refusal, UnknownEnding }
-import ./tree { Row, has_lines, is_tree }
+import ./tree { Row, block_number, has_lines, is_inside, is_tree }
 import ./words { Word }
+
+part proofs/named
 
 // Reports every mismatch, in the order that a reader would come upon them.
 pub fn read_rows(take all_lines: List<Line>) -> List<Row> {
@@ -45,17 +47,23 @@ pub fn read_rows(take all_lines: List<Line>) -> List<Row> {
 
 // Adds an ending to each block of rows that have none, and changes nothing else.
 pub fn write(rows: [Row]) -> Text {
+  proved require is_tree(rows)
+  claim result
+    == with_endings(rows, labels.choose(tree.blocks(rows)), rows.size)
+      + endings_before(rows, labels.choose(tree.blocks(rows)), rows.size)
+
   chosen = labels.choose(tree.blocks(rows))
   line_break = if rows.size > 1 { rows[1].line.line_break } else { "\n" }
 
   var text = "", headers_written = 0
   var endings = List<Text>()  // These are for the open blocks, outermost first.
-  for Row { line, depth } in rows {
-    while endings.size > depth and endings.pop() is some(ending) { text.add(ending) }
+  for at, Row { line, depth } in rows {
+    invariant text == with_endings(rows, chosen, at) and headers_written == block_number(rows, at)
+    invariant endings.map(ending => ending.bytes) == waiting(rows, chosen, at)
 
-    text.add(line.line_break)
-    text.add(line.indent)
-    for token in line.tokens { text.add(token.text) }
+    proof closes_what_ends(rows, chosen, at)
+    close_blocks(edit text, edit endings, depth)
+    add_line(edit text, line)
 
     if line.kind == :header {
       endings.push("{line_break}{line.indent}{spell_ending(chosen[headers_written])}")
@@ -63,11 +71,37 @@ pub fn write(rows: [Row]) -> Text {
     }
   }
 
-  while endings.pop() is some(ending) { text.add(ending) }
+  proof closes_what_ends(rows, chosen, rows.size)
+  close_blocks(edit text, edit endings, 0)
   text
 }
 
+fn add_line(edit text: Text, line: Line) {
+  claim text == old text + lines.text_of(line)
+
+  text.add(line.line_break)
+  text.add(line.indent)
+  for token in line.tokens { text.add(token.text) }
+}
+
+// Writes the endings of all but the outermost `depth` blocks, the innermost first.
+fn close_blocks(edit text: Text, edit endings: List<Text>, depth: Size) {
+  spec kept = min(depth, (old endings).size)
+
+  claim endings == (old endings)[..kept]
+  claim text == old text + inside_out((old endings).map(ending => ending.bytes)[kept..])
+
+  while endings.size > depth and endings.pop() is some(ending) {
+    invariant kept <= endings.size and endings.is_prefix_of(old endings)
+    invariant text == old text + inside_out((old endings).map(each => each.bytes)[endings.size..])
+
+    text.add(ending)
+  }
+}
+
 fn spell_ending(label: [Word]) -> Text {
+  claim result == spelled_ending(label)
+
   if label.is_empty() { ending_word } else { "{ending_word} {words.spell(label)}" }
 }
 
@@ -103,38 +137,50 @@ fn quote(line: Line) -> Quote {
 
 pub spec fn shows_endings(rows: [Row], all_lines: [Line]) -> Bool {
   every header in 0..rows.size, at in 0..rows.size {
-    tree.is_inside(rows, header, at)
+    is_inside(rows, header, at)
       == (open_before(all_lines, at).has(header) and open_before(all_lines, at + 1).has(header))
   }
 }
 
-spec fn depth_of(all_lines: [Line], at: Int) -> Int {
-  min(open_before(all_lines, at).size, open_before(all_lines, at + 1).size)
+// The rows as they were, each after the endings of the blocks that stop short of it.
+pub spec fn written(rows: [Row], chosen: [List<Word>]) -> [u8] {
+  with_endings(rows, chosen, rows.size) + endings_before(rows, chosen, rows.size)
 }
 
-proof fn depths_show_endings(rows: [Row], all_lines: [Line]) {
-  require has_lines(rows, all_lines), every at, row in rows { row.depth == depth_of(all_lines, at) }
-  claim is_tree(rows) and shows_endings(rows, all_lines)
-
-  prove every header in 0..rows.size, at in 0..rows.size {
-    tree.is_inside(rows, header, at)
-      == (open_before(all_lines, at).has(header) and open_before(all_lines, at + 1).has(header))
-  } by {
-    stays_open(rows, all_lines, header, at)
-    stays_open(rows, all_lines, header, at + 1)
-  }
+spec fn with_endings(rows: [Row], chosen: [List<Word>], end: Int) -> [u8] {
+  row = rows.get(end - 1) else return []
+  with_endings(rows, chosen, end - 1)
+    + endings_before(rows, chosen, end - 1)
+    + lines.text_of(row.line)
 }
 
-proof fn stays_open(rows: [Row], all_lines: [Line], header: Int, end: Int) {
-  spec open = open_before(all_lines, end)
+// The endings of the blocks whose last row is just before `at`, the innermost first.
+spec fn endings_before(rows: [Row], chosen: [List<Word>], at: Int) -> [u8] {
+  ended = range_list(0, at)
+    .filter(header => lasts_until(rows, header, at) and not is_inside(rows, header, at))
+  inside_out(ended.map(header => ending_of(rows, chosen, header)))
+}
 
-  require has_lines(rows, all_lines), every at, row in rows { row.depth == depth_of(all_lines, at) }
-  require 0 <= header < rows.size, 0 <= end <= rows.size
+spec fn lasts_until(rows: [Row], header: Int, end: Int) -> Bool {
+  (header == end - 1 and rows.get(header)?.line.kind == :header) or is_inside(rows, header, end - 1)
+}
 
-  claim open.has(header)
-    == (rows[header].line.kind == :header
-      and (header == end - 1 or tree.is_inside(rows, header, end - 1)))
-  claim every level, at in open { rows[at].depth == level }
+// A block's ending is a line of its own, which lines up with its header and has its label.
+spec fn ending_of(rows: [Row], chosen: [List<Word>], header: Int) -> [u8] {
+  line_break = rows.get(1)?.line.line_break else "\n"
+  line_break
+    + (rows.get(header)?.line.indent else "")
+    + spelled_ending(label_of(rows, chosen, header))
+}
 
-  if end > 0 { stays_open(rows, all_lines, header, end - 1) }
+pub spec fn label_of(rows: [Row], chosen: [List<Word>], header: Int) -> [Word] {
+  chosen.get(block_number(rows, header)) else []
+}
+
+pub spec fn spelled_ending(label: [Word]) -> [u8] {
+  if label.is_empty() { "end" } else { "end " + words.spelled(label) }
+}
+
+spec fn inside_out(endings: [List<u8>]) -> [u8] {
+  if endings.is_empty() { [] } else { inside_out(endings[1..]) + endings[0] }
 }

@@ -23,7 +23,7 @@ const line_break_bytes = ascii_set("\r\n")
 
 pub fn split(source: Str) -> List<Token> {
   // Every byte of the source is in just one token, in order.
-  claim if succeeds { result.flat_map(token => token.text.bytes) == source.bytes }
+  claim if succeeds { joined(result) == source.bytes }
 
   var tokens = List<Token>(), at = 0
   while at < source.size {
@@ -102,3 +102,7 @@ fn string_size(rest: Str) -> Int? {
 
   none
 }
+
+// The rest is for claims.
+
+pub spec fn joined(tokens: [Token]) -> [u8] { tokens.flat_map(token => token.text.bytes) }

@@ -2,7 +2,7 @@
 // lines with depths, so that no nesting is too deep for the caller's stack.
 
 import ./lines { Line }
-import ./words { Word }
+import ./words { Word, bytes_of, said_by }
 
 pub data Row {
   line: Line,
@@ -20,8 +20,12 @@ pub data Block {
 
 // Lists the blocks in the order of their headers.
 pub fn blocks(rows: [Row]) -> List<Block> {
+  claim are_blocks_of(result, rows)
+
   var found = List<Block>(), open = List<Size>(), previous_line: Size = 0
-  for Row { line, depth } in rows {
+  for at, Row { line, depth } in rows {
+    invariant are_blocks_of(found, rows[..at])
+
     if line.kind == :blank { continue }
 
     while open.size > depth and open.pop() is some(closed) {
@@ -63,3 +67,20 @@ pub spec fn depth_after(rows: [Row], at: Int) -> Int {
 pub spec fn has_lines(rows: [Row], all_lines: [Line]) -> Bool {
   rows.size == all_lines.size and every at, row in rows { row.line == all_lines[at] }
 }
+
+// Is there a block for each header, in order, with its words, its depth and its first line?
+pub spec fn are_blocks_of(found: [Block], rows: [Row]) -> Bool {
+  headers = rows.filter(row => row.line.kind == :header)
+  found.size == headers.size and every at, block in found {
+    bytes_of(block.header) == said_by(headers[at].line)
+      and block.depth == headers[at].depth
+      and block.first_line == headers[at].line.number
+  }
+}
+
+// Where the block that a row opens comes in the list of blocks.
+pub spec fn block_number(rows: [Row], header: Int) -> Int {
+  rows[..header.clamp(0, rows.size)].count(row => row.line.kind == :header)
+}
+
+pub spec fn text_of(rows: [Row]) -> [u8] { rows.flat_map(row => lines.text_of(row.line)) }

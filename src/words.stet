@@ -33,8 +33,12 @@ pub fn of_line(line: Line) -> List<Word> {
 
 // Writes the words on one line, in a way that reads back as the same words.
 pub fn spell(words: [Word]) -> Text {
+  claim result == spelled(words)
+
   var text = ""
   for at, word in words {
+    invariant text == spelled(words[..at])
+
     if at > 0 and needs_space(words[at - 1], word) { text.add(" ") }
     text.add(word.text)
   }
@@ -113,6 +117,13 @@ spec fn as_word(token: [u8]) -> [u8] {
   rest = token[3..]
   inside = if rest.ends_with(triple_quote) { rest[..rest.size - 3] } else { rest }
   "\"" + inside.replace(`\`, `\\`).replace(`"`, `\"`).replace("\r", `\r`).replace("\n", `\n`) + "\""
+}
+
+pub spec fn spelled(words: [Word]) -> [u8] {
+  word = words.last() else return []
+  before = words[..words.size - 1]
+  is_spaced = before.last() is some(last) and needs_space(last, word)
+  spelled(before) + (if is_spaced { " " } else { "" }) + word.text
 }
 
 pub proof fn compare_by_bytes(label: [Word], header: [Word]) {
