@@ -38,8 +38,10 @@ export fn to_named(source: Str) -> Text fails Refusal {
   // The result is the source with an ending added after each block, and no other change.
   claim if succeeds and rows_of(source, :indented) is some(rows) {
     (mark, _) = split_byte_order_mark(source)
+    chosen = labels.choose(tree.blocks(rows))
     source == mark + tree.text_of(rows)
-      and result == mark + named.written(rows, labels.choose(tree.blocks(rows)))
+      and result == mark + named.written(rows, chosen)
+      and named.name_their_blocks(rows, chosen)
   }
 
   convert(source, :indented, :named)
@@ -73,6 +75,19 @@ export fn check(source: Str, form: Form) -> List<Problem> {
 
 // Lists a program's blocks, in the order of their headers.
 export fn outline(source: Str, form: Form) -> List<Block> fails Refusal {
+  claim succeeds == is_valid(source, form)
+
+  // It has each block, with the label that `to_named` writes for it.
+  claim if succeeds and rows_of(source, form) is some(rows) {
+    headers = rows.filter(row => row.line.kind == :header)
+    written = labels.choose(tree.blocks(rows))
+    result.size == headers.size and every at, block in result {
+      block.depth == headers[at].depth
+        and block.first_line == headers[at].line.number
+        and block.label == words.spelled(written[at])
+    }
+  }
+
   (_, program) = split_byte_order_mark(source)
   blocks = tree.blocks(read_rows(tokens.split(program), form))
   chosen = labels.choose(blocks)

@@ -14,6 +14,7 @@ pub fn choose(blocks: [Block]) -> List<List<Word>> {
   // Each label is the start of its own header.
   claim result.size == blocks.size
   claim every at in 0..blocks.size { is_start_of(result[at], blocks[at].header) }
+  claim every at in 0..blocks.size { result[at].is_empty() == blocks[at].header.is_empty() }
 
   // Nested blocks with different headers get different labels.
   claim every outer in 0..blocks.size, inner in 0..blocks.size {
@@ -38,7 +39,7 @@ pub fn choose(blocks: [Block]) -> List<List<Word>> {
 
 // Finds the first natural place to cut a header that keeps at least `needed` of its words.
 fn label_size(header: [Word], needed: Int, all_headers: Set<List<Text>>) -> Size {
-  claim min(needed, header.size) <= result <= header.size
+  claim min(max(needed, 1), header.size) <= result <= header.size
 
   if header.count(word => is_spoken(word)) <= longest_uncut_header { return header.size }
 
@@ -107,7 +108,7 @@ fn is_pause(last: Word, next: Word, spoken: Int) -> Bool {
 }
 
 // Is `inner` inside `outer`, at any depth, and with another header?
-spec fn are_rivals(blocks: [Block], outer: Int, inner: Int) -> Bool {
+pub spec fn are_rivals(blocks: [Block], outer: Int, inner: Int) -> Bool {
   0 <= outer < inner < blocks.size
     and (every at in outer + 1..inner + 1 { blocks[at].depth > blocks[outer].depth })
     and not is_same(blocks[outer].header, blocks[inner].header)

@@ -8,7 +8,7 @@ import ./matching { Mismatch }
 import ./nesting { is_well_matched, open_before }
 import ./problems { LeftOpen, Problem, Quote, Refusal, UnknownEnding }
 import ./tree { Row, block_number, has_lines, is_inside, is_tree }
-import ./words { Word }
+import ./words { Word, bytes_of, said_by }
 
 part proofs/named
 
@@ -48,11 +48,13 @@ pub fn read_rows(take all_lines: List<Line>) -> List<Row> {
 // Adds an ending to each block of rows that have none, and changes nothing else.
 pub fn write(rows: [Row]) -> Text {
   proved require is_tree(rows)
-  claim result
-    == with_endings(rows, labels.choose(tree.blocks(rows)), rows.size)
-      + endings_before(rows, labels.choose(tree.blocks(rows)), rows.size)
+
+  // Each block gets its own label, just after its last row.
+  claim result == written(rows, labels.choose(tree.blocks(rows)))
+  claim name_their_blocks(rows, labels.choose(tree.blocks(rows)))
 
   chosen = labels.choose(tree.blocks(rows))
+  proof labels_name_their_blocks(rows, tree.blocks(rows), chosen)
   line_break = if rows.size > 1 { rows[1].line.line_break } else { "\n" }
 
   var text = "", headers_written = 0
@@ -171,6 +173,24 @@ spec fn ending_of(rows: [Row], chosen: [List<Word>], header: Int) -> [u8] {
   line_break
     + (rows.get(header)?.line.indent else "")
     + spelled_ending(label_of(rows, chosen, header))
+}
+
+// Does each label close its own block, and differ from that of any other header around it?
+pub spec fn name_their_blocks(rows: [Row], chosen: [List<Word>]) -> Bool {
+  every header in 0..rows.size {
+    if rows[header].line.kind == :header { names_its_block(rows, chosen, header) }
+  }
+}
+
+spec fn names_its_block(rows: [Row], chosen: [List<Word>], header: Int) -> Bool {
+  row = rows.get(header) else return false
+  said = said_by(row.line)
+  label = bytes_of(label_of(rows, chosen, header))
+  label.is_prefix_of(said) and label.is_empty() == said.is_empty() and every outer in 0..header {
+    if is_inside(rows, outer, header) and said_by(rows[outer].line) != said {
+      label != said_by(rows[outer].line) and label != bytes_of(label_of(rows, chosen, outer))
+    }
+  }
 }
 
 pub spec fn label_of(rows: [Row], chosen: [List<Word>], header: Int) -> [Word] {

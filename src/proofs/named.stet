@@ -105,3 +105,64 @@ proof fn closes_what_ends(rows: [Row], chosen: [List<Word>], at: Int) {
   split_by_row(rows, at, at)
   cut_by_depth(rows, unended(rows, at), 0, depth)
 }
+
+spec fn header_rows(rows: [Row]) -> List<Row> { rows.filter(row => row.line.kind == :header) }
+
+proof fn header_has_a_block(rows: [Row], header: Int) {
+  require rows.get(header)?.line.kind == :header
+  claim header_rows(rows).get(block_number(rows, header)) == rows[header]
+
+  prove header_rows(rows)
+    == header_rows(rows[..header]) + [rows[header]] + header_rows(rows[header + 1..])
+}
+
+proof fn blocks_between_are_deeper(rows: [Row], outer: Int, last: Int) {
+  require last == outer or is_inside(rows, outer, last)
+  require rows.get(outer)?.line.kind == :header
+  claim block_number(rows, outer) < block_number(rows, last + 1) <= header_rows(rows).size
+  claim every at in block_number(rows, outer) + 1..block_number(rows, last + 1) {
+    header_rows(rows)[at].depth > rows[outer].depth
+  }
+
+  if last > outer { blocks_between_are_deeper(rows, outer, last - 1) }
+  if rows[last].line.kind == :header { header_has_a_block(rows, last) }
+}
+
+proof fn nested_rows_are_rivals(rows: [Row], blocks: [tree.Block], outer: Int, inner: Int) {
+  require tree.are_blocks_of(blocks, rows), is_inside(rows, outer, inner)
+  require rows[inner].line.kind == :header, said_by(rows[outer].line) != said_by(rows[inner].line)
+  claim labels.are_rivals(blocks, block_number(rows, outer), block_number(rows, inner))
+
+  header_has_a_block(rows, outer)
+  header_has_a_block(rows, inner)
+  blocks_between_are_deeper(rows, outer, inner - 1)
+  words.compare_by_bytes(
+    blocks[block_number(rows, outer)].header,
+    blocks[block_number(rows, inner)].header,
+  )
+}
+
+proof fn labels_name_their_blocks(rows: [Row], blocks: [tree.Block], chosen: [List<Word>]) {
+  require tree.are_blocks_of(blocks, rows), chosen == labels.choose(blocks)
+  claim name_their_blocks(rows, chosen)
+
+  prove every header in 0..rows.size {
+    if rows[header].line.kind == :header { names_its_block(rows, chosen, header) }
+  } by {
+    header_has_a_block(rows, header)
+    at = block_number(rows, header)
+    words.compare_by_bytes(chosen[at], blocks[at].header)
+    prove every outer in 0..header {
+      if is_inside(rows, outer, header)
+          and said_by(rows[outer].line) != said_by(rows[header].line) {
+        bytes_of(chosen[at]) != said_by(rows[outer].line)
+          and bytes_of(chosen[at]) != bytes_of(label_of(rows, chosen, outer))
+      }
+    } by {
+      header_has_a_block(rows, outer)
+      nested_rows_are_rivals(rows, blocks, outer, header)
+      words.compare_by_bytes(chosen[at], blocks[block_number(rows, outer)].header)
+      words.compare_by_bytes(chosen[block_number(rows, outer)], chosen[at])
+    }
+  }
+}
