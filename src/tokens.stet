@@ -1,6 +1,7 @@
 // Splits a program into tokens. Spaces and comments are tokens too, so that nothing is lost.
 
 import unicode
+import ./lexicon { are_tokens, first_token, is_splittable, name_size, through_quote }
 import ./problems { refusal }
 
 pub type TokenKind =
@@ -25,13 +26,23 @@ pub fn split(source: Str) -> List<Token> {
   // Every byte of the source is in just one token, in order.
   claim if succeeds { joined(result) == source.bytes }
 
+  // Each comment, string and other token starts and stops where the language says.
+  claim succeeds == is_splittable(source)
+  claim if succeeds { are_tokens(result, "") }
+
   var tokens = List<Token>(), at = 0
   while at < source.size {
+    invariant 0 <= at <= source.size and joined(tokens) == source.bytes[..at]
+    invariant are_tokens(tokens, source.bytes[at..])
+    invariant is_splittable(source) == is_splittable(source.bytes[at..])
+
     (kind, size) = measure(source[at..]) catch Unreadable(e) {
       fail refusal(source[..at].count("\n") + 1, e.kind)
     }
 
-    tokens.push(Token { kind, text: source[at..at + size] })
+    token = Token { kind, text: source[at..at + size] }
+    proof lexicon.one_more(tokens, token, source.bytes[at + size..])
+    tokens.push(token)
     at += size
   }
 
@@ -50,6 +61,8 @@ type Unreadable { kind: problems.ProblemKind }
 
 // Returns the kind and the size of the token that `rest` starts with.
 fn measure(rest: Str) -> (TokenKind, Int) {
+  claim if succeeds { first_token(rest) == result } else { first_token(rest) is none }
+
   match rest[0] {
     ' ' | '\t' => (:space, rest.bytes.skip(0, blanks))
     '\n' => (:line_break, 1)
@@ -64,8 +77,20 @@ fn measure(rest: Str) -> (TokenKind, Int) {
 }
 
 fn measure_name_or_symbol(rest: Str) -> (TokenKind, Int) {
+  spec point = lexicon.first_point(rest) else 0
+
+  claim fails == (not rest.is_empty() and lexicon.is_unusual(point))
+  claim if succeeds {
+    result
+      == if name_size(rest) > 0 { (TokenKind.name, name_size(rest)) } else { (TokenKind.symbol, 1) }
+  }
+
   var size = 0
   for char in rest.chars {
+    invariant 0 <= size <= rest.size and _rest == rest.bytes[size..]
+    invariant name_size(rest) == size + name_size(_rest)
+    invariant size == 0 or not lexicon.is_unusual(point)
+
     // Such a character could pass for indentation or a line break, and put a line in the wrong
     // block unnoticed. Some scripts need invisible joiners, but only inside a name.
     if size == 0 and (is_space_like(char) or unicode.is_default_ignorable(char)) {
@@ -89,12 +114,19 @@ fn comment_size(rest: Str) -> Int { rest.find_in(line_break_bytes) else rest.siz
 
 // A triple-quoted string has no escapes, and may span lines. An ordinary one is the opposite.
 fn string_size(rest: Str) -> Int? {
+  require rest.starts_with("\"")
+  claim result == first_token(rest)?.1
+
   if rest.strip_prefix(triple_quote) is some(inside) {
     return (try inside.find_bytes(triple_quote)) + 2 * triple_quote.size
   }
 
   var is_escaped = false
   for at in 1..rest.size {
+    invariant if is_escaped { at > 1 and rest[at - 1] == '\\' }
+    invariant through_quote(rest.bytes[1..])
+      == lexicon.after_skipping(rest.bytes[1..], at - if is_escaped { 2 } else { 1 })
+
     if line_break_bytes.has(rest[at]) { return none }
     if rest[at] == '"' and not is_escaped { return at + 1 }
     is_escaped = rest[at] == '\\' and not is_escaped
