@@ -1,5 +1,8 @@
 // Groups tokens into logical lines, and says which of those are headers and endings.
 
+import ./grouping {
+  ends_in_backslash, is_first_line, is_line_of, is_lone_ending, kind_of, open_brackets,
+}
 import ./problems { refusal }
 import ./tokens { Token, joined }
 
@@ -25,15 +28,28 @@ pub fn group(all_tokens: [Token]) -> List<Line> {
   // Every byte of the tokens is in just one line, in order.
   claim if succeeds { result.flat_map(line => text_of(line)) == joined(all_tokens) }
 
+  // A line goes on just while it's continued, and is a header or an ending just if it should be.
+  claim if succeeds {
+    every line in result { is_line_of(all_tokens, line) }
+  }
+
+  claim if is_lone_ending(all_tokens) {
+    succeeds and result.size == 1 and result[0].kind == :ending and result[0].tokens == all_tokens
+  }
+
   var lines = List<Line>(), start = 0, number = 1, line_break: Str = ""
   loop {
     invariant start <= all_tokens.size
     invariant lines.flat_map(line => text_of(line)) + line_break == joined(all_tokens[..start])
+    invariant start == 0 or all_tokens[start - 1].kind == :line_break
+    invariant lines.is_empty() == (start == 0)
+      and every line in lines { is_line_of(all_tokens, line) }
 
     (size, last_number) = measure(all_tokens[start..], number)
     (indent, rest) = split_indent(all_tokens[start..start + size])
     kind = classify(rest, number)
     lines.push(Line { kind, number, last_number, line_break, indent, tokens: rest })
+    proof grouping.is_line_by(all_tokens, start, start + size, lines[lines.size - 1])
 
     next_break = all_tokens.get(start + size) else return lines
     line_break = next_break.text
@@ -58,9 +74,22 @@ type OpenBracket { text: Str, line: Size }
 
 // Returns how many tokens the first logical line has, and the number of the line that it ends on.
 fn measure(rest: [Token], first_number: Size) -> (Size, Size) {
+  claim if succeeds { is_first_line(rest, result.0) }
+  claim if is_lone_ending(rest) { succeeds }
+
   var number = first_number, brackets = List<OpenBracket>()
   var backslash_line: Size? = none  // It's set until code follows the backslash.
   for at, token in rest {
+    invariant open_brackets(rest[..at]) is some(open)
+      and open == brackets.map(each => each.text.bytes)
+    invariant ends_in_backslash(rest[..at]) == (backslash_line is not none)
+    invariant every done in 0..at {
+      not (rest[done].kind == :line_break and grouping.can_end(rest[..done]))
+    }
+
+    invariant if is_lone_ending(rest) { backslash_line is none }
+
+    proof if is_lone_ending(rest) { grouping.mistakes_stay(rest, at + 1) }
     if token.is_code() {
       if backslash_line == number { fail refusal(number, :stray_backslash) }
       backslash_line = none
@@ -99,6 +128,8 @@ fn split_indent(line: [Token]) -> (Str, [Token]) {
 }
 
 fn classify(line: [Token], number: Size) -> LineKind {
+  claim if succeeds { result == kind_of(line) } else { kind_of(line) == :header }
+
   first = line.find_where(token => token.is_code())
     else return if line.is_empty() { :blank } else { :comment }
   last = line.find_last_where(token => token.is_code()) else panic("the line has code")
