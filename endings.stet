@@ -9,6 +9,7 @@ import ./src/lines { Line }
 import ./src/named
 import ./src/nesting { is_well_matched }
 import ./src/problems { Problem, Refusal }
+import ./src/spelling
 import ./src/tokens { Token }
 import ./src/tree { Row }
 import ./src/words

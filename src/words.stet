@@ -82,7 +82,7 @@ fn on_one_line(token: Str) -> Text {
   "\"{escaped}\""
 }
 
-fn needs_space(before: Word, word: Word) -> Bool {
+pub fn needs_space(before: Word, word: Word) -> Bool {
   // Without a space, an empty string and the next one's quote would read as a triple quote.
   if before.kind == :string and word.kind == :string { return true }
   word.is_spaced and before.kind != :opening_bracket and word.kind != :closing_bracket
@@ -108,7 +108,7 @@ pub spec fn said_by(line: Line) -> List<List<u8>> {
   }
 }
 
-spec fn said_in(line: [Token]) -> List<List<u8>> {
+pub spec fn said_in(line: [Token]) -> List<List<u8>> {
   line.filter(token => token.is_code()).map(token => as_word(token.text))
 }
 
