@@ -5,6 +5,7 @@ import ./src/contents { comments, kept_in, shape, strings }
 import ./src/indentation { is_well_indented }
 import ./src/indented
 import ./src/labels
+import ./src/lexicon
 import ./src/lines { Line }
 import ./src/named
 import ./src/nesting { is_well_matched }
@@ -43,6 +44,7 @@ export fn to_named(source: Str) -> Text fails Refusal {
     source == mark + tree.text_of(rows)
       and result == mark + named.written(rows, chosen)
       and named.name_their_blocks(rows, chosen)
+      and every label in chosen { spelling.is_spellable(label) }
   }
 
   convert(source, :indented, :named)
@@ -131,9 +133,16 @@ fn reads_back(converted: Str, form: Form, original: [Row]) -> Bool {
 
 fn read_rows(all_tokens: [Token], form: Form) -> List<Row> {
   claim if succeeds { tree.text_of(result) == tokens.joined(all_tokens) }
+  claim if succeeds and lexicon.are_tokens(all_tokens, "") { tree.are_sound(result) }
 
   all_lines = lines.group(all_tokens)
   spec given = all_lines
+  prove every line in given {
+    if lexicon.are_tokens(all_tokens, "") { spelling.is_sound(line) }
+  } by {
+    spelling.real_lines_are_sound(all_tokens, line)
+  }
+
   rows = match form {
     :indented => indented.read_rows(all_lines)
     :named => named.read_rows(all_lines)

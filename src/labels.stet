@@ -1,6 +1,7 @@
 // Chooses how much of its header each block's ending repeats.
 
 import unicode
+import ./spelling { bracket_depth, is_spellable }
 import ./tree { Block }
 import ./words { Word, are_same, is_same, is_start_of }
 
@@ -15,6 +16,11 @@ pub fn choose(blocks: [Block]) -> List<List<Word>> {
   claim result.size == blocks.size
   claim every at in 0..blocks.size { is_start_of(result[at], blocks[at].header) }
   claim every at in 0..blocks.size { result[at].is_empty() == blocks[at].header.is_empty() }
+
+  // It's never cut where its ending couldn't be read back.
+  claim every at in 0..blocks.size {
+    if is_spellable(blocks[at].header) { is_spellable(result[at]) }
+  }
 
   // Nested blocks with different headers get different labels.
   claim every outer in 0..blocks.size, inner in 0..blocks.size {
@@ -40,11 +46,16 @@ pub fn choose(blocks: [Block]) -> List<List<Word>> {
 // Finds the first natural place to cut a header that keeps at least `needed` of its words.
 fn label_size(header: [Word], needed: Int, all_headers: Set<List<Text>>) -> Size {
   claim min(max(needed, 1), header.size) <= result <= header.size
+  claim if is_spellable(header) { is_spellable(header[..result]) } by {
+    spelling.cut_is_spellable(header, result)
+  }
 
   if header.count(word => is_spoken(word)) <= longest_uncut_header { return header.size }
 
   var spoken = 0, brackets = 0
   for at, word in header {
+    invariant brackets == bracket_depth(header[..at])
+
     // A cut inside brackets would make the ending continue onto the next line.
     if at > 0 and at >= needed and brackets == 0 and is_pause(header[at - 1], word, spoken) {
       // If a block with just these words lost its ending, it would take this one for its own.

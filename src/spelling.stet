@@ -2,7 +2,7 @@
 
 import ./grouping { is_balanced, open_brackets }
 import ./lexicon { are_tokens, first_token, name_size, starts, through_quote }
-import ./lines
+import ./lines { Line }
 import ./named { spelled_ending }
 import ./tokens { Token, TokenKind, joined, triple_quote }
 import ./words { Word, bytes_of, said_by }
@@ -46,4 +46,61 @@ pub proof fn ending_reads_back(label: [Word], ending: Str) {
   }
 
   ending_is_lone(label)
+}
+
+// The rest says what a header needs for its labels to be spellable, which every real one has.
+
+pub spec fn is_sound(line: Line) -> Bool {
+  make_words(line.tokens)
+    and is_balanced(line.tokens)
+    and line.kind == grouping.kind_of(line.tokens)
+}
+
+pub spec fn make_words(line: [Token]) -> Bool {
+  (every token in line {
+    if token.is_code() { makes_a_word(token) }
+  }) and every at in 1..line.size { line[at - 1].kind != :name or line[at].kind != :name }
+}
+
+spec fn makes_a_word(token: Token) -> Bool {
+  is_word(token.kind, words.as_word(token.text))
+    and (token.kind == :string or words.as_word(token.text) == token.text)
+}
+
+pub proof fn real_lines_are_sound(all_tokens: [Token], line: Line) {
+  require are_tokens(all_tokens, ""), grouping.is_line_of(all_tokens, line)
+  claim is_sound(line)
+
+  tokens_make_words(all_tokens)
+  prove every start in 0..all_tokens.size + 1, end in start..all_tokens.size + 1 {
+    if grouping.is_line_at(all_tokens, start, end, line) { is_sound(line) }
+  } by {
+    indent_has_no_bracket(all_tokens[start..end])
+  }
+}
+
+pub proof fn colon_can_go(line: Line, said: [Word]) {
+  require is_sound(line), line.kind == :header, bytes_of(said) == words.said_in(line.tokens)
+  require is_spellable(said)
+  claim said.size > 0 and is_spellable(said[..said.size - 1])
+
+  last_word_is_last_code(line.tokens)
+}
+
+// A header may be cut wherever as many brackets have closed as have opened.
+pub proof fn cut_is_spellable(header: [Word], size: Int) {
+  require 0 <= size <= header.size
+  claim if is_spellable(header) and bracket_depth(header[..size]) == 0 {
+    is_spellable(header[..size])
+  }
+
+  if is_spellable(header) {
+    grouping.mistakes_stay(as_tokens(header), size)
+    depth_counts_brackets(header[..size])
+  }
+}
+
+pub spec fn bracket_depth(said: [Word]) -> Int {
+  said.count(word => word.kind == :opening_bracket)
+    - said.count(word => word.kind == :closing_bracket)
 }

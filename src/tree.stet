@@ -2,6 +2,7 @@
 // lines with depths, so that no nesting is too deep for the caller's stack.
 
 import ./lines { Line }
+import ./spelling { is_sound, is_spellable }
 import ./words { Word, bytes_of, said_by }
 
 pub data Row {
@@ -21,10 +22,16 @@ pub data Block {
 // Lists the blocks in the order of their headers.
 pub fn blocks(rows: [Row]) -> List<Block> {
   claim are_blocks_of(result, rows)
+  claim if are_sound(rows) {
+    every block in result { is_spellable(block.header) }
+  }
 
   var found = List<Block>(), open = List<Size>(), previous_line: Size = 0
   for at, Row { line, depth } in rows {
     invariant are_blocks_of(found, rows[..at])
+    invariant if are_sound(rows) {
+      every block in found { is_spellable(block.header) }
+    }
 
     if line.kind == :blank { continue }
 
@@ -81,6 +88,10 @@ pub spec fn are_blocks_of(found: [Block], rows: [Row]) -> Bool {
 // Where the block that a row opens comes in the list of blocks.
 pub spec fn block_number(rows: [Row], header: Int) -> Int {
   rows[..header.clamp(0, rows.size)].count(row => row.line.kind == :header)
+}
+
+pub spec fn are_sound(rows: [Row]) -> Bool {
+  every row in rows { is_sound(row.line) }
 }
 
 pub spec fn text_of(rows: [Row]) -> [u8] { rows.flat_map(row => lines.text_of(row.line)) }

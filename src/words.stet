@@ -1,6 +1,8 @@
 // The words of a header or a label, without its spacing, its line breaks and its comments.
 
+import ./grouping { open_brackets }
 import ./lines { Line }
+import ./spelling { are_words, as_tokens, is_sound, is_spellable, make_words }
 import ./tokens { Token, TokenKind, triple_quote }
 
 // A name, a string, a bracket or one other symbol.
@@ -14,11 +16,13 @@ pub data Word {
 // Returns a header's words without the colon, or an ending's without the `end`.
 pub fn of_line(line: Line) -> List<Word> {
   claim bytes_of(result) == said_by(line)
+  claim if line.kind == :header and is_sound(line) { is_spellable(result) }
 
   var words = List<Word>()
   match line.kind {
     :header => {
       words = of_tokens(line.tokens)
+      proof if is_sound(line) { spelling.colon_can_go(line, words) }
       _ = words.pop()
     }
     :ending => {
@@ -55,10 +59,18 @@ pub fn are_same(a: [Word], b: [Word]) -> Bool { a.size == b.size and starts_with
 
 fn of_tokens(line: [Token]) -> List<Word> {
   claim bytes_of(result) == said_in(line)
+  claim if make_words(line) {
+    are_words(result) and open_brackets(as_tokens(result)) == open_brackets(line)
+  }
 
   var words = List<Word>()
   for at, token in line {
     invariant bytes_of(words) == said_in(line[..at])
+    invariant if make_words(line) {
+      are_words(words) and open_brackets(as_tokens(words)) == open_brackets(line[..at])
+    }
+
+    invariant if at > 0 and line[at - 1].is_code() { words.last()?.kind == line[at - 1].kind }
 
     if not token.is_code() { continue }
     is_spaced = at > 0 and not line[at - 1].is_code()
@@ -112,7 +124,7 @@ pub spec fn said_in(line: [Token]) -> List<List<u8>> {
   line.filter(token => token.is_code()).map(token => as_word(token.text))
 }
 
-spec fn as_word(token: [u8]) -> [u8] {
+pub spec fn as_word(token: [u8]) -> [u8] {
   if not token.starts_with(triple_quote) { return token }
   rest = token[3..]
   inside = if rest.ends_with(triple_quote) { rest[..rest.size - 3] } else { rest }

@@ -133,3 +133,138 @@ proof fn ending_is_lone(label: [Word]) {
   ending_has_words(label)
   tokens_are_splittable(ending_tokens(label))
 }
+
+// From here on, the lemmas are about the words of a real header.
+
+proof fn depth_counts_brackets(said: [Word]) {
+  claim if open_brackets(as_tokens(said)) is some(open) { open.size == bracket_depth(said) }
+
+  if not said.is_empty() { depth_counts_brackets(said[..said.size - 1]) }
+}
+
+proof fn indent_has_no_bracket(line: [Token]) {
+  claim if line.first()?.kind == :space { open_brackets(line[1..]) == open_brackets(line) }
+
+  if line.size > 1 { indent_has_no_bracket(line[..line.size - 1]) }
+}
+
+proof fn last_word_is_last_code(line: [Token]) {
+  claim if line.find_last_where(token => token.is_code()) is some(at) {
+    words.said_in(line).last() == words.as_word(line[at].text)
+  }
+
+  if not line.is_empty() { last_word_is_last_code(line[..line.size - 1]) }
+}
+
+proof fn name_ignores_rest(text: [u8], after: [u8]) {
+  decreases text.size
+  require name_size(text + after) == text.size
+  claim name_size(text) == text.size and name_size(after) == 0
+
+  if text.size > 0 { name_ignores_rest(text[utf8_width(text[0])..], after) }
+}
+
+spec fn swapped(text: [u8], byte: u8, by: [u8]) -> [u8] {
+  if text.is_empty() {
+    []
+  } else {
+    (if text[0] == byte { by } else { [text[0]] }) + swapped(text[1..], byte, by)
+  }
+}
+
+proof fn swapped_joins(a: [u8], b: [u8], byte: u8, by: [u8]) {
+  claim swapped(a + b, byte, by) == swapped(a, byte, by) + swapped(b, byte, by)
+  claim if not a.has(byte) { swapped(a, byte, by) == a }
+
+  if a.size > 0 { swapped_joins(a[1..], b, byte, by) }
+}
+
+proof fn replace_swaps(text: [u8], byte: u8, by: [u8]) {
+  decreases text.size
+  claim text.replace([byte], by) == swapped(text, byte, by)
+
+  if text.find_bytes([byte]) is some(at) {
+    replace_swaps(text[at + 1..], byte, by)
+    prove every before in 0..at {
+      not appears_at(text, [byte], before) and text[before] != byte
+    }
+
+    swapped_joins(text[..at], text[at..], byte, by)
+  } else {
+    prove every at in 0..text.size { not appears_at(text, [byte], at) and text[at] != byte }
+    swapped_joins(text, [], byte, by)
+  }
+}
+
+spec fn escaped(text: [u8]) -> [u8] {
+  swapped(swapped(swapped(swapped(text, '\\', `\\`), '"', `\"`), '\r', `\r`), '\n', `\n`)
+}
+
+proof fn escapes_one(text: [u8]) {
+  require text.size > 0
+  claim escaped(text) == escaped_byte(text[0]) + escaped(text[1..])
+}
+
+spec fn escaped_byte(byte: u8) -> [u8] {
+  match byte {
+    '\\' | '"' => ['\\', byte]
+    '\r' => `\r`
+    '\n' => `\n`
+    else => [byte]
+  }
+}
+
+proof fn escaped_text_stays_in_quotes(text: [u8]) {
+  claim through_quote(escaped(text) + "\"") == escaped(text).size + 1
+  claim escaped(text).first() != '"'
+
+  if text.size > 0 {
+    escapes_one(text)
+    escaped_text_stays_in_quotes(text[1..])
+  }
+}
+
+proof fn triple_makes_a_word(text: [u8]) {
+  require text.starts_with(triple_quote)
+  claim is_word(:string, words.as_word(text))
+
+  rest = text[3..]
+  inside = if rest.ends_with(triple_quote) { rest[..rest.size - 3] } else { rest }
+  first = swapped(inside, '\\', `\\`)
+  second = swapped(first, '"', `\"`)
+  replace_swaps(inside, '\\', `\\`)
+  replace_swaps(first, '"', `\"`)
+  replace_swaps(second, '\r', `\r`)
+  replace_swaps(swapped(second, '\r', `\r`), '\n', `\n`)
+  prove words.as_word(text) == "\"" + escaped(inside) + "\""
+  escaped_text_stays_in_quotes(inside)
+}
+
+proof fn token_makes_a_word(token: Token, after: [u8]) {
+  require starts(token, after), token.is_code()
+  claim makes_a_word(token)
+  claim if token.kind == :name { name_size(after) == 0 and name_size(token.text + after) > 0 }
+
+  if token.text.bytes.starts_with(triple_quote) {
+    triple_makes_a_word(token.text)
+  } else if token.kind == :string {
+    quote_ignores_rest(token.text.bytes[1..], after)
+  } else if token.kind == :name {
+    name_ignores_rest(token.text, after)
+  }
+}
+
+proof fn tokens_make_words(all: [Token]) {
+  require are_tokens(all, "")
+  claim make_words(all)
+
+  if all.size > 0 {
+    first_and_rest(all)
+    tokens_make_words(all[1..])
+    if all[0].is_code() { token_makes_a_word(all[0], joined(all[1..])) }
+    if all.size > 1 and all[1].kind == :name {
+      first_and_rest(all[1..])
+      token_makes_a_word(all[1], joined(all[1..][1..]))
+    }
+  }
+}
