@@ -57,6 +57,14 @@ export fn to_indented(source: Str) -> Text fails Refusal {
   claim if fails refusal { refusal.problems == check(source, :named) }
   claim if succeeds { is_same_program(source, :named, result, :indented) }
 
+  // The result is the source without its endings, and nothing else changes but indentation.
+  claim if succeeds and rows_of(source, :named) is some(rows) {
+    (mark, _) = split_byte_order_mark(source)
+    source == mark + tree.text_of(rows)
+      and result.starts_with(mark)
+      and indented.is_reindented(rows, result.bytes[mark.size..])
+  }
+
   convert(source, :named, :indented)
 }
 

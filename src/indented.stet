@@ -3,6 +3,7 @@
 import ./indentation {
   first_code, holds, is_allowed, is_open, is_under, is_well_indented, keeps_comments, reaches,
 }
+import ./lexicon { is_indent }
 import ./lines { Line, is_deeper }
 import ./problems { refusal }
 import ./tree { Row, has_lines, is_inside, is_tree }
@@ -71,18 +72,30 @@ fn bridge_gaps(edit rows: List<Row>) {
 
 // Drops the endings. Indentation that already shows the tree is kept, and the rest is mended.
 pub fn write(rows: [Row]) -> Text {
+  spec has_indents = every row in rows { is_indent(row.line.indent) }
+
+  claim if has_indents { is_reindented(rows, result) }
+
   next_code = next_code_rows(rows)
   default_step = first_step(rows, next_code) else usual_step
 
   var text = "", bodies: List<Body> = [Body { indent: "", is_moved: false }]
   var follows_ending = false
+  spec var layout = Layout { indents: [] }
   for at, Row { line, depth } in rows {
+    invariant layout.indents.size == at and text == with_indents(rows, layout.indents)
+    invariant if has_indents {
+      layout.indents.all(indent => is_indent(indent)) and bodies.all(body => is_indent(body.indent))
+    }
+
+    spec var used: Text = line.indent
     match line.kind {
       :blank => add_line(edit text, line, line.indent)
       :comment => {
         precedes_ending = next_code[at] is some(next) and rows[next].line.kind == :ending
         indent = comment_indent(line, bodies, follows_ending, precedes_ending)
         add_line(edit text, line, indent)
+        spec used = indent
       }
       :statement => add_line(edit text, line, bodies[depth].indent)
       :header => {
@@ -92,12 +105,13 @@ pub fn write(rows: [Row]) -> Text {
       }
       :ending => {
         bodies.truncate(depth + 1)
-        for token in line.tokens {
-          if token.kind == :comment {
-            text.add("{line.line_break}{bodies[depth].indent}{token.text}")
-          }
-        }
+        add_comments(edit text, line, bodies[depth].indent)
       }
+    }
+
+    spec layout = Layout {
+      indents: layout.indents
+        + [if line.is_code() { bodies[depth].indent.bytes } else { used.bytes }],
     }
 
     if line.kind != :blank { follows_ending = line.kind == :ending }
@@ -169,6 +183,7 @@ fn step_between(outer: Str, indent: Str) -> Str? {
 
 fn first_step(rows: [Row], next_code: [Size?]) -> Str? {
   from rows
+  claim if result is some(step) and rows.all(row => is_indent(row.line.indent)) { is_indent(step) }
 
   for at, row in rows {
     first = first_in_body(rows, next_code, at) else continue
@@ -206,10 +221,14 @@ fn comment_indent(
 // Continued lines move with their first line. A line break inside a string is part of that token,
 // so what follows it never moves.
 fn add_line(edit text: Text, line: Line, indent: Str) {
+  claim text == old text + moved(line, indent)
+
   text.add(line.line_break)
   text.add(indent)
 
   for at, token in line.tokens {
+    invariant text == old text + line.line_break + indent + moved_tokens(line, indent, at)
+
     starts_a_line = at > 0 and line.tokens[at - 1].kind == :line_break
     if starts_a_line
         and token.kind != :line_break
@@ -220,6 +239,56 @@ fn add_line(edit text: Text, line: Line, indent: Str) {
       text.add(token.text)
     }
   }
+}
+
+// Gives each comment on an ending a line of its own.
+fn add_comments(edit text: Text, ending: Line, indent: Str) {
+  claim text == old text + comments_on(ending, indent)
+
+  for token in ending.tokens {
+    if token.kind == :comment { text.add("{ending.line_break}{indent}{token.text}") }
+  }
+}
+
+// The rest is for claims.
+
+// Is the text these rows, with other indentation perhaps, and with just the comments of the
+// endings?
+pub spec fn is_reindented(rows: [Row], text: [u8]) -> Bool {
+  any layout: Layout {
+    layout.indents.size == rows.size
+      and layout.indents.all(indent => is_indent(indent))
+      and text == with_indents(rows, layout.indents)
+  }
+}
+
+spec data Layout { indents: List<List<u8>> }
+
+spec fn with_indents(rows: [Row], indents: [List<u8>]) -> [u8] {
+  indent = indents.last() else return []
+  row = rows.get(indents.size - 1) else return []
+  with_indents(rows, indents[..indents.size - 1])
+    + if row.line.kind == :ending { comments_on(row.line, indent) } else { moved(row.line, indent) }
+}
+
+spec fn comments_on(ending: Line, indent: [u8]) -> [u8] {
+  ending.tokens
+    .filter(token => token.kind == :comment)
+    .flat_map(token => ending.line_break.bytes + indent + token.text)
+}
+
+spec fn moved(line: Line, indent: [u8]) -> [u8] {
+  line.line_break + indent + moved_tokens(line, indent, line.tokens.size)
+}
+
+// Only the start of a continued line changes, and then only by the same change of indentation.
+spec fn moved_tokens(line: Line, indent: [u8], end: Int) -> [u8] {
+  token = line.tokens.get(end - 1) else return []
+  moves = line.tokens.get(end - 2)?.kind == :line_break
+    and token.kind != :line_break
+    and token.text.starts_with(line.indent)
+  moved_tokens(line, indent, end - 1)
+    + if moves { indent + token.text.bytes[line.indent.size..] } else { token.text.bytes }
 }
 
 pub spec fn shows_indentation(rows: [Row], all_lines: [Line]) -> Bool {

@@ -64,6 +64,10 @@ pub spec fn name_size(text: [u8]) -> Int {
   width + name_size(text[width..])
 }
 
+pub spec fn is_indent(text: [u8]) -> Bool {
+  every byte in text { byte == ' ' or byte == '\t' }
+}
+
 pub spec fn first_point(text: [u8]) -> Int? {
   if text.size > 0 and utf8_whole(text, 0) { utf8_point(text, 0) } else { none }
 }

@@ -51,7 +51,8 @@ pub proof fn ending_reads_back(label: [Word], ending: Str) {
 // The rest says what a header needs for its labels to be spellable, which every real one has.
 
 pub spec fn is_sound(line: Line) -> Bool {
-  make_words(line.tokens)
+  lexicon.is_indent(line.indent)
+    and make_words(line.tokens)
     and is_balanced(line.tokens)
     and line.kind == grouping.kind_of(line.tokens)
 }
