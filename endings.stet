@@ -114,6 +114,10 @@ export fn outline(source: Str, form: Form) -> List<Block> fails Refusal {
 // Says that a program is in the named form if it has an ending. A named program that has lost all
 // of its endings looks indented, so an editor that knows the form shouldn't ask.
 export fn guess_form(source: Str) -> Form fails Refusal {
+  claim if lines_of(source) is some(all_lines) {
+    succeeds and (result == :named) == any line in all_lines { line.kind == :ending }
+  }
+
   (_, program) = split_byte_order_mark(source)
   has_ending = lines.group(tokens.split(program)).any(line => line.kind == :ending)
   if has_ending { :named } else { :indented }

@@ -12,6 +12,8 @@ const pairs: List<(Text, Text)> = [
   ("a:\n  b \"\"\"\nend a\n\"\"\"\n", "a:\n  b \"\"\"\nend a\n\"\"\"\nend a\n"),
   ("f(a, # one\nb):\n  c \\\nd\n", "f(a, # one\nb):\n  c \\\nd\nend f(a, b)\n"),
   ("on \"\"\"#\n\"\"\":\n  b\n", "on \"\"\"#\n\"\"\":\n  b\nend on \"#\\n\"\n"),
+  ("a:\r\n  b\nc\n", "a:\r\n  b\r\nend a\nc\n"),
+  ("a:\n  b = - -c  <  = d\t# e \n", "a:\n  b = - -c  <  = d\t# e \nend a\n"),
   ("end:\n  a::\n", "end:\n  a::\n  end a:\nend end\n"),
 ]
 
@@ -42,10 +44,15 @@ test "continued lines move with their statement, and the lines of a string don't
 test "a comment on an ending is kept, just after the block" {
   expect to_indented("a:\n  b:\n    c\n  end b  # done\nend \\ # one\n a # two\n")
     == "a:\n  b:\n    c\n  # done\n# one\n# two\n"
+  expect to_indented("a:\r\nend a # done\r\n") == "a:\r\n# done\r\n"
 }
 
 test "a comment is moved if its indentation would put it in another block" {
   expect to_indented("a:\n  b\n# in\nend a\n  # out\nc") == "a:\n  b\n  # in\n# out\nc"
+}
+
+test "a block with only comments takes them along when it moves" {
+  expect to_indented("  a:\n      # to do\n  end a") == "a:\n    # to do"
 }
 
 test "a program with a problem isn't converted" {
@@ -92,7 +99,12 @@ test "an outline has each block's header, label, depth and lines" {
     == [Block { ..outer, last_line: 6 }, Block { ..inner, last_line: 5 }]
 }
 
+test "a block's last line is the last of its ending, if that's continued" {
+  expect outline("f(a):\nend f(\n  a\n)\nb", :named).map(block => block.last_line) == [4]
+}
+
 test "the form is guessed from real endings alone" {
   expect guess_form("a:\nb:\nend") == :named
+  expect guess_form("a:\n  b:\n  end b") == :named
   expect guess_form("a:\n  # end\n  \"\"\"\nend\n\"\"\"") == :indented
 }

@@ -35,6 +35,7 @@ test "brackets, backslashes and strings continue a line" {
 
 test "a line that can't be finished is explained" {
   expect complaint("a\nb (\nc") == "Line 2: This bracket is never closed."
+  expect complaint("a [\nb (\nc") == "Line 2: This bracket is never closed."
   expect complaint("a\nb)") == "Line 2: This closing bracket has no opening bracket."
   expect complaint("a (\n\nb]")
     == "Line 3: This closing bracket does not match the opening one on line 1."
