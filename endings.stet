@@ -144,6 +144,7 @@ fn reads_back(converted: Str, form: Form, original: [Row]) -> Bool {
 }
 
 fn read_rows(all_tokens: [Token], form: Form) -> List<Row> {
+  claim if fails refusal { not refusal.problems.is_empty() }
   claim if succeeds { tree.text_of(result) == tokens.joined(all_tokens) }
   claim if succeeds and lexicon.are_tokens(all_tokens, "") { tree.are_sound(result) }
 

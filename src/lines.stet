@@ -33,6 +33,8 @@ pub fn group(all_tokens: [Token]) -> List<Line> {
     every line in result { is_line_of(all_tokens, line) }
   }
 
+  claim if fails refused { refused.problems.size == 1 }
+
   claim if is_lone_ending(all_tokens) {
     succeeds and result.size == 1 and result[0].kind == :ending and result[0].tokens == all_tokens
   }

@@ -29,6 +29,7 @@ pub fn split(source: Str) -> List<Token> {
   // Each comment, string and other token starts and stops where the language says.
   claim succeeds == is_splittable(source)
   claim if succeeds { are_tokens(result, "") }
+  claim if fails refused { refused.problems.size == 1 }
 
   var tokens = List<Token>(), at = 0
   while at < source.size {
