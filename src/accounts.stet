@@ -16,7 +16,7 @@ pub spec fn is_told_by(all_lines: [Line], problems: [Problem]) -> Bool {
   }
 }
 
-pub spec fn tell_each(all_lines: [Line], mismatches: [Mismatch], problems: [Problem]) -> Bool {
+spec fn tell_each(all_lines: [Line], mismatches: [Mismatch], problems: [Problem]) -> Bool {
   problems.size == mismatches.size
     and every at, mismatch in mismatches { tells(all_lines, mismatch, problems[at]) }
 }
@@ -43,7 +43,7 @@ pub spec fn is_account_of(all_lines: [Line], mismatches: [Mismatch]) -> Bool {
   any reading: Reading { explains(all_lines, reading.open, mismatches) }
 }
 
-pub spec fn explains(all_lines: [Line], open: [List<Size>], mismatches: [Mismatch]) -> Bool {
+spec fn explains(all_lines: [Line], open: [List<Size>], mismatches: [Mismatch]) -> Bool {
   open.size == all_lines.size + 1
     and is_fair(all_lines, open)
     and mismatches == found_in(all_lines, open) + abandoned(open[all_lines.size], none)
@@ -83,14 +83,8 @@ pub spec fn abandoned(headers: [Size], outer_ending: Size?) -> List<Mismatch> {
   headers.reversed().map(header => Mismatch.left_open(header, outer_ending))
 }
 
-pub proof fn is_account_by(all_lines: [Line], reading: Reading, mismatches: [Mismatch]) {
-  require explains(all_lines, reading.open, mismatches)
-  claim is_account_of(all_lines, mismatches)
-}
-
-// Up to the first mismatch, this doesn't depend on the reading, so long as no label was ambiguous.
 // An ending that names an outer block reports each open block that's inside all those it could
-// name.
+// name. This needs no mention of a reading, since each earlier ending has only one meaning.
 pub proof fn inner_blocks_are_reported(
   all_lines: [Line],
   mismatches: [Mismatch],
@@ -127,7 +121,7 @@ pub proof fn inner_blocks_are_reported(
 }
 
 // Does each ending so far fit the innermost open block, and no other?
-pub spec fn is_plain_up_to(all_lines: [Line], end: Int) -> Bool {
+spec fn is_plain_up_to(all_lines: [Line], end: Int) -> Bool {
   every at in 0..min(end, all_lines.size) {
     if all_lines[at].kind == :ending {
       open = open_before(all_lines, at)

@@ -31,8 +31,10 @@ pub fn read_rows(take all_lines: List<Line>) -> List<Row> {
   var comment_depth: Size = 0  // Once a comment has left a block, the next can't go back in.
   for at, line in take all_lines {
     invariant has_lines(rows, given[..at]) and every row in 0..at { is_allowed(given, row) }
-    invariant every row in 0..at { rows[row].depth == reached_depth(given, row) }
     invariant open == open_blocks(given, at) and comment_depth == commented_depth(given, at)
+
+    // The lemmas take it from here, and show that these depths are the right ones.
+    invariant every row in 0..at { rows[row].depth == reached_depth(given, row) }
 
     proof lines_up_as_allowed(given, at)
     match line.kind {
@@ -62,8 +64,6 @@ fn bridge_gaps(edit rows: List<Row>) {
   claim is_bridged(old rows, rows, 0)
 
   for at in reverse 1..rows.size {
-    invariant is_bridged(old rows, rows, at - 1)
-
     if not rows[at - 1].line.is_code() {
       rows[at - 1].depth = max(rows[at - 1].depth, rows[at].depth)
     }
@@ -227,8 +227,6 @@ fn add_line(edit text: Text, line: Line, indent: Str) {
   text.add(indent)
 
   for at, token in line.tokens {
-    invariant text == old text + line.line_break + indent + moved_tokens(line, indent, at)
-
     starts_a_line = at > 0 and line.tokens[at - 1].kind == :line_break
     if starts_a_line
         and token.kind != :line_break

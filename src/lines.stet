@@ -77,6 +77,7 @@ type OpenBracket { text: Str, line: Size }
 // Returns how many tokens the first logical line has, and the number of the line that it ends on.
 fn measure(rest: [Token], first_number: Size) -> (Size, Size) {
   claim if succeeds { is_first_line(rest, result.0) }
+  claim if fails refused { refused.problems.size == 1 }
   claim if is_lone_ending(rest) { succeeds }
 
   var number = first_number, brackets = List<OpenBracket>()
@@ -131,6 +132,7 @@ fn split_indent(line: [Token]) -> (Str, [Token]) {
 
 fn classify(line: [Token], number: Size) -> LineKind {
   claim if succeeds { result == kind_of(line) } else { kind_of(line) == :header }
+  claim if fails refused { refused.problems.size == 1 }
 
   first = line.find_where(token => token.is_code())
     else return if line.is_empty() { :blank } else { :comment }

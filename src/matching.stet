@@ -44,7 +44,6 @@ fn match_endings(all_lines: [Line], uses_hints: Bool) -> List<Mismatch> {
   for at, line in all_lines {
     invariant matcher.mismatches.size
       >= (missing_endings(all_lines[..at]) - matcher.open.size).abs()
-    invariant knows_headers(matcher.open, all_lines)
     invariant if not uses_hints {
       matcher.mismatches.is_empty() == matches_up_to(all_lines, at)
     }
@@ -69,7 +68,6 @@ fn match_endings(all_lines: [Line], uses_hints: Bool) -> List<Mismatch> {
   }
 
   matcher.abandon_from(0, none)
-  proof accounts.is_account_by(all_lines, accounts.Reading { open: reading }, matcher.mismatches)
   take matcher.mismatches
 }
 

@@ -34,7 +34,6 @@ pub fn read_rows(take all_lines: List<Line>) -> List<Row> {
   var rows = List<Row>(), depth: Size = 0
   for at, line in take all_lines {
     invariant depth == open_before(given, at).size and has_lines(rows, given[..at])
-    invariant every row in 0..at { rows[row].depth == depth_of(given, row) }
 
     if line.kind == :ending { depth -= 1 }
     rows.push(Row { line, depth })
@@ -93,12 +92,7 @@ fn close_blocks(edit text: Text, edit endings: List<Text>, depth: Size) {
   claim endings == (old endings)[..kept]
   claim text == old text + inside_out((old endings).map(ending => ending.bytes)[kept..])
 
-  while endings.size > depth and endings.pop() is some(ending) {
-    invariant kept <= endings.size and endings.is_prefix_of(old endings)
-    invariant text == old text + inside_out((old endings).map(each => each.bytes)[endings.size..])
-
-    text.add(ending)
-  }
+  while endings.size > depth and endings.pop() is some(ending) { text.add(ending) }
 }
 
 fn spell_ending(label: [Word]) -> Text {

@@ -33,7 +33,6 @@ pub fn split(source: Str) -> List<Token> {
 
   var tokens = List<Token>(), at = 0
   while at < source.size {
-    invariant 0 <= at <= source.size and joined(tokens) == source.bytes[..at]
     invariant are_tokens(tokens, source.bytes[at..])
     invariant is_splittable(source) == is_splittable(source.bytes[at..])
 

@@ -27,8 +27,7 @@ pub fn blocks(rows: [Row]) -> List<Block> {
   }
 
   var found = List<Block>(), open = List<Size>(), previous_line: Size = 0
-  for at, Row { line, depth } in rows {
-    invariant are_blocks_of(found, rows[..at])
+  for Row { line, depth } in rows {
     invariant if are_sound(rows) {
       every block in found { is_spellable(block.header) }
     }

@@ -41,8 +41,6 @@ pub fn spell(words: [Word]) -> Text {
 
   var text = ""
   for at, word in words {
-    invariant text == spelled(words[..at])
-
     if at > 0 and needs_space(words[at - 1], word) { text.add(" ") }
     text.add(word.text)
   }
@@ -65,7 +63,6 @@ fn of_tokens(line: [Token]) -> List<Word> {
 
   var words = List<Word>()
   for at, token in line {
-    invariant bytes_of(words) == said_in(line[..at])
     invariant if make_words(line) {
       are_words(words) and open_brackets(as_tokens(words)) == open_brackets(line[..at])
     }

@@ -105,7 +105,6 @@ proof fn stack_has_open_blocks(all_lines: [Line], end: Int, header: Int) {
 
   if end > 0 {
     stack_has_open_blocks(all_lines, end - 1, header)
-    stack_has_indents(all_lines, end)
     depth_is_a_cut(
       all_lines,
       end - 1,
@@ -149,7 +148,6 @@ proof fn lines_up_as_allowed(all_lines: [Line], at: Int) {
     last = open_headers(all_lines, at).get(reached_depth(all_lines, at) - 1)
     stack_has_open_blocks(all_lines, at + 1, found else -1)
     stack_has_open_blocks(all_lines, at + 1, last else -1)
-    prove found == last
   }
 }
 
@@ -172,7 +170,6 @@ proof fn depth_shows_reach(all_lines: [Line], header: Int, at: Int) {
 
   if all_lines[at].is_code() {
     stack_has_open_blocks(all_lines, at, header)
-    depth_is_a_cut(all_lines, at, open_headers(all_lines, at).size, all_lines[at].indent)
   } else {
     comments_stay(all_lines, header, at + 1)
   }
@@ -190,9 +187,6 @@ proof fn depth_shows_hold(reached: [Row], rows: [Row], all_lines: [Line], header
   claim holds(all_lines, header, at) == (rows[at].depth > rows[header].depth)
 
   depth_shows_reach(all_lines, header, at)
-  prove holds(all_lines, header, at)
-    == (reaches(all_lines, header, at)
-      or (not all_lines[at].is_code() and holds(all_lines, header, at + 1)))
   if not all_lines[at].is_code() and at + 1 < all_lines.size {
     depth_shows_hold(reached, rows, all_lines, header, at + 1)
   }

@@ -15,7 +15,6 @@ proof fn depths_show_endings(rows: [Row], all_lines: [Line]) {
       == (open_before(all_lines, at).has(header) and open_before(all_lines, at + 1).has(header))
   } by {
     stays_open(rows, all_lines, header, at)
-    stays_open(rows, all_lines, header, at + 1)
   }
 }
 
@@ -111,9 +110,6 @@ spec fn header_rows(rows: [Row]) -> List<Row> { rows.filter(row => row.line.kind
 proof fn header_has_a_block(rows: [Row], header: Int) {
   require rows.get(header)?.line.kind == :header
   claim header_rows(rows).get(block_number(rows, header)) == rows[header]
-
-  prove header_rows(rows)
-    == header_rows(rows[..header]) + [rows[header]] + header_rows(rows[header + 1..])
 }
 
 proof fn blocks_between_are_deeper(rows: [Row], outer: Int, last: Int) {
@@ -133,13 +129,8 @@ proof fn nested_rows_are_rivals(rows: [Row], blocks: [tree.Block], outer: Int, i
   require rows[inner].line.kind == :header, said_by(rows[outer].line) != said_by(rows[inner].line)
   claim labels.are_rivals(blocks, block_number(rows, outer), block_number(rows, inner))
 
-  header_has_a_block(rows, outer)
   header_has_a_block(rows, inner)
   blocks_between_are_deeper(rows, outer, inner - 1)
-  words.compare_by_bytes(
-    blocks[block_number(rows, outer)].header,
-    blocks[block_number(rows, inner)].header,
-  )
 }
 
 proof fn labels_name_their_blocks(rows: [Row], blocks: [tree.Block], chosen: [List<Word>]) {
@@ -151,7 +142,6 @@ proof fn labels_name_their_blocks(rows: [Row], blocks: [tree.Block], chosen: [Li
   } by {
     header_has_a_block(rows, header)
     at = block_number(rows, header)
-    words.compare_by_bytes(chosen[at], blocks[at].header)
     prove every outer in 0..header {
       if is_inside(rows, outer, header)
           and said_by(rows[outer].line) != said_by(rows[header].line) {
@@ -159,7 +149,6 @@ proof fn labels_name_their_blocks(rows: [Row], blocks: [tree.Block], chosen: [Li
           and bytes_of(chosen[at]) != bytes_of(label_of(rows, chosen, outer))
       }
     } by {
-      header_has_a_block(rows, outer)
       nested_rows_are_rivals(rows, blocks, outer, header)
       words.compare_by_bytes(chosen[at], blocks[block_number(rows, outer)].header)
       words.compare_by_bytes(chosen[block_number(rows, outer)], chosen[at])

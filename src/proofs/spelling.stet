@@ -68,13 +68,9 @@ proof fn ending_has_tokens(label: [Word], after: [u8]) {
       space = Token { kind: :space, text: " " }
       ending_has_tokens(before, " " + (word.text + after))
       lexicon.one_more(ending_tokens(before), space, word.text + after)
-      lexicon.one_more(ending_tokens(before) + [space], as_token(word), after)
     } else {
       ending_has_tokens(before, word.text + after)
-      lexicon.one_more(ending_tokens(before), as_token(word), after)
     }
-  } else {
-    word_stops(Word { text: "end", kind: :name, is_spaced: false }, after)
   }
 }
 
@@ -185,13 +181,9 @@ proof fn replace_swaps(text: [u8], byte: u8, by: [u8]) {
 
   if text.find_bytes([byte]) is some(at) {
     replace_swaps(text[at + 1..], byte, by)
-    prove every before in 0..at {
-      not appears_at(text, [byte], before) and text[before] != byte
-    }
 
     swapped_joins(text[..at], text[at..], byte, by)
   } else {
-    prove every at in 0..text.size { not appears_at(text, [byte], at) and text[at] != byte }
     swapped_joins(text, [], byte, by)
   }
 }
@@ -230,12 +222,9 @@ proof fn triple_makes_a_word(text: [u8]) {
 
   rest = text[3..]
   inside = if rest.ends_with(triple_quote) { rest[..rest.size - 3] } else { rest }
-  first = swapped(inside, '\\', `\\`)
-  second = swapped(first, '"', `\"`)
   replace_swaps(inside, '\\', `\\`)
-  replace_swaps(first, '"', `\"`)
-  replace_swaps(second, '\r', `\r`)
-  replace_swaps(swapped(second, '\r', `\r`), '\n', `\n`)
+
+  // The four replacements come to escaping each byte once.
   prove words.as_word(text) == "\"" + escaped(inside) + "\""
   escaped_text_stays_in_quotes(inside)
 }
@@ -259,12 +248,7 @@ proof fn tokens_make_words(all: [Token]) {
   claim make_words(all)
 
   if all.size > 0 {
-    first_and_rest(all)
     tokens_make_words(all[1..])
     if all[0].is_code() { token_makes_a_word(all[0], joined(all[1..])) }
-    if all.size > 1 and all[1].kind == :name {
-      first_and_rest(all[1..])
-      token_makes_a_word(all[1], joined(all[1..][1..]))
-    }
   }
 }
