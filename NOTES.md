@@ -38,7 +38,7 @@
 - Outside strings and comments, an unusual space such as U+00A0 is refused, and so is an invisible
   mark that isn't inside a name. A lone CR is refused outside triple-quoted strings.
 - Every mismatched ending is reported, in the order found, with inner blocks first. Any other
-  problem stops the reading, and is reported alone.
+  problem stops the reading, and is reported alone. Of several unclosed brackets, that's the innermost.
 - Indentation never decides whether the named form is accepted. Once it's refused, indentation helps
   to choose among blocks that an ending fits, and to guess where a missing ending belongs. With no
   such hint, the guess is the last code before the outer ending or the end of the file.

@@ -72,20 +72,41 @@ The library repeats a header of up to five words whole. It cuts a longer one to 
 adds as many as it takes to tell it from the blocks around it and inside it.
 
 ## What's proved, checked and tested
-**Proved,** for every call that returns:
-- Nested blocks whose headers have different words get labels with different words, and each label
-  is the start of its own header. Finding the blocks, and spelling the labels, are only tested.
-- An ending whose label fits an open block closes one that it fits, and reports each block that's
-  still open inside that one. Which it picks when several fit, and how the reports are then worded
-  and passed to the caller, are only tested.
-- A file with more headers than endings, or fewer, gets at least that many mismatches. Telling
-  headers and endings from other lines is only tested.
-- Splitting a file into tokens loses no byte, and adds none.
+A proof covers every call that returns, and none says that a call won't stop with an internal error.
+The claims on the exports are in endings.stet.
 
-**Checked on every conversion:** the result is read back, and must have the same code, strings and
-comments, in the same order and the same blocks. If it didn't, the call would return an error and
-no text. This check uses the library's own reader.
+**Proved about reading**
+- Comments, strings and other tokens start and stop where the language says. A line goes on just
+  while it's continued, and is a header or an ending just if it should be. No byte is lost or added.
+- In both forms, each line is put in just the blocks that hold it.
+- A file that splits into lines is accepted just if its indentation lines up, or in the named form,
+  just if each ending closes the innermost block and none is missing. There, indentation has no say.
+- If the endings don't match, `check` and `to_indented` give the caller each block that's left open
+  and each ending that names no open block, in order, and nothing else. An ending that names an
+  outer block reports each one still open inside it. Which block it's taken to name, when its label
+  fits several, is only tested.
 
-**Only tested,** on examples and on generated programs whose trees are known: that the reader finds
-the right tree, that a valid file always converts, that an indented file comes back byte for byte,
-and the guesses at which ending was forgotten and where it belongs.
+**Proved about writing**
+- `to_named` adds one ending just after each block's last line, and changes no other byte.
+- Each ending has its own block's label. That's the start of its header, and is neither the label nor
+  the whole header of a different header around it, so it names that block.
+- Each ending, read by itself, is one line with just its label's words. So nested blocks whose
+  headers have different words get different endings.
+- `to_indented` drops the endings, keeps their comments, and changes nothing else but indentation.
+- `outline` has each block's depth and the label that `to_named` would write, and `guess_form` says
+  named just if there's an ending.
+
+**Checked on every conversion:** that the result, read as a whole, is valid and has the same code,
+strings and comments, in the same order and the same blocks. If it didn't, the call would return an
+error and no text. It's proved that neither conversion can skip this check, and that the check
+compares all of those. It alone guarantees that the indentation chosen by `to_indented` shows the tree.
+
+**Only tested**
+- That a valid file always passes that check, and that an indented file comes back byte for byte.
+- That a file is refused for its brackets, its backslashes or a lone colon just when it should be.
+- Counting the lines, the wording of problems, and an outline's header text and last lines.
+- How short a label is, and the guesses at which ending was forgotten and where it belongs.
+
+The tests use examples, generated programs whose trees are known, and a plain reader that shares no
+code with the library (tests/model.tests). That reader has to accept the same files, and find each
+word and comment in the same blocks before and after a conversion.
