@@ -73,7 +73,8 @@ adds as many as it takes to tell it from the blocks around it and inside it.
 
 ## What's proved, checked and tested
 A proof covers every call that returns, and none says that a call won't stop with an internal error.
-The claims on the exports are in endings.stet.
+The claims on the exports are in endings.stet. They share a few small helpers with the code, such as
+those that say what counts as code and set a byte order mark aside, and those are only tested.
 
 **Proved about reading**
 - Comments, strings and other tokens start and stop where the language says. A line goes on just

@@ -124,6 +124,8 @@ export fn guess_form(source: Str) -> Form fails Refusal {
 }
 
 fn convert(source: Str, old_form: Form, new_form: Form) -> Text {
+  claim if succeeds { is_same_program(source, old_form, result, new_form) }
+
   (mark, program) = split_byte_order_mark(source)
   all_tokens = tokens.split(program)
   rows = read_rows(all_tokens, old_form)

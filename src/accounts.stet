@@ -93,7 +93,7 @@ pub proof fn inner_blocks_are_reported(
 ) {
   spec open = open_before(all_lines, ending)
 
-  require is_account_of(all_lines, mismatches)
+  require all_lines.size <= Size.max_items() and is_account_of(all_lines, mismatches)
   require all_lines.get(ending)?.kind == :ending and is_plain_up_to(all_lines, ending)
   require level < open.size and open.any(header => fits(all_lines, ending, header))
   require not open[level..].any(header => fits(all_lines, ending, header))
@@ -139,7 +139,7 @@ proof fn follows_nesting(all_lines: [Line], open: [List<Size>], end: Int) {
 }
 
 proof fn keeps_reports(all_lines: [Line], open: [List<Size>], at: Size) {
-  require at + 1 < open.size <= all_lines.size + 1, all_lines.size <= 1 << 56
+  require at + 1 < open.size <= 1 << 56
   claim every mismatch in found_at(all_lines, at, open[at], open[at + 1]) {
     found_in(all_lines, open).has(mismatch)
   }
