@@ -87,3 +87,15 @@ test "misleading indentation doesn't make a mismatch, hide one or add to one" {
 test "an indented comment is enough to show where a block ends" {
   expect repairs("a:\n  # to do\nx\n") == [(1, 2)]
 }
+
+test "indentation can't stop an ending from naming the outer block whose header it repeats" {
+  expect complaints("loop:\n    x\nloop over rows:\ny\nend loop\n") == [
+    `Line 3: "loop over rows" is still open when line 5 says "end loop". `
+      + "Its ending probably belongs after line 4.",
+  ]
+}
+
+test "a mistake later in the file doesn't hide an inner block that was left open" {
+  expect complaints("a:\n  x\na b:\n  y\nend a\nend a\nc:").map(text => text.cut(':').0)
+    == ["Line 3", "Line 6", "Line 7"]
+}
