@@ -1,9 +1,9 @@
 // Says what it takes for a list of mismatches to be a full and true account of a file, for claims.
-// None of it runs. It leaves open which block an ending closes if its label fits several.
+// None of it runs. It leaves open which block an ending closes if it names several.
 
 import ./lines { Line }
 import ./matching { Mismatch }
-import ./nesting { fits, open_before }
+import ./nesting { fits, names, open_before }
 import ./problems { Problem }
 
 // A reading of a file lists the headers that are open before each line, and after the last.
@@ -55,7 +55,7 @@ pub spec fn is_fair(all_lines: [Line], open: [List<Size>]) -> Bool {
     and every at in 0..open.size - 1 { is_fair_step(all_lines, at, open[at], open[at + 1]) }
 }
 
-// An ending closes a block that it fits and all those inside it, unless it fits none.
+// An ending closes a block that it names and all those inside it, unless it fits none.
 pub spec fn is_fair_step(all_lines: [Line], at: Int, before: [Size], after: [Size]) -> Bool {
   line = all_lines.get(at) else return false
   match line.kind {
@@ -63,7 +63,7 @@ pub spec fn is_fair_step(all_lines: [Line], at: Int, before: [Size], after: [Siz
       after.size == before.size + 1 and before.is_prefix_of(after) and after[before.size] == at
     :ending if before.any(header => fits(all_lines, at, header)) => after.size < before.size
       and after.is_prefix_of(before)
-      and fits(all_lines, at, before[after.size])
+      and names(all_lines, at, before, before[after.size])
     else => after == before
   }
 }
@@ -83,8 +83,8 @@ pub spec fn abandoned(headers: [Size], outer_ending: Size?) -> List<Mismatch> {
   headers.reversed().map(header => Mismatch.left_open(header, outer_ending))
 }
 
-// An ending that names an outer block reports each open block that's inside all those it could
-// name. This needs no mention of a reading, since each earlier ending has only one meaning.
+// An ending that names an outer block reports each open block that's inside all those it names.
+// This needs no mention of a reading, since each earlier ending has only one meaning.
 pub proof fn inner_blocks_are_reported(
   all_lines: [Line],
   mismatches: [Mismatch],
@@ -96,7 +96,7 @@ pub proof fn inner_blocks_are_reported(
   require all_lines.size <= Size.max_items() and is_account_of(all_lines, mismatches)
   require all_lines.get(ending)?.kind == :ending and is_plain_up_to(all_lines, ending)
   require level < open.size and open.any(header => fits(all_lines, ending, header))
-  require not open[level..].any(header => fits(all_lines, ending, header))
+  require not open[level..].any(header => names(all_lines, ending, open, header))
 
   claim mismatches.any(
     mismatch => mismatch is :left_open(header, outer_ending)

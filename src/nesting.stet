@@ -28,12 +28,15 @@ pub spec fn open_before(all_lines: [Line], end: Int) -> List<Int> {
   }
 }
 
-// The label has to be the innermost block's whole header, or else its start and no outer one's
-// whole.
 pub spec fn closes_innermost(all_lines: [Line], ending: Int, open: [Int]) -> Bool {
   innermost = open.last() else return false
-  repeats(all_lines, ending, innermost)
-    or (fits(all_lines, ending, innermost) and not open.any(at => repeats(all_lines, ending, at)))
+  names(all_lines, ending, open, innermost)
+}
+
+// An ending names the open blocks whose whole header it repeats, or if there are none, all it fits.
+pub spec fn names(all_lines: [Line], ending: Int, open: [Int], header: Int) -> Bool {
+  repeats(all_lines, ending, header)
+    or (fits(all_lines, ending, header) and not open.any(at => repeats(all_lines, ending, at)))
 }
 
 pub spec fn fits(all_lines: [Line], ending: Int, header: Int) -> Bool {
