@@ -7,6 +7,9 @@
   `end else`, since the library knows no keywords.
 - **How short should a label be?** `end loop` would often be enough, but SPEC.md asks to hear
   `end loop over rows`. So a short header is repeated whole, and only a long one is cut.
+- **May indentation overrule a label, in a file that's refused anyway?** For now it can't. With
+  `loop:` and `loop over rows:` both open, `end loop` names the first, as SPEC.md asks, and the second
+  is reported. If the two line up, it may really be the first that lost its ending.
 - **Are single quotes strings?** For now they aren't, so that a header can say `the user's rows`.
 
 ## Rules that must always hold
@@ -40,7 +43,7 @@
 - Every mismatched ending is reported, in the order found, with inner blocks first. Any other
   problem stops the reading, and is reported alone. Of several unclosed brackets, that's the innermost.
 - Indentation never decides whether the named form is accepted. Once it's refused, indentation helps
-  to choose among blocks that an ending fits, and to guess where a missing ending belongs. With no
+  to choose among blocks that an ending names, and to guess where a missing ending belongs. With no
   such hint, the guess is the last code before the outer ending or the end of the file.
 - An ending that names no open block closes nothing. So a misspelled one gets two reports: one for
   itself, and one for the block that's left open.

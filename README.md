@@ -84,8 +84,8 @@ those that say what counts as code and set a byte order mark aside, and those ar
   just if each ending closes the innermost block and none is missing. There, indentation has no say.
 - If the endings don't match, `check` and `to_indented` give the caller each block that's left open
   and each ending that names no open block, in order, and nothing else. An ending that names an
-  outer block reports each one still open inside it. Which block it's taken to name, when its label
-  fits several, is only tested.
+  outer block reports each one still open inside it. If it names several equally, as a bare `end`
+  does, the choice among those is only tested.
 
 **Proved about writing**
 - `to_named` adds one ending just after each block's last line, and changes no other byte.

@@ -11,7 +11,7 @@ pub type Mismatch =
   | left_open(header: Size, outer_ending: Size?)
   | unknown_ending(ending: Size, innermost: Size?)
 
-// The labels alone decide whether the endings match. But when an ending fits several blocks, they
+// The labels alone decide whether the endings match. But when an ending names several blocks, they
 // can blame the wrong one, so the indentation's account is preferred if it's no longer than theirs.
 pub fn find_mismatches(all_lines: [Line]) -> List<Mismatch> {
   // A well-matched file gets no report, and any other file gets one.
@@ -122,8 +122,9 @@ fn Matcher.read_ending(edit self, all_lines: [Line], at: Size, label: [Word], us
     words.compare_by_bytes(label, block.header)
   }
 
-  likely = if uses_hints { find_likely(@open, label, all_lines, at) } else { none }
-  if (likely else find_named(@open, label, _ => true)) is some(position) {
+  if find_named(@open, label) is some(innermost) {
+    likely = if uses_hints { find_likely(@open[..=innermost], label, all_lines, at) } else { none }
+    position = likely else innermost
     @abandon_from(position + 1, at)
     @open.truncate(position)
   } else {
@@ -150,13 +151,24 @@ fn Matcher.abandon_from(edit self, first: Size, outer_ending: Size?) {
 
 // A whole header beats the start of one. Otherwise `end loop` could never name `loop:` from inside
 // `loop over rows:`, and a forgotten ending would be blamed on the wrong block.
-fn find_named(open: [OpenBlock], label: [Word], is_eligible: pure fn(OpenBlock) -> Bool) -> Size? {
-  open.find_last_where(block => are_same(block.header, label) and is_eligible(block))
-    else open.find_last_where(block => starts_with(block.header, label) and is_eligible(block))
+fn find_named(open: [OpenBlock], label: [Word]) -> Size? {
+  open.find_last_where(block => are_same(block.header, label))
+    else open.find_last_where(block => starts_with(block.header, label))
 }
 
+// The label names the last of these blocks. Of those that it names just as well, this finds the
+// innermost that doesn't look as if it was over already.
 fn find_likely(open: [OpenBlock], label: [Word], all_lines: [Line], ending: Size) -> Size? {
-  find_named(open, label, block => not hints.looks_over(all_lines, block.at, block.outdent, ending))
+  is_whole = are_same(open[open.size - 1].header, label)
+  open.find_last_where(block => {
+    is_named = if is_whole {
+      are_same(block.header, label)
+    } else {
+      starts_with(block.header, label)
+    }
+
+    is_named and not hints.looks_over(all_lines, block.at, block.outdent, ending)
+  })
 }
 
 spec fn missing_endings(all_lines: [Line]) -> Int {

@@ -75,7 +75,12 @@ test "indentation shows which block lost a bare ending" {
 }
 
 test "a block that lost its ending doesn't take the next block's" {
-  expect repairs("a:\n  x\na b:\n  y\nend a") == [(1, 2)]
+  expect repairs("a c:\n  x\na b:\n  y\nend a") == [(1, 2)]
+  expect repairs("a:\n  x\na:\n  y\nend a") == [(1, 2)]
+}
+
+test "but it does if that ending is its whole header, and only the start of the next block's" {
+  expect repairs("a:\n  x\na b:\n  y\nend a") == [(3, 4)]
 }
 
 test "misleading indentation doesn't make a mismatch, hide one or add to one" {
