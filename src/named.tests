@@ -104,3 +104,11 @@ test "a mistake later in the file doesn't hide an inner block that was left open
   expect complaints("a:\n  x\na b:\n  y\nend a\nend a\nc:").map(text => text.cut(':').0)
     == ["Line 3", "Line 6", "Line 7"]
 }
+
+test "a missing ending isn't placed inside a block that has its own" {
+  expect repairs("a:\n    b:\n        x\ny\n    end b\n    z\nw") == [(1, 6)]
+}
+
+test "an inner block's missing ending isn't placed after that of the block around it" {
+  expect repairs("a:\n  b:\n  x\nc:\n  y\nend c") == [(2, 3), (1, 3)]
+}
