@@ -193,3 +193,30 @@ test "so is a longer file whose headers and endings are equal in number" (seed: 
     expect_converted_or_refused(source)
   }
 }
+
+// Adds each missing ending where it's said to belong, and takes out each unknown one.
+fn follow_advice(source: Str) -> Text {
+  var lines = source.split('\n').map(line => "{line}"), added = List<Text>.filled(lines.size, "")
+  for problem in check(source, :named) {
+    match problem.kind {
+      :left_open(block) => added[block.after_line - 1].add("\nend {block.header}")
+      :unknown_ending(_) => lines[problem.line - 1] = ""
+      else => panic("{problem}")
+    }
+  }
+
+  List.filled_by(lines.size, at => lines[at] + added[at]).join("\n")
+}
+
+test "doing what the reports say mends a file, however it's indented" (seed: Int) {
+  choices = ["a:", "a b:", "a c:", "d (\n):", "x", "# y", "", "end", "end a", "end a b", "end d"]
+  var rng = random.new(seed)
+  for _ in 0..50 {
+    var source = ""
+    for _ in 0..rng.below(16) {
+      source.add("{indents[rng.below(indents.size)]}{choices[rng.below(choices.size)]}\n")
+    }
+
+    expect model.read_named(follow_advice(source)) is not none
+  }
+}
