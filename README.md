@@ -106,7 +106,8 @@ compares all of those. It alone guarantees that the indentation chosen by `to_in
 - That a valid file always passes that check, and that an indented file comes back byte for byte.
 - That a file is refused for its brackets, its backslashes or a lone colon just when it should be.
 - Counting the lines, the wording of problems, and an outline's header text and last lines.
-- How short a label is, and the guesses at which ending was forgotten and where it belongs.
+- How short a label is, the guesses at which ending was forgotten and where it belongs, and that
+  following those guesses mends the file.
 
 The tests use examples, generated programs whose trees are known, and a plain reader that shares no
 code with the library (tests/model.tests). That reader has to accept the same files, and find each

@@ -11,6 +11,13 @@ pub type Mismatch =
   | left_open(header: Size, outer_ending: Size?)
   | unknown_ending(ending: Size, innermost: Size?)
 
+// The header or the ending that has no partner.
+pub fn Mismatch.position(self) -> Size {
+  match self {
+    :left_open(at, _) | :unknown_ending(at, _) => at
+  }
+}
+
 // The labels alone decide whether the endings match. But when an ending names several blocks, they
 // can blame the wrong one, so the indentation's account is preferred if it's no longer than theirs.
 pub fn find_mismatches(all_lines: [Line]) -> List<Mismatch> {
@@ -57,7 +64,7 @@ fn match_endings(all_lines: [Line], uses_hints: Bool) -> List<Mismatch> {
 
     match line.kind {
       :header => {
-        outdent = if uses_hints { hints.find_outdent(all_lines, at) } else { none }
+        outdent = if uses_hints { hints.find_outdent(all_lines, at, Map()) } else { none }
         matcher.open.push(OpenBlock { at, header: words.of_line(line), outdent })
       }
       :ending => matcher.read_ending(all_lines, at, words.of_line(line), uses_hints)

@@ -28,7 +28,8 @@ pub fn read_rows(take all_lines: List<Line>) -> List<Row> {
 
   mismatches = matching.find_mismatches(all_lines)
   if not mismatches.is_empty() {
-    fail Refusal { problems: mismatches.map(mismatch => describe(all_lines, mismatch)) }
+    guesses = hints.guess_last_lines(all_lines, mismatches)
+    fail Refusal { problems: mismatches.map(mismatch => describe(all_lines, mismatch, guesses)) }
   }
 
   var rows = List<Row>(), depth: Size = 0
@@ -101,15 +102,17 @@ fn spell_ending(label: [Word]) -> Text {
   if label.is_empty() { ending_word } else { "{ending_word} {words.spell(label)}" }
 }
 
-fn describe(all_lines: [Line], mismatch: Mismatch) -> Problem {
+fn describe(all_lines: [Line], mismatch: Mismatch, guesses: Map<Mismatch, Size>) -> Problem {
+  proved require hints.are_in_range(all_lines, guesses)
   claim tells(all_lines, mismatch, result)
 
   match mismatch {
     :left_open(header, outer_ending) => {
+      last = guesses.get(mismatch) else panic("each block that's left open has a guess")
       block = LeftOpen {
         header: quote(all_lines[header]).text,
         outer_ending: outer_ending.map(at => quote(all_lines[at])),
-        after_line: hints.guess_last_line(all_lines, header, outer_ending else all_lines.size),
+        after_line: all_lines[last].last_number,
       }
 
       Problem { line: all_lines[header].number, kind: :left_open(block) }
