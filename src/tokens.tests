@@ -54,6 +54,15 @@ test "an invisible mark is refused before indentation, and allowed inside a name
   expect kinds("a\u{200C}b") == [:name]
 }
 
+test "a control character or a blank braille cell can't pass for indentation, or hide a colon" {
+  expect complaint("a:\n  b\n\u{1B}  c")
+    == "Line 3: There is an unusual space, U+001B. Retype it or remove it."
+  expect complaint("a:\n\u{2800}\u{2800}b")
+    == "Line 2: There is an unusual space, U+2800. Retype it or remove it."
+  expect complaint("a:\u{7F}")
+    == "Line 1: There is an unusual space, U+007F. Retype it or remove it."
+}
+
 test "the tokens add up to the source" (source: Text) {
   parts = texts(source) catch _ { return }
   expect parts.join("") == source
