@@ -78,13 +78,16 @@ pub spec fn is_in_name(point: Int) -> Bool {
 }
 
 pub spec fn is_unusual(point: Int) -> Bool {
-  is_space(point) or unicode.is_default_ignorable_spec(point)
+  is_space(point)
+    or unicode.is_default_ignorable_spec(point)
+    or point is 0xFFF9..=0xFFFB | 0x13430..=0x1343F  // The other format marks that aren't drawn.
 }
 
-// Unicode's white space, the zero-width space and the byte order mark.
+// Unicode's white space and control characters, the zero-width space, the blank braille cell and
+// the byte order mark.
 spec fn is_space(point: Int) -> Bool {
-  point is 9..=13 | 0x20 | 0x85 | 0xA0 | 0x1680 | 0x2000..=0x200B | 0x2028 | 0x2029 | 0x202F
-    | 0x205F | 0x3000 | 0xFEFF
+  point is 0..=0x20 | 0x7F..=0xA0 | 0x1680 | 0x2000..=0x200B | 0x2028 | 0x2029 | 0x202F | 0x205F
+    | 0x2800 | 0x3000 | 0xFEFF
 }
 
 pub spec fn after_skipping(text: [u8], size: Int) -> Int? {

@@ -63,6 +63,25 @@ test "a control character or a blank braille cell can't pass for indentation, or
     == "Line 1: There is an unusual space, U+007F. Retype it or remove it."
 }
 
+// This goes by Unicode's categories, and not by a list like the library's.
+fn is_unseen(char: Char) -> Bool {
+  match unicode.category(char) {
+    :control | :space_separator | :line_separator | :paragraph_separator => true
+    // These few are signs that are drawn over or under a number or an abbreviation.
+    :format =>
+      Int(char) is not 0x600..=0x8E2 | 0x110BD | 0x110CD or unicode.is_default_ignorable(char)
+    else => unicode.is_default_ignorable(char) or char == '\u{2800}'
+  }
+}
+
+test "a line may start with any character that can be seen, and with no other but plain layout" {
+  for point in 0..=0x10FFFF {
+    char = Char.of(u32(point)) else continue
+    if char is ' ' | '\t' | '\n' | '"' { continue }
+    expect (point, complaint("{char} a") != "accepted") == (point, is_unseen(char))
+  }
+}
+
 test "the tokens add up to the source" (source: Text) {
   parts = texts(source) catch _ { return }
   expect parts.join("") == source

@@ -180,14 +180,18 @@ fn is_whole(part: Str, rest: Str) -> Bool {
   }
 
   chars = part.char_list()
-  if is_in_name(chars[0]) and not unicode.is_default_ignorable(chars[0]) {
+  if is_in_name(chars[0]) and not is_mark(chars[0]) {
     return not (rest.first_bytes(4).char_list().first() is some(next) and is_in_name(next))
   }
 
-  is_break(part) or is_blank(part) or (part.size == 1 and not chars[0].is_space())
+  is_break(part) or is_blank(part) or (part.size == 1 and chars[0] is '!'..='~')
 }
 
 fn is_in_name(char: Char) -> Bool {
   if Int(char) < 128 { return char is 'a'..='z' | 'A'..='Z' | '0'..='9' | '_' }
-  not char.is_space() and char is not '\u{200B}' | '\u{FEFF}'
+  Int(char) > 0xA0 and not char.is_space() and char is not '\u{200B}' | '\u{2800}' | '\u{FEFF}'
+}
+
+fn is_mark(char: Char) -> Bool {
+  unicode.is_default_ignorable(char) or Int(char) is 0xFFF9..=0xFFFB | 0x13430..=0x1343F
 }
