@@ -39,8 +39,9 @@
   lines move with their first line, unless they start to the left of it.
 - Line breaks may be LF or CR LF, and are kept, as are a byte order mark and a missing final break.
   A new ending uses the break that follows the file's first logical line.
-- Outside strings and comments, an unusual space such as U+00A0 is refused, and so is an invisible
-  mark that isn't inside a name. A lone CR is refused outside triple-quoted strings.
+- Outside strings and comments, an unusual space such as U+00A0 or a blank braille cell is refused.
+  So is a control character, and an invisible mark unless it continues a name. A lone CR is refused
+  outside triple-quoted strings.
 - Every mismatched ending is reported, in the order found, with inner blocks first. Any other
   problem stops the reading, and is reported alone. Of several unclosed brackets, that's the innermost.
 - Indentation never decides whether the named form is accepted. Once it's refused, indentation helps

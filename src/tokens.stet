@@ -93,7 +93,7 @@ fn measure_name_or_symbol(rest: Str) -> (TokenKind, Int) {
 
     // Such a character could pass for indentation or a line break, and put a line in the wrong
     // block unnoticed. Some scripts need invisible joiners, but only inside a name.
-    if size == 0 and (is_space_like(char) or unicode.is_default_ignorable(char)) {
+    if size == 0 and (is_space_like(char) or is_invisible_mark(char)) {
       fail Unreadable { kind: :unusual_space(char) }
     }
 
@@ -108,7 +108,17 @@ fn is_name_char(char: Char) -> Bool {
   char is 'a'..='z' | 'A'..='Z' | '0'..='9' | '_' or (Int(char) > 127 and not is_space_like(char))
 }
 
-fn is_space_like(char: Char) -> Bool { char.is_space() or char is '\u{200B}' | '\u{FEFF}' }
+fn is_space_like(char: Char) -> Bool {
+  is_control = Int(char) is 0..=0x1F | 0x7F..=0x9F
+
+  // These are the zero-width space, the blank braille cell and the byte order mark.
+  char.is_space() or is_control or char is '\u{200B}' | '\u{2800}' | '\u{FEFF}'
+}
+
+// Unicode doesn't call the marks for annotations and hieroglyphs ignorable, but they aren't drawn.
+fn is_invisible_mark(char: Char) -> Bool {
+  unicode.is_default_ignorable(char) or Int(char) is 0xFFF9..=0xFFFB | 0x13430..=0x1343F
+}
 
 fn comment_size(rest: Str) -> Int { rest.find_in(line_break_bytes) else rest.size }
 
