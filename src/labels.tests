@@ -46,6 +46,13 @@ test "a label doesn't stop at a difference of case, or at a symbol" {
   expect labels_of("a b c d e f:\n A b c d e f:") == ["a b c d e f", "A b c d e f"]
 }
 
+test "a label doesn't stop at how an accent was typed, or at an invisible mark" {
+  expect labels_of("for each caf\u{E9} in the old town:\n for each cafe\u{301} on the new map:")
+    == ["for each caf\u{E9} in", "for each cafe\u{301} on"]
+  expect labels_of("for each row\u{200E} in the old town:\n for each row on the new map:")
+    == ["for each row\u{200E} in", "for each row on"]
+}
+
 test "a cut label is never the whole header of another block" {
   expect labels_of("a b c:\nx:\n a b c d e f:") == ["a b c", "x", "a b c d"]
 }
