@@ -1,3 +1,4 @@
+import random
 import ./indented
 import ./lines
 import ./tokens
@@ -51,6 +52,27 @@ test "a label doesn't stop at how an accent was typed, or at an invisible mark" 
     == ["for each caf\u{E9} in", "for each cafe\u{301} on"]
   expect labels_of("for each row\u{200E} in the old town:\n for each row on the new map:")
     == ["for each row\u{200E} in", "for each row on"]
+}
+
+// Each list has ways to write one word, which a screen reader says alike.
+const spellings: List<List<Text>> = [
+  ["row", "Row", "r\u{200D}ow", "ro\u{AD}w", "row\u{200F}", "\u{FF52}ow"],
+  ["caf\u{E9}", "cafe\u{301}", "CAF\u{C9}", "cafe\u{34F}\u{301}"],
+  ["file", "FILE", "\u{FB01}le"],
+  ["stra\u{DF}e", "STRASSE"],
+  ["\u{D55C}", "\u{1112}\u{1161}\u{11AB}"],
+  ["\"\u{2764}\"", "\"\u{2764}\u{FE0F}\""],
+]
+
+test "nested labels go on until a difference that can be heard" (seed: Int) {
+  var rng = random.new(seed), outer = "", inner = ""
+  for _ in 0..3 + rng.below(3) {
+    ways = spellings[rng.below(spellings.size)]
+    outer.add("{ways[rng.below(ways.size)]} ")
+    inner.add("{ways[rng.below(ways.size)]} ")
+  }
+
+  expect labels_of("{outer}left a b:\n {inner}right a b:") == ["{outer}left", "{inner}right"]
 }
 
 test "a cut label is never the whole header of another block" {
