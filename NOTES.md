@@ -27,8 +27,9 @@
   `end.x` are ordinary code.
 - Labels are compared word by word. Case counts and spacing doesn't, and a triple-quoted string
   counts as the ordinary string with the same contents, which is how a label spells it.
-- A written label isn't cut inside brackets, after a symbol, where it would differ from a nested
-  block's header only by case, or where it would be another block's whole header.
+- A written label isn't cut inside brackets, after a symbol, or where it would be another block's
+  whole header. Nor is it cut where it would differ from a nested block's header only by case, by an
+  invisible mark or by how a letter was typed.
 - Nested blocks with the same header may get the same label.
 - Labels aren't remembered, so a trip through the indented form replaces hand-written ones.
 - A comment on an ending moves to a line of its own, just after the block.

@@ -2,6 +2,7 @@
 
 import unicode
 import ./spelling { bracket_depth, is_spellable }
+import ./tokens { is_invisible_mark }
 import ./tree { Block }
 import ./words { Word, are_same, is_same, is_start_of }
 
@@ -106,7 +107,19 @@ fn shared_size(a: [Word], b: [Word]) -> Int {
 
 // A screen reader says `Rows` and `rows` the same way, so a label doesn't stop at that difference.
 fn sound_alike(a: Word, b: Word) -> Bool {
-  a.text == b.text or unicode.equals_no_case(a.text, b.text)
+  if a.text == b.text { return true }
+  if a.text.is_ascii() and b.text.is_ascii() { return a.text.equals_no_case_ascii(b.text) }
+  as_heard(a.text) == as_heard(b.text)
+}
+
+// Nor does it say an invisible mark, or how an accent or a ligature was typed.
+fn as_heard(word: Str) -> Text {
+  var visible = ""
+  for char in word.chars {
+    if not is_invisible_mark(char) { visible.push_char(char) }
+  }
+
+  unicode.name_key(unicode.nfkc(visible))
 }
 
 fn is_spoken(word: Word) -> Bool { word.kind is :name | :string }

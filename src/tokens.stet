@@ -116,7 +116,7 @@ fn is_space_like(char: Char) -> Bool {
 }
 
 // Unicode doesn't call the marks for annotations and hieroglyphs ignorable, but they aren't drawn.
-fn is_invisible_mark(char: Char) -> Bool {
+pub fn is_invisible_mark(char: Char) -> Bool {
   unicode.is_default_ignorable(char) or Int(char) is 0xFFF9..=0xFFFB | 0x13430..=0x1343F
 }
 
