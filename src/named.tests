@@ -112,3 +112,12 @@ test "a missing ending isn't placed inside a block that has its own" {
 test "an inner block's missing ending isn't placed after that of the block around it" {
   expect repairs("a:\n  b:\n  x\nc:\n  y\nend c") == [(2, 3), (1, 3)]
 }
+
+test "a long header isn't read out in full" {
+  expect complaints("greet [\n" + "  somebody,\n".repeat(200) + "]:\nend great") == [
+    `Line 203: "end great" names no open block. `
+      + "The innermost is \"greet [{"somebody, ".repeat(6)}somebody,…\", on line 1.",
+    "Line 1: \"greet [{"somebody, ".repeat(6)}somebody,…\" is still open when the file ends. "
+      + "Its ending probably belongs after line 203.",
+  ]
+}
