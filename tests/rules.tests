@@ -1,6 +1,7 @@
 // Tries the rules in NOTES.md on generated programs.
 
 import random
+import unicode
 import ../endings { Form, check, outline, to_indented, to_named }
 import ../src/problems { LeftOpen }
 import ./model { Program }
@@ -218,5 +219,25 @@ test "doing what the reports say mends a file, however it's indented" (seed: Int
     }
 
     expect model.read_named(follow_advice(source)) is not none
+  }
+}
+
+test "every report is short, however long the lines that it quotes" {
+  piece = each("word ", "w", "é", "e\u{301}", "(a,\n b)", "\"\"\"\n\"\"\" ")
+  long = piece.repeat(each(20, 1_000))
+  problems = check("outer {long}:\ninner {long}:\nend {long}\nend outer {long}\n{long}:", :named)
+  expect problems.size == 3
+
+  for problem in problems {
+    expect unicode.grapheme_count(problem.text()) <= 300
+
+    // Any number of reports can have the same quote, so a long one would fill the caller's memory.
+    repeated = match problem.kind {
+      :left_open(block) => block.outer_ending
+      :unknown_ending(unknown) => unknown.innermost
+      else => panic("{problem}")
+    }
+
+    expect (repeated?.text.size else 0) <= 400
   }
 }
