@@ -48,5 +48,7 @@
 - Indentation never decides whether the named form is accepted. Once it's refused, indentation helps
   to choose among blocks that an ending names, and to guess where a missing ending belongs. With no
   such hint, the guess is the last code before the outer ending or the end of the file.
+- A sentence quotes at most 80 characters of a header or an ending, and so does a `Quote`. A problem
+  still has the whole of its own header or ending.
 - An ending that names no open block closes nothing. So a misspelled one gets two reports: one for
   itself, and one for the block that's left open.

@@ -29,7 +29,12 @@ pub fn read_rows(take all_lines: List<Line>) -> List<Row> {
   mismatches = matching.find_mismatches(all_lines)
   if not mismatches.is_empty() {
     guesses = hints.guess_last_lines(all_lines, mismatches)
-    fail Refusal { problems: mismatches.map(mismatch => describe(all_lines, mismatch, guesses)) }
+
+    // Many reports can quote one long line, so each line is spelled just once for that.
+    quotes = all_lines.map(line => problems.shorten(spell_line(line)))
+    fail Refusal {
+      problems: mismatches.map(mismatch => describe(all_lines, mismatch, guesses, quotes)),
+    }
   }
 
   var rows = List<Row>(), depth: Size = 0
@@ -102,7 +107,12 @@ fn spell_ending(label: [Word]) -> Text {
   if label.is_empty() { ending_word } else { "{ending_word} {words.spell(label)}" }
 }
 
-fn describe(all_lines: [Line], mismatch: Mismatch, guesses: Map<Mismatch, Size>) -> Problem {
+fn describe(
+  all_lines: [Line],
+  mismatch: Mismatch,
+  guesses: Map<Mismatch, Size>,
+  quotes: [Text],
+) -> Problem {
   proved require hints.are_in_range(all_lines, guesses)
   claim tells(all_lines, mismatch, result)
 
@@ -110,8 +120,11 @@ fn describe(all_lines: [Line], mismatch: Mismatch, guesses: Map<Mismatch, Size>)
     :left_open(header, outer_ending) => {
       last = guesses.get(mismatch) else panic("each block that's left open has a guess")
       block = LeftOpen {
-        header: quote(all_lines[header]).text,
-        outer_ending: outer_ending.map(at => quote(all_lines[at])),
+        header: spell_line(all_lines[header]),
+        outer_ending: outer_ending.map(at => Quote {
+          line: all_lines[at].number,
+          text: quotes[at],
+        }),
         after_line: all_lines[last].last_number,
       }
 
@@ -119,8 +132,8 @@ fn describe(all_lines: [Line], mismatch: Mismatch, guesses: Map<Mismatch, Size>)
     }
     :unknown_ending(ending, innermost) => {
       unknown = UnknownEnding {
-        ending: quote(all_lines[ending]).text,
-        innermost: innermost.map(at => quote(all_lines[at])),
+        ending: spell_line(all_lines[ending]),
+        innermost: innermost.map(at => Quote { line: all_lines[at].number, text: quotes[at] }),
       }
 
       Problem { line: all_lines[ending].number, kind: :unknown_ending(unknown) }
@@ -128,10 +141,9 @@ fn describe(all_lines: [Line], mismatch: Mismatch, guesses: Map<Mismatch, Size>)
   }
 }
 
-fn quote(line: Line) -> Quote {
+fn spell_line(line: Line) -> Text {
   said = words.of_line(line)
-  text = if line.kind == :ending { spell_ending(said) } else { words.spell(said) }
-  Quote { line: line.number, text }
+  if line.kind == :ending { spell_ending(said) } else { words.spell(said) }
 }
 
 pub spec fn shows_endings(rows: [Row], all_lines: [Line]) -> Bool {

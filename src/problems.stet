@@ -1,5 +1,10 @@
 // What can be wrong with a program, and the short sentences that explain it.
 
+import unicode
+
+// How many characters of a header or an ending a sentence repeats.
+const longest_quote = 80
+
 // Something that's wrong with a program.
 pub data Problem {
   // The line to move the cursor to. The first line is 1.
@@ -34,7 +39,8 @@ pub type ProblemKind =
   // In the named form, this ending names none of the open blocks.
   | unknown_ending(UnknownEnding)
 
-// A header without its colon, or an ending, spelled on one line.
+// A header without its colon, or an ending, spelled on one line. A long one is cut, and ends in
+// "…".
 pub data Quote { line: Size, text: Text }
 
 // A block whose ending was probably forgotten.
@@ -62,6 +68,16 @@ pub data Refusal {
 
 pub fn refusal(line: Size, take kind: ProblemKind) -> Refusal {
   Refusal { problems: [Problem { line, kind }] }
+}
+
+// Cuts a long text, between two words unless that would lose too much.
+pub fn shorten(text: Str) -> Text {
+  // One character can have any number of accents, so the bytes have a limit too.
+  start = unicode.first_graphemes(text.first_bytes(4 * longest_quote), longest_quote)
+  if start.size == text.size { return text }
+
+  (whole_words, _) = start.cut_last(' ')
+  "{if whole_words.size >= start.size / 2 { whole_words } else { start }}…"
 }
 
 pub Problem is Shown {
@@ -93,13 +109,13 @@ fn explain(kind: ProblemKind) -> Text {
         none => "the file ends"
       }
 
-      "\"{block.header}\" is still open when {event}. "
+      "\"{shorten(block.header)}\" is still open when {event}. "
         + "Its ending probably belongs after line {block.after_line}."
     }
     :unknown_ending(UnknownEnding { ending, innermost }) => match innermost {
-      some(header) => "\"{ending}\" names no open block. "
+      some(header) => "\"{shorten(ending)}\" names no open block. "
         + "The innermost is \"{header.text}\", on line {header.line}."
-      none => "\"{ending}\" has no open block to close."
+      none => "\"{shorten(ending)}\" has no open block to close."
     }
   }
 }

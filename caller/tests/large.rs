@@ -34,6 +34,14 @@ fn a_file_with_no_endings_reports_every_block() {
 }
 
 #[test]
+fn many_reports_can_quote_one_long_header() {
+    let source = format!("{}:\n{}end", "word ".repeat(10_000), "end other\n".repeat(5_000));
+    let problems = check(&source, Form::Named).unwrap();
+    assert_eq!(problems.len(), 5_000);
+    assert!(problems.iter().all(|problem| problem.to_string().len() < 200));
+}
+
+#[test]
 fn a_file_with_every_ending_misspelled_reports_each_twice() {
     let source = "loop over rows:\n  say row\nend loop over rws\n".repeat(2_000);
     assert_eq!(check(&source, Form::Named).unwrap().len(), 4_000);
