@@ -82,10 +82,10 @@ those that say what counts as code and set a byte order mark aside, and those ar
 - In both forms, each line is put in just the blocks that hold it.
 - A file that splits into lines is accepted just if its indentation lines up, or in the named form,
   just if each ending closes the innermost block and none is missing. There, indentation has no say.
-- If the endings don't match, `check` and `to_indented` give the caller each block that's left open
-  and each ending that names no open block, in order, and nothing else. An ending that names an
-  outer block reports each one still open inside it. If it names several equally, as a bare `end`
-  does, the choice among those is only tested.
+- If the endings don't match, `check`, `to_indented` and `outline` give the caller each block that's
+  left open and each ending that names no open block, in order, and nothing else. An ending that
+  names an outer block reports each one still open inside it. If it names several equally, as a bare
+  `end` does, the choice among those is only tested.
 
 **Proved about writing**
 - `to_named` adds one ending just after each block's last line, and changes no other byte.

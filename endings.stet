@@ -87,6 +87,7 @@ export fn check(source: Str, form: Form) -> List<Problem> {
 // Lists a program's blocks, in the order of their headers.
 export fn outline(source: Str, form: Form) -> List<Block> fails Refusal {
   claim succeeds == is_valid(source, form)
+  claim if fails refusal { refusal.problems == check(source, form) }
 
   // It has each block, with the label that `to_named` writes for it.
   claim if succeeds and rows_of(source, form) is some(rows) {
@@ -114,8 +115,9 @@ export fn outline(source: Str, form: Form) -> List<Block> fails Refusal {
 // Says that a program is in the named form if it has an ending. A named program that has lost all
 // of its endings looks indented, so an editor that knows the form shouldn't ask.
 export fn guess_form(source: Str) -> Form fails Refusal {
-  claim if lines_of(source) is some(all_lines) {
-    succeeds and (result == :named) == any line in all_lines { line.kind == :ending }
+  claim succeeds == (lines_of(source) is not none)
+  claim if succeeds and lines_of(source) is some(all_lines) {
+    (result == :named) == any line in all_lines { line.kind == :ending }
   }
 
   (_, program) = split_byte_order_mark(source)

@@ -121,3 +121,14 @@ test "a long header isn't read out in full" {
       + "Its ending probably belongs after line 203.",
   ]
 }
+
+test "a problem still has the whole of its own header or ending" {
+  long = "word ".repeat(100) + "more"
+  _ = depths("{long}:\nend a {long}") catch e {
+    expect e.problems[0].kind is :unknown_ending(unknown) and unknown.ending == "end a {long}"
+    expect e.problems[1].kind is :left_open(block) and block.header == long
+    return
+  }
+
+  panic("it should be refused")
+}

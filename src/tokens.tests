@@ -41,6 +41,10 @@ test "an unclosed string is reported where it starts" {
   expect complaint(source) == "Line 2: This string is never closed."
 }
 
+test "a problem's line counts the lines inside earlier strings" {
+  expect complaint("\"\"\"a\n\r\nb\"\"\"\n\"c") == "Line 4: This string is never closed."
+}
+
 test "an unusual space is refused in code, and allowed in a string or a comment" {
   expect complaint("a:\n\u{A0}b")
     == "Line 2: There is an unusual space, U+00A0. Retype it or remove it."
