@@ -139,7 +139,6 @@ fn line_up(edit open: List<OpenBlock>, line: Line) {
   }
 
   depth = depth_by_indent(open, line.indent)
-  closes_a_block = depth < open.size
   open.truncate(depth)
 
   var expected: Str = ""
@@ -149,7 +148,7 @@ fn line_up(edit open: List<OpenBlock>, line: Line) {
   }
 
   if line.indent == expected { return }
-  is_step_in = not closes_a_block and is_deeper(line.indent, expected)
+  is_step_in = is_deeper(line.indent, expected)
   fail refusal(line.number, if is_step_in { :unexpected_indent } else { :uneven_indent })
 }
 
