@@ -6,7 +6,17 @@
 - **Should `else:` share an ending with its `if`?** For now it's a block of its own, with its own
   `end else`, since the library knows no keywords.
 - **How short should a label be?** `end loop` would often be enough, but SPEC.md asks to hear
-  `end loop over rows`. So a short header is repeated whole, and only a long one is cut.
+  `end loop over rows`. So a short header is repeated whole, and only a long one is cut. But
+  a label never stops inside a string or brackets, so `if (…):` repeats its whole condition, however
+  long. Cutting there would need a mark, such as `…`, in the language.
+- **Is punctuation heard?** For now it's taken to be, so `for each row, x` and `for each row x` count
+  as different labels. If listeners turn it off, labels should go on to a different name.
+- **Should case count in an ending?** For now it does, and so does how an accent was typed. So
+  `end Loop` doesn't close `loop:`, and the report that quotes both may sound as if they're the same.
+- **Is `≤` a symbol?** For now every visible character beyond ASCII is part of a name. So `a≤b` is one
+  word, `end if a ≤ b` doesn't close `if a≤b:`, and a label may stop just after `≤`.
+- **Does the editor know which form a file is in?** If a named file loses its only ending, it may be a
+  valid indented one, and `guess_form` says so. The small caller then reports no problems.
 - **May indentation overrule a label, in a file that's refused anyway?** For now it can't. With
   `loop:` and `loop over rows:` both open, `end loop` names the first, as SPEC.md asks, and the second
   is reported. If the two line up, it may really be the first that lost its ending.
@@ -25,8 +35,8 @@
 ## Other rules that a user would notice
 - A line's first word can't be `end` unless it's an ending, so `end = 1` is refused. `end(x)` and
   `end.x` are ordinary code.
-- Labels are compared word by word. Case counts and spacing doesn't, and a triple-quoted string
-  counts as the ordinary string with the same contents, which is how a label spells it.
+- Labels are compared word by word. Case counts and spacing between words doesn't, and a
+  triple-quoted string counts as the ordinary string with the same contents, as a label spells it.
 - A written label isn't cut inside brackets, after a symbol, or where it would be another block's
   whole header. Nor is it cut where it would differ from a nested block's header only by case, by an
   invisible mark or by how a letter was typed.

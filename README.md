@@ -54,8 +54,9 @@ fn main() -> Result<(), Box<dyn std::error::Error>> {
 - `guess_form(source)` says that a file is in the named form if it has an ending.
 
 Apart from `check`, a call that can't read its source returns `stet::Error::Failed(refusal)`, which
-holds the problems. No size or depth is refused. Time grows with the lines times their depth, and a
-22 MB file converts in about a second, in 1 GB of memory.
+holds the problems. No size or depth is refused. A 22 MB file converts in about a second, in 1 GB of
+memory. Time grows with the lines times their depth, which counts blocks that were left open. So
+checking 10,000 blocks whose endings are all misspelled takes about a second too, and 40,000 take ten.
 
 ## The language
 - A **comment** runs from `#` to the end of the line.
@@ -106,8 +107,9 @@ compares all of those. It alone guarantees that the indentation chosen by `to_in
 - That a valid file always passes that check, and that an indented file comes back byte for byte.
 - That a file is refused for its brackets, its backslashes or a lone colon just when it should be.
 - Counting the lines, the wording of problems, and an outline's header text and last lines.
-- How short a label is, the guesses at which ending was forgotten and where it belongs, and that
-  following those guesses mends the file.
+- How short a label or a sentence is, and that labels differ in more than case or unseen marks.
+- The guesses at which ending was forgotten and where it belongs, and that following them mends the
+  file.
 
 The tests use examples, generated programs whose trees are known, and a plain reader that shares no
 code with the library (tests/model.tests). That reader has to accept the same files, and find each
