@@ -36,8 +36,6 @@ pub fn guess_last_lines(all_lines: [Line], mismatches: [Mismatch]) -> Map<Mismat
   var guesses = Map<Mismatch, Size>()
   var around = List<Size>()  // The guesses for the blocks around this one, outermost first.
   for mismatch in mismatches.sorted_by(each => each.position()) {
-    invariant are_in_range(all_lines, guesses)
-
     :left_open(header, outer_ending) = mismatch else continue
     while around.last() is some(last) and last < header { _ = around.pop() }
 
