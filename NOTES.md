@@ -30,7 +30,8 @@
 5. When an ending names an outer block, I'm told of every inner block that it left open.
 6. A file with a mistake in it is refused with a line number, and never converted by a guess.
 7. My indented file comes back byte for byte after a trip through the named form.
-8. If I add each missing ending where I'm told to, and remove each unknown one, the file is accepted.
+8. If I add the missing endings where I'm told to, in the order given, and remove the unknown ones,
+   the file is accepted.
 
 ## Other rules that a user would notice
 - A line's first word can't be `end` unless it's an ending, so `end = 1` is refused. `end(x)` and
