@@ -47,3 +47,16 @@ fn a_bad_command_or_a_missing_file_exits_with_2() {
     assert_eq!(run(&["sing", "named.txt"]).0, 2);
     assert_eq!(run(&["check", "missing.txt"]).0, 2);
 }
+
+#[test]
+fn a_named_file_that_lost_its_only_ending_is_refused_if_the_form_is_given() {
+    let report = "Line 1: \"loop over rows\" is still open when the file ends. \
+        Its ending probably belongs after line 2.\n";
+    for command in ["check", "outline"] {
+        assert_eq!(run(&[command, "--named", "unended.txt"]), (1, String::new(), report.into()));
+    }
+
+    let no_problems = printed("No problems in the indented form.\n");
+    assert_eq!(run(&["check", "unended.txt"]), no_problems);
+    assert_eq!(run(&["check", "--indented", "unended.txt"]), no_problems);
+}

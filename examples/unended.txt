@@ -1,0 +1,2 @@
+loop over rows:
+    say row
