@@ -1,5 +1,6 @@
-//! Runs the built caller on the files in examples/.
-use std::process::Command;
+//! Runs the built caller on the files in examples/, and on small ones of its own.
+use std::{fs, process::Command};
+use stet_endings::{check, Form};
 
 const EXAMPLES: &str = concat!(env!("CARGO_MANIFEST_DIR"), "/../examples");
 const INDENTED: &str = include_str!("../../examples/indented.txt");
@@ -59,4 +60,31 @@ fn a_named_file_that_lost_its_only_ending_is_refused_if_the_form_is_given() {
     let no_problems = printed("No problems in the indented form.\n");
     assert_eq!(run(&["check", "unended.txt"]), no_problems);
     assert_eq!(run(&["check", "--indented", "unended.txt"]), no_problems);
+}
+
+/// The library's `check` is proved to find a problem just if the file has one in the given form.
+#[test]
+fn every_short_file_is_judged_in_the_form_that_is_given() {
+    let path = concat!(env!("CARGO_TARGET_TMPDIR"), "/short.txt");
+    let lines = ["", "a:\n", "  b\n", "end a\n", "(\n"];
+    for source in lines.map(|a| lines.map(|b| lines.map(|c| [a, b, c].concat())).concat()).concat()
+    {
+        fs::write(path, &source).unwrap();
+        for (name, form) in [("named", Form::Named), ("indented", Form::Indented)] {
+            let problems = check(&source, form).unwrap();
+            let report: String = problems.iter().map(|problem| format!("{problem}\n")).collect();
+            let checked = run(&["check", &format!("--{name}"), path]);
+            let outlined = run(&["outline", &format!("--{name}"), path]);
+            if problems.is_empty() {
+                assert_eq!(checked, printed(&format!("No problems in the {name} form.\n")));
+                assert_eq!(
+                    (outlined.0, outlined.1.lines().count()),
+                    (0, source.matches(':').count())
+                );
+            } else {
+                assert_eq!(checked, (1, String::new(), report), "{source}");
+                assert_eq!(outlined, checked, "{source}");
+            }
+        }
+    }
 }
