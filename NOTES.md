@@ -15,8 +15,6 @@
   `end Loop` doesn't close `loop:`, and the report that quotes both may sound as if they're the same.
 - **Is `≤` a symbol?** For now every visible character beyond ASCII is part of a name. So `a≤b` is one
   word, `end if a ≤ b` doesn't close `if a≤b:`, and a label may stop just after `≤`.
-- **Does the editor know which form a file is in?** If a named file loses its only ending, it may be a
-  valid indented one, and `guess_form` says so. The small caller then reports no problems.
 - **May indentation overrule a label, in a file that's refused anyway?** For now it can't. With
   `loop:` and `loop over rows:` both open, `end loop` names the first, as SPEC.md asks, and the second
   is reported. If the two line up, it may really be the first that lost its ending.
@@ -63,3 +61,5 @@
   still has the whole of its own header or ending.
 - An ending that names no open block closes nothing. So a misspelled one gets two reports: one for
   itself, and one for the block that's left open.
+- The small caller answers an unknown option, or one given to a conversion, with its usage and exit
+  code 2. A last argument that starts with `-` counts as an option unless a file has that name.

@@ -26,6 +26,11 @@ The last one says:
 
     Line 2: "loop over columns" is still open when line 5 says "end loop over rows". Its ending probably belongs after line 3.
 
+`check` and `outline` guess the form, unless `--named` or `--indented` comes before the file. Give it
+if you know it, since a named file that has lost its only ending can pass for an indented one:
+
+    caller/target/debug/endings check --named examples/unended.txt
+
 test/hosts.sh builds the crate and runs the caller's tests.
 
 ## Call it from Rust

@@ -2,7 +2,8 @@
 use std::{env, error::Error, fs, io, io::Write, process::ExitCode};
 use stet_endings::{self as endings, stet, Form, Refusal};
 
-const USAGE: &str = "Usage: endings to-named|to-indented|check|outline FILE";
+const USAGE: &str = "Usage: endings to-named|to-indented FILE
+       endings check|outline [--named|--indented] FILE";
 
 type Answer = Result<String, stet::Error<Refusal>>;
 
@@ -16,18 +17,24 @@ fn main() -> ExitCode {
 
 fn run() -> Result<ExitCode, Box<dyn Error>> {
     let arguments: Vec<_> = env::args_os().skip(1).collect();
-    let [command, path] = arguments.as_slice() else {
-        return Err(USAGE.into());
-    };
-    let action: fn(&str) -> Answer = match command.to_str() {
-        Some("to-named") => endings::to_named,
-        Some("to-indented") => endings::to_indented,
-        Some("check") => check,
-        Some("outline") => outline,
+    let (command, form, path) = match arguments.as_slice() {
+        [command, path] => (command, None, path),
+        [command, option, path] if option == "--named" => (command, Some(Form::Named), path),
+        [command, option, path] if option == "--indented" => (command, Some(Form::Indented), path),
         _ => return Err(USAGE.into()),
     };
-    let source = fs::read_to_string(path)
-        .map_err(|error| format!("Cannot read {}: {error}", path.to_string_lossy()))?;
+    let action: &dyn Fn(&str) -> Answer = match (command.to_str(), form) {
+        (Some("to-named"), None) => &endings::to_named,
+        (Some("to-indented"), None) => &endings::to_indented,
+        (Some("check"), _) => &|source| check(source, given_or_guessed(form, source)?),
+        (Some("outline"), _) => &|source| outline(source, given_or_guessed(form, source)?),
+        _ => return Err(USAGE.into()),
+    };
+    let source = fs::read_to_string(path).map_err(|error| match path.to_string_lossy() {
+        // It's an option where the file should be, unless a file really has that name.
+        name if name.starts_with('-') && error.kind() == io::ErrorKind::NotFound => USAGE.into(),
+        name => format!("Cannot read {name}: {error}"),
+    })?;
 
     match action(&source) {
         Ok(text) => {
@@ -44,8 +51,11 @@ fn run() -> Result<ExitCode, Box<dyn Error>> {
     }
 }
 
-fn check(source: &str) -> Answer {
-    let form = endings::guess_form(source)?;
+fn given_or_guessed(form: Option<Form>, source: &str) -> Result<Form, stet::Error<Refusal>> {
+    form.map_or_else(|| endings::guess_form(source), Ok)
+}
+
+fn check(source: &str, form: Form) -> Answer {
     let problems = endings::check(source, form)?;
     if !problems.is_empty() {
         return Err(stet::Error::Failed(Refusal { problems }));
@@ -56,8 +66,8 @@ fn check(source: &str) -> Answer {
     })
 }
 
-fn outline(source: &str) -> Answer {
-    let blocks = endings::outline(source, endings::guess_form(source)?)?;
+fn outline(source: &str, form: Form) -> Answer {
+    let blocks = endings::outline(source, form)?;
     let sentences = blocks.iter().map(|block| {
         let (first, last, level) = (block.first_line, block.last_line, block.depth + 1);
         format!("Lines {first} to {last}, level {level}: {}.\n", block.header)

@@ -62,6 +62,35 @@ fn a_named_file_that_lost_its_only_ending_is_refused_if_the_form_is_given() {
     assert_eq!(run(&["check", "--indented", "unended.txt"]), no_problems);
 }
 
+#[test]
+fn a_named_file_passes_as_named_and_not_as_indented() {
+    let path = concat!(env!("CARGO_TARGET_TMPDIR"), "/ended.txt");
+    fs::write(path, "loop over rows:\n    say row\nend loop over rows\n").unwrap();
+    assert_eq!(run(&["check", "--named", path]), printed("No problems in the named form.\n"));
+    let report = "Line 3: This line starts with end, which only the named form allows.\n";
+    assert_eq!(run(&["check", "--indented", path]), (1, String::new(), report.into()));
+}
+
+#[test]
+fn an_unknown_or_misplaced_option_gets_the_usage() {
+    let usage = "Usage: endings to-named|to-indented FILE\n       \
+        endings check|outline [--named|--indented] FILE\n";
+    for line in [
+        "to-indented --named named.txt",
+        "to-named --indented indented.txt",
+        "to-indented --named",
+        "check --loud named.txt",
+        "check --loud",
+        "check --named",
+        "outline named.txt --named",
+        "outline --named --indented",
+        "outline --named --named named.txt",
+    ] {
+        let arguments: Vec<_> = line.split(' ').collect();
+        assert_eq!(run(&arguments), (2, String::new(), usage.into()), "{line}");
+    }
+}
+
 /// The library's `check` is proved to find a problem just if the file has one in the given form.
 #[test]
 fn every_short_file_is_judged_in_the_form_that_is_given() {
