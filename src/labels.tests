@@ -54,6 +54,17 @@ test "a label doesn't stop at how an accent was typed, or at an invisible mark" 
     == ["for each row\u{200E} in", "for each row on"]
 }
 
+test "a label doesn't stop at a difference of punctuation" {
+  expect labels_of("for each row, x in the left table:\n for each row x in the right table:")
+    == ["for each row, x in the left", "for each row x in the right"]
+  expect labels_of("if _row is in the left table:\n if row is in the right table:")
+    == ["if _row is in the left", "if row is in the right"]
+  expect labels_of("if x < limit and the row is ready:\n if x > limit and the cell is empty:")
+    == ["if x < limit and the row", "if x > limit and the cell"]
+  expect labels_of("if name is \"a,\" in the left table:\n if name is \"a\" in the right table:")
+    == [`if name is "a," in the left`, `if name is "a" in the right`]
+}
+
 // Each list has ways to write one word, which a screen reader says alike.
 const spellings: List<List<Text>> = [
   ["row", "Row", "r\u{200D}ow", "ro\u{AD}w", "row\u{200F}", "\u{FF52}ow"],
