@@ -1,10 +1,11 @@
 // Chooses how much of its header each block's ending repeats.
 
 import unicode
+import ./sounds { sound_of }
 import ./spelling { bracket_depth, is_spellable }
 import ./tokens { is_invisible_mark }
 import ./tree { Block }
-import ./words { Word, are_same, is_same, is_start_of }
+import ./words { Word, are_same, bytes_of, is_same, is_start_of }
 
 // These count names and strings, and not symbols.
 const longest_uncut_header = 5
@@ -33,6 +34,22 @@ pub fn choose(blocks: [Block]) -> List<List<Word>> {
   claim every a in 0..blocks.size, b in 0..blocks.size {
     if are_rivals(blocks, a, b) or are_rivals(blocks, b, a) {
       result[a].size == blocks[a].header.size or not is_start_of(result[a], blocks[b].header)
+    }
+  }
+
+  // If their headers sound different, so do their labels.
+  claim every outer in 0..blocks.size, inner in 0..blocks.size {
+    if are_rivals(blocks, outer, inner)
+        and heard(blocks[outer].header) != heard(blocks[inner].header) {
+      heard(result[outer]) != heard(result[inner])
+    }
+  }
+
+  // A label goes on through a word that sounds different, or else is its whole header.
+  claim every a in 0..blocks.size, b in 0..blocks.size {
+    if are_rivals(blocks, a, b) or are_rivals(blocks, b, a) {
+      result[a].size == blocks[a].header.size
+        or not heard(result[a]).is_prefix_of(heard(blocks[b].header))
     }
   }
 
@@ -137,6 +154,8 @@ pub spec fn are_rivals(blocks: [Block], outer: Int, inner: Int) -> Bool {
     and (every at in outer + 1..inner + 1 { blocks[at].depth > blocks[outer].depth })
     and not is_same(blocks[outer].header, blocks[inner].header)
 }
+
+pub spec fn heard(said: [Word]) -> [u8] { sound_of(bytes_of(said)) }
 
 // Do the first `size` words reach a difference between the two, or go past the end of one?
 spec fn part_within(a: [Word], b: [Word], size: Int) -> Bool {

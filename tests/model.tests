@@ -55,6 +55,21 @@ pub fn read_named(source: Str) -> Program? {
   if open.is_empty() { program } else { none }
 }
 
+// The words that are heard in a header or a label.
+pub fn sound(words: [Text]) -> List<Text> {
+  visible = words.join(" ").chars.filter(char => not is_mark(char)).map(char => "{char}").join("")
+  split_at_punctuation(unicode.name_key(unicode.nfkc(visible)))
+}
+
+fn split_at_punctuation(text: Str) -> List<Text> {
+  var spaced = "{text}"
+  for mark in (`!"#$%&'()*+,-./:;<=>?@[\]^_{|}~` + "`").chars {
+    spaced = spaced.replace("{mark}", " ")
+  }
+
+  unicode.words(spaced).map(word => "{word}")
+}
+
 fn Program.add(edit self, line: Line, inside: [List<Text>]) {
   var is_first = true
   for text in line.parts {

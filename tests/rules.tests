@@ -47,9 +47,49 @@ fn expect_distinct_labels(endings: [model.Ending]) {
     for level, header in inner.inside[..inner.inside.size - 1] {
       outer = endings[at..].first_where(ending => ending.inside.size == level + 1)
         else panic("each block has an ending")
-      if inner.inside.last() != header { expect inner.label != outer.label }
+      inner_header = inner.inside[inner.inside.size - 1]
+      if inner_header == header { continue }
+
+      expect inner.label != outer.label
+      expect_heard_apart(inner.label, inner_header, header)
+      expect_heard_apart(outer.label, header, inner_header)
+      if model.sound(inner_header) != model.sound(header) {
+        expect model.sound(inner.label) != model.sound(outer.label)
+      }
     }
   }
+}
+
+// A label reaches its header's first word that sounds different, or is whole if there's none.
+fn expect_heard_apart(label: [Text], header: [Text], other_header: [Text]) {
+  (sound, other) = (model.sound(header), model.sound(other_header))
+  for at, word in sound {
+    if other.get(at) != word {
+      expect model.sound(label).size > at
+      return
+    }
+  }
+
+  expect label == header
+}
+
+// Many of these sound the same, alone or run together, and some make no sound.
+const header_pieces = (
+  "a|a|a|b|A|_a|a_b|a,|a.b|<|_|(a)|[a, b]|\"a,\"|\"a  b\"|\"\"|\"\"\"a\nb\"\"\"|a\u{200E}|a\u{FF0C}"
+    + "|\u{E9}|e\u{301}|\u{C9}|a\u{2264}b"
+).split('|').map(piece => "{piece}")
+
+test "nested blocks whose headers sound different get endings that sound different" (seed: Int) {
+  var rng = random.new(seed), source = "", depth = 0
+  var header = List.filled_by(8, _ => header_pieces[rng.below(header_pieces.size)])
+  for _ in 0..8 {
+    header[rng.below(header.size)] = header_pieces[rng.below(header_pieces.size)]
+    source.add("{" ".repeat(depth)}{header[..5 + rng.below(4)].join(" ")}:\n")
+    depth = max(depth + 1 - rng.below(3), 0)
+  }
+
+  expect check(source, :indented) == []
+  expect_model_agrees(source, :indented)
 }
 
 test "a plain reader finds the same program before and after a conversion" (seed: Int) {
