@@ -9,8 +9,9 @@
   `end loop over rows`. So a short header is repeated whole, and only a long one is cut. But
   a label never stops inside a string or brackets, so `if (…):` repeats its whole condition, however
   long. Cutting there would need a mark, such as `…`, in the language.
-- **Is punctuation heard?** For now it's taken to be, so `for each row, x` and `for each row x` count
-  as different labels. If listeners turn it off, labels should go on to a different name.
+- **Are other ways to type an ASCII mark heard?** For now they aren't. How a character was typed is
+  set aside first, so the wide comma `，` and the ellipsis `…` count as spaces in a sound. Other marks
+  beyond ASCII, such as `≤`, `—` and curly quotes, are taken to be heard.
 - **Should case count in an ending?** For now it does, and so does how an accent was typed. So
   `end Loop` doesn't close `loop:`, and the report that quotes both may sound as if they're the same.
 - **Is `≤` a symbol?** For now every visible character beyond ASCII is part of a name. So `a≤b` is one
@@ -24,7 +25,8 @@
 1. Converting never moves a line into another block, and never adds or drops a block.
 2. Converting never loses, changes or reorders a comment.
 3. Converting never changes a byte of a string.
-4. If one block is inside another and their headers differ, their endings differ too.
+4. If one block is inside another and their headers differ, their endings differ too. If the headers
+   sound different, so do the endings.
 5. When an ending names an outer block, I'm told of every inner block that it left open.
 6. A file with a mistake in it is refused with a line number, and never converted by a guess.
 7. My indented file comes back byte for byte after a trip through the named form.
@@ -37,8 +39,8 @@
 - Labels are compared word by word. Case counts and spacing between words doesn't, and a
   triple-quoted string counts as the ordinary string with the same contents, as a label spells it.
 - A written label isn't cut inside brackets, after a symbol, or where it would be another block's
-  whole header. Nor is it cut where it would differ from a nested block's header only by case, by an
-  invisible mark or by how a letter was typed.
+  whole header.
+- A string sounds as a label spells it, so a line break in it is heard as the `n` of `\n`.
 - Nested blocks with the same header may get the same label.
 - Labels aren't remembered, so a trip through the indented form replaces hand-written ones.
 - A comment on an ending moves to a line of its own, just after the block.

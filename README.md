@@ -74,13 +74,19 @@ checking 10,000 blocks whose endings are all misspelled takes about a second too
   word `end` and then a **label**: the header, its first words, or nothing. It closes the innermost
   block whose whole header is the label, or else the innermost whose header starts with it.
 
-The library repeats a header of up to five words whole. It cuts a longer one to about three, and
-adds as many as it takes to tell it from the blocks around it and inside it.
+The **sound** of a header or a label is its run of words, once every ASCII punctuation mark counts as
+a space. That includes symbols, brackets, quotes and underscores, also within strings. Capitals,
+invisible marks and how a letter was typed are set aside.
+
+The library repeats a header of up to five words whole, and cuts a longer one to about three. But if
+a block around it or inside it has another header, the label goes on through its first word that
+sounds different from that header's. With no such word, it's the whole header.
 
 ## What's proved, checked and tested
 A proof covers every call that returns, and none says that a call won't stop with an internal error.
 The claims on the exports are in endings.stet. They share a few small helpers with the code, such as
-those that say what counts as code and set a byte order mark aside, and those are only tested.
+those that say what counts as code, say how one word sounds and set a byte order mark aside, and
+those are only tested.
 
 **Proved about reading**
 - Comments, strings and other tokens start and stop where the language says. A line goes on just
@@ -99,6 +105,7 @@ those that say what counts as code and set a byte order mark aside, and those ar
   the whole header of a different header around it, so it names that block.
 - Each ending, read by itself, is one line with just its label's words. So nested blocks whose
   headers have different words get different endings.
+- Nested blocks whose headers sound different get labels that sound different.
 - `to_indented` drops the endings, keeps their comments, and changes nothing else but indentation.
 - `outline` has each block's depth and the label that `to_named` would write, and `guess_form` says
   named just if there's an ending.
@@ -112,7 +119,7 @@ compares all of those. It alone guarantees that the indentation chosen by `to_in
 - That a valid file always passes that check, and that an indented file comes back byte for byte.
 - That a file is refused for its brackets, its backslashes or a lone colon just when it should be.
 - Counting the lines, the wording of problems, and an outline's header text and last lines.
-- How short a label or a sentence is, and that labels differ in more than case or unseen marks.
+- How short a label or a sentence is.
 - The guesses at which ending was forgotten and where it belongs, and that following them mends the
   file.
 

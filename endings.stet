@@ -44,6 +44,7 @@ export fn to_named(source: Str) -> Text fails Refusal {
     source == mark + tree.text_of(rows)
       and result == mark + named.written(rows, chosen)
       and named.name_their_blocks(rows, chosen)
+      and named.sound_apart(rows, chosen)
       and every label in chosen { spelling.is_spellable(label) }
   }
 

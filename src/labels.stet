@@ -1,11 +1,9 @@
 // Chooses how much of its header each block's ending repeats.
 
-import unicode
-import ./sounds { sound_of }
+import ./sounds { heard }
 import ./spelling { bracket_depth, is_spellable }
-import ./tokens { is_invisible_mark }
 import ./tree { Block }
-import ./words { Word, are_same, bytes_of, is_same, is_start_of }
+import ./words { Word, are_same, is_same, is_start_of }
 
 // These count names and strings, and not symbols.
 const longest_uncut_header = 5
@@ -55,31 +53,51 @@ pub fn choose(blocks: [Block]) -> List<List<Word>> {
 
   needed = needed_sizes(blocks)
   all_headers = Set.of(blocks.map(block => texts(block.header)))
-  List.filled_by(blocks.size, at => {
+  chosen = List.filled_by(blocks.size, at => {
     header = blocks[at].header
     copy header[..label_size(header, needed[at], all_headers)]
   })
+
+  prove every a in 0..blocks.size, b in 0..blocks.size {
+    if is_start_of(chosen[a], blocks[b].header) {
+      heard(chosen[a]).is_prefix_of(heard(blocks[b].header))
+    }
+  } by {
+    sounds.start_is_heard_first(chosen[a], blocks[b].header)
+  }
+
+  prove every at in 0..blocks.size {
+    if chosen[at].size == blocks[at].header.size { heard(chosen[at]) == heard(blocks[at].header) }
+  }
+
+  chosen
 }
 
-// Finds the first natural place to cut a header that keeps at least `needed` of its words.
+// Finds the first natural place to cut a header that keeps at least `needed` bytes of its sound.
 fn label_size(header: [Word], needed: Int, all_headers: Set<List<Text>>) -> Size {
-  claim min(max(needed, 1), header.size) <= result <= header.size
+  claim min(1, header.size) <= result <= header.size
+  claim result == header.size or heard(header[..result]).size >= needed
   claim if is_spellable(header) { is_spellable(header[..result]) } by {
     spelling.cut_is_spellable(header, result)
   }
 
   if header.count(word => is_spoken(word)) <= longest_uncut_header { return header.size }
 
-  var spoken = 0, brackets = 0
+  var spoken = 0, brackets = 0, sound_size = 0
   for at, word in header {
     invariant brackets == bracket_depth(header[..at])
+    invariant sound_size == heard(header[..at]).size
 
     // A cut inside brackets would make the ending continue onto the next line.
-    if at > 0 and at >= needed and brackets == 0 and is_pause(header[at - 1], word, spoken) {
+    if at > 0
+        and sound_size >= needed
+        and brackets == 0
+        and is_pause(header[at - 1], word, spoken) {
       // If a block with just these words lost its ending, it would take this one for its own.
       if not all_headers.has(texts(header[..at])) { return at }
     }
 
+    sound_size += sounds.of_word(word.text).size
     if is_spoken(word) { spoken += 1 }
     if word.kind == :opening_bracket { brackets += 1 }
     if word.kind == :closing_bracket { brackets -= 1 }
@@ -90,12 +108,13 @@ fn label_size(header: [Word], needed: Int, all_headers: Set<List<Text>>) -> Size
 
 fn texts(said: [Word]) -> List<Text> { said.map(word => word.text) }
 
-// For each block, counts the words that it takes to get past what its header shares with that of
-// any block around it or inside it. That may be one more than the header has.
+// For each block, counts the bytes of its header's sound that it takes to get past what that shares
+// with any other header around it or inside it. That may be one more than the sound has.
 fn needed_sizes(blocks: [Block]) -> List<Int> {
   claim result.size == blocks.size
   claim every a in 0..blocks.size, b in 0..blocks.size { is_settled(blocks, result, a, b) }
 
+  all_sounds = blocks.map(block => sounds.of_words(block.header))
   var needed = List.filled(blocks.size, 0)
   for outer in 0..blocks.size {
     invariant every a in 0..outer, b in 0..blocks.size { is_settled(blocks, needed, a, b) }
@@ -104,7 +123,7 @@ fn needed_sizes(blocks: [Block]) -> List<Int> {
       if blocks[inner].depth <= blocks[outer].depth { break }
       if are_same(blocks[outer].header, blocks[inner].header) { continue }
 
-      size = shared_size(blocks[outer].header, blocks[inner].header) + 1
+      size = shared_size(all_sounds[outer], all_sounds[inner]) + 1
       needed[outer] = max(needed[outer], size)
       needed[inner] = max(needed[inner], size)
     }
@@ -113,30 +132,13 @@ fn needed_sizes(blocks: [Block]) -> List<Int> {
   needed
 }
 
-fn shared_size(a: [Word], b: [Word]) -> Int {
+fn shared_size(a: [u8], b: [u8]) -> Int {
   claim 0 <= result <= min(a.size, b.size)
-  claim result == a.size or result == b.size or a[result].text != b[result].text
+  claim result == a.size or result == b.size or a[result] != b[result]
 
   var size = 0
-  while size < a.size and size < b.size and sound_alike(a[size], b[size]) { size += 1 }
+  while size < a.size and size < b.size and a[size] == b[size] { size += 1 }
   size
-}
-
-// A screen reader says `Rows` and `rows` the same way, so a label doesn't stop at that difference.
-fn sound_alike(a: Word, b: Word) -> Bool {
-  if a.text == b.text { return true }
-  if a.text.is_ascii() and b.text.is_ascii() { return a.text.equals_no_case_ascii(b.text) }
-  as_heard(a.text) == as_heard(b.text)
-}
-
-// Nor does it say an invisible mark, or how an accent or a ligature was typed.
-fn as_heard(word: Str) -> Text {
-  var visible = ""
-  for char in word.chars {
-    if not is_invisible_mark(char) { visible.push_char(char) }
-  }
-
-  unicode.name_key(unicode.nfkc(visible))
 }
 
 fn is_spoken(word: Word) -> Bool { word.kind is :name | :string }
@@ -155,16 +157,18 @@ pub spec fn are_rivals(blocks: [Block], outer: Int, inner: Int) -> Bool {
     and not is_same(blocks[outer].header, blocks[inner].header)
 }
 
-pub spec fn heard(said: [Word]) -> [u8] { sound_of(bytes_of(said)) }
-
-// Do the first `size` words reach a difference between the two, or go past the end of one?
-spec fn part_within(a: [Word], b: [Word], size: Int) -> Bool {
-  size > min(a.size, b.size) or any at in 0..size { a[at].text != b[at].text }
+// Do the first `size` bytes reach a difference between the two, or go past the end of one?
+spec fn part_within(a: [u8], b: [u8], size: Int) -> Bool {
+  size > min(a.size, b.size) or any at in 0..size { a[at] != b[at] }
 }
 
 spec fn is_settled(blocks: [Block], needed: [Int], outer: Int, inner: Int) -> Bool {
   if are_rivals(blocks, outer, inner) and needed.size == blocks.size {
-    part_within(blocks[outer].header, blocks[inner].header, min(needed[outer], needed[inner]))
+    part_within(
+      heard(blocks[outer].header),
+      heard(blocks[inner].header),
+      min(needed[outer], needed[inner]),
+    )
   } else {
     true
   }

@@ -41,9 +41,8 @@ test "neighbors and equal headers don't lengthen a label" {
   expect labels_of("a b c d e f:\n a b c d e f:") == ["a b c", "a b c"]
 }
 
-test "a label doesn't stop at a difference of case, or at a symbol" {
+test "a label doesn't stop at a difference of case" {
   expect labels_of("a b É d e f:\n a b é d x y:") == ["a b É d e", "a b é d x"]
-  expect labels_of("a b c < d e f:\n a b c > d e f:") == ["a b c < d", "a b c > d"]
   expect labels_of("a b c d e f:\n A b c d e f:") == ["a b c d e f", "A b c d e f"]
 }
 
@@ -65,6 +64,19 @@ test "a label doesn't stop at a difference of punctuation" {
     == [`if name is "a," in the left`, `if name is "a" in the right`]
 }
 
+test "headers that sound the same are repeated whole, but only if they're nested" {
+  expect labels_of("a b c < d e f:\n a b c > d e f:") == ["a b c < d e f", "a b c > d e f"]
+  expect labels_of("a b c < d e f:\na b c > d e f:") == ["a b c", "a b c"]
+}
+
+test "a header whose sound begins another's is said whole, to its last mark" {
+  expect labels_of("a b c d e f ():\n a b c_d e f g h:") == ["a b c d e f ()", "a b c_d e f g"]
+}
+
+test "a label goes on from the word that sounds different to a natural place" {
+  expect labels_of("a b c_d_e f g h:\n a b c (d, x) g h:") == ["a b c_d_e", "a b c (d, x)"]
+}
+
 // Each list has ways to write one word, which a screen reader says alike.
 const spellings: List<List<Text>> = [
   ["row", "Row", "r\u{200D}ow", "ro\u{AD}w", "row\u{200F}", "\u{FF52}ow"],
@@ -73,6 +85,7 @@ const spellings: List<List<Text>> = [
   ["stra\u{DF}e", "STRASSE"],
   ["\u{D55C}", "\u{1112}\u{1161}\u{11AB}"],
   ["\"\u{2764}\"", "\"\u{2764}\u{FE0F}\""],
+  ["x y", "x_y", "x, y", "x.y", "x < y", "x(y)", "_x y!", "x\u{FF0C}y", `"x  y"`, `x "" y`],
 ]
 
 test "nested labels go on until a difference that can be heard" (seed: Int) {

@@ -7,6 +7,7 @@ import ./lines { Line, ending_word }
 import ./matching { Mismatch }
 import ./nesting { is_well_matched, open_before }
 import ./problems { LeftOpen, Problem, Quote, Refusal, UnknownEnding }
+import ./sounds { heard, sound_of }
 import ./tree { Row, block_number, has_lines, is_inside, is_tree }
 import ./words { Word, bytes_of, said_by }
 
@@ -57,9 +58,11 @@ pub fn write(rows: [Row]) -> Text {
   // Each block gets its own label, just after its last row.
   claim result == written(rows, labels.choose(tree.blocks(rows)))
   claim name_their_blocks(rows, labels.choose(tree.blocks(rows)))
+  claim sound_apart(rows, labels.choose(tree.blocks(rows)))
 
   chosen = labels.choose(tree.blocks(rows))
   proof labels_name_their_blocks(rows, tree.blocks(rows), chosen)
+  proof labels_sound_apart(rows, tree.blocks(rows), chosen)
   line_break = if rows.size > 1 { rows[1].line.line_break } else { "\n" }
 
   var text = "", headers_written = 0
@@ -198,6 +201,17 @@ spec fn names_its_block(rows: [Row], chosen: [List<Word>], header: Int) -> Bool 
   label.is_prefix_of(said) and label.is_empty() == said.is_empty() and every outer in 0..header {
     if is_inside(rows, outer, header) and said_by(rows[outer].line) != said {
       label != said_by(rows[outer].line) and label != bytes_of(label_of(rows, chosen, outer))
+    }
+  }
+}
+
+// If one block is inside another and their headers sound different, do their labels too?
+pub spec fn sound_apart(rows: [Row], chosen: [List<Word>]) -> Bool {
+  every outer in 0..rows.size, inner in 0..rows.size {
+    if is_inside(rows, outer, inner)
+        and rows[inner].line.kind == :header
+        and sound_of(said_by(rows[outer].line)) != sound_of(said_by(rows[inner].line)) {
+      heard(label_of(rows, chosen, outer)) != heard(label_of(rows, chosen, inner))
     }
   }
 }

@@ -18,6 +18,11 @@ test "a label may be any start of its header, or be left out" {
   expect complaints("loop over rows:\n{each("end", "end loop", "end  loop over rows # x")}") == []
 }
 
+test "labels that are too short to tell apart by ear still close their blocks" {
+  headers = "for each row, x in the left table:\n  for each row x in the right table:"
+  expect complaints("{headers}\n    say x\n  end for each row x\nend for each row, x") == []
+}
+
 test "a label that fits several blocks closes the innermost" {
   expect complaints("loop over rows:\nloop over cells:\nend loop\nend loop over rows") == []
 }

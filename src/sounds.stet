@@ -6,33 +6,42 @@ import ./words { Word, bytes_of }
 
 // Returns the words that are heard, each with a space after it. So if one sound starts with
 // another, it does so in whole words.
-pub fn of_word(word: Str) -> Text {
+pub fn of_words(said: [Word]) -> Text {
+  claim result == heard(said)
+
   var sound = ""
-  for piece in without_punctuation(as_heard(word)) { sound.add("{piece} ") }
+  for word in said { sound.add(of_word(word.text)) }
   sound
 }
 
-// Sets aside capitals, invisible marks, and how an accent or a ligature was typed.
-fn as_heard(word: Str) -> Text {
-  if word.is_ascii() { return word.lower_ascii() }
+pub fn of_word(word: Str) -> Text {
+  if word.is_ascii() { return without_punctuation(word).lower_ascii() }
 
+  // This sets aside capitals, invisible marks, and how an accent or a ligature was typed.
   var visible = ""
   for char in word.chars {
     if not is_invisible_mark(char) { visible.push_char(char) }
   }
 
-  unicode.name_key(unicode.nfkc(visible))
+  without_punctuation(unicode.name_key(unicode.nfkc(visible)))
 }
 
-fn without_punctuation(word: Str) -> List<Str> {
-  unicode
-    .split_where(word, char => char.is_space() or is_punctuation(char))
-    .filter(piece => not piece.is_empty())
-}
+// Keeps what stands between spaces and punctuation, with one space after each piece.
+fn without_punctuation(word: Str) -> Text {
+  var pieces = "", is_in_piece = false
+  for char in word.chars {
+    is_heard = not (char.is_space() or char is '!'..='/' | ':'..='@' | '['..='`' | '{'..='~')
+    if is_heard { pieces.push_char(char) } else if is_in_piece { pieces.push(' ') }
+    is_in_piece = is_heard
+  }
 
-fn is_punctuation(char: Char) -> Bool { char is '!'..='/' | ':'..='@' | '['..='`' | '{'..='~' }
+  if is_in_piece { pieces.push(' ') }
+  pieces
+}
 
 // The rest is for claims. They share `of_word` with the code, and that's only tested.
+
+pub spec fn heard(said: [Word]) -> [u8] { sound_of(bytes_of(said)) }
 
 pub spec fn sound_of(said: [List<u8>]) -> [u8] { said.flat_map(word => word_sound(word)) }
 
@@ -40,10 +49,8 @@ spec fn word_sound(word: [u8]) -> [u8] {
   if word.size <= Size.max_items() and word.utf8() is some(text) { of_word(text) } else { [] }
 }
 
-pub fn of_words(said: [Word]) -> Text {
-  claim result == sound_of(bytes_of(said))
+pub proof fn start_is_heard_first(label: [Word], header: [Word]) {
+  claim if words.is_start_of(label, header) { heard(label).is_prefix_of(heard(header)) }
 
-  var sound = ""
-  for word in said { sound.add(of_word(word.text)) }
-  sound
+  words.compare_by_bytes(label, header)
 }

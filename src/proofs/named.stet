@@ -155,3 +155,20 @@ proof fn labels_name_their_blocks(rows: [Row], blocks: [tree.Block], chosen: [Li
     }
   }
 }
+
+proof fn labels_sound_apart(rows: [Row], blocks: [tree.Block], chosen: [List<Word>]) {
+  require tree.are_blocks_of(blocks, rows), chosen == labels.choose(blocks)
+  claim sound_apart(rows, chosen)
+
+  prove every outer in 0..rows.size, inner in 0..rows.size {
+    if is_inside(rows, outer, inner)
+        and rows[inner].line.kind == :header
+        and sound_of(said_by(rows[outer].line)) != sound_of(said_by(rows[inner].line)) {
+      heard(label_of(rows, chosen, outer)) != heard(label_of(rows, chosen, inner))
+    }
+  } by {
+    header_has_a_block(rows, outer)
+    header_has_a_block(rows, inner)
+    nested_rows_are_rivals(rows, blocks, outer, inner)
+  }
+}
