@@ -137,3 +137,40 @@ test "a problem still has the whole of its own header or ending" {
 
   panic("it should be refused")
 }
+
+test "an ending that sounds like an outer block says so, and still closes nothing" {
+  still_open = "is still open when the file ends. Its ending probably belongs after line 4."
+  expect complaints("loop over rows:\n    if ready:\n        say row\n        end Loop over rows")
+    == [
+      `Line 4: "end Loop over rows" sounds like "loop over rows", on line 1, but differs in capitals.`,
+      "Line 2: \"if ready\" {still_open}",
+      "Line 1: \"loop over rows\" {still_open}",
+    ]
+}
+
+test "an unknown ending is explained by how it sounds, if it sounds like an open block" {
+  alike = `sounds like "loop over rows", on line 1, but differs in`
+  unlike = `names no open block. The innermost is "loop over rows", on line 1.`
+  (ending, explanation) = each(
+    ("end loop over rows:", "{alike} punctuation."),
+    ("end Loop.", "{alike} capitals and punctuation."),
+    ("end loop over row", "{unlike}"),
+    ("end ...", "{unlike}"),
+  )
+
+  expect complaints("loop over rows:\n    say row\n{ending}") == [
+    "Line 3: \"{ending}\" {explanation}",
+    `Line 1: "loop over rows" is still open when the file ends. `
+      + "Its ending probably belongs after line 2.",
+  ]
+}
+
+test "an accent that was typed another way is pointed out" {
+  expect complaints("for each caf\u{E9}:\nend for each cafe\u{301}")[0]
+    .ends_with("on line 1, but differs in how its letters are typed.")
+}
+
+test "a whole header that sounds like the label comes before the start of an inner one" {
+  expect complaints("loop:\n    loop over rows:\n        say row\nend Loop")[0]
+    == `Line 4: "end Loop" sounds like "loop", on line 1, but differs in capitals.`
+}
