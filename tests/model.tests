@@ -55,6 +55,57 @@ pub fn read_named(source: Str) -> Program? {
   if open.is_empty() { program } else { none }
 }
 
+// An ending that names no open block, and the one that it sounds like, if any.
+pub data Unknown { line: Int, sounds_like: (Int, Text)? }
+
+// The source has no indentation, which might suggest another reading, and no continued lines.
+pub fn unknown_endings(source: Str) -> List<Unknown> {
+  var found = List<Unknown>(), open = List<(Int, List<Text>)>()
+  for at, line in split_lines(source) else panic("it has no unclosed string or bracket") {
+    if line.is_header() { open.push((at + 1, line.header())) }
+    if not line.is_ending { continue }
+
+    label = copy line.words()[1..]
+    if find_named(open.map(block => block.1), label) is some(level) {
+      open.truncate(level)
+    } else if find_named(open.map(block => sound(block.1)), sound(label)) is some(level)
+        and sound(label) != [] {
+      found.push(Unknown {
+        line: at + 1,
+        sounds_like: (open[level].0, difference(label, open[level].1)),
+      })
+    } else {
+      found.push(Unknown { line: at + 1, sounds_like: none })
+    }
+  }
+
+  found
+}
+
+fn find_named(headers: [List<Text>], label: [Text]) -> Size? {
+  headers.find_last_where(header => header == label)
+    else headers.find_last_where(header => header.first_items(label.size) == label)
+}
+
+fn difference(label: [Text], header: [Text]) -> Text {
+  for aside in ["capitals", "punctuation", "capitals and punctuation"] {
+    start = set_aside(label, aside)
+    if set_aside(header, aside).first_items(start.size) == start { return aside }
+  }
+
+  "how its letters are typed"
+}
+
+fn set_aside(words: [Text], what: Str) -> List<Text> {
+  cased = if what.contains("capitals") {
+    words.map(word => unicode.lower(word))
+  } else {
+    copy words
+  }
+
+  if what.contains("punctuation") { split_at_punctuation(cased.join(" ")) } else { cased }
+}
+
 // The words that are heard in a header or a label.
 pub fn sound(words: [Text]) -> List<Text> {
   visible = words.join(" ").chars.filter(char => not is_mark(char)).map(char => "{char}").join("")

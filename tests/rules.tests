@@ -281,3 +281,29 @@ test "every report is short, however long the lines that it quotes" {
     expect (repeated?.text.size else 0) <= 400
   }
 }
+
+test "an unknown ending is told which block it sounds like, and how it differs" (seed: Int) {
+  var rng = random.new(seed)
+  for _ in 0..20 {
+    var source = ""
+    for _ in 0..12 {
+      said = List
+        .filled_by(1 + rng.below(2), _ => header_pieces[rng.below(header_pieces.size)])
+        .join(" ")
+        .replace("\n", " ")
+      source.add(if rng.chance(0.5) { "{said}:\n" } else { "end {said}\n" })
+    }
+
+    problems = check(source, :named).filter(problem => problem.kind is :unknown_ending(_))
+    expected = model.unknown_endings(source)
+    expect problems.map(problem => Int(problem.line)) == expected.map(unknown => unknown.line)
+
+    for at, unknown in expected {
+      sentence = problems[at].text()
+      expect sentence.contains("sounds like") == (unknown.sounds_like is not none)
+      if unknown.sounds_like is some((line, difference)) {
+        expect sentence.ends_with("\", on line {line}, but differs in {difference}.")
+      }
+    }
+  }
+}
