@@ -12,8 +12,6 @@
 - **Are other ways to type an ASCII mark heard?** For now they aren't. How a character was typed is
   set aside first, so the wide comma `，` and the ellipsis `…` count as spaces in a sound. Other marks
   beyond ASCII, such as `≤`, `—` and curly quotes, are taken to be heard.
-- **Should case count in an ending?** For now it does, and so does how an accent was typed. So
-  `end Loop` doesn't close `loop:`, and the report that quotes both may sound as if they're the same.
 - **Is `≤` a symbol?** For now every visible character beyond ASCII is part of a name. So `a≤b` is one
   word, `end if a ≤ b` doesn't close `if a≤b:`, and a label may stop just after `≤`.
 - **May indentation overrule a label, in a file that's refused anyway?** For now it can't. With
@@ -32,11 +30,13 @@
 7. My indented file comes back byte for byte after a trip through the named form.
 8. If I add the missing endings where I'm told to, in the order given, and remove the unknown ones,
    the file is accepted.
+9. When an unknown ending sounds as if it names an open block, I'm told which block, and what kind of
+   difference to look for.
 
 ## Other rules that a user would notice
 - A line's first word can't be `end` unless it's an ending, so `end = 1` is refused. `end(x)` and
   `end.x` are ordinary code.
-- Labels are compared word by word. Case counts and spacing between words doesn't, and a
+- Labels are compared word by word. Case and spelling count, and spacing between words doesn't. A
   triple-quoted string counts as the ordinary string with the same contents, as a label spells it.
 - A written label isn't cut inside brackets, after a symbol, or where it would be another block's
   whole header.
@@ -63,5 +63,8 @@
   still has the whole of its own header or ending.
 - An ending that names no open block closes nothing. So a misspelled one gets two reports: one for
   itself, and one for the block that's left open.
+- An ending differs from a header in the first of these that's enough to set aside for it to fit:
+  capitals, punctuation, or both. Failing those, it's in how its letters are typed. Spacing inside a
+  string counts as punctuation. `STRASSE` differs from `straße` in capitals, and `strasse` in typing.
 - The small caller answers an unknown option, or one given to a conversion, with its usage and exit
   code 2. A last argument that starts with `-` counts as an option unless a file has that name.

@@ -82,6 +82,14 @@ The library repeats a header of up to five words whole, and cuts a longer one to
 a block around it or inside it has another header, the label goes on through its first word that
 sounds different from that header's. With no such word, it's the whole header.
 
+An ending has to be typed as its header is. If it names no open block, but has a word to hear, the
+library looks for the innermost whose whole header sounds like the label, or else the innermost whose
+header starts with that sound. The ending still closes nothing, and its report says:
+
+    Line 3: "end loop over Rows" sounds like "loop over rows", on line 1, but differs in capitals.
+
+The editor gets that header, its line and the kind of difference in `UnknownEnding.sounds_like`.
+
 ## What's proved, checked and tested
 A proof covers every call that returns, and none says that a call won't stop with an internal error.
 The claims on the exports are in endings.stet. They share a few small helpers with the code, such as
@@ -98,6 +106,7 @@ those are only tested.
   left open and each ending that names no open block, in order, and nothing else. An ending that
   names an outer block reports each one still open inside it. If it names several equally, as a bare
   `end` does, the choice among those is only tested.
+- An unknown ending's problem has the line of the open block that it sounds like, just if there is one.
 
 **Proved about writing**
 - `to_named` adds one ending just after each block's last line, and changes no other byte.
@@ -119,6 +128,7 @@ compares all of those. It alone guarantees that the indentation chosen by `to_in
 - That a valid file always passes that check, and that an indented file comes back byte for byte.
 - That a file is refused for its brackets, its backslashes or a lone colon just when it should be.
 - Counting the lines, the wording of problems, and an outline's header text and last lines.
+- Which kind of difference an ending has from the header that it sounds like.
 - How short a label or a sentence is.
 - The guesses at which ending was forgotten and where it belongs, and that following them mends the
   file.

@@ -3,8 +3,9 @@
 
 import ./lines { Line }
 import ./matching { Mismatch }
-import ./nesting { fits, names, open_before }
+import ./nesting { fits, names, open_before, said_at }
 import ./problems { Problem }
+import ./sounds { sound_of }
 
 // A reading of a file lists the headers that are open before each line, and after the last.
 pub spec data Reading { open: List<List<Size>> }
@@ -30,9 +31,10 @@ pub spec fn tells(all_lines: [Line], mismatch: Mismatch, problem: Problem) -> Bo
       and any at in header..min(outer_ending else all_lines.size, all_lines.size) {
         block.after_line == all_lines[at].last_number
       }
-    :unknown_ending(ending, innermost) => problem.line == number_of(all_lines, ending)
+    :unknown_ending(ending, innermost, alike) => problem.line == number_of(all_lines, ending)
       and problem.kind is :unknown_ending(unknown)
       and unknown.innermost?.line == number_of(all_lines, innermost)
+      and unknown.sounds_like?.header.line == number_of(all_lines, alike)
   }
 }
 
@@ -75,9 +77,25 @@ pub spec fn found_in(all_lines: [Line], open: [List<Size>]) -> List<Mismatch> {
 
 pub spec fn found_at(all_lines: [Line], at: Size, before: [Size], after: [Size]) -> List<Mismatch> {
   if all_lines.get(at)?.kind != :ending { return [] }
-  if after.size >= before.size { return [:unknown_ending(at, before.last())] }
+  if after.size >= before.size {
+    return [:unknown_ending(at, before.last(), sounds_like(all_lines, at, before))]
+  }
+
   abandoned(before[after.size + 1..], at)
 }
+
+// The innermost open block whose whole header sounds like the label, or else the innermost whose
+// header starts with that sound. A label with no word to hear sounds like none.
+pub spec fn sounds_like(all_lines: [Line], ending: Int, open: [Size]) -> Size? {
+  label = sound_at(all_lines, ending)
+  if label.is_empty() { return none }
+
+  level = open.find_last_where(header => label == sound_at(all_lines, header))
+    else open.find_last_where(header => label.is_prefix_of(sound_at(all_lines, header)))
+  open[try level]
+}
+
+pub spec fn sound_at(all_lines: [Line], at: Int) -> [u8] { sound_of(said_at(all_lines, at)) }
 
 pub spec fn abandoned(headers: [Size], outer_ending: Size?) -> List<Mismatch> {
   headers.reversed().map(header => Mismatch.left_open(header, outer_ending))

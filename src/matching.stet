@@ -1,20 +1,23 @@
 // Pairs each ending with the block that it names.
 
-import ./accounts { abandoned, found_at, found_in, is_account_of, is_fair, is_fair_step }
+import ./accounts {
+  abandoned, found_at, found_in, is_account_of, is_fair, is_fair_step, sounds_like,
+}
 import ./hints
 import ./lines { Line }
 import ./nesting { closes_innermost, is_well_matched, matches_up_to, open_before, said_at }
+import ./sounds { heard }
 import ./words { Word, are_same, bytes_of, is_same, is_start_of, starts_with }
 
 // Each number is a position in the list of lines.
 pub type Mismatch =
   | left_open(header: Size, outer_ending: Size?)
-  | unknown_ending(ending: Size, innermost: Size?)
+  | unknown_ending(ending: Size, innermost: Size?, sounds_like: Size?)
 
 // The header or the ending that has no partner.
 pub fn Mismatch.position(self) -> Size {
   match self {
-    :left_open(at, _) | :unknown_ending(at, _) => at
+    :left_open(at, _) | :unknown_ending(at, _, _) => at
   }
 }
 
@@ -37,7 +40,7 @@ pub fn find_mismatches(all_lines: [Line]) -> List<Mismatch> {
   if 1 <= with_hints.size <= by_labels.size { with_hints } else { by_labels }
 }
 
-type OpenBlock { at: Size, header: List<Word>, outdent: Size? }
+type OpenBlock { at: Size, header: List<Word>, sound: Text, outdent: Size? }
 
 type Matcher { open: List<OpenBlock> = [], mismatches: List<Mismatch> = [] }
 
@@ -65,7 +68,9 @@ fn match_endings(all_lines: [Line], uses_hints: Bool) -> List<Mismatch> {
     match line.kind {
       :header => {
         outdent = if uses_hints { hints.find_outdent(all_lines, at, Map()) } else { none }
-        matcher.open.push(OpenBlock { at, header: words.of_line(line), outdent })
+        header = words.of_line(line)
+        sound = sounds.of_words(header)
+        matcher.open.push(OpenBlock { at, header, sound, outdent })
       }
       :ending => matcher.read_ending(all_lines, at, words.of_line(line), uses_hints)
       :blank | :comment | :statement => {}
@@ -112,7 +117,10 @@ fn Matcher.read_ending(edit self, all_lines: [Line], at: Size, label: [Word], us
 
   claim if not fits_a_block {
     @open == was_open
-      and @mismatches == old @mismatches + [:unknown_ending(at, was_open.last()?.at)]
+      and @mismatches
+        == old @mismatches + [
+          :unknown_ending(at, was_open.last()?.at, sounds_like(all_lines, at, positions(was_open))),
+        ]
   }
 
   claim is_fair_step(all_lines, at, positions(was_open), positions(@open))
@@ -136,7 +144,8 @@ fn Matcher.read_ending(edit self, all_lines: [Line], at: Size, label: [Word], us
     @open.truncate(position)
   } else {
     // It closes nothing, since if it's a spare one, that would put every later ending out of step.
-    @mismatches.push(:unknown_ending(at, @open.last()?.at))
+    alike = find_sound_alike(@open, sounds.of_words(label))
+    @mismatches.push(:unknown_ending(at, @open.last()?.at, alike))
   }
 }
 
@@ -159,8 +168,16 @@ fn Matcher.abandon_from(edit self, first: Size, outer_ending: Size?) {
 // A whole header beats the start of one. Otherwise `end loop` could never name `loop:` from inside
 // `loop over rows:`, and a forgotten ending would be blamed on the wrong block.
 fn find_named(open: [OpenBlock], label: [Word]) -> Size? {
-  open.find_last_where(block => are_same(block.header, label))
-    else open.find_last_where(block => starts_with(block.header, label))
+  innermost = try open.find_last_where(block => starts_with(block.header, label))
+  open[..=innermost].find_last_where(block => are_same(block.header, label)) else innermost
+}
+
+// Does the same by ear, and returns the position of the header among the lines.
+fn find_sound_alike(open: [OpenBlock], sound: Str) -> Size? {
+  if sound.is_empty() { return none }
+
+  innermost = try open.find_last_where(block => block.sound.starts_with(sound))
+  open[open[..=innermost].find_last_where(block => block.sound == sound) else innermost].at
 }
 
 // The label names the last of these blocks. Of those that it names just as well, this finds the
@@ -185,5 +202,7 @@ spec fn missing_endings(all_lines: [Line]) -> Int {
 spec fn positions(open: [OpenBlock]) -> List<Size> { open.map(block => block.at) }
 
 spec fn knows_headers(open: [OpenBlock], all_lines: [Line]) -> Bool {
-  every block in open { bytes_of(block.header) == said_at(all_lines, block.at) }
+  every block in open {
+    bytes_of(block.header) == said_at(all_lines, block.at) and block.sound == heard(block.header)
+  }
 }

@@ -1,12 +1,13 @@
 // The form in which a closing line names the block that it ends.
 
 import ./accounts { is_told_by, tells }
+import ./differences
 import ./hints
 import ./labels
 import ./lines { Line, ending_word }
 import ./matching { Mismatch }
 import ./nesting { is_well_matched, open_before }
-import ./problems { LeftOpen, Problem, Quote, Refusal, UnknownEnding }
+import ./problems { Difference, LeftOpen, Problem, Quote, Refusal, SoundAlike, UnknownEnding }
 import ./sounds { heard, sound_of }
 import ./tree { Row, block_number, has_lines, is_inside, is_tree }
 import ./words { Word, bytes_of, said_by }
@@ -30,11 +31,12 @@ pub fn read_rows(take all_lines: List<Line>) -> List<Row> {
   mismatches = matching.find_mismatches(all_lines)
   if not mismatches.is_empty() {
     guesses = hints.guess_last_lines(all_lines, mismatches)
+    unheard = differences.find(all_lines, mismatches)
 
     // Many reports can quote one long line, so each line is spelled just once for that.
     quotes = all_lines.map(line => problems.shorten(spell_line(line)))
     fail Refusal {
-      problems: mismatches.map(mismatch => describe(all_lines, mismatch, guesses, quotes)),
+      problems: mismatches.map(mismatch => describe(all_lines, mismatch, guesses, unheard, quotes)),
     }
   }
 
@@ -114,6 +116,7 @@ fn describe(
   all_lines: [Line],
   mismatch: Mismatch,
   guesses: Map<Mismatch, Size>,
+  unheard: Map<Mismatch, Difference>,
   quotes: [Text],
 ) -> Problem {
   proved require hints.are_in_range(all_lines, guesses)
@@ -133,10 +136,15 @@ fn describe(
 
       Problem { line: all_lines[header].number, kind: :left_open(block) }
     }
-    :unknown_ending(ending, innermost) => {
+    :unknown_ending(ending, innermost, alike) => {
       unknown = UnknownEnding {
         ending: spell_line(all_lines[ending]),
         innermost: innermost.map(at => Quote { line: all_lines[at].number, text: quotes[at] }),
+        sounds_like: alike.map(at => SoundAlike {
+          header: Quote { line: all_lines[at].number, text: quotes[at] },
+          difference: unheard.get(mismatch)
+            else panic("each one that sounds alike has a difference"),
+        }),
       }
 
       Problem { line: all_lines[ending].number, kind: :unknown_ending(unknown) }

@@ -174,3 +174,19 @@ test "a whole header that sounds like the label comes before the start of an inn
   expect complaints("loop:\n    loop over rows:\n        say row\nend Loop")[0]
     == `Line 4: "end Loop" sounds like "loop", on line 1, but differs in capitals.`
 }
+
+test "a block that's closed already isn't what an ending sounds like" {
+  expect complaints("a:\nb:\nend b\nend B\nend a")
+    == [`Line 4: "end B" names no open block. The innermost is "a", on line 1.`]
+
+  // The indentation shows that line 4 closed the outer block, so both are over.
+  expect complaints("a:\n  a:\n    x\nend a\nend A")[1]
+    == `Line 5: "end A" has no open block to close.`
+}
+
+test "a long ending and the header that it sounds like are both cut" {
+  long = "word ".repeat(100)
+  expect complaints("{long}:\nend {long}.")[0]
+    == "Line 2: \"end {"word ".repeat(14)}word…\" sounds like \"{"word ".repeat(15)}word…\", "
+      + "on line 1, but differs in punctuation."
+}

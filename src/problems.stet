@@ -58,7 +58,20 @@ pub data UnknownEnding {
   ending: Text,
   // The header of the innermost open block, if there is one.
   innermost: Quote?,
+  // The open block that it sounds as if it names, if there is one.
+  sounds_like: SoundAlike?,
 }
+
+// A header that an ending would fit, if it weren't for a difference that can't be heard.
+pub data SoundAlike { header: Quote, difference: Difference }
+
+// The first of these that's enough to set aside for an ending to fit a header.
+pub type Difference =
+  | capitals
+  | punctuation
+  | capitals_and_punctuation
+  // A letter was typed another way, or there's an invisible mark. The others may differ too.
+  | typing
 
 // Why a program couldn't be read.
 pub data Refusal {
@@ -112,10 +125,20 @@ fn explain(kind: ProblemKind) -> Text {
       "\"{shorten(block.header)}\" is still open when {event}. "
         + "Its ending probably belongs after line {block.after_line}."
     }
-    :unknown_ending(UnknownEnding { ending, innermost }) => match innermost {
+    :unknown_ending(UnknownEnding { ending, sounds_like: some(alike), .. }) =>
+      "\"{shorten(ending)}\" sounds like \"{alike.header.text}\", on line {alike.header.line}, "
+        + "but differs in {in_words(alike.difference)}."
+    :unknown_ending(UnknownEnding { ending, innermost, sounds_like: none }) => match innermost {
       some(header) => "\"{shorten(ending)}\" names no open block. "
         + "The innermost is \"{header.text}\", on line {header.line}."
       none => "\"{shorten(ending)}\" has no open block to close."
     }
   }
+}
+
+table in_words(difference: Difference) -> Str {
+  :capitals                 => "capitals"
+  :punctuation              => "punctuation"
+  :capitals_and_punctuation => "capitals and punctuation"
+  :typing                   => "how its letters are typed"
 }

@@ -27,7 +27,7 @@ pub fn of_word(word: Str) -> Text {
 }
 
 // Keeps what stands between spaces and punctuation, with one space after each piece.
-fn without_punctuation(word: Str) -> Text {
+pub fn without_punctuation(word: Str) -> Text {
   var pieces = "", is_in_piece = false
   for char in word.chars {
     is_heard = not (char.is_space() or char is '!'..='/' | ':'..='@' | '['..='`' | '{'..='~')

@@ -42,6 +42,19 @@ fn many_reports_can_quote_one_long_header() {
 }
 
 #[test]
+fn many_endings_can_sound_like_one_long_header() {
+    let long = "wörd ".repeat(100_000);
+    for header in [format!("{long} x"), format!("\"{long}\"")] {
+        let source = format!("{header}:\n{}end", "end Wörd.\n".repeat(20_000));
+        let problems = check(&source, Form::Named).unwrap();
+        assert_eq!(problems.len(), 20_000);
+        for sentence in problems.iter().map(|problem| problem.to_string()) {
+            assert!(sentence.len() < 200 && sentence.ends_with("capitals and punctuation."));
+        }
+    }
+}
+
+#[test]
 fn a_file_with_every_ending_misspelled_reports_each_twice() {
     let source = "loop over rows:\n  say row\nend loop over rws\n".repeat(2_000);
     assert_eq!(check(&source, Form::Named).unwrap().len(), 4_000);

@@ -1,5 +1,5 @@
 //! Calls the library as an editor would.
-use stet_endings::{check, stet, to_indented, to_named, Form, ProblemKind};
+use stet_endings::{check, stet, to_indented, to_named, Difference, Form, ProblemKind};
 
 #[test]
 fn an_indented_buffer_gets_its_endings() {
@@ -29,4 +29,16 @@ fn an_editor_can_insert_the_forgotten_endings() {
         lines[block.after_line - 1] += &format!("\nend {}", block.header);
     }
     assert_eq!(to_indented(&lines.join("\n")).unwrap(), "a:\n  b:\n    c:\n      x\n  y");
+}
+
+#[test]
+fn an_editor_can_go_to_the_header_that_an_ending_sounds_like() {
+    let problems = check("loop over rows:\nif ready:\nend Loop", Form::Named).unwrap();
+    let ProblemKind::UnknownEnding(unknown) = &problems[0].kind else {
+        panic!("{}", problems[0]);
+    };
+    let alike = unknown.sounds_like.as_ref().unwrap();
+    assert_eq!((alike.header.line, alike.header.text.as_str()), (1, "loop over rows"));
+    assert_eq!(alike.difference, Difference::Capitals);
+    assert_eq!(unknown.innermost.as_ref().unwrap().line, 2);
 }

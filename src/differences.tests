@@ -1,0 +1,31 @@
+import ./lines
+import ./tokens
+
+fn difference(label: Str, header: Str) -> Difference? {
+  all_tokens = tokens.split("{header}:\nend {label}")
+  all_lines = lines.group(all_tokens)
+  find(all_lines, matching.find_mismatches(all_lines)).values().first()
+}
+
+test difference {
+  "Loop", "loop, over rows"    => :capitals
+  "if A+b", "if a + B"         => :capitals
+  "CAF\u{C9}", "caf\u{E9}"     => :capitals
+  "STRASSE", "stra\u{DF}e"     => :capitals
+  "ΟΔΟΣ", "οδος"               => :capitals
+  "row", "row_count"           => :punctuation
+  "if a < b", "if a > b and C" => :punctuation
+  `on "a b"`, `on "a  b"`      => :punctuation
+  "Row count", "row_count"     => :capitals_and_punctuation
+  "row\u{200E}", "row"         => :typing
+  "\u{FB01}le", "file"         => :typing
+  "strasse", "stra\u{DF}e"     => :typing
+  "\u{B5}s", "\u{3BC}s"        => :typing
+  "\u{2126}", "\u{3A9}"        => :typing
+  "Cafe\u{301}.", "caf\u{E9}"  => :typing
+  "Ro", "row"                  => none
+  "Row count", "row"           => none
+  "cafe", "caf\u{E9}"          => none
+  "a \u{2264} b", "a\u{2264}b" => none
+  "-", "+"                     => none
+}
