@@ -1,23 +1,9 @@
 # Notes
 
 ## Open questions about the spec
-- **What is the language's syntax?** SPEC.md gives none, so README.md defines a small one. It has
-  one reserved word, `end`, and a header is any line that ends in a colon.
-- **Should `else:` share an ending with its `if`?** For now it's a block of its own, with its own
-  `end else`, since the library knows no keywords.
-- **How short should a label be?** `end loop` would often be enough, but SPEC.md asks to hear
-  `end loop over rows`. So a short header is repeated whole, and only a long one is cut. But
-  a label never stops inside a string or brackets, so `if (…):` repeats its whole condition, however
-  long. Cutting there would need a mark, such as `…`, in the language.
 - **Are other ways to type an ASCII mark heard?** For now they aren't. How a character was typed is
   set aside first, so the wide comma `，` and the ellipsis `…` count as spaces in a sound. Other marks
   beyond ASCII, such as `≤`, `—` and curly quotes, are taken to be heard.
-- **Is `≤` a symbol?** For now every visible character beyond ASCII is part of a name. So `a≤b` is one
-  word, `end if a ≤ b` doesn't close `if a≤b:`, and a label may stop just after `≤`.
-- **May indentation overrule a label, in a file that's refused anyway?** For now it can't. With
-  `loop:` and `loop over rows:` both open, `end loop` names the first, as SPEC.md asks, and the second
-  is reported. If the two line up, it may really be the first that lost its ending.
-- **Are single quotes strings?** For now they aren't, so that a header can say `the user's rows`.
 
 ## Rules that must always hold
 1. Converting never moves a line into another block, and never adds or drops a block.
@@ -32,14 +18,17 @@
    the file is accepted.
 9. When an unknown ending sounds as if it names an open block, I'm told which block, and what kind of
    difference to look for.
+10. A named file is accepted whichever version of the library wrote its labels.
 
 ## Other rules that a user would notice
 - A line's first word can't be `end` unless it's an ending, so `end = 1` is refused. `end(x)` and
   `end.x` are ordinary code.
+- `else:` is a block of its own, with its own `end else`, since the library knows no keywords.
+- Single quotes aren't strings, so a header can say `the user's rows`.
 - Labels are compared word by word. Case and spelling count, and spacing between words doesn't. A
   triple-quoted string counts as the ordinary string with the same contents, as a label spells it.
-- A written label isn't cut inside brackets, after a symbol, or where it would be another block's
-  whole header.
+- A written label isn't cut inside brackets or a string, however long that is. Nor is it cut after
+  a symbol, or where it would be another block's whole header.
 - A string sounds as a label spells it, so a line break in it is heard as the `n` of `\n`.
 - Nested blocks with the same header may get the same label.
 - Labels aren't remembered, so a trip through the indented form replaces hand-written ones.
@@ -56,9 +45,10 @@
   outside triple-quoted strings.
 - Every mismatched ending is reported, in the order found, with inner blocks first. Any other
   problem stops the reading, and is reported alone. Of several unclosed brackets, that's the innermost.
-- Indentation never decides whether the named form is accepted. Once it's refused, indentation helps
-  to choose among blocks that an ending names, and to guess where a missing ending belongs. With no
-  such hint, the guess is the last code before the outer ending or the end of the file.
+- Indentation never decides whether the named form is accepted, and never overrules a label. Once a
+  file is refused, indentation helps to choose among blocks that an ending names, and to guess where
+  a missing ending belongs. With no such hint, the guess is the last code before the outer ending or
+  the end of the file.
 - A sentence quotes at most 80 characters of a header or an ending, and so does a `Quote`. A problem
   still has the whole of its own header or ending.
 - An ending that names no open block closes nothing. So a misspelled one gets two reports: one for

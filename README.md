@@ -67,6 +67,9 @@ checking 10,000 blocks whose endings are all misspelled takes about a second too
 - A **comment** runs from `#` to the end of the line.
 - A **string** is `"…"`, on one line and with backslash escapes, or `"""…"""`, which may span lines
   and has no escapes.
+- A **name** is a run of ASCII letters, digits, underscores and visible characters beyond ASCII. So
+  one limit is that `≤` is part of a name, and not a symbol: `a≤b` is one word, `end if a ≤ b` doesn't
+  close `if a≤b:`, and a label may stop just after `≤`.
 - A line is **continued** while a `(`, `[` or `{` is open, or if its code ends in a backslash.
 - A **header** is a line whose code ends in a colon. It opens a block, which may be empty.
 - In the **indented form**, a block holds the lines that are indented further than its header.
