@@ -51,7 +51,7 @@ pub fn choose(blocks: [Block]) -> List<List<Word>> {
     }
   }
 
-  needed = needed_sizes(blocks)
+  needed = needed_sizes(blocks, blocks.map(block => sounds.of_words(block.header)))
   all_headers = Set.of(blocks.map(block => texts(block.header)))
   chosen = List.filled_by(blocks.size, at => {
     header = blocks[at].header
@@ -110,14 +110,18 @@ fn texts(said: [Word]) -> List<Text> { said.map(word => word.text) }
 
 // For each block, counts the bytes of its header's sound that it takes to get past what that shares
 // with any other header around it or inside it. That may be one more than the sound has.
-fn needed_sizes(blocks: [Block]) -> List<Int> {
+fn needed_sizes(blocks: [Block], all_sounds: [Text]) -> List<Int> {
+  require all_sounds.size == blocks.size
   claim result.size == blocks.size
-  claim every a in 0..blocks.size, b in 0..blocks.size { is_settled(blocks, result, a, b) }
+  claim every a in 0..blocks.size, b in 0..blocks.size {
+    is_settled(blocks, all_sounds, result, a, b)
+  }
 
-  all_sounds = blocks.map(block => sounds.of_words(block.header))
   var needed = List.filled(blocks.size, 0)
   for outer in 0..blocks.size {
-    invariant every a in 0..outer, b in 0..blocks.size { is_settled(blocks, needed, a, b) }
+    invariant every a in 0..outer, b in 0..blocks.size {
+      is_settled(blocks, all_sounds, needed, a, b)
+    }
 
     for inner in outer + 1..blocks.size {
       if blocks[inner].depth <= blocks[outer].depth { break }
@@ -162,13 +166,15 @@ spec fn part_within(a: [u8], b: [u8], size: Int) -> Bool {
   size > min(a.size, b.size) or any at in 0..size { a[at] != b[at] }
 }
 
-spec fn is_settled(blocks: [Block], needed: [Int], outer: Int, inner: Int) -> Bool {
-  if are_rivals(blocks, outer, inner) and needed.size == blocks.size {
-    part_within(
-      heard(blocks[outer].header),
-      heard(blocks[inner].header),
-      min(needed[outer], needed[inner]),
-    )
+spec fn is_settled(
+  blocks: [Block],
+  all_sounds: [Text],
+  needed: [Int],
+  outer: Int,
+  inner: Int,
+) -> Bool {
+  if are_rivals(blocks, outer, inner) and needed.size == all_sounds.size == blocks.size {
+    part_within(all_sounds[outer], all_sounds[inner], min(needed[outer], needed[inner]))
   } else {
     true
   }
