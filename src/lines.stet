@@ -86,10 +86,13 @@ fn measure(rest: [Token], first_number: Size) -> (Size, Size) {
     invariant open_brackets(rest[..at]) is some(open)
       and open == brackets.map(each => each.text.bytes)
     invariant ends_in_backslash(rest[..at]) == (backslash_line is not none)
+
+    // The line couldn't have ended at any earlier break.
     invariant every done in 0..at {
       not (rest[done].kind == :line_break and grouping.can_end(rest[..done]))
     }
 
+    // A written ending has no backslash.
     invariant if is_lone_ending(rest) { backslash_line is none }
 
     proof if is_lone_ending(rest) { grouping.mistakes_stay(rest, at + 1) }

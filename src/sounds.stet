@@ -51,6 +51,4 @@ spec fn word_sound(word: [u8]) -> [u8] {
 
 pub proof fn start_is_heard_first(label: [Word], header: [Word]) {
   claim if words.is_start_of(label, header) { heard(label).is_prefix_of(heard(header)) }
-
-  words.compare_by_bytes(label, header)
 }

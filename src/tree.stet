@@ -28,6 +28,7 @@ pub fn blocks(rows: [Row]) -> List<Block> {
 
   var found = List<Block>(), open = List<Size>(), previous_line: Size = 0
   for Row { line, depth } in rows {
+    // Each header so far could be spelled in an ending.
     invariant if are_sound(rows) {
       every block in found { is_spellable(block.header) }
     }
