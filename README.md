@@ -61,7 +61,8 @@ fn main() -> Result<(), Box<dyn std::error::Error>> {
 Apart from `check`, a call that can't read its source returns `stet::Error::Failed(refusal)`, which
 holds the problems. No size or depth is refused. A 22 MB file converts in about a second, in 1 GB of
 memory. Time grows with the lines times their depth, which counts blocks that were left open. So
-checking 10,000 blocks whose endings are all misspelled takes about a second too, and 40,000 take ten.
+checking 10,000 blocks whose endings are all misspelled takes about a second too, and 40,000 take
+ten to thirty, depending on the machine.
 
 ## The language
 - A **comment** runs from `#` to the end of the line.
