@@ -1,29 +1,37 @@
 # Notes
 
 ## Open questions about the spec
-- **Are other ways to type an ASCII mark heard?** For now they aren't. How a character was typed is
-  set aside first, so the wide comma `，` and the ellipsis `…` count as spaces in a sound. Other marks
-  beyond ASCII, such as `≤`, `—` and curly quotes, are taken to be heard.
+- **Should a branch with nothing to continue hide the mismatches before it?** For now it does, since
+  it's to be reported alone. So rules 5 and 9 wait until it's mended, as they do for an unclosed
+  bracket. An earlier ending may be what closed its chain too soon.
 
 ## Rules that must always hold
-1. Converting never moves a line into another block, and never adds or drops a block.
+1. Converting never moves a line or a comment into another block, or a branch to another chain, and
+   never adds or drops a block.
 2. Converting never loses, changes or reorders a comment.
 3. Converting never changes a byte of a string.
-4. If one block is inside another and their headers differ, their endings differ too. If the headers
-   sound different, so do the endings.
-5. When an ending names an outer block, I'm told of every inner block that it left open.
+4. If one chain is inside any block of another and their first headers differ, their endings differ
+   too. If those headers sound different, so do the endings. A block with no branches is a chain too.
+5. When an ending names an outer chain, or a branch continues one, I'm told of every inner chain that
+   it left open.
 6. A file with a mistake in it is refused with a line number, and never converted by a guess.
 7. My indented file comes back byte for byte after a trip through the named form.
-8. If I add the missing endings where I'm told to, in the order given, and remove the unknown ones,
-   the file is accepted.
+8. If I'm told only of missing and unknown endings, and I add the missing ones where I'm told to, in
+   the order given, and remove the unknown ones, the file is accepted.
 9. When an unknown ending sounds as if it names an open block, I'm told which block, and what kind of
    difference to look for.
-10. A named file is accepted whichever version of the library wrote its labels.
+10. A named file is accepted, under the branch rules that it was written with, whichever version of
+    the library wrote its labels.
 
 ## Other rules that a user would notice
 - A line's first word can't be `end` unless it's an ending, so `end = 1` is refused. `end(x)` and
   `end.x` are ordinary code.
-- `else:` is a block of its own, with its own `end else`, since the library knows no keywords.
+- The library knows no keywords. Unless a branch rule names it, `else:` has its own `end else`.
+- A header's first word is its first name, symbol, bracket or string, so `else(x):` is a branch too.
+- Bad branch rules get one sentence. A word that isn't a name, or is `end`, is reported before one
+  that's both an opening word and a branch word. A pair may be given twice.
+- How a character was typed is set aside before punctuation, so the wide comma `，` and the ellipsis
+  `…` count as spaces in a sound. Other marks beyond ASCII, such as `≤`, `—` and curly quotes, are heard.
 - Single quotes aren't strings, so a header can say `the user's rows`.
 - Labels are compared word by word. Case and spelling count, and spacing between words doesn't. A
   triple-quoted string counts as the ordinary string with the same contents, as a label spells it.
@@ -34,7 +42,8 @@
 - Labels aren't remembered, so a trip through the indented form replaces hand-written ones.
 - A comment on an ending moves to a line of its own, just after the block.
 - In the indented form, a comment after a block's last code is inside it while comments stay deeper
-  than its header. A written ending goes after those, and before any blank lines that follow.
+  than its header, or if a branch of its chain comes next. A written ending goes after those, and
+  before any blank lines that follow.
 - A tab has no width. A line is deeper than another if its indentation starts with all of the other's.
 - A block with no indentation gets the first step that the file uses, or else four spaces. Continued
   lines move with their first line, unless they start to the left of it.
@@ -49,6 +58,11 @@
   file is refused, indentation helps to choose among blocks that an ending names, and to guess where
   a missing ending belongs. With no such hint, the guess is the last code before the outer ending or
   the end of the file.
+- In the named form, the labels alone decide whether a branch has nothing to continue. In the indented
+  form, a branch that lines up with no open block is reported for its indentation.
+- A lost ending is guessed to come before a branch only if that branch is further left than the
+  chain's first header, and the chain that's then innermost may take it and those after it. Otherwise
+  the guess comes after the branch, whatever the indentation suggests, so that rule 8 holds.
 - A sentence quotes at most 80 characters of a header or an ending, and so does a `Quote`. A problem
   still has the whole of its own header or ending.
 - An ending that names no open block closes nothing. So a misspelled one gets two reports: one for
@@ -56,5 +70,6 @@
 - An ending differs from a header in the first of these that's enough to set aside for it to fit:
   capitals, punctuation, or both. Failing those, it's in how its letters are typed. Spacing inside a
   string counts as punctuation. `STRASSE` differs from `straße` in capitals, and `strasse` in typing.
-- The small caller answers an unknown option, or one given to a conversion, with its usage and exit
+- The small caller answers an unknown option, or a form given to a conversion, with its usage and exit
   code 2. A last argument that starts with `-` counts as an option unless a file has that name.
+  Bad branch rules get their sentence and exit code 2, before the file is read.
