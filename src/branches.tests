@@ -1,0 +1,39 @@
+fn rules_of(pairs: [(Str, Str)]) -> BranchRules {
+  BranchRules(pairs.map(((opening, branch)) => BranchRule { opening, branch }))
+}
+
+fn complaint(pairs: [(Str, Str)]) -> Text {
+  _ = rules_of(pairs) catch e { return e.text() }
+  "accepted"
+}
+
+test "a word may be in several pairs" {
+  rules = rules_of([("if", "elif"), ("if", "else"), ("try", "else")])
+  expect rules.opening_words("else") == ["if", "try"]
+  expect rules.opening_words("elif") == ["if"]
+  expect rules.opening_words(each("if", "Else", "else_case", "")).is_empty()
+}
+
+test "any name but `end` will do, and a pair may be given twice" {
+  word = each("End", "endif", "_", "2", "sinon_si", "\u{E9}")
+  expect complaint([("if", word), ("if", word)]) == "accepted"
+}
+
+test "each word has to be one name" {
+  word = each("", "or else", " else", "else\n", "else:", "a=b", "<", "\"a\"", "\"", "#", "\u{A0}")
+  sentence = "\"{word}\" cannot be in a branch rule, since it is not one name."
+  expect complaint([("if", word)]) == sentence
+  expect complaint([("if", "else"), (word, "else")]) == sentence
+}
+
+test "no word may be `end`" {
+  expect complaint([each(("if", "end"), ("end", "else"))])
+    == `"end" cannot be in a branch rule, since it starts an ending.`
+}
+
+test "no word may be both an opening word and a branch word" {
+  sentence = `"else" cannot be both an opening word and a branch word.`
+  expect complaint([("if", "else"), ("else", "then")]) == sentence
+  expect complaint([("else", "then"), ("if", "else")]) == sentence
+  expect complaint([("else", "else")]) == sentence
+}
