@@ -1,9 +1,10 @@
 // The editor's rules for which headers, such as `else`, continue the block before them.
 
 import ./lexicon
-import ./lines { ending_word }
-import ./problems { shorten }
+import ./lines { Line, ending_word }
+import ./problems { Refusal, refusal, shorten }
 import ./tokens
+import ./words
 
 // Lets a header that starts with `branch` continue a chain that starts with `opening`.
 pub data BranchRule { opening: Text, branch: Text }
@@ -60,6 +61,25 @@ export fn BranchRules.new(pairs: [BranchRule]) -> BranchRules fails BadRule {
   BranchRules { openings }
 }
 
+// Turns each header whose first word is a branch word into a branch.
+pub fn mark(take all_lines: List<Line>, rules: BranchRules) -> List<Line> {
+  claim result.size == (old all_lines).size
+  claim every at, line in old all_lines { is_marked(line, result[at], rules) }
+
+  for edit line in all_lines {
+    if line.kind != :header { continue }
+    opening_words = rules.opening_words(line.first_word())
+    if not opening_words.is_empty() { line = Line { ..line, kind: :branch, opening_words } }
+  }
+
+  all_lines
+}
+
+// Refuses a file for a branch that has nothing to continue.
+pub fn stray_branch(branch: Line) -> Refusal {
+  refusal(branch.number, :stray_branch(words.spell(words.of_line(branch))))
+}
+
 // There are none unless `word` is a branch word.
 pub fn BranchRules.opening_words(self, word: Str) -> [Text] {
   from self
@@ -76,6 +96,15 @@ fn check_word(word: Str) {
 }
 
 // The rest is for claims.
+
+spec fn is_marked(before: Line, after: Line, rules: BranchRules) -> Bool {
+  opening_words = rules.opening_words(before.first_word())
+  if before.kind == :header and not opening_words.is_empty() {
+    after == Line { ..before, kind: :branch, opening_words }
+  } else {
+    after == before
+  }
+}
 
 spec fn are_allowed(pairs: [BranchRule]) -> Bool {
   every pair in pairs {

@@ -1,8 +1,6 @@
-fn rules_of(pairs: [(Str, Str)]) -> BranchRules {
-  BranchRules(pairs.map(((opening, branch)) => BranchRule { opening, branch }))
-}
+import ../tests/language { rules_of, usual_rules }
 
-fn complaint(pairs: [(Str, Str)]) -> Text {
+fn complaint(pairs: [(Text, Text)]) -> Text {
   _ = rules_of(pairs) catch e { return e.text() }
   "accepted"
 }
@@ -36,4 +34,14 @@ test "no word may be both an opening word and a branch word" {
   expect complaint([("if", "else"), ("else", "then")]) == sentence
   expect complaint([("else", "then"), ("if", "else")]) == sentence
   expect complaint([("else", "else")]) == sentence
+}
+
+fn kinds(source: Str) -> List<lines.LineKind> {
+  mark(lines.group(tokens.split(source)), usual_rules()).map(line => line.kind)
+}
+
+test "a branch is a header whose first word is exactly a branch word" {
+  expect kinds(each("else:", "  else if b: # c", "elif(a):", "\\\n except:")) == [:branch]
+  expect kinds(each("Else:", "else_case:", "\"else\":", "or else:", "if a:")) == [:header]
+  expect kinds(each("else", "else: b")) == [:statement]
 }

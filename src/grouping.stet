@@ -71,6 +71,16 @@ pub spec fn kind_of(line: [Token]) -> LineKind {
   if line[last].text == ":" { :header } else { :statement }
 }
 
+pub spec fn first_word_of(line: Line) -> [u8] {
+  first = line.tokens.find_where(token => token.is_code()) else return []
+  line.tokens[first].text
+}
+
+// Do the rules let the branch continue the chain that this header starts?
+pub spec fn may_continue(branch: Line, header: Line) -> Bool {
+  any word in branch.opening_words { word == first_word_of(header) }
+}
+
 // Is it one ending, which is neither indented nor continued?
 pub spec fn is_lone_ending(line: [Token]) -> Bool {
   line.first()?.kind == :name

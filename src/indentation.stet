@@ -1,6 +1,8 @@
 // Says which lines a block of the indented form holds, for claims. None of it runs, and it keeps no
-// stack of open blocks as the reader does. Each number is a position in the list of lines.
+// stack of open blocks as the reader does. Each number is a position in the list of lines. A
+// chain counts as one block.
 
+import ./grouping { may_continue }
 import ./lines { Line }
 
 // A block holds each line that it reaches, and any comments and blank lines on the way there.
@@ -8,7 +10,7 @@ pub spec fn holds(all_lines: [Line], header: Int, at: Int) -> Bool {
   header < at and any last in at..all_lines.size { reaches(all_lines, header, last) }
 }
 
-// Are all of the code, and the comments that follow the last of it, deeper than the header?
+// Does all of the code stay in the block, and are the comments after it deeper than the header?
 pub spec fn reaches(all_lines: [Line], header: Int, last: Int) -> Bool {
   header < last < all_lines.size
     and is_open(all_lines, header, last + 1)
@@ -16,13 +18,22 @@ pub spec fn reaches(all_lines: [Line], header: Int, last: Int) -> Bool {
     and keeps_comments(all_lines, header, last + 1)
 }
 
-// Is it a header, and is all of the code from there up to `end` deeper than it?
+// Is it a header, and does all of the code from there up to `end` stay in its block?
 pub spec fn is_open(all_lines: [Line], header: Int, end: Int) -> Bool {
   0 <= header < end <= all_lines.size
     and all_lines[header].kind == :header
     and every at in header + 1..end {
-      if all_lines[at].is_code() { is_under(all_lines[at].indent, all_lines[header].indent) }
+      if all_lines[at].is_code() { stays_in(all_lines[at], all_lines[header].indent) }
     }
+}
+
+// Is it deeper than the header, or a branch that lines up with it?
+pub spec fn stays_in(line: Line, header_indent: [u8]) -> Bool {
+  is_under(line.indent, header_indent) or is_branch_at(line, header_indent)
+}
+
+pub spec fn is_branch_at(line: Line, indent: [u8]) -> Bool {
+  line.kind == :branch and line.indent == indent
 }
 
 // Are the comments between the last code and `end` all deeper than the header?
@@ -43,11 +54,16 @@ pub spec fn is_well_indented(all_lines: [Line]) -> Bool {
 }
 
 // Code starts at the margin, or else lines up with the first code of the innermost block it's in.
+// A branch lines up with that block's header, and has to be one that may continue it.
 pub spec fn is_allowed(all_lines: [Line], at: Int) -> Bool {
   line = all_lines.get(at) else return false
   if line.kind == :ending { return false }
   if not line.is_code() { return true }
-  header = innermost(all_lines, at, at) else return line.indent.is_empty()
+  header = innermost(all_lines, at, at) else return line.kind != :branch and line.indent.is_empty()
+  if line.kind == :branch {
+    return line.indent == all_lines[header].indent and may_continue(line, all_lines[header])
+  }
+
   line.indent == all_lines[first_code(all_lines, header, at) else at].indent
 }
 
@@ -60,11 +76,12 @@ pub spec fn innermost(all_lines: [Line], at: Int, end: Int) -> Int? {
   if is_open(all_lines, end - 1, at + 1) { end - 1 } else { innermost(all_lines, at, end - 1) }
 }
 
-// The first code between a header and `end`.
+// The first code between a header and `end`, or if it has branches, between the last and `end`.
 pub spec fn first_code(all_lines: [Line], header: Int, end: Int) -> Int? {
   claim if result is some(at) { 0 <= at < all_lines.size }
 
   if not 0 <= header < end - 1 < all_lines.size { return none }
+  if is_branch_at(all_lines[end - 1], all_lines[header].indent) { return none }
   first_code(all_lines, header, end - 1)
     else if all_lines[end - 1].is_code() { end - 1 } else { none }
 }

@@ -1,7 +1,10 @@
 // The form in which indentation says where a block ends.
 
+import ./branches { stray_branch }
+import ./grouping
 import ./indentation {
-  first_code, holds, is_allowed, is_open, is_under, is_well_indented, keeps_comments, reaches,
+  first_code, holds, is_allowed, is_branch_at, is_open, is_under, is_well_indented, keeps_comments,
+  reaches, stays_in,
 }
 import ./lexicon { is_indent }
 import ./lines { Line, is_deeper }
@@ -40,13 +43,16 @@ pub fn read_rows(take all_lines: List<Line>) -> List<Row> {
     match line.kind {
       :blank => rows.push(Row { line, depth: 0 })
       :comment => {
-        comment_depth = depth_by_indent(open[..comment_depth], line.indent)
+        comment_depth = depth_by_indent(open[..comment_depth], line)
         rows.push(Row { line, depth: comment_depth })
       }
-      :statement | :header => {
+      :statement | :header | :branch => {
         line_up(edit open, line)
         rows.push(Row { line, depth: open.size })
-        if line.kind == :header { open.push(OpenBlock { header_indent: line.indent }) }
+        if line.kind == :header {
+          open.push(OpenBlock { header_indent: line.indent, first_word: line.first_word() })
+        }
+
         comment_depth = open.size
       }
       :ending => fail refusal(line.number, :unexpected_ending)
@@ -97,7 +103,7 @@ pub fn write(rows: [Row]) -> Text {
         add_line(edit text, line, indent)
         spec used = indent
       }
-      :statement => add_line(edit text, line, bodies[depth].indent)
+      :statement | :branch => add_line(edit text, line, bodies[depth].indent)
       :header => {
         add_line(edit text, line, bodies[depth].indent)
         first = first_in_body(rows, next_code, at)
@@ -120,36 +126,54 @@ pub fn write(rows: [Row]) -> Text {
   text
 }
 
-type OpenBlock { header_indent: Str, body_indent: Str? = none }
+// Each branch starts a new body, which may have an indentation of its own.
+type OpenBlock { header_indent: Str, first_word: Str, body_indent: Str? = none }
 
-fn depth_by_indent(open: [OpenBlock], indent: Str) -> Size {
-  claim result == blocks_over(open, indent)
+fn depth_by_indent(open: [OpenBlock], line: Line) -> Size {
+  claim result == blocks_over(open, line)
 
-  innermost = open.find_last_where(block => is_deeper(indent, block.header_indent)) else return 0
+  innermost = open.find_last_where(block => {
+    is_deeper(line.indent, block.header_indent) or is_branch_of(line, block)
+  }) else return 0
+
   innermost + 1
+}
+
+fn is_branch_of(line: Line, block: OpenBlock) -> Bool {
+  line.kind == :branch and line.indent == block.header_indent
 }
 
 // Closes the blocks that a line of code has left, and checks that it lines up with its neighbors.
 fn line_up(edit open: List<OpenBlock>, line: Line) {
   from line
-  claim succeeds == lines_up(old open, line.indent)
-  claim if succeeds { open == around_code(old open, line.indent) }
+  claim succeeds == lines_up(old open, line)
+  claim if succeeds { open == around_code(old open, line) }
   claim if fails refusal {
     refusal.problems is [problem] and problem.line == line.number
   }
 
-  depth = depth_by_indent(open, line.indent)
+  depth = depth_by_indent(open, line)
   open.truncate(depth)
 
   var expected: Str = ""
   if depth > 0 {
-    expected = open[depth - 1].body_indent else line.indent
-    open[depth - 1].body_indent = expected
+    edit block = open[depth - 1]
+    if is_branch_of(line, block) {
+      if not line.may_continue(block.first_word) { fail stray_branch(line) }
+      block.body_indent = none
+      return
+    }
+
+    expected = block.body_indent else line.indent
+    block.body_indent = expected
   }
 
-  if line.indent == expected { return }
-  is_step_in = is_deeper(line.indent, expected)
-  fail refusal(line.number, if is_step_in { :unexpected_indent } else { :uneven_indent })
+  if line.indent != expected {
+    is_step_in = is_deeper(line.indent, expected)
+    fail refusal(line.number, if is_step_in { :unexpected_indent } else { :uneven_indent })
+  }
+
+  if line.kind == :branch { fail stray_branch(line) }
 }
 
 // How a block's lines are written. It's moved if they don't keep the indentation that they had.

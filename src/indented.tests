@@ -1,8 +1,9 @@
+import ../tests/language { usual_rules }
 import ./tokens
 
 fn depths(source: Str) -> List<Int> {
   all_tokens = tokens.split(source)
-  read_rows(lines.group(all_tokens)).map(row => Int(row.depth))
+  read_rows(branches.mark(lines.group(all_tokens), usual_rules())).map(row => Int(row.depth))
 }
 
 fn spans(source: Str) -> List<(Int, Int)> {
@@ -45,4 +46,36 @@ test "indentation that fits no block is explained" {
 test "an ending is refused, since the named form would take it for one of its own" {
   expect complaint(each("a:\nend a", "a:\n  end = 1"))
     == "Line 2: This line starts with end, which only the named form allows."
+}
+
+test "a branch is in the chain just before it at its depth, and may have its own step" {
+  expect depths("if a:\n  if b:\n    x\n  else:\n   y\nelif c:\nelse:\n\tz\nw")
+    == [0, 1, 2, 2, 2, 1, 1, 1, 0]
+}
+
+test "the order and the number of branches aren't checked" {
+  expect complaint("if a:\nelse:\nelse:\nelif b:") == "accepted"
+}
+
+test "a comment before a branch is in its chain, even at the margin" {
+  expect depths("if a:\n  b:\n    x\n    # b's\n\n# a's\n    # a's\nelse:\n# out")
+    == [0, 1, 2, 2, 1, 1, 1, 1, 0]
+}
+
+test "the first branch with nothing to continue is reported alone" {
+  (source, line) = each(
+    ("else:\nelif a:", 1),
+    ("if a:\n  else:", 2),
+    ("if a:\n    x\ny\nelse:\n    z", 4),
+    ("try:\n    x\nelse:\n    y", 3),
+    ("try:\n  if a:\nexcept:\n  else:\n x", 4),
+    ("if a:\n  loop:\n    x\n  else:", 4),
+  )
+
+  expect complaint(source) == "Line {line}: \"else\" has no block to continue."
+}
+
+test "a branch that lines up with no block is reported for its indentation" {
+  expect complaint("if a:\n    x\n  else:")
+    == "Line 3: This line does not line up with any open block. Check its spaces and tabs."
 }

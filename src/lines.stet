@@ -6,7 +6,8 @@ import ./grouping {
 import ./problems { refusal }
 import ./tokens { Token, joined }
 
-pub type LineKind = blank | comment | statement | header | ending
+// A `header` starts a chain. Its other blocks start with a `branch`, which `branches.mark` finds.
+pub type LineKind = blank | comment | statement | header | branch | ending
 
 // One line of the file, or several that a bracket, a backslash or a string holds together.
 pub data Line {
@@ -19,6 +20,8 @@ pub data Line {
   indent: Str,
   // All that follows the indentation.
   tokens: [Token],
+  // A branch may continue a chain whose first header starts with one of these.
+  opening_words: [Text] = [],
 }
 
 pub const ending_word = "end"
@@ -62,9 +65,16 @@ pub fn group(all_tokens: [Token]) -> List<Line> {
 
 pub fn Line.is_code(self) -> Bool {
   match @kind {
-    :statement | :header | :ending => true
+    :statement | :header | :branch | :ending => true
     :blank | :comment => false
   }
+}
+
+pub fn Line.first_word(self) -> Str { @tokens.first_where(token => token.is_code())?.text else "" }
+
+// May this branch continue a chain whose first header starts with that word?
+pub fn Line.may_continue(self, first_word: Str) -> Bool {
+  @opening_words.any(word => word == first_word)
 }
 
 // Is `indent` all of `outer` and then more? Comparing the text means that a tab needs no width.

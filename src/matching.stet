@@ -73,7 +73,7 @@ fn match_endings(all_lines: [Line], uses_hints: Bool) -> List<Mismatch> {
         matcher.open.push(OpenBlock { at, header, sound, outdent })
       }
       :ending => matcher.read_ending(all_lines, at, words.of_line(line), uses_hints)
-      :blank | :comment | :statement => {}
+      :blank | :comment | :statement | :branch => {}
     }
 
     spec reading = reading + [positions(matcher.open)]

@@ -24,7 +24,7 @@ pub spec fn open_before(all_lines: [Line], end: Int) -> List<Int> {
   match line.kind {
     :header => open + [end - 1]
     :ending => open[..max(open.size - 1, 0)]
-    :blank | :comment | :statement => open
+    :blank | :comment | :statement | :branch => open
   }
 }
 

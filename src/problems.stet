@@ -38,6 +38,8 @@ pub type ProblemKind =
   | left_open(LeftOpen)
   // In the named form, this ending names none of the open blocks.
   | unknown_ending(UnknownEnding)
+  // This branch has no block to continue. The text is its header.
+  | stray_branch(Text)
 
 // A header without its colon, or an ending, spelled on one line. A long one is cut, and ends in
 // "…".
@@ -133,6 +135,7 @@ fn explain(kind: ProblemKind) -> Text {
         + "The innermost is \"{header.text}\", on line {header.line}."
       none => "\"{shorten(ending)}\" has no open block to close."
     }
+    :stray_branch(header) => "\"{shorten(header)}\" has no block to continue."
   }
 }
 

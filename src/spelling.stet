@@ -54,7 +54,7 @@ pub spec fn is_sound(line: Line) -> Bool {
   lexicon.is_indent(line.indent)
     and make_words(line.tokens)
     and is_balanced(line.tokens)
-    and line.kind == grouping.kind_of(line.tokens)
+    and grouping.kind_of(line.tokens) == if line.kind == :branch { :header } else { line.kind }
 }
 
 pub spec fn make_words(line: [Token]) -> Bool {
@@ -81,7 +81,8 @@ pub proof fn real_lines_are_sound(all_tokens: [Token], line: Line) {
 }
 
 pub proof fn colon_can_go(line: Line, said: [Word]) {
-  require is_sound(line), line.kind == :header, bytes_of(said) == words.said_in(line.tokens)
+  require is_sound(line), line.kind is :header | :branch
+  require bytes_of(said) == words.said_in(line.tokens)
   require is_spellable(said)
   claim said.size > 0 and is_spellable(said[..said.size - 1])
 

@@ -1,5 +1,8 @@
 // The block tree, which both forms are read into and written from. It's kept as a flat list of
 // lines with depths, so that no nesting is too deep for the caller's stack.
+//
+// In this tree, a chain counts as one block. Its first header opens it, and each of its branches is
+// one of the lines inside it.
 
 import ./lines { Line }
 import ./spelling { is_sound, is_spellable }

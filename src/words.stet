@@ -16,11 +16,11 @@ pub data Word {
 // Returns a header's words without the colon, or an ending's without the `end`.
 pub fn of_line(line: Line) -> List<Word> {
   claim bytes_of(result) == said_by(line)
-  claim if line.kind == :header and is_sound(line) { is_spellable(result) }
+  claim if line.kind is :header | :branch and is_sound(line) { is_spellable(result) }
 
   var words = List<Word>()
   match line.kind {
-    :header => {
+    :header | :branch => {
       words = of_tokens(line.tokens)
       proof if is_sound(line) { spelling.colon_can_go(line, words) }
       _ = words.pop()
@@ -111,7 +111,7 @@ pub spec fn said_by(line: Line) -> List<List<u8>> {
   all = said_in(line.tokens)
   if all.is_empty() { return [] }
   match line.kind {
-    :header => all[..all.size - 1]
+    :header | :branch => all[..all.size - 1]
     :ending => all[1..]
     :blank | :comment | :statement => []
   }

@@ -3,33 +3,44 @@
 
 part of indented
 
-spec fn blocks_over(open: [OpenBlock], indent: [u8]) -> Int {
+spec fn blocks_over(open: [OpenBlock], line: Line) -> Int {
   claim 0 <= result <= open.size
-  claim result == 0 or is_under(indent, open[result - 1].header_indent)
-  claim every level in result..open.size { not is_under(indent, open[level].header_indent) }
+  claim result == 0 or stays_in(line, open[result - 1].header_indent)
+  claim every level in result..open.size { not stays_in(line, open[level].header_indent) }
 
-  (open.find_last_where(block => is_under(indent, block.header_indent)) else -1) + 1
+  (open.find_last_where(block => stays_in(line, block.header_indent)) else -1) + 1
 }
 
-spec fn lines_up(open: [OpenBlock], indent: Str) -> Bool {
-  innermost = open.get(blocks_over(open, indent) - 1) else return indent == ""
-  indent == (innermost.body_indent else indent)
+spec fn lines_up(open: [OpenBlock], line: Line) -> Bool {
+  innermost =
+    open.get(blocks_over(open, line) - 1) else return line.kind != :branch and line.indent == ""
+  if line.kind == :branch {
+    line.indent == innermost.header_indent and line.may_continue(innermost.first_word)
+  } else {
+    line.indent == (innermost.body_indent else line.indent)
+  }
 }
 
-spec fn around_code(open: [OpenBlock], indent: Str) -> List<OpenBlock> {
-  claim result.size == blocks_over(open, indent)
+spec fn around_code(open: [OpenBlock], line: Line) -> List<OpenBlock> {
+  claim result.size == blocks_over(open, line)
 
-  depth = blocks_over(open, indent)
+  depth = blocks_over(open, line)
   innermost = open.get(depth - 1) else return []
-  open[..depth - 1] + [OpenBlock { ..innermost, body_indent: innermost.body_indent else indent }]
+  body_indent: Str? = if is_branch_at(line, innermost.header_indent) {
+    none
+  } else {
+    innermost.body_indent else line.indent
+  }
+
+  open[..depth - 1] + [OpenBlock { ..innermost, body_indent }]
 }
 
 spec fn open_blocks(all_lines: [Line], end: Int) -> List<OpenBlock> {
   line = all_lines.get(end - 1) else return []
   open = open_blocks(all_lines, end - 1)
   if not line.is_code() { return open }
-  around_code(open, line.indent)
-    + if line.kind == :header { [OpenBlock { header_indent: line.indent }] } else { [] }
+  block = OpenBlock { header_indent: line.indent, first_word: line.first_word() }
+  around_code(open, line) + if line.kind == :header { [block] } else { [] }
 }
 
 spec fn open_headers(all_lines: [Line], end: Int) -> List<Int> {
@@ -39,7 +50,7 @@ spec fn open_headers(all_lines: [Line], end: Int) -> List<Int> {
   line = all_lines.get(end - 1) else return []
   headers = open_headers(all_lines, end - 1)
   if not line.is_code() { return headers }
-  headers[..blocks_over(open_blocks(all_lines, end - 1), line.indent)]
+  headers[..blocks_over(open_blocks(all_lines, end - 1), line)]
     + if line.kind == :header { [end - 1] } else { [] }
 }
 
@@ -50,13 +61,13 @@ spec fn commented_depth(all_lines: [Line], end: Int) -> Int {
   open = open_blocks(all_lines, end)
   if line.is_code() { return open.size }
   depth = commented_depth(all_lines, end - 1)
-  if line.kind == :blank { depth } else { blocks_over(open[..depth], line.indent) }
+  if line.kind == :blank { depth } else { blocks_over(open[..depth], line) }
 }
 
 // A line's depth before the gaps are bridged.
 spec fn reached_depth(all_lines: [Line], at: Int) -> Int {
   line = all_lines.get(at) else return 0
-  if line.is_code() { return blocks_over(open_blocks(all_lines, at), line.indent) }
+  if line.is_code() { return blocks_over(open_blocks(all_lines, at), line) }
   if line.kind == :blank { 0 } else { commented_depth(all_lines, at + 1) }
 }
 
@@ -74,6 +85,7 @@ proof fn stack_has_indents(all_lines: [Line], end: Int) {
 
   claim every level, header in open_headers(all_lines, end) {
     open[level].header_indent == all_lines[header].indent
+      and open[level].first_word == grouping.first_word_of(all_lines[header])
       and reached_depth(all_lines, header) == level
   }
 
@@ -84,15 +96,15 @@ proof fn stack_has_indents(all_lines: [Line], end: Int) {
   if end > 0 { stack_has_indents(all_lines, end - 1) }
 }
 
-// A line that's deeper than one open header is deeper than all those outside it.
-proof fn depth_is_a_cut(all_lines: [Line], end: Int, size: Int, indent: [u8]) {
+// A line that stays in one open block stays in all those outside it.
+proof fn depth_is_a_cut(all_lines: [Line], end: Int, size: Int, line: Line) {
   spec headers = open_headers(all_lines, end)
 
   require 0 <= size <= headers.size
 
   claim every level in 0..size {
-    is_under(indent, all_lines[headers[level]].indent)
-      == (level < blocks_over(open_blocks(all_lines, end)[..size], indent))
+    stays_in(line, all_lines[headers[level]].indent)
+      == (level < blocks_over(open_blocks(all_lines, end)[..size], line))
   }
 
   stack_has_indents(all_lines, end)
@@ -105,12 +117,7 @@ proof fn stack_has_open_blocks(all_lines: [Line], end: Int, header: Int) {
 
   if end > 0 {
     stack_has_open_blocks(all_lines, end - 1, header)
-    depth_is_a_cut(
-      all_lines,
-      end - 1,
-      open_headers(all_lines, end - 1).size,
-      all_lines[end - 1].indent,
-    )
+    depth_is_a_cut(all_lines, end - 1, open_headers(all_lines, end - 1).size, all_lines[end - 1])
   }
 }
 
@@ -136,8 +143,8 @@ proof fn stack_has_bodies(all_lines: [Line], end: Int) {
 
 proof fn lines_up_as_allowed(all_lines: [Line], at: Int) {
   require 0 <= at < all_lines.size
-  claim if all_lines[at].kind is :statement | :header {
-    is_allowed(all_lines, at) == lines_up(open_blocks(all_lines, at), all_lines[at].indent)
+  claim if all_lines[at].kind is :statement | :header | :branch {
+    is_allowed(all_lines, at) == lines_up(open_blocks(all_lines, at), all_lines[at])
   }
 
   if all_lines[at].is_code() {
@@ -159,7 +166,7 @@ proof fn comments_stay(all_lines: [Line], header: Int, end: Int) {
   stack_has_open_blocks(all_lines, end, header)
   if not all_lines[end - 1].is_code() {
     comments_stay(all_lines, header, end - 1)
-    depth_is_a_cut(all_lines, end, commented_depth(all_lines, end - 1), all_lines[end - 1].indent)
+    depth_is_a_cut(all_lines, end, commented_depth(all_lines, end - 1), all_lines[end - 1])
   }
 }
 
