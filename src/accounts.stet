@@ -3,18 +3,24 @@
 
 import ./lines { Line }
 import ./matching { Mismatch }
-import ./nesting { fits, names, open_before, said_at }
+import ./nesting { continues, continues_innermost, fits, names, open_before, said_at }
 import ./problems { Problem }
 import ./sounds { sound_of }
 
 // A reading of a file lists the headers that are open before each line, and after the last.
 pub spec data Reading { open: List<List<Size>> }
 
-// Are these the problems of a true account, one for each of its mismatches?
+// Are these the problems of a true account, one for each of its mismatches that's reported?
 pub spec fn is_told_by(all_lines: [Line], problems: [Problem]) -> Bool {
   any mismatches: List<Mismatch> {
-    is_account_of(all_lines, mismatches) and tell_each(all_lines, mismatches, problems)
+    is_account_of(all_lines, mismatches) and tell_each(all_lines, reported(mismatches), problems)
   }
+}
+
+// The first branch with nothing to continue is reported alone.
+pub spec fn reported(mismatches: [Mismatch]) -> [Mismatch] {
+  first = mismatches.find_where(mismatch => mismatch is :stray_branch(_)) else return mismatches
+  [mismatches[first]]
 }
 
 spec fn tell_each(all_lines: [Line], mismatches: [Mismatch], problems: [Problem]) -> Bool {
@@ -35,6 +41,8 @@ pub spec fn tells(all_lines: [Line], mismatch: Mismatch, problem: Problem) -> Bo
       and problem.kind is :unknown_ending(unknown)
       and unknown.innermost?.line == number_of(all_lines, innermost)
       and unknown.sounds_like?.header.line == number_of(all_lines, alike)
+    :stray_branch(branch) =>
+      problem.line == number_of(all_lines, branch) and problem.kind is :stray_branch(_)
   }
 }
 
@@ -57,7 +65,8 @@ pub spec fn is_fair(all_lines: [Line], open: [List<Size>]) -> Bool {
     and every at in 0..open.size - 1 { is_fair_step(all_lines, at, open[at], open[at + 1]) }
 }
 
-// An ending closes a block that it names and all those inside it, unless it fits none.
+// An ending closes a block that it names and all those inside it, unless it fits none. A branch
+// closes just those inside the innermost that it may continue, if there is one.
 pub spec fn is_fair_step(all_lines: [Line], at: Int, before: [Size], after: [Size]) -> Bool {
   line = all_lines.get(at) else return false
   match line.kind {
@@ -66,6 +75,9 @@ pub spec fn is_fair_step(all_lines: [Line], at: Int, before: [Size], after: [Siz
     :ending if before.any(header => fits(all_lines, at, header)) => after.size < before.size
       and after.is_prefix_of(before)
       and names(all_lines, at, before, before[after.size])
+    :branch if before.any(header => continues(all_lines, at, header)) => after.is_prefix_of(before)
+      and continues_innermost(all_lines, at, after)
+      and not before[after.size..].any(header => continues(all_lines, at, header))
     else => after == before
   }
 }
@@ -76,6 +88,11 @@ pub spec fn found_in(all_lines: [Line], open: [List<Size>]) -> List<Mismatch> {
 }
 
 pub spec fn found_at(all_lines: [Line], at: Size, before: [Size], after: [Size]) -> List<Mismatch> {
+  if all_lines.get(at)?.kind == :branch {
+    if not continues_innermost(all_lines, at, after) { return [:stray_branch(at)] }
+    return abandoned(before[min(after.size, before.size)..], at)
+  }
+
   if all_lines.get(at)?.kind != :ending { return [] }
   if after.size >= before.size {
     return [:unknown_ending(at, before.last(), sounds_like(all_lines, at, before))]
@@ -138,13 +155,17 @@ pub proof fn inner_blocks_are_reported(
   }
 }
 
-// Does each ending so far fit the innermost open block, and no other?
+// Does each ending so far fit the innermost open block and no other, and each branch continue it?
 spec fn is_plain_up_to(all_lines: [Line], end: Int) -> Bool {
   every at in 0..min(end, all_lines.size) {
     if all_lines[at].kind == :ending {
       open = open_before(all_lines, at)
       not open.is_empty()
         and every level, header in open { fits(all_lines, at, header) == (level == open.size - 1) }
+    } else if all_lines[at].kind == :branch {
+      continues_innermost(all_lines, at, open_before(all_lines, at))
+    } else {
+      true
     }
   }
 }

@@ -1,11 +1,14 @@
-// Pairs each ending with the block that it names.
+// Pairs each ending with the block that it names, and each branch with the one that it continues.
+// A chain counts as one block.
 
 import ./accounts {
   abandoned, found_at, found_in, is_account_of, is_fair, is_fair_step, sounds_like,
 }
 import ./hints
 import ./lines { Line }
-import ./nesting { closes_innermost, is_well_matched, matches_up_to, open_before, said_at }
+import ./nesting {
+  closes_innermost, continues_innermost, is_well_matched, matches_up_to, open_before, said_at,
+}
 import ./sounds { heard }
 import ./words { Word, are_same, bytes_of, is_same, is_start_of, starts_with }
 
@@ -13,16 +16,18 @@ import ./words { Word, are_same, bytes_of, is_same, is_start_of, starts_with }
 pub type Mismatch =
   | left_open(header: Size, outer_ending: Size?)
   | unknown_ending(ending: Size, innermost: Size?, sounds_like: Size?)
+  | stray_branch(Size)
 
-// The header or the ending that has no partner.
+// The header, the ending or the branch that has no partner.
 pub fn Mismatch.position(self) -> Size {
   match self {
-    :left_open(at, _) | :unknown_ending(at, _, _) => at
+    :left_open(at, _) | :unknown_ending(at, _, _) | :stray_branch(at) => at
   }
 }
 
 // The labels alone decide whether the endings match. But when an ending names several blocks, they
 // can blame the wrong one, so the indentation's account is preferred if it's no longer than theirs.
+// It has no say in whether a branch has something to continue.
 pub fn find_mismatches(all_lines: [Line]) -> List<Mismatch> {
   // A well-matched file gets no report, and any other file gets one.
   claim result.is_empty() == is_well_matched(all_lines)
@@ -34,10 +39,16 @@ pub fn find_mismatches(all_lines: [Line]) -> List<Mismatch> {
   claim result.size >= missing_endings(all_lines).abs()
 
   by_labels = match_endings(all_lines, uses_hints: false)
-  if by_labels.is_empty() { return by_labels }
+  if by_labels.is_empty() or find_stray(by_labels) is not none { return by_labels }
 
   with_hints = match_endings(all_lines, uses_hints: true)
-  if 1 <= with_hints.size <= by_labels.size { with_hints } else { by_labels }
+  is_better = 1 <= with_hints.size <= by_labels.size and find_stray(with_hints) is none
+  if is_better { with_hints } else { by_labels }
+}
+
+// Finds the first branch that has nothing to continue.
+pub fn find_stray(mismatches: [Mismatch]) -> Size? {
+  mismatches[try mismatches.find_where(mismatch => mismatch is :stray_branch(_))].position()
 }
 
 type OpenBlock { at: Size, header: List<Word>, sound: Text, outdent: Size? }
@@ -73,7 +84,8 @@ fn match_endings(all_lines: [Line], uses_hints: Bool) -> List<Mismatch> {
         matcher.open.push(OpenBlock { at, header, sound, outdent })
       }
       :ending => matcher.read_ending(all_lines, at, words.of_line(line), uses_hints)
-      :blank | :comment | :statement | :branch => {}
+      :branch => matcher.read_branch(all_lines, at)
+      :blank | :comment | :statement => {}
     }
 
     spec reading = reading + [positions(matcher.open)]
@@ -146,6 +158,27 @@ fn Matcher.read_ending(edit self, all_lines: [Line], at: Size, label: [Word], us
     // It closes nothing, since if it's a spare one, that would put every later ending out of step.
     alike = find_sound_alike(@open, sounds.of_words(label))
     @mismatches.push(:unknown_ending(at, @open.last()?.at, alike))
+  }
+}
+
+fn Matcher.read_branch(edit self, all_lines: [Line], at: Size) {
+  spec was_open = positions(old @open)
+
+  proved require at < all_lines.size and all_lines[at].kind == :branch
+
+  // It continues the innermost chain that it may, and reports each one inside that.
+  claim @open.size <= was_open.size and @open == (old @open)[..@open.size]
+  claim is_fair_step(all_lines, at, was_open, positions(@open))
+  claim @mismatches == old @mismatches + found_at(all_lines, at, was_open, positions(@open))
+  claim @mismatches.size >= (old @mismatches).size + was_open.size - @open.size
+  claim (@mismatches.size == (old @mismatches).size) == continues_innermost(all_lines, at, was_open)
+
+  branch = all_lines[at]
+  if @open.find_last_where(block => branch.may_continue(all_lines[block.at].first_word()))
+      is some(chain) {
+    @abandon_from(chain + 1, at)
+  } else {
+    @mismatches.push(:stray_branch(at))
   }
 }
 

@@ -1,6 +1,7 @@
 // The form in which a closing line names the block that it ends.
 
 import ./accounts { is_told_by, tells }
+import ./branches
 import ./differences
 import ./hints
 import ./labels
@@ -14,7 +15,8 @@ import ./words { Word, bytes_of, said_by }
 
 part proofs/named
 
-// Reports every mismatch, in the order that a reader would come upon them.
+// Reports every mismatch, in the order that a reader would come upon them. But the first branch
+// with nothing to continue is reported alone.
 pub fn read_rows(take all_lines: List<Line>) -> List<Row> {
   spec given = old all_lines
 
@@ -29,6 +31,7 @@ pub fn read_rows(take all_lines: List<Line>) -> List<Row> {
   }
 
   mismatches = matching.find_mismatches(all_lines)
+  if matching.find_stray(mismatches) is some(at) { fail branches.stray_branch(all_lines[at]) }
   if not mismatches.is_empty() {
     guesses = hints.guess_last_lines(all_lines, mismatches)
     unheard = differences.find(all_lines, mismatches)
@@ -149,6 +152,7 @@ fn describe(
 
       Problem { line: all_lines[ending].number, kind: :unknown_ending(unknown) }
     }
+    :stray_branch(_) => panic("it's reported alone")
   }
 }
 

@@ -1,8 +1,9 @@
+import ../tests/language { usual_rules }
 import ./tokens
 
 fn depths(source: Str) -> List<Int> {
   all_tokens = tokens.split(source)
-  read_rows(lines.group(all_tokens)).map(row => Int(row.depth))
+  read_rows(branches.mark(lines.group(all_tokens), usual_rules())).map(row => Int(row.depth))
 }
 
 fn complaints(source: Str) -> List<Text> {
@@ -189,4 +190,46 @@ test "a long ending and the header that it sounds like are both cut" {
   expect complaints("{long}:\nend {long}.")[0]
     == "Line 2: \"end {"word ".repeat(14)}word…\" sounds like \"{"word ".repeat(15)}word…\", "
       + "on line 1, but differs in punctuation."
+}
+
+test "a branch continues the innermost open chain that it may, whatever the indentation" {
+  expect depths("if a:\nif b:\nx\nend if b\n    else:\ny\nend if a") == [0, 1, 2, 1, 1, 1, 0]
+  expect depths("if a:\n  if b:\n    x\nelse:\ny\nend if b\nend if a") == [0, 1, 2, 2, 2, 1, 0]
+}
+
+// The lines without their indentation.
+fn flat(source: Str) -> Text { source.lines().map(line => line.trim_start()).join("\n") }
+
+test "a branch reports each chain that's still open inside the one that it continues" {
+  source = "if ready:\n    loop over rows:\n        say row\nelse:\n    wait\nend if ready"
+  expect complaints(each("{source}", flat(source))) == [
+    `Line 2: "loop over rows" is still open when line 4 says "else". `
+      + "Its ending probably belongs after line 3.",
+  ]
+
+  expect complaints("try:\nif a:\nelse:\nb:\nexcept c:\nend try") == [
+    `Line 4: "b" is still open when line 5 says "except c". Its ending probably belongs after line 4.`,
+    `Line 2: "if a" is still open when line 5 says "except c". Its ending probably belongs after line 4.`,
+  ]
+}
+
+test "the first branch with nothing to continue is reported alone" {
+  source = each(
+    "if a:\n    x\nend if a\nelse:\n    y\nend else",
+    "try:\nx\ny\nelse:\nelif b:\nend try",
+    "loop:\nif a:\nend loop\nelse:\nend if a",
+  )
+
+  expect complaints(source) == [`Line 4: "else" has no block to continue.`]
+}
+
+test "indentation can't leave a branch with nothing to continue" {
+  expect complaints("if a:\n  if a:\n    x\nend if a\nelse:\n  y").map(text => text.cut('.').0)
+    == [`Line 1: "if a" is still open when the file ends`]
+}
+
+test "an ending can't name a branch, or sound like one" {
+  ending = each("end else", "end Else")
+  expect complaints("if a:\nx\nelse:\ny\n{ending}")[0]
+    == "Line 5: \"{ending}\" names no open block. The innermost is \"if a\", on line 1."
 }

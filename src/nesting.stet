@@ -1,17 +1,23 @@
 // Says when the endings of the named form match, for claims. None of it runs, and none of it looks
-// at indentation. Each number is a position in the list of lines.
+// at indentation. Each number is a position in the list of lines. A chain counts as one block.
 
+import ./grouping { may_continue }
 import ./lines { Line }
 import ./words { said_by }
 
-// Does every ending close the innermost open block, and every block get closed?
+// Does every ending close the innermost open block, every branch continue it, and every block get
+// closed?
 pub spec fn is_well_matched(all_lines: [Line]) -> Bool {
   matches_up_to(all_lines, all_lines.size) and open_before(all_lines, all_lines.size).is_empty()
 }
 
 pub spec fn matches_up_to(all_lines: [Line], end: Int) -> Bool {
   every at in 0..min(end, all_lines.size) {
-    if all_lines[at].kind == :ending { closes_innermost(all_lines, at, open_before(all_lines, at)) }
+    match all_lines[at].kind {
+      :ending => closes_innermost(all_lines, at, open_before(all_lines, at))
+      :branch => continues_innermost(all_lines, at, open_before(all_lines, at))
+      :blank | :comment | :statement | :header => true
+    }
   }
 }
 
@@ -31,6 +37,18 @@ pub spec fn open_before(all_lines: [Line], end: Int) -> List<Int> {
 pub spec fn closes_innermost(all_lines: [Line], ending: Int, open: [Int]) -> Bool {
   innermost = open.last() else return false
   names(all_lines, ending, open, innermost)
+}
+
+pub spec fn continues_innermost(all_lines: [Line], branch: Int, open: [Int]) -> Bool {
+  innermost = open.last() else return false
+  continues(all_lines, branch, innermost)
+}
+
+// May the branch continue that header's chain?
+pub spec fn continues(all_lines: [Line], branch: Int, header: Int) -> Bool {
+  all_lines.get(branch) is some(line)
+    and all_lines.get(header) is some(first)
+    and may_continue(line, first)
 }
 
 // An ending names the open blocks whose whole header it repeats, or if there are none, all it fits.
@@ -56,6 +74,10 @@ pub proof fn layout_is_ignored(a: [Line], b: [Line]) {
   require a.size == b.size
   require every at in 0..a.size {
     a[at].kind == b[at].kind and said_by(a[at]) == said_by(b[at])
+  }
+
+  require every at in 0..a.size, header in 0..at {
+    if a[at].kind == :branch { continues(a, at, header) == continues(b, at, header) }
   }
 
   claim is_well_matched(a) == is_well_matched(b)

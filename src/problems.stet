@@ -45,11 +45,12 @@ pub type ProblemKind =
 // "…".
 pub data Quote { line: Size, text: Text }
 
-// A block whose ending was probably forgotten.
+// A block whose ending was probably forgotten. A chain counts as one, with its first header.
 pub data LeftOpen {
   // The block's header. `end`, a space and this text make an ending for it.
   header: Text,
-  // The ending that named an outer block, or none if the file ended first.
+  // The ending that named an outer block, or the branch that continued one. It's none if the file
+  // ended first.
   outer_ending: Quote?,
   // A guess at the line that the missing ending should follow.
   after_line: Size,
