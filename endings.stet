@@ -1,6 +1,7 @@
 // Converts a program between indentation and named closing lines, such as `end loop over rows`.
 
 import ./src/accounts { is_told_by }
+import ./src/branches { BranchRules, no_rules }
 import ./src/contents { comments, kept_in, shape, strings }
 import ./src/indentation { is_well_indented }
 import ./src/indented
@@ -32,13 +33,16 @@ pub data Block {
 }
 
 // Converts an indented program to the named form, by adding an ending to each block.
-export fn to_named(source: Str) -> Text fails Refusal {
-  claim succeeds == is_valid(source, :indented)
-  claim if fails refusal { refusal.problems == check(source, :indented) }
-  claim if succeeds { is_same_program(source, :indented, result, :named) }
+export fn to_named(source: Str) -> Text fails Refusal { to_named_with(source, no_rules) }
 
-  // The result is the source with an ending added after each block, and no other change.
-  claim if succeeds and rows_of(source, :indented) is some(rows) {
+// Does the same for a language with branches, and adds one ending to each chain.
+export fn to_named_with(source: Str, rules: BranchRules) -> Text fails Refusal {
+  claim succeeds == is_valid(source, :indented, rules)
+  claim if fails refusal { refusal.problems == check_with(source, :indented, rules) }
+  claim if succeeds { is_same_program(source, :indented, result, :named, rules) }
+
+  // The result is the source with an ending added after each chain, and no other change.
+  claim if succeeds and rows_of(source, :indented, rules) is some(rows) {
     (mark, _) = split_byte_order_mark(source)
     chosen = labels.choose(tree.blocks(rows))
     source == mark + tree.text_of(rows)
@@ -48,50 +52,56 @@ export fn to_named(source: Str) -> Text fails Refusal {
       and every label in chosen { spelling.is_spellable(label) }
   }
 
-  convert(source, :indented, :named)
+  convert(source, :indented, :named, rules)
 }
 
 // Converts a program with named endings to the indented form. Its own indentation doesn't have to
 // be right. A comment on an ending gets a line of its own.
-export fn to_indented(source: Str) -> Text fails Refusal {
-  claim succeeds == is_valid(source, :named)
-  claim if fails refusal { refusal.problems == check(source, :named) }
-  claim if succeeds { is_same_program(source, :named, result, :indented) }
+export fn to_indented(source: Str) -> Text fails Refusal { to_indented_with(source, no_rules) }
+
+// Does the same for a language with branches.
+export fn to_indented_with(source: Str, rules: BranchRules) -> Text fails Refusal {
+  claim succeeds == is_valid(source, :named, rules)
+  claim if fails refusal { refusal.problems == check_with(source, :named, rules) }
+  claim if succeeds { is_same_program(source, :named, result, :indented, rules) }
 
   // The result is the source without its endings, and nothing else changes but indentation.
-  claim if succeeds and rows_of(source, :named) is some(rows) {
+  claim if succeeds and rows_of(source, :named, rules) is some(rows) {
     (mark, _) = split_byte_order_mark(source)
     source == mark + tree.text_of(rows)
       and result.starts_with(mark)
       and indented.is_reindented(rows, result.bytes[mark.size..])
   }
 
-  convert(source, :named, :indented)
+  convert(source, :named, :indented, rules)
 }
 
 // Lists what's wrong with a program. The list is empty if the program can be converted.
-export fn check(source: Str, form: Form) -> List<Problem> {
-  // A file gets a problem only if it has a mistake, and then it always does.
-  claim result.is_empty() == is_valid(source, form)
+export fn check(source: Str, form: Form) -> List<Problem> { check_with(source, form, no_rules) }
 
-  // If the endings don't match, the caller hears of each block that's left open and each unknown
-  // ending.
-  claim if form == :named and lines_of(source) is some(all_lines) and not result.is_empty() {
+// Does the same for a language with branches.
+export fn check_with(source: Str, form: Form, rules: BranchRules) -> List<Problem> {
+  // A file gets a problem only if it has a mistake, and then it always does.
+  claim result.is_empty() == is_valid(source, form, rules)
+
+  // If the endings don't match, the caller hears of each chain that's left open and each unknown
+  // ending, or else of the first branch that has nothing to continue.
+  claim if form == :named and lines_of(source, rules) is some(all_lines) and not result.is_empty() {
     is_told_by(all_lines, result)
   }
 
   (_, program) = split_byte_order_mark(source)
-  _ = read_rows(tokens.split(program), form) catch refusal { return refusal.problems }
+  _ = read_rows(tokens.split(program), form, rules) catch refusal { return refusal.problems }
   []
 }
 
 // Lists a program's blocks, in the order of their headers.
 export fn outline(source: Str, form: Form) -> List<Block> fails Refusal {
-  claim succeeds == is_valid(source, form)
+  claim succeeds == is_valid(source, form, no_rules)
   claim if fails refusal { refusal.problems == check(source, form) }
 
   // It has each block, with the label that `to_named` writes for it.
-  claim if succeeds and rows_of(source, form) is some(rows) {
+  claim if succeeds and rows_of(source, form, no_rules) is some(rows) {
     headers = rows.filter(row => row.line.kind == :header)
     written = labels.choose(tree.blocks(rows))
     result.size == headers.size and every at, block in result {
@@ -102,7 +112,7 @@ export fn outline(source: Str, form: Form) -> List<Block> fails Refusal {
   }
 
   (_, program) = split_byte_order_mark(source)
-  blocks = tree.blocks(read_rows(tokens.split(program), form))
+  blocks = tree.blocks(read_rows(tokens.split(program), form, no_rules))
   chosen = labels.choose(blocks)
   List.filled_by(blocks.size, at => Block {
     header: words.spell(blocks[at].header),
@@ -116,8 +126,8 @@ export fn outline(source: Str, form: Form) -> List<Block> fails Refusal {
 // Says that a program is in the named form if it has an ending. A named program that has lost all
 // of its endings looks indented, so an editor that knows the form shouldn't ask.
 export fn guess_form(source: Str) -> Form fails Refusal {
-  claim succeeds == (lines_of(source) is not none)
-  claim if succeeds and lines_of(source) is some(all_lines) {
+  claim succeeds == (lines_of(source, no_rules) is not none)
+  claim if succeeds and lines_of(source, no_rules) is some(all_lines) {
     (result == :named) == any line in all_lines { line.kind == :ending }
   }
 
@@ -126,46 +136,52 @@ export fn guess_form(source: Str) -> Form fails Refusal {
   if has_ending { :named } else { :indented }
 }
 
-fn convert(source: Str, old_form: Form, new_form: Form) -> Text {
-  claim if succeeds { is_same_program(source, old_form, result, new_form) }
+fn convert(source: Str, old_form: Form, new_form: Form, rules: BranchRules) -> Text {
+  claim if succeeds { is_same_program(source, old_form, result, new_form, rules) }
 
   (mark, program) = split_byte_order_mark(source)
   all_tokens = tokens.split(program)
-  rows = read_rows(all_tokens, old_form)
+  rows = read_rows(all_tokens, old_form, rules)
   converted = mark + match new_form {
     :indented => indented.write(rows)
     :named => named.write(rows)
   }
 
   // The editor will save this over someone's work, so a bug here must stop the call.
-  if not reads_back(converted, new_form, rows) { panic("converting would change the program") }
-  proof contents.nothing_is_lost(rows, rows_of(converted, new_form) else [])
+  if not reads_back(converted, new_form, rows, rules) {
+    panic("converting would change the program")
+  }
+
+  proof contents.nothing_is_lost(rows, rows_of(converted, new_form, rules) else [])
   converted
 }
 
-fn reads_back(converted: Str, form: Form, original: [Row]) -> Bool {
+fn reads_back(converted: Str, form: Form, original: [Row], rules: BranchRules) -> Bool {
   (_, program) = split_byte_order_mark(converted)
-  contents.are_same(original, read_rows(tokens.split(program), form)) catch _ { false }
+  contents.are_same(original, read_rows(tokens.split(program), form, rules)) catch _ { false }
 }
 
-fn read_rows(all_tokens: [Token], form: Form) -> List<Row> {
+fn read_rows(all_tokens: [Token], form: Form, rules: BranchRules) -> List<Row> {
   claim if fails refusal { not refusal.problems.is_empty() }
   claim if succeeds { tree.text_of(result) == tokens.joined(all_tokens) }
   claim if succeeds and lexicon.are_tokens(all_tokens, "") { tree.are_sound(result) }
 
-  all_lines = lines.group(all_tokens)
-  spec given = all_lines
-  prove every line in given {
+  grouped = lines.group(all_tokens)
+  spec unmarked = grouped
+  prove every line in unmarked {
     if lexicon.are_tokens(all_tokens, "") { spelling.is_sound(line) }
   } by {
     spelling.real_lines_are_sound(all_tokens, line)
   }
 
+  all_lines = branches.mark(grouped, rules)
+  spec given = all_lines
   rows = match form {
     :indented => indented.read_rows(all_lines)
     :named => named.read_rows(all_lines)
   }
 
+  proof flat_map_same(given, line => lines.text_of(line), unmarked, line => lines.text_of(line))
   proof flat_map_same(rows, row => lines.text_of(row.line), given, line => lines.text_of(line))
   rows
 }
@@ -176,18 +192,18 @@ fn split_byte_order_mark(source: Str) -> (Str, Str) {
 }
 
 // The source's logical lines, or none if it has a problem such as an unclosed string or bracket.
-spec fn lines_of(source: Str) -> List<Line>? {
+spec fn lines_of(source: Str, rules: BranchRules) -> List<Line>? {
   (_, program) = split_byte_order_mark(source)
   if tokens.split(program) returns all_tokens and lines.group(all_tokens) returns all_lines {
-    all_lines
+    branches.marked(all_lines, rules)
   } else {
     none
   }
 }
 
 // In the named form, this is decided by the labels alone.
-spec fn is_valid(source: Str, form: Form) -> Bool {
-  all_lines = lines_of(source) else return false
+spec fn is_valid(source: Str, form: Form, rules: BranchRules) -> Bool {
+  all_lines = lines_of(source, rules) else return false
   match form {
     :indented => is_well_indented(all_lines)
     :named => is_well_matched(all_lines)
@@ -195,9 +211,15 @@ spec fn is_valid(source: Str, form: Form) -> Bool {
 }
 
 // Are both valid, with the same tree, comments, strings and other code?
-spec fn is_same_program(source: Str, old_form: Form, converted: Str, new_form: Form) -> Bool {
-  before = rows_of(source, old_form) else return false
-  after = rows_of(converted, new_form) else return false
+spec fn is_same_program(
+  source: Str,
+  old_form: Form,
+  converted: Str,
+  new_form: Form,
+  rules: BranchRules,
+) -> Bool {
+  before = rows_of(source, old_form, rules) else return false
+  after = rows_of(converted, new_form, rules) else return false
   shape(before) == shape(after)
     and comments(before) == comments(after)
     and strings(before) == strings(after)
@@ -205,10 +227,10 @@ spec fn is_same_program(source: Str, old_form: Form, converted: Str, new_form: F
 }
 
 // The reader's rows, which are those that the language's rules call for.
-spec fn rows_of(source: Str, form: Form) -> List<Row>? {
+spec fn rows_of(source: Str, form: Form, rules: BranchRules) -> List<Row>? {
   claim if result is some(rows) {
-    is_valid(source, form)
-      and lines_of(source) is some(all_lines)
+    is_valid(source, form, rules)
+      and lines_of(source, rules) is some(all_lines)
       and tree.has_lines(rows, all_lines)
       and tree.is_tree(rows)
       and match form {
@@ -217,7 +239,7 @@ spec fn rows_of(source: Str, form: Form) -> List<Row>? {
       }
   }
 
-  all_lines = lines_of(source) else return none
+  all_lines = lines_of(source, rules) else return none
   match form {
     :indented => if indented.read_rows(all_lines) returns rows { rows } else { none }
     :named => if named.read_rows(all_lines) returns rows { rows } else { none }

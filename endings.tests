@@ -1,3 +1,5 @@
+import ./tests/language { rules_of, usual_pairs, usual_rules }
+
 // Each of these is a program in the indented form, and then the same one in the named form.
 const pairs: List<(Text, Text)> = [
   ("", ""),
@@ -63,8 +65,8 @@ test "a program with a problem isn't converted" {
 
 test "the read-back turns down a text that a faulty writer might give" {
   all_tokens = tokens.split("a:\n  b \"c\"  # d\ne")
-  rows = read_rows(all_tokens, :indented)
-  expect reads_back("a:\nb \"c\" # d\nend a\ne", :named, rows)
+  rows = read_rows(all_tokens, :indented, no_rules)
+  expect reads_back("a:\nb \"c\" # d\nend a\ne", :named, rows, no_rules)
 
   wrong = each(
     "a:\nb \"c\" # d\ne\nend a",
@@ -74,7 +76,7 @@ test "the read-back turns down a text that a faulty writer might give" {
     "a:\nb \"c # d\nend a\ne",
   )
 
-  expect not reads_back(wrong, :named, rows)
+  expect not reads_back(wrong, :named, rows, no_rules)
 }
 
 test "check lists the problems, or none" {
@@ -107,4 +109,80 @@ test "the form is guessed from real endings alone" {
   expect guess_form("a:\nb:\nend") == :named
   expect guess_form("a:\n  b:\n  end b") == :named
   expect guess_form("a:\n  # end\n  \"\"\"\nend\n\"\"\"") == :indented
+}
+
+// The same again, under the usual branch rules.
+const chains: List<(Text, Text)> = [
+  (paid_order, "{paid_order}end if order is paid\n"),
+  (
+    "{nested_tables}\n",
+    "{nested_tables}\n    end if the row is in the right\nend if the row is in the left\n",
+  ),
+  ("{commented_branch}\n", "{commented_branch}\nend if a\n"),
+  ("if a:\nelse:", "if a:\nelse:\nend if a"),
+  ("if a:\n  x\n\nelse:\n\ty\n\n# out", "if a:\n  x\n\nelse:\n\ty\nend if a\n\n# out"),
+  (
+    "if a:\n  if b:\n    # b's\n# a's\n      # a's\nelse:",
+    "if a:\n  if b:\n    # b's\n  end if b\n# a's\n      # a's\nelse:\nend if a",
+  ),
+  ("if a:\nElse:\nelse_case:", "if a:\nend if a\nElse:\nend Else\nelse_case:\nend else_case"),
+]
+
+const paid_order = "if order is paid:\n    ship order\nelif order is late:\n    remind customer\n"
+  + "else:\n    wait\n"
+
+const nested_tables = "if the row is in the left table:\n    x\nelse:\n"
+  + "    if the row is in the right table:\n        y"
+
+const commented_branch = "if a:\n    x\n# otherwise\nelse if b:  # rare\n    y"
+
+test "a chain gets one ending, and comes back byte for byte" {
+  (indented_text, named_text) = each(chains)
+  rules = usual_rules()
+  expect to_named_with(indented_text, rules) == named_text
+  expect to_indented_with(named_text, rules) == indented_text
+  expect check_with(indented_text, :indented, rules) == []
+  expect check_with(named_text, :named, rules) == []
+}
+
+test "with no rules, each branch has an ending of its own" {
+  named_text = "if order is paid:\n    ship order\nend if order is paid\n"
+    + "elif order is late:\n    remind customer\nend elif order is late\nelse:\n    wait\nend else\n"
+  expect to_named(paid_order) == named_text
+  expect to_named_with(paid_order, rules_of([])) == named_text
+}
+
+test "a branch is indented to line up with its chain" {
+  expect to_indented_with("if a:\nif b:\nx\nend if b\nelse:\ny\nend if a", usual_rules())
+    == "if a:\n    if b:\n        x\nelse:\n    y"
+  expect to_indented_with("if a:\nif b:\nx\nelse:\ny\nend if b\nend if a", usual_rules())
+    == "if a:\n    if b:\n        x\n    else:\n        y"
+}
+
+test "a branch's body can show the file's step, and a branch itself doesn't" {
+  expect to_indented_with("if a:\n# c\n else:\n \ty\nend", usual_rules())
+    == "if a:\n# c\nelse:\n\ty"
+}
+
+test "a branch is accepted once a rule lets it continue the chain" {
+  source = "try:\n    x\nelse:\n    y"
+  expect check_with(source, :indented, usual_rules())
+    == [Problem { line: 3, kind: :stray_branch("else") }]
+  expect check_with(source, :indented, rules_of(usual_pairs + [("try", "else")])) == []
+}
+
+test "the read-back turns down a branch or a comment that has moved" {
+  rules = usual_rules()
+  all_tokens = tokens.split("if a:\n  if b:\n# c\nelse:")
+  rows = read_rows(all_tokens, :indented, rules)
+  expect reads_back("if a:\nif b:\nend\n# c\nelse:\nend", :named, rows, rules)
+
+  wrong = each(
+    "if a:\nif b:\n# c\nelse:\nend\nend",
+    "if a:\nif b:\nend\nelse:\n# c\nend",
+    "if a:\nif b:\nend\n# c\nelif:\nend",
+    "if a:\nif b:\nend\n# c\nend",
+  )
+
+  expect not reads_back(wrong, :named, rows, rules)
 }

@@ -63,8 +63,7 @@ export fn BranchRules.new(pairs: [BranchRule]) -> BranchRules fails BadRule {
 
 // Turns each header whose first word is a branch word into a branch.
 pub fn mark(take all_lines: List<Line>, rules: BranchRules) -> List<Line> {
-  claim result.size == (old all_lines).size
-  claim every at, line in old all_lines { is_marked(line, result[at], rules) }
+  claim result == marked(old all_lines, rules)
 
   for edit line in all_lines {
     if line.kind != :header { continue }
@@ -97,13 +96,12 @@ fn check_word(word: Str) {
 
 // The rest is for claims.
 
-spec fn is_marked(before: Line, after: Line, rules: BranchRules) -> Bool {
-  opening_words = rules.opening_words(before.first_word())
-  if before.kind == :header and not opening_words.is_empty() {
-    after == Line { ..before, kind: :branch, opening_words }
-  } else {
-    after == before
-  }
+pub spec fn marked(all_lines: [Line], rules: BranchRules) -> List<Line> {
+  all_lines.map(line => {
+    opening_words = rules.opening_words(line.first_word())
+    is_branch = line.kind == :header and not opening_words.is_empty()
+    if is_branch { Line { ..line, kind: :branch, opening_words } } else { line }
+  })
 }
 
 spec fn are_allowed(pairs: [BranchRule]) -> Bool {

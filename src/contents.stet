@@ -5,7 +5,7 @@ import ./tokens { Token, TokenKind }
 import ./tree { Row }
 
 // Do the two programs have the same code, strings and comments, in the same order and the same
-// blocks? Only endings and layout may differ.
+// blocks? Only endings and layout may differ. A branch is code, so it has to stay in its chain.
 pub fn are_same(a: [Row], b: [Row]) -> Bool {
   claim result == (kept_in(a) == kept_in(b))
 
@@ -24,7 +24,7 @@ fn pieces(rows: [Row]) -> List<Piece> {
   for at, Row { line, depth } in rows {
     invariant found == kept_in(rows[..at])
 
-    keeps_code = line.kind is :statement | :header
+    keeps_code = line.kind is :statement | :header | :branch
     if keeps_code { found.push(:start_of_code(line.kind, depth)) }
 
     spec start = found
@@ -41,7 +41,7 @@ fn pieces(rows: [Row]) -> List<Piece> {
 
 // The rest is for claims, and is kept apart from the code that those check.
 
-// Each statement and header with its depth and its words, and each comment with its depth.
+// Each statement, header and branch with its depth and its words, and each comment with its depth.
 pub spec fn kept_in(rows: [Row]) -> List<Piece> {
   rows.flat_map(row => start_of(row) + row.line.tokens.flat_map(token => kept_of(row, token)))
 }
@@ -58,9 +58,10 @@ spec fn kept_of(row: Row, token: Token) -> List<Piece> {
   }
 }
 
-spec fn says_something(row: Row) -> Bool { row.line.kind is :statement | :header }
+spec fn says_something(row: Row) -> Bool { row.line.kind is :statement | :header | :branch }
 
-// Each statement and header, with how many blocks it's in. That settles which blocks those are.
+// Each statement, header and branch, with how many chains it's in. That settles which chains those
+// are, and which of their blocks.
 pub spec fn shape(rows: [Row]) -> List<(LineKind, Size)> {
   rows.filter(row => says_something(row)).map(row => (row.line.kind, row.depth))
 }

@@ -94,6 +94,8 @@ pub fn write(rows: [Row]) -> Text {
       layout.indents.all(indent => is_indent(indent)) and bodies.all(body => is_indent(body.indent))
     }
 
+    // A branch is inside its chain, but lines up with the first header.
+    level = if line.kind == :branch { depth - 1 } else { depth }
     spec var used: Text = line.indent
     match line.kind {
       :blank => add_line(edit text, line, line.indent)
@@ -103,21 +105,22 @@ pub fn write(rows: [Row]) -> Text {
         add_line(edit text, line, indent)
         spec used = indent
       }
-      :statement | :branch => add_line(edit text, line, bodies[depth].indent)
-      :header => {
-        add_line(edit text, line, bodies[depth].indent)
+      :statement => add_line(edit text, line, bodies[level].indent)
+      :header | :branch => {
+        bodies.truncate(level + 1)
+        add_line(edit text, line, bodies[level].indent)
         first = first_in_body(rows, next_code, at)
-        bodies.push(plan_body(line, bodies[depth].indent, first, default_step))
+        bodies.push(plan_body(line, bodies[level].indent, first, default_step))
       }
       :ending => {
-        bodies.truncate(depth + 1)
-        add_comments(edit text, line, bodies[depth].indent)
+        bodies.truncate(level + 1)
+        add_comments(edit text, line, bodies[level].indent)
       }
     }
 
     spec layout = Layout {
       indents: layout.indents
-        + [if line.is_code() { bodies[depth].indent.bytes } else { used.bytes }],
+        + [if line.is_code() { bodies[level].indent.bytes } else { used.bytes }],
     }
 
     if line.kind != :blank { follows_ending = line.kind == :ending }
@@ -194,7 +197,7 @@ fn first_in_body(rows: [Row], next_code: [Size?], header: Size) -> Str? {
   from rows
 
   next = try next_code[header]
-  if rows[next].depth > rows[header].depth { rows[next].line.indent } else { none }
+  if rows[next].line.kind is :branch | :ending { none } else { rows[next].line.indent }
 }
 
 // Returns what `indent` adds to `outer`, if it's deeper.
@@ -210,7 +213,7 @@ fn first_step(rows: [Row], next_code: [Size?]) -> Str? {
 
   for at, row in rows {
     first = first_in_body(rows, next_code, at) else continue
-    if row.line.kind == :header and step_between(row.line.indent, first) is some(step) {
+    if row.line.kind is :header | :branch and step_between(row.line.indent, first) is some(step) {
       return step
     }
   }
