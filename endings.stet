@@ -23,13 +23,16 @@ pub type Form = indented | named
 pub data Block {
   // Its header, on one line and without the colon.
   header: Text,
-  // What `to_named` would write after `end`.
+  // What `to_named` would write after `end`. All the blocks of a chain have the same one.
   label: Text,
   // How many blocks it's inside.
   depth: Size,
   first_line: Size,
-  // The last of its lines that isn't blank, which in the named form is its ending.
+  // The last of its lines that isn't blank, which in the named form is its ending, unless a branch
+  // follows it.
   last_line: Size,
+  // If it's a branch, the line of its chain's first header.
+  branch_of: Size? = none,
 }
 
 // Converts an indented program to the named form, by adding an ending to each block.
@@ -97,29 +100,41 @@ export fn check_with(source: Str, form: Form, rules: BranchRules) -> List<Proble
 
 // Lists a program's blocks, in the order of their headers.
 export fn outline(source: Str, form: Form) -> List<Block> fails Refusal {
-  claim succeeds == is_valid(source, form, no_rules)
-  claim if fails refusal { refusal.problems == check(source, form) }
+  outline_with(source, form, no_rules)
+}
 
-  // It has each block, with the label that `to_named` writes for it.
-  claim if succeeds and rows_of(source, form, no_rules) is some(rows) {
-    headers = rows.filter(row => row.line.kind == :header)
+// Does the same for a language with branches, and lists each branch as a block.
+export fn outline_with(source: Str, form: Form, rules: BranchRules) -> List<Block> fails Refusal {
+  claim succeeds == is_valid(source, form, rules)
+  claim if fails refusal { refusal.problems == check_with(source, form, rules) }
+
+  // It has each block, with its chain's depth and the label that `to_named` writes for that.
+  claim if succeeds and rows_of(source, form, rules) is some(rows) {
+    starts = tree.span_starts(rows, rows.size)
     written = labels.choose(tree.blocks(rows))
-    result.size == headers.size and every at, block in result {
-      block.depth == headers[at].depth
-        and block.first_line == headers[at].line.number
-        and block.label == words.spelled(written[at])
+    result.size == starts.size and every at, block in result {
+      tree.chain_start_of(rows, starts[at]) is some(first)
+        and block.depth == rows[first].depth
+        and block.first_line == rows[starts[at]].line.number
+        and block.label == words.spelled(named.label_of(rows, written, first))
+        and block.branch_of == if first == starts[at] { none } else { rows[first].line.number }
     }
   }
 
   (_, program) = split_byte_order_mark(source)
-  blocks = tree.blocks(read_rows(tokens.split(program), form, no_rules))
-  chosen = labels.choose(blocks)
-  List.filled_by(blocks.size, at => Block {
-    header: words.spell(blocks[at].header),
-    label: words.spell(chosen[at]),
-    depth: blocks[at].depth,
-    first_line: blocks[at].first_line,
-    last_line: blocks[at].last_line,
+  all_tokens = tokens.split(program)
+  rows = read_rows(all_tokens, form, rules)
+  chosen = labels.choose(tree.blocks(rows))
+  tree.spans(rows).map(span => {
+    (line, first) = (rows[span.start].line, rows[span.chain_start])
+    Block {
+      header: words.spell(words.of_line(line)),
+      label: words.spell(chosen[span.block]),
+      depth: first.depth,
+      first_line: line.number,
+      last_line: span.last_line,
+      branch_of: if line.kind == :branch { first.line.number } else { none },
+    }
   })
 }
 

@@ -186,3 +186,28 @@ test "the read-back turns down a branch or a comment that has moved" {
 
   expect not reads_back(wrong, :named, rows, rules)
 }
+
+test "an outline lists each branch with its chain's label and first line" {
+  label = "if order is paid"
+  first = Block { header: label, label, depth: 0, first_line: 1, last_line: 2 }
+  late = Block { ..first, header: "elif order is late", first_line: 3, last_line: 4, branch_of: 1 }
+  last = Block { ..late, header: "else", first_line: 5, last_line: 6 }
+
+  rules = usual_rules()
+  expect outline_with(paid_order, :indented, rules) == [first, late, last]
+  expect outline_with(to_named_with(paid_order, rules), :named, rules)
+    == [first, late, Block { ..last, last_line: 7 }]
+}
+
+fn spans(source: Str, form: Form) -> List<(Size, Size, Size?)> {
+  outline_with(source, form, usual_rules())
+    .map(block => (block.first_line, block.last_line, block.branch_of))
+}
+
+test "a block that's followed by a branch ends at its last line that isn't blank" {
+  expect spans(commented_branch, :indented) == [(1, 3, none), (4, 5, 1)]
+  expect spans("{commented_branch}\nend if a", :named) == [(1, 3, none), (4, 6, 1)]
+  expect spans("if (\n):\n\nelse:\n\n", :indented) == [(1, 2, none), (4, 4, 1)]
+  expect spans("if a:\nif b:\nelse:\nend\n\nelse:\nend", :named)
+    == [(1, 4, none), (2, 2, none), (3, 4, 2), (6, 7, 1)]
+}

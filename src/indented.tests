@@ -8,8 +8,8 @@ fn depths(source: Str) -> List<Int> {
 
 fn spans(source: Str) -> List<(Int, Int)> {
   all_tokens = tokens.split(source)
-  tree.blocks(read_rows(lines.group(all_tokens)))
-    .map(block => (Int(block.first_line), Int(block.last_line)))
+  rows = read_rows(lines.group(all_tokens))
+  tree.spans(rows).map(span => (Int(rows[span.start].line.number), Int(span.last_line)))
 }
 
 fn complaint(source: Str) -> Text {

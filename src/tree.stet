@@ -14,13 +14,7 @@ pub data Row {
   depth: Size,
 }
 
-pub data Block {
-  header: List<Word>,
-  depth: Size,
-  first_line: Size,
-  // The last of its lines that isn't blank, which in the named form is its ending.
-  last_line: Size,
-}
+pub data Block { header: List<Word>, depth: Size }
 
 // Lists the blocks in the order of their headers.
 pub fn blocks(rows: [Row]) -> List<Block> {
@@ -29,26 +23,53 @@ pub fn blocks(rows: [Row]) -> List<Block> {
     every block in result { is_spellable(block.header) }
   }
 
-  var found = List<Block>(), open = List<Size>(), previous_line: Size = 0
+  var found = List<Block>()
   for Row { line, depth } in rows {
     // Each header so far could be spelled in an ending.
     invariant if are_sound(rows) {
       every block in found { is_spellable(block.header) }
     }
 
-    if line.kind == :blank { continue }
+    if line.kind == :header { found.push(Block { header: words.of_line(line), depth }) }
+  }
 
+  found
+}
+
+// A header or a branch, and the lines that follow it until its chain's next branch or its end.
+pub data Span {
+  // The positions of its own row, and of its chain's first header.
+  start: Size,
+  chain_start: Size,
+  // Where its chain comes in the list of blocks.
+  block: Size,
+  // The last of its lines that isn't blank, which may be its chain's ending.
+  last_line: Size,
+}
+
+// Lists the spans in the order that they start.
+pub fn spans(rows: [Row]) -> List<Span> {
+  proved require is_tree(rows)
+  claim result.map(span => Int(span.start)) == span_starts(rows, rows.size)
+  claim every span in result { knows_its_chain(rows, span) }
+
+  var found = List<Span>(), open = List<Size>(), chains: Size = 0, previous_line: Size = 0
+  for at, Row { line, depth } in rows {
     while open.size > depth and open.pop() is some(closed) {
       found[closed].last_line = if line.kind == :ending { line.last_number } else { previous_line }
     }
 
     if line.kind == :header {
       open.push(found.size)
-      first_line = line.number
-      found.push(Block { header: words.of_line(line), depth, first_line, last_line: first_line })
+      found.push(Span { start: at, chain_start: at, block: chains, last_line: line.number })
+      chains += 1
+    } else if line.kind == :branch {
+      before = replace(edit open[depth - 1], found.size)
+      found[before].last_line = previous_line
+      found.push(Span { ..found[before], start: at })
     }
 
-    previous_line = line.last_number
+    if line.kind != :blank { previous_line = line.last_number }
   }
 
   for closed in open { found[closed].last_line = previous_line }
@@ -78,19 +99,44 @@ pub spec fn has_lines(rows: [Row], all_lines: [Line]) -> Bool {
   rows.size == all_lines.size and every at, row in rows { row.line == all_lines[at] }
 }
 
-// Is there a block for each header, in order, with its words, its depth and its first line?
+// Is there a block for each header, in order, with its words and its depth?
 pub spec fn are_blocks_of(found: [Block], rows: [Row]) -> Bool {
   headers = rows.filter(row => row.line.kind == :header)
   found.size == headers.size and every at, block in found {
-    bytes_of(block.header) == said_by(headers[at].line)
-      and block.depth == headers[at].depth
-      and block.first_line == headers[at].line.number
+    bytes_of(block.header) == said_by(headers[at].line) and block.depth == headers[at].depth
   }
 }
 
 // Where the block that a row opens comes in the list of blocks.
 pub spec fn block_number(rows: [Row], header: Int) -> Int {
   rows[..header.clamp(0, rows.size)].count(row => row.line.kind == :header)
+}
+
+// The positions of the headers and the branches before `end`.
+pub spec fn span_starts(rows: [Row], end: Int) -> List<Int> {
+  range_list(0, end).filter(at => rows.get(at)?.line.kind is some(:header | :branch))
+}
+
+// A header starts its own chain. A branch is in that of the last header that's one level out.
+pub spec fn chain_start_of(rows: [Row], at: Int) -> Int? {
+  row = try rows.get(at)
+  if row.line.kind == :header { at } else { last_header(rows, at, row.depth - 1) }
+}
+
+spec fn last_header(rows: [Row], end: Int, depth: Int) -> Int? {
+  claim if result is some(at) { 0 <= at < min(end, rows.size) }
+
+  row = try rows.get(end - 1)
+  if row.line.kind == :header and row.depth == depth {
+    end - 1
+  } else {
+    last_header(rows, end - 1, depth)
+  }
+}
+
+spec fn knows_its_chain(rows: [Row], span: Span) -> Bool {
+  chain_start_of(rows, span.start) == span.chain_start
+    and span.block == block_number(rows, span.chain_start)
 }
 
 pub spec fn are_sound(rows: [Row]) -> Bool {
