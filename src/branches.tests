@@ -1,7 +1,10 @@
 import ../tests/language { rules_of, usual_rules }
 
 fn complaint(pairs: [(Text, Text)]) -> Text {
-  _ = rules_of(pairs) catch e { return e.text() }
+  _ = BranchRules(pairs.map(((opening, branch)) => BranchRule { opening, branch })) catch e {
+    return e.text()
+  }
+
   "accepted"
 }
 

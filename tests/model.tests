@@ -3,22 +3,30 @@
 
 import unicode
 
-// A word of code or a comment, and the headers of the blocks that it's in, outermost first.
+// A word of code or a comment, and the headers of the blocks that it's in, outermost first. A
+// branch's header comes after its chain's first.
 pub data Item { text: Text, starts_line: Bool, inside: List<List<Text>> }
 
-// The words of an ending's label, and the headers of the block that it closes and those around it.
+// The words of an ending's label, and the first headers of the chain that it closes and those
+// around it.
 pub data Ending { label: List<Text>, inside: List<List<Text>> }
 
 pub data Program { items: List<Item> = [], endings: List<Ending> = [] }
 
-// Each of these returns none if the source has a mistake.
-pub fn read_indented(source: Str) -> Program? {
+// Each of these returns none if the source has a mistake. A rule is an opening word and a branch
+// word.
+pub fn read_indented(source: Str, rules: [(Text, Text)] = []) -> Program? {
   lines = (try split_lines(source)).filter(line => not line.parts.is_empty())
   var program = Program {}
   for at, line in lines {
     if line.is_ending { return none }
 
-    headers = headers_around(lines, at)
+    if line.is_branch(rules)
+        and not line.may_continue(lines[try chain_of(lines, at, rules)].header(), rules) {
+      return none
+    }
+
+    headers = headers_around(lines, at, rules)
     if line.has_code() {
       var indent = ""
       if headers.last() is some(header) {
@@ -28,15 +36,31 @@ pub fn read_indented(source: Str) -> Program? {
       if line.indent != indent { return none }
     }
 
-    program.add(line, headers.map(header => lines[header].header()))
+    var inside = List<List<Text>>()
+    for header in headers {
+      first = try chain_of(lines, header, rules)
+      inside.push(lines[first].header() + if first == header { [] } else { lines[header].words() })
+    }
+
+    program.add(line, inside)
   }
 
   program
 }
 
-pub fn read_named(source: Str) -> Program? {
-  var program = Program {}, open = List<List<Text>>()
+pub fn read_named(source: Str, rules: [(Text, Text)] = []) -> Program? {
+  var program = Program {}, open = List<List<Text>>(), blocks = List<List<Text>>()
   for line in try split_lines(source) {
+    if line.is_branch(rules) {
+      first = try open.last()
+      if not line.may_continue(first, rules) { return none }
+
+      _ = blocks.pop()
+      program.add(line, blocks)
+      blocks.push(first + line.words())
+      continue
+    }
+
     if line.is_ending {
       label = copy line.words()[1..]
       innermost = try open.last()
@@ -46,10 +70,14 @@ pub fn read_named(source: Str) -> Program? {
 
       program.endings.push(Ending { label, inside: open })
       _ = open.pop()
+      _ = blocks.pop()
     }
 
-    program.add(line, open)
-    if line.is_header() { open.push(line.header()) }
+    program.add(line, blocks)
+    if line.is_header() {
+      open.push(line.header())
+      blocks.push(line.header())
+    }
   }
 
   if open.is_empty() { program } else { none }
@@ -131,16 +159,40 @@ fn Program.add(edit self, line: Line, inside: [List<Text>]) {
   }
 }
 
-// A line is in a block if the block reaches it, or any line after it.
-fn headers_around(lines: [Line], at: Int) -> List<Int> {
+// A line is in a block if the block reaches it, or any line after it. So is a comment between the
+// block and the next branch.
+fn headers_around(lines: [Line], at: Int, rules: [(Text, Text)]) -> List<Int> {
+  var ended: Int? = none
+  if lines[at..].find_where(line => line.has_code()) is some(gap)
+      and gap > 0
+      and lines[at + gap].is_branch(rules) {
+    ended = block_before(lines, at + gap)
+  }
+
   var headers = List<Int>()
   for header in 0..at {
-    if lines[header].is_header() and any last in at..lines.size { reaches(lines[header..=last]) } {
+    if not lines[header].is_header() { continue }
+    if header == ended or any last in at..lines.size { reaches(lines[header..=last]) } {
       headers.push(header)
     }
   }
 
   headers
+}
+
+// The header of the block just before a line, at the same depth.
+fn block_before(lines: [Line], at: Int) -> Int? {
+  last_code = try lines[..at].find_last_where(line => line.has_code())
+  header =
+    try lines[..at].find_last_where(line => line.has_code() and line.indent == lines[at].indent)
+  if lines[header].is_header() and reaches(lines[header..=last_code]) { header } else { none }
+}
+
+// The first header of a block's chain.
+fn chain_of(lines: [Line], header: Int, rules: [(Text, Text)]) -> Int? {
+  var first = header
+  while lines[first].is_branch(rules) { first = try block_before(lines, first) }
+  first
 }
 
 // Are all of the code, and the comments that follow the last of it, deeper than the first line?
@@ -162,6 +214,14 @@ fn Line.words(self) -> List<Text> {
 }
 
 fn Line.is_header(self) -> Bool { not @is_ending and @words().last() == ":" }
+
+fn Line.is_branch(self, rules: [(Text, Text)]) -> Bool {
+  rules.any(rule => @is_header() and rule.1 == @words()[0])
+}
+
+fn Line.may_continue(self, first_header: [Text], rules: [(Text, Text)]) -> Bool {
+  rules.has((first_header[0], @words()[0]))
+}
 
 fn Line.header(self) -> List<Text> { copy @words()[..@words().size - 1] }
 

@@ -2,14 +2,27 @@
 
 import random
 import unicode
-import ../endings { Form, check, outline, to_indented, to_named }
+import ../endings {
+  Block, Form, check, check_with, outline, outline_with, to_indented, to_indented_with, to_named,
+  to_named_with,
+}
 import ../src/problems { LeftOpen }
+import ./language { rules_of, shared_pairs }
 import ./model { Program }
 import ./samples { Sample }
 
-fn expect_preserved(sample: Sample, text: Str, form: Form) {
-  expect outline(text, form).map(block => (block.header, block.depth))
+const languages: List<List<(Text, Text)>> = [[], shared_pairs]
+
+fn expect_preserved(sample: Sample, text: Str, form: Form, pairs: [(Text, Text)]) {
+  blocks = outline_with(text, form, rules_of(pairs))
+  expect blocks.map(block => (block.header, block.depth))
     == sample.blocks.map(block => (block.header, block.depth))
+
+  for at, block in sample.blocks {
+    first = blocks[block.chain]
+    expect blocks[at].label == first.label
+    expect blocks[at].branch_of == if block.chain == at { none } else { first.first_line }
+  }
 
   var rest = text
   for keepsake in sample.keepsakes {
@@ -18,24 +31,26 @@ fn expect_preserved(sample: Sample, text: Str, form: Form) {
   }
 }
 
-fn read_plainly(source: Str, form: Form) -> Program? {
+fn read_plainly(source: Str, form: Form, pairs: [(Text, Text)]) -> Program? {
   match form {
-    :indented => model.read_indented(source)
-    :named => model.read_named(source)
+    :indented => model.read_indented(source, pairs)
+    :named => model.read_named(source, pairs)
   }
 }
 
 // The model has to accept the same files, and find each word and comment in the same blocks before
 // and after a conversion.
-fn expect_model_agrees(source: Str, form: Form) {
-  expected = read_plainly(source, form)
-  expect check(source, form).is_empty() == (expected is not none)
+fn expect_model_agrees(source: Str, form: Form, pairs: [(Text, Text)] = []) {
+  rules = rules_of(pairs)
+  expected = read_plainly(source, form, pairs)
+  expect check_with(source, form, rules).is_empty() == (expected is not none)
   original = expected else return
 
-  indented = if form == :indented { "{source}" } else { to_indented(source) }
-  expect model.read_indented(indented)?.items == original.items
+  indented = if form == :indented { "{source}" } else { to_indented_with(source, rules) }
+  expect model.read_indented(indented, pairs)?.items == original.items
 
-  named = model.read_named(to_named(indented)) else panic("the written endings don't match")
+  named = model.read_named(to_named_with(indented, rules), pairs)
+    else panic("the written endings don't match")
   expect named.items == original.items
   expect_distinct_labels(named.endings)
 }
@@ -93,31 +108,52 @@ test "nested blocks whose headers sound different get endings that sound differe
 }
 
 test "a plain reader finds the same program before and after a conversion" (seed: Int) {
-  sample = samples.make(seed)
-  expect model.read_indented(sample.indented) is not none
-  expect model.read_named(sample.scrambled)?.items == model.read_indented(sample.indented)?.items
-  expect_model_agrees(sample.indented, :indented)
-  expect_model_agrees(sample.scrambled, :named)
+  pairs = each(languages)
+  sample = samples.make(seed, pairs)
+  program = model.read_indented(sample.indented, pairs) else panic("the sample is valid")
+  expect model.read_named(sample.scrambled, pairs)?.items == program.items
+  expect_model_agrees(sample.indented, :indented, pairs)
+  expect_model_agrees(sample.scrambled, :named, pairs)
 }
 
 test "converting keeps the tree, the comments and the strings" (seed: Int) {
-  sample = samples.make(seed)
-  expect_preserved(sample, to_named(sample.indented), :named)
-  expect_preserved(sample, to_indented(sample.scrambled), :indented)
+  pairs = each(languages)
+  (sample, rules) = (samples.make(seed, pairs), rules_of(pairs))
+  expect_preserved(sample, to_named_with(sample.indented, rules), :named, pairs)
+  expect_preserved(sample, to_indented_with(sample.scrambled, rules), :indented, pairs)
 }
 
 test "an indented file comes back byte for byte" (seed: Int) {
-  source = samples.make(seed).indented
-  expect to_indented(to_named(source)) == source
+  pairs = each(languages)
+  (source, rules) = (samples.make(seed, pairs).indented, rules_of(pairs))
+  expect to_indented_with(to_named_with(source, rules), rules) == source
 }
 
-test "nested blocks with different headers are written with different endings" (seed: Int) {
-  named = to_named(samples.make(seed).indented)
+test "a file with an ending for each branch moves over through the indented form" (seed: Int) {
+  (sample, rules) = (samples.make(seed, shared_pairs), rules_of(shared_pairs))
+  old_file = to_named(sample.indented)
+  has_branch = any at, block in sample.blocks { block.chain != at }
+  expect check_with(old_file, :named, rules).is_empty() == not has_branch
+  expect to_named_with(to_indented(old_file), rules) == to_named_with(sample.indented, rules)
+}
+
+// Each chain as one block, from its first header to its ending.
+fn chains_of(named: Str, pairs: [(Text, Text)]) -> List<Block> {
+  blocks = outline_with(named, :named, rules_of(pairs))
+  blocks.filter(block => block.branch_of is none).map(first => {
+    last_line = blocks.last_where(block => block.branch_of == first.first_line)?.last_line
+    Block { ..first, last_line: last_line else first.last_line }
+  })
+}
+
+test "nested chains with different headers are written with different endings" (seed: Int) {
+  pairs = each(languages)
+  named = to_named_with(samples.make(seed, pairs).indented, rules_of(pairs))
   lines = named.lines()
-  blocks = outline(named, :named)
-  for outer in blocks {
+  chains = chains_of(named, pairs)
+  for outer in chains {
     expect lines[outer.last_line - 1].trim() == "end {outer.label}"
-    for inner in blocks {
+    for inner in chains {
       if outer.first_line < inner.first_line < outer.last_line and outer.header != inner.header {
         expect outer.label != inner.label
       }
@@ -126,7 +162,7 @@ test "nested blocks with different headers are written with different endings" (
 }
 
 test "a forgotten ending is traced to its block and its place" (seed: Int, choice: u16) {
-  sample = samples.make(seed)
+  sample = samples.make(seed, [])
   named = to_named(sample.indented)
   blocks = outline(named, :named)
   if blocks.is_empty() { return }
@@ -166,16 +202,17 @@ const scraps = (
 ).split('|').map(scrap => "{scrap}")
 
 // Most of these texts are broken, and the rest are odd.
-fn expect_converted_or_refused(source: Str) {
+fn expect_converted_or_refused(source: Str, pairs: [(Text, Text)] = []) {
+  rules = rules_of(pairs)
   for form in Form.all {
-    expect_model_agrees(source, form)
+    expect_model_agrees(source, form, pairs)
 
-    problems = check(source, form)
+    problems = check_with(source, form, rules)
     expect problems.all(problem => 1 <= problem.line <= source.count("\n") + 1)
     if not problems.is_empty() { continue }
 
-    indented = if form == :indented { "{source}" } else { to_indented(source) }
-    expect to_indented(to_named(indented)) == indented
+    indented = if form == :indented { "{source}" } else { to_indented_with(source, rules) }
+    expect to_indented_with(to_named_with(indented, rules), rules) == indented
   }
 }
 
@@ -205,6 +242,42 @@ test "so is every file of four short lines" {
     for b in lines {
       for c in lines {
         for d in lines { expect_converted_or_refused("{a}\n{b}\n{c}\n{d}") }
+      }
+    }
+  }
+}
+
+test "so is a file that's grown a line at a time, with branches anywhere" (seed: Int) {
+  choices = [
+    "if a:", "try:", "b:", "else:", "else: # c", "except:", "x", "# d", "", "end", "end if",
+  ]
+  var rng = random.new(seed), readable = List<Text>()
+  (form, rules) = (each(Form.all), rules_of(shared_pairs))
+  for _ in 0..30 {
+    var lines = copy readable
+    for _ in 0..=rng.below(2) {
+      line = " ".repeat(rng.below(3)) + choices[rng.below(choices.size)]
+      lines.insert(rng.below(lines.size + 1), line)
+      if form == :named and line.ends_with(":") and rng.chance(0.5) { lines.push("end") }
+    }
+
+    expect_converted_or_refused(lines.join("\n"), shared_pairs)
+    if check_with(lines.join("\n"), form, rules).is_empty() { readable = lines }
+  }
+}
+
+test "so is every chain with three more short lines" {
+  var lines: List<Text> = [""]
+  for indent in ["", " ", "  "] {
+    for text in ["if a:", "else:", "b", "end", "# c"] { lines.push(indent + text) }
+  }
+
+  for a in lines {
+    for b in lines {
+      for c in lines {
+        expect_converted_or_refused("if a:\n{a}\n{b}\n{c}", shared_pairs)
+        expect_converted_or_refused("if a:\n{a}\n{b}\n{c}\nelse:", shared_pairs)
+        expect_converted_or_refused("if a:\n{a}\n{b}\n{c}\nelse:\nend", shared_pairs)
       }
     }
   }

@@ -2,7 +2,13 @@
 
 import random
 
-pub data SampleBlock { header: Text, depth: Size, has_code: Bool = false }
+pub data SampleBlock {
+  header: Text,
+  depth: Size,
+  // Where its chain's first block comes in the list.
+  chain: Size,
+  has_code: Bool = false,
+}
 
 pub data Sample {
   indented: Text = "",
@@ -30,29 +36,38 @@ const headers: List<Text> = [
 
 const steps: List<Text> = [" ", "  ", "    ", "\t"]
 
-pub fn make(seed: Int) -> Sample {
-  var writer = Writer { rng: random.new(seed) }
+// Each of the rules is an opening word and a branch word.
+pub fn make(seed: Int, rules: [(Text, Text)]) -> Sample {
+  var writer = Writer { rng: random.new(seed), rules: copy rules }
   writer.line_break = writer.pick(["\n", "\r\n"])
   _ = writer.add_body("", 0)
   writer.sample
 }
 
-type Writer { rng: random.Rng, sample: Sample = Sample {}, line_break: Text = "\n" }
+type Writer {
+  rng: random.Rng,
+  rules: List<(Text, Text)>,
+  sample: Sample = Sample {},
+  line_break: Text = "\n",
+}
 
 fn Writer.pick(edit self, choices: [Text]) -> Text { choices[@rng.below(choices.size)] }
 
 // Returns whether it wrote any code.
 fn Writer.add_body(edit self, indent: Str, depth: Size) -> Bool {
+  // Branches make each level larger, and the plain reader is slow.
+  deepest = if @rules.is_empty() { 5 } else { 3 }
+
   var has_code = false
   for _ in 0..(if depth == 0 { 6 } else { @rng.below(5) }) {
-    choice = @rng.below(if depth < 5 { 10 } else { 5 })
+    choice = @rng.below(if depth < deepest { 10 } else { 5 })
     match choice {
       0 => @add_line("", "")
       1 => @add_line(indent, @comment())
       2 => @add_line(indent, "say {@keep("\"", ` \" # end: "`)} {@comment()}")
       3 => @add_line(indent, "say {@keep("\"\"\"", "\r\nend loop\n\t # \\\n  \"\"\"")}")
       4 => @add_line(indent, "say [a: {@comment()}{@line_break}end ] \\{@line_break}  end")
-      else => @add_block(indent, depth)
+      else => @add_chain(indent, depth)
     }
 
     if choice >= 2 { has_code = true }
@@ -61,18 +76,34 @@ fn Writer.add_body(edit self, indent: Str, depth: Size) -> Bool {
   has_code
 }
 
-fn Writer.add_block(edit self, indent: Str, depth: Size) {
-  header = @pick(headers)
+fn Writer.add_chain(edit self, indent: Str, depth: Size) {
+  var header = @pick(headers)
+  if not @rules.is_empty() {
+    opening = @pick(@rules.map(rule => rule.0) + ["loop"])
+    header = header.replace_first(header.cut(' ').0, opening)
+  }
+
+  chain = @sample.blocks.size
+  @add_block(header, indent, depth, chain)
+
+  branch_words = @rules.filter(rule => rule.0 == header.cut(' ').0).map(rule => rule.1)
+  while not branch_words.is_empty() and @rng.chance(0.4) {
+    if @rng.chance(0.3) { @add_line(@pick(["", "{indent}"]), @comment()) }
+    @add_block(@pick(branch_words) + @pick(["", " over rows"]), indent, depth, chain)
+  }
+
+  ending = @pick(["end", "end {header}"])
+  @sample.scrambled.add("{@random_indent()}{ending}{@line_break}")
+}
+
+fn Writer.add_block(edit self, header: Str, indent: Str, depth: Size, chain: Size) {
   at = @sample.blocks.size
-  @sample.blocks.push(SampleBlock { header, depth })
+  @sample.blocks.push(SampleBlock { header, depth, chain })
 
   written = header.replace_first(" ", @pick([" ", "  ", " \\\n"]))
   @add_line(indent, if @rng.chance(0.3) { "{written}: {@comment()}" } else { "{written}:" })
   has_code = @add_body(indent + @pick(steps), depth + 1)
   @sample.blocks[at].has_code = has_code
-
-  ending = @pick(["end", "end {header}"])
-  @sample.scrambled.add("{@random_indent()}{ending}{@line_break}")
 }
 
 fn Writer.add_line(edit self, indent: Str, text: Str) {
