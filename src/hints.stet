@@ -5,18 +5,25 @@ import ./lines { Line }
 import ./matching { Mismatch }
 
 // Finds the first line of code that steps back out of a header's indented body. Returns none if the
-// body isn't indented, or runs to the end of the file. It skips each inner block whose header has
-// an entry in `endings`.
-pub fn find_outdent(all_lines: [Line], header: Size, endings: Map<Size, Size>) -> Size? {
-  var has_body = false, at = header + 1
+// body isn't indented, or runs to the end of the file. A branch that lines up doesn't step out, and
+// nor does anything up to the line that `lasts_until` gives for this header or an inner one.
+pub fn find_outdent(all_lines: [Line], header: Size, lasts_until: fn(Size) -> Size) -> Size? {
+  last_kept = lasts_until(header)
+  var leftmost = header, has_body = false, at = header + 1
   while all_lines.get(at) is some(line) {
-    if line.kind != :blank and is_right_of(line, all_lines[header]) {
+    if line.kind != :blank and is_right_of(line, all_lines[leftmost]) {
       has_body = true
-    } else if line.is_code() {
+    } else if line.is_code() and at > last_kept and not is_branch_under(line, all_lines[leftmost]) {
       return if has_body { at } else { none }
     }
 
-    at = (endings.get(at) else at) + 1
+    // If a branch has to stay although it's further left, so does its body.
+    at = lasts_until(at)
+    if all_lines[at].kind == :branch and is_right_of(all_lines[leftmost], all_lines[at]) {
+      leftmost = at
+    }
+
+    at += 1
   }
 
   none
@@ -28,40 +35,97 @@ pub fn looks_over(all_lines: [Line], header: Size, outdent: Size?, ending: Size)
 }
 
 // For each block that's left open, guesses the position of the line that its ending should follow.
-// The guesses nest, with each other and with the blocks that have endings.
+// The guesses nest, with each other and with the blocks that have endings, and they leave each
+// branch directly inside a chain that it may continue.
 pub fn guess_last_lines(all_lines: [Line], mismatches: [Mismatch]) -> Map<Mismatch, Size> {
   claim are_in_range(all_lines, result)
 
-  endings = pair_endings(all_lines, mismatches)
+  unpaired = Map.of(mismatches, mismatch => (mismatch.position(), mismatch))
+  chains = find_chains(all_lines, unpaired)
   var guesses = Map<Mismatch, Size>()
-  var around = List<Size>()  // The guesses for the blocks around this one, outermost first.
-  for mismatch in mismatches.sorted_by(each => each.position()) {
-    :left_open(header, outer_ending) = mismatch else continue
-    while around.last() is some(last) and last < header { _ = around.pop() }
+  var around = List<Extent>()  // The chains around this one once they're mended, outermost first.
+  for header, line in all_lines {
+    if line.kind != :header { continue }
+    while around.last() is some(outer) and outer.last < header { _ = around.pop() }
 
-    var end: Size = outer_ending else all_lines.size
-    if around.last() is some(last) { end = min(end, last + 1) }
-    if find_outdent(all_lines, header, endings) is some(outdent) { end = min(end, outdent) }
+    if unpaired.get(header) is some(:left_open(_, outer_ending)) {
+      var limit: Size = outer_ending else all_lines.size
+      if around.last() is some(outer) { limit = min(limit, outer.last + 1) }
 
-    guess = last_in_block(all_lines, header, end)
-    guesses[mismatch] = guess
-    around.push(guess)
+      lost = LostEnding { header, limit, outer_header: around.last()?.header }
+      guess =
+        last_in_block(all_lines, header, min(limit, lost.find_end(all_lines, chains) else limit))
+      guesses[:left_open(header, outer_ending)] = guess
+      around.push(Extent { header, last: guess })
+    } else {
+      around.push(Extent {
+        header,
+        last: chains.endings.get(header) else panic("it has an ending"),
+      })
+    }
   }
 
   guesses
 }
 
-// Maps each header that has an ending to that ending.
-fn pair_endings(all_lines: [Line], mismatches: [Mismatch]) -> Map<Size, Size> {
-  unpaired = Set.of(mismatches.map(mismatch => mismatch.position()))
-  var endings = Map<Size, Size>(), open = List<Size>()
+type Extent { header: Size, last: Size }
+
+// The ending and the branches of each first header, as the file was read.
+type Chains { endings: Map<Size, Size> = Map(), branches: Map<Size, List<Size>> = Map() }
+
+fn Chains.branches_of(self, header: Size) -> [Size] {
+  from self
+
+  if @branches.get(header) is some(found) { found } else { [] }
+}
+
+fn find_chains(all_lines: [Line], unpaired: Map<Size, Mismatch>) -> Chains {
+  var chains = Chains {}, open = List<Size>()
   for at, line in all_lines {
-    if unpaired.has(at) { continue }
     if line.kind == :header { open.push(at) }
-    if line.kind == :ending { endings[open.pop() else panic("it closed a block")] = at }
+    if line.kind is not :branch | :ending or unpaired.has(at) { continue }
+
+    while open.last() is some(inner) and unpaired.get(inner) == :left_open(inner, at) {
+      _ = open.pop()
+    }
+
+    header = open.last() else panic("it continued or closed a block")
+    if line.kind == :branch {
+      chains.branches.get_or_insert(header, []).push(at)
+    } else {
+      chains.endings[header] = at
+      _ = open.pop()
+    }
   }
 
-  endings
+  chains
+}
+
+// The chain at `header` has to end before `limit`. Any of its branches that come after its ending
+// go to the chain around it, and so do those of the inner chains that end with it.
+type LostEnding { header: Size, limit: Size, outer_header: Size? }
+
+// Finds the first line that looks as if it comes after the chain.
+fn LostEnding.find_end(self, all_lines: [Line], chains: Chains) -> Size? {
+  outdent = find_outdent(all_lines, @header, at => {
+    chains.endings.get(at) else @last_kept_branch(all_lines, chains, at) else at
+  })
+
+  // A branch that's further left is a hint even if the body isn't indented.
+  last_kept = @last_kept_branch(all_lines, chains, @header) else @header
+  branch = chains.branches_of(@header).first_where(at => at > last_kept) else return outdent
+  min(branch, outdent else branch)
+}
+
+// Of the branches of this chain or an inner one, finds the last that can't come after the ending.
+fn LostEnding.last_kept_branch(self, all_lines: [Line], chains: Chains, header: Size) -> Size? {
+  chains.branches_of(header).last_where(at => {
+    branch = all_lines[at]
+    looks_inside =
+      is_branch_under(branch, all_lines[header]) or is_branch_under(branch, all_lines[@header])
+    can_move = @outer_header is some(outer) and branch.may_continue(all_lines[outer].first_word())
+    at < @limit and (looks_inside or not can_move)
+  })
 }
 
 // Finds the last line before `end` that's code, or a comment that's indented under the header.
@@ -73,6 +137,11 @@ fn last_in_block(all_lines: [Line], header: Size, end: Size) -> Size {
   })
 
   header + (last else panic("the header is code"))
+}
+
+// Is it a branch that's no further left than the header?
+fn is_branch_under(line: Line, header: Line) -> Bool {
+  line.kind == :branch and not is_right_of(header, line)
 }
 
 fn is_right_of(line: Line, other: Line) -> Bool { line.indent.size > other.indent.size }

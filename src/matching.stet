@@ -78,7 +78,7 @@ fn match_endings(all_lines: [Line], uses_hints: Bool) -> List<Mismatch> {
 
     match line.kind {
       :header => {
-        outdent = if uses_hints { hints.find_outdent(all_lines, at, Map()) } else { none }
+        outdent = if uses_hints { hints.find_outdent(all_lines, at, row => row) } else { none }
         header = words.of_line(line)
         sound = sounds.of_words(header)
         matcher.open.push(OpenBlock { at, header, sound, outdent })

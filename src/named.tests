@@ -233,3 +233,51 @@ test "an ending can't name a branch, or sound like one" {
   expect complaints("if a:\nx\nelse:\ny\n{ending}")[0]
     == "Line 5: \"{ending}\" names no open block. The innermost is \"if a\", on line 1."
 }
+
+test "a branch that's further left suggests that the inner chain was over" {
+  (source, after_line) = each(
+    ("if a:\n    if b:\n        x\nelse:\n    y\nend if a", 3),
+    ("if a:\n    if b:\n        x\n    else:\n        y\nend if a", 5),
+    ("if a:\nif b:\nx\nelse:\ny\nend if a", 5),
+  )
+
+  expect complaints(source) == [
+    `Line 2: "if b" is still open when line 6 says "end if a". `
+      + "Its ending probably belongs after line {after_line}.",
+  ]
+}
+
+test "it does so even if that chain's block is empty, or isn't indented" {
+  expect repairs("if a:\n  if b:\nelse:\n  y\nend if a") == [(2, 2)]
+  expect repairs("if a:\n  if b:\n  x\n  else:\n  y\nelse:\n  z\nend if a") == [(2, 5)]
+}
+
+test "a branch that lines up is part of the chain, whatever came before it" {
+  expect repairs("if a:\n  x\nelse:\n  y\nz") == [(1, 4)]
+  expect repairs("if a:\nelse:\n  y\nz") == [(1, 3)]
+  expect repairs("if a:\n  x\nelse:\nz") == [(1, 3)]
+  expect repairs("if a:\n  if b:\n    x\n  y\n  else:\n    z\n  w\nend if a") == [(2, 6)]
+}
+
+test "a branch goes to the chain that it lines up with, through several that lost their endings" {
+  expect repairs("if a:\n  b:\n    if c:\n      x\nelse:\n  y\nend if a") == [(3, 4), (2, 4)]
+  expect repairs("if a:\n  if b:\n    if c:\n      x\n  else:\n    y\nend if a") == [(3, 4), (2, 6)]
+}
+
+test "a guess never leaves a branch with nothing to continue, or behind another open block" {
+  expect repairs("loop:\n  if b:\n    x\nelse:\n  y\nend loop") == [(2, 5)]
+  expect repairs("loop:\n  if b:\n    x\nelse:\n  y") == [(2, 5), (1, 5)]
+  expect repairs("if a:\n  loop:\n    if b:\n      x\nelse:\n  y\n  end loop\nend if a") == [(3, 6)]
+}
+
+test "a branch doesn't make its own chain look over, when an ending names two" {
+  expect repairs("if a:\n  x\nelse:\n  if a:\n    y\nend if a") == [(4, 5)]
+  expect repairs("if a:\n  if a:\n    x\nelse:\n  y\nend if a") == [(2, 3)]
+}
+
+test "an ending for a branch is unknown, and leaves its chain open" {
+  expect complaints("if a:\n    x\nelse:\n    y\nend else") == [
+    `Line 5: "end else" names no open block. The innermost is "if a", on line 1.`,
+    `Line 1: "if a" is still open when the file ends. Its ending probably belongs after line 4.`,
+  ]
+}

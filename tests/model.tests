@@ -110,6 +110,23 @@ pub fn unknown_endings(source: Str) -> List<Unknown> {
   found
 }
 
+// The line of the first branch with nothing to continue. The source has no continued lines.
+pub fn first_stray_branch(source: Str, rules: [(Text, Text)]) -> Size? {
+  var open = List<List<Text>>()
+  for at, line in split_lines(source) else panic("it has no unclosed string or bracket") {
+    if line.is_branch(rules) {
+      level = open.find_last_where(first => line.may_continue(first, rules)) else return at + 1
+      open.truncate(level + 1)
+    } else if line.is_header() {
+      open.push(line.header())
+    } else if line.is_ending and find_named(open, line.words()[1..]) is some(level) {
+      open.truncate(level)
+    }
+  }
+
+  none
+}
+
 fn find_named(headers: [List<Text>], label: [Text]) -> Size? {
   headers.find_last_where(header => header == label)
     else headers.find_last_where(header => header.first_items(label.size) == label)

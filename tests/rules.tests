@@ -161,30 +161,35 @@ test "nested chains with different headers are written with different endings" (
   }
 }
 
-test "a forgotten ending is traced to its block and its place" (seed: Int, choice: u16) {
-  sample = samples.make(seed, [])
-  named = to_named(sample.indented)
-  blocks = outline(named, :named)
-  if blocks.is_empty() { return }
+test "a forgotten ending is traced to its chain and its place" (seed: Int, choice: u16) {
+  pairs = each(languages)
+  sample = samples.make(seed, pairs)
+  named = to_named_with(sample.indented, rules_of(pairs))
+  chains = chains_of(named, pairs)
+  if chains.is_empty() { return }
 
-  at = choice % blocks.size
+  chain = chains[choice % chains.size]
   var lines = named.split_inclusive('\n')
-  _ = lines.remove(blocks[at].last_line - 1)
-  (line, report) = only_report(lines.join(""))
-  expect line == blocks[at].first_line
+  _ = lines.remove(chain.last_line - 1)
+  (line, report) = only_report(lines.join(""), pairs)
+  expect line == chain.first_line
 
-  // A block with no code may have no indentation to show where it ended.
-  if sample.blocks[at].has_code { expect report.after_line == blocks[at].last_line - 1 }
+  // A chain with no code may have no indentation to show where it ended.
+  at = outline_with(named, :named, rules_of(pairs)).find_where(block => block.first_line == line)
+  if sample.blocks.any(block => block.chain == at and block.has_code) {
+    expect report.after_line == chain.last_line - 1
+  }
 
   // With no indentation at all, the labels still single out the header.
-  (_, flat_report) = only_report(lines.map(text => text.trim_start_chars(blanks)).join(""))
-  expect flat_report.header == blocks[at].header
+  (_, flat_report) = only_report(lines.map(text => text.trim_start_chars(blanks)).join(""), pairs)
+  expect flat_report.header == chain.header
 }
 
 const blanks = ascii_set(" \t")
 
-fn only_report(source: Str) -> (Size, LeftOpen) {
-  [problem] = check(source, :named) else panic("there should be just one problem")
+fn only_report(source: Str, pairs: [(Text, Text)]) -> (Size, LeftOpen) {
+  [problem] =
+    check_with(source, :named, rules_of(pairs)) else panic("there should be just one problem")
   :left_open(report) = problem.kind else panic("{problem}")
   (problem.line, report)
 }
@@ -309,9 +314,9 @@ test "so is a longer file whose headers and endings are equal in number" (seed: 
 }
 
 // Adds each missing ending where it's said to belong, and takes out each unknown one.
-fn follow_advice(source: Str) -> Text {
+fn follow_advice(source: Str, pairs: [(Text, Text)] = []) -> Text {
   var lines = source.split('\n').map(line => "{line}"), added = List<Text>.filled(lines.size, "")
-  for problem in check(source, :named) {
+  for problem in check_with(source, :named, rules_of(pairs)) {
     match problem.kind {
       :left_open(block) => added[block.after_line - 1].add("\nend {block.header}")
       :unknown_ending(_) => lines[problem.line - 1] = ""
@@ -332,6 +337,31 @@ test "doing what the reports say mends a file, however it's indented" (seed: Int
     }
 
     expect model.read_named(follow_advice(source)) is not none
+  }
+}
+
+test "it does so with branches too, unless one has nothing to continue" (seed: Int) {
+  choices = [
+    "if a:", "if a:", "if a b:", "try:", "c:", "else:", "else:", "elif d:", "except:", "x", "# y",
+    "", "end", "end if", "end if a", "end try", "end c", "end else",
+  ]
+
+  var rng = random.new(seed), lines = List<Text>()
+  for _ in 0..100 {
+    if lines.size == 16 { lines.clear() }
+    at = rng.below(lines.size + 1)
+    lines.insert(at, " ".repeat(rng.below(4)) + choices[rng.below(choices.size)])
+    source = lines.join("\n")
+
+    problems = check_with(source, :named, rules_of(shared_pairs))
+    strays = problems.filter(problem => problem.kind is :stray_branch(_))
+    expect strays.first()?.line == model.first_stray_branch(source, shared_pairs)
+    if strays.is_empty() {
+      expect model.read_named(follow_advice(source, shared_pairs), shared_pairs) is not none
+    } else {
+      expect problems.size == 1
+      _ = lines.remove(at)
+    }
   }
 }
 
