@@ -5,6 +5,7 @@ use stet_endings::{check, Form};
 const EXAMPLES: &str = concat!(env!("CARGO_MANIFEST_DIR"), "/../examples");
 const INDENTED: &str = include_str!("../../examples/indented.txt");
 const NAMED: &str = include_str!("../../examples/named.txt");
+const BRANCHES: &str = include_str!("../../examples/branches.txt");
 
 /// Returns the exit code, the output and the errors.
 fn run(arguments: &[&str]) -> (i32, String, String) {
@@ -73,8 +74,8 @@ fn a_named_file_passes_as_named_and_not_as_indented() {
 
 #[test]
 fn an_unknown_or_misplaced_option_gets_the_usage() {
-    let usage = "Usage: endings to-named|to-indented FILE\n       \
-        endings check|outline [--named|--indented] FILE\n";
+    let usage = "Usage: endings to-named|to-indented [--branch OPENING=BRANCH]... FILE\n       \
+        endings check|outline [--named|--indented] [--branch OPENING=BRANCH]... FILE\n";
     for line in [
         "to-indented --named named.txt",
         "to-named --indented indented.txt",
@@ -85,6 +86,11 @@ fn an_unknown_or_misplaced_option_gets_the_usage() {
         "outline named.txt --named",
         "outline --named --indented",
         "outline --named --named named.txt",
+        "check --branch named.txt",
+        "check --branch if=else",
+        "check named.txt --branch if=else",
+        "--branch if=else check named.txt",
+        "to-named --branch if=else --indented indented.txt",
     ] {
         let arguments: Vec<_> = line.split(' ').collect();
         assert_eq!(run(&arguments), (2, String::new(), usage.into()), "{line}");
@@ -114,6 +120,58 @@ fn every_short_file_is_judged_in_the_form_that_is_given() {
                 assert_eq!(checked, (1, String::new(), report), "{source}");
                 assert_eq!(outlined, checked, "{source}");
             }
+        }
+    }
+}
+
+fn run_with_rules(command: &str, path: &str) -> (i32, String, String) {
+    run(&[command, "--branch", "if=elif", "--branch", "if=else", "--branch", "try=except", path])
+}
+
+#[test]
+fn all_four_commands_take_branch_rules() {
+    let named = format!("{BRANCHES}end if order is paid\n");
+    assert_eq!(run_with_rules("to-named", "branches.txt"), printed(&named));
+    assert_eq!(run(&["to-named", "branches.txt"]).1.lines().count(), 9);
+
+    let path = concat!(env!("CARGO_TARGET_TMPDIR"), "/chain.txt");
+    fs::write(path, named).unwrap();
+    assert_eq!(run_with_rules("to-indented", path), printed(BRANCHES));
+    assert_eq!(run_with_rules("check", path), printed("No problems in the named form.\n"));
+    let outline = "Lines 1 to 2, level 1: if order is paid.\n\
+        Lines 3 to 4, level 1: elif order is late, a branch of line 1.\n\
+        Lines 5 to 7, level 1: else, a branch of line 1.\n";
+    assert_eq!(run_with_rules("outline", path), printed(outline));
+}
+
+#[test]
+fn the_form_may_come_before_or_after_the_rules() {
+    let report = "Line 1: \"if order is paid\" is still open when the file ends. \
+        Its ending probably belongs after line 6.\n";
+    for line in [
+        "check --named --branch if=elif --branch if=else branches.txt",
+        "check --branch if=elif --named --branch if=else branches.txt",
+        "check --branch if=elif --branch if=else --named branches.txt",
+    ] {
+        let arguments: Vec<_> = line.split(' ').collect();
+        assert_eq!(run(&arguments), (1, String::new(), report.into()), "{line}");
+    }
+}
+
+#[test]
+fn bad_rules_get_a_sentence_and_exit_with_2() {
+    for (rules, sentence) in [
+        ("if", "\"if\" is not a branch rule, since it has no equals sign between two words."),
+        ("if=end", "\"end\" cannot be in a branch rule, since it starts an ending."),
+        ("if=or else", "\"or else\" cannot be in a branch rule, since it is not one name."),
+        ("if=a=b", "\"a=b\" cannot be in a branch rule, since it is not one name."),
+        ("if=else;else=then", "\"else\" cannot be both an opening word and a branch word."),
+    ] {
+        for command in ["to-named", "to-indented", "check", "outline"] {
+            let mut arguments = vec![command];
+            arguments.extend(rules.split(';').flat_map(|rule| ["--branch", rule]));
+            arguments.push("branches.txt");
+            assert_eq!(run(&arguments), (2, String::new(), format!("{sentence}\n")));
         }
     }
 }

@@ -1,6 +1,8 @@
 //! Files that are far longer, deeper or more broken than anyone would write.
 use std::thread;
 use stet_endings::{check, outline, to_indented, to_named, Form};
+use stet_endings::{check_with, outline_with, to_indented_with, to_named_with};
+use stet_endings::{BranchRule, BranchRules};
 
 #[test]
 fn a_long_file_comes_back_unchanged() {
@@ -58,4 +60,25 @@ fn many_endings_can_sound_like_one_long_header() {
 fn a_file_with_every_ending_misspelled_reports_each_twice() {
     let source = "loop over rows:\n  say row\nend loop over rws\n".repeat(2_000);
     assert_eq!(check(&source, Form::Named).unwrap().len(), 4_000);
+}
+
+fn if_and_else() -> BranchRules {
+    BranchRules::new(&[BranchRule { opening: "if".into(), branch: "else".into() }]).unwrap()
+}
+
+#[test]
+fn a_long_chain_with_a_long_first_header_comes_back_unchanged() {
+    let rules = if_and_else();
+    let source = format!("if {}:\n{}", "word ".repeat(100_000), "else:\n  x\n".repeat(100_000));
+    let named = to_named_with(&source, &rules).unwrap();
+    assert!(named == format!("{source}end if word word\n"));
+    assert!(to_indented_with(&named, &rules).unwrap() == source);
+    assert_eq!(outline_with(&named, Form::Named, &rules).unwrap().len(), 100_001);
+    assert_eq!(check_with(&source, Form::Named, &rules).unwrap().len(), 1);
+}
+
+#[test]
+fn a_file_of_chains_with_no_endings_reports_each_once() {
+    let source = "if a:\n  x\nelse:\n  y\n".repeat(50_000);
+    assert_eq!(check_with(&source, Form::Named, &if_and_else()).unwrap().len(), 50_000);
 }

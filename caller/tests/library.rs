@@ -1,5 +1,6 @@
 //! Calls the library as an editor would.
 use stet_endings::{check, stet, to_indented, to_named, Difference, Form, ProblemKind};
+use stet_endings::{outline_with, to_named_with, BadRule, BranchRule, BranchRules};
 
 #[test]
 fn an_indented_buffer_gets_its_endings() {
@@ -41,4 +42,18 @@ fn an_editor_can_go_to_the_header_that_an_ending_sounds_like() {
     assert_eq!((alike.header.line, alike.header.text.as_str()), (1, "loop over rows"));
     assert_eq!(alike.difference, Difference::Capitals);
     assert_eq!(unknown.innermost.as_ref().unwrap().line, 2);
+}
+
+#[test]
+fn an_editor_can_give_its_branch_rules() {
+    let rule = |branch: &str| BranchRule { opening: "if".into(), branch: branch.into() };
+    let rules = BranchRules::new(&[rule("else")]).unwrap();
+    let named = to_named_with("if a:\n  x\nelse:\n  y\n", &rules).unwrap();
+    assert_eq!(named, "if a:\n  x\nelse:\n  y\nend if a\n");
+
+    let branch = &outline_with(&named, Form::Named, &rules).unwrap()[1];
+    assert_eq!((branch.label.as_str(), branch.branch_of), ("if a", Some(1)));
+
+    let refused = BranchRules::new(&[rule("end")]);
+    assert!(matches!(refused, Err(stet::Error::Failed(BadRule::ReservedWord))));
 }
