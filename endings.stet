@@ -124,16 +124,22 @@ export fn outline_with(source: Str, form: Form, rules: BranchRules) -> List<Bloc
   (_, program) = split_byte_order_mark(source)
   all_tokens = tokens.split(program)
   rows = read_rows(all_tokens, form, rules)
-  chosen = labels.choose(tree.blocks(rows))
+  chains = tree.blocks(rows)
+  chosen = labels.choose(chains)
   tree.spans(rows).map(span => {
     (line, first) = (rows[span.start].line, rows[span.chain_start])
+    is_branch = line.kind == :branch
     Block {
-      header: words.spell(words.of_line(line)),
+      header: if is_branch {
+        words.spell(words.of_line(line))
+      } else {
+        words.spell(chains[span.block].header)
+      },
       label: words.spell(chosen[span.block]),
       depth: first.depth,
       first_line: line.number,
       last_line: span.last_line,
-      branch_of: if line.kind == :branch { first.line.number } else { none },
+      branch_of: if is_branch { first.line.number } else { none },
     }
   })
 }

@@ -65,6 +65,8 @@ export fn BranchRules.new(pairs: [BranchRule]) -> BranchRules fails BadRule {
 pub fn mark(take all_lines: List<Line>, rules: BranchRules) -> List<Line> {
   claim result == marked(old all_lines, rules)
 
+  if rules.openings.is_empty() { return all_lines }
+
   for edit line in all_lines {
     if line.kind != :header { continue }
     opening_words = rules.opening_words(line.first_word())

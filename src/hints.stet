@@ -17,8 +17,9 @@ pub fn find_outdent(all_lines: [Line], header: Size, lasts_until: fn(Size) -> Si
       return if has_body { at } else { none }
     }
 
+    if line.kind == :header { at = lasts_until(at) }
+
     // If a branch has to stay although it's further left, so does its body.
-    at = lasts_until(at)
     if all_lines[at].kind == :branch and is_right_of(all_lines[leftmost], all_lines[at]) {
       leftmost = at
     }
@@ -123,7 +124,7 @@ fn LostEnding.last_kept_branch(self, all_lines: [Line], chains: Chains, header: 
     branch = all_lines[at]
     looks_inside =
       is_branch_under(branch, all_lines[header]) or is_branch_under(branch, all_lines[@header])
-    can_move = @outer_header is some(outer) and branch.may_continue(all_lines[outer].first_word())
+    can_move = @outer_header is some(outer) and branch.may_continue(all_lines[outer])
     at < @limit and (looks_inside or not can_move)
   })
 }

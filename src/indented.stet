@@ -49,10 +49,7 @@ pub fn read_rows(take all_lines: List<Line>) -> List<Row> {
       :statement | :header | :branch => {
         line_up(edit open, line)
         rows.push(Row { line, depth: open.size })
-        if line.kind == :header {
-          open.push(OpenBlock { header_indent: line.indent, first_word: line.first_word() })
-        }
-
+        if line.kind == :header { open.push(OpenBlock { header: line }) }
         comment_depth = open.size
       }
       :ending => fail refusal(line.number, :unexpected_ending)
@@ -130,20 +127,20 @@ pub fn write(rows: [Row]) -> Text {
 }
 
 // Each branch starts a new body, which may have an indentation of its own.
-type OpenBlock { header_indent: Str, first_word: Str, body_indent: Str? = none }
+type OpenBlock { header: Line, body_indent: Str? = none }
 
 fn depth_by_indent(open: [OpenBlock], line: Line) -> Size {
   claim result == blocks_over(open, line)
 
   innermost = open.find_last_where(block => {
-    is_deeper(line.indent, block.header_indent) or is_branch_of(line, block)
+    is_deeper(line.indent, block.header.indent) or is_branch_of(line, block)
   }) else return 0
 
   innermost + 1
 }
 
 fn is_branch_of(line: Line, block: OpenBlock) -> Bool {
-  line.kind == :branch and line.indent == block.header_indent
+  line.kind == :branch and line.indent == block.header.indent
 }
 
 // Closes the blocks that a line of code has left, and checks that it lines up with its neighbors.
@@ -162,7 +159,7 @@ fn line_up(edit open: List<OpenBlock>, line: Line) {
   if depth > 0 {
     edit block = open[depth - 1]
     if is_branch_of(line, block) {
-      if not line.may_continue(block.first_word) { fail stray_branch(line) }
+      if not line.may_continue(block.header) { fail stray_branch(line) }
       block.body_indent = none
       return
     }

@@ -70,10 +70,17 @@ pub fn Line.is_code(self) -> Bool {
   }
 }
 
-pub fn Line.first_word(self) -> Str { @tokens.first_where(token => token.is_code())?.text else "" }
+pub fn Line.first_word(self) -> Str {
+  claim result == grouping.first_word_of(self)
 
-// May this branch continue a chain whose first header starts with that word?
-pub fn Line.may_continue(self, first_word: Str) -> Bool {
+  @tokens.first_where(token => token.is_code())?.text else ""
+}
+
+// May this branch continue the chain that the header starts?
+pub fn Line.may_continue(self, header: Line) -> Bool {
+  claim result == grouping.may_continue(self, header)
+
+  first_word = header.first_word()
   @opening_words.any(word => word == first_word)
 }
 

@@ -174,8 +174,7 @@ fn Matcher.read_branch(edit self, all_lines: [Line], at: Size) {
   claim (@mismatches.size == (old @mismatches).size) == continues_innermost(all_lines, at, was_open)
 
   branch = all_lines[at]
-  if @open.find_last_where(block => branch.may_continue(all_lines[block.at].first_word()))
-      is some(chain) {
+  if @open.find_last_where(block => branch.may_continue(all_lines[block.at])) is some(chain) {
     @abandon_from(chain + 1, at)
   } else {
     @mismatches.push(:stray_branch(at))

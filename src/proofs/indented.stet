@@ -5,17 +5,17 @@ part of indented
 
 spec fn blocks_over(open: [OpenBlock], line: Line) -> Int {
   claim 0 <= result <= open.size
-  claim result == 0 or stays_in(line, open[result - 1].header_indent)
-  claim every level in result..open.size { not stays_in(line, open[level].header_indent) }
+  claim result == 0 or stays_in(line, open[result - 1].header.indent)
+  claim every level in result..open.size { not stays_in(line, open[level].header.indent) }
 
-  (open.find_last_where(block => stays_in(line, block.header_indent)) else -1) + 1
+  (open.find_last_where(block => stays_in(line, block.header.indent)) else -1) + 1
 }
 
 spec fn lines_up(open: [OpenBlock], line: Line) -> Bool {
   innermost =
     open.get(blocks_over(open, line) - 1) else return line.kind != :branch and line.indent == ""
   if line.kind == :branch {
-    line.indent == innermost.header_indent and line.may_continue(innermost.first_word)
+    line.indent == innermost.header.indent and grouping.may_continue(line, innermost.header)
   } else {
     line.indent == (innermost.body_indent else line.indent)
   }
@@ -26,7 +26,7 @@ spec fn around_code(open: [OpenBlock], line: Line) -> List<OpenBlock> {
 
   depth = blocks_over(open, line)
   innermost = open.get(depth - 1) else return []
-  body_indent: Str? = if is_branch_at(line, innermost.header_indent) {
+  body_indent: Str? = if is_branch_at(line, innermost.header.indent) {
     none
   } else {
     innermost.body_indent else line.indent
@@ -39,8 +39,7 @@ spec fn open_blocks(all_lines: [Line], end: Int) -> List<OpenBlock> {
   line = all_lines.get(end - 1) else return []
   open = open_blocks(all_lines, end - 1)
   if not line.is_code() { return open }
-  block = OpenBlock { header_indent: line.indent, first_word: line.first_word() }
-  around_code(open, line) + if line.kind == :header { [block] } else { [] }
+  around_code(open, line) + if line.kind == :header { [OpenBlock { header: line }] } else { [] }
 }
 
 spec fn open_headers(all_lines: [Line], end: Int) -> List<Int> {
@@ -84,13 +83,11 @@ proof fn stack_has_indents(all_lines: [Line], end: Int) {
   spec open = open_blocks(all_lines, end)
 
   claim every level, header in open_headers(all_lines, end) {
-    open[level].header_indent == all_lines[header].indent
-      and open[level].first_word == grouping.first_word_of(all_lines[header])
-      and reached_depth(all_lines, header) == level
+    open[level].header == all_lines[header] and reached_depth(all_lines, header) == level
   }
 
   claim every outer in 0..open.size, inner in outer + 1..open.size {
-    is_under(open[inner].header_indent, open[outer].header_indent)
+    is_under(open[inner].header.indent, open[outer].header.indent)
   }
 
   if end > 0 { stack_has_indents(all_lines, end - 1) }
