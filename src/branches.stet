@@ -48,7 +48,11 @@ export fn BranchRules.new(pairs: [BranchRule]) -> BranchRules fails BadRule {
   }
 
   var openings = Map<Text, List<Text>>()
-  for pair in pairs {
+  for at, pair in pairs {
+    invariant every word: Text {
+      openings.has(word) == pairs[..at].any(done => done.branch == word)
+    }
+
     check_word(pair.opening)
     check_word(pair.branch)
     openings.get_or_insert(pair.branch, []).push(pair.opening)

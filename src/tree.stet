@@ -55,7 +55,14 @@ pub fn spans(rows: [Row]) -> List<Span> {
 
   var found = List<Span>(), open = List<Size>(), chains: Size = 0, previous_line: Size = 0
   for at, Row { line, depth } in rows {
+    invariant every span in found { knows_its_chain(rows, span) }
+    invariant chains == block_number(rows, at) and open.size == depth_after(rows, at - 1)
+    invariant are_latest(rows, at, found, open)
+
     while open.size > depth and open.pop() is some(closed) {
+      invariant every span in found { knows_its_chain(rows, span) }
+      invariant open.size >= depth and are_latest(rows, at, found, open)
+
       found[closed].last_line = if line.kind == :ending { line.last_number } else { previous_line }
     }
 
@@ -72,7 +79,12 @@ pub fn spans(rows: [Row]) -> List<Span> {
     if line.kind != :blank { previous_line = line.last_number }
   }
 
-  for closed in open { found[closed].last_line = previous_line }
+  for closed in open {
+    invariant every span in found { knows_its_chain(rows, span) }
+
+    found[closed].last_line = previous_line
+  }
+
   found
 }
 
@@ -131,6 +143,13 @@ spec fn last_header(rows: [Row], end: Int, depth: Int) -> Int? {
     end - 1
   } else {
     last_header(rows, end - 1, depth)
+  }
+}
+
+// Is each open span in the chain that started last at its level?
+spec fn are_latest(rows: [Row], end: Int, found: [Span], open: [Size]) -> Bool {
+  every level, at in open {
+    at < found.size and last_header(rows, end, level) == found[at].chain_start
   }
 }
 

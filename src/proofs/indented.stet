@@ -135,7 +135,10 @@ proof fn stack_has_bodies(all_lines: [Line], end: Int) {
 
   claim every level in 0..open.size - 1 { open[level].body_indent is not none }
 
-  if end > 0 { stack_has_bodies(all_lines, end - 1) }
+  if end > 0 {
+    stack_has_bodies(all_lines, end - 1)
+    stack_has_indents(all_lines, end - 1)
+  }
 }
 
 proof fn lines_up_as_allowed(all_lines: [Line], at: Int) {
