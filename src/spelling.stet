@@ -85,8 +85,6 @@ pub proof fn colon_can_go(line: Line, said: [Word]) {
   require bytes_of(said) == words.said_in(line.tokens)
   require is_spellable(said)
   claim said.size > 0 and is_spellable(said[..said.size - 1])
-
-  last_word_is_last_code(line.tokens)
 }
 
 // A header may be cut wherever as many brackets have closed as have opened.

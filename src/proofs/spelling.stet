@@ -144,14 +144,6 @@ proof fn indent_has_no_bracket(line: [Token]) {
   if line.size > 1 { indent_has_no_bracket(line[..line.size - 1]) }
 }
 
-proof fn last_word_is_last_code(line: [Token]) {
-  claim if line.find_last_where(token => token.is_code()) is some(at) {
-    words.said_in(line).last() == words.as_word(line[at].text)
-  }
-
-  if not line.is_empty() { last_word_is_last_code(line[..line.size - 1]) }
-}
-
 proof fn name_ignores_rest(text: [u8], after: [u8]) {
   decreases text.size
   require name_size(text + after) == text.size
