@@ -60,8 +60,8 @@
   the end of the file.
 - In the named form, the labels alone decide whether a branch has nothing to continue. In the indented
   form, a branch that lines up with no open block is reported for its indentation.
-- A lost ending is guessed to come before a branch only if that branch is further left than the
-  chain's first header, and the chain that's then innermost may take it and those after it. Otherwise
+- A chain's lost ending is guessed to come before one of its branches only if that branch and those
+  after it are further left than its first header, and may continue the chain just around it. Otherwise
   the guess comes after the branch, whatever the indentation suggests, so that rule 8 holds.
 - A sentence quotes at most 80 characters of a header or an ending, and so does a `Quote`. A problem
   still has the whole of its own header or ending.

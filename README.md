@@ -31,6 +31,10 @@ if you know it, since a named file that has lost its only ending can pass for an
 
     caller/target/debug/endings check --named examples/unended.txt
 
+All four commands take the language's branch rules, anywhere between the command and the file:
+
+    caller/target/debug/endings to-named --branch if=elif --branch if=else examples/branches.txt
+
 test/hosts.sh builds the crate and runs the caller's tests.
 
 ## Call it from Rust
@@ -58,9 +62,20 @@ fn main() -> Result<(), Box<dyn std::error::Error>> {
 - `outline(source, form)` lists the blocks, with their headers, labels, depths and lines.
 - `guess_form(source)` says that a file is in the named form if it has an ending.
 
+The first four have no branch rules. To give some, make them once, and call `to_named_with`,
+`to_indented_with`, `check_with` or `outline_with`. Bad rules fail with a `BadRule`, which prints as a
+sentence.
+
+```rust
+let rules = BranchRules::new(&[BranchRule { opening: "if".into(), branch: "else".into() }])?;
+let named = to_named_with("if paid:\n    ship\nelse:\n    wait\n", &rules)?;
+assert_eq!(named, "if paid:\n    ship\nelse:\n    wait\nend if paid\n");
+assert_eq!(outline_with(&named, Form::Named, &rules)?[1].branch_of, Some(1));
+```
+
 Apart from `check`, a call that can't read its source returns `stet::Error::Failed(refusal)`, which
-holds the problems. No size or depth is refused. A 22 MB file converts in about a second, in 1 GB of
-memory. Time grows with the lines times their depth, which counts blocks that were left open. So
+holds the problems. No size or depth is refused. A 22 MB file converts in about a second, in about 1 GB
+of memory. Time grows with the lines times their depth, which counts blocks that were left open. So
 checking 10,000 blocks whose endings are all misspelled takes about a second too, and 40,000 take
 ten to thirty, depending on the machine.
 
@@ -94,22 +109,56 @@ header starts with that sound. The ending still closes nothing, and its report s
 
 The editor gets that header, its line and the kind of difference in `UnknownEnding.sounds_like`.
 
+## Branches
+A **branch rule** pairs an opening word with a branch word, such as `if` and `else`. A word may be in
+several pairs. Each must be one name other than `end`, and none may be both an opening word and a
+branch word.
+
+- A **branch** is a header whose first word is exactly a branch word. A **chain** is any other block,
+  with the branches that continue it. A branch may continue a chain whose first header starts with
+  one of its opening words. The order and number of branches aren't checked.
+- In the indented form, a branch continues the chain just before it at the same depth, with only
+  blank lines and comments between.
+- In the named form, it continues the innermost open chain that it may, whatever the indentation,
+  and reports each chain that's still open inside that one.
+- A chain has one ending, after its last branch. For labels, endings and problems it counts as one
+  block, with its first header. So `end else` names nothing.
+- A comment between a block and the next branch is inside that block, even at the margin.
+- The first branch with nothing to continue is reported alone.
+- An outline lists each branch as a block, with its chain's depth and label. `branch_of` is the line
+  of the chain's first header. A block that's followed by a branch ends at its last line that isn't
+  blank.
+
+**Moving a file over.** A named file with an ending for each branch is refused under the rules.
+Convert it to the indented form with no rules, and then back with them:
+
+    caller/target/debug/endings to-indented old.txt > indented.txt
+    caller/target/debug/endings to-named --branch if=elif --branch if=else indented.txt > new.txt
+
+Don't just remove the endings that are reported. After an inner `end if`, an `else` is read as a
+branch of the `if` around it, so that can leave a valid file that means something else.
+
 ## What's proved, checked and tested
 A proof covers every call that returns, and none says that a call won't stop with an internal error.
 The claims on the exports are in endings.stet. They share a few small helpers with the code, such as
 those that say what counts as code, say how one word sounds and set a byte order mark aside, and
-those are only tested.
+those are only tested. The claims are on the calls that take branch rules, and hold for any rules. The
+other calls just pass those none. In the two lists of what's proved, a chain counts as one block.
 
 **Proved about reading**
 - Comments, strings and other tokens start and stop where the language says. A line goes on just
   while it's continued, and is a header or an ending just if it should be. No byte is lost or added.
+- Branch rules are accepted just if they should be, and a header is a branch just if they say so.
 - In both forms, each line is put in just the blocks that hold it.
-- A file that splits into lines is accepted just if its indentation lines up, or in the named form,
-  just if each ending closes the innermost block and none is missing. There, indentation has no say.
+- A file that splits into lines is accepted just if its indentation lines up and each branch may
+  continue the chain before it. In the named form, it's accepted just if each ending closes the
+  innermost block, each branch may continue the innermost, and no ending is missing. There,
+  indentation has no say.
 - If the endings don't match, `check`, `to_indented` and `outline` give the caller each block that's
   left open and each ending that names no open block, in order, and nothing else. An ending that
-  names an outer block reports each one still open inside it. If it names several equally, as a bare
-  `end` does, the choice among those is only tested.
+  names an outer block reports each one still open inside it, and so does a branch that continues one.
+  But if a branch has nothing to continue, they give just the first such branch. If an ending names
+  several blocks equally, as a bare `end` does, the choice among those is only tested.
 - An unknown ending's problem has the line of the open block that it sounds like, just if there is one.
 
 **Proved about writing**
@@ -120,22 +169,25 @@ those are only tested.
   headers have different words get different endings.
 - Nested blocks whose headers sound different get labels that sound different.
 - `to_indented` drops the endings, keeps their comments, and changes nothing else but indentation.
-- `outline` has each block's depth and the label that `to_named` would write, and `guess_form` says
-  named just if there's an ending.
+- `outline` has each first header and each branch, with its chain's depth and the label that `to_named`
+  would write. A branch has the line of its chain's first header.
+- `guess_form` says named just if there's an ending.
 
 **Checked on every conversion:** that the result, read as a whole, is valid and has the same code,
-strings and comments, in the same order and the same blocks. If it didn't, the call would return an
-error and no text. It's proved that neither conversion can skip this check, and that the check
-compares all of those. It alone guarantees that the indentation chosen by `to_indented` shows the tree.
+strings and comments, in the same order and the same blocks, with each branch in the same chain. If it
+didn't, the call would return an error and no text. It's proved that neither conversion can skip this
+check, and that the check compares all of those. It alone guarantees that the indentation chosen by
+`to_indented` shows the tree.
 
 **Only tested**
 - That a valid file always passes that check, and that an indented file comes back byte for byte.
 - That a file is refused for its brackets, its backslashes or a lone colon just when it should be.
 - Counting the lines, the wording of problems, and an outline's header text and last lines.
+- Which problem a refused indented file gets, if it has several, and which sentence bad rules get.
 - Which kind of difference an ending has from the header that it sounds like.
 - How short a label or a sentence is.
 - The guesses at which ending was forgotten and where it belongs, and that following them mends the
-  file.
+  file, with branches or without.
 
 The tests use examples, generated programs whose trees are known, and a plain reader that shares no
 code with the library (tests/model.tests). That reader has to accept the same files, and find each
