@@ -31,7 +31,8 @@
 - Bad branch rules get one sentence. A word that isn't a name, or is `end`, is reported before one
   that's both an opening word and a branch word. A pair may be given twice.
 - How a character was typed is set aside before punctuation, so the wide comma `，` and the ellipsis
-  `…` count as spaces in a sound. Other marks beyond ASCII, such as `≤`, `—` and curly quotes, are heard.
+  `…` count as spaces in a sound. Other marks beyond ASCII, such as `≤`, `—` and curly quotes, are
+  heard.
 - Single quotes aren't strings, so a header can say `the user's rows`.
 - Labels are compared word by word. Case and spelling count, and spacing between words doesn't. A
   triple-quoted string counts as the ordinary string with the same contents, as a label spells it.
