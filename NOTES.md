@@ -1,9 +1,14 @@
 # Notes
 
 ## Open questions about the spec
-- **Should a branch with nothing to continue hide the mismatches before it?** For now it does, since
-  it's to be reported alone. So rules 5 and 9 wait until it's mended, as they do for an unclosed
-  bracket. An earlier ending may be what closed its chain too soon.
+- **May an ending be longer than 40 characters, to keep nested blocks apart?** For now it may, since
+  rules 4, 5 and 10 outrank the cut. So `if self.network_address > other.network_address` is repeated
+  whole if `if self.network_address` is around it or inside it. So is
+  `while (next_record := reader.read_record())` if `while busy` is inside it, since `end while` would
+  close that block if its own ending were lost.
+- **Should a label that's cut to fit avoid the whole header of a block that it isn't nested with?** For
+  now it doesn't, since no rule below needs that. The price is that if an earlier `except:` loses its
+  ending, it takes a later block's `end except`, and the later block is the one that's reported.
 
 ## Rules that must always hold
 1. Converting never moves a line or a comment into another block, or a branch to another chain, and
@@ -22,6 +27,7 @@
    difference to look for.
 10. A named file is accepted, under the branch rules that it was written with, whichever version of
     the library wrote its labels.
+11. A label whose usual form fits in 36 characters is written in that form.
 
 ## Other rules that a user would notice
 - A line's first word can't be `end` unless it's an ending, so `end = 1` is refused. `end(x)` and
@@ -36,8 +42,16 @@
 - Single quotes aren't strings, so a header can say `the user's rows`.
 - Labels are compared word by word. Case and spelling count, and spacing between words doesn't. A
   triple-quoted string counts as the ordinary string with the same contents, as a label spells it.
-- A written label isn't cut inside brackets or a string, however long that is. Nor is it cut after
-  a symbol, or where it would be another block's whole header.
+- A written label isn't cut inside brackets or a string, however long that is, or after a symbol. Its
+  usual form doesn't stop where it would be another block's whole header.
+- A label of more than 36 characters is cut back to its last stopping place that fits, or else its
+  first, in endings and outlines. With none, it stays as it is.
+- Two nested blocks with different headers don't get those cuts if the outer label would be cut to the
+  start of the inner header, or the inner label would be the outer header. Nor do they if their headers
+  sound different, and one's label would sound like the other's label or header. Each then uses only
+  the stopping places after its first word that sounds different from each header that it's nested with.
+- A label is measured as it's spelled, so a line break in a string counts as the two characters of
+  `\n`. A flag or a joined emoji counts as one, like a letter with its accents.
 - A string sounds as a label spells it, so a line break in it is heard as the `n` of `\n`.
 - Nested blocks with the same header may get the same label.
 - Labels aren't remembered, so a trip through the indented form replaces hand-written ones.
@@ -55,6 +69,8 @@
   outside triple-quoted strings.
 - Every mismatched ending is reported, in the order found, with inner blocks first. Any other
   problem stops the reading, and is reported alone. Of several unclosed brackets, that's the innermost.
+  A branch with nothing to continue is reported alone even if a mismatch comes before it, so rules 5
+  and 9 wait until it's mended.
 - Indentation never decides whether the named form is accepted, and never overrules a label. Once a
   file is refused, indentation helps to choose among blocks that an ending names, and to guess where
   a missing ending belongs. With no such hint, the guess is the last code before the outer ending or
