@@ -36,7 +36,24 @@ pub data Block {
 }
 
 // Converts an indented program to the named form, by adding an ending to each block.
-export fn to_named(source: Str) -> Text fails Refusal { to_named_with(source, no_rules) }
+export fn to_named(source: Str) -> Text fails Refusal {
+  claim succeeds == is_valid(source, :indented, no_rules)
+  claim if fails refusal { refusal.problems == check(source, :indented) }
+  claim if succeeds { is_same_program(source, :indented, result, :named, no_rules) }
+
+  // The result is the source with an ending added after each block, and no other change.
+  claim if succeeds and rows_of(source, :indented, no_rules) is some(rows) {
+    (mark, _) = split_byte_order_mark(source)
+    chosen = labels.choose(tree.blocks(rows))
+    source == mark + tree.text_of(rows)
+      and result == mark + named.written(rows, chosen)
+      and named.name_their_blocks(rows, chosen)
+      and named.sound_apart(rows, chosen)
+      and every label in chosen { spelling.is_spellable(label) }
+  }
+
+  to_named_with(source, no_rules)
+}
 
 // Does the same for a language with branches, and adds one ending to each chain.
 export fn to_named_with(source: Str, rules: BranchRules) -> Text fails Refusal {
@@ -60,7 +77,24 @@ export fn to_named_with(source: Str, rules: BranchRules) -> Text fails Refusal {
 
 // Converts a program with named endings to the indented form. Its own indentation doesn't have to
 // be right. A comment on an ending gets a line of its own.
-export fn to_indented(source: Str) -> Text fails Refusal { to_indented_with(source, no_rules) }
+export fn to_indented(source: Str) -> Text fails Refusal {
+  claim succeeds == is_valid(source, :named, no_rules)
+  claim if fails refusal { refusal.problems == check(source, :named) }
+  claim if succeeds { is_same_program(source, :named, result, :indented, no_rules) }
+
+  // The result is the source without its endings, and nothing else changes but indentation.
+  claim if succeeds and rows_of(source, :named, no_rules) is some(rows) {
+    (mark, _) = split_byte_order_mark(source)
+    source == mark + tree.text_of(rows)
+      and result.starts_with(mark)
+      and indented.is_reindented(rows, result.bytes[mark.size..])
+  }
+
+  // That leaves the choice of indentation open, so this ties it down.
+  claim if succeeds { result == to_indented_with(source, no_rules) }
+
+  to_indented_with(source, no_rules)
+}
 
 // Does the same for a language with branches.
 export fn to_indented_with(source: Str, rules: BranchRules) -> Text fails Refusal {
@@ -80,7 +114,23 @@ export fn to_indented_with(source: Str, rules: BranchRules) -> Text fails Refusa
 }
 
 // Lists what's wrong with a program. The list is empty if the program can be converted.
-export fn check(source: Str, form: Form) -> List<Problem> { check_with(source, form, no_rules) }
+export fn check(source: Str, form: Form) -> List<Problem> {
+  // A file gets a problem only if it has a mistake, and then it always does.
+  claim result.is_empty() == is_valid(source, form, no_rules)
+
+  // If the endings don't match, the caller hears of each block that's left open and each unknown
+  // ending.
+  claim if form == :named
+      and lines_of(source, no_rules) is some(all_lines)
+      and not result.is_empty() {
+    is_told_by(all_lines, result)
+  }
+
+  // This covers the other problems, and the guesses.
+  claim result == check_with(source, form, no_rules)
+
+  check_with(source, form, no_rules)
+}
 
 // Does the same for a language with branches.
 export fn check_with(source: Str, form: Form, rules: BranchRules) -> List<Problem> {
@@ -100,6 +150,26 @@ export fn check_with(source: Str, form: Form, rules: BranchRules) -> List<Proble
 
 // Lists a program's blocks, in the order of their headers.
 export fn outline(source: Str, form: Form) -> List<Block> fails Refusal {
+  claim succeeds == is_valid(source, form, no_rules)
+  claim if fails refusal { refusal.problems == check(source, form) }
+
+  // It has each block, with the label that `to_named` writes for it, and none is a branch.
+  claim if succeeds and rows_of(source, form, no_rules) is some(rows) {
+    headers = rows.filter(row => row.line.kind == :header)
+    written = labels.choose(tree.blocks(rows))
+    result.size == headers.size and every at, block in result {
+      block.depth == headers[at].depth
+        and block.first_line == headers[at].line.number
+        and block.label == words.spelled(written[at])
+        and block.branch_of is none
+    }
+  } by {
+    if rows_of(source, form, no_rules) is some(rows) { tree.spans_are_blocks(rows, rows.size) }
+  }
+
+  // This covers the headers' text and the last lines.
+  claim if succeeds { result == outline_with(source, form, no_rules) }
+
   outline_with(source, form, no_rules)
 }
 

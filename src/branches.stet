@@ -110,6 +110,11 @@ pub spec fn marked(all_lines: [Line], rules: BranchRules) -> List<Line> {
   })
 }
 
+// The calls that take no rules share `no_rules` with their claims, so this says what it means.
+pub proof fn no_rules_make_no_branch(all_lines: [Line]) {
+  claim marked(all_lines, no_rules) == all_lines
+}
+
 spec fn are_allowed(pairs: [BranchRule]) -> Bool {
   every pair in pairs {
     is_allowed(pair.opening)

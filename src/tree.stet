@@ -129,6 +129,21 @@ pub spec fn span_starts(rows: [Row], end: Int) -> List<Int> {
   range_list(0, end).filter(at => rows.get(at)?.line.kind is some(:header | :branch))
 }
 
+// With no branches, each span starts at a block's header, and they come in the same order.
+pub proof fn spans_are_blocks(rows: [Row], end: Int) {
+  spec starts = span_starts(rows, end)
+  spec headers = rows[..end].filter(row => row.line.kind == :header)
+
+  require 0 <= end <= rows.size, every row in rows { row.line.kind != :branch }
+
+  claim starts.size == headers.size
+  claim every at, start in starts {
+    rows.get(start) == headers[at] and block_number(rows, start) == at
+  }
+
+  if end > 0 { spans_are_blocks(rows, end - 1) }
+}
+
 // A header starts its own chain. A branch is in that of the last header that's one level out.
 pub spec fn chain_start_of(rows: [Row], at: Int) -> Int? {
   row = try rows.get(at)
