@@ -211,3 +211,32 @@ test "a block that's followed by a branch ends at its last line that isn't blank
   expect spans("if a:\nif b:\nelse:\nend\n\nelse:\nend", :named)
     == [(1, 4, none), (2, 2, none), (3, 4, 2), (6, 7, 1)]
 }
+
+test "an ending fits in 40 characters, and an outline has its label and the whole header" {
+  (header, label) = ("def _parse_datetime(date_str, time_str=None)", "def _parse_datetime")
+  source = "{header}:\n    pass\n"
+  expect to_named(source) == "{source}end {label}\n"
+  expect outline(source, :indented)
+    == [Block { header, label, depth: 0, first_line: 1, last_line: 2 }]
+}
+
+test "a chain's ending fits too, and indentation isn't counted" {
+  (label, inner) = ("if customer.outstanding_balance", "loop over unacknowledged sales order")
+  first_block = "{label} exceeds limit:\n    {inner}:\n        hold order\n"
+  source = "{first_block}else:\n    ship\n"
+  named_text = "{first_block}    end {inner}\nelse:\n    ship\nend {label}\n"
+
+  rules = rules_of([("if", "else")])
+  expect to_named_with(source, rules) == named_text
+  expect to_indented_with(named_text, rules) == source
+  expect outline_with(source, :indented, rules).map(block => block.label) == [label, inner, label]
+}
+
+test "a long ending is still read, and a problem still quotes a long header" {
+  header = "loop over unacknowledged sales orders"
+  source = "{header}:\n    say order\n"
+  expect check("{source}end {header}\n", :named) == []
+  expect check(source, :named).map(problem => problem.text()) == [
+    "Line 1: \"{header}\" is still open when the file ends. Its ending probably belongs after line 2.",
+  ]
+}

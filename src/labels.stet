@@ -1,9 +1,10 @@
 // Chooses how much of its header each block's ending repeats.
 
+import ./fitting { fitted_size }
 import ./sounds { heard }
 import ./spelling { bracket_depth, is_spellable }
 import ./tree { Block }
-import ./words { Word, are_same, is_same, is_start_of }
+import ./words { Word, are_same, is_same, is_start_of, starts_with }
 
 // These count names and strings, and not symbols.
 const longest_uncut_header = 5
@@ -27,11 +28,13 @@ pub fn choose(blocks: [Block]) -> List<List<Word>> {
     if are_rivals(blocks, outer, inner) { not is_same(result[outer], result[inner]) }
   }
 
-  // Nor can one's label be taken for a shortening of the other's header, unless it's a whole
-  // header.
-  claim every a in 0..blocks.size, b in 0..blocks.size {
-    if are_rivals(blocks, a, b) or are_rivals(blocks, b, a) {
-      result[a].size == blocks[a].header.size or not is_start_of(result[a], blocks[b].header)
+  // The outer label can't be taken for a shortening of the inner header, unless it's a whole
+  // header. And the inner label is never the outer header.
+  claim every outer in 0..blocks.size, inner in 0..blocks.size {
+    if are_rivals(blocks, outer, inner) {
+      (result[outer].size == blocks[outer].header.size
+          or not is_start_of(result[outer], blocks[inner].header))
+        and not is_same(result[inner], blocks[outer].header)
     }
   }
 
@@ -43,34 +46,62 @@ pub fn choose(blocks: [Block]) -> List<List<Word>> {
     }
   }
 
-  // A label goes on through a word that sounds different, or else is its whole header.
-  claim every a in 0..blocks.size, b in 0..blocks.size {
-    if are_rivals(blocks, a, b) or are_rivals(blocks, b, a) {
-      result[a].size == blocks[a].header.size
-        or not heard(result[a]).is_prefix_of(heard(blocks[b].header))
-    }
-  }
+  all_sounds = header_sounds(blocks)
+  needed = needed_sizes(blocks, all_sounds)
+  usual = usual_labels(blocks, needed)
+  fitted = usual.map(label => label[..fitted_size(label, 0)])
+  is_unchanged = every at in 0..blocks.size { fitted[at].size == usual[at].size }
+  if is_unchanged { return usual }
 
-  needed = needed_sizes(blocks, blocks.map(block => sounds.of_words(block.header)))
+  // Telling nested blocks apart matters more than fitting the display.
+  has_clash = find_clashes(blocks, all_sounds, fitted)
+  List.filled_by(blocks.size, at => {
+    copy if has_clash[at] { usual[at][..fitted_size(usual[at], needed[at])] } else { fitted[at] }
+  })
+}
+
+// The labels that the blocks would have on a display of any width.
+fn usual_labels(blocks: [Block], needed: [Int]) -> List<List<Word>> {
   all_headers = Set.of(blocks.map(block => texts(block.header)))
-  chosen = List.filled_by(blocks.size, at => {
+  List.filled_by(blocks.size, at => {
     header = blocks[at].header
     copy header[..label_size(header, needed[at], all_headers)]
   })
+}
 
-  prove every a in 0..blocks.size, b in 0..blocks.size {
-    if is_start_of(chosen[a], blocks[b].header) {
-      heard(chosen[a]).is_prefix_of(heard(blocks[b].header))
+fn header_sounds(blocks: [Block]) -> List<Text> {
+  blocks.map(block => sounds.of_words(block.header))
+}
+
+// For each block, says whether these labels would confuse it with one around it or inside it.
+fn find_clashes(blocks: [Block], all_sounds: [Text], labels: [[Word]]) -> List<Bool> {
+  label_sounds = labels.map(label => sounds.of_words(label))
+  var has_clash = List.filled(blocks.size, false)
+  for outer in 0..blocks.size {
+    for inner in outer + 1..blocks.size {
+      if blocks[inner].depth <= blocks[outer].depth { break }
+      if are_same(blocks[outer].header, blocks[inner].header) { continue }
+
+      // The outer ending would close an inner block that was left open, or the inner ending would
+      // close the outer block.
+      is_misread = (labels[outer].size < blocks[outer].header.size
+          and starts_with(blocks[inner].header, labels[outer]))
+        or are_same(labels[inner], blocks[outer].header)
+
+      // A clash with a third block may give either of these its whole header as its label.
+      is_misheard = all_sounds[outer] != all_sounds[inner]
+        and (label_sounds[outer] == label_sounds[inner]
+          or label_sounds[outer] == all_sounds[inner]
+          or label_sounds[inner] == all_sounds[outer])
+
+      if is_misread or is_misheard {
+        has_clash[outer] = true
+        has_clash[inner] = true
+      }
     }
-  } by {
-    sounds.start_is_heard_first(chosen[a], blocks[b].header)
   }
 
-  prove every at in 0..blocks.size {
-    if chosen[at].size == blocks[at].header.size { heard(chosen[at]) == heard(blocks[at].header) }
-  }
-
-  chosen
+  has_clash
 }
 
 // Finds the first natural place to cut a header that keeps at least `needed` bytes of its sound.

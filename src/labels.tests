@@ -102,3 +102,85 @@ test "nested labels go on until a difference that can be heard" (seed: Int) {
 test "a cut label is never the whole header of another block" {
   expect labels_of("a b c:\nx:\n a b c d e f:") == ["a b c", "x", "a b c d"]
 }
+
+test "a label that's too long is cut back, even if its header has few words" {
+  (header, label) = each(
+    ("def _parse_datetime(date_str, time_str=None)", "def _parse_datetime"),
+    ("loop over unacknowledged sales orders", "loop over unacknowledged sales"),
+    ("if self.network_address > other.network_address", "if self.network_address"),
+    ("for longest_waiting_customer_name, age in queue", "for longest_waiting_customer_name"),
+    (`when message is "the connection was closed by the server"`, "when message is"),
+    ("while (next_record := reader.read_record())", "while"),
+    (
+      "(first_measurement + second_measurement) exceeds limit",
+      "(first_measurement + second_measurement)",
+    ),
+  )
+
+  expect labels_of("{header}:") == [label]
+}
+
+test "a label that fits, or has no stopping place, stays as it is" {
+  header = each(
+    "loop over unacknowledged sales order",
+    "loop over unacknowledged cafe\u{301}s order",
+    "recalculate_all_outstanding_customer_balances",
+  )
+
+  expect labels_of("{header}:") == [header]
+  expect labels_of("for each cell in the visible columns of row:") == ["for each cell"]
+}
+
+const above = "if self.network_address > other.network_address"
+const reading = "while (next_record := reader.read_record())"
+
+test "nested labels are cut to fit if they can still be told apart" {
+  expect labels_of("{above}:\n if self.broadcast_address > other.broadcast_address:")
+    == ["if self.network_address", "if self.broadcast_address"]
+  expect labels_of("while busy:\n {reading}:") == ["while busy", "while"]
+  expect labels_of("{above}:\n if self.network_address_is_set:")
+    == ["if self.network_address", "if self.network_address_is_set"]
+}
+
+test "neighbors and equal headers don't stop a label from fitting" {
+  short = "if self.network_address"
+  expect labels_of("{above}:\n {above}:") == [short, short]
+  expect labels_of("{short}:\n{above}:\n{short} > other.broadcast_address:")
+    == [short, short, short]
+}
+
+test "nested labels aren't cut to the same words or the same sound" {
+  other = each(
+    "if self.network_address",
+    "if self.Network_Address",
+    "if self.network_address > other.broadcast_address",
+    "if self.network_address < other.network_address",
+    "if self._network_address > other.broadcast_address",
+  )
+
+  expect labels_of("{above}:\n {other}:") == [above, other]
+  expect labels_of("{other}:\n a:\n  {above}:") == [other, "a", above]
+}
+
+test "an outer label isn't cut to what would close a block inside it" {
+  expect labels_of("{reading}:\n while busy:") == [reading, "while busy"]
+}
+
+test "a label that can't fit stops as soon as it sounds different" {
+  start = "for unacknowledged_customer_orders"
+  expect labels_of("{start} today(a, b):\n {start} earlier(a, b):")
+    == ["{start} today", "{start} earlier"]
+}
+
+test "a label isn't cut to the sound of a header that a third block keeps whole" {
+  (outer, middle) =
+    ("a - - - - - - - - - - - - - - - - - - b", "a - - - - - - - - - - - - - - - - - - c")
+  inner = "A b recalculate_all_outstanding_customer_balances"
+  expect labels_of("{outer}:\n {middle}:\n {inner}:") == [outer, middle, inner]
+}
+
+test "a label that fits isn't changed when another is cut" {
+  expect labels_of(
+    "for each row in the old table today:\n for each row in (rows_of_the_other_table):"
+  ) == ["for each row in the", "for each row in"]
+}

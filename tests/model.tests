@@ -151,6 +151,10 @@ fn set_aside(words: [Text], what: Str) -> List<Text> {
   if what.contains("punctuation") { split_at_punctuation(cased.join(" ")) } else { cased }
 }
 
+pub fn words_in(label: Str) -> List<Text> {
+  (split_parts(label) else panic("it has no unclosed string")).filter(part => is_word(part))
+}
+
 // The words that are heard in a header or a label.
 pub fn sound(words: [Text]) -> List<Text> {
   visible = words.join(" ").chars.filter(char => not is_mark(char)).map(char => "{char}").join("")

@@ -52,10 +52,15 @@ fn expect_model_agrees(source: Str, form: Form, pairs: [(Text, Text)] = []) {
   named = model.read_named(to_named_with(indented, rules), pairs)
     else panic("the written endings don't match")
   expect named.items == original.items
-  expect_distinct_labels(named.endings)
+
+  long_headers = outline_with(indented, :indented, rules)
+    .filter(block => unicode.grapheme_count(block.header) > 36)
+    .map(block => model.words_in(block.header))
+  expect_distinct_labels(named.endings, long_headers)
 }
 
-fn expect_distinct_labels(endings: [model.Ending]) {
+// The labels of the long headers may have been cut to fit.
+fn expect_distinct_labels(endings: [model.Ending], long_headers: [List<Text>]) {
   for at, inner in endings {
     expect not inner.label.is_empty()
 
@@ -66,8 +71,12 @@ fn expect_distinct_labels(endings: [model.Ending]) {
       if inner_header == header { continue }
 
       expect inner.label != outer.label
-      expect_heard_apart(inner.label, inner_header, header)
-      expect_heard_apart(outer.label, header, inner_header)
+      expect outer.label == header or inner_header.first_items(outer.label.size) != outer.label
+      if not long_headers.has(inner_header) {
+        expect_heard_apart(inner.label, inner_header, header)
+      }
+
+      if not long_headers.has(header) { expect_heard_apart(outer.label, header, inner_header) }
       if model.sound(inner_header) != model.sound(header) {
         expect model.sound(inner.label) != model.sound(outer.label)
       }
