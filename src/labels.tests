@@ -2,10 +2,17 @@ import random
 import ./indented
 import ./lines
 import ./tokens
+import ../endings { check }
+import ../tests/model
+import ../tests/samples
+
+fn blocks_of(source: Str) -> List<Block> {
+  all_tokens = tokens.split(source)
+  tree.blocks(indented.read_rows(lines.group(all_tokens)))
+}
 
 fn labels_of(source: Str) -> List<Text> {
-  all_tokens = tokens.split(source)
-  choose(tree.blocks(indented.read_rows(lines.group(all_tokens)))).map(label => words.spell(label))
+  choose(blocks_of(source)).map(label => words.spell(label))
 }
 
 test "a short header is repeated whole" {
@@ -183,4 +190,62 @@ test "a label that fits isn't changed when another is cut" {
   expect labels_of(
     "for each row in the old table today:\n for each row in (rows_of_the_other_table):"
   ) == ["for each row in the", "for each row in"]
+}
+
+// A block as the plain version sees it, with the label that it would get if nothing clashed.
+data Plain { header: Text, usual: Text, cut: Text }
+
+fn sound(text: Str) -> List<Text> { model.sound(model.words_in(text)) }
+
+fn plain_clash(outer: Plain, inner: Plain) -> Bool {
+  outer_words = model.words_in(outer.cut)
+  if outer.cut != outer.header and model.words_in(inner.header).starts_with(outer_words) {
+    return true
+  }
+
+  if model.words_in(inner.cut) == model.words_in(outer.header) { return true }
+  sound(outer.header) != sound(inner.header)
+    and (sound(outer.cut) == sound(inner.cut)
+      or sound(outer.cut) == sound(inner.header)
+      or sound(inner.cut) == sound(outer.header))
+}
+
+test "labels are cut just as a plain version cuts them" (seed: Int) {
+  source = samples.long_headers(seed)
+  blocks = blocks_of(source)
+  usual = usual_labels(blocks, needed_sizes(blocks, header_sounds(blocks)))
+  plain = List.filled_by(blocks.size, at => {
+    label = words.spell(usual[at])
+    cut = model.fitted(label, model.stopping_places(label))
+    Plain { header: words.spell(blocks[at].header), usual: label, cut }
+  })
+
+  for at, label in labels_of(source) {
+    var places = model.stopping_places(plain[at].usual), has_clash = false
+    for other in 0..blocks.size {
+      (outer, inner) = (min(at, other), max(at, other))
+      is_nested = blocks[outer + 1..inner + 1].all(block => block.depth > blocks[outer].depth)
+      if not is_nested or plain[at].header == plain[other].header { continue }
+
+      if plain_clash(plain[outer], plain[inner]) { has_clash = true }
+      places.retain(place => not sound(plain[other].header).starts_with(sound(place)))
+    }
+
+    expect label == if has_clash { model.fitted(plain[at].usual, places) } else { plain[at].cut }
+  }
+}
+
+test "a file with the labels that were written before they were cut is accepted" (seed: Int) {
+  blocks = blocks_of(samples.long_headers(seed))
+  usual = usual_labels(blocks, needed_sizes(blocks, header_sounds(blocks)))
+
+  // The last lines so far are the endings of the blocks around the next one.
+  var old_file = List<Text>()
+  for at, block in blocks {
+    place = old_file.size - block.depth
+    old_file.insert(place, "end {words.spell(usual[at])}")
+    old_file.insert(place, "{words.spell(block.header)}:")
+  }
+
+  expect check(old_file.join("\n"), :named) == []
 }

@@ -151,6 +151,30 @@ fn set_aside(words: [Text], what: Str) -> List<Text> {
   if what.contains("punctuation") { split_at_punctuation(cased.join(" ")) } else { cased }
 }
 
+// The starts of a label that it could be cut back to, shortest first.
+pub fn stopping_places(label: Str) -> List<Text> {
+  var places = List<Text>(), start = ""
+  for part in split_parts(label) else panic("it has no unclosed string") {
+    start.add(part)
+    said = words_in(start)
+    is_outside =
+      said.count(word => word is "(" | "[" | "\{") == said.count(word => word is ")" | "]" | "\}")
+    is_whole_thing = is_in_name(part.char_list()[0]) or part[0] is '"' | ')' | ']' | '}'
+    goes_on = label.get(start.size) is some(' ' | ',' | '(' | '[' | '{')
+    if is_outside and is_whole_thing and goes_on { places.push(start) }
+  }
+
+  places
+}
+
+// A label that's too long is cut to the last of these places that fits, or else the first.
+pub fn fitted(label: Str, places: [Text]) -> Text {
+  if fits(label) { return label }
+  places.last_where(place => fits(place)) else places.first() else "{label}"
+}
+
+pub fn fits(label: Str) -> Bool { unicode.grapheme_count("end {label}") <= 40 }
+
 pub fn words_in(label: Str) -> List<Text> {
   (split_parts(label) else panic("it has no unclosed string")).filter(part => is_word(part))
 }

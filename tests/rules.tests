@@ -54,7 +54,7 @@ fn expect_model_agrees(source: Str, form: Form, pairs: [(Text, Text)] = []) {
   expect named.items == original.items
 
   long_headers = outline_with(indented, :indented, rules)
-    .filter(block => unicode.grapheme_count(block.header) > 36)
+    .filter(block => not model.fits(block.header))
     .map(block => model.words_in(block.header))
   expect_distinct_labels(named.endings, long_headers)
 }
@@ -114,6 +114,23 @@ test "nested blocks whose headers sound different get endings that sound differe
 
   expect check(source, :indented) == []
   expect_model_agrees(source, :indented)
+}
+
+test "long nested headers get endings that read back, and that name their own blocks" (seed: Int) {
+  source = samples.long_headers(seed)
+  expect_converted_or_refused(source)
+
+  // With no indentation to help, an outer ending still reports the block that was left open in it.
+  named = to_named(source)
+  blocks = outline(named, :named)
+  for inner in blocks {
+    outer = blocks.first_where(block => block.last_line == inner.last_line + 1) else continue
+    var lines = named.lines().map(line => line.trim())
+    _ = lines.remove(inner.last_line - 1)
+    if outer.header != inner.header {
+      expect check(lines.join("\n"), :named).first()?.line == inner.first_line
+    }
+  }
 }
 
 test "a plain reader finds the same program before and after a conversion" (seed: Int) {

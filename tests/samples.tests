@@ -44,6 +44,26 @@ pub fn make(seed: Int, rules: [(Text, Text)]) -> Sample {
   writer.sample
 }
 
+// Many of these sound the same, and a few of them fill a braille display.
+const long_pieces = (
+  "if|if|a|A|a,|<|>|a.b|(a)|f(a, b)|\"a, b\"|cafe\u{301}s|customer_balance|customer.balance"
+    + "|customer_balances|(first + second, third)|\"the connection was closed\"|- - - - - - - -"
+    + "|recalculate_all_outstanding_customer_balances"
+).split('|').map(piece => "{piece}")
+
+// An indented program of headers alone, each of which differs little from the one before.
+pub fn long_headers(seed: Int) -> Text {
+  var rng = random.new(seed), source = "", depth = 0
+  var header = List.filled_by(7, _ => long_pieces[rng.below(long_pieces.size)])
+  for _ in 0..5 {
+    header[rng.below(header.size)] = long_pieces[rng.below(long_pieces.size)]
+    source.add("{" ".repeat(depth)}{header[..=rng.below(header.size)].join(" ")}:\n")
+    depth = max(depth + 1 - rng.below(3), 0)
+  }
+
+  source
+}
+
 type Writer {
   rng: random.Rng,
   rules: List<(Text, Text)>,

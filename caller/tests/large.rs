@@ -30,6 +30,12 @@ fn a_long_header_and_a_long_run_of_comments_come_back_unchanged() {
 }
 
 #[test]
+fn a_long_label_with_many_stopping_places_is_cut_to_fit() {
+    let source = format!("f{}:\n  x\n", "()".repeat(200_000));
+    assert!(to_named(&source).unwrap() == format!("{source}end f{}\n", "()".repeat(17)));
+}
+
+#[test]
 fn a_file_with_no_endings_reports_every_block() {
     let source = "loop over rows:\nsay row\n".repeat(50_000);
     assert_eq!(check(&source, Form::Named).unwrap().len(), 50_000);
