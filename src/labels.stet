@@ -51,7 +51,7 @@ pub fn choose(blocks: [Block]) -> List<List<Word>> {
   usual = usual_labels(blocks, needed)
   fitted = usual.map(label => label[..fitted_size(label, 0)])
   is_unchanged = every at in 0..blocks.size { fitted[at].size == usual[at].size }
-  if is_unchanged { return usual }
+  if is_unchanged { return usual.map(label => copy label) }
 
   // Telling nested blocks apart matters more than fitting the display.
   has_clash = find_clashes(blocks, all_sounds, fitted)
@@ -61,11 +61,13 @@ pub fn choose(blocks: [Block]) -> List<List<Word>> {
 }
 
 // The labels that the blocks would have on a display of any width.
-fn usual_labels(blocks: [Block], needed: [Int]) -> List<List<Word>> {
+fn usual_labels(blocks: [Block], needed: [Int]) -> List<[Word]> {
+  from blocks
+
   all_headers = Set.of(blocks.map(block => texts(block.header)))
   List.filled_by(blocks.size, at => {
     header = blocks[at].header
-    copy header[..label_size(header, needed[at], all_headers)]
+    header[..label_size(header, needed[at], all_headers)]
   })
 }
 
