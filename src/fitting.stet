@@ -1,8 +1,9 @@
 // Cuts a label back, so that its ending fits a braille display.
 
 import unicode
-import ./sounds
-import ./words { Word, needs_space }
+import ./sounds { heard }
+import ./spelling { bracket_depth, is_spellable }
+import ./words { Word, needs_space, spelled }
 
 // With `end` and a space, this fills 40 cells.
 const longest_label = 36
@@ -10,12 +11,26 @@ const longest_label = 36
 // Returns how many words to keep. A label that's too long is cut at its last stopping place that
 // fits, or else its first. Only those that keep `needed` bytes of its sound count.
 pub fn fitted_size(label: [Word], needed: Int) -> Size {
+  claim min(1, label.size) <= result <= label.size
+  claim is_right_cut(label, needed, result)
+  claim result == label.size or heard(label[..result]).size >= needed
+  claim if is_spellable(label) { is_spellable(label[..result]) } by {
+    spelling.cut_is_spellable(label, result)
+  }
+
   text = words.spell(label)
   room = unicode.first_graphemes(text, longest_label).size
   if text.size <= room { return label.size }
 
   var kept: Size? = none, text_size = 0, brackets = 0, sound_size = 0
   for at, word in label {
+    invariant text_size == spelled(label[..at]).size and brackets == bracket_depth(label[..at])
+    invariant min(sound_size, needed) == min(heard(label[..at]).size, needed)
+    invariant match kept {
+      some(size) => size < at and is_best_before(label, needed, size, at)
+      none => every place in 0..at { not may_cut(label, needed, place) }
+    }
+
     if at > 0 and brackets == 0 and sound_size >= needed and may_stop(label[at - 1], word) {
       if kept is none or text_size <= room { kept = at }
     }
@@ -33,4 +48,48 @@ pub fn fitted_size(label: [Word], needed: Int) -> Size {
 fn may_stop(last: Word, next: Word) -> Bool {
   last.kind is :name | :string | :closing_bracket
     and (needs_space(last, next) or next.text == "," or next.kind == :opening_bracket)
+}
+
+// The rest is for claims, and is kept apart from the code that those check.
+
+// A label stays as it is if it fits or can't be cut, and is otherwise cut at the best place.
+pub spec fn is_right_cut(label: [Word], needed: Int, size: Int) -> Bool {
+  if fits(label, label.size) or every place in 0..label.size { not may_cut(label, needed, place) } {
+    size == label.size
+  } else {
+    is_best_before(label, needed, size, label.size)
+  }
+}
+
+// Of the places before `end`, is it the last that fits, or the first if none does?
+spec fn is_best_before(label: [Word], needed: Int, size: Int, end: Int) -> Bool {
+  may_cut(label, needed, size) and every other in 0..end {
+    if may_cut(label, needed, other) {
+      (other <= size or not fits(label, other)) and (other >= size or fits(label, size))
+    }
+  }
+}
+
+// Is there a stopping place after `size` words, which keeps `needed` bytes of the sound?
+spec fn may_cut(label: [Word], needed: Int, size: Int) -> Bool {
+  0 < size < label.size
+    and label[size - 1].kind is :name | :string | :closing_bracket
+    and bracket_depth(label[..size]) == 0
+    and (needs_space(label[size - 1], label[size])
+      or label[size].text == ","
+      or label[size].kind == :opening_bracket)
+    and heard(label[..size]).size >= needed
+}
+
+// Are its first `size` words within its first 36 characters?
+pub spec fn fits(label: [Word], size: Int) -> Bool {
+  spelled(label[..size.clamp(0, label.size)]).size <= bytes_that_fit(spelled(label))
+}
+
+spec fn bytes_that_fit(label: [u8]) -> Int {
+  if label.size <= Size.max_items() and label.utf8() is some(text) {
+    unicode.first_graphemes(text, 36).size
+  } else {
+    0
+  }
 }

@@ -6,6 +6,8 @@ import ./spelling { bracket_depth, is_spellable }
 import ./tree { Block }
 import ./words { Word, are_same, is_same, is_start_of, starts_with }
 
+part proofs/labels
+
 // These count names and strings, and not symbols.
 const longest_uncut_header = 5
 const usual_label = 3
@@ -13,6 +15,9 @@ const usual_label_before_bracket = 2
 
 // Returns a label for each block.
 pub fn choose(blocks: [Block]) -> List<List<Word>> {
+  spec uncut = usual_labels(blocks, needed_sizes(blocks, header_sounds(blocks)))
+  spec cut = cut_to_fit(uncut)
+
   // Each label is the start of its own header.
   claim result.size == blocks.size
   claim every at in 0..blocks.size { is_start_of(result[at], blocks[at].header) }
@@ -46,23 +51,76 @@ pub fn choose(blocks: [Block]) -> List<List<Word>> {
     }
   }
 
+  // A label that fits stays as it is, whatever happens to the others.
+  claim every at in 0..blocks.size {
+    if fitting.fits(uncut[at], uncut[at].size) { result[at] == uncut[at] }
+  }
+
+  // Only a clash with a block around it or inside it keeps a label from being cut to fit.
+  claim every at in 0..blocks.size {
+    is_clashing(blocks, cut, at) or fitting.is_right_cut(uncut[at], 0, result[at].size)
+  }
+
   all_sounds = header_sounds(blocks)
   needed = needed_sizes(blocks, all_sounds)
   usual = usual_labels(blocks, needed)
-  fitted = usual.map(label => label[..fitted_size(label, 0)])
+  fitted = cut_to_fit(usual)
   is_unchanged = every at in 0..blocks.size { fitted[at].size == usual[at].size }
   if is_unchanged { return usual.map(label => copy label) }
 
   // Telling nested blocks apart matters more than fitting the display.
   has_clash = find_clashes(blocks, all_sounds, fitted)
-  List.filled_by(blocks.size, at => {
+  chosen = List.filled_by(blocks.size, at => {
     copy if has_clash[at] { usual[at][..fitted_size(usual[at], needed[at])] } else { fitted[at] }
   })
+
+  prove every at in 0..blocks.size { is_start_of(chosen[at], blocks[at].header) }
+  prove every a in 0..blocks.size, b in 0..blocks.size {
+    if has_clash[a] and (are_rivals(blocks, a, b) or are_rivals(blocks, b, a)) {
+      stands_apart(blocks, chosen[a], a, b)
+    }
+  } by {
+    needed_is_enough(blocks, needed, chosen[a], a, b)
+  }
+
+  prove every outer in 0..blocks.size, inner in 0..blocks.size {
+    if are_rivals(blocks, outer, inner) {
+      are_told_apart(blocks[outer].header, chosen[outer], blocks[inner].header, chosen[inner])
+    }
+  } by {
+    pair_is_told_apart(blocks, fitted, chosen[outer], outer, chosen[inner], inner)
+  }
+
+  chosen
 }
 
 // The labels that the blocks would have on a display of any width.
 fn usual_labels(blocks: [Block], needed: [Int]) -> List<[Word]> {
   from blocks
+
+  proved require are_needed(blocks, needed)
+
+  claim result.size == blocks.size
+  claim every at, label in result {
+    min(1, blocks[at].header.size) <= label.size <= blocks[at].header.size
+      and label == blocks[at].header[..label.size]
+  }
+
+  claim every at, label in result {
+    if is_spellable(blocks[at].header) { is_spellable(label) }
+  }
+
+  // A label goes on through a word that sounds different from each header around it or inside it,
+  // or else is its whole header. So it can't be taken for a shortening of one.
+  claim every a in 0..blocks.size, b in 0..blocks.size {
+    if are_rivals(blocks, a, b) or are_rivals(blocks, b, a) {
+      stands_apart(blocks, result[a], a, b)
+    }
+  } by {
+    if are_rivals(blocks, a, b) or are_rivals(blocks, b, a) {
+      needed_is_enough(blocks, needed, result[a], a, b)
+    }
+  }
 
   all_headers = Set.of(blocks.map(block => texts(block.header)))
   List.filled_by(blocks.size, at => {
@@ -71,32 +129,44 @@ fn usual_labels(blocks: [Block], needed: [Int]) -> List<[Word]> {
   })
 }
 
+fn cut_to_fit(labels: [[Word]]) -> List<[Word]> {
+  labels.map(label => label[..fitted_size(label, 0)])
+}
+
 fn header_sounds(blocks: [Block]) -> List<Text> {
+  claim are_sounds_of(result, blocks)
+
   blocks.map(block => sounds.of_words(block.header))
 }
 
 // For each block, says whether these labels would confuse it with one around it or inside it.
 fn find_clashes(blocks: [Block], all_sounds: [Text], labels: [[Word]]) -> List<Bool> {
-  label_sounds = labels.map(label => sounds.of_words(label))
+  proved require are_sounds_of(all_sounds, blocks) and labels.size == blocks.size
+  claim result.size == blocks.size
+  claim every at in 0..blocks.size { result[at] == is_clashing(blocks, labels, at) }
+
+  drafts = List.filled_by(blocks.size, at => Draft {
+    header: blocks[at].header,
+    header_sound: all_sounds[at],
+    label: labels[at],
+    label_sound: sounds.of_words(labels[at]),
+  })
+
   var has_clash = List.filled(blocks.size, false)
   for outer in 0..blocks.size {
+    invariant has_clashes_before(blocks, labels, has_clash, outer, 0)
+
     for inner in outer + 1..blocks.size {
+      invariant has_clashes_before(blocks, labels, has_clash, outer, inner)
+      invariant every at in outer + 1..inner { blocks[at].depth > blocks[outer].depth }
+
       if blocks[inner].depth <= blocks[outer].depth { break }
-      if are_same(blocks[outer].header, blocks[inner].header) { continue }
 
-      // The outer ending would close an inner block that was left open, or the inner ending would
-      // close the outer block.
-      is_misread = (labels[outer].size < blocks[outer].header.size
-          and starts_with(blocks[inner].header, labels[outer]))
-        or are_same(labels[inner], blocks[outer].header)
-
-      // A clash with a third block may give either of these its whole header as its label.
-      is_misheard = all_sounds[outer] != all_sounds[inner]
-        and (label_sounds[outer] == label_sounds[inner]
-          or label_sounds[outer] == all_sounds[inner]
-          or label_sounds[inner] == all_sounds[outer])
-
-      if is_misread or is_misheard {
+      is_clash = not are_same(blocks[outer].header, blocks[inner].header)
+        and would_confuse(drafts[outer], drafts[inner])
+      prove is_clash == clash(blocks, labels, outer, inner)
+      proof one_more_pair(blocks, labels, has_clash, outer, inner)
+      if is_clash {
         has_clash[outer] = true
         has_clash[inner] = true
       }
@@ -104,6 +174,26 @@ fn find_clashes(blocks: [Block], all_sounds: [Text], labels: [[Word]]) -> List<B
   }
 
   has_clash
+}
+
+// A block's header, and a label that it might get.
+type Draft { header: [Word], header_sound: Str, label: [Word], label_sound: Text }
+  claim @header_sound == heard(@header) and @label_sound == heard(@label)
+
+fn would_confuse(outer: Draft, inner: Draft) -> Bool {
+  claim result == are_confusable(outer.header, outer.label, inner.header, inner.label)
+
+  // The outer ending would close the inner block, if that were left open.
+  if outer.label.size < outer.header.size and starts_with(inner.header, outer.label) { return true }
+
+  // The inner ending would close the outer block.
+  if are_same(inner.label, outer.header) { return true }
+
+  // The headers' sounds count too, since a clash with a third block may keep either one whole.
+  outer.header_sound != inner.header_sound
+    and (outer.label_sound == inner.label_sound
+      or outer.label_sound == inner.header_sound
+      or inner.label_sound == outer.header_sound)
 }
 
 // Finds the first natural place to cut a header that keeps at least `needed` bytes of its sound.
@@ -192,6 +282,42 @@ pub spec fn are_rivals(blocks: [Block], outer: Int, inner: Int) -> Bool {
   0 <= outer < inner < blocks.size
     and (every at in outer + 1..inner + 1 { blocks[at].depth > blocks[outer].depth })
     and not is_same(blocks[outer].header, blocks[inner].header)
+}
+
+spec fn is_clashing(blocks: [Block], labels: [[Word]], at: Int) -> Bool {
+  any other in 0..blocks.size {
+    clash(blocks, labels, at, other) or clash(blocks, labels, other, at)
+  }
+}
+
+spec fn clash(blocks: [Block], labels: [[Word]], outer: Int, inner: Int) -> Bool {
+  are_rivals(blocks, outer, inner)
+    and labels.size == blocks.size
+    and are_confusable(blocks[outer].header, labels[outer], blocks[inner].header, labels[inner])
+}
+
+// Could one's label be read or heard as the other's?
+spec fn are_confusable(
+  outer_header: [Word],
+  outer: [Word],
+  inner_header: [Word],
+  inner: [Word],
+) -> Bool {
+  (outer.size < outer_header.size and is_start_of(outer, inner_header))
+    or is_same(inner, outer_header)
+    or (heard(outer_header) != heard(inner_header)
+      and (heard(outer) == heard(inner)
+        or heard(outer) == heard(inner_header)
+        or heard(inner) == heard(outer_header)))
+}
+
+// Is it the whole of its own header, or else unlike any start of the other's, by eye and by ear?
+spec fn stands_apart(blocks: [Block], label: [Word], own: Int, other: Int) -> Bool {
+  0 <= own < blocks.size
+    and 0 <= other < blocks.size
+    and (label.size == blocks[own].header.size
+      or not (is_start_of(label, blocks[other].header)
+        or heard(label).is_prefix_of(heard(blocks[other].header))))
 }
 
 // Do the first `size` bytes reach a difference between the two, or go past the end of one?
