@@ -154,8 +154,6 @@ fn find_clashes(blocks: [Block], all_sounds: [Text], labels: [[Word]]) -> List<B
 
   var has_clash = List.filled(blocks.size, false)
   for outer in 0..blocks.size {
-    invariant has_clashes_before(blocks, labels, has_clash, outer, 0)
-
     for inner in outer + 1..blocks.size {
       invariant has_clashes_before(blocks, labels, has_clash, outer, inner)
       invariant every at in outer + 1..inner { blocks[at].depth > blocks[outer].depth }
@@ -165,7 +163,6 @@ fn find_clashes(blocks: [Block], all_sounds: [Text], labels: [[Word]]) -> List<B
       is_clash = not are_same(blocks[outer].header, blocks[inner].header)
         and would_confuse(drafts[outer], drafts[inner])
       prove is_clash == clash(blocks, labels, outer, inner)
-      proof one_more_pair(blocks, labels, has_clash, outer, inner)
       if is_clash {
         has_clash[outer] = true
         has_clash[inner] = true

@@ -34,17 +34,6 @@ spec fn has_clashes_before(
     }
 }
 
-proof fn one_more_pair(blocks: [Block], labels: [[Word]], marks: [Bool], outer: Int, inner: Int) {
-  require has_clashes_before(blocks, labels, marks, outer, inner), 0 <= outer < inner < blocks.size
-  claim if not clash(blocks, labels, outer, inner) {
-    has_clashes_before(blocks, labels, marks, outer, inner + 1)
-  }
-
-  claim if clash(blocks, labels, outer, inner) {
-    is_clashing(blocks, labels, outer) and is_clashing(blocks, labels, inner)
-  }
-}
-
 // A start of a header stands apart if it's whole, or has as much of the sound as is needed.
 proof fn needed_is_enough(blocks: [Block], needed: [Int], label: [Word], own: Int, other: Int) {
   require are_needed(blocks, needed),
@@ -54,7 +43,6 @@ proof fn needed_is_enough(blocks: [Block], needed: [Int], label: [Word], own: In
   claim stands_apart(blocks, label, own, other)
 
   sounds.start_is_heard_first(label, blocks[own].header)
-  sounds.start_is_heard_first(label, blocks[other].header)
 }
 
 spec fn are_told_apart(
@@ -89,7 +77,4 @@ proof fn pair_is_told_apart(
   claim are_told_apart(blocks[outer].header, outer_label, blocks[inner].header, inner_label)
 
   sounds.start_is_heard_first(outer_label, blocks[outer].header)
-  sounds.start_is_heard_first(inner_label, blocks[inner].header)
-  words.compare_by_bytes(outer_label, blocks[outer].header)
-  words.compare_by_bytes(inner_label, blocks[inner].header)
 }
