@@ -27,7 +27,7 @@
    difference to look for.
 10. A named file is accepted, under the branch rules that it was written with, whichever version of
     the library wrote its labels.
-11. A label whose usual form fits in 36 characters is written in that form.
+11. A usual label that fits in 36 characters is written as it is.
 
 ## Other rules that a user would notice
 - A line's first word can't be `end` unless it's an ending, so `end = 1` is refused. `end(x)` and
@@ -42,14 +42,12 @@
 - Single quotes aren't strings, so a header can say `the user's rows`.
 - Labels are compared word by word. Case and spelling count, and spacing between words doesn't. A
   triple-quoted string counts as the ordinary string with the same contents, as a label spells it.
-- A written label isn't cut inside brackets or a string, however long that is, or after a symbol. Its
-  usual form doesn't stop where it would be another block's whole header.
-- A label of more than 36 characters is cut back to its last stopping place that fits, or else its
-  first, in endings and outlines. With none, it stays as it is.
-- Two nested blocks with different headers don't get those cuts if the outer label would be cut to the
-  start of the inner header, or the inner label would be the outer header. Nor do they if their headers
-  sound different, and one's label would sound like the other's label or header. Each then uses only
-  the stopping places after its first word that sounds different from each header that it's nested with.
+- A written label isn't cut inside brackets or a string, however long that is, or after a symbol. A
+  usual label doesn't stop where it would be another block's whole header.
+- Two nested blocks with different headers clash if cutting to fit would make the outer label a start
+  of the inner header, or the inner label the outer header. If their headers sound different, they also
+  clash if one's label would sound like the other's label or header. Each then uses only the stopping
+  places after its first word that sounds different from each header that it's nested with.
 - A label is measured as it's spelled, so a line break in a string counts as the two characters of
   `\n`. A flag or a joined emoji counts as one, like a letter with its accents.
 - A string sounds as a label spells it, so a line break in it is heard as the `n` of `\n`.
@@ -69,8 +67,7 @@
   outside triple-quoted strings.
 - Every mismatched ending is reported, in the order found, with inner blocks first. Any other
   problem stops the reading, and is reported alone. Of several unclosed brackets, that's the innermost.
-  A branch with nothing to continue is reported alone even if a mismatch comes before it, so rules 5
-  and 9 wait until it's mended.
+  That includes a branch with nothing to continue, so rules 5 and 9 wait until it's mended.
 - Indentation never decides whether the named form is accepted, and never overrules a label. Once a
   file is refused, indentation helps to choose among blocks that an ending names, and to guess where
   a missing ending belongs. With no such hint, the guess is the last code before the outer ending or

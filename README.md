@@ -97,9 +97,23 @@ The **sound** of a header or a label is its run of words, once every ASCII punct
 a space. That includes symbols, brackets, quotes and underscores, also within strings. Capitals,
 invisible marks and how a letter was typed are set aside.
 
-The library repeats a header of up to five words whole, and cuts a longer one to about three. But if
-a block around it or inside it has another header, the label goes on through its first word that
-sounds different from that header's. With no such word, it's the whole header.
+A block's **usual label** repeats a header of up to five words whole, and cuts a longer one to about
+three. But if a block around it or inside it has another header, the label goes on through its first
+word that sounds different from that header's. With no such word, it's the whole header.
+
+A written ending should fit a braille display of 40 cells, not counting indentation. So a usual label
+of more than 36 characters is cut back to its last **stopping place** that fits, or to its first if
+none does. With no stopping place, it stays as it is. One comes after a name, a string or a closing
+bracket, outside any brackets, where the label goes on with a space, a comma or an opening bracket. A
+letter with its accents is one character, and nothing marks the cut. You may still type a long ending.
+
+    def _parse_datetime(date_str, time_str=None):
+        pass
+    end def _parse_datetime
+
+Telling nested blocks apart comes first. Where that cut would let one's ending be read or heard as the
+other's, the label is cut only where it already sounds different, or not at all, even if it then
+doesn't fit. NOTES.md says just when.
 
 An ending has to be typed as its header is. If it names no open block, but has a word to hear, the
 library looks for the innermost whose whole header sounds like the label, or else the innermost whose
@@ -124,7 +138,7 @@ branch word.
 - A chain has one ending, after its last branch. For labels, endings and problems it counts as one
   block, with its first header. So `end else` names nothing.
 - A comment between a block and the next branch is inside that block, even at the margin.
-- The first branch with nothing to continue is reported alone.
+- The first branch with nothing to continue is reported alone, even if a mismatch comes before it.
 - An outline lists each branch as a block, with its chain's depth and label. `branch_of` is the line
   of the chain's first header. A block that's followed by a branch ends at its last line that isn't
   blank.
@@ -142,8 +156,8 @@ branch of the `if` around it, so that can leave a valid file that means somethin
 A proof covers every call that returns, and none says that a call won't stop with an internal error.
 The claims on the exports are in endings.stet. They share a few small helpers with the code, such as
 those that say what counts as code, say how one word sounds and set a byte order mark aside, and
-those are only tested. The claims are on the calls that take branch rules, and hold for any rules. The
-other calls just pass those none. In the two lists of what's proved, a chain counts as one block.
+those are only tested. The calls that take branch rules are proved for any rules, and the calls that
+take none have claims of their own. In the two lists of what's proved, a chain counts as one block.
 
 **Proved about reading**
 - Comments, strings and other tokens start and stop where the language says. A line goes on just
@@ -168,6 +182,9 @@ other calls just pass those none. In the two lists of what's proved, a chain cou
 - Each ending, read by itself, is one line with just its label's words. So nested blocks whose
   headers have different words get different endings.
 - Nested blocks whose headers sound different get labels that sound different.
+- A usual label that fits is written as it is. Any other is cut at the stopping place given above,
+  unless that would confuse it with a block around it or inside it. These claims are in src/labels.stet
+  and src/fitting.stet, and rely on Stet's Unicode library to count characters.
 - `to_indented` drops the endings, keeps their comments, and changes nothing else but indentation.
 - `outline` has each first header and each branch, with its chain's depth and the label that `to_named`
   would write. A branch has the line of its chain's first header.
@@ -185,7 +202,8 @@ check, and that the check compares all of those. It alone guarantees that the in
 - Counting the lines, the wording of problems, and an outline's header text and last lines.
 - Which problem a refused indented file gets, if it has several, and which sentence bad rules get.
 - Which kind of difference an ending has from the header that it sounds like.
-- How short a label or a sentence is.
+- How short a usual label or a sentence is, and how short a label is when it's kept long to tell nested
+  blocks apart.
 - The guesses at which ending was forgotten and where it belongs, and that following them mends the
   file, with branches or without.
 
