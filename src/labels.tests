@@ -15,6 +15,11 @@ fn labels_of(source: Str) -> List<Text> {
   choose(blocks_of(source)).map(label => words.spell(label))
 }
 
+fn usual_labels_of(source: Str) -> List<Text> {
+  blocks = blocks_of(source)
+  usual_labels(blocks, needed_sizes(blocks, header_sounds(blocks))).map(label => words.spell(label))
+}
+
 test "a short header is repeated whole" {
   header = each("else", "loop over rows", "while queue is not empty", "define area(width, height)")
   expect labels_of("{header}:") == [header]
@@ -103,7 +108,16 @@ test "nested labels go on until a difference that can be heard" (seed: Int) {
     inner.add("{ways[rng.below(ways.size)]} ")
   }
 
-  expect labels_of("{outer}left a b:\n {inner}right a b:") == ["{outer}left", "{inner}right"]
+  source = "{outer}left a b:\n {inner}right a b:"
+  expected = ["{outer}left", "{inner}right"]
+  expect usual_labels_of(source) == expected
+
+  // One that's too long for the display may be cut, but the two still sound different.
+  written = labels_of(source)
+  expect sound(written[0]) != sound(written[1])
+  for at, label in expected {
+    if model.fits(label) { expect written[at] == label }
+  }
 }
 
 test "a cut label is never the whole header of another block" {
@@ -213,11 +227,10 @@ fn plain_clash(outer: Plain, inner: Plain) -> Bool {
 test "labels are cut just as a plain version cuts them" (seed: Int) {
   source = samples.long_headers(seed)
   blocks = blocks_of(source)
-  usual = usual_labels(blocks, needed_sizes(blocks, header_sounds(blocks)))
+  usual = usual_labels_of(source)
   plain = List.filled_by(blocks.size, at => {
-    label = words.spell(usual[at])
-    cut = model.fitted(label, model.stopping_places(label))
-    Plain { header: words.spell(blocks[at].header), usual: label, cut }
+    cut = model.fitted(usual[at], model.stopping_places(usual[at]))
+    Plain { header: words.spell(blocks[at].header), usual: usual[at], cut }
   })
 
   for at, label in labels_of(source) {
@@ -236,14 +249,14 @@ test "labels are cut just as a plain version cuts them" (seed: Int) {
 }
 
 test "a file with the labels that were written before they were cut is accepted" (seed: Int) {
-  blocks = blocks_of(samples.long_headers(seed))
-  usual = usual_labels(blocks, needed_sizes(blocks, header_sounds(blocks)))
+  source = samples.long_headers(seed)
+  (blocks, usual) = (blocks_of(source), usual_labels_of(source))
 
   // The last lines so far are the endings of the blocks around the next one.
   var old_file = List<Text>()
   for at, block in blocks {
     place = old_file.size - block.depth
-    old_file.insert(place, "end {words.spell(usual[at])}")
+    old_file.insert(place, "end {usual[at]}")
     old_file.insert(place, "{words.spell(block.header)}:")
   }
 
