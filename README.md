@@ -153,38 +153,43 @@ Don't just remove the endings that are reported. After an inner `end if`, an `el
 branch of the `if` around it, so that can leave a valid file that means something else.
 
 ## What's proved, checked and tested
-A proof covers every call that returns, and none says that a call won't stop with an internal error.
-The claims on the exports are in endings.stet. They share a few small helpers with the code, such as
-those that say what counts as code, say how one word sounds and set a byte order mark aside, and
-those are only tested. The calls that take branch rules are proved for any rules, and the calls that
-take none have claims of their own. In the two lists of what's proved, a chain counts as one block.
+The proofs cover every call that returns, with any branch rules or with none. They don't rule out a
+call stopping with an internal error. The claims on the exports are in endings.stet. In the two lists
+of what's proved, a chain counts as one block.
+
+The proofs rely on a few small helpers that are only tested, such as those that say what counts as
+code, say how one word sounds, number the lines and set a byte order mark aside.
 
 **Proved about reading**
 - Comments, strings and other tokens start and stop where the language says. A line goes on just
   while it's continued, and is a header or an ending just if it should be. No byte is lost or added.
 - Branch rules are accepted just if they should be, and a header is a branch just if they say so.
 - In both forms, each line is put in just the blocks that hold it.
-- A file that splits into lines is accepted just if its indentation lines up and each branch may
-  continue the chain before it. In the named form, it's accepted just if each ending closes the
-  innermost block, each branch may continue the innermost, and no ending is missing. There,
-  indentation has no say.
-- If the endings don't match, `check`, `to_indented` and `outline` give the caller each block that's
-  left open and each ending that names no open block, in order, and nothing else. An ending that
-  names an outer block reports each one still open inside it, and so does a branch that continues one.
-  But if a branch has nothing to continue, they give just the first such branch. If an ending names
-  several blocks equally, as a bare `end` does, the choice among those is only tested.
-- An unknown ending's problem has the line of the open block that it sounds like, just if there is one.
+- Once each line can be read, an indented file is accepted just if its indentation lines up, it has no
+  ending, and each branch may continue the chain before it.
+- Once each line can be read, a named file is accepted just if each ending closes the innermost block,
+  each branch may continue the innermost, and no ending is missing. Indentation has no say.
+- If the endings don't match, `check`, `to_indented` and `outline` report each block that's left open
+  and each ending that names no open block, in order, and nothing else. That includes each block
+  that's still open when an ending names an outer one, or a branch continues an outer one. But if a
+  branch has nothing to continue, they report just the first such branch.
+- If an ending names no open block but sounds like one, its problem has that block's line. Otherwise
+  it has no such line.
+
+These reports go by the labels, so they may not name the block whose ending you forgot. If `except:`
+loses its ending, and a later `except (…):` ends in `end except`, the later block is the one reported.
 
 **Proved about writing**
 - `to_named` adds one ending just after each block's last line, and changes no other byte.
-- Each ending has its own block's label. That's the start of its header, and is neither the label nor
-  the whole header of a different header around it, so it names that block.
+- Each ending names its own block. Its label is the start of that block's header. It's never the label
+  or the whole header of a block around it, unless the two have the same header.
 - Each ending, read by itself, is one line with just its label's words. So nested blocks whose
   headers have different words get different endings.
 - Nested blocks whose headers sound different get labels that sound different.
 - A usual label that fits is written as it is. Any other is cut at the stopping place given above,
-  unless that would confuse it with a block around it or inside it. These claims are in src/labels.stet
-  and src/fitting.stet, and rely on Stet's Unicode library to count characters.
+  unless that would confuse it with a block around it or inside it. Its length and its stopping places
+  depend on its spaces, and it's only tested that those match the header's. Stet's Unicode library
+  counts the characters. These claims are in src/labels.stet and src/fitting.stet.
 - `to_indented` drops the endings, keeps their comments, and changes nothing else but indentation.
 - `outline` has each first header and each branch, with its chain's depth and the label that `to_named`
   would write. A branch has the line of its chain's first header.
@@ -199,13 +204,15 @@ check, and that the check compares all of those. It alone guarantees that the in
 **Only tested**
 - That a valid file always passes that check, and that an indented file comes back byte for byte.
 - That a file is refused for its brackets, its backslashes or a lone colon just when it should be.
-- Counting the lines, the wording of problems, and an outline's header text and last lines.
+- The wording of problems and the text that they quote, and an outline's header text and last lines.
+- Which block is reported when an ending names several equally, as a bare `end` does.
 - Which problem a refused indented file gets, if it has several, and which sentence bad rules get.
 - Which kind of difference an ending has from the header that it sounds like.
 - How short a usual label or a sentence is, and how short a label is when it's kept long to tell nested
   blocks apart.
-- The guesses at which ending was forgotten and where it belongs, and that following them mends the
-  file, with branches or without.
+- The guesses at which ending was forgotten and where it belongs, and that following them gets the
+  file accepted, with branches or without. A wrong guess can put lines in a block that you didn't mean,
+  so check the result.
 
 The tests use examples, generated programs whose trees are known, and a plain reader that shares no
 code with the library (tests/model.tests). That reader has to accept the same files, and find each
