@@ -85,3 +85,90 @@ Each follows README.md or NOTES.md, and each could hurt a user. The worst is fir
    the first open question in NOTES.md.
 7. **A named file that has lost its only ending passes,** if the form is guessed. `check` on
    examples/unended.txt says `No problems in the indented form.` README.md warns of this.
+
+## 2027-01-09, a second review, at 85020f2
+I looked where the first review didn't, and found one more small bug and seven more gaps. The code
+hasn't changed, so the first review's findings still stand. No call panicked, and no conversion lost
+text or changed a block tree. The examples are written as above.
+
+### What I tried
+All of it went through the released crate, from Rust.
+- Several lost or misspelled endings at once, in 491 real Python files, with their strings put in
+  double quotes and `end` renamed. In about 9,500 tries, the advice nearly always gave the program
+  back. I traced 28 failures, and all were gap 8. It always did in 650,000 generated, well-indented
+  files with short headers, no empty blocks, and up to three endings lost.
+- 2.8 million random runs of headers, branches and endings, with random indentation. Unless the report
+  was of a stray branch, following it always got the file accepted.
+- The last lines of 38,200 blocks in outlines, against Python's own parser. They agreed, apart from the
+  comments that a block keeps. README.md's way of moving a file over worked on all 491 files.
+- Use as in an editor: 90,000 rounds of calls, 15,000 short threads, 16 threads sharing one set of
+  rules, and small stacks. Memory didn't grow. A 32 KB stack was enough, and 16 KB got an error.
+- A named file cut short at each of its 6,754 characters. None passed with a block still open.
+- 9 MB of real code with all its endings lost, with no indentation, in Cyrillic or under the wrong
+  rules. Each took under a second. 92 MB took 7 s and 2.6 GB.
+- The kind of difference for each letter against its capital, alone and inside a longer name.
+
+### Bug: a difference in capitals is reported as another kind
+This happens with `ß`, and with about 120 rarer letters. It's small, since the right block is named
+and no wrong file is accepted. But it breaks rule 9 in NOTES.md, and sends a listener looking for a
+difference that isn't there.
+
+- **Input:** `check --named` on `if straße_nr:` / `x` / `end if STRASSE_nr`.
+  **Right answer:** `… but differs in capitals.` The punctuation is the same, and NOTES.md says that
+  `STRASSE` differs from `straße` in capitals. `end if STRASSE_NR` does get that answer.
+  **It said:** `Line 3: "end if STRASSE_nr" sounds like "if straße_nr", on line 1, but differs in capitals and punctuation.`
+  The same happens with `when "Größe in cm":` and `end when "GRÖSSE in cm"`.
+- **Input:** `check --named` on `if straße:` / `x` / `end if STRAẞE`, with the capital `ẞ`, U+1E9E.
+  **Right answer:** `… but differs in capitals.` Each letter is the capital of the header's.
+  **It said:** `… but differs in how its letters are typed.`
+
+### Gaps for the owner to decide
+These go on from the first review's numbers. The worst is first.
+
+8. **A cut label can blame sound blocks far from the mistake.** This is more of gap 1, and it
+   happened in real code. Take this file as `to-named` wrote it, less the two endings after line 3.
+
+       def a:
+           if self._datawritten:
+               x
+       def b:
+           if self._datawritten == self._datalength:
+               y
+           end if self._datawritten
+       end def b
+
+   It's told that lines 5 and 4 are still open, that `end def b` names no open block, and that `def a`
+   ends after line 7. Line 2 isn't reported. Following that puts `def b` inside the first `if`. With
+   the whole label on line 7, the reports are right. In one real file, the advice moved 541 lines.
+9. **A branch typed just after its block's ending joins the chain around it, with no warning.** With
+   `if=else`, this has no problems, and `to-indented` moves `else` to the margin. So `ship` runs when
+   the order isn't paid. README.md warns of this only for moving an old file over, but it's an easy
+   slip whenever an `else` is added. Should a branch that lines up with the ending before it be noted?
+
+       if paid:
+           if late:
+               remind
+           end if late
+           else:
+               ship
+       end if paid
+
+10. **A header that has lost its colon is blamed on its ending.** `if paid:` / `if late` / `remind` /
+    `end if late` / `ship` / `end if paid` gets only
+    `Line 4: "end if late" names no open block. The innermost is "if paid", on line 1.` A listener who
+    skips punctuation can't hear what's wrong with line 2. Removing the ending, as in rule 8, gets the
+    file accepted with `remind` no longer in a block of its own. Should the report name line 2?
+11. **`End` with a capital is a statement, though it sounds like an ending.** `check --named` on
+    `if a:` / `x` / `End if a` says that `if a` is still open, and that its ending belongs after line
+    2. Nothing mentions line 3, and following the advice leaves it in the program as code. If the
+    form is guessed, the file has no problems.
+12. **A backslash carries a line over blank lines and comments.** In `if paid:` / `ship \` / a blank
+    line / `# always` / `log`, with the last two at the margin, `log` is part of line 2. So `to-named`
+    writes `end if paid` after it. Neither README.md nor NOTES.md says that a backslash reaches so far.
+13. **Changing a file's line breaks can break a written ending.** In a CR LF file, the header
+    `when """a` / `b""":` gets `end when "a\r\nb"`. If git or an editor then changes the breaks to
+    LF, the file is refused, since that ending names no open block.
+14. **Joined Hindi consonants count as one character.** The ticket counts a letter with its accents as
+    one, and NOTES.md adds only flags and emoji. But `क्ष` counts as one too. So the header
+    `यदि ग्राहक_की_प्रतिक्रिया_संख्या स्वीकृत_प्रक्रिया_संख्या से_ज्यादा` is repeated whole, though it has 41
+    characters even without its vowel signs and other marks.
