@@ -240,3 +240,41 @@ test "a long ending is still read, and a problem still quotes a long header" {
     "Line 1: \"{header}\" is still open when the file ends. Its ending probably belongs after line 2.",
   ]
 }
+
+fn sentences(source: Str, form: Form, rules: BranchRules = no_rules) -> List<Text> {
+  check_with(source, form, rules).map(problem => problem.text())
+}
+
+const long_parse = "def parse(date_string, time_string, zone=None)"
+
+test "a label that's cut to fit doesn't hide another block's forgotten ending" {
+  (first, second) = ("def parse:\n    read\n", "{long_parse}:\n    read all\n")
+  expect to_named(first + second) == "{first}end def parse\n{second}end {long_parse}\n"
+  expect sentences("{first}{second}end {long_parse}\n", :named) == [
+    `Line 1: "def parse" is still open when the file ends. Its ending probably belongs after line 2.`,
+  ]
+
+  expect to_named(second) == "{second}end def parse\n"
+  expect check("{first}end def parse\n{second}end def parse\n", :named) == []
+}
+
+test "such a label goes on to its next stopping place, whichever block comes first" {
+  short = "if customer.outstanding_balance"
+  (other, long) = ("{short}:\n    remind\n", "{short} exceeds limit:\n    hold\n")
+  expect to_named(other + long) == "{other}end {short}\n{long}end {short} exceeds\n"
+  expect to_named(long + other) == "{long}end {short} exceeds\n{other}end {short}\n"
+  expect outline(other + long, :indented).map(block => block.label) == [short, "{short} exceeds"]
+}
+
+test "so two lost endings aren't blamed on the sound blocks that follow them" {
+  long = "if self._datawritten == self._datalength"
+  first = "def a:\n    if self._datawritten:\n        x\n"
+  second = "def b:\n    {long}:\n        y\n"
+  second_named = "{second}    end {long}\nend def b\n"
+  expect to_named(first + second)
+    == "{first}    end if self._datawritten\nend def a\n{second_named}"
+
+  still_open = "is still open when the file ends. Its ending probably belongs after line 3."
+  expect sentences(first + second_named, :named)
+    == ["Line 2: \"if self._datawritten\" {still_open}", "Line 1: \"def a\" {still_open}"]
+}
