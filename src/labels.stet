@@ -4,7 +4,7 @@ import ./fitting { fitted_size }
 import ./sounds { heard }
 import ./spelling { bracket_depth, is_spellable }
 import ./tree { Block }
-import ./words { Word, are_same, is_same, is_start_of, starts_with }
+import ./words { Word, are_same, bytes_of, is_same, is_start_of, starts_with }
 
 part proofs/labels
 
@@ -49,6 +49,12 @@ pub fn choose(blocks: [Block]) -> List<List<Word>> {
         and heard(blocks[outer].header) != heard(blocks[inner].header) {
       heard(result[outer]) != heard(result[inner])
     }
+  }
+
+  // A shortened label is never the whole header of any block, which would take that ending if it
+  // lost its own.
+  claim every at in 0..blocks.size {
+    result[at].size == blocks[at].header.size or not is_a_header(blocks, result[at])
   }
 
   // A label that fits stays as it is, whatever happens to the others.
@@ -279,6 +285,10 @@ pub spec fn are_rivals(blocks: [Block], outer: Int, inner: Int) -> Bool {
   0 <= outer < inner < blocks.size
     and (every at in outer + 1..inner + 1 { blocks[at].depth > blocks[outer].depth })
     and not is_same(blocks[outer].header, blocks[inner].header)
+}
+
+pub spec fn is_a_header(blocks: [Block], label: [Word]) -> Bool {
+  any block in blocks { bytes_of(block.header) == bytes_of(label) }
 }
 
 spec fn is_clashing(blocks: [Block], labels: [[Word]], at: Int) -> Bool {

@@ -64,6 +64,11 @@ fn expect_distinct_labels(endings: [model.Ending], long_headers: [List<Text>]) {
   for at, inner in endings {
     expect not inner.label.is_empty()
 
+    // No other chain in the file would take a shortened label for its whole header.
+    if inner.label != inner.inside.last() {
+      expect endings.all(other => other.inside.last() != inner.label)
+    }
+
     for level, header in inner.inside[..inner.inside.size - 1] {
       outer = endings[at..].first_where(ending => ending.inside.size == level + 1)
         else panic("each block has an ending")
