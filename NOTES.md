@@ -1,15 +1,5 @@
 # Notes
 
-## Open questions about the spec
-- **May an ending be longer than 40 characters, to keep nested blocks apart?** For now it may, since
-  rules 4, 5 and 10 outrank the cut. So `if self.network_address > other.network_address` is repeated
-  whole if `if self.network_address` is around it or inside it. So is
-  `while (next_record := reader.read_record())` if `while busy` is inside it, since `end while` would
-  close that block if its own ending were lost.
-- **Should a label that's cut to fit avoid the whole header of a block that it isn't nested with?** For
-  now it doesn't, since no rule below needs that. The price is that if an earlier `except:` loses its
-  ending, it takes a later block's `end except`, and the later block is the one that's reported.
-
 ## Rules that must always hold
 1. Converting never moves a line or a comment into another block, or a branch to another chain, and
    never adds or drops a block.
@@ -28,6 +18,7 @@
 10. A named file is accepted, under the branch rules that it was written with, whichever version of
     the library wrote its labels.
 11. A usual label that fits in 36 characters is written as it is.
+12. A label that's cut to fit is never another chain's whole header.
 
 ## Other rules that a user would notice
 - A line's first word can't be `end` unless it's an ending, so `end = 1` is refused. `end(x)` and
@@ -48,6 +39,11 @@
   of the inner header, or the inner label the outer header. If their headers sound different, they also
   clash if one's label would sound like the other's label or header. Each then uses only the stopping
   places after its first word that sounds different from each header that it's nested with.
+- An ending may run over 40 characters to keep blocks apart. So
+  `while (next_record := reader.read_record())` is repeated whole if `while busy` is inside it, since
+  `end while` would close that block if its own ending were lost.
+- Cuts that are whole headers are lengthened once clashes are settled, and no other label changes for
+  that. If one then clashes, it alone goes on, by the rule for clashes and past any more whole headers.
 - A label is measured as it's spelled, so a line break in a string counts as the two characters of
   `\n`. A flag or a joined emoji counts as one, like a letter with its accents.
 - A string sounds as a label spells it, so a line break in it is heard as the `n` of `\n`.

@@ -115,6 +115,11 @@ Telling nested blocks apart comes first. Where that cut would let one's ending b
 other's, the label is cut only where it already sounds different, or not at all, even if it then
 doesn't fit. NOTES.md says just when.
 
+Nor is a label cut to the whole header of another chain, anywhere in the file, since that chain would
+take the ending if it lost its own. The label goes on to its next stopping place that isn't such a
+header, or else is the whole usual label, even if it then doesn't fit. So in a file that also has
+`def _parse_datetime:`, the ending above repeats its whole header.
+
 An ending has to be typed as its header is. If it names no open block, but has a word to hear, the
 library looks for the innermost whose whole header sounds like the label, or else the innermost whose
 header starts with that sound. The ending still closes nothing, and its report says:

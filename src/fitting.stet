@@ -45,6 +45,18 @@ pub fn fitted_size(label: [Word], needed: Int) -> Size {
   kept else label.size
 }
 
+// Returns the stopping place that follows the one after `size` words, or else the label's size.
+pub fn next_size(label: [Word], size: Size) -> Size {
+  var brackets = 0
+  for at in size..label.size {
+    if at > size and brackets == 0 and may_stop(label[at - 1], label[at]) { return at }
+    if label[at].kind == :opening_bracket { brackets += 1 }
+    if label[at].kind == :closing_bracket { brackets -= 1 }
+  }
+
+  label.size
+}
+
 fn may_stop(last: Word, next: Word) -> Bool {
   last.kind is :name | :string | :closing_bracket
     and (needs_space(last, next) or next.text == "," or next.kind == :opening_bracket)

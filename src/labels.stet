@@ -15,7 +15,8 @@ const usual_label_before_bracket = 2
 
 // Returns a label for each block.
 pub fn choose(blocks: [Block]) -> List<List<Word>> {
-  spec uncut = usual_labels(blocks, needed_sizes(blocks, header_sounds(blocks)))
+  spec needs = needed_sizes(blocks, header_sounds(blocks))
+  spec uncut = usual_labels(blocks, needs, header_set(blocks))
   spec cut = cut_to_fit(uncut)
 
   // Each label is the start of its own header.
@@ -62,46 +63,44 @@ pub fn choose(blocks: [Block]) -> List<List<Word>> {
     if fitting.fits(uncut[at], uncut[at].size) { result[at] == uncut[at] }
   }
 
-  // Only a clash with a block around it or inside it keeps a label from being cut to fit.
+  // Only a clash with a block around it or inside it, or another block's header, keeps a label from
+  // being cut to fit.
   claim every at in 0..blocks.size {
-    is_clashing(blocks, cut, at) or fitting.is_right_cut(uncut[at], 0, result[at].size)
+    is_clashing(blocks, cut, at)
+      or is_a_header(blocks, cut[at])
+      or fitting.is_right_cut(uncut[at], 0, result[at].size)
   }
 
   all_sounds = header_sounds(blocks)
+  all_headers = header_set(blocks)
   needed = needed_sizes(blocks, all_sounds)
-  usual = usual_labels(blocks, needed)
+  usual = usual_labels(blocks, needed, all_headers)
   fitted = cut_to_fit(usual)
-  is_unchanged = every at in 0..blocks.size { fitted[at].size == usual[at].size }
-  if is_unchanged { return usual.map(label => copy label) }
+  if have_same_sizes(fitted, usual) { return usual.map(label => copy label) }
 
   // Telling nested blocks apart matters more than fitting the display.
   has_clash = find_clashes(blocks, all_sounds, fitted)
-  chosen = List.filled_by(blocks.size, at => {
-    copy if has_clash[at] { usual[at][..fitted_size(usual[at], needed[at])] } else { fitted[at] }
+  apart = List.filled_by(blocks.size, at => {
+    if has_clash[at] { usual[at][..fitted_size(usual[at], needed[at])] } else { fitted[at] }
   })
 
-  prove every at in 0..blocks.size { is_start_of(chosen[at], blocks[at].header) }
-  prove every a in 0..blocks.size, b in 0..blocks.size {
-    if has_clash[a] and (are_rivals(blocks, a, b) or are_rivals(blocks, b, a)) {
-      stands_apart(blocks, chosen[a], a, b)
-    }
-  } by {
-    needed_is_enough(blocks, needed, chosen[a], a, b)
-  }
+  // So does finding a lost ending. This comes second, so that it changes no other block's label.
+  moved = List.filled_by(blocks.size, at => past_headers(usual[at], apart[at].size, all_headers))
+  if have_same_sizes(moved, apart) { return apart.map(label => copy label) }
 
-  prove every outer in 0..blocks.size, inner in 0..blocks.size {
-    if are_rivals(blocks, outer, inner) {
-      are_told_apart(blocks[outer].header, chosen[outer], blocks[inner].header, chosen[inner])
+  // A label that has gone on may now sound like a block that it's nested with.
+  has_new_clash = find_clashes(blocks, all_sounds, moved)
+  List.filled_by(blocks.size, at => {
+    copy if has_new_clash[at] and moved[at].size != apart[at].size {
+      past_headers(usual[at], fitted_size(usual[at], needed[at]), all_headers)
+    } else {
+      moved[at]
     }
-  } by {
-    pair_is_told_apart(blocks, fitted, chosen[outer], outer, chosen[inner], inner)
-  }
-
-  chosen
+  })
 }
 
 // The labels that the blocks would have on a display of any width.
-fn usual_labels(blocks: [Block], needed: [Int]) -> List<[Word]> {
+fn usual_labels(blocks: [Block], needed: [Int], all_headers: Set<List<Text>>) -> List<[Word]> {
   from blocks
 
   proved require are_needed(blocks, needed)
@@ -128,7 +127,6 @@ fn usual_labels(blocks: [Block], needed: [Int]) -> List<[Word]> {
     }
   }
 
-  all_headers = Set.of(blocks.map(block => texts(block.header)))
   List.filled_by(blocks.size, at => {
     header = blocks[at].header
     header[..label_size(header, needed[at], all_headers)]
@@ -137,6 +135,27 @@ fn usual_labels(blocks: [Block], needed: [Int]) -> List<[Word]> {
 
 fn cut_to_fit(labels: [[Word]]) -> List<[Word]> {
   labels.map(label => label[..fitted_size(label, 0)])
+}
+
+// Cuts a label after `size` words. If that would leave a whole header, it goes on to the next
+// stopping place that wouldn't, or else isn't cut.
+fn past_headers(label: [Word], size: Size, all_headers: Set<List<Text>>) -> [Word] {
+  from label
+
+  var kept = size
+  while kept < label.size and all_headers.has(texts(label[..kept])) {
+    kept = fitting.next_size(label, kept)
+  }
+
+  label[..kept]
+}
+
+fn have_same_sizes(a: [[Word]], b: [[Word]]) -> Bool {
+  every at in 0..a.size { a[at].size == b[at].size }
+}
+
+fn header_set(blocks: [Block]) -> Set<List<Text>> {
+  Set.of(blocks.map(block => texts(block.header)))
 }
 
 fn header_sounds(blocks: [Block]) -> List<Text> {

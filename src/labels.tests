@@ -17,7 +17,8 @@ fn labels_of(source: Str) -> List<Text> {
 
 fn usual_labels_of(source: Str) -> List<Text> {
   blocks = blocks_of(source)
-  usual_labels(blocks, needed_sizes(blocks, header_sounds(blocks))).map(label => words.spell(label))
+  usual_labels(blocks, needed_sizes(blocks, header_sounds(blocks)), header_set(blocks))
+    .map(label => words.spell(label))
 }
 
 test "a short header is repeated whole" {
@@ -166,8 +167,29 @@ test "nested labels are cut to fit if they can still be told apart" {
 test "neighbors and equal headers don't stop a label from fitting" {
   short = "if self.network_address"
   expect labels_of("{above}:\n {above}:") == [short, short]
-  expect labels_of("{short}:\n{above}:\n{short} > other.broadcast_address:")
-    == [short, short, short]
+  expect labels_of("{above}:\n{short} > other.broadcast_address:") == [short, short]
+}
+
+test "a label that's cut to fit goes past each stopping place that's a whole header" {
+  (short, below) = ("if self.network_address", "if self.network_address > other.broadcast_address")
+  expect labels_of("{short}:\n{above}:\n{below}:") == [short, above, below]
+
+  (call, more) = ("f(first_measurement, last_measurement)", "(a b)")
+  expect labels_of("f:\n{call}{more}:") == ["f", call]
+  expect labels_of("f:\n{call}{more}:\na:\n {call}:") == ["f", call + more, "a", call]
+}
+
+test "only a chain's header with just those words makes it go on" {
+  short = "if self.network_address"
+  expect labels_of("{above}:\nif  self . network_address:")[0] == above
+  expect labels_of("{above}:\n{each("If self.network_address", "if self")}:")[0] == short
+}
+
+test "a label that goes on doesn't stop where it sounds like a block that it's nested with" {
+  (start, dashes) = ("if a", " -".repeat(16))
+  (outer, inner) = ("if a_b recalculate_all_outstanding_customer_balances", "{start}{dashes} b c d")
+  expect labels_of("{outer}:\n {inner}:") == ["if a_b", start]
+  expect labels_of("{outer}:\n {inner}:\n{start}:") == ["if a_b", "{start}{dashes} b c", start]
 }
 
 test "nested labels aren't cut to the same words or the same sound" {
@@ -224,6 +246,27 @@ fn plain_clash(outer: Plain, inner: Plain) -> Bool {
       or sound(inner.cut) == sound(outer.header))
 }
 
+// The blocks around this one or inside it that have another header.
+fn plain_rivals(blocks: [Block], plain: [Plain], at: Size) -> List<Size> {
+  var found = List<Size>()
+  for other in 0..blocks.size {
+    (outer, inner) = (min(at, other), max(at, other))
+    is_nested = blocks[outer + 1..inner + 1].all(block => block.depth > blocks[outer].depth)
+    if is_nested and plain[at].header != plain[other].header { found.push(other) }
+  }
+
+  found
+}
+
+// A label's stopping places. If it clashes, only those that sound different count.
+fn plain_places(blocks: [Block], plain: [Plain], at: Size) -> List<Text> {
+  rivals = plain_rivals(blocks, plain, at)
+  has_clash = rivals.any(other => plain_clash(plain[min(at, other)], plain[max(at, other)]))
+  model.stopping_places(plain[at].usual).filter(place => {
+    not (has_clash and rivals.any(other => sound(plain[other].header).starts_with(sound(place))))
+  })
+}
+
 test "labels are cut just as a plain version cuts them" (seed: Int) {
   source = samples.long_headers(seed)
   blocks = blocks_of(source)
@@ -233,18 +276,20 @@ test "labels are cut just as a plain version cuts them" (seed: Int) {
     Plain { header: words.spell(blocks[at].header), usual: usual[at], cut }
   })
 
+  headers = plain.map(block => model.words_in(block.header))
+  cuts = List.filled_by(blocks.size, at => model.fitted(usual[at], plain_places(blocks, plain, at)))
+  moved = List.filled_by(blocks.size, at => {
+    cut = model.past_headers(usual[at], cuts[at], model.stopping_places(usual[at]), headers)
+    Plain { ..plain[at], cut }
+  })
+
   for at, label in labels_of(source) {
-    var places = model.stopping_places(plain[at].usual), has_clash = false
-    for other in 0..blocks.size {
-      (outer, inner) = (min(at, other), max(at, other))
-      is_nested = blocks[outer + 1..inner + 1].all(block => block.depth > blocks[outer].depth)
-      if not is_nested or plain[at].header == plain[other].header { continue }
-
-      if plain_clash(plain[outer], plain[inner]) { has_clash = true }
-      places.retain(place => not sound(plain[other].header).starts_with(sound(place)))
-    }
-
-    expect label == if has_clash { model.fitted(plain[at].usual, places) } else { plain[at].cut }
+    expect label
+      == if moved[at].cut == cuts[at] {
+        cuts[at]
+      } else {
+        model.past_headers(usual[at], cuts[at], plain_places(blocks, moved, at), headers)
+      }
   }
 }
 

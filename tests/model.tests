@@ -173,6 +173,12 @@ pub fn fitted(label: Str, places: [Text]) -> Text {
   places.last_where(place => fits(place)) else places.first() else "{label}"
 }
 
+// A cut that's one of the headers goes on to the next of these places that isn't, if there is one.
+pub fn past_headers(label: Str, cut: Str, places: [Text], headers: [List<Text>]) -> Text {
+  places.first_where(place => place.size >= cut.size and not headers.has(words_in(place)))
+    else "{label}"
+}
+
 pub fn fits(label: Str) -> Bool { unicode.grapheme_count("end {label}") <= 40 }
 
 pub fn words_in(label: Str) -> List<Text> {
