@@ -183,18 +183,21 @@ code, say how one word sounds, number the lines and set a byte order mark aside.
 
 These reports go by the labels, so they may not name the block whose ending you forgot. If `except:`
 loses its ending, and a later `except (…):` ends in `end except`, the later block is the one reported.
+`to_named` doesn't write such a label, but you may have typed it, or an earlier version written it.
 
 **Proved about writing**
 - `to_named` adds one ending just after each block's last line, and changes no other byte.
 - Each ending names its own block. Its label is the start of that block's header. It's never the label
-  or the whole header of a block around it, unless the two have the same header.
+  of a block around it, or the whole header of any block in the file, unless the two have the same
+  header.
 - Each ending, read by itself, is one line with just its label's words. So nested blocks whose
   headers have different words get different endings.
 - Nested blocks whose headers sound different get labels that sound different.
 - A usual label that fits is written as it is. Any other is cut at the stopping place given above,
-  unless that would confuse it with a block around it or inside it. Its length and its stopping places
-  depend on its spaces, and it's only tested that those match the header's. Stet's Unicode library
-  counts the characters. These claims are in src/labels.stet and src/fitting.stet.
+  unless that would confuse it with a block around it or inside it, or leave another block's whole
+  header. Its length and its stopping places depend on its spaces, and it's only tested that those
+  match the header's. Stet's Unicode library counts the characters. These claims are in src/labels.stet
+  and src/fitting.stet.
 - `to_indented` drops the endings, keeps their comments, and changes nothing else but indentation.
 - `outline` has each first header and each branch, with its chain's depth and the label that `to_named`
   would write. A branch has the line of its chain's first header.
@@ -214,7 +217,7 @@ check, and that the check compares all of those. It alone guarantees that the in
 - Which problem a refused indented file gets, if it has several, and which sentence bad rules get.
 - Which kind of difference an ending has from the header that it sounds like.
 - How short a usual label or a sentence is, and how short a label is when it's kept long to tell nested
-  blocks apart.
+  blocks apart or to avoid a whole header.
 - The guesses at which ending was forgotten and where it belongs, and that following them gets the
   file accepted, with branches or without. A wrong guess can put lines in a block that you didn't mean,
   so check the result.

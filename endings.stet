@@ -49,6 +49,7 @@ export fn to_named(source: Str) -> Text fails Refusal {
       and result == mark + named.written(rows, chosen)
       and named.name_their_blocks(rows, chosen)
       and named.sound_apart(rows, chosen)
+      and named.avoid_other_headers(rows, chosen)
       and every label in chosen { spelling.is_spellable(label) }
   }
 
@@ -69,6 +70,7 @@ export fn to_named_with(source: Str, rules: BranchRules) -> Text fails Refusal {
       and result == mark + named.written(rows, chosen)
       and named.name_their_blocks(rows, chosen)
       and named.sound_apart(rows, chosen)
+      and named.avoid_other_headers(rows, chosen)
       and every label in chosen { spelling.is_spellable(label) }
   }
 

@@ -13,7 +13,7 @@ const longest_label = 36
 pub fn fitted_size(label: [Word], needed: Int) -> Size {
   claim min(1, label.size) <= result <= label.size
   claim is_right_cut(label, needed, result)
-  claim result == label.size or heard(label[..result]).size >= needed
+  claim result == label.size or may_cut(label, needed, result)
   claim if is_spellable(label) { is_spellable(label[..result]) } by {
     spelling.cut_is_spellable(label, result)
   }
@@ -47,8 +47,17 @@ pub fn fitted_size(label: [Word], needed: Int) -> Size {
 
 // Returns the stopping place that follows the one after `size` words, or else the label's size.
 pub fn next_size(label: [Word], size: Size) -> Size {
+  proved require size < label.size and bracket_depth(label[..size]) == 0
+
+  claim size < result <= label.size
+  claim result == label.size or may_cut(label, 0, result)
+  claim every place in size + 1..result { not may_cut(label, 0, place) }
+
   var brackets = 0
   for at in size..label.size {
+    invariant brackets == bracket_depth(label[..at])
+    invariant every place in size + 1..at { not may_cut(label, 0, place) }
+
     if at > size and brackets == 0 and may_stop(label[at - 1], label[at]) { return at }
     if label[at].kind == :opening_bracket { brackets += 1 }
     if label[at].kind == :closing_bracket { brackets -= 1 }
@@ -83,7 +92,7 @@ spec fn is_best_before(label: [Word], needed: Int, size: Int, end: Int) -> Bool 
 }
 
 // Is there a stopping place after `size` words, which keeps `needed` bytes of the sound?
-spec fn may_cut(label: [Word], needed: Int, size: Int) -> Bool {
+pub spec fn may_cut(label: [Word], needed: Int, size: Int) -> Bool {
   0 < size < label.size
     and label[size - 1].kind is :name | :string | :closing_bracket
     and bracket_depth(label[..size]) == 0

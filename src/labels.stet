@@ -1,6 +1,6 @@
 // Chooses how much of its header each block's ending repeats.
 
-import ./fitting { fitted_size }
+import ./fitting { fitted_size, may_cut }
 import ./sounds { heard }
 import ./spelling { bracket_depth, is_spellable }
 import ./tree { Block }
@@ -78,25 +78,109 @@ pub fn choose(blocks: [Block]) -> List<List<Word>> {
   fitted = cut_to_fit(usual)
   if have_same_sizes(fitted, usual) { return usual.map(label => copy label) }
 
-  // Telling nested blocks apart matters more than fitting the display.
-  has_clash = find_clashes(blocks, all_sounds, fitted)
+  // Telling blocks apart matters more than fitting the display. Whole headers are avoided last, so
+  // that avoiding one changes no other block's label.
+  apart = avoid_clashes(blocks, all_sounds, needed, usual, fitted)
+  final = avoid_headers(blocks, all_sounds, needed, usual, apart, all_headers)
+  proof cuts_are_labels(blocks, needed, usual, final)
+  final.map(label => copy label)
+}
+
+// Where two cuts would confuse nested blocks, both labels keep enough to sound different.
+fn avoid_clashes(
+  blocks: [Block],
+  all_sounds: [Text],
+  needed: [Int],
+  usual: [[Word]],
+  cut: [[Word]],
+) -> List<[Word]> {
+  proved require are_sounds_of(all_sounds, blocks) and say_enough(blocks, needed, usual)
+  proved require are_cuts_of(cut, usual)
+
+  claim are_cuts_of(result, usual) and have_no_clash(blocks, result)
+  claim every at, label in result {
+    if is_clashing(blocks, cut, at) {
+      fitting.is_right_cut(usual[at], needed[at], label.size)
+    } else {
+      label == cut[at]
+    }
+  }
+
+  has_clash = find_clashes(blocks, all_sounds, cut)
   apart = List.filled_by(blocks.size, at => {
-    if has_clash[at] { usual[at][..fitted_size(usual[at], needed[at])] } else { fitted[at] }
+    if has_clash[at] { usual[at][..fitted_size(usual[at], needed[at])] } else { cut[at] }
   })
 
-  // So does finding a lost ending. This comes second, so that it changes no other block's label.
-  moved = List.filled_by(blocks.size, at => past_headers(usual[at], apart[at].size, all_headers))
-  if have_same_sizes(moved, apart) { return apart.map(label => copy label) }
+  prove are_cuts_of(apart, usual)
+  prove every at, label in apart {
+    if has_clash[at] { is_long_enough(blocks, needed, label, at) }
+  }
+
+  prove every outer in 0..blocks.size, inner in 0..blocks.size {
+    not clash(blocks, apart, outer, inner)
+  } by {
+    if are_rivals(blocks, outer, inner) {
+      pair_is_told_apart(blocks, needed, cut, apart[outer], outer, apart[inner], inner)
+    }
+  }
+
+  apart
+}
+
+// Lengthens each cut that's a whole header, and leaves the others as they are.
+fn avoid_headers(
+  blocks: [Block],
+  all_sounds: [Text],
+  needed: [Int],
+  usual: [[Word]],
+  cut: [[Word]],
+  all_headers: Set<List<Text>>,
+) -> List<[Word]> {
+  proved require are_sounds_of(all_sounds, blocks) and say_enough(blocks, needed, usual)
+  proved require are_cuts_of(cut, usual) and have_no_clash(blocks, cut)
+
+  claim are_cuts_of(result, usual) and have_no_clash(blocks, result)
+  claim every at, label in result {
+    label.size == usual[at].size or not is_among(all_headers, label)
+  }
+
+  claim every at, label in result {
+    label == cut[at] or (cut[at].size < usual[at].size and is_among(all_headers, cut[at]))
+  }
+
+  moved = List.filled_by(blocks.size, at => past_headers(usual[at], cut[at].size, all_headers))
+  if have_same_sizes(moved, cut) { return copy cut }
 
   // A label that has gone on may now sound like a block that it's nested with.
-  has_new_clash = find_clashes(blocks, all_sounds, moved)
-  List.filled_by(blocks.size, at => {
-    copy if has_new_clash[at] and moved[at].size != apart[at].size {
+  has_clash = find_clashes(blocks, all_sounds, moved)
+  apart = List.filled_by(blocks.size, at => {
+    if has_clash[at] and moved[at].size != cut[at].size {
       past_headers(usual[at], fitted_size(usual[at], needed[at]), all_headers)
     } else {
       moved[at]
     }
   })
+
+  prove are_cuts_of(apart, usual)
+  prove every at, label in apart {
+    if has_clash[at] and moved[at].size != cut[at].size {
+      is_long_enough(blocks, needed, label, at)
+    }
+  } by {
+    sounds.start_is_heard_first(usual[at][..fitted_size(usual[at], needed[at])], label)
+  }
+
+  prove every outer in 0..blocks.size, inner in 0..blocks.size {
+    not clash(blocks, apart, outer, inner)
+  } by {
+    if clash(blocks, moved, outer, inner) {
+      pair_is_told_apart(blocks, needed, cut, apart[outer], outer, apart[inner], inner)
+    } else if are_rivals(blocks, outer, inner) {
+      pair_is_told_apart(blocks, needed, moved, apart[outer], outer, apart[inner], inner)
+    }
+  }
+
+  apart
 }
 
 // The labels that the blocks would have on a display of any width.
@@ -113,6 +197,11 @@ fn usual_labels(blocks: [Block], needed: [Int], all_headers: Set<List<Text>>) ->
 
   claim every at, label in result {
     if is_spellable(blocks[at].header) { is_spellable(label) }
+  }
+
+  claim say_enough(blocks, needed, result)
+  claim every at, label in result {
+    label.size == blocks[at].header.size or not is_among(all_headers, label)
   }
 
   // A label goes on through a word that sounds different from each header around it or inside it,
@@ -142,8 +231,22 @@ fn cut_to_fit(labels: [[Word]]) -> List<[Word]> {
 fn past_headers(label: [Word], size: Size, all_headers: Set<List<Text>>) -> [Word] {
   from label
 
+  proved require size == label.size or may_cut(label, 0, size)
+
+  claim size <= result.size <= label.size and result == label[..result.size]
+  claim result.size == label.size
+    or (may_cut(label, 0, result.size) and not is_among(all_headers, result))
+  claim every place in size..result.size {
+    if may_cut(label, 0, place) { is_among(all_headers, label[..place]) }
+  }
+
   var kept = size
   while kept < label.size and all_headers.has(texts(label[..kept])) {
+    invariant size <= kept and (kept == label.size or may_cut(label, 0, kept))
+    invariant every place in size..kept {
+      if may_cut(label, 0, place) { is_among(all_headers, label[..place]) }
+    }
+
     kept = fitting.next_size(label, kept)
   }
 
@@ -155,6 +258,8 @@ fn have_same_sizes(a: [[Word]], b: [[Word]]) -> Bool {
 }
 
 fn header_set(blocks: [Block]) -> Set<List<Text>> {
+  claim are_headers_of(result, blocks)
+
   Set.of(blocks.map(block => texts(block.header)))
 }
 
@@ -222,6 +327,7 @@ fn would_confuse(outer: Draft, inner: Draft) -> Bool {
 fn label_size(header: [Word], needed: Int, all_headers: Set<List<Text>>) -> Size {
   claim min(1, header.size) <= result <= header.size
   claim result == header.size or heard(header[..result]).size >= needed
+  claim result == header.size or not is_among(all_headers, header[..result])
   claim if is_spellable(header) { is_spellable(header[..result]) } by {
     spelling.cut_is_spellable(header, result)
   }
@@ -306,7 +412,7 @@ pub spec fn are_rivals(blocks: [Block], outer: Int, inner: Int) -> Bool {
     and not is_same(blocks[outer].header, blocks[inner].header)
 }
 
-pub spec fn is_a_header(blocks: [Block], label: [Word]) -> Bool {
+spec fn is_a_header(blocks: [Block], label: [Word]) -> Bool {
   any block in blocks { bytes_of(block.header) == bytes_of(label) }
 }
 

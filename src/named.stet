@@ -64,10 +64,12 @@ pub fn write(rows: [Row]) -> Text {
   claim result == written(rows, labels.choose(tree.blocks(rows)))
   claim name_their_blocks(rows, labels.choose(tree.blocks(rows)))
   claim sound_apart(rows, labels.choose(tree.blocks(rows)))
+  claim avoid_other_headers(rows, labels.choose(tree.blocks(rows)))
 
   chosen = labels.choose(tree.blocks(rows))
   proof labels_name_their_blocks(rows, tree.blocks(rows), chosen)
   proof labels_sound_apart(rows, tree.blocks(rows), chosen)
+  proof labels_avoid_other_headers(rows, tree.blocks(rows), chosen)
   line_break = if rows.size > 1 { rows[1].line.line_break } else { "\n" }
 
   var text = "", headers_written = 0
@@ -224,6 +226,17 @@ pub spec fn sound_apart(rows: [Row], chosen: [List<Word>]) -> Bool {
         and rows[inner].line.kind == :header
         and sound_of(said_by(rows[outer].line)) != sound_of(said_by(rows[inner].line)) {
       heard(label_of(rows, chosen, outer)) != heard(label_of(rows, chosen, inner))
+    }
+  }
+}
+
+// Is a label the whole header of a block, anywhere in the file, only if its own header is the same?
+pub spec fn avoid_other_headers(rows: [Row], chosen: [List<Word>]) -> Bool {
+  every own in 0..rows.size, other in 0..rows.size {
+    if rows[own].line.kind == :header
+        and rows[other].line.kind == :header
+        and said_by(rows[own].line) != said_by(rows[other].line) {
+      bytes_of(label_of(rows, chosen, own)) != said_by(rows[other].line)
     }
   }
 }

@@ -57,24 +57,85 @@ spec fn are_told_apart(
     and (heard(outer_header) == heard(inner_header) or heard(outer) != heard(inner))
 }
 
-// Each label either stands apart, or is a cut that doesn't clash with the other's.
+// Each label either says all that's needed, or is a cut that doesn't clash with the other's.
 proof fn pair_is_told_apart(
   blocks: [Block],
+  needed: [Int],
   cut: [[Word]],
   outer_label: [Word],
   outer: Int,
   inner_label: [Word],
   inner: Int,
 ) {
-  require are_rivals(blocks, outer, inner), cut.size == blocks.size
+  require are_needed(blocks, needed), are_rivals(blocks, outer, inner), cut.size == blocks.size
   require is_start_of(outer_label, blocks[outer].header),
     is_start_of(inner_label, blocks[inner].header)
-  require stands_apart(blocks, outer_label, outer, inner)
+  require is_long_enough(blocks, needed, outer_label, outer)
     or (outer_label == cut[outer] and not clash(blocks, cut, outer, inner))
-  require stands_apart(blocks, inner_label, inner, outer)
+  require is_long_enough(blocks, needed, inner_label, inner)
     or (inner_label == cut[inner] and not clash(blocks, cut, outer, inner))
 
-  claim are_told_apart(blocks[outer].header, outer_label, blocks[inner].header, inner_label)
+  claim not are_confusable(blocks[outer].header, outer_label, blocks[inner].header, inner_label)
+
+  if is_long_enough(blocks, needed, outer_label, outer) {
+    needed_is_enough(blocks, needed, outer_label, outer, inner)
+  }
+
+  if is_long_enough(blocks, needed, inner_label, inner) {
+    needed_is_enough(blocks, needed, inner_label, inner, outer)
+  }
 
   sounds.start_is_heard_first(outer_label, blocks[outer].header)
+  sounds.start_is_heard_first(inner_label, blocks[inner].header)
+}
+
+// Cuts of the usual labels that don't clash can be spelled, and tell nested blocks apart.
+proof fn cuts_are_labels(blocks: [Block], needed: [Int], usual: [[Word]], cuts: [[Word]]) {
+  require say_enough(blocks, needed, usual), are_cuts_of(cuts, usual), have_no_clash(blocks, cuts)
+
+  claim every at, cut in cuts { is_start_of(cut, blocks[at].header) }
+  claim every at, cut in cuts {
+    if is_spellable(usual[at]) { is_spellable(cut) }
+  } by {
+    spelling.cut_is_spellable(usual[at], cut.size)
+  }
+
+  claim every outer in 0..blocks.size, inner in 0..blocks.size {
+    if are_rivals(blocks, outer, inner) {
+      are_told_apart(blocks[outer].header, cuts[outer], blocks[inner].header, cuts[inner])
+    }
+  } by {
+    prove not clash(blocks, cuts, outer, inner)
+  }
+}
+
+spec fn is_among(all_headers: Set<List<Text>>, label: [Word]) -> Bool {
+  all_headers.has(label.map(word => word.text))
+}
+
+spec fn are_headers_of(all_headers: Set<List<Text>>, blocks: [Block]) -> Bool {
+  every label: List<Word> { is_among(all_headers, label) == is_a_header(blocks, label) }
+}
+
+spec fn have_no_clash(blocks: [Block], labels: [[Word]]) -> Bool {
+  every outer in 0..blocks.size, inner in 0..blocks.size { not clash(blocks, labels, outer, inner) }
+}
+
+// Is each label a start of its header, with as much of the sound as is needed?
+spec fn say_enough(blocks: [Block], needed: [Int], labels: [[Word]]) -> Bool {
+  are_needed(blocks, needed) and labels.size == blocks.size and every at, label in labels {
+    is_start_of(label, blocks[at].header) and is_long_enough(blocks, needed, label, at)
+  }
+}
+
+spec fn is_long_enough(blocks: [Block], needed: [Int], label: [Word], at: Int) -> Bool {
+  0 <= at < min(blocks.size, needed.size)
+    and (label.size == blocks[at].header.size or heard(label).size >= needed[at])
+}
+
+// Is each one its usual label, whole or up to a stopping place?
+spec fn are_cuts_of(cuts: [[Word]], usual: [[Word]]) -> Bool {
+  cuts.size == usual.size and every at, cut in cuts {
+    (cut.size == usual[at].size or may_cut(usual[at], 0, cut.size)) and cut == usual[at][..cut.size]
+  }
 }

@@ -172,3 +172,20 @@ proof fn labels_sound_apart(rows: [Row], blocks: [tree.Block], chosen: [List<Wor
     nested_rows_are_rivals(rows, blocks, outer, inner)
   }
 }
+
+proof fn labels_avoid_other_headers(rows: [Row], blocks: [tree.Block], chosen: [List<Word>]) {
+  require tree.are_blocks_of(blocks, rows), chosen == labels.choose(blocks)
+  claim avoid_other_headers(rows, chosen)
+
+  prove every own in 0..rows.size, other in 0..rows.size {
+    if rows[own].line.kind == :header
+        and rows[other].line.kind == :header
+        and said_by(rows[own].line) != said_by(rows[other].line) {
+      bytes_of(label_of(rows, chosen, own)) != said_by(rows[other].line)
+    }
+  } by {
+    header_has_a_block(rows, own)
+    header_has_a_block(rows, other)
+    words.compare_by_bytes(chosen[block_number(rows, own)], blocks[block_number(rows, own)].header)
+  }
+}
