@@ -278,3 +278,34 @@ test "so two lost endings aren't blamed on the sound blocks that follow them" {
   expect sentences(first + second_named, :named)
     == ["Line 2: \"if self._datawritten\" {still_open}", "Line 1: \"def a\" {still_open}"]
 }
+
+// Each call refuses the source with just this sentence, in either form.
+fn expect_unreadable(source: Str, rules: BranchRules, sentence: Str) {
+  for form in Form.all {
+    expect sentences(source, form, rules) == [sentence]
+    expect ("{outline_with(source, form, rules).size} blocks" catch e { e.text() }) == sentence
+  }
+
+  expect (to_named_with(source, rules) catch e { e.text() }) == sentence
+  expect (to_indented_with(source, rules) catch e { e.text() }) == sentence
+}
+
+test "a branch that has lost its colon is refused" {
+  branch = each("else", "elif rows[1:]")
+  source = "if paid:\n    ship\n{branch}\n    wait\n"
+  sentence = "Line 3: \"{branch}\" starts with a branch word, but has no colon."
+  expect_unreadable(source + each("end if paid\n", ""), usual_rules(), sentence)
+  expect check("{source}end if paid\n", :named) == []
+}
+
+test "it's reported alone, even after a mismatch, and is quoted on one line" {
+  expect_unreadable(
+    "end a\n  except:\nelif (a,  # b:\n  \":\")\nelse",
+    usual_rules(),
+    `Line 3: "elif (a, ":")" starts with a branch word, but has no colon.`,
+  )
+}
+
+test "a statement may start with a branch word if it has a colon" {
+  expect check_with("if paid: ship\nelse: wait\nelsewhere\n", each(Form.all), usual_rules()) == []
+}
