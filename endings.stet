@@ -11,6 +11,7 @@ import ./src/lines { Line }
 import ./src/named
 import ./src/nesting { is_well_matched }
 import ./src/problems { Problem, Refusal }
+import ./src/slips { is_slip }
 import ./src/spelling
 import ./src/tokens { Token }
 import ./src/tree { Row }
@@ -284,10 +285,12 @@ fn split_byte_order_mark(source: Str) -> (Str, Str) {
   if source.strip_prefix(mark) is some(rest) { (mark, rest) } else { ("", source) }
 }
 
-// The source's logical lines, or none if it has a problem such as an unclosed string or bracket.
+// The source's logical lines, or none if one can't be read, as with an unclosed string or a slip.
 spec fn lines_of(source: Str, rules: BranchRules) -> List<Line>? {
   (_, program) = split_byte_order_mark(source)
-  if tokens.split(program) returns all_tokens and lines.group(all_tokens) returns all_lines {
+  if tokens.split(program) returns all_tokens
+      and lines.group(all_tokens) returns all_lines
+      and not all_lines.any(line => is_slip(line, rules)) {
     branches.marked(all_lines, rules)
   } else {
     none

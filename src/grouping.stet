@@ -76,6 +76,16 @@ pub spec fn first_word_of(line: Line) -> [u8] {
   line.tokens[first].text
 }
 
+// Does its code have a colon outside brackets? One in a string or a comment is only part of a token.
+pub spec fn has_colon(line: [Token]) -> Bool {
+  any at, token in line { token.text == ":" and bracket_depth(line[..at]) == 0 }
+}
+
+pub spec fn bracket_depth(line: [Token]) -> Int {
+  line.count(token => token.kind == :opening_bracket)
+    - line.count(token => token.kind == :closing_bracket)
+}
+
 // Do the rules let the branch continue the chain that this header starts?
 pub spec fn may_continue(branch: Line, header: Line) -> Bool {
   any word in branch.opening_words { word == first_word_of(header) }

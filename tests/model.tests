@@ -19,7 +19,7 @@ pub fn read_indented(source: Str, rules: [(Text, Text)] = []) -> Program? {
   lines = (try split_lines(source)).filter(line => not line.parts.is_empty())
   var program = Program {}
   for at, line in lines {
-    if line.is_ending { return none }
+    if line.is_ending or line.is_slip(rules) { return none }
 
     if line.is_branch(rules)
         and not line.may_continue(lines[try chain_of(lines, at, rules)].header(), rules) {
@@ -51,6 +51,8 @@ pub fn read_indented(source: Str, rules: [(Text, Text)] = []) -> Program? {
 pub fn read_named(source: Str, rules: [(Text, Text)] = []) -> Program? {
   var program = Program {}, open = List<List<Text>>(), blocks = List<List<Text>>()
   for line in try split_lines(source) {
+    if line.is_slip(rules) { return none }
+
     if line.is_branch(rules) {
       first = try open.last()
       if not line.may_continue(first, rules) { return none }
@@ -156,9 +158,7 @@ pub fn stopping_places(label: Str) -> List<Text> {
   var places = List<Text>(), start = ""
   for part in split_parts(label) else panic("it has no unclosed string") {
     start.add(part)
-    said = words_in(start)
-    is_outside =
-      said.count(word => word is "(" | "[" | "\{") == said.count(word => word is ")" | "]" | "\}")
+    is_outside = is_outside_brackets(words_in(start))
     is_whole_thing = is_in_name(part.char_list()[0]) or part[0] is '"' | ')' | ']' | '}'
     goes_on = label.get(start.size) is some(' ' | ',' | '(' | '[' | '{')
     if is_outside and is_whole_thing and goes_on { places.push(start) }
@@ -268,6 +268,19 @@ fn Line.is_header(self) -> Bool { not @is_ending and @words().last() == ":" }
 
 fn Line.is_branch(self, rules: [(Text, Text)]) -> Bool {
   rules.any(rule => @is_header() and rule.1 == @words()[0])
+}
+
+fn Line.is_slip(self, rules: [(Text, Text)]) -> Bool {
+  rules.any(rule => @words().first() == rule.1) and not @has_colon()
+}
+
+fn Line.has_colon(self) -> Bool {
+  said = @words()
+  any at, word in said { word == ":" and is_outside_brackets(said[..at]) }
+}
+
+fn is_outside_brackets(said: [Text]) -> Bool {
+  said.count(word => word is "(" | "[" | "\{") == said.count(word => word is ")" | "]" | "\}")
 }
 
 fn Line.may_continue(self, first_header: [Text], rules: [(Text, Text)]) -> Bool {

@@ -319,6 +319,38 @@ test "so is every chain with three more short lines" {
   }
 }
 
+// What may follow a line's first word. Only some of the colons are the line's own.
+const tails: List<Text> = [
+  ":",
+  " :",
+  " a",
+  ".b",
+  " = 1",
+  "[1:]",
+  "(\n:\n)",
+  " \{(a): b\}",
+  " \":\"",
+  " \"\"\"\n:\"\"\"",
+  " \\ # c:\n d",
+]
+
+// Puts a drawn line that starts with one of these words in each place of a small program.
+fn expect_any_line_converted_or_refused(first_words: [Text], seed: Int) {
+  var rng = random.new(seed), line = copy first_words[rng.below(first_words.size)]
+  for _ in 0..rng.below(4) { line.add(tails[rng.below(tails.size)]) }
+  if rng.chance(0.3) { line.add(" # e:") }
+
+  for ending in ["", "\nend", "\nend\nend"] {
+    for source in ["{line}\nif a:", "if a:\n  {line}\n  x", "if a:\n  x\n{line}"] {
+      for pairs in languages { expect_converted_or_refused(source + ending, pairs) }
+    }
+  }
+}
+
+test "so is a line that starts with a branch word, wherever its colons are" (seed: Int) {
+  expect_any_line_converted_or_refused(["else", "elif", "\\\n except", "Else", "elsewhere"], seed)
+}
+
 const indents: List<Text> = ["", " ", "  ", "\t", " \t"]
 
 // Labels here fit several headers, and comments stand next to endings at every indentation.
