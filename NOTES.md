@@ -16,9 +16,10 @@
 9. When an unknown ending sounds as if it names an open block, I'm told which block, and what kind of
    difference to look for.
 10. A named file is accepted, under the branch rules that it was written with, whichever version of
-    the library wrote its labels.
+    the library wrote its labels. Only rule 13 can refuse one that an earlier version accepted.
 11. A usual label that fits in 36 characters is written as it is.
 12. A label that's cut to fit is never another chain's whole header.
+13. A file with a colonless branch is never converted.
 
 ## Other rules that a user would notice
 - A line's first word can't be `end` unless it's an ending, so `end = 1` is refused. `end(x)` and

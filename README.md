@@ -140,6 +140,9 @@ branch word.
   blank lines and comments between.
 - In the named form, it continues the innermost open chain that it may, whatever the indentation,
   and reports each chain that's still open inside that one.
+- A line whose first word is a branch word is refused if it has no colon outside brackets and strings,
+  since a lost colon can't be heard. So under `if=else`, statements such as `else`, `else = 1` and
+  `else(x)` can't be written, in either form. `else: wait` is still a statement.
 - A chain has one ending, after its last branch. For labels, endings and problems it counts as one
   block, with its first header. So `end else` names nothing.
 - A comment between a block and the next branch is inside that block, even at the margin.
@@ -169,6 +172,7 @@ code, say how one word sounds, number the lines and set a byte order mark aside.
 - Comments, strings and other tokens start and stop where the language says. A line goes on just
   while it's continued, and is a header or an ending just if it should be. No byte is lost or added.
 - Branch rules are accepted just if they should be, and a header is a branch just if they say so.
+- A line that starts with a branch word can't be read if it has no colon outside brackets and strings.
 - In both forms, each line is put in just the blocks that hold it.
 - Once each line can be read, an indented file is accepted just if its indentation lines up, it has no
   ending, and each branch may continue the chain before it.

@@ -261,6 +261,7 @@ fn read_rows(all_tokens: [Token], form: Form, rules: BranchRules) -> List<Row> {
   claim if succeeds and lexicon.are_tokens(all_tokens, "") { tree.are_sound(result) }
 
   grouped = lines.group(all_tokens)
+  slips.check(grouped, rules)
   spec unmarked = grouped
   prove every line in unmarked {
     if lexicon.are_tokens(all_tokens, "") { spelling.is_sound(line) }

@@ -76,7 +76,8 @@ pub spec fn first_word_of(line: Line) -> [u8] {
   line.tokens[first].text
 }
 
-// Does its code have a colon outside brackets? One in a string or a comment is only part of a token.
+// Does its code have a colon outside brackets? One in a string or a comment is only part of a
+// token.
 pub spec fn has_colon(line: [Token]) -> Bool {
   any at, token in line { token.text == ":" and bracket_depth(line[..at]) == 0 }
 }

@@ -76,6 +76,22 @@ pub fn Line.first_word(self) -> Str {
   @tokens.first_where(token => token.is_code())?.text else ""
 }
 
+// Does its code have a colon outside brackets and strings?
+pub fn Line.has_colon(self) -> Bool {
+  claim result == grouping.has_colon(@tokens)
+
+  var brackets = 0
+  for at, token in @tokens {
+    invariant brackets == grouping.bracket_depth(@tokens[..at])
+
+    if token.text == ":" and brackets == 0 { return true }
+    if token.kind == :opening_bracket { brackets += 1 }
+    if token.kind == :closing_bracket { brackets -= 1 }
+  }
+
+  false
+}
+
 // May this branch continue the chain that the header starts?
 pub fn Line.may_continue(self, header: Line) -> Bool {
   claim result == grouping.may_continue(self, header)

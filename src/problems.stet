@@ -40,6 +40,9 @@ pub type ProblemKind =
   | unknown_ending(UnknownEnding)
   // This branch has no block to continue. The text is its header.
   | stray_branch(Text)
+  // The line starts with a branch word, and has no colon outside brackets and strings. The text is
+  // its code.
+  | colonless_branch(Text)
 
 // A header without its colon, or an ending, spelled on one line. A long one is cut, and ends in
 // "…".
@@ -137,6 +140,7 @@ fn explain(kind: ProblemKind) -> Text {
       none => "\"{shorten(ending)}\" has no open block to close."
     }
     :stray_branch(header) => "\"{shorten(header)}\" has no block to continue."
+    :colonless_branch(code) => "\"{shorten(code)}\" starts with a branch word, but has no colon."
   }
 }
 

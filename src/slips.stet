@@ -1,8 +1,27 @@
-// Lines that sound like a branch, but would be read as other code.
+// Refuses the lines that sound like a branch, but would be read as other code.
 
 import ./branches { BranchRules }
 import ./grouping
 import ./lines { Line }
+import ./problems { refusal }
+import ./words
+
+// Reports the first one alone.
+pub fn check(all_lines: [Line], rules: BranchRules) {
+  claim succeeds == not all_lines.any(line => is_slip(line, rules))
+  claim if fails refused {
+    refused.problems is [problem]
+      and problem.line == all_lines.first_where(line => is_slip(line, rules))?.number
+  }
+
+  for line in all_lines {
+    if not rules.opening_words(line.first_word()).is_empty() and not line.has_colon() {
+      fail refusal(line.number, :colonless_branch(words.spell(words.of_tokens(line.tokens))))
+    }
+  }
+}
+
+// The rest is for claims.
 
 // Does it start with a branch word, and have no colon outside brackets and strings?
 pub spec fn is_slip(line: Line, rules: BranchRules) -> Bool {

@@ -55,7 +55,8 @@ pub fn starts_with(header: [Word], label: [Word]) -> Bool {
 
 pub fn are_same(a: [Word], b: [Word]) -> Bool { a.size == b.size and starts_with(a, b) }
 
-fn of_tokens(line: [Token]) -> List<Word> {
+// Returns all the words of a line.
+pub fn of_tokens(line: [Token]) -> List<Word> {
   claim bytes_of(result) == said_in(line)
   claim if make_words(line) {
     are_words(result) and open_brackets(as_tokens(result)) == open_brackets(line)
