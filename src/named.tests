@@ -281,3 +281,46 @@ test "an ending for a branch is unknown, and leaves its chain open" {
     `Line 1: "if a" is still open when the file ends. Its ending probably belongs after line 4.`,
   ]
 }
+
+fn late_order(outer: Str, ending: Str) -> Text {
+  "{outer}:\n    if late\n        remind\n    {ending}\n    ship\nend {outer}"
+}
+
+test "an unknown ending names the statement that was probably its header" {
+  expect complaints(late_order("if paid", "end if late"))
+    == [`Line 4: "end if late" names no open block. Line 2 says "if late", but has no colon.`]
+}
+
+test "it doesn't if no statement starts with its label, or if it sounds like an open block" {
+  expect complaints(late_order("if paid", "end if lost"))
+    == [`Line 4: "end if lost" names no open block. The innermost is "if paid", on line 1.`]
+  expect complaints(late_order("if Late", "end if late"))
+    == [`Line 4: "end if late" sounds like "if Late", on line 1, but differs in capitals.`]
+}
+
+test "that statement may be outside all blocks, but the ending needs a label" {
+  header = "for each cell in the visible columns of row"
+  expect complaints("{header}\n    say cell\nend for each cell") == [
+    "Line 3: \"end for each cell\" names no open block. Line 1 says \"{header}\", but has no colon.",
+  ]
+
+  expect complaints("{header}\n    say cell\nend") == [`Line 3: "end" has no open block to close.`]
+}
+
+test "it may be before a branch, which was probably its own" {
+  expect complaints(
+    "if paid:\n  if late\n    remind\n  else:\n    ship\n  end if late\nend if paid"
+  ) == [`Line 6: "end if late" names no open block. Line 2 says "if late", but has no colon.`]
+}
+
+test "it's quoted on one line, and is cut if it's long" {
+  expect complaints("x\nf(a:  # b\n  c) {"word ".repeat(100)}\nend f") == [
+    "Line 4: \"end f\" names no open block. "
+      + "Line 2 says \"f(a: c) {"word ".repeat(13)}word…\", but has no colon.",
+  ]
+}
+
+test "it's in the block that the indentation shows to be open" {
+  expect complaints("b 1\na:\n  b 2\n  a:\n    b 3\nend a\nend b")[1]
+    == `Line 7: "end b" names no open block. Line 1 says "b 1", but has no colon.`
+}
