@@ -85,14 +85,25 @@ pub fn read_named(source: Str, rules: [(Text, Text)] = []) -> Program? {
   if open.is_empty() { program } else { none }
 }
 
-// An ending that names no open block, and the one that it sounds like, if any.
-pub data Unknown { line: Int, sounds_like: (Int, Text)? }
+// An ending that names no open block. It has the line of the block that it sounds like, or else of
+// the statement that may have been its header, if there is one.
+pub data Unknown { line: Int, sounds_like: (Int, Text)? = none, lost_colon: Int? = none }
 
-// The source has no indentation, which might suggest another reading, and no continued lines.
-pub fn unknown_endings(source: Str) -> List<Unknown> {
+// The source has no indentation, which might suggest another reading, and no continued lines. Each
+// branch has a chain to continue.
+pub fn unknown_endings(source: Str, rules: [(Text, Text)] = []) -> List<Unknown> {
   var found = List<Unknown>(), open = List<(Int, List<Text>)>()
+  var colonless = List<(Int, List<Text>, Int?)>()  // Each has the line of the header around it.
   for at, line in split_lines(source) else panic("it has no unclosed string or bracket") {
-    if line.is_header() { open.push((at + 1, line.header())) }
+    if line.is_branch(rules) {
+      level = open.find_last_where(block => line.may_continue(block.1, rules)) else panic("stray")
+      open.truncate(level + 1)
+    } else if line.is_header() {
+      open.push((at + 1, line.header()))
+    } else if not line.is_ending and not line.has_colon() {
+      colonless.push((at + 1, line.words(), open.last()?.0))
+    }
+
     if not line.is_ending { continue }
 
     label = copy line.words()[1..]
@@ -105,7 +116,11 @@ pub fn unknown_endings(source: Str) -> List<Unknown> {
         sounds_like: (open[level].0, difference(label, open[level].1)),
       })
     } else {
-      found.push(Unknown { line: at + 1, sounds_like: none })
+      statement = colonless.last_where(((_, said, around)) => {
+        label != [] and said.starts_with(label) and around == open.last()?.0
+      })
+
+      found.push(Unknown { line: at + 1, lost_colon: statement?.0 })
     }
   }
 

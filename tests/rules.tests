@@ -473,3 +473,30 @@ test "an unknown ending is told which block it sounds like, and how it differs" 
     }
   }
 }
+
+test "an unknown ending is told of the latest statement that could be its header" (seed: Int) {
+  starts = ["if a", "if a b", "if A", "if a_b", "c", "c[1:]", "c \":\"", "c: d", "-"]
+  var rng = random.new(seed)
+  for _ in 0..20 {
+    var source = ""
+    for _ in 0..16 {
+      said = starts[rng.below(starts.size)]
+      choices: List<Text> = [said, said, "{said}:", "end {said}", "end {said}", "end", "else:"]
+      longer = "{source}{choices[rng.below(choices.size)]}\n"
+      if model.first_stray_branch(longer, shared_pairs) is none { source = longer }
+    }
+
+    problems = check_with(source, :named, rules_of(shared_pairs))
+      .filter(problem => problem.kind is :unknown_ending(_))
+    expected = model.unknown_endings(source, shared_pairs)
+    expect problems.map(problem => Int(problem.line)) == expected.map(unknown => unknown.line)
+
+    for at, unknown in expected {
+      sentence = problems[at].text()
+      expect sentence.ends_with("but has no colon.") == (unknown.lost_colon is not none)
+      if unknown.lost_colon is some(line) {
+        expect sentence.contains("Line {line} says \"{source.lines()[line - 1]}\"")
+      }
+    }
+  }
+}
