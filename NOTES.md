@@ -74,10 +74,12 @@
 - A chain's lost ending is guessed to come before one of its branches only if that branch and those
   after it are further left than its first header, and may continue the chain just around it. Otherwise
   the guess comes after the branch, whatever the indentation suggests, so that rule 8 holds.
-- A sentence quotes at most 80 characters of a header or an ending, and so does a `Quote`. A problem
-  still has the whole of its own header or ending.
+- A sentence quotes at most 80 characters of a line's code, and so does a `Quote`. A problem still has
+  the whole of its own line's.
 - An ending that names no open block closes nothing. So a misspelled one gets two reports: one for
   itself, and one for the block that's left open.
+- The search for a header that has lost its colon covers all of the innermost chain's blocks so far,
+  since a branch between the two may have been that header's own. Several endings may name one line.
 - An ending differs from a header in the first of these that's enough to set aside for it to fit:
   capitals, punctuation, or both. Failing those, it's in how its letters are typed. Spacing inside a
   string counts as punctuation. `STRASSE` differs from `straße` in capitals, and `strasse` in typing.

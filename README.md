@@ -128,6 +128,16 @@ header starts with that sound. The ending still closes nothing, and its report s
 
 The editor gets that header, its line and the kind of difference in `UnknownEnding.sounds_like`.
 
+If an unknown ending has a label and sounds like no open block, its header may have lost its colon. So
+the library looks at the earlier statements directly in the innermost open block, or outside all blocks
+if none is open. It takes the latest that starts with the label's words, and has no colon outside
+brackets and strings:
+
+    Line 4: "end if late" names no open block. Line 2 says "if late", but has no colon.
+
+The editor gets that statement and its line in `UnknownEnding.lost_colon`. It's a guess, since an
+ordinary statement can start with those words. The ending still closes nothing.
+
 ## Branches
 A **branch rule** pairs an opening word with a branch word, such as `if` and `else`. A word may be in
 several pairs. Each must be one name other than `end`, and none may be both an opening word and a
@@ -219,6 +229,7 @@ check, and that the check compares all of those. It alone guarantees that the in
 - The wording of problems and the text that they quote, and an outline's header text and last lines.
 - Which block is reported when an ending names several equally, as a bare `end` does.
 - Which problem a refused indented file gets, if it has several, and which sentence bad rules get.
+- Which statement an unknown ending is told of, as a header that may have lost its colon.
 - Which kind of difference an ending has from the header that it sounds like.
 - How short a usual label or a sentence is, and how short a label is when it's kept long to tell nested
   blocks apart or to avoid a whole header.

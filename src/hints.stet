@@ -41,7 +41,7 @@ pub fn looks_over(all_lines: [Line], header: Size, outdent: Size?, ending: Size)
 pub fn guess_last_lines(all_lines: [Line], mismatches: [Mismatch]) -> Map<Mismatch, Size> {
   claim are_in_range(all_lines, result)
 
-  unpaired = Map.of(mismatches, mismatch => (mismatch.position(), mismatch))
+  unpaired = matching.by_position(mismatches)
   chains = find_chains(all_lines, unpaired)
   var guesses = Map<Mismatch, Size>()
   var around = List<Extent>()  // The chains around this one once they're mended, outermost first.
@@ -81,21 +81,16 @@ fn Chains.branches_of(self, header: Size) -> [Size] {
 }
 
 fn find_chains(all_lines: [Line], unpaired: Map<Size, Mismatch>) -> Chains {
-  var chains = Chains {}, open = List<Size>()
+  owners = matching.find_owners(all_lines, unpaired)
+  var chains = Chains {}
   for at, line in all_lines {
-    if line.kind == :header { open.push(at) }
     if line.kind is not :branch | :ending or unpaired.has(at) { continue }
 
-    while open.last() is some(inner) and unpaired.get(inner) == :left_open(inner, at) {
-      _ = open.pop()
-    }
-
-    header = open.last() else panic("it continued or closed a block")
+    header = owners[at] else panic("it continued or closed a block")
     if line.kind == :branch {
       chains.branches.get_or_insert(header, []).push(at)
     } else {
       chains.endings[header] = at
-      _ = open.pop()
     }
   }
 

@@ -2,6 +2,7 @@
 
 import ./accounts { is_told_by, tells }
 import ./branches
+import ./colons
 import ./differences
 import ./hints
 import ./labels
@@ -35,11 +36,14 @@ pub fn read_rows(take all_lines: List<Line>) -> List<Row> {
   if not mismatches.is_empty() {
     guesses = hints.guess_last_lines(all_lines, mismatches)
     unheard = differences.find(all_lines, mismatches)
+    lost_colons = colons.find_lost(all_lines, mismatches)
 
     // Many reports can quote one long line, so each line is spelled just once for that.
     quotes = all_lines.map(line => problems.shorten(spell_line(line)))
     fail Refusal {
-      problems: mismatches.map(mismatch => describe(all_lines, mismatch, guesses, unheard, quotes)),
+      problems: mismatches.map(mismatch => {
+        describe(all_lines, mismatch, guesses, unheard, lost_colons, quotes)
+      }),
     }
   }
 
@@ -122,6 +126,7 @@ fn describe(
   mismatch: Mismatch,
   guesses: Map<Mismatch, Size>,
   unheard: Map<Mismatch, Difference>,
+  lost_colons: Map<Mismatch, Quote>,
   quotes: [Text],
 ) -> Problem {
   proved require hints.are_in_range(all_lines, guesses)
@@ -150,6 +155,7 @@ fn describe(
           difference: unheard.get(mismatch)
             else panic("each one that sounds alike has a difference"),
         }),
+        lost_colon: lost_colons.get(mismatch),
       }
 
       Problem { line: all_lines[ending].number, kind: :unknown_ending(unknown) }

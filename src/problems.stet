@@ -44,8 +44,8 @@ pub type ProblemKind =
   // its code.
   | colonless_branch(Text)
 
-// A header without its colon, or an ending, spelled on one line. A long one is cut, and ends in
-// "…".
+// A header without its colon, an ending or a statement, spelled on one line. A long one is cut, and
+// ends in "…".
 pub data Quote { line: Size, text: Text }
 
 // A block whose ending was probably forgotten. A chain counts as one, with its first header.
@@ -66,6 +66,8 @@ pub data UnknownEnding {
   innermost: Quote?,
   // The open block that it sounds as if it names, if there is one.
   sounds_like: SoundAlike?,
+  // Otherwise, a guess at a statement that was meant to be its header, but has no colon.
+  lost_colon: Quote?,
 }
 
 // A header that an ending would fit, if it weren't for a difference that can't be heard.
@@ -134,7 +136,10 @@ fn explain(kind: ProblemKind) -> Text {
     :unknown_ending(UnknownEnding { ending, sounds_like: some(alike), .. }) =>
       "\"{shorten(ending)}\" sounds like \"{alike.header.text}\", on line {alike.header.line}, "
         + "but differs in {in_words(alike.difference)}."
-    :unknown_ending(UnknownEnding { ending, innermost, sounds_like: none }) => match innermost {
+    :unknown_ending(UnknownEnding { ending, lost_colon: some(statement), .. }) =>
+      "\"{shorten(ending)}\" names no open block. "
+        + "Line {statement.line} says \"{statement.text}\", but has no colon."
+    :unknown_ending(UnknownEnding { ending, innermost, .. }) => match innermost {
       some(header) => "\"{shorten(ending)}\" names no open block. "
         + "The innermost is \"{header.text}\", on line {header.line}."
       none => "\"{shorten(ending)}\" has no open block to close."

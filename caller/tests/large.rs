@@ -68,6 +68,27 @@ fn a_file_with_every_ending_misspelled_reports_each_twice() {
     assert_eq!(check(&source, Form::Named).unwrap().len(), 4_000);
 }
 
+#[test]
+fn many_endings_can_each_name_a_statement_far_before_them() {
+    let count = 100_000;
+    let lines = |start: &str| (0..count).map(|n| format!("{start} {n}\n")).collect::<String>();
+    let problems = check(&(lines("if row") + &lines("end if row")), Form::Named).unwrap();
+    assert_eq!(problems.len(), count);
+    for (n, problem) in problems.iter().enumerate() {
+        assert!(problem.to_string().contains(&format!("Line {} says \"if row {n}\"", n + 1)));
+    }
+}
+
+#[test]
+fn many_endings_can_name_one_long_statement() {
+    let source = format!("{}\n{}", "word ".repeat(100_000), "end word\n".repeat(20_000));
+    let problems = check(&source, Form::Named).unwrap();
+    assert_eq!(problems.len(), 20_000);
+    for sentence in problems.iter().map(|problem| problem.to_string()) {
+        assert!(sentence.len() < 200 && sentence.ends_with("but has no colon."));
+    }
+}
+
 fn if_and_else() -> BranchRules {
     BranchRules::new(&[BranchRule { opening: "if".into(), branch: "else".into() }]).unwrap()
 }

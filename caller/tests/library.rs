@@ -45,6 +45,17 @@ fn an_editor_can_go_to_the_header_that_an_ending_sounds_like() {
 }
 
 #[test]
+fn an_editor_can_go_to_the_header_that_has_lost_its_colon() {
+    let problems = check("if paid:\nif late\nend if late\nend if paid", Form::Named).unwrap();
+    let ProblemKind::UnknownEnding(unknown) = &problems[0].kind else {
+        panic!("{}", problems[0]);
+    };
+    let statement = unknown.lost_colon.as_ref().unwrap();
+    assert_eq!((problems[0].line, statement.line, statement.text.as_str()), (3, 2, "if late"));
+    assert_eq!(unknown.innermost.as_ref().unwrap().line, 1);
+}
+
+#[test]
 fn an_editor_can_give_its_branch_rules() {
     let rule = |branch: &str| BranchRule { opening: "if".into(), branch: branch.into() };
     let rules = BranchRules::new(&[rule("else")]).unwrap();

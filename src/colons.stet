@@ -1,0 +1,65 @@
+// Guesses which statement an unknown ending was meant to close, if that has lost its colon.
+
+import ./lines { Line }
+import ./matching { Mismatch }
+import ./problems { Quote }
+import ./words
+
+// For each unknown ending that sounds like no open block, finds the latest statement before it that
+// starts with its label, has no colon, and is directly in the same chain.
+pub fn find_lost(all_lines: [Line], mismatches: [Mismatch]) -> Map<Mismatch, Quote> {
+  var labels = Labels {}, wanted = Map<Size, (Mismatch, Start)>()
+  for mismatch in mismatches {
+    :unknown_ending(ending, innermost, none) = mismatch else continue
+    wanted[ending] = (mismatch, labels.add(innermost, all_lines[ending]))
+  }
+
+  var found = Map<Mismatch, Quote>()
+  if wanted.is_empty() { return found }
+
+  owners = matching.find_owners(all_lines, matching.by_position(mismatches))
+  var latest = Map<Start, Size>()
+  var quotes = Map<Size, Quote>()  // Many endings can name one long statement.
+  for at, line in all_lines {
+    if line.kind == :statement and not line.has_colon() {
+      for start in labels.starts_of(owners[at], line) { latest[start] = at }
+    }
+
+    (mismatch, label) = wanted.get(at) else continue
+    statement = latest.get(label) else continue
+    found[mismatch] = quotes.get_or_insert_by(statement, () => quote(all_lines[statement]))
+  }
+
+  found
+}
+
+fn quote(statement: Line) -> Quote {
+  text = problems.shorten(words.spell(words.of_tokens(statement.tokens)))
+  Quote { line: statement.number, text }
+}
+
+// The first words of a label in one chain. With no words, it's just the chain, or none outside all.
+type Start = chain(Size?) | words(id: Size)
+
+// The labels as a tree of their words, so that a statement is read once and not for each ending.
+type Labels { next: Map<(Start, Text), Start> = Map() }
+
+fn Labels.add(edit self, chain: Size?, ending: Line) -> Start {
+  var start = Start.chain(chain)
+  for word in words.of_line(ending) {
+    start = @next.get_or_insert((start, word.text), :words(@next.size))
+  }
+
+  start
+}
+
+// Lists the starts of labels that a statement begins with. Each has at least one word.
+fn Labels.starts_of(self, chain: Size?, statement: Line) -> List<Start> {
+  var found = List<Start>(), start = Start.chain(chain)
+  for word in words.of_tokens(statement.tokens) {
+    start = @next.get((start, word.text)) else break
+    found.push(start)
+  }
+
+  found
+}
