@@ -309,3 +309,31 @@ test "it's reported alone, even after a mismatch, and is quoted on one line" {
 test "a statement may start with a branch word if it has a colon" {
   expect check_with("if paid: ship\nelse: wait\nelsewhere\n", each(Form.all), usual_rules()) == []
 }
+
+test "an ending with a capital in its `end` is refused, and no form is guessed" {
+  line = each("End if a", "END", "END = 1", "eNd if a:")
+  source = "if a:\n    x\n{line}\n"
+  sentence = "Line 3: \"{line}\" sounds like an ending, but \"end\" must be in small letters."
+  expect_unreadable(source, rules_of(each([], usual_pairs, [("if", "END")])), sentence)
+  expect (guess_form(source).name catch e { e.text() }) == sentence
+}
+
+test "a word like `End` is ordinary code wherever `end` would be" {
+  source = "End(x)\nEnd.x\nEnding soon\nsay \"End if a\"  # End if a\n"
+  expect check(source, each(Form.all)) == [] and guess_form(source) == :indented
+  expect to_named("End:\n    x\n") == "End:\n    x\nend End\n"
+}
+
+test "of such an ending and a colonless branch, the first is reported" {
+  expect_unreadable(
+    "if a:\nelse\nEnd",
+    usual_rules(),
+    `Line 2: "else" starts with a branch word, but has no colon.`,
+  )
+
+  expect_unreadable(
+    "if a:\nEnd\nelse",
+    usual_rules(),
+    `Line 2: "End" sounds like an ending, but "end" must be in small letters.`,
+  )
+}
