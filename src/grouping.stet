@@ -71,6 +71,13 @@ pub spec fn kind_of(line: [Token]) -> LineKind {
   if line[last].text == ":" { :header } else { :statement }
 }
 
+// Would it be an ending if its first word, which has a capital, were in small letters?
+pub spec fn has_capital_end(line: [Token]) -> Bool {
+  first = line.find_where(token => token.is_code()) else return false
+  is_apart = not (line.get(first + 1) is some(next) and next.is_code())
+  is_apart and line[first].text is "End" | "eNd" | "enD" | "ENd" | "EnD" | "eND" | "END"
+}
+
 pub spec fn first_word_of(line: Line) -> [u8] {
   first = line.tokens.find_where(token => token.is_code()) else return []
   line.tokens[first].text

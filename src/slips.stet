@@ -23,7 +23,8 @@ pub fn check(all_lines: [Line], rules: BranchRules) {
 
 // The rest is for claims.
 
-// Does it start with a branch word, and have no colon outside brackets and strings?
+// Is it an ending with a capital in its `end`, or a branch with no colon outside brackets and strings?
 pub spec fn is_slip(line: Line, rules: BranchRules) -> Bool {
-  not rules.opening_words(line.first_word()).is_empty() and not grouping.has_colon(line.tokens)
+  grouping.has_capital_end(line.tokens)
+    or (not rules.opening_words(line.first_word()).is_empty() and not grouping.has_colon(line.tokens))
 }

@@ -339,7 +339,11 @@ fn split_lines(source: Str) -> List<Line>? {
       if needs_break { return none }
       needs_code = false
       stands_apart = not is_word(parts.get(at + 1) else " ")
-      if part == "end" and stands_apart and not line.has_code() { line.is_ending = true }
+      if stands_apart and not line.has_code() and unicode.lower(part) == "end" {
+        if part != "end" { return none }
+        line.is_ending = true
+      }
+
       if part is "(" | "[" | "\{" { brackets.add(part) }
       if part is ")" | "]" | "\}" and "{try brackets.pop()}{part}" is not "()" | "[]" | "\{\}" {
         return none

@@ -351,6 +351,23 @@ test "so is a line that starts with a branch word, wherever its colons are" (see
   expect_any_line_converted_or_refused(["else", "elif", "\\\n except", "Else", "elsewhere"], seed)
 }
 
+test "so is a line that starts with `end` in any capitals, whatever follows" (seed: Int) {
+  first_words: List<Text> = [
+    "end",
+    "End",
+    "eNd",
+    "enD",
+    "ENd",
+    "EnD",
+    "eND",
+    "END",
+    "\\\n End",
+    "Ends",
+    "\u{C9}nd",
+  ]
+  expect_any_line_converted_or_refused(first_words, seed)
+}
+
 const indents: List<Text> = ["", " ", "  ", "\t", " \t"]
 
 // Labels here fit several headers, and comments stand next to endings at every indentation.
