@@ -19,7 +19,7 @@
     the library wrote its labels. Only rule 13 can refuse one that an earlier version accepted.
 11. A usual label that fits in 36 characters is written as it is.
 12. A label that's cut to fit is never another chain's whole header.
-13. A file with a colonless branch is never converted.
+13. A file with a colonless branch or a capital in its `end` is never converted.
 
 ## Other rules that a user would notice
 - A line's first word can't be `end` unless it's an ending, so `end = 1` is refused. `end(x)` and
@@ -65,6 +65,9 @@
 - Every mismatched ending is reported, in the order found, with inner blocks first. Any other
   problem stops the reading, and is reported alone. Of several unclosed brackets, that's the innermost.
   That includes a branch with nothing to continue, so rules 5 and 9 wait until it's mended.
+- A colonless branch and a capital in `end` are looked for once strings, brackets, backslashes and lone
+  colons are in order, and before anything else. The first line with either is reported, and one with
+  both, as under `if=End`, for its capital.
 - Indentation never decides whether the named form is accepted, and never overrules a label. Once a
   file is refused, indentation helps to choose among blocks that an ending names, and to guess where
   a missing ending belongs. With no such hint, the guess is the last code before the outer ending or

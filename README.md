@@ -92,6 +92,8 @@ ten to thirty, depending on the machine.
 - In the **named form**, an **ending** closes each block, and indentation is free. An ending is the
   word `end` and then a **label**: the header, its first words, or nothing. It closes the innermost
   block whose whole header is the label, or else the innermost whose header starts with it.
+- A line that would be an ending if its first word were in small letters is refused, in either form.
+  So `End`, `END = 1` and a header such as `End of day:` can't be written. `End(x)` and `End.x` can.
 
 The **sound** of a header or a label is its run of words, once every ASCII punctuation mark counts as
 a space. That includes symbols, brackets, quotes and underscores, also within strings. Capitals,
@@ -183,6 +185,7 @@ code, say how one word sounds, number the lines and set a byte order mark aside.
   while it's continued, and is a header or an ending just if it should be. No byte is lost or added.
 - Branch rules are accepted just if they should be, and a header is a branch just if they say so.
 - A line that starts with a branch word can't be read if it has no colon outside brackets and strings.
+  Nor can one that would be an ending but for a capital in its `end`. No call converts such a file.
 - In both forms, each line is put in just the blocks that hold it.
 - Once each line can be read, an indented file is accepted just if its indentation lines up, it has no
   ending, and each branch may continue the chain before it.

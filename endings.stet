@@ -226,7 +226,10 @@ export fn guess_form(source: Str) -> Form fails Refusal {
   }
 
   (_, program) = split_byte_order_mark(source)
-  has_ending = lines.group(tokens.split(program)).any(line => line.kind == :ending)
+  all_tokens = tokens.split(program)
+  grouped = lines.group(all_tokens)
+  slips.check(grouped, no_rules)
+  has_ending = grouped.any(line => line.kind == :ending)
   if has_ending { :named } else { :indented }
 }
 

@@ -34,8 +34,7 @@ pub fn find_lost(all_lines: [Line], mismatches: [Mismatch]) -> Map<Mismatch, Quo
 }
 
 fn quote(statement: Line) -> Quote {
-  text = problems.shorten(words.spell(words.of_tokens(statement.tokens)))
-  Quote { line: statement.number, text }
+  Quote { line: statement.number, text: problems.shorten(words.spell_code(statement)) }
 }
 
 // The first words of a label in one chain. With no words, it's just the chain, or none outside all.

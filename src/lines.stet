@@ -76,6 +76,15 @@ pub fn Line.first_word(self) -> Str {
   @tokens.first_where(token => token.is_code())?.text else ""
 }
 
+// Would it be an ending if its first word, which has a capital, were in small letters?
+pub fn Line.has_capital_end(self) -> Bool {
+  claim result == grouping.has_capital_end(@tokens)
+
+  first = @tokens.find_where(token => token.is_code()) else return false
+  word = @tokens[first].text
+  word.equals_no_case_ascii(ending_word) and word != ending_word and stands_apart(@tokens, first)
+}
+
 // Does its code have a colon outside brackets and strings?
 pub fn Line.has_colon(self) -> Bool {
   claim result == grouping.has_colon(@tokens)
@@ -174,14 +183,15 @@ fn classify(line: [Token], number: Size) -> LineKind {
     else return if line.is_empty() { :blank } else { :comment }
   last = line.find_last_where(token => token.is_code()) else panic("the line has code")
 
-  // `end` has to stand apart, so `end(x)` and `end.x` are ordinary code.
-  if line[first].text == ending_word and (first == last or not line[first + 1].is_code()) {
-    return :ending
-  }
-
+  if line[first].text == ending_word and stands_apart(line, first) { return :ending }
   if line[last].text != ":" { return :statement }
   if first == last { fail refusal(number, :empty_header) }
   :header
+}
+
+// `end` has to stand apart from what follows it, so `end(x)` and `end.x` are ordinary code.
+fn stands_apart(line: [Token], at: Size) -> Bool {
+  not (line.get(at + 1) is some(next) and next.is_code())
 }
 
 // The rest is for claims.

@@ -43,6 +43,8 @@ pub type ProblemKind =
   // The line starts with a branch word, and has no colon outside brackets and strings. The text is
   // its code.
   | colonless_branch(Text)
+  // The line would be an ending if its first word were in small letters. The text is its code.
+  | capital_end(Text)
 
 // A header without its colon, an ending or a statement, spelled on one line. A long one is cut, and
 // ends in "…".
@@ -146,6 +148,8 @@ fn explain(kind: ProblemKind) -> Text {
     }
     :stray_branch(header) => "\"{shorten(header)}\" has no block to continue."
     :colonless_branch(code) => "\"{shorten(code)}\" starts with a branch word, but has no colon."
+    :capital_end(code) =>
+      "\"{shorten(code)}\" sounds like an ending, but \"end\" must be in small letters."
   }
 }
 

@@ -48,6 +48,9 @@ pub fn spell(words: [Word]) -> Text {
   text
 }
 
+// Writes all of a line's code on one line.
+pub fn spell_code(line: Line) -> Text { spell(of_tokens(line.tokens)) }
+
 // Do the header's words begin with all of the label's?
 pub fn starts_with(header: [Word], label: [Word]) -> Bool {
   label.size <= header.size and every at in 0..label.size { header[at].text == label[at].text }

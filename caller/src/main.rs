@@ -71,7 +71,11 @@ fn read_rule(text: &str) -> Result<BranchRule, String> {
 }
 
 fn given_or_guessed(form: Option<Form>, source: &str) -> Result<Form, stet::Error<Refusal>> {
-    form.map_or_else(|| endings::guess_form(source), Ok)
+    match form.map_or_else(|| endings::guess_form(source), Ok) {
+        // Both forms refuse such a file, and under the branch rules its first problem may be another.
+        Err(stet::Error::Failed(_)) => Ok(Form::Indented),
+        found => found,
+    }
 }
 
 fn check(source: &str, form: Form, rules: &BranchRules) -> Answer {

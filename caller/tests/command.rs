@@ -145,6 +145,22 @@ fn all_four_commands_take_branch_rules() {
 }
 
 #[test]
+fn every_command_refuses_a_slip_with_the_same_sentence() {
+    let path = concat!(env!("CARGO_TARGET_TMPDIR"), "/slip.txt");
+    let capital =
+        "Line 3: \"End if a\" sounds like an ending, but \"end\" must be in small letters.\n";
+    let colonless = "Line 3: \"else\" starts with a branch word, but has no colon.\n";
+    for (rest, report) in
+        [("End if a", capital), ("else\nend", colonless), ("else\nEnd", colonless)]
+    {
+        fs::write(path, format!("if a:\n    x\n{rest}\n")).unwrap();
+        for command in ["to-named", "to-indented", "check", "outline"] {
+            assert_eq!(run_with_rules(command, path), (1, String::new(), report.into()));
+        }
+    }
+}
+
+#[test]
 fn the_form_may_come_before_or_after_the_rules() {
     let report = "Line 1: \"if order is paid\" is still open when the file ends. \
         Its ending probably belongs after line 6.\n";
