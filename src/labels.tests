@@ -59,6 +59,11 @@ test "a label doesn't stop at a difference of case" {
   expect labels_of("a b c d e f:\n A b c d e f:") == ["a b c d e f", "A b c d e f"]
 }
 
+test "nor at a Turkish capital" {
+  expect labels_of("for each Işık in the north room:\n for each ışık in the south room:\n  x")
+    == ["for each Işık in the north", "for each ışık in the south"]
+}
+
 test "a label doesn't stop at how an accent was typed, or at an invisible mark" {
   expect labels_of("for each caf\u{E9} in the old town:\n for each cafe\u{301} on the new map:")
     == ["for each caf\u{E9} in", "for each cafe\u{301} on"]

@@ -324,3 +324,10 @@ test "it's in the block that the indentation shows to be open" {
   expect complaints("b 1\na:\n  b 2\n  a:\n    b 3\nend a\nend b")[1]
     == `Line 7: "end b" names no open block. Line 1 says "b 1", but has no colon.`
 }
+
+test "a Turkish word in capitals is said to differ in those" {
+  expect complaints("if ışık:\n    x\nend if IŞIK") == [
+    `Line 3: "end if IŞIK" sounds like "if ışık", on line 1, but differs in capitals.`,
+    `Line 1: "if ışık" is still open when the file ends. Its ending probably belongs after line 2.`,
+  ]
+}
