@@ -101,6 +101,7 @@ const spellings: List<List<Text>> = [
   ["caf\u{E9}", "cafe\u{301}", "CAF\u{C9}", "cafe\u{34F}\u{301}"],
   ["file", "FILE", "\u{FB01}le"],
   ["stra\u{DF}e", "STRASSE"],
+  ["ışık", "IŞIK", "işik", "İŞİK", "I\u{307}şık"],
   ["\u{D55C}", "\u{1112}\u{1161}\u{11AB}"],
   ["\"\u{2764}\"", "\"\u{2764}\u{FE0F}\""],
   ["x y", "x_y", "x, y", "x.y", "x < y", "x(y)", "_x y!", "x\u{FF0C}y", `"x  y"`, `x "" y`],

@@ -203,7 +203,15 @@ pub fn words_in(label: Str) -> List<Text> {
 // The words that are heard in a header or a label.
 pub fn sound(words: [Text]) -> List<Text> {
   visible = words.join(" ").chars.filter(char => not is_mark(char)).map(char => "{char}").join("")
-  split_at_punctuation(unicode.name_key(unicode.nfkc(visible)))
+
+  // An i has one sound with its dot or without, whatever other accents it has.
+  var undotted = "", letter: Char = ' '
+  for char in unicode.nfkd(visible).replace("\u{131}", "i").chars {
+    if unicode.category(char) != :nonspacing_mark { letter = char }
+    if not (char == '\u{307}' and letter is 'i' | 'I') { undotted.push_char(char) }
+  }
+
+  split_at_punctuation(unicode.name_key(undotted))
 }
 
 fn split_at_punctuation(text: Str) -> List<Text> {
