@@ -1,5 +1,11 @@
 # Notes
 
+## Open questions about the spec
+- **Should an ending be matched with a header that differs only in capitals, before any other that
+  sounds like it?** For now it isn't, since README.md chooses the block by sound alone. So inside both
+  `if a < b:` and then `if a > b:`, `end IF a < b` is compared with the inner one, and differs in
+  capitals and punctuation.
+
 ## Rules that must always hold
 1. Converting never moves a line or a comment into another block, or a branch to another chain, and
    never adds or drops a block.
@@ -20,6 +26,7 @@
 11. A usual label that fits in 36 characters is written as it is.
 12. A label that's cut to fit is never another chain's whole header.
 13. A file with a colonless branch or a capital in its `end` is never converted.
+14. An ending that differs only in capitals from the header that it sounds like is reported as that.
 
 ## Other rules that a user would notice
 - A line's first word can't be `end` unless it's an ending, so `end = 1` is refused. `end(x)` and
@@ -86,6 +93,9 @@
 - An ending differs from a header in the first of these that's enough to set aside for it to fit:
   capitals, punctuation, or both. Failing those, it's in how its letters are typed. Spacing inside a
   string counts as punctuation. `STRASSE` differs from `straße` in capitals, and `strasse` in typing.
+- Each letter is compared by itself with its capital and small forms, by Unicode's rules or Turkish
+  ones. So `I` and `İ` both differ from `i` in capitals, but from each other in typing, as `ı` does from
+  `i`. An accent that's left off a capital is heard, so `ΟΔΟΣ` doesn't sound like `οδός`.
 - The small caller answers an unknown option, or a form given to a conversion, with its usage and exit
   code 2. A last argument that starts with `-` counts as an option unless a file has that name.
   Bad branch rules get their sentence and exit code 2, before the file is read.

@@ -97,7 +97,8 @@ ten to thirty, depending on the machine.
 
 The **sound** of a header or a label is its run of words, once every ASCII punctuation mark counts as
 a space. That includes symbols, brackets, quotes and underscores, also within strings. Capitals,
-invisible marks and how a letter was typed are set aside.
+invisible marks and how a letter was typed are set aside. So that no language has to be chosen, `I`,
+`ı`, `İ` and `i` have one sound.
 
 A block's **usual label** repeats a header of up to five words whole, and cuts a longer one to about
 three. But if a block around it or inside it has another header, the label goes on through its first
@@ -233,7 +234,8 @@ check, and that the check compares all of those. It alone guarantees that the in
 - Which block is reported when an ending names several equally, as a bare `end` does.
 - Which problem a refused indented file gets, if it has several, and which sentence bad rules get.
 - Which statement an unknown ending is told of, as a header that may have lost its colon.
-- Which kind of difference an ending has from the header that it sounds like.
+- Which kind of difference an ending has from the header that it sounds like. Each letter that has
+  another case is tried against it.
 - How short a usual label or a sentence is, and how short a label is when it's kept long to tell nested
   blocks apart or to avoid a whole header.
 - The guesses at which ending was forgotten and where it belongs, and that following them gets the

@@ -4,6 +4,8 @@ import unicode
 import ./tokens { is_invisible_mark }
 import ./words { Word, bytes_of }
 
+pub const dot_above = "\u{307}"
+
 // Returns the words that are heard, each with a space after it. So if one sound starts with
 // another, it does so in whole words.
 pub fn of_words(said: [Word]) -> Text {
@@ -23,7 +25,21 @@ pub fn of_word(word: Str) -> Text {
     if not is_invisible_mark(char) { visible.push_char(char) }
   }
 
-  without_punctuation(unicode.name_key(unicode.nfkc(visible)))
+  without_punctuation(with_plain_i(unicode.name_key(unicode.nfkc(visible))))
+}
+
+// Turkish pairs `ı` with `I` and `i` with `İ`, and other languages pair `i` with `I`. So all four
+// have one sound. The key has no capitals, and its `İ` has become an `i` with another dot.
+fn with_plain_i(take key: Text) -> Text {
+  if not (key.contains("ı") or key.contains(dot_above)) { return key }
+
+  var plain = "", is_on_i = false
+  for char in unicode.nfd(key).replace("ı", "i").chars {
+    if unicode.category(char) != :nonspacing_mark { is_on_i = char == 'i' }
+    if not (is_on_i and "{char}" == dot_above) { plain.push_char(char) }
+  }
+
+  unicode.nfc(plain)
 }
 
 // Keeps what stands between spaces and punctuation, with one space after each piece.
