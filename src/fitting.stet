@@ -55,9 +55,6 @@ pub fn next_size(label: [Word], size: Size) -> Size {
 
   var brackets = 0
   for at in size..label.size {
-    invariant brackets == bracket_depth(label[..at])
-    invariant every place in size + 1..at { not may_cut(label, 0, place) }
-
     if at > size and brackets == 0 and may_stop(label[at - 1], label[at]) { return at }
     if label[at].kind == :opening_bracket { brackets += 1 }
     if label[at].kind == :closing_bracket { brackets -= 1 }

@@ -90,9 +90,7 @@ pub fn Line.has_colon(self) -> Bool {
   claim result == grouping.has_colon(@tokens)
 
   var brackets = 0
-  for at, token in @tokens {
-    invariant brackets == grouping.bracket_depth(@tokens[..at])
-
+  for token in @tokens {
     if token.text == ":" and brackets == 0 { return true }
     if token.kind == :opening_bracket { brackets += 1 }
     if token.kind == :closing_bracket { brackets -= 1 }

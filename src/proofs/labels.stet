@@ -77,6 +77,7 @@ proof fn pair_is_told_apart(
 
   claim not are_confusable(blocks[outer].header, outer_label, blocks[inner].header, inner_label)
 
+  // A label that's long enough stands apart from the other's header, and so from any start of it.
   if is_long_enough(blocks, needed, outer_label, outer) {
     needed_is_enough(blocks, needed, outer_label, outer, inner)
   }
@@ -86,7 +87,6 @@ proof fn pair_is_told_apart(
   }
 
   sounds.start_is_heard_first(outer_label, blocks[outer].header)
-  sounds.start_is_heard_first(inner_label, blocks[inner].header)
 }
 
 // Cuts of the usual labels that don't clash can be spelled, and tell nested blocks apart.
@@ -104,8 +104,6 @@ proof fn cuts_are_labels(blocks: [Block], needed: [Int], usual: [[Word]], cuts: 
     if are_rivals(blocks, outer, inner) {
       are_told_apart(blocks[outer].header, cuts[outer], blocks[inner].header, cuts[inner])
     }
-  } by {
-    prove not clash(blocks, cuts, outer, inner)
   }
 }
 
