@@ -173,6 +173,9 @@ Convert it to the indented form with no rules, and then back with them:
 Don't just remove the endings that are reported. After an inner `end if`, an `else` is read as a
 branch of the `if` around it, so that can leave a valid file that means something else.
 
+A file with a colonless branch or a capital in an `end` is refused even if an earlier version accepted
+it or wrote it. Mend or rename those lines first.
+
 ## What's proved, checked and tested
 The proofs cover every call that returns, with any branch rules or with none. They don't rule out a
 call stopping with an internal error. The claims on the exports are in endings.stet. In the two lists
@@ -232,7 +235,7 @@ check, and that the check compares all of those. It alone guarantees that the in
 - That a file is refused for its brackets, its backslashes or a lone colon just when it should be.
 - The wording of problems and the text that they quote, and an outline's header text and last lines.
 - Which block is reported when an ending names several equally, as a bare `end` does.
-- Which problem a refused indented file gets, if it has several, and which sentence bad rules get.
+- Which problem a file gets if it has several that stop the reading, and which sentence bad rules get.
 - Which statement an unknown ending is told of, as a header that may have lost its colon.
 - Which kind of difference an ending has from the header that it sounds like. Each letter that has
   another case is tried against it.
