@@ -1,3 +1,4 @@
+import ./tests/helpers { sentences }
 import ./tests/language { rules_of, usual_pairs, usual_rules }
 
 // Each of these is a program in the indented form, and then the same one in the named form.
@@ -241,10 +242,6 @@ test "a long ending is still read, and a problem still quotes a long header" {
   ]
 }
 
-fn sentences(source: Str, form: Form, rules: BranchRules = no_rules) -> List<Text> {
-  check_with(source, form, rules).map(problem => problem.text())
-}
-
 const long_parse = "def parse(date_string, time_string, zone=None)"
 
 test "a label that's cut to fit doesn't hide another block's forgotten ending" {
@@ -335,5 +332,24 @@ test "of such an ending and a colonless branch, the first is reported" {
     "if a:\nEnd\nelse",
     usual_rules(),
     `Line 2: "End" sounds like an ending, but "end" must be in small letters.`,
+  )
+}
+
+test "an unclosed string or bracket is reported before a slip on an earlier line" {
+  (source, sentence) = ("End\nsay \"a", "Line 2: This string is never closed.")
+  expect_unreadable(source, no_rules, sentence)
+  for form in Form.all {
+    expect check(source, form).map(problem => problem.text()) == [sentence]
+    expect ("{outline(source, form).size} blocks" catch e { e.text() }) == sentence
+  }
+
+  expect (to_named(source) catch e { e.text() }) == sentence
+  expect (to_indented(source) catch e { e.text() }) == sentence
+  expect (guess_form(source).name catch e { e.text() }) == sentence
+
+  expect_unreadable(
+    "if a:\n    x\nelse\n    say (b",
+    rules_of([("if", "else")]),
+    "Line 4: This bracket is never closed.",
   )
 }

@@ -331,3 +331,18 @@ test "a Turkish word in capitals is said to differ in those" {
     `Line 1: "if ışık" is still open when the file ends. Its ending probably belongs after line 2.`,
   ]
 }
+
+test "the chain that an ending sounds like is chosen by sound alone" {
+  still_open = "is still open when the file ends. Its ending probably belongs after line 3."
+  expect complaints("if a < b:\n    if a > b:\n        x\nend IF a < b") == [
+    `Line 4: "end IF a < b" sounds like "if a > b", on line 2, `
+      + "but differs in capitals and punctuation.",
+    "Line 2: \"if a > b\" {still_open}",
+    "Line 1: \"if a < b\" {still_open}",
+  ]
+}
+
+test "a branch whose first header has lost its colon has nothing to continue" {
+  expect complaints("if paid\n    ship\nelse:\n    wait\nend if paid")
+    == [`Line 3: "else" has no block to continue.`]
+}

@@ -6,11 +6,17 @@ const EXAMPLES: &str = concat!(env!("CARGO_MANIFEST_DIR"), "/../examples");
 const INDENTED: &str = include_str!("../../examples/indented.txt");
 const NAMED: &str = include_str!("../../examples/named.txt");
 const BRANCHES: &str = include_str!("../../examples/branches.txt");
+const USAGE: &str = "Usage: endings to-named|to-indented [--branch OPENING=BRANCH]... FILE
+       endings check|outline [--named|--indented] [--branch OPENING=BRANCH]... FILE\n";
 
 /// Returns the exit code, the output and the errors.
 fn run(arguments: &[&str]) -> (i32, String, String) {
+    run_in(EXAMPLES, arguments)
+}
+
+fn run_in(folder: &str, arguments: &[&str]) -> (i32, String, String) {
     let mut command = Command::new(env!("CARGO_BIN_EXE_endings"));
-    let output = command.current_dir(EXAMPLES).args(arguments).output().unwrap();
+    let output = command.current_dir(folder).args(arguments).output().unwrap();
     let text = |bytes| String::from_utf8(bytes).unwrap();
     (output.status.code().unwrap(), text(output.stdout), text(output.stderr))
 }
@@ -74,8 +80,6 @@ fn a_named_file_passes_as_named_and_not_as_indented() {
 
 #[test]
 fn an_unknown_or_misplaced_option_gets_the_usage() {
-    let usage = "Usage: endings to-named|to-indented [--branch OPENING=BRANCH]... FILE\n       \
-        endings check|outline [--named|--indented] [--branch OPENING=BRANCH]... FILE\n";
     for line in [
         "to-indented --named named.txt",
         "to-named --indented indented.txt",
@@ -93,8 +97,16 @@ fn an_unknown_or_misplaced_option_gets_the_usage() {
         "to-named --branch if=else --indented indented.txt",
     ] {
         let arguments: Vec<_> = line.split(' ').collect();
-        assert_eq!(run(&arguments), (2, String::new(), usage.into()), "{line}");
+        assert_eq!(run(&arguments), (2, String::new(), USAGE.into()), "{line}");
     }
+}
+
+#[test]
+fn a_last_argument_with_a_dash_is_an_option_unless_a_file_has_that_name() {
+    let folder = env!("CARGO_TARGET_TMPDIR");
+    fs::write(format!("{folder}/-a.txt"), "a:\n    x\n").unwrap();
+    assert_eq!(run_in(folder, &["to-named", "-a.txt"]), printed("a:\n    x\nend a\n"));
+    assert_eq!(run_in(folder, &["to-named", "-b.txt"]), (2, String::new(), USAGE.into()));
 }
 
 /// The library's `check` is proved to find a problem just if the file has one in the given form.
@@ -190,4 +202,11 @@ fn bad_rules_get_a_sentence_and_exit_with_2() {
             assert_eq!(run(&arguments), (2, String::new(), format!("{sentence}\n")));
         }
     }
+}
+
+#[test]
+fn bad_rules_are_reported_before_the_file_is_read() {
+    let sentence = "\"end\" cannot be in a branch rule, since it starts an ending.\n";
+    let answer = run(&["check", "--branch", "if=end", "missing.txt"]);
+    assert_eq!(answer, (2, String::new(), sentence.into()));
 }
