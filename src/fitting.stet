@@ -1,7 +1,6 @@
 // Cuts a label back, so that its ending fits a braille display.
 
 import unicode
-import ./sounds { heard }
 import ./spelling { bracket_depth, is_spellable }
 import ./words { Word, needs_space, spelled }
 
@@ -9,11 +8,11 @@ import ./words { Word, needs_space, spelled }
 const longest_label = 36
 
 // Returns how many words to keep. A label that's too long is cut at its last stopping place that
-// fits, or else its first. Only those that keep `needed` bytes of its sound count.
-pub fn fitted_size(label: [Word], needed: Int) -> Size {
+// fits, or else its first. Only those that keep at least `fewest` words count.
+pub fn fitted_size(label: [Word], fewest: Size = 1) -> Size {
   claim min(1, label.size) <= result <= label.size
-  claim is_right_cut(label, needed, result)
-  claim result == label.size or may_cut(label, needed, result)
+  claim is_right_cut_keeping(label, fewest, result)
+  claim result == label.size or may_cut(label, fewest, result)
   claim if is_spellable(label) { is_spellable(label[..result]) } by {
     spelling.cut_is_spellable(label, result)
   }
@@ -22,22 +21,20 @@ pub fn fitted_size(label: [Word], needed: Int) -> Size {
   room = unicode.first_graphemes(text, longest_label).size
   if text.size <= room { return label.size }
 
-  var kept: Size? = none, text_size = 0, brackets = 0, sound_size = 0
+  var kept: Size? = none, text_size = 0, brackets = 0
   for at, word in label {
     invariant text_size == spelled(label[..at]).size and brackets == bracket_depth(label[..at])
-    invariant min(sound_size, needed) == min(heard(label[..at]).size, needed)
     invariant match kept {
-      some(size) => size < at and is_best_before(label, needed, size, at)
-      none => every place in 0..at { not may_cut(label, needed, place) }
+      some(size) => size < at and is_best_before(label, fewest, size, at)
+      none => every place in 0..at { not may_cut(label, fewest, place) }
     }
 
-    if at > 0 and brackets == 0 and sound_size >= needed and may_stop(label[at - 1], word) {
+    if at > 0 and brackets == 0 and at >= fewest and may_stop(label[at - 1], word) {
       if kept is none or text_size <= room { kept = at }
     }
 
     if at > 0 and needs_space(label[at - 1], word) { text_size += 1 }
     text_size += word.text.size
-    if sound_size < needed { sound_size += sounds.of_word(word.text).size }
     if word.kind == :opening_bracket { brackets += 1 }
     if word.kind == :closing_bracket { brackets -= 1 }
   }
@@ -50,8 +47,8 @@ pub fn next_size(label: [Word], size: Size) -> Size {
   proved require size < label.size and bracket_depth(label[..size]) == 0
 
   claim size < result <= label.size
-  claim result == label.size or may_cut(label, 0, result)
-  claim every place in size + 1..result { not may_cut(label, 0, place) }
+  claim result == label.size or is_stopping_place(label, result)
+  claim every place in size + 1..result { not is_stopping_place(label, place) }
 
   var brackets = 0
   for at in size..label.size {
@@ -71,32 +68,38 @@ fn may_stop(last: Word, next: Word) -> Bool {
 // The rest is for claims, and is kept apart from the code that those check.
 
 // A label stays as it is if it fits or can't be cut, and is otherwise cut at the best place.
-pub spec fn is_right_cut(label: [Word], needed: Int, size: Int) -> Bool {
-  if fits(label, label.size) or every place in 0..label.size { not may_cut(label, needed, place) } {
+pub spec fn is_right_cut(label: [Word], size: Int) -> Bool { is_right_cut_keeping(label, 1, size) }
+
+// The same, if only the places that keep at least `fewest` words count.
+pub spec fn is_right_cut_keeping(label: [Word], fewest: Int, size: Int) -> Bool {
+  if fits(label, label.size) or every place in 0..label.size { not may_cut(label, fewest, place) } {
     size == label.size
   } else {
-    is_best_before(label, needed, size, label.size)
+    is_best_before(label, fewest, size, label.size)
   }
 }
 
 // Of the places before `end`, is it the last that fits, or the first if none does?
-spec fn is_best_before(label: [Word], needed: Int, size: Int, end: Int) -> Bool {
-  may_cut(label, needed, size) and every other in 0..end {
-    if may_cut(label, needed, other) {
+spec fn is_best_before(label: [Word], fewest: Int, size: Int, end: Int) -> Bool {
+  may_cut(label, fewest, size) and every other in 0..end {
+    if may_cut(label, fewest, other) {
       (other <= size or not fits(label, other)) and (other >= size or fits(label, size))
     }
   }
 }
 
-// Is there a stopping place after `size` words, which keeps `needed` bytes of the sound?
-pub spec fn may_cut(label: [Word], needed: Int, size: Int) -> Bool {
+spec fn may_cut(label: [Word], fewest: Int, size: Int) -> Bool {
+  size >= fewest and is_stopping_place(label, size)
+}
+
+// Is there a stopping place after `size` words?
+pub spec fn is_stopping_place(label: [Word], size: Int) -> Bool {
   0 < size < label.size
     and label[size - 1].kind is :name | :string | :closing_bracket
     and bracket_depth(label[..size]) == 0
     and (needs_space(label[size - 1], label[size])
       or label[size].text == ","
       or label[size].kind == :opening_bracket)
-    and heard(label[..size]).size >= needed
 }
 
 // Are its first `size` words within its first 36 characters?

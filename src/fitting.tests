@@ -1,11 +1,11 @@
 import ./lines
 import ./tokens
 
-fn fitted(label: Str, needed: Int = 0) -> Text {
+fn fitted(label: Str, fewest: Size = 1) -> Text {
   header = "{label}:"
   all_tokens = tokens.split(header)
   said = words.of_line(lines.group(all_tokens)[0])
-  words.spell(said[..fitted_size(said, needed)])
+  words.spell(said[..fitted_size(said, fewest)])
 }
 
 const long_name = "recalculate_all_outstanding_customer_balances"
@@ -59,7 +59,7 @@ test "with no stopping place, it stays as it is" {
 }
 
 test "it passes over the stopping places that say too little" {
-  expect fitted("a b {long_name} c", needed: "a b ".size) == "a b"
-  expect fitted("a b {long_name} c", needed: "a b r".size) == "a b {long_name}"
-  expect fitted("a b {long_name} c", needed: 100) == "a b {long_name} c"
+  expect fitted("a b {long_name} c", fewest: 2) == "a b"
+  expect fitted("a b {long_name} c", fewest: 3) == "a b {long_name}"
+  expect fitted("a b {long_name} c", fewest: 4) == "a b {long_name} c"
 }

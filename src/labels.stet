@@ -1,7 +1,7 @@
 // Chooses how much of its header each block's ending repeats.
 
-import ./fitting { fitted_size, may_cut }
-import ./sounds { heard }
+import ./fitting { fitted_size, is_stopping_place }
+import ./sounds { Sound, heard }
 import ./spelling { bracket_depth, is_spellable }
 import ./tree { Block }
 import ./words { Word, are_same, bytes_of, is_same, is_start_of, starts_with }
@@ -15,7 +15,7 @@ const usual_label_before_bracket = 2
 
 // Returns a label for each block.
 pub fn choose(blocks: [Block]) -> List<List<Word>> {
-  spec needs = needed_sizes(blocks, header_sounds(blocks))
+  spec needs = distinct_sizes(blocks, header_sounds(blocks))
   spec uncut = usual_labels(blocks, needs, header_set(blocks))
   spec cut = cut_to_fit(uncut)
 
@@ -68,12 +68,12 @@ pub fn choose(blocks: [Block]) -> List<List<Word>> {
   claim every at in 0..blocks.size {
     is_clashing(blocks, cut, at)
       or is_a_header(blocks, cut[at])
-      or fitting.is_right_cut(uncut[at], 0, result[at].size)
+      or fitting.is_right_cut(uncut[at], result[at].size)
   }
 
   all_sounds = header_sounds(blocks)
   all_headers = header_set(blocks)
-  needed = needed_sizes(blocks, all_sounds)
+  needed = distinct_sizes(blocks, all_sounds)
   usual = usual_labels(blocks, needed, all_headers)
   fitted = cut_to_fit(usual)
   if have_same_sizes(fitted, usual) { return usual.map(label => copy label) }
@@ -89,8 +89,8 @@ pub fn choose(blocks: [Block]) -> List<List<Word>> {
 // Where two cuts would confuse nested blocks, both labels keep enough to sound different.
 fn avoid_clashes(
   blocks: [Block],
-  all_sounds: [Text],
-  needed: [Int],
+  all_sounds: [Sound],
+  needed: [Size],
   usual: [[Word]],
   cut: [[Word]],
 ) -> List<[Word]> {
@@ -100,7 +100,7 @@ fn avoid_clashes(
   claim are_cuts_of(result, usual) and have_no_clash(blocks, result)
   claim every at, label in result {
     if is_clashing(blocks, cut, at) {
-      fitting.is_right_cut(usual[at], needed[at], label.size)
+      fitting.is_right_cut_keeping(usual[at], needed[at], label.size)
     } else {
       label == cut[at]
     }
@@ -130,11 +130,11 @@ fn avoid_clashes(
 // Lengthens each cut that's a whole header, and leaves the others as they are.
 fn avoid_headers(
   blocks: [Block],
-  all_sounds: [Text],
-  needed: [Int],
+  all_sounds: [Sound],
+  needed: [Size],
   usual: [[Word]],
   cut: [[Word]],
-  all_headers: Set<List<Text>>,
+  all_headers: Set<List<Str>>,
 ) -> List<[Word]> {
   proved require are_sounds_of(all_sounds, blocks) and say_enough(blocks, needed, usual)
   proved require are_cuts_of(cut, usual) and have_no_clash(blocks, cut)
@@ -166,8 +166,6 @@ fn avoid_headers(
     if has_clash[at] and moved[at].size != cut[at].size {
       is_long_enough(blocks, needed, label, at)
     }
-  } by {
-    sounds.start_is_heard_first(usual[at][..fitted_size(usual[at], needed[at])], label)
   }
 
   prove every outer in 0..blocks.size, inner in 0..blocks.size {
@@ -184,7 +182,7 @@ fn avoid_headers(
 }
 
 // The labels that the blocks would have on a display of any width.
-fn usual_labels(blocks: [Block], needed: [Int], all_headers: Set<List<Text>>) -> List<[Word]> {
+fn usual_labels(blocks: [Block], needed: [Size], all_headers: Set<List<Str>>) -> List<[Word]> {
   from blocks
 
   proved require are_needed(blocks, needed)
@@ -222,29 +220,27 @@ fn usual_labels(blocks: [Block], needed: [Int], all_headers: Set<List<Text>>) ->
   })
 }
 
-fn cut_to_fit(labels: [[Word]]) -> List<[Word]> {
-  labels.map(label => label[..fitted_size(label, 0)])
-}
+fn cut_to_fit(labels: [[Word]]) -> List<[Word]> { labels.map(label => label[..fitted_size(label)]) }
 
 // Cuts a label after `size` words. If that would leave a whole header, it goes on to the next
 // stopping place that wouldn't, or else isn't cut.
-fn past_headers(label: [Word], size: Size, all_headers: Set<List<Text>>) -> [Word] {
+fn past_headers(label: [Word], size: Size, all_headers: Set<List<Str>>) -> [Word] {
   from label
 
-  proved require size == label.size or may_cut(label, 0, size)
+  proved require size == label.size or is_stopping_place(label, size)
 
   claim size <= result.size <= label.size and result == label[..result.size]
   claim result.size == label.size
-    or (may_cut(label, 0, result.size) and not is_among(all_headers, result))
+    or (is_stopping_place(label, result.size) and not is_among(all_headers, result))
   claim every place in size..result.size {
-    if may_cut(label, 0, place) { is_among(all_headers, label[..place]) }
+    if is_stopping_place(label, place) { is_among(all_headers, label[..place]) }
   }
 
   var kept = size
   while kept < label.size and all_headers.has(texts(label[..kept])) {
-    invariant size <= kept and (kept == label.size or may_cut(label, 0, kept))
+    invariant size <= kept and (kept == label.size or is_stopping_place(label, kept))
     invariant every place in size..kept {
-      if may_cut(label, 0, place) { is_among(all_headers, label[..place]) }
+      if is_stopping_place(label, place) { is_among(all_headers, label[..place]) }
     }
 
     kept = fitting.next_size(label, kept)
@@ -257,27 +253,27 @@ fn have_same_sizes(a: [[Word]], b: [[Word]]) -> Bool {
   every at in 0..a.size { a[at].size == b[at].size }
 }
 
-fn header_set(blocks: [Block]) -> Set<List<Text>> {
+fn header_set(blocks: [Block]) -> Set<List<Str>> {
   claim are_headers_of(result, blocks)
 
   Set.of(blocks.map(block => texts(block.header)))
 }
 
-fn header_sounds(blocks: [Block]) -> List<Text> {
+fn header_sounds(blocks: [Block]) -> List<Sound> {
   claim are_sounds_of(result, blocks)
 
-  blocks.map(block => sounds.of_words(block.header))
+  blocks.map(block => Sound(block.header))
 }
 
 // For each block, says whether these labels would confuse it with one around it or inside it.
-fn find_clashes(blocks: [Block], all_sounds: [Text], labels: [[Word]]) -> List<Bool> {
+fn find_clashes(blocks: [Block], all_sounds: [Sound], labels: [[Word]]) -> List<Bool> {
   proved require are_sounds_of(all_sounds, blocks) and labels.size == blocks.size
   claim result.size == blocks.size
   claim every at in 0..blocks.size { result[at] == is_clashing(blocks, labels, at) }
 
   drafts = List.filled_by(blocks.size, at => Draft {
     header: blocks[at].header,
-    header_sound: all_sounds[at],
+    header_sound: all_sounds[at].text,
     label: labels[at],
     label_sound: sounds.of_words(labels[at]),
   })
@@ -323,10 +319,10 @@ fn would_confuse(outer: Draft, inner: Draft) -> Bool {
       or inner.label_sound == outer.header_sound)
 }
 
-// Finds the first natural place to cut a header that keeps at least `needed` bytes of its sound.
-fn label_size(header: [Word], needed: Int, all_headers: Set<List<Text>>) -> Size {
+// Finds the first natural place to cut a header that keeps at least `fewest` words.
+fn label_size(header: [Word], fewest: Size, all_headers: Set<List<Str>>) -> Size {
   claim min(1, header.size) <= result <= header.size
-  claim result == header.size or heard(header[..result]).size >= needed
+  claim result == header.size or result >= fewest
   claim result == header.size or not is_among(all_headers, header[..result])
   claim if is_spellable(header) { is_spellable(header[..result]) } by {
     spelling.cut_is_spellable(header, result)
@@ -334,21 +330,16 @@ fn label_size(header: [Word], needed: Int, all_headers: Set<List<Text>>) -> Size
 
   if header.count(word => is_spoken(word)) <= longest_uncut_header { return header.size }
 
-  var spoken = 0, brackets = 0, sound_size = 0
+  var spoken = 0, brackets = 0
   for at, word in header {
     invariant brackets == bracket_depth(header[..at])
-    invariant sound_size == heard(header[..at]).size
 
     // A cut inside brackets would make the ending continue onto the next line.
-    if at > 0
-        and sound_size >= needed
-        and brackets == 0
-        and is_pause(header[at - 1], word, spoken) {
+    if at > 0 and at >= fewest and brackets == 0 and is_pause(header[at - 1], word, spoken) {
       // If a block with just these words lost its ending, it would take this one for its own.
       if not all_headers.has(texts(header[..at])) { return at }
     }
 
-    sound_size += sounds.of_word(word.text).size
     if is_spoken(word) { spoken += 1 }
     if word.kind == :opening_bracket { brackets += 1 }
     if word.kind == :closing_bracket { brackets -= 1 }
@@ -357,11 +348,21 @@ fn label_size(header: [Word], needed: Int, all_headers: Set<List<Text>>) -> Size
   header.size
 }
 
-fn texts(said: [Word]) -> List<Text> { said.map(word => word.text) }
+fn texts(said: [Word]) -> List<Str> { said.map(word => word.text[..]) }
+
+// For each block, counts the words that it takes to sound different from each other header around
+// it or inside it. That's all of them if they never do.
+fn distinct_sizes(blocks: [Block], all_sounds: [Sound]) -> List<Size> {
+  proved require are_sounds_of(all_sounds, blocks)
+  claim are_needed(blocks, result)
+
+  needed = needed_bytes(blocks, all_sounds)
+  List.filled_by(blocks.size, at => all_sounds[at].words_to_make(needed[at]))
+}
 
 // For each block, counts the bytes of its header's sound that it takes to get past what that shares
 // with any other header around it or inside it. That may be one more than the sound has.
-fn needed_sizes(blocks: [Block], all_sounds: [Text]) -> List<Int> {
+fn needed_bytes(blocks: [Block], all_sounds: [Sound]) -> List<Int> {
   require all_sounds.size == blocks.size
   claim result.size == blocks.size
   claim every a in 0..blocks.size, b in 0..blocks.size {
@@ -378,7 +379,7 @@ fn needed_sizes(blocks: [Block], all_sounds: [Text]) -> List<Int> {
       if blocks[inner].depth <= blocks[outer].depth { break }
       if are_same(blocks[outer].header, blocks[inner].header) { continue }
 
-      size = shared_size(all_sounds[outer], all_sounds[inner]) + 1
+      size = shared_size(all_sounds[outer].text, all_sounds[inner].text) + 1
       needed[outer] = max(needed[outer], size)
       needed[inner] = max(needed[inner], size)
     }
@@ -459,13 +460,13 @@ spec fn part_within(a: [u8], b: [u8], size: Int) -> Bool {
 
 spec fn is_settled(
   blocks: [Block],
-  all_sounds: [Text],
+  all_sounds: [Sound],
   needed: [Int],
   outer: Int,
   inner: Int,
 ) -> Bool {
   if are_rivals(blocks, outer, inner) and needed.size == all_sounds.size == blocks.size {
-    part_within(all_sounds[outer], all_sounds[inner], min(needed[outer], needed[inner]))
+    part_within(all_sounds[outer].text, all_sounds[inner].text, min(needed[outer], needed[inner]))
   } else {
     true
   }

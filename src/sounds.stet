@@ -16,6 +16,31 @@ pub fn of_words(said: [Word]) -> Text {
   sound
 }
 
+// The sound of a header, which also knows where each of the header's words begins in it.
+pub type Sound { pub readonly header: [Word], pub readonly text: Text, starts: List<Size> }
+  claim @text == heard(@header) and @starts.size == @header.size
+  claim every at, start in @starts { start == heard(@header[..at]).size }
+
+pub fn Sound.new(header: [Word]) -> Sound {
+  claim result.header == header
+
+  var text = "", starts = List<Size>()
+  for word in header {
+    starts.push(text.size)
+    text.add(of_word(word.text))
+  }
+
+  Sound { header, text, starts }
+}
+
+// Returns how many of the header's words it takes to make `size` bytes, or else all of them.
+pub fn Sound.words_to_make(self, size: Int) -> Size {
+  claim result <= @header.size
+  claim result == @header.size or heard(@header[..result]).size >= size
+
+  @starts.find_where(start => start >= size) else @starts.size
+}
+
 pub fn of_word(word: Str) -> Text {
   if word.is_ascii() { return without_punctuation(word).lower_ascii() }
 

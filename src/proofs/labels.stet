@@ -2,16 +2,17 @@
 
 part of labels
 
-spec fn are_sounds_of(all_sounds: [Text], blocks: [Block]) -> Bool {
+spec fn are_sounds_of(all_sounds: [Sound], blocks: [Block]) -> Bool {
   all_sounds.size == blocks.size
-    and every at, block in blocks { all_sounds[at] == heard(block.header) }
+    and every at, block in blocks { all_sounds[at].header == block.header }
 }
 
-spec fn are_needed(blocks: [Block], needed: [Int]) -> Bool {
+spec fn are_needed(blocks: [Block], needed: [Size]) -> Bool {
   needed.size == blocks.size and every a in 0..blocks.size, b in 0..blocks.size {
-    if are_rivals(blocks, a, b) {
-      part_within(heard(blocks[a].header), heard(blocks[b].header), min(needed[a], needed[b]))
-    }
+    needed[a] <= blocks[a].header.size
+      and if are_rivals(blocks, a, b) or are_rivals(blocks, b, a) {
+        stands_apart(blocks, blocks[a].header[..needed[a]], a, b)
+      }
   }
 }
 
@@ -34,15 +35,15 @@ spec fn has_clashes_before(
     }
 }
 
-// A start of a header stands apart if it's whole, or has as much of the sound as is needed.
-proof fn needed_is_enough(blocks: [Block], needed: [Int], label: [Word], own: Int, other: Int) {
+// A start of a header stands apart if it has as many words as are needed.
+proof fn needed_is_enough(blocks: [Block], needed: [Size], label: [Word], own: Int, other: Int) {
   require are_needed(blocks, needed),
     are_rivals(blocks, own, other) or are_rivals(blocks, other, own)
   require is_start_of(label, blocks[own].header)
-  require label.size == blocks[own].header.size or heard(label).size >= needed[own]
+  require label.size >= needed[own]
   claim stands_apart(blocks, label, own, other)
 
-  sounds.start_is_heard_first(label, blocks[own].header)
+  sounds.start_is_heard_first(blocks[own].header[..needed[own]], label)
 }
 
 spec fn are_told_apart(
@@ -60,7 +61,7 @@ spec fn are_told_apart(
 // Each label either says all that's needed, or is a cut that doesn't clash with the other's.
 proof fn pair_is_told_apart(
   blocks: [Block],
-  needed: [Int],
+  needed: [Size],
   cut: [[Word]],
   outer_label: [Word],
   outer: Int,
@@ -90,7 +91,7 @@ proof fn pair_is_told_apart(
 }
 
 // Cuts of the usual labels that don't clash can be spelled, and tell nested blocks apart.
-proof fn cuts_are_labels(blocks: [Block], needed: [Int], usual: [[Word]], cuts: [[Word]]) {
+proof fn cuts_are_labels(blocks: [Block], needed: [Size], usual: [[Word]], cuts: [[Word]]) {
   require say_enough(blocks, needed, usual), are_cuts_of(cuts, usual), have_no_clash(blocks, cuts)
 
   claim every at, cut in cuts { is_start_of(cut, blocks[at].header) }
@@ -107,11 +108,11 @@ proof fn cuts_are_labels(blocks: [Block], needed: [Int], usual: [[Word]], cuts: 
   }
 }
 
-spec fn is_among(all_headers: Set<List<Text>>, label: [Word]) -> Bool {
-  all_headers.has(label.map(word => word.text))
+spec fn is_among(all_headers: Set<List<Str>>, label: [Word]) -> Bool {
+  all_headers.has(label.map(word => word.text[..]))
 }
 
-spec fn are_headers_of(all_headers: Set<List<Text>>, blocks: [Block]) -> Bool {
+spec fn are_headers_of(all_headers: Set<List<Str>>, blocks: [Block]) -> Bool {
   every label: List<Word> { is_among(all_headers, label) == is_a_header(blocks, label) }
 }
 
@@ -119,21 +120,21 @@ spec fn have_no_clash(blocks: [Block], labels: [[Word]]) -> Bool {
   every outer in 0..blocks.size, inner in 0..blocks.size { not clash(blocks, labels, outer, inner) }
 }
 
-// Is each label a start of its header, with as much of the sound as is needed?
-spec fn say_enough(blocks: [Block], needed: [Int], labels: [[Word]]) -> Bool {
+// Is each label a start of its header, with as many words as are needed?
+spec fn say_enough(blocks: [Block], needed: [Size], labels: [[Word]]) -> Bool {
   are_needed(blocks, needed) and labels.size == blocks.size and every at, label in labels {
     is_start_of(label, blocks[at].header) and is_long_enough(blocks, needed, label, at)
   }
 }
 
-spec fn is_long_enough(blocks: [Block], needed: [Int], label: [Word], at: Int) -> Bool {
-  0 <= at < min(blocks.size, needed.size)
-    and (label.size == blocks[at].header.size or heard(label).size >= needed[at])
+spec fn is_long_enough(blocks: [Block], needed: [Size], label: [Word], at: Int) -> Bool {
+  0 <= at < min(blocks.size, needed.size) and label.size >= needed[at]
 }
 
 // Is each one its usual label, whole or up to a stopping place?
 spec fn are_cuts_of(cuts: [[Word]], usual: [[Word]]) -> Bool {
   cuts.size == usual.size and every at, cut in cuts {
-    (cut.size == usual[at].size or may_cut(usual[at], 0, cut.size)) and cut == usual[at][..cut.size]
+    (cut.size == usual[at].size or is_stopping_place(usual[at], cut.size))
+      and cut == usual[at][..cut.size]
   }
 }
