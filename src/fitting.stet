@@ -2,7 +2,7 @@
 
 import unicode
 import ./spelling { bracket_depth, is_spellable }
-import ./words { Word, needs_space, spelled }
+import ./words { Word, needs_space, next_outside_brackets, spelled }
 
 // With `end` and a space, this fills 40 cells.
 const longest_label = 36
@@ -17,52 +17,60 @@ pub fn fitted_size(label: [Word], fewest: Size = 1) -> Size {
     spelling.cut_is_spellable(label, result)
   }
 
-  text = words.spell(label)
-  room = unicode.first_graphemes(text, longest_label).size
-  if text.size <= room { return label.size }
+  room = words_that_fit(label)
+  if room == label.size { return label.size }
 
-  var kept: Size? = none, text_size = 0, brackets = 0
-  for at, word in label {
-    invariant text_size == spelled(label[..at]).size and brackets == bracket_depth(label[..at])
-    invariant match kept {
-      some(size) => size < at and is_best_before(label, fewest, size, at)
-      none => every place in 0..at { not may_cut(label, fewest, place) }
-    }
-
-    if at > 0 and brackets == 0 and at >= fewest and may_stop(label[at - 1], word) {
-      if kept is none or text_size <= room { kept = at }
-    }
-
-    if at > 0 and needs_space(label[at - 1], word) { text_size += 1 }
-    text_size += word.text.size
-    if word.kind == :opening_bracket { brackets += 1 }
-    if word.kind == :closing_bracket { brackets -= 1 }
+  var kept = next_stop(label, 0)
+  while kept < label.size {
+    next = next_stop(label, kept)
+    if kept >= fewest and next > room { break }
+    kept = next
   }
 
-  kept else label.size
+  kept
 }
 
-// Returns the stopping place that follows the one after `size` words, or else the label's size.
-pub fn next_size(label: [Word], size: Size) -> Size {
+// Returns the first stopping place after `size` words, or else the label's size.
+pub fn next_stop(label: [Word], size: Size) -> Size {
   proved require size < label.size and bracket_depth(label[..size]) == 0
 
   claim size < result <= label.size
   claim result == label.size or is_stopping_place(label, result)
   claim every place in size + 1..result { not is_stopping_place(label, place) }
 
-  var brackets = 0
-  for at in size..label.size {
-    if at > size and brackets == 0 and may_stop(label[at - 1], label[at]) { return at }
-    if label[at].kind == :opening_bracket { brackets += 1 }
-    if label[at].kind == :closing_bracket { brackets -= 1 }
+  var place = next_outside_brackets(label, size)
+  while place < label.size and not may_stop(label[place - 1], label[place]) {
+    place = next_outside_brackets(label, place)
   }
 
-  label.size
+  place
 }
 
+// This is a last resort for the display, so it allows more than `labels.is_pause`, which says why.
 fn may_stop(last: Word, next: Word) -> Bool {
   last.kind is :name | :string | :closing_bracket
     and (needs_space(last, next) or next.text == "," or next.kind == :opening_bracket)
+}
+
+// Counts the words that are wholly on the display.
+fn words_that_fit(label: [Word]) -> Size {
+  claim result <= label.size
+  claim every size in 0..=label.size { fits(label, size) == (size <= result) }
+
+  text = words.spell(label)
+  room = unicode.first_graphemes(text, longest_label).size
+  if text.size <= room { return label.size }
+
+  var text_size = 0
+  for at, word in label {
+    invariant text_size == spelled(label[..at]).size
+
+    if at > 0 and needs_space(label[at - 1], word) { text_size += 1 }
+    text_size += word.text.size
+    if text_size > room { return at }
+  }
+
+  label.size
 }
 
 // The rest is for claims, and is kept apart from the code that those check.

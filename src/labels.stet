@@ -4,7 +4,9 @@ import ./fitting { fitted_size, is_stopping_place }
 import ./sounds { Sound, heard }
 import ./spelling { bracket_depth, is_spellable }
 import ./tree { Block }
-import ./words { Word, are_same, bytes_of, is_same, is_start_of, starts_with }
+import ./words {
+  Word, are_same, bytes_of, is_same, is_start_of, next_outside_brackets, starts_with,
+}
 
 part proofs/labels
 
@@ -243,7 +245,7 @@ fn past_headers(label: [Word], size: Size, all_headers: Set<List<Str>>) -> [Word
       if is_stopping_place(label, place) { is_among(all_headers, label[..place]) }
     }
 
-    kept = fitting.next_size(label, kept)
+    kept = fitting.next_stop(label, kept)
   }
 
   label[..kept]
@@ -330,22 +332,20 @@ fn label_size(header: [Word], fewest: Size, all_headers: Set<List<Str>>) -> Size
 
   if header.count(word => is_spoken(word)) <= longest_uncut_header { return header.size }
 
-  var spoken = 0, brackets = 0
-  for at, word in header {
-    invariant brackets == bracket_depth(header[..at])
+  var size = 0, spoken = 0
+  loop {
+    invariant 0 <= size < header.size and bracket_depth(header[..size]) == 0
 
-    // A cut inside brackets would make the ending continue onto the next line.
-    if at > 0 and at >= fewest and brackets == 0 and is_pause(header[at - 1], word, spoken) {
+    next = next_outside_brackets(header, size)
+    if next == header.size { return header.size }
+
+    spoken += header[size..next].count(word => is_spoken(word))
+    size = next
+    if size >= fewest and is_pause(header[size - 1], header[size], spoken) {
       // If a block with just these words lost its ending, it would take this one for its own.
-      if not all_headers.has(texts(header[..at])) { return at }
+      if not all_headers.has(texts(header[..size])) { return size }
     }
-
-    if is_spoken(word) { spoken += 1 }
-    if word.kind == :opening_bracket { brackets += 1 }
-    if word.kind == :closing_bracket { brackets -= 1 }
   }
-
-  header.size
 }
 
 fn texts(said: [Word]) -> List<Str> { said.map(word => word.text[..]) }
@@ -399,7 +399,10 @@ fn shared_size(a: [u8], b: [u8]) -> Int {
 
 fn is_spoken(word: Word) -> Bool { word.kind is :name | :string }
 
-// Could a label that has said `spoken` words stop between these two?
+// Could a label that has said `spoken` words stop between these two? This is where it sounds
+// natural to stop, so it's stricter than `fitting.may_stop` in two ways. It waits until a few words
+// have been said, where the display may have room for just one. And it goes by the header's own
+// spaces, so it isn't between two strings that touch. Making them agree would change the labels.
 fn is_pause(last: Word, next: Word, spoken: Int) -> Bool {
   if last.kind == :symbol { return false }
   if next.kind == :opening_bracket { return spoken >= usual_label_before_bracket }

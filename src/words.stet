@@ -2,7 +2,7 @@
 
 import ./grouping { open_brackets }
 import ./lines { Line }
-import ./spelling { are_words, as_tokens, is_sound, is_spellable, make_words }
+import ./spelling { are_words, as_tokens, bracket_depth, is_sound, is_spellable, make_words }
 import ./tokens { Token, TokenKind, triple_quote }
 
 // A name, a string, a bracket or one other symbol.
@@ -57,6 +57,28 @@ pub fn starts_with(header: [Word], label: [Word]) -> Bool {
 }
 
 pub fn are_same(a: [Word], b: [Word]) -> Bool { a.size == b.size and starts_with(a, b) }
+
+// Returns the first place after `size` words that's outside brackets, or else the number of words.
+// A label that stopped inside brackets would make its ending continue onto the next line.
+pub fn next_outside_brackets(said: [Word], size: Size) -> Size {
+  proved require size < said.size and bracket_depth(said[..size]) == 0
+
+  claim size < result <= said.size
+  claim result == said.size or bracket_depth(said[..result]) == 0
+  claim every place in size + 1..result { bracket_depth(said[..place]) != 0 }
+
+  var brackets = 0
+  for at in size..said.size {
+    invariant brackets == bracket_depth(said[..at])
+    invariant every place in size + 1..at + 1 { bracket_depth(said[..place]) != 0 }
+
+    if said[at].kind == :opening_bracket { brackets += 1 }
+    if said[at].kind == :closing_bracket { brackets -= 1 }
+    if brackets == 0 { return at + 1 }
+  }
+
+  said.size
+}
 
 // Returns all the words of a line.
 pub fn of_tokens(line: [Token]) -> List<Word> {

@@ -28,3 +28,10 @@ test "a label fits a header by whole words" {
   expect starts_with(header, words_in(each("end", "end define area", "end define area(width)")))
   expect not starts_with(header, words_in(each("end def", "end area", "end define area(width) x")))
 }
+
+test "the next place outside brackets is after a word, or after all that a bracket holds" {
+  said = words_in("f(a, [b]) c:")
+  expect next_outside_brackets(said, 0) == 1
+  expect spell(said[..next_outside_brackets(said, 1)]) == "f(a, [b])"
+  expect next_outside_brackets(said, said.size - 1) == said.size
+}
