@@ -1,4 +1,11 @@
-// Chooses how much of its header each block's ending repeats.
+// Chooses how much of its header each block's ending repeats. The stages follow in their order:
+//
+// 1. Measure how many words each label needs, to sound different from the headers nested with it.
+// 2. Choose its usual label, which it would have on a display of any width.
+// 3. Cut that back to fit a braille display.
+// 4. Lengthen the cuts that would confuse nested blocks, which matters more than fitting.
+// 5. Lengthen the cuts that are another block's whole header. This comes last, so that avoiding a
+//    header changes no other block's label.
 
 import ./fitting { fitted_size, is_stopping_place }
 import ./sounds { Sound, heard }
@@ -15,12 +22,18 @@ const longest_uncut_header = 5
 const usual_label = 3
 const usual_label_before_bracket = 2
 
+// What the first two stages settle about a block's label. The others only choose where to cut
+// `usual`.
+type Plan {
+  block: read Block,
+  sound: Sound,
+  // A label of at least this many words can't be confused with any block that it's nested with.
+  distinct_size: Size,
+  usual: [Word],
+}
+
 // Returns a label for each block.
 pub fn choose(blocks: [Block]) -> List<List<Word>> {
-  spec needs = distinct_sizes(blocks, header_sounds(blocks))
-  spec uncut = usual_labels(blocks, needs, header_set(blocks))
-  spec cut = cut_to_fit(uncut)
-
   // Each label is the start of its own header.
   claim result.size == blocks.size
   claim every at in 0..blocks.size { is_start_of(result[at], blocks[at].header) }
@@ -61,198 +74,32 @@ pub fn choose(blocks: [Block]) -> List<List<Word>> {
   }
 
   // A label that fits stays as it is, whatever happens to the others.
-  claim every at in 0..blocks.size {
-    if fitting.fits(uncut[at], uncut[at].size) { result[at] == uncut[at] }
+  claim every at, plan in plan_labels(blocks, header_set(blocks)) {
+    if fitting.fits(plan.usual, plan.usual.size) { result[at] == plan.usual }
   }
 
   // Only a clash with a block around it or inside it, or another block's header, keeps a label from
   // being cut to fit.
   claim every at in 0..blocks.size {
-    is_clashing(blocks, cut, at)
-      or is_a_header(blocks, cut[at])
-      or fitting.is_right_cut(uncut[at], result[at].size)
+    plans = plan_labels(blocks, header_set(blocks))
+    fitted = cut_to_fit(plans)
+    is_clashing(blocks, fitted, at)
+      or is_a_header(blocks, fitted[at])
+      or fitting.is_right_cut(plans[at].usual, result[at].size)
   }
 
-  all_sounds = header_sounds(blocks)
   all_headers = header_set(blocks)
-  needed = distinct_sizes(blocks, all_sounds)
-  usual = usual_labels(blocks, needed, all_headers)
-  fitted = cut_to_fit(usual)
-  if have_same_sizes(fitted, usual) { return usual.map(label => copy label) }
+  plans = plan_labels(blocks, all_headers)
+  fitted = cut_to_fit(plans)
 
-  // Telling blocks apart matters more than fitting the display. Whole headers are avoided last, so
-  // that avoiding one changes no other block's label.
-  apart = avoid_clashes(blocks, all_sounds, needed, usual, fitted)
-  final = avoid_headers(blocks, all_sounds, needed, usual, apart, all_headers)
-  proof cuts_are_labels(blocks, needed, usual, final)
+  // The last two stages only undo cuts, so this spares a file with none their search for clashes.
+  is_uncut = every at in 0..plans.size { fitted[at].size == plans[at].usual.size }
+  if is_uncut { return plans.map(plan => copy plan.usual) }
+
+  apart = avoid_clashes(plans, fitted)
+  final = avoid_headers(plans, apart, all_headers)
+  proof cuts_are_labels(blocks, plans, final)
   final.map(label => copy label)
-}
-
-// Where two cuts would confuse nested blocks, both labels keep enough to sound different.
-fn avoid_clashes(
-  blocks: [Block],
-  all_sounds: [Sound],
-  needed: [Size],
-  usual: [[Word]],
-  cut: [[Word]],
-) -> List<[Word]> {
-  proved require are_sounds_of(all_sounds, blocks) and say_enough(blocks, needed, usual)
-  proved require are_cuts_of(cut, usual)
-
-  claim are_cuts_of(result, usual) and have_no_clash(blocks, result)
-  claim every at, label in result {
-    if is_clashing(blocks, cut, at) {
-      fitting.is_right_cut_keeping(usual[at], needed[at], label.size)
-    } else {
-      label == cut[at]
-    }
-  }
-
-  has_clash = find_clashes(blocks, all_sounds, cut)
-  apart = List.filled_by(blocks.size, at => {
-    if has_clash[at] { usual[at][..fitted_size(usual[at], needed[at])] } else { cut[at] }
-  })
-
-  prove are_cuts_of(apart, usual)
-  prove every at, label in apart {
-    if has_clash[at] { is_long_enough(blocks, needed, label, at) }
-  }
-
-  prove every outer in 0..blocks.size, inner in 0..blocks.size {
-    not clash(blocks, apart, outer, inner)
-  } by {
-    if are_rivals(blocks, outer, inner) {
-      pair_is_told_apart(blocks, needed, cut, apart[outer], outer, apart[inner], inner)
-    }
-  }
-
-  apart
-}
-
-// Lengthens each cut that's a whole header, and leaves the others as they are.
-fn avoid_headers(
-  blocks: [Block],
-  all_sounds: [Sound],
-  needed: [Size],
-  usual: [[Word]],
-  cut: [[Word]],
-  all_headers: Set<List<Str>>,
-) -> List<[Word]> {
-  proved require are_sounds_of(all_sounds, blocks) and say_enough(blocks, needed, usual)
-  proved require are_cuts_of(cut, usual) and have_no_clash(blocks, cut)
-
-  claim are_cuts_of(result, usual) and have_no_clash(blocks, result)
-  claim every at, label in result {
-    label.size == usual[at].size or not is_among(all_headers, label)
-  }
-
-  claim every at, label in result {
-    label == cut[at] or (cut[at].size < usual[at].size and is_among(all_headers, cut[at]))
-  }
-
-  moved = List.filled_by(blocks.size, at => past_headers(usual[at], cut[at].size, all_headers))
-  if have_same_sizes(moved, cut) { return copy cut }
-
-  // A label that has gone on may now sound like a block that it's nested with.
-  has_clash = find_clashes(blocks, all_sounds, moved)
-  apart = List.filled_by(blocks.size, at => {
-    if has_clash[at] and moved[at].size != cut[at].size {
-      past_headers(usual[at], fitted_size(usual[at], needed[at]), all_headers)
-    } else {
-      moved[at]
-    }
-  })
-
-  prove are_cuts_of(apart, usual)
-  prove every at, label in apart {
-    if has_clash[at] and moved[at].size != cut[at].size {
-      is_long_enough(blocks, needed, label, at)
-    }
-  }
-
-  prove every outer in 0..blocks.size, inner in 0..blocks.size {
-    not clash(blocks, apart, outer, inner)
-  } by {
-    if clash(blocks, moved, outer, inner) {
-      pair_is_told_apart(blocks, needed, cut, apart[outer], outer, apart[inner], inner)
-    } else if are_rivals(blocks, outer, inner) {
-      pair_is_told_apart(blocks, needed, moved, apart[outer], outer, apart[inner], inner)
-    }
-  }
-
-  apart
-}
-
-// The labels that the blocks would have on a display of any width.
-fn usual_labels(blocks: [Block], needed: [Size], all_headers: Set<List<Str>>) -> List<[Word]> {
-  from blocks
-
-  proved require are_needed(blocks, needed)
-
-  claim result.size == blocks.size
-  claim every at, label in result {
-    min(1, blocks[at].header.size) <= label.size <= blocks[at].header.size
-      and label == blocks[at].header[..label.size]
-  }
-
-  claim every at, label in result {
-    if is_spellable(blocks[at].header) { is_spellable(label) }
-  }
-
-  claim say_enough(blocks, needed, result)
-  claim every at, label in result {
-    label.size == blocks[at].header.size or not is_among(all_headers, label)
-  }
-
-  // A label goes on through a word that sounds different from each header around it or inside it,
-  // or else is its whole header. So it can't be taken for a shortening of one.
-  claim every a in 0..blocks.size, b in 0..blocks.size {
-    if are_rivals(blocks, a, b) or are_rivals(blocks, b, a) {
-      stands_apart(blocks, result[a], a, b)
-    }
-  } by {
-    if are_rivals(blocks, a, b) or are_rivals(blocks, b, a) {
-      needed_is_enough(blocks, needed, result[a], a, b)
-    }
-  }
-
-  List.filled_by(blocks.size, at => {
-    header = blocks[at].header
-    header[..label_size(header, needed[at], all_headers)]
-  })
-}
-
-fn cut_to_fit(labels: [[Word]]) -> List<[Word]> { labels.map(label => label[..fitted_size(label)]) }
-
-// Cuts a label after `size` words. If that would leave a whole header, it goes on to the next
-// stopping place that wouldn't, or else isn't cut.
-fn past_headers(label: [Word], size: Size, all_headers: Set<List<Str>>) -> [Word] {
-  from label
-
-  proved require size == label.size or is_stopping_place(label, size)
-
-  claim size <= result.size <= label.size and result == label[..result.size]
-  claim result.size == label.size
-    or (is_stopping_place(label, result.size) and not is_among(all_headers, result))
-  claim every place in size..result.size {
-    if is_stopping_place(label, place) { is_among(all_headers, label[..place]) }
-  }
-
-  var kept = size
-  while kept < label.size and all_headers.has(texts(label[..kept])) {
-    invariant size <= kept and (kept == label.size or is_stopping_place(label, kept))
-    invariant every place in size..kept {
-      if is_stopping_place(label, place) { is_among(all_headers, label[..place]) }
-    }
-
-    kept = fitting.next_stop(label, kept)
-  }
-
-  label[..kept]
-}
-
-fn have_same_sizes(a: [[Word]], b: [[Word]]) -> Bool {
-  every at in 0..a.size { a[at].size == b[at].size }
 }
 
 fn header_set(blocks: [Block]) -> Set<List<Str>> {
@@ -261,34 +108,206 @@ fn header_set(blocks: [Block]) -> Set<List<Str>> {
   Set.of(blocks.map(block => texts(block.header)))
 }
 
-fn header_sounds(blocks: [Block]) -> List<Sound> {
-  claim are_sounds_of(result, blocks)
+fn texts(said: [Word]) -> List<Str> { said.map(word => word.text[..]) }
 
-  blocks.map(block => Sound(block.header))
+// Runs the first two stages.
+fn plan_labels(blocks: [Block], all_headers: Set<List<Str>>) -> List<Plan> {
+  from blocks
+
+  claim blocks_of(result) == blocks and are_plans_for(blocks, result)
+  claim every at, plan in result {
+    min(1, blocks[at].header.size) <= plan.usual.size <= blocks[at].header.size
+      and plan.usual == blocks[at].header[..plan.usual.size]
+  }
+
+  claim every at, plan in result {
+    if is_spellable(blocks[at].header) { is_spellable(plan.usual) }
+  }
+
+  claim every at, plan in result {
+    plan.usual.size == blocks[at].header.size or not is_among(all_headers, plan.usual)
+  }
+
+  // A label goes on through a word that sounds different from each header around it or inside it,
+  // or else is its whole header. So it can't be taken for a shortening of one.
+  claim every a in 0..blocks.size, b in 0..blocks.size {
+    if are_rivals(blocks, a, b) or are_rivals(blocks, b, a) {
+      stands_apart(blocks, result[a].usual, a, b)
+    }
+  } by {
+    if are_rivals(blocks, a, b) or are_rivals(blocks, b, a) {
+      distinct_is_enough(blocks, result, result[a].usual, a, b)
+    }
+  }
+
+  all_sounds = blocks.map(block => Sound(block.header))
+  sizes = distinct_sizes(blocks, all_sounds)
+
+  var plans = List<Plan>()
+  for at, sound in take all_sounds {
+    block = blocks[at]
+    usual = block.header[..usual_size(block.header, sizes[at], all_headers)]
+    plans.push(Plan { block, sound, distinct_size: sizes[at], usual })
+  }
+
+  plans
 }
 
+// Stage 1. For each block, counts the words that it takes to sound different from each other header
+// around it or inside it. That's all of them if they never do.
+fn distinct_sizes(blocks: [Block], all_sounds: [Sound]) -> List<Size> {
+  proved require are_sounds_of(all_sounds, blocks)
+  claim result.size == blocks.size
+  claim every at, size in result { is_distinct(blocks, at, size) }
+
+  // Two headers can divide one sound into different words, so sounds are compared by their bytes.
+  bytes = distinct_bytes(blocks, all_sounds)
+  List.filled_by(blocks.size, at => all_sounds[at].words_to_make(bytes[at]))
+}
+
+// Does the same in bytes of each header's sound. That may be one more than the sound has.
+fn distinct_bytes(blocks: [Block], all_sounds: [Sound]) -> List<Int> {
+  require all_sounds.size == blocks.size
+  claim result.size == blocks.size
+  claim every a in 0..blocks.size, b in 0..blocks.size {
+    is_settled(blocks, all_sounds, result, a, b)
+  }
+
+  var bytes = List.filled(blocks.size, 0)
+  for outer in 0..blocks.size {
+    invariant every a in 0..outer, b in 0..blocks.size {
+      is_settled(blocks, all_sounds, bytes, a, b)
+    }
+
+    for inner in outer + 1..blocks.size {
+      if blocks[inner].depth <= blocks[outer].depth { break }
+      if are_same(blocks[outer].header, blocks[inner].header) { continue }
+
+      size = shared_size(all_sounds[outer].text, all_sounds[inner].text) + 1
+      bytes[outer] = max(bytes[outer], size)
+      bytes[inner] = max(bytes[inner], size)
+    }
+  }
+
+  bytes
+}
+
+fn shared_size(a: [u8], b: [u8]) -> Int {
+  claim 0 <= result <= min(a.size, b.size)
+  claim result == a.size or result == b.size or a[result] != b[result]
+
+  var size = 0
+  while size < a.size and size < b.size and a[size] == b[size] { size += 1 }
+  size
+}
+
+// Stage 2. Finds the first natural place to cut a header that keeps at least `fewest` words.
+fn usual_size(header: [Word], fewest: Size, all_headers: Set<List<Str>>) -> Size {
+  claim min(1, header.size) <= result <= header.size
+  claim result == header.size or result >= fewest
+  claim result == header.size or not is_among(all_headers, header[..result])
+  claim if is_spellable(header) { is_spellable(header[..result]) } by {
+    spelling.cut_is_spellable(header, result)
+  }
+
+  if header.count(word => is_spoken(word)) <= longest_uncut_header { return header.size }
+
+  var size = 0, spoken = 0
+  loop {
+    invariant 0 <= size < header.size and bracket_depth(header[..size]) == 0
+
+    next = next_outside_brackets(header, size)
+    if next == header.size { return header.size }
+
+    spoken += header[size..next].count(word => is_spoken(word))
+    size = next
+    if size >= fewest and is_pause(header[size - 1], header[size], spoken) {
+      // If a block with just these words lost its ending, it would take this one for its own.
+      if not all_headers.has(texts(header[..size])) { return size }
+    }
+  }
+}
+
+fn is_spoken(word: Word) -> Bool { word.kind is :name | :string }
+
+// Could a label that has said `spoken` words stop between these two? This is where it sounds
+// natural to stop, so it's stricter than `fitting.may_stop` in two ways. It waits until a few words
+// have been said, where the display may have room for just one. And it goes by the header's own
+// spaces, so it isn't between two strings that touch. Making them agree would change the labels.
+fn is_pause(last: Word, next: Word, spoken: Int) -> Bool {
+  if last.kind == :symbol { return false }
+  if next.kind == :opening_bracket { return spoken >= usual_label_before_bracket }
+  spoken >= usual_label and (next.is_spaced or next.text == ",")
+}
+
+// Stage 3.
+fn cut_to_fit(plans: [Plan]) -> List<[Word]> {
+  plans.map(plan => plan.usual[..fitted_size(plan.usual)])
+}
+
+// Stage 4. Where two cuts would confuse nested blocks, both labels keep enough to sound different.
+fn avoid_clashes(plans: [Plan], fitted: [[Word]]) -> List<[Word]> {
+  spec blocks = blocks_of(plans)
+
+  proved require are_plans_for(blocks, plans) and are_cuts_of(fitted, plans)
+
+  claim are_cuts_of(result, plans) and have_no_clash(blocks, result)
+  claim every at, label in result {
+    if is_clashing(blocks, fitted, at) {
+      fitting.is_right_cut_keeping(plans[at].usual, plans[at].distinct_size, label.size)
+    } else {
+      label == fitted[at]
+    }
+  }
+
+  has_clash = find_clashes(plans, fitted)
+  apart = List.filled_by(plans.size, at => {
+    if has_clash[at] { plans[at].usual[..plans[at].distinct_cut()] } else { fitted[at] }
+  })
+
+  prove are_cuts_of(apart, plans)
+  prove every at, label in apart {
+    if has_clash[at] { label.size >= plans[at].distinct_size }
+  }
+
+  prove every outer in 0..blocks.size, inner in 0..blocks.size {
+    not clash(blocks, apart, outer, inner)
+  } by {
+    if are_rivals(blocks, outer, inner) {
+      pair_is_told_apart(blocks, plans, fitted, apart[outer], outer, apart[inner], inner)
+    }
+  }
+
+  apart
+}
+
+// Returns how many words to keep, to come as near to fitting as a label can without any clash.
+fn Plan.distinct_cut(self) -> Size { fitted_size(@usual, fewest: @distinct_size) }
+
 // For each block, says whether these labels would confuse it with one around it or inside it.
-fn find_clashes(blocks: [Block], all_sounds: [Sound], labels: [[Word]]) -> List<Bool> {
-  proved require are_sounds_of(all_sounds, blocks) and labels.size == blocks.size
+fn find_clashes(plans: [Plan], labels: [[Word]]) -> List<Bool> {
+  spec blocks = blocks_of(plans)
+
+  proved require are_plans_for(blocks, plans) and labels.size == blocks.size
   claim result.size == blocks.size
   claim every at in 0..blocks.size { result[at] == is_clashing(blocks, labels, at) }
 
-  drafts = List.filled_by(blocks.size, at => Draft {
-    header: blocks[at].header,
-    header_sound: all_sounds[at].text,
+  drafts = List.filled_by(plans.size, at => Draft {
+    header: plans[at].block.header,
+    header_sound: plans[at].sound.text,
     label: labels[at],
     label_sound: sounds.of_words(labels[at]),
   })
 
-  var has_clash = List.filled(blocks.size, false)
-  for outer in 0..blocks.size {
-    for inner in outer + 1..blocks.size {
+  var has_clash = List.filled(plans.size, false)
+  for outer in 0..plans.size {
+    for inner in outer + 1..plans.size {
       invariant has_clashes_before(blocks, labels, has_clash, outer, inner)
       invariant every at in outer + 1..inner { blocks[at].depth > blocks[outer].depth }
 
-      if blocks[inner].depth <= blocks[outer].depth { break }
+      if plans[inner].block.depth <= plans[outer].block.depth { break }
 
-      is_clash = not are_same(blocks[outer].header, blocks[inner].header)
+      is_clash = not are_same(drafts[outer].header, drafts[inner].header)
         and would_confuse(drafts[outer], drafts[inner])
       prove is_clash == clash(blocks, labels, outer, inner)
       if is_clash {
@@ -321,93 +340,85 @@ fn would_confuse(outer: Draft, inner: Draft) -> Bool {
       or inner.label_sound == outer.header_sound)
 }
 
-// Finds the first natural place to cut a header that keeps at least `fewest` words.
-fn label_size(header: [Word], fewest: Size, all_headers: Set<List<Str>>) -> Size {
-  claim min(1, header.size) <= result <= header.size
-  claim result == header.size or result >= fewest
-  claim result == header.size or not is_among(all_headers, header[..result])
-  claim if is_spellable(header) { is_spellable(header[..result]) } by {
-    spelling.cut_is_spellable(header, result)
+// Stage 5. Lengthens each cut that's a whole header, and leaves the others as they are.
+fn avoid_headers(plans: [Plan], apart: [[Word]], all_headers: Set<List<Str>>) -> List<[Word]> {
+  spec blocks = blocks_of(plans)
+
+  proved require are_plans_for(blocks, plans)
+  proved require are_cuts_of(apart, plans) and have_no_clash(blocks, apart)
+
+  claim are_cuts_of(result, plans) and have_no_clash(blocks, result)
+  claim every at, label in result {
+    label.size == plans[at].usual.size or not is_among(all_headers, label)
   }
 
-  if header.count(word => is_spoken(word)) <= longest_uncut_header { return header.size }
+  claim every at, label in result {
+    label == apart[at]
+      or (apart[at].size < plans[at].usual.size and is_among(all_headers, apart[at]))
+  }
 
-  var size = 0, spoken = 0
-  loop {
-    invariant 0 <= size < header.size and bracket_depth(header[..size]) == 0
+  moved =
+    List.filled_by(plans.size, at => past_headers(plans[at].usual, apart[at].size, all_headers))
 
-    next = next_outside_brackets(header, size)
-    if next == header.size { return header.size }
+  // Only a label that has gone on can have a new clash, so this spares most files a second search.
+  is_unchanged = every at in 0..plans.size { moved[at].size == apart[at].size }
+  if is_unchanged { return copy apart }
 
-    spoken += header[size..next].count(word => is_spoken(word))
-    size = next
-    if size >= fewest and is_pause(header[size - 1], header[size], spoken) {
-      // If a block with just these words lost its ending, it would take this one for its own.
-      if not all_headers.has(texts(header[..size])) { return size }
+  has_clash = find_clashes(plans, moved)
+  final = List.filled_by(plans.size, at => {
+    if has_clash[at] and moved[at].size != apart[at].size {
+      past_headers(plans[at].usual, plans[at].distinct_cut(), all_headers)
+    } else {
+      moved[at]
     }
-  }
-}
+  })
 
-fn texts(said: [Word]) -> List<Str> { said.map(word => word.text[..]) }
-
-// For each block, counts the words that it takes to sound different from each other header around
-// it or inside it. That's all of them if they never do.
-fn distinct_sizes(blocks: [Block], all_sounds: [Sound]) -> List<Size> {
-  proved require are_sounds_of(all_sounds, blocks)
-  claim are_needed(blocks, result)
-
-  needed = needed_bytes(blocks, all_sounds)
-  List.filled_by(blocks.size, at => all_sounds[at].words_to_make(needed[at]))
-}
-
-// For each block, counts the bytes of its header's sound that it takes to get past what that shares
-// with any other header around it or inside it. That may be one more than the sound has.
-fn needed_bytes(blocks: [Block], all_sounds: [Sound]) -> List<Int> {
-  require all_sounds.size == blocks.size
-  claim result.size == blocks.size
-  claim every a in 0..blocks.size, b in 0..blocks.size {
-    is_settled(blocks, all_sounds, result, a, b)
+  prove are_cuts_of(final, plans)
+  prove every at, label in final {
+    if has_clash[at] and moved[at].size != apart[at].size { label.size >= plans[at].distinct_size }
   }
 
-  var needed = List.filled(blocks.size, 0)
-  for outer in 0..blocks.size {
-    invariant every a in 0..outer, b in 0..blocks.size {
-      is_settled(blocks, all_sounds, needed, a, b)
-    }
-
-    for inner in outer + 1..blocks.size {
-      if blocks[inner].depth <= blocks[outer].depth { break }
-      if are_same(blocks[outer].header, blocks[inner].header) { continue }
-
-      size = shared_size(all_sounds[outer].text, all_sounds[inner].text) + 1
-      needed[outer] = max(needed[outer], size)
-      needed[inner] = max(needed[inner], size)
+  prove every outer in 0..blocks.size, inner in 0..blocks.size {
+    not clash(blocks, final, outer, inner)
+  } by {
+    if clash(blocks, moved, outer, inner) {
+      pair_is_told_apart(blocks, plans, apart, final[outer], outer, final[inner], inner)
+    } else if are_rivals(blocks, outer, inner) {
+      pair_is_told_apart(blocks, plans, moved, final[outer], outer, final[inner], inner)
     }
   }
 
-  needed
+  final
 }
 
-fn shared_size(a: [u8], b: [u8]) -> Int {
-  claim 0 <= result <= min(a.size, b.size)
-  claim result == a.size or result == b.size or a[result] != b[result]
+// Cuts a label after `size` words. If that would leave a whole header, it goes on to the next
+// stopping place that wouldn't, or else isn't cut.
+fn past_headers(label: [Word], size: Size, all_headers: Set<List<Str>>) -> [Word] {
+  from label
 
-  var size = 0
-  while size < a.size and size < b.size and a[size] == b[size] { size += 1 }
-  size
+  proved require size == label.size or is_stopping_place(label, size)
+
+  claim size <= result.size <= label.size and result == label[..result.size]
+  claim result.size == label.size
+    or (is_stopping_place(label, result.size) and not is_among(all_headers, result))
+  claim every place in size..result.size {
+    if is_stopping_place(label, place) { is_among(all_headers, label[..place]) }
+  }
+
+  var kept = size
+  while kept < label.size and all_headers.has(texts(label[..kept])) {
+    invariant size <= kept and (kept == label.size or is_stopping_place(label, kept))
+    invariant every place in size..kept {
+      if is_stopping_place(label, place) { is_among(all_headers, label[..place]) }
+    }
+
+    kept = fitting.next_stop(label, kept)
+  }
+
+  label[..kept]
 }
 
-fn is_spoken(word: Word) -> Bool { word.kind is :name | :string }
-
-// Could a label that has said `spoken` words stop between these two? This is where it sounds
-// natural to stop, so it's stricter than `fitting.may_stop` in two ways. It waits until a few words
-// have been said, where the display may have room for just one. And it goes by the header's own
-// spaces, so it isn't between two strings that touch. Making them agree would change the labels.
-fn is_pause(last: Word, next: Word, spoken: Int) -> Bool {
-  if last.kind == :symbol { return false }
-  if next.kind == :opening_bracket { return spoken >= usual_label_before_bracket }
-  spoken >= usual_label and (next.is_spaced or next.text == ",")
-}
+// The rest is for claims, and is kept apart from the code that those check.
 
 // Is `inner` inside `outer`, at any depth, and with another header?
 pub spec fn are_rivals(blocks: [Block], outer: Int, inner: Int) -> Bool {
@@ -454,23 +465,4 @@ spec fn stands_apart(blocks: [Block], label: [Word], own: Int, other: Int) -> Bo
     and (label.size == blocks[own].header.size
       or not (is_start_of(label, blocks[other].header)
         or heard(label).is_prefix_of(heard(blocks[other].header))))
-}
-
-// Do the first `size` bytes reach a difference between the two, or go past the end of one?
-spec fn part_within(a: [u8], b: [u8], size: Int) -> Bool {
-  size > min(a.size, b.size) or any at in 0..size { a[at] != b[at] }
-}
-
-spec fn is_settled(
-  blocks: [Block],
-  all_sounds: [Sound],
-  needed: [Int],
-  outer: Int,
-  inner: Int,
-) -> Bool {
-  if are_rivals(blocks, outer, inner) and needed.size == all_sounds.size == blocks.size {
-    part_within(all_sounds[outer].text, all_sounds[inner].text, min(needed[outer], needed[inner]))
-  } else {
-    true
-  }
 }

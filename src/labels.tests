@@ -17,8 +17,7 @@ fn labels_of(source: Str) -> List<Text> {
 
 fn usual_labels_of(source: Str) -> List<Text> {
   blocks = blocks_of(source)
-  usual_labels(blocks, distinct_sizes(blocks, header_sounds(blocks)), header_set(blocks))
-    .map(label => words.spell(label))
+  plan_labels(blocks, header_set(blocks)).map(plan => words.spell(plan.usual))
 }
 
 test "a short header is repeated whole" {
