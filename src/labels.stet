@@ -158,7 +158,16 @@ fn plan_labels(blocks: [Block], all_headers: Set<List<Str>>) -> List<Plan> {
 fn distinct_sizes(blocks: [Block], all_sounds: [Sound]) -> List<Size> {
   proved require are_sounds_of(all_sounds, blocks)
   claim result.size == blocks.size
-  claim every at, size in result { is_distinct(blocks, at, size) }
+  claim every at, size in result { is_distinct(blocks, at, size) } by {
+    prove every other in 0..blocks.size {
+      if are_rivals(blocks, at, other) or are_rivals(blocks, other, at) {
+        stands_apart(blocks, blocks[at].header[..size], at, other)
+      }
+    } by {
+      sounds.start_is_heard_first(blocks[at].header[..size], blocks[at].header)
+      sounds.start_is_heard_first(blocks[at].header[..size], blocks[other].header)
+    }
+  }
 
   // Two headers can divide one sound into different words, so sounds are compared by their bytes.
   bytes = distinct_bytes(blocks, all_sounds)
