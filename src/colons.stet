@@ -2,14 +2,15 @@
 
 import ./lines { Line }
 import ./matching { Mismatch }
+import ./pairing { Pairing }
 import ./problems { Quote }
 import ./words
 
 // For each unknown ending that sounds like no open block, finds the latest statement before it that
 // starts with its label, has no colon, and is directly in the same chain.
-pub fn find_lost(all_lines: [Line], mismatches: [Mismatch]) -> Map<Mismatch, Quote> {
+pub fn find_lost(all_lines: [Line], pairing: Pairing) -> Map<Mismatch, Quote> {
   var labels = Labels {}, wanted = Map<Size, (Mismatch, Start)>()
-  for mismatch in mismatches {
+  for _, mismatch in pairing.unpaired {
     :unknown_ending(ending, innermost, none) = mismatch else continue
     wanted[ending] = (mismatch, labels.add(innermost, all_lines[ending]))
   }
@@ -17,12 +18,11 @@ pub fn find_lost(all_lines: [Line], mismatches: [Mismatch]) -> Map<Mismatch, Quo
   var found = Map<Mismatch, Quote>()
   if wanted.is_empty() { return found }
 
-  owners = matching.find_owners(all_lines, matching.by_position(mismatches))
   var latest = Map<Start, Size>()
   var quotes = Map<Size, Quote>()  // Many endings can name one long statement.
   for at, line in all_lines {
     if line.kind == :statement and not line.has_colon() {
-      for start in labels.starts_of(owners[at], line) { latest[start] = at }
+      for start in labels.starts_of(pairing.owners[at], line) { latest[start] = at }
     }
 
     (mismatch, label) = wanted.get(at) else continue

@@ -3,6 +3,7 @@
 
 import ./lines { Line }
 import ./matching { Mismatch }
+import ./pairing { Pairing }
 
 // Finds the first line of code that steps back out of a header's indented body. Returns none if the
 // body isn't indented, or runs to the end of the file. A branch that lines up doesn't step out, and
@@ -38,18 +39,17 @@ pub fn looks_over(all_lines: [Line], header: Size, outdent: Size?, ending: Size)
 // For each block that's left open, guesses the position of the line that its ending should follow.
 // The guesses nest, with each other and with the blocks that have endings, and they leave each
 // branch directly inside a chain that it may continue.
-pub fn guess_last_lines(all_lines: [Line], mismatches: [Mismatch]) -> Map<Mismatch, Size> {
+pub fn guess_last_lines(all_lines: [Line], pairing: Pairing) -> Map<Mismatch, Size> {
   claim are_in_range(all_lines, result)
 
-  unpaired = matching.by_position(mismatches)
-  chains = find_chains(all_lines, unpaired)
+  chains = find_chains(all_lines, pairing)
   var guesses = Map<Mismatch, Size>()
   var around = List<Extent>()  // The chains around this one once they're mended, outermost first.
   for header, line in all_lines {
     if line.kind != :header { continue }
     while around.last() is some(outer) and outer.last < header { _ = around.pop() }
 
-    if unpaired.get(header) is some(:left_open(_, outer_ending)) {
+    if pairing.unpaired.get(header) is some(:left_open(_, outer_ending)) {
       var limit: Size = outer_ending else all_lines.size
       if around.last() is some(outer) { limit = min(limit, outer.last + 1) }
 
@@ -80,13 +80,12 @@ fn Chains.branches_of(self, header: Size) -> [Size] {
   if @branches.get(header) is some(found) { found } else { [] }
 }
 
-fn find_chains(all_lines: [Line], unpaired: Map<Size, Mismatch>) -> Chains {
-  owners = matching.find_owners(all_lines, unpaired)
+fn find_chains(all_lines: [Line], pairing: Pairing) -> Chains {
   var chains = Chains {}
   for at, line in all_lines {
-    if line.kind is not :branch | :ending or unpaired.has(at) { continue }
+    if line.kind is not :branch | :ending or pairing.unpaired.has(at) { continue }
 
-    header = owners[at] else panic("it continued or closed a block")
+    header = pairing.owners[at] else panic("it continued or closed a block")
     if line.kind == :branch {
       chains.branches.get_or_insert(header, []).push(at)
     } else {

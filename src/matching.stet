@@ -51,30 +51,6 @@ pub fn find_stray(mismatches: [Mismatch]) -> Size? {
   mismatches[try mismatches.find_where(mismatch => mismatch is :stray_branch(_))].position()
 }
 
-pub fn by_position(mismatches: [Mismatch]) -> Map<Size, Mismatch> {
-  Map.of(mismatches, mismatch => (mismatch.position(), mismatch))
-}
-
-// For each line, finds the first header of the chain that it's directly in, continues or closes, as
-// the file was read when these mismatches were found.
-pub fn find_owners(all_lines: [Line], unpaired: Map<Size, Mismatch>) -> List<Size?> {
-  var owners = List<Size?>(), open = List<Size>()
-  for at, line in all_lines {
-    is_paired = line.kind is :branch | :ending and not unpaired.has(at)
-    while is_paired
-        and open.last() is some(inner)
-        and unpaired.get(inner) == :left_open(inner, at) {
-      _ = open.pop()
-    }
-
-    owners.push(open.last())
-    if line.kind == :header { open.push(at) }
-    if line.kind == :ending and is_paired { _ = open.pop() }
-  }
-
-  owners
-}
-
 type OpenBlock { at: Size, header: List<Word>, sound: Text, outdent: Size? }
 
 type Matcher { open: List<OpenBlock> = [], mismatches: List<Mismatch> = [] }

@@ -9,6 +9,7 @@ import ./labels
 import ./lines { Line, ending_word }
 import ./matching { Mismatch }
 import ./nesting { is_well_matched, open_before }
+import ./pairing { Pairing }
 import ./problems { Difference, LeftOpen, Problem, Quote, Refusal, SoundAlike, UnknownEnding }
 import ./sounds { heard, sound_of }
 import ./tree { Row, block_number, has_lines, is_inside, is_tree }
@@ -34,9 +35,10 @@ pub fn read_rows(take all_lines: List<Line>) -> List<Row> {
   mismatches = matching.find_mismatches(all_lines)
   if matching.find_stray(mismatches) is some(at) { fail branches.stray_branch(all_lines[at]) }
   if not mismatches.is_empty() {
-    guesses = hints.guess_last_lines(all_lines, mismatches)
+    pairing = Pairing(all_lines, mismatches)
+    guesses = hints.guess_last_lines(all_lines, pairing)
     unheard = differences.find(all_lines, mismatches)
-    lost_colons = colons.find_lost(all_lines, mismatches)
+    lost_colons = colons.find_lost(all_lines, pairing)
 
     // Many reports can quote one long line, so each line is spelled just once for that.
     quotes = all_lines.map(line => problems.shorten(spell_line(line)))
