@@ -23,13 +23,13 @@ pub spec fn reported(mismatches: [Mismatch]) -> [Mismatch] {
   [mismatches[first]]
 }
 
-spec fn tell_each(all_lines: [Line], mismatches: [Mismatch], problems: [Problem]) -> Bool {
+pub spec fn tell_each(all_lines: [Line], mismatches: [Mismatch], problems: [Problem]) -> Bool {
   problems.size == mismatches.size
     and every at, mismatch in mismatches { tells(all_lines, mismatch, problems[at]) }
 }
 
 // Is the problem of the right kind, and does it give the right lines?
-pub spec fn tells(all_lines: [Line], mismatch: Mismatch, problem: Problem) -> Bool {
+spec fn tells(all_lines: [Line], mismatch: Mismatch, problem: Problem) -> Bool {
   match mismatch {
     :left_open(header, outer_ending) => problem.line == number_of(all_lines, header)
       and problem.kind is :left_open(block)
@@ -184,4 +184,45 @@ proof fn keeps_reports(all_lines: [Line], open: [List<Size>], at: Size) {
   }
 
   if at + 2 < open.size { keeps_reports(all_lines, open[..open.size - 1], at) }
+}
+
+// So a mismatch can be looked up by its line.
+pub proof fn each_line_is_reported_once(all_lines: [Line], mismatches: [Mismatch]) {
+  require is_account_of(all_lines, mismatches)
+  claim are_on_separate_lines(all_lines, mismatches)
+
+  prove every reading: Reading {
+    if explains(all_lines, reading.open, mismatches) {
+      are_on_separate_lines(all_lines, mismatches)
+    }
+  } by {
+    reported_lines_are_closed(all_lines, reading.open)
+  }
+}
+
+// Do no two differ but have the same line, and is each that's left open at a header?
+pub spec fn are_on_separate_lines(all_lines: [Line], mismatches: [Mismatch]) -> Bool {
+  every mismatch in mismatches {
+    (mismatch is not :left_open(_, _) or all_lines.get(mismatch.position())?.kind == :header)
+      and every other in mismatches { other == mismatch or other.position() != mismatch.position() }
+  }
+}
+
+// A line that has been reported is behind the reading and isn't open, so it can't come up again.
+proof fn reported_lines_are_closed(all_lines: [Line], open: [List<Size>]) {
+  spec end = open.size - 1
+
+  require is_fair(all_lines, open)
+
+  claim every header in open[end] { header < end and all_lines[header].kind == :header }
+  claim are_on_separate_lines(all_lines, found_in(all_lines, open))
+  claim every mismatch in found_in(all_lines, open) {
+    mismatch.position() < end and not open[end].has(mismatch.position())
+  }
+
+  claim every outer in 0..open[end].size, inner in outer + 1..open[end].size {
+    open[end][outer] < open[end][inner]
+  }
+
+  if end > 0 { reported_lines_are_closed(all_lines, open[..end]) }
 }

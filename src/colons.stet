@@ -1,40 +1,33 @@
 // Guesses which statement an unknown ending was meant to close, if that has lost its colon.
 
 import ./lines { Line }
-import ./matching { Mismatch }
 import ./pairing { Pairing }
-import ./problems { Quote }
 import ./words
 
 // For each unknown ending that sounds like no open block, finds the latest statement before it that
-// starts with its label, has no colon, and is directly in the same chain.
-pub fn find_lost(all_lines: [Line], pairing: Pairing) -> Map<Mismatch, Quote> {
-  var labels = Labels {}, wanted = Map<Size, (Mismatch, Start)>()
+// starts with its label, has no colon, and is directly in the same chain. The result maps the
+// ending's position to the statement's.
+pub fn find_lost(all_lines: [Line], pairing: Pairing) -> Map<Size, Size> {
+  var labels = Labels {}, wanted = Map<Size, Start>()
   for _, mismatch in pairing.unpaired {
     :unknown_ending(ending, innermost, none) = mismatch else continue
-    wanted[ending] = (mismatch, labels.add(innermost, all_lines[ending]))
+    wanted[ending] = labels.add(innermost, all_lines[ending])
   }
 
-  var found = Map<Mismatch, Quote>()
+  var found = Map<Size, Size>()
   if wanted.is_empty() { return found }
 
   var latest = Map<Start, Size>()
-  var quotes = Map<Size, Quote>()  // Many endings can name one long statement.
   for at, line in all_lines {
     if line.kind == :statement and not line.has_colon() {
       for start in labels.starts_of(pairing.owners[at], line) { latest[start] = at }
     }
 
-    (mismatch, label) = wanted.get(at) else continue
-    statement = latest.get(label) else continue
-    found[mismatch] = quotes.get_or_insert_by(statement, () => quote(all_lines[statement]))
+    label = wanted.get(at) else continue
+    if latest.get(label) is some(statement) { found[at] = statement }
   }
 
   found
-}
-
-fn quote(statement: Line) -> Quote {
-  Quote { line: statement.number, text: problems.shorten(words.spell_code(statement)) }
 }
 
 // The first words of a label in one chain. With no words, it's just the chain, or none outside all.

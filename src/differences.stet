@@ -2,22 +2,19 @@
 
 import unicode
 import ./lines { Line }
-import ./matching { Mismatch }
 import ./problems { Difference }
 import ./sounds { dot_above }
 import ./words
 
-// Has an entry for each unknown ending that sounds like an open block.
-pub fn find(all_lines: [Line], mismatches: [Mismatch]) -> Map<Mismatch, Difference> {
-  // Many endings can sound like one long header, so each header is read just once.
-  var found = Map<Mismatch, Difference>(), headers = Map<Size, Wording>()
-  for mismatch in mismatches {
-    :unknown_ending(ending, _, some(alike)) = mismatch else continue
-    header = headers.get_or_insert_by(alike, () => Wording(all_lines[alike]))
-    found[mismatch] = compare(Wording(all_lines[ending]), header)
-  }
+// Many endings can sound like one long header, so this keeps each header that it has read.
+pub type Comparer { headers: Map<Size, Wording> }
 
-  found
+pub fn Comparer.new() -> Comparer { Comparer { headers: Map() } }
+
+// Says how an ending differs from the header that it sounds like, given the positions of both.
+pub fn Comparer.difference(edit self, all_lines: [Line], ending: Size, header: Size) -> Difference {
+  wording = @headers.get_or_insert_by(header, () => Wording(all_lines[header]))
+  compare(Wording(all_lines[ending]), wording)
 }
 
 // A header or a label, as it's typed and as it is without punctuation.

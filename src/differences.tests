@@ -1,10 +1,9 @@
-import ./lines
-import ./tokens
+import ../endings { check }
 
 fn difference(label: Str, header: Str) -> Difference? {
-  all_tokens = tokens.split("{header}:\nend {label}")
-  all_lines = lines.group(all_tokens)
-  find(all_lines, matching.find_mismatches(all_lines)).values().first()
+  [first, ..] = check("{header}:\nend {label}", :named) else panic("it should be refused")
+  :unknown_ending(unknown) = first.kind else panic("{first}")
+  unknown.sounds_like?.difference
 }
 
 test difference {

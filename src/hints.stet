@@ -2,7 +2,6 @@
 // helps to explain a mismatch, and never decides whether there is one.
 
 import ./lines { Line }
-import ./matching { Mismatch }
 import ./pairing { Pairing }
 
 // Finds the first line of code that steps back out of a header's indented body. Returns none if the
@@ -36,37 +35,41 @@ pub fn looks_over(all_lines: [Line], header: Size, outdent: Size?, ending: Size)
   is_right_of(all_lines[header], all_lines[ending]) or (outdent is some(at) and at < ending)
 }
 
-// For each block that's left open, guesses the position of the line that its ending should follow.
-// The guesses nest, with each other and with the blocks that have endings, and they leave each
-// branch directly inside a chain that it may continue.
-pub fn guess_last_lines(all_lines: [Line], pairing: Pairing) -> Map<Mismatch, Size> {
-  claim are_in_range(all_lines, result)
+// For each first header, gives the position of its chain's last line, and for any other line, its
+// own. For a chain that's left open, that's a guess at the line that its ending should follow. The
+// guesses nest, with each other and with the chains that have endings, and they leave each branch
+// directly inside a chain that it may continue.
+pub fn guess_last_lines(all_lines: [Line], pairing: Pairing) -> List<Size> {
+  // Each guess is at or after its header, and before what showed its ending to be missing.
+  claim result.size == all_lines.size
+  claim every header, last in result { is_in_range(all_lines, pairing, header, last) }
 
   chains = find_chains(all_lines, pairing)
-  var guesses = Map<Mismatch, Size>()
+  var last_lines = List<Size>()
   var around = List<Extent>()  // The chains around this one once they're mended, outermost first.
   for header, line in all_lines {
-    if line.kind != :header { continue }
+    if line.kind != :header {
+      last_lines.push(header)
+      continue
+    }
+
     while around.last() is some(outer) and outer.last < header { _ = around.pop() }
 
-    if pairing.unpaired.get(header) is some(:left_open(_, outer_ending)) {
+    last = if pairing.unpaired.get(header) is some(:left_open(_, outer_ending)) {
       var limit: Size = outer_ending else all_lines.size
       if around.last() is some(outer) { limit = min(limit, outer.last + 1) }
 
       lost = LostEnding { header, limit, outer_header: around.last()?.header }
-      guess =
-        last_in_block(all_lines, header, min(limit, lost.find_end(all_lines, chains) else limit))
-      guesses[:left_open(header, outer_ending)] = guess
-      around.push(Extent { header, last: guess })
+      last_in_block(all_lines, header, min(limit, lost.find_end(all_lines, chains) else limit))
     } else {
-      around.push(Extent {
-        header,
-        last: chains.endings.get(header) else panic("it has an ending"),
-      })
+      chains.endings.get(header) else panic("it has an ending")
     }
+
+    last_lines.push(last)
+    around.push(Extent { header, last })
   }
 
-  guesses
+  last_lines
 }
 
 type Extent { header: Size, last: Size }
@@ -141,10 +144,11 @@ fn is_branch_under(line: Line, header: Line) -> Bool {
 
 fn is_right_of(line: Line, other: Line) -> Bool { line.indent.size > other.indent.size }
 
-// Is each guess at or after its header, and before what showed its ending to be missing?
-pub spec fn are_in_range(all_lines: [Line], guesses: Map<Mismatch, Size>) -> Bool {
-  every mismatch, last in guesses {
-    mismatch is :left_open(header, outer_ending)
-      and header <= last < min(outer_ending else all_lines.size, all_lines.size)
+spec fn is_in_range(all_lines: [Line], pairing: Pairing, header: Size, last: Int) -> Bool {
+  if all_lines.get(header)?.kind == :header
+      and pairing.unpaired.get(header) is some(:left_open(_, outer_ending)) {
+    header <= last < min(outer_ending else all_lines.size, all_lines.size)
+  } else {
+    true
   }
 }

@@ -1,24 +1,18 @@
 // The form in which a closing line names the block that it ends.
 
-import ./accounts { is_told_by, tells }
-import ./branches
-import ./colons
-import ./differences
-import ./hints
+import ./accounts { is_told_by }
 import ./labels
 import ./lines { Line, ending_word }
-import ./matching { Mismatch }
+import ./matching
 import ./nesting { is_well_matched, open_before }
-import ./pairing { Pairing }
-import ./problems { Difference, LeftOpen, Problem, Quote, Refusal, SoundAlike, UnknownEnding }
+import ./reports
 import ./sounds { heard, sound_of }
 import ./tree { Row, block_number, has_lines, is_inside, is_tree }
 import ./words { Word, bytes_of, said_by }
 
 part proofs/named
 
-// Reports every mismatch, in the order that a reader would come upon them. But the first branch
-// with nothing to continue is reported alone.
+// Refuses a file whose endings or branches don't match.
 pub fn read_rows(take all_lines: List<Line>) -> List<Row> {
   spec given = old all_lines
 
@@ -33,21 +27,7 @@ pub fn read_rows(take all_lines: List<Line>) -> List<Row> {
   }
 
   mismatches = matching.find_mismatches(all_lines)
-  if matching.find_stray(mismatches) is some(at) { fail branches.stray_branch(all_lines[at]) }
-  if not mismatches.is_empty() {
-    pairing = Pairing(all_lines, mismatches)
-    guesses = hints.guess_last_lines(all_lines, pairing)
-    unheard = differences.find(all_lines, mismatches)
-    lost_colons = colons.find_lost(all_lines, pairing)
-
-    // Many reports can quote one long line, so each line is spelled just once for that.
-    quotes = all_lines.map(line => problems.shorten(spell_line(line)))
-    fail Refusal {
-      problems: mismatches.map(mismatch => {
-        describe(all_lines, mismatch, guesses, unheard, lost_colons, quotes)
-      }),
-    }
-  }
+  if not mismatches.is_empty() { fail reports.explain(all_lines, mismatches) }
 
   var rows = List<Row>(), depth: Size = 0
   for at, line in take all_lines {
@@ -123,53 +103,7 @@ fn spell_ending(label: [Word]) -> Text {
   if label.is_empty() { ending_word } else { "{ending_word} {words.spell(label)}" }
 }
 
-fn describe(
-  all_lines: [Line],
-  mismatch: Mismatch,
-  guesses: Map<Mismatch, Size>,
-  unheard: Map<Mismatch, Difference>,
-  lost_colons: Map<Mismatch, Quote>,
-  quotes: [Text],
-) -> Problem {
-  proved require hints.are_in_range(all_lines, guesses)
-  claim tells(all_lines, mismatch, result)
-
-  match mismatch {
-    :left_open(header, outer_ending) => {
-      last = guesses.get(mismatch) else panic("each block that's left open has a guess")
-      block = LeftOpen {
-        header: spell_line(all_lines[header]),
-        outer_ending: outer_ending.map(at => Quote {
-          line: all_lines[at].number,
-          text: quotes[at],
-        }),
-        after_line: all_lines[last].last_number,
-      }
-
-      Problem { line: all_lines[header].number, kind: :left_open(block) }
-    }
-    :unknown_ending(ending, innermost, alike) => {
-      unknown = UnknownEnding {
-        ending: spell_line(all_lines[ending]),
-        innermost: innermost.map(at => Quote { line: all_lines[at].number, text: quotes[at] }),
-        sounds_like: alike.map(at => SoundAlike {
-          header: Quote { line: all_lines[at].number, text: quotes[at] },
-          difference: unheard.get(mismatch)
-            else panic("each one that sounds alike has a difference"),
-        }),
-        lost_colon: lost_colons.get(mismatch),
-      }
-
-      Problem { line: all_lines[ending].number, kind: :unknown_ending(unknown) }
-    }
-    :stray_branch(_) => panic("it's reported alone")
-  }
-}
-
-fn spell_line(line: Line) -> Text {
-  said = words.of_line(line)
-  if line.kind == :ending { spell_ending(said) } else { words.spell(said) }
-}
+// The rest is for claims.
 
 pub spec fn shows_endings(rows: [Row], all_lines: [Line]) -> Bool {
   every header in 0..rows.size, at in 0..rows.size {

@@ -1,5 +1,6 @@
 import ../tests/language { usual_rules }
 import ./tokens
+import ./branches
 
 fn depths(source: Str) -> List<Int> {
   all_tokens = tokens.split(source)

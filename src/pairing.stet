@@ -13,6 +13,12 @@ pub data Pairing {
 
 // Goes through the file again as it was read when these mismatches were found.
 pub fn Pairing.new(all_lines: [Line], mismatches: [Mismatch]) -> Pairing {
+  claim every mismatch in mismatches {
+    result.unpaired.get(mismatch.position()) is some(found)
+      and mismatches.has(found)
+      and found.position() == mismatch.position()
+  }
+
   unpaired = Map.of(mismatches, mismatch => (mismatch.position(), mismatch))
 
   var owners = List<Size?>(), open = List<Size>()
