@@ -261,15 +261,15 @@ fn reads_back(converted: Str, form: Form, original: [Row], rules: BranchRules) -
 fn read_rows(all_tokens: [Token], form: Form, rules: BranchRules) -> List<Row> {
   claim if fails refusal { not refusal.problems.is_empty() }
   claim if succeeds { tree.text_of(result) == tokens.joined(all_tokens) }
-  claim if succeeds and lexicon.are_tokens(all_tokens, "") { tree.are_sound(result) }
+  claim if succeeds and lexicon.are_tokens(all_tokens, "") { tree.are_well_formed(result) }
 
   grouped = lines.group(all_tokens)
   slips.check(grouped, rules)
   spec unmarked = grouped
   prove every line in unmarked {
-    if lexicon.are_tokens(all_tokens, "") { spelling.is_sound(line) }
+    if lexicon.are_tokens(all_tokens, "") { spelling.is_well_formed(line) }
   } by {
-    spelling.real_lines_are_sound(all_tokens, line)
+    spelling.real_lines_are_well_formed(all_tokens, line)
   }
 
   all_lines = branches.mark(grouped, rules)

@@ -263,7 +263,7 @@ test "such a label goes on to its next stopping place, whichever block comes fir
   expect outline(other + long, :indented).map(block => block.label) == [short, "{short} exceeds"]
 }
 
-test "so two lost endings aren't blamed on the sound blocks that follow them" {
+test "so two lost endings aren't blamed on the intact blocks that follow them" {
   long = "if self._datawritten == self._datalength"
   first = "def a:\n    if self._datawritten:\n        x\n"
   second = "def b:\n    {long}:\n        y\n"

@@ -8,10 +8,10 @@ import ./words
 // starts with its label, has no colon, and is directly in the same chain. The result maps the
 // ending's position to the statement's.
 pub fn find_lost(all_lines: [Line], pairing: Pairing) -> Map<Size, Size> {
-  var labels = Labels {}, wanted = Map<Size, Start>()
+  var word_tree = WordTree {}, wanted = Map<Size, Start>()
   for _, mismatch in pairing.unpaired {
     :unknown_ending(ending, innermost, none) = mismatch else continue
-    wanted[ending] = labels.add(innermost, all_lines[ending])
+    wanted[ending] = word_tree.add(innermost, all_lines[ending])
   }
 
   var found = Map<Size, Size>()
@@ -20,7 +20,7 @@ pub fn find_lost(all_lines: [Line], pairing: Pairing) -> Map<Size, Size> {
   var latest = Map<Start, Size>()
   for at, line in all_lines {
     if line.kind == :statement and not line.has_colon() {
-      for start in labels.starts_of(pairing.owners[at], line) { latest[start] = at }
+      for start in word_tree.starts_of(pairing.owners[at], line) { latest[start] = at }
     }
 
     label = wanted.get(at) else continue
@@ -34,9 +34,9 @@ pub fn find_lost(all_lines: [Line], pairing: Pairing) -> Map<Size, Size> {
 type Start = chain(Size?) | words(id: Size)
 
 // The labels as a tree of their words, so that a statement is read once and not for each ending.
-type Labels { next: Map<(Start, Text), Start> = Map() }
+type WordTree { next: Map<(Start, Text), Start> = Map() }
 
-fn Labels.add(edit self, chain: Size?, ending: Line) -> Start {
+fn WordTree.add(edit self, chain: Size?, ending: Line) -> Start {
   var start = Start.chain(chain)
   for word in words.of_line(ending) {
     start = @next.get_or_insert((start, word.text), :words(@next.size))
@@ -46,7 +46,7 @@ fn Labels.add(edit self, chain: Size?, ending: Line) -> Start {
 }
 
 // Lists the starts of labels that a statement begins with. Each has at least one word.
-fn Labels.starts_of(self, chain: Size?, statement: Line) -> List<Start> {
+fn WordTree.starts_of(self, chain: Size?, statement: Line) -> List<Start> {
   var found = List<Start>(), start = Start.chain(chain)
   for word in words.of_tokens(statement.tokens) {
     start = @next.get((start, word.text)) else break

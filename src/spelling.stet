@@ -50,7 +50,7 @@ pub proof fn ending_reads_back(label: [Word], ending: Str) {
 
 // The rest says what a header needs for its labels to be spellable, which every real one has.
 
-pub spec fn is_sound(line: Line) -> Bool {
+pub spec fn is_well_formed(line: Line) -> Bool {
   lexicon.is_indent(line.indent)
     and make_words(line.tokens)
     and is_balanced(line.tokens)
@@ -68,20 +68,20 @@ spec fn makes_a_word(token: Token) -> Bool {
     and (token.kind == :string or words.as_word(token.text) == token.text)
 }
 
-pub proof fn real_lines_are_sound(all_tokens: [Token], line: Line) {
+pub proof fn real_lines_are_well_formed(all_tokens: [Token], line: Line) {
   require are_tokens(all_tokens, ""), grouping.is_line_of(all_tokens, line)
-  claim is_sound(line)
+  claim is_well_formed(line)
 
   tokens_make_words(all_tokens)
   prove every start in 0..all_tokens.size + 1, end in start..all_tokens.size + 1 {
-    if grouping.is_line_at(all_tokens, start, end, line) { is_sound(line) }
+    if grouping.is_line_at(all_tokens, start, end, line) { is_well_formed(line) }
   } by {
     indent_has_no_bracket(all_tokens[start..end])
   }
 }
 
 pub proof fn colon_can_go(line: Line, said: [Word]) {
-  require is_sound(line), line.kind is :header | :branch
+  require is_well_formed(line), line.kind is :header | :branch
   require bytes_of(said) == words.said_in(line.tokens)
   require is_spellable(said)
   claim said.size > 0 and is_spellable(said[..said.size - 1])

@@ -5,7 +5,7 @@
 // one of the lines inside it.
 
 import ./lines { Line }
-import ./spelling { is_sound, is_spellable }
+import ./spelling { is_well_formed, is_spellable }
 import ./words { Word, bytes_of, said_by }
 
 pub data Row {
@@ -19,14 +19,14 @@ pub data Block { header: List<Word>, depth: Size }
 // Lists the blocks in the order of their headers.
 pub fn blocks(rows: [Row]) -> List<Block> {
   claim are_blocks_of(result, rows)
-  claim if are_sound(rows) {
+  claim if are_well_formed(rows) {
     every block in result { is_spellable(block.header) }
   }
 
   var found = List<Block>()
   for Row { line, depth } in rows {
     // Each header so far could be spelled in an ending.
-    invariant if are_sound(rows) {
+    invariant if are_well_formed(rows) {
       every block in found { is_spellable(block.header) }
     }
 
@@ -173,8 +173,8 @@ spec fn knows_its_chain(rows: [Row], span: Span) -> Bool {
     and span.block == block_number(rows, span.chain_start)
 }
 
-pub spec fn are_sound(rows: [Row]) -> Bool {
-  every row in rows { is_sound(row.line) }
+pub spec fn are_well_formed(rows: [Row]) -> Bool {
+  every row in rows { is_well_formed(row.line) }
 }
 
 pub spec fn text_of(rows: [Row]) -> [u8] { rows.flat_map(row => lines.text_of(row.line)) }

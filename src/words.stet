@@ -2,7 +2,7 @@
 
 import ./grouping { open_brackets }
 import ./lines { Line }
-import ./spelling { are_words, as_tokens, bracket_depth, is_sound, is_spellable, make_words }
+import ./spelling { are_words, as_tokens, bracket_depth, is_well_formed, is_spellable, make_words }
 import ./tokens { Token, TokenKind, triple_quote }
 
 // A name, a string, a bracket or one other symbol.
@@ -16,13 +16,13 @@ pub data Word {
 // Returns a header's words without the colon, or an ending's without the `end`.
 pub fn of_line(line: Line) -> List<Word> {
   claim bytes_of(result) == said_by(line)
-  claim if line.kind is :header | :branch and is_sound(line) { is_spellable(result) }
+  claim if line.kind is :header | :branch and is_well_formed(line) { is_spellable(result) }
 
   var words = List<Word>()
   match line.kind {
     :header | :branch => {
       words = of_tokens(line.tokens)
-      proof if is_sound(line) { spelling.colon_can_go(line, words) }
+      proof if is_well_formed(line) { spelling.colon_can_go(line, words) }
       _ = words.pop()
     }
     :ending => {
