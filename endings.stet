@@ -45,10 +45,10 @@ export fn to_named(source: Str) -> Text fails Refusal {
   // The result is the source with an ending added after each block, and no other change.
   claim if succeeds and rows_of(source, :indented, no_rules) is some(rows) {
     (mark, _) = split_byte_order_mark(source)
-    chosen = labels.choose(tree.blocks(rows))
+    chosen = labels.choose(tree.chains(rows))
     source == mark + tree.text_of(rows)
       and result == mark + named.written(rows, chosen)
-      and named.name_their_blocks(rows, chosen)
+      and named.name_their_chains(rows, chosen)
       and named.sound_apart(rows, chosen)
       and named.avoid_other_headers(rows, chosen)
       and every label in chosen { spelling.is_spellable(label) }
@@ -66,10 +66,10 @@ export fn to_named_with(source: Str, rules: BranchRules) -> Text fails Refusal {
   // The result is the source with an ending added after each chain, and no other change.
   claim if succeeds and rows_of(source, :indented, rules) is some(rows) {
     (mark, _) = split_byte_order_mark(source)
-    chosen = labels.choose(tree.blocks(rows))
+    chosen = labels.choose(tree.chains(rows))
     source == mark + tree.text_of(rows)
       and result == mark + named.written(rows, chosen)
-      and named.name_their_blocks(rows, chosen)
+      and named.name_their_chains(rows, chosen)
       and named.sound_apart(rows, chosen)
       and named.avoid_other_headers(rows, chosen)
       and every label in chosen { spelling.is_spellable(label) }
@@ -159,7 +159,7 @@ export fn outline(source: Str, form: Form) -> List<Block> fails Refusal {
   // It has each block, with the label that `to_named` writes for it, and none is a branch.
   claim if succeeds and rows_of(source, form, no_rules) is some(rows) {
     headers = rows.filter(row => row.line.kind == :header)
-    written = labels.choose(tree.blocks(rows))
+    written = labels.choose(tree.chains(rows))
     result.size == headers.size and every at, block in result {
       block.depth == headers[at].depth
         and block.first_line == headers[at].line.number
@@ -167,7 +167,7 @@ export fn outline(source: Str, form: Form) -> List<Block> fails Refusal {
         and block.branch_of is none
     }
   } by {
-    if rows_of(source, form, no_rules) is some(rows) { tree.spans_are_blocks(rows, rows.size) }
+    if rows_of(source, form, no_rules) is some(rows) { tree.blocks_are_chains(rows, rows.size) }
   }
 
   // This covers the headers' text and the last lines.
@@ -183,8 +183,8 @@ export fn outline_with(source: Str, form: Form, rules: BranchRules) -> List<Bloc
 
   // It has each block, with its chain's depth and the label that `to_named` writes for that.
   claim if succeeds and rows_of(source, form, rules) is some(rows) {
-    starts = tree.span_starts(rows, rows.size)
-    written = labels.choose(tree.blocks(rows))
+    starts = tree.block_starts(rows, rows.size)
+    written = labels.choose(tree.chains(rows))
     result.size == starts.size and every at, block in result {
       tree.chain_start_of(rows, starts[at]) is some(first)
         and block.depth == rows[first].depth
@@ -197,21 +197,21 @@ export fn outline_with(source: Str, form: Form, rules: BranchRules) -> List<Bloc
   (_, program) = split_byte_order_mark(source)
   all_tokens = tokens.split(program)
   rows = read_rows(all_tokens, form, rules)
-  chains = tree.blocks(rows)
+  chains = tree.chains(rows)
   chosen = labels.choose(chains)
-  tree.spans(rows).map(span => {
-    (line, first) = (rows[span.start].line, rows[span.chain_start])
+  tree.blocks(rows).map(block => {
+    (line, first) = (rows[block.start].line, rows[block.chain_start])
     is_branch = line.kind == :branch
     Block {
       header: if is_branch {
         words.spell(words.of_line(line))
       } else {
-        words.spell(chains[span.block].header)
+        words.spell(chains[block.chain].header)
       },
-      label: words.spell(chosen[span.block]),
+      label: words.spell(chosen[block.chain]),
       depth: first.depth,
       first_line: line.number,
-      last_line: span.last_line,
+      last_line: block.last_line,
       branch_of: if is_branch { first.line.number } else { none },
     }
   })

@@ -9,7 +9,7 @@ fn depths(source: Str) -> List<Int> {
 fn spans(source: Str) -> List<(Int, Int)> {
   all_tokens = tokens.split(source)
   rows = read_rows(lines.group(all_tokens))
-  tree.spans(rows).map(span => (Int(rows[span.start].line.number), Int(span.last_line)))
+  tree.blocks(rows).map(block => (Int(rows[block.start].line.number), Int(block.last_line)))
 }
 
 fn complaint(source: Str) -> Text {

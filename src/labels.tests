@@ -6,18 +6,18 @@ import ../endings { check }
 import ../tests/model
 import ../tests/samples
 
-fn blocks_of(source: Str) -> List<Block> {
+fn chains_of(source: Str) -> List<Chain> {
   all_tokens = tokens.split(source)
-  tree.blocks(indented.read_rows(lines.group(all_tokens)))
+  tree.chains(indented.read_rows(lines.group(all_tokens)))
 }
 
 fn labels_of(source: Str) -> List<Text> {
-  choose(blocks_of(source)).map(label => words.spell(label))
+  choose(chains_of(source)).map(label => words.spell(label))
 }
 
 fn usual_labels_of(source: Str) -> List<Text> {
-  blocks = blocks_of(source)
-  plan_labels(blocks, header_set(blocks)).map(plan => words.spell(plan.usual))
+  chains = chains_of(source)
+  plan_labels(chains, header_set(chains)).map(plan => words.spell(plan.usual))
 }
 
 test "a short header is repeated whole" {
@@ -233,7 +233,7 @@ test "a label that fits isn't changed when another is cut" {
   ) == ["for each row in the", "for each row in"]
 }
 
-// A block as the plain version sees it, with the label that it would get if nothing clashed.
+// A chain as the plain version sees it, with the label that it would get if nothing clashed.
 data Plain { header: Text, usual: Text, cut: Text }
 
 fn sound(text: Str) -> List<Text> { model.sound(model.words_in(text)) }
@@ -251,12 +251,12 @@ fn plain_clash(outer: Plain, inner: Plain) -> Bool {
       or sound(inner.cut) == sound(outer.header))
 }
 
-// The blocks around this one or inside it that have another header.
-fn plain_rivals(blocks: [Block], plain: [Plain], at: Size) -> List<Size> {
+// The chains around this one or inside it that have another header.
+fn plain_rivals(chains: [Chain], plain: [Plain], at: Size) -> List<Size> {
   var found = List<Size>()
-  for other in 0..blocks.size {
+  for other in 0..chains.size {
     (outer, inner) = (min(at, other), max(at, other))
-    is_nested = blocks[outer + 1..inner + 1].all(block => block.depth > blocks[outer].depth)
+    is_nested = chains[outer + 1..inner + 1].all(chain => chain.depth > chains[outer].depth)
     if is_nested and plain[at].header != plain[other].header { found.push(other) }
   }
 
@@ -264,8 +264,8 @@ fn plain_rivals(blocks: [Block], plain: [Plain], at: Size) -> List<Size> {
 }
 
 // A label's stopping places. If it clashes, only those that sound different count.
-fn plain_places(blocks: [Block], plain: [Plain], at: Size) -> List<Text> {
-  rivals = plain_rivals(blocks, plain, at)
+fn plain_places(chains: [Chain], plain: [Plain], at: Size) -> List<Text> {
+  rivals = plain_rivals(chains, plain, at)
   has_clash = rivals.any(other => plain_clash(plain[min(at, other)], plain[max(at, other)]))
   model.stopping_places(plain[at].usual).filter(place => {
     not (has_clash and rivals.any(other => sound(plain[other].header).starts_with(sound(place))))
@@ -274,16 +274,16 @@ fn plain_places(blocks: [Block], plain: [Plain], at: Size) -> List<Text> {
 
 test "labels are cut just as a plain version cuts them" (seed: Int) {
   source = samples.long_headers(seed)
-  blocks = blocks_of(source)
+  chains = chains_of(source)
   usual = usual_labels_of(source)
-  plain = List.filled_by(blocks.size, at => {
+  plain = List.filled_by(chains.size, at => {
     cut = model.fitted(usual[at], model.stopping_places(usual[at]))
-    Plain { header: words.spell(blocks[at].header), usual: usual[at], cut }
+    Plain { header: words.spell(chains[at].header), usual: usual[at], cut }
   })
 
-  headers = plain.map(block => model.words_in(block.header))
-  cuts = List.filled_by(blocks.size, at => model.fitted(usual[at], plain_places(blocks, plain, at)))
-  moved = List.filled_by(blocks.size, at => {
+  headers = plain.map(chain => model.words_in(chain.header))
+  cuts = List.filled_by(chains.size, at => model.fitted(usual[at], plain_places(chains, plain, at)))
+  moved = List.filled_by(chains.size, at => {
     cut = model.past_headers(usual[at], cuts[at], model.stopping_places(usual[at]), headers)
     Plain { ..plain[at], cut }
   })
@@ -293,21 +293,21 @@ test "labels are cut just as a plain version cuts them" (seed: Int) {
       == if moved[at].cut == cuts[at] {
         cuts[at]
       } else {
-        model.past_headers(usual[at], cuts[at], plain_places(blocks, moved, at), headers)
+        model.past_headers(usual[at], cuts[at], plain_places(chains, moved, at), headers)
       }
   }
 }
 
 test "a file with the labels that were written before they were cut is accepted" (seed: Int) {
   source = samples.long_headers(seed)
-  (blocks, usual) = (blocks_of(source), usual_labels_of(source))
+  (chains, usual) = (chains_of(source), usual_labels_of(source))
 
-  // The last lines so far are the endings of the blocks around the next one.
+  // The last lines so far are the endings of the chains around the next one.
   var old_file = List<Text>()
-  for at, block in blocks {
-    place = old_file.size - block.depth
+  for at, chain in chains {
+    place = old_file.size - chain.depth
     old_file.insert(place, "end {usual[at]}")
-    old_file.insert(place, "{words.spell(block.header)}:")
+    old_file.insert(place, "{words.spell(chain.header)}:")
   }
 
   expect check(old_file.join("\n"), :named) == []

@@ -1,4 +1,4 @@
-// The form in which a closing line names the block that it ends.
+// The form in which a closing line names the chain that it ends.
 
 import ./accounts { is_told_by }
 import ./labels
@@ -7,7 +7,7 @@ import ./matching
 import ./nesting { is_well_matched, open_before }
 import ./reports
 import ./sounds { heard, sound_of }
-import ./tree { Row, block_number, has_lines, is_inside, is_tree }
+import ./tree { Row, chain_number, has_lines, is_inside, is_tree }
 import ./words { Word, bytes_of, said_by }
 
 part proofs/named
@@ -21,7 +21,7 @@ pub fn read_rows(take all_lines: List<Line>) -> List<Row> {
     not refusal.problems.is_empty() and is_told_by(given, refusal.problems)
   }
 
-  // A line is in just the blocks that are open both before it and after it.
+  // A line is in just the chains that are open both before it and after it.
   claim if succeeds {
     has_lines(result, given) and is_tree(result) and shows_endings(result, given)
   }
@@ -42,30 +42,30 @@ pub fn read_rows(take all_lines: List<Line>) -> List<Row> {
   rows
 }
 
-// Adds an ending to each block of rows that have none, and changes nothing else.
+// Adds an ending to each chain of rows that have none, and changes nothing else.
 pub fn write(rows: [Row]) -> Text {
   proved require is_tree(rows)
 
-  // Each block gets its own label, just after its last row.
-  claim result == written(rows, labels.choose(tree.blocks(rows)))
-  claim name_their_blocks(rows, labels.choose(tree.blocks(rows)))
-  claim sound_apart(rows, labels.choose(tree.blocks(rows)))
-  claim avoid_other_headers(rows, labels.choose(tree.blocks(rows)))
+  // Each chain gets its own label, just after its last row.
+  claim result == written(rows, labels.choose(tree.chains(rows)))
+  claim name_their_chains(rows, labels.choose(tree.chains(rows)))
+  claim sound_apart(rows, labels.choose(tree.chains(rows)))
+  claim avoid_other_headers(rows, labels.choose(tree.chains(rows)))
 
-  chosen = labels.choose(tree.blocks(rows))
-  proof labels_name_their_blocks(rows, tree.blocks(rows), chosen)
-  proof labels_sound_apart(rows, tree.blocks(rows), chosen)
-  proof labels_avoid_other_headers(rows, tree.blocks(rows), chosen)
+  chosen = labels.choose(tree.chains(rows))
+  proof labels_name_their_chains(rows, tree.chains(rows), chosen)
+  proof labels_sound_apart(rows, tree.chains(rows), chosen)
+  proof labels_avoid_other_headers(rows, tree.chains(rows), chosen)
   line_break = if rows.size > 1 { rows[1].line.line_break } else { "\n" }
 
   var text = "", headers_written = 0
-  var endings = List<Text>()  // These are for the open blocks, outermost first.
+  var endings = List<Text>()  // These are for the open chains, outermost first.
   for at, Row { line, depth } in rows {
-    invariant text == with_endings(rows, chosen, at) and headers_written == block_number(rows, at)
+    invariant text == with_endings(rows, chosen, at) and headers_written == chain_number(rows, at)
     invariant endings.map(ending => ending.bytes) == waiting(rows, chosen, at)
 
     proof closes_what_ends(rows, chosen, at)
-    close_blocks(edit text, edit endings, depth)
+    close_chains(edit text, edit endings, depth)
     add_line(edit text, line)
 
     if line.kind == :header {
@@ -75,7 +75,7 @@ pub fn write(rows: [Row]) -> Text {
   }
 
   proof closes_what_ends(rows, chosen, rows.size)
-  close_blocks(edit text, edit endings, 0)
+  close_chains(edit text, edit endings, 0)
   text
 }
 
@@ -87,8 +87,8 @@ fn add_line(edit text: Text, line: Line) {
   for token in line.tokens { text.add(token.text) }
 }
 
-// Writes the endings of all but the outermost `depth` blocks, the innermost first.
-fn close_blocks(edit text: Text, edit endings: List<Text>, depth: Size) {
+// Writes the endings of all but the outermost `depth` chains, the innermost first.
+fn close_chains(edit text: Text, edit endings: List<Text>, depth: Size) {
   spec kept = min(depth, (old endings).size)
 
   claim endings == (old endings)[..kept]
@@ -112,7 +112,7 @@ pub spec fn shows_endings(rows: [Row], all_lines: [Line]) -> Bool {
   }
 }
 
-// The rows as they were, each after the endings of the blocks that stop short of it.
+// The rows as they were, each after the endings of the chains that stop short of it.
 pub spec fn written(rows: [Row], chosen: [List<Word>]) -> [u8] {
   with_endings(rows, chosen, rows.size) + endings_before(rows, chosen, rows.size)
 }
@@ -124,7 +124,7 @@ spec fn with_endings(rows: [Row], chosen: [List<Word>], end: Int) -> [u8] {
     + lines.text_of(row.line)
 }
 
-// The endings of the blocks whose last row is just before `at`, the innermost first.
+// The endings of the chains whose last row is just before `at`, the innermost first.
 spec fn endings_before(rows: [Row], chosen: [List<Word>], at: Int) -> [u8] {
   ended = range_list(0, at)
     .filter(header => lasts_until(rows, header, at) and not is_inside(rows, header, at))
@@ -135,7 +135,7 @@ spec fn lasts_until(rows: [Row], header: Int, end: Int) -> Bool {
   (header == end - 1 and rows.get(header)?.line.kind == :header) or is_inside(rows, header, end - 1)
 }
 
-// A block's ending is a line of its own, which lines up with its header and has its label.
+// A chain's ending is a line of its own, which lines up with its header and has its label.
 spec fn ending_of(rows: [Row], chosen: [List<Word>], header: Int) -> [u8] {
   line_break = rows.get(1)?.line.line_break else "\n"
   line_break
@@ -143,14 +143,14 @@ spec fn ending_of(rows: [Row], chosen: [List<Word>], header: Int) -> [u8] {
     + spelled_ending(label_of(rows, chosen, header))
 }
 
-// Does each label close its own block, and differ from that of any other header around it?
-pub spec fn name_their_blocks(rows: [Row], chosen: [List<Word>]) -> Bool {
+// Does each label close its own chain, and differ from that of any other header around it?
+pub spec fn name_their_chains(rows: [Row], chosen: [List<Word>]) -> Bool {
   every header in 0..rows.size {
-    if rows[header].line.kind == :header { names_its_block(rows, chosen, header) }
+    if rows[header].line.kind == :header { names_its_chain(rows, chosen, header) }
   }
 }
 
-spec fn names_its_block(rows: [Row], chosen: [List<Word>], header: Int) -> Bool {
+spec fn names_its_chain(rows: [Row], chosen: [List<Word>], header: Int) -> Bool {
   row = rows.get(header) else return false
   said = said_by(row.line)
   label = bytes_of(label_of(rows, chosen, header))
@@ -161,7 +161,7 @@ spec fn names_its_block(rows: [Row], chosen: [List<Word>], header: Int) -> Bool 
   }
 }
 
-// If one block is inside another and their headers sound different, do their labels too?
+// If one chain is inside another and their headers sound different, do their labels too?
 pub spec fn sound_apart(rows: [Row], chosen: [List<Word>]) -> Bool {
   every outer in 0..rows.size, inner in 0..rows.size {
     if is_inside(rows, outer, inner)
@@ -172,7 +172,7 @@ pub spec fn sound_apart(rows: [Row], chosen: [List<Word>]) -> Bool {
   }
 }
 
-// Is a label the whole header of a block, anywhere in the file, only if its own header is the same?
+// Is a label the whole header of a chain, anywhere in the file, only if its own header is the same?
 pub spec fn avoid_other_headers(rows: [Row], chosen: [List<Word>]) -> Bool {
   every own in 0..rows.size, other in 0..rows.size {
     if rows[own].line.kind == :header
@@ -184,7 +184,7 @@ pub spec fn avoid_other_headers(rows: [Row], chosen: [List<Word>]) -> Bool {
 }
 
 pub spec fn label_of(rows: [Row], chosen: [List<Word>], header: Int) -> [Word] {
-  chosen.get(block_number(rows, header)) else []
+  chosen.get(chain_number(rows, header)) else []
 }
 
 pub spec fn spelled_ending(label: [Word]) -> [u8] {

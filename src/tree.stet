@@ -1,8 +1,5 @@
-// The block tree, which both forms are read into and written from. It's kept as a flat list of
+// The tree of chains, which both forms are read into and written from. It's kept as a flat list of
 // lines with depths, so that no nesting is too deep for the caller's stack.
-//
-// In this tree, a chain counts as one block. Its first header opens it, and each of its branches is
-// one of the lines inside it.
 
 import ./lines { Line }
 import ./spelling { is_well_formed, is_spellable }
@@ -10,57 +7,60 @@ import ./words { Word, bytes_of, said_by }
 
 pub data Row {
   line: Line,
-  // How many blocks the line is inside. A header and an ending are outside their own block.
+  // How many chains the line is inside. A first header and an ending are outside their own chain.
   depth: Size,
 }
 
-pub data Block { header: List<Word>, depth: Size }
+// A first header, the branches that continue it if there are any, and all that they hold. It has
+// one ending, and each of its branches is one of the lines inside it.
+pub data Chain { header: List<Word>, depth: Size }
 
-// Lists the blocks in the order of their headers.
-pub fn blocks(rows: [Row]) -> List<Block> {
-  claim are_blocks_of(result, rows)
+// Lists the chains in the order of their headers.
+pub fn chains(rows: [Row]) -> List<Chain> {
+  claim are_chains_of(result, rows)
   claim if are_well_formed(rows) {
-    every block in result { is_spellable(block.header) }
+    every chain in result { is_spellable(chain.header) }
   }
 
-  var found = List<Block>()
+  var found = List<Chain>()
   for Row { line, depth } in rows {
     // Each header so far could be spelled in an ending.
     invariant if are_well_formed(rows) {
-      every block in found { is_spellable(block.header) }
+      every chain in found { is_spellable(chain.header) }
     }
 
-    if line.kind == :header { found.push(Block { header: words.of_line(line), depth }) }
+    if line.kind == :header { found.push(Chain { header: words.of_line(line), depth }) }
   }
 
   found
 }
 
-// A header or a branch, and the lines that follow it until its chain's next branch or its end.
-pub data Span {
+// A first header or a branch, and the lines that follow it until its chain's next branch or its
+// end. The exported Block describes the same thing, in text and line numbers.
+pub data Block {
   // The positions of its own row, and of its chain's first header.
   start: Size,
   chain_start: Size,
-  // Where its chain comes in the list of blocks.
-  block: Size,
+  // Where its chain comes in the list of chains.
+  chain: Size,
   // The last of its lines that isn't blank, which may be its chain's ending.
   last_line: Size,
 }
 
-// Lists the spans in the order that they start.
-pub fn spans(rows: [Row]) -> List<Span> {
+// Lists the blocks in the order that they start.
+pub fn blocks(rows: [Row]) -> List<Block> {
   proved require is_tree(rows)
-  claim result.map(span => Int(span.start)) == span_starts(rows, rows.size)
-  claim every span in result { knows_its_chain(rows, span) }
+  claim result.map(block => Int(block.start)) == block_starts(rows, rows.size)
+  claim every block in result { knows_its_chain(rows, block) }
 
-  var found = List<Span>(), open = List<Size>(), chains: Size = 0, previous_line: Size = 0
+  var found = List<Block>(), open = List<Size>(), chain_count: Size = 0, previous_line: Size = 0
   for at, Row { line, depth } in rows {
-    invariant every span in found { knows_its_chain(rows, span) }
-    invariant chains == block_number(rows, at) and open.size == depth_after(rows, at - 1)
+    invariant every block in found { knows_its_chain(rows, block) }
+    invariant chain_count == chain_number(rows, at) and open.size == depth_after(rows, at - 1)
     invariant are_latest(rows, at, found, open)
 
     while open.size > depth and open.pop() is some(closed) {
-      invariant every span in found { knows_its_chain(rows, span) }
+      invariant every block in found { knows_its_chain(rows, block) }
       invariant open.size >= depth and are_latest(rows, at, found, open)
 
       found[closed].last_line = if line.kind == :ending { line.last_number } else { previous_line }
@@ -68,19 +68,19 @@ pub fn spans(rows: [Row]) -> List<Span> {
 
     if line.kind == :header {
       open.push(found.size)
-      found.push(Span { start: at, chain_start: at, block: chains, last_line: line.number })
-      chains += 1
+      found.push(Block { start: at, chain_start: at, chain: chain_count, last_line: line.number })
+      chain_count += 1
     } else if line.kind == :branch {
       before = replace(edit open[depth - 1], found.size)
       found[before].last_line = previous_line
-      found.push(Span { ..found[before], start: at })
+      found.push(Block { ..found[before], start: at })
     }
 
     if line.kind != :blank { previous_line = line.last_number }
   }
 
   for closed in open {
-    invariant every span in found { knows_its_chain(rows, span) }
+    invariant every block in found { knows_its_chain(rows, block) }
 
     found[closed].last_line = previous_line
   }
@@ -90,7 +90,7 @@ pub fn spans(rows: [Row]) -> List<Span> {
 
 // The rest is for claims.
 
-// Is the row at `at` inside the block that the row at `header` opens?
+// Is the row at `at` inside the chain that the row at `header` opens?
 pub spec fn is_inside(rows: [Row], header: Int, at: Int) -> Bool {
   0 <= header < at < rows.size
     and rows[header].line.kind == :header
@@ -111,37 +111,37 @@ pub spec fn has_lines(rows: [Row], all_lines: [Line]) -> Bool {
   rows.size == all_lines.size and every at, row in rows { row.line == all_lines[at] }
 }
 
-// Is there a block for each header, in order, with its words and its depth?
-pub spec fn are_blocks_of(found: [Block], rows: [Row]) -> Bool {
+// Is there a chain for each header, in order, with its words and its depth?
+pub spec fn are_chains_of(found: [Chain], rows: [Row]) -> Bool {
   headers = rows.filter(row => row.line.kind == :header)
-  found.size == headers.size and every at, block in found {
-    bytes_of(block.header) == said_by(headers[at].line) and block.depth == headers[at].depth
+  found.size == headers.size and every at, chain in found {
+    bytes_of(chain.header) == said_by(headers[at].line) and chain.depth == headers[at].depth
   }
 }
 
-// Where the block that a row opens comes in the list of blocks.
-pub spec fn block_number(rows: [Row], header: Int) -> Int {
+// Where the chain that a row opens comes in the list of chains.
+pub spec fn chain_number(rows: [Row], header: Int) -> Int {
   rows[..header.clamp(0, rows.size)].count(row => row.line.kind == :header)
 }
 
 // The positions of the headers and the branches before `end`.
-pub spec fn span_starts(rows: [Row], end: Int) -> List<Int> {
+pub spec fn block_starts(rows: [Row], end: Int) -> List<Int> {
   range_list(0, end).filter(at => rows.get(at)?.line.kind is some(:header | :branch))
 }
 
-// With no branches, each span starts at a block's header, and they come in the same order.
-pub proof fn spans_are_blocks(rows: [Row], end: Int) {
-  spec starts = span_starts(rows, end)
+// With no branches, each block starts at a chain's first header, and they come in the same order.
+pub proof fn blocks_are_chains(rows: [Row], end: Int) {
+  spec starts = block_starts(rows, end)
   spec headers = rows[..end].filter(row => row.line.kind == :header)
 
   require 0 <= end <= rows.size, every row in rows { row.line.kind != :branch }
 
   claim starts.size == headers.size
   claim every at, start in starts {
-    rows.get(start) == headers[at] and block_number(rows, start) == at
+    rows.get(start) == headers[at] and chain_number(rows, start) == at
   }
 
-  if end > 0 { spans_are_blocks(rows, end - 1) }
+  if end > 0 { blocks_are_chains(rows, end - 1) }
 }
 
 // A header starts its own chain. A branch is in that of the last header that's one level out.
@@ -161,16 +161,16 @@ spec fn last_header(rows: [Row], end: Int, depth: Int) -> Int? {
   }
 }
 
-// Is each open span in the chain that started last at its level?
-spec fn are_latest(rows: [Row], end: Int, found: [Span], open: [Size]) -> Bool {
+// Is each open block in the chain that started last at its level?
+spec fn are_latest(rows: [Row], end: Int, found: [Block], open: [Size]) -> Bool {
   every level, at in open {
     at < found.size and last_header(rows, end, level) == found[at].chain_start
   }
 }
 
-spec fn knows_its_chain(rows: [Row], span: Span) -> Bool {
-  chain_start_of(rows, span.start) == span.chain_start
-    and span.block == block_number(rows, span.chain_start)
+spec fn knows_its_chain(rows: [Row], block: Block) -> Bool {
+  chain_start_of(rows, block.start) == block.chain_start
+    and block.chain == chain_number(rows, block.chain_start)
 }
 
 pub spec fn are_well_formed(rows: [Row]) -> Bool {

@@ -1,4 +1,4 @@
-// Why the named form is read into the right blocks, and why each ending is written in its place.
+// Why the named form is read into the right chains, and why each ending is written in its place.
 
 part of named
 
@@ -32,7 +32,7 @@ proof fn stays_open(rows: [Row], all_lines: [Line], header: Int, end: Int) {
   if end > 0 { stays_open(rows, all_lines, header, end - 1) }
 }
 
-// The headers of the blocks that are open as the writer comes to row `end`.
+// The headers of the chains that are open as the writer comes to row `end`.
 spec fn unended(rows: [Row], end: Int) -> List<Int> {
   row = rows.get(end - 1) else return []
   open = unended(rows, end - 1)
@@ -107,41 +107,41 @@ proof fn closes_what_ends(rows: [Row], chosen: [List<Word>], at: Int) {
 
 spec fn header_rows(rows: [Row]) -> List<Row> { rows.filter(row => row.line.kind == :header) }
 
-proof fn header_has_a_block(rows: [Row], header: Int) {
+proof fn header_has_a_chain(rows: [Row], header: Int) {
   require rows.get(header)?.line.kind == :header
-  claim header_rows(rows).get(block_number(rows, header)) == rows[header]
+  claim header_rows(rows).get(chain_number(rows, header)) == rows[header]
 }
 
-proof fn blocks_between_are_deeper(rows: [Row], outer: Int, last: Int) {
+proof fn chains_between_are_deeper(rows: [Row], outer: Int, last: Int) {
   require last == outer or is_inside(rows, outer, last)
   require rows.get(outer)?.line.kind == :header
-  claim block_number(rows, outer) < block_number(rows, last + 1) <= header_rows(rows).size
-  claim every at in block_number(rows, outer) + 1..block_number(rows, last + 1) {
+  claim chain_number(rows, outer) < chain_number(rows, last + 1) <= header_rows(rows).size
+  claim every at in chain_number(rows, outer) + 1..chain_number(rows, last + 1) {
     header_rows(rows)[at].depth > rows[outer].depth
   }
 
-  if last > outer { blocks_between_are_deeper(rows, outer, last - 1) }
-  if rows[last].line.kind == :header { header_has_a_block(rows, last) }
+  if last > outer { chains_between_are_deeper(rows, outer, last - 1) }
+  if rows[last].line.kind == :header { header_has_a_chain(rows, last) }
 }
 
-proof fn nested_rows_are_rivals(rows: [Row], blocks: [tree.Block], outer: Int, inner: Int) {
-  require tree.are_blocks_of(blocks, rows), is_inside(rows, outer, inner)
+proof fn nested_rows_are_rivals(rows: [Row], chains: [tree.Chain], outer: Int, inner: Int) {
+  require tree.are_chains_of(chains, rows), is_inside(rows, outer, inner)
   require rows[inner].line.kind == :header, said_by(rows[outer].line) != said_by(rows[inner].line)
-  claim labels.are_rivals(blocks, block_number(rows, outer), block_number(rows, inner))
+  claim labels.are_rivals(chains, chain_number(rows, outer), chain_number(rows, inner))
 
-  header_has_a_block(rows, inner)
-  blocks_between_are_deeper(rows, outer, inner - 1)
+  header_has_a_chain(rows, inner)
+  chains_between_are_deeper(rows, outer, inner - 1)
 }
 
-proof fn labels_name_their_blocks(rows: [Row], blocks: [tree.Block], chosen: [List<Word>]) {
-  require tree.are_blocks_of(blocks, rows), chosen == labels.choose(blocks)
-  claim name_their_blocks(rows, chosen)
+proof fn labels_name_their_chains(rows: [Row], chains: [tree.Chain], chosen: [List<Word>]) {
+  require tree.are_chains_of(chains, rows), chosen == labels.choose(chains)
+  claim name_their_chains(rows, chosen)
 
   prove every header in 0..rows.size {
-    if rows[header].line.kind == :header { names_its_block(rows, chosen, header) }
+    if rows[header].line.kind == :header { names_its_chain(rows, chosen, header) }
   } by {
-    header_has_a_block(rows, header)
-    at = block_number(rows, header)
+    header_has_a_chain(rows, header)
+    at = chain_number(rows, header)
     prove every outer in 0..header {
       if is_inside(rows, outer, header)
           and said_by(rows[outer].line) != said_by(rows[header].line) {
@@ -149,15 +149,15 @@ proof fn labels_name_their_blocks(rows: [Row], blocks: [tree.Block], chosen: [Li
           and bytes_of(chosen[at]) != bytes_of(label_of(rows, chosen, outer))
       }
     } by {
-      nested_rows_are_rivals(rows, blocks, outer, header)
-      words.compare_by_bytes(chosen[at], blocks[block_number(rows, outer)].header)
-      words.compare_by_bytes(chosen[block_number(rows, outer)], chosen[at])
+      nested_rows_are_rivals(rows, chains, outer, header)
+      words.compare_by_bytes(chosen[at], chains[chain_number(rows, outer)].header)
+      words.compare_by_bytes(chosen[chain_number(rows, outer)], chosen[at])
     }
   }
 }
 
-proof fn labels_sound_apart(rows: [Row], blocks: [tree.Block], chosen: [List<Word>]) {
-  require tree.are_blocks_of(blocks, rows), chosen == labels.choose(blocks)
+proof fn labels_sound_apart(rows: [Row], chains: [tree.Chain], chosen: [List<Word>]) {
+  require tree.are_chains_of(chains, rows), chosen == labels.choose(chains)
   claim sound_apart(rows, chosen)
 
   prove every outer in 0..rows.size, inner in 0..rows.size {
@@ -167,14 +167,14 @@ proof fn labels_sound_apart(rows: [Row], blocks: [tree.Block], chosen: [List<Wor
       heard(label_of(rows, chosen, outer)) != heard(label_of(rows, chosen, inner))
     }
   } by {
-    header_has_a_block(rows, outer)
-    header_has_a_block(rows, inner)
-    nested_rows_are_rivals(rows, blocks, outer, inner)
+    header_has_a_chain(rows, outer)
+    header_has_a_chain(rows, inner)
+    nested_rows_are_rivals(rows, chains, outer, inner)
   }
 }
 
-proof fn labels_avoid_other_headers(rows: [Row], blocks: [tree.Block], chosen: [List<Word>]) {
-  require tree.are_blocks_of(blocks, rows), chosen == labels.choose(blocks)
+proof fn labels_avoid_other_headers(rows: [Row], chains: [tree.Chain], chosen: [List<Word>]) {
+  require tree.are_chains_of(chains, rows), chosen == labels.choose(chains)
   claim avoid_other_headers(rows, chosen)
 
   prove every own in 0..rows.size, other in 0..rows.size {
@@ -184,8 +184,8 @@ proof fn labels_avoid_other_headers(rows: [Row], blocks: [tree.Block], chosen: [
       bytes_of(label_of(rows, chosen, own)) != said_by(rows[other].line)
     }
   } by {
-    header_has_a_block(rows, own)
-    header_has_a_block(rows, other)
-    words.compare_by_bytes(chosen[block_number(rows, own)], blocks[block_number(rows, own)].header)
+    header_has_a_chain(rows, own)
+    header_has_a_chain(rows, other)
+    words.compare_by_bytes(chosen[chain_number(rows, own)], chains[chain_number(rows, own)].header)
   }
 }
