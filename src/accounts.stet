@@ -1,5 +1,5 @@
 // Says what it takes for a list of mismatches to be a full and true account of a file, for claims.
-// None of it runs. It leaves open which block an ending closes if it names several.
+// None of it runs. It leaves open which chain an ending closes if it names several.
 
 import ./lines { Line }
 import ./matching { Mismatch }
@@ -32,10 +32,10 @@ pub spec fn tell_each(all_lines: [Line], mismatches: [Mismatch], problems: [Prob
 spec fn tells(all_lines: [Line], mismatch: Mismatch, problem: Problem) -> Bool {
   match mismatch {
     :left_open(header, outer_ending) => problem.line == number_of(all_lines, header)
-      and problem.kind is :left_open(block)
-      and block.outer_ending?.line == number_of(all_lines, outer_ending)
+      and problem.kind is :left_open(chain)
+      and chain.outer_ending?.line == number_of(all_lines, outer_ending)
       and any at in header..min(outer_ending else all_lines.size, all_lines.size) {
-        block.after_line == all_lines[at].last_number
+        chain.after_line == all_lines[at].last_number
       }
     :unknown_ending(ending, innermost, alike) => problem.line == number_of(all_lines, ending)
       and problem.kind is :unknown_ending(unknown)
@@ -65,7 +65,7 @@ pub spec fn is_fair(all_lines: [Line], open: [List<Size>]) -> Bool {
     and every at in 0..open.size - 1 { is_fair_step(all_lines, at, open[at], open[at + 1]) }
 }
 
-// An ending closes a block that it names and all those inside it, unless it fits none. A branch
+// An ending closes a chain that it names and all those inside it, unless it fits none. A branch
 // closes just those inside the innermost that it may continue, if there is one.
 pub spec fn is_fair_step(all_lines: [Line], at: Int, before: [Size], after: [Size]) -> Bool {
   line = all_lines.get(at) else return false
@@ -101,7 +101,7 @@ pub spec fn found_at(all_lines: [Line], at: Size, before: [Size], after: [Size])
   abandoned(before[after.size + 1..], at)
 }
 
-// The innermost open block whose whole header sounds like the label, or else the innermost whose
+// The innermost open chain whose whole header sounds like the label, or else the innermost whose
 // header starts with that sound. A label with no word to hear sounds like none.
 pub spec fn sounds_like(all_lines: [Line], ending: Int, open: [Size]) -> Size? {
   label = sound_at(all_lines, ending)
@@ -118,9 +118,9 @@ pub spec fn abandoned(headers: [Size], outer_ending: Size?) -> List<Mismatch> {
   headers.reversed().map(header => Mismatch.left_open(header, outer_ending))
 }
 
-// An ending that names an outer block reports each open block that's inside all those it names.
+// An ending that names an outer chain reports each open chain that's inside all those it names.
 // This needs no mention of a reading, since each earlier ending has only one meaning.
-pub proof fn inner_blocks_are_reported(
+pub proof fn inner_chains_are_reported(
   all_lines: [Line],
   mismatches: [Mismatch],
   ending: Size,
@@ -155,7 +155,7 @@ pub proof fn inner_blocks_are_reported(
   }
 }
 
-// Does each ending so far fit the innermost open block and no other, and each branch continue it?
+// Does each ending so far fit the innermost open chain and no other, and each branch continue it?
 spec fn is_plain_up_to(all_lines: [Line], end: Int) -> Bool {
   every at in 0..min(end, all_lines.size) {
     if all_lines[at].kind == :ending {

@@ -4,7 +4,7 @@ import ./lines { Line }
 import ./pairing { Pairing }
 import ./words
 
-// For each unknown ending that sounds like no open block, finds the latest statement before it that
+// For each unknown ending that sounds like no open chain, finds the latest statement before it that
 // starts with its label, has no colon, and is directly in the same chain. The result maps the
 // ending's position to the statement's.
 pub fn find_lost(all_lines: [Line], pairing: Pairing) -> Map<Size, Size> {

@@ -1,4 +1,4 @@
-// What the indentation of the named form suggests about where a block was meant to end. It only
+// What the indentation of the named form suggests about where a chain was meant to end. It only
 // helps to explain a mismatch, and never decides whether there is one.
 
 import ./lines { Line }
@@ -30,7 +30,7 @@ pub fn find_outdent(all_lines: [Line], header: Size, lasts_until: fn(Size) -> Si
   none
 }
 
-// Does a block look as if it was over before this ending came?
+// Does a chain look as if it was over before this ending came?
 pub fn looks_over(all_lines: [Line], header: Size, outdent: Size?, ending: Size) -> Bool {
   is_right_of(all_lines[header], all_lines[ending]) or (outdent is some(at) and at < ending)
 }
@@ -60,7 +60,7 @@ pub fn guess_last_lines(all_lines: [Line], pairing: Pairing) -> List<Size> {
       if around.last() is some(outer) { limit = min(limit, outer.last + 1) }
 
       lost = LostEnding { header, limit, outer_header: around.last()?.header }
-      last_in_block(all_lines, header, min(limit, lost.find_end(all_lines, chains) else limit))
+      last_in_chain(all_lines, header, min(limit, lost.find_end(all_lines, chains) else limit))
     } else {
       chains.endings.get(header) else panic("it has an ending")
     }
@@ -88,7 +88,7 @@ fn find_chains(all_lines: [Line], pairing: Pairing) -> Chains {
   for at, line in all_lines {
     if line.kind is not :branch | :ending or pairing.unpaired.has(at) { continue }
 
-    header = pairing.owners[at] else panic("it continued or closed a block")
+    header = pairing.owners[at] else panic("it continued or closed a chain")
     if line.kind == :branch {
       chains.branches.get_or_insert(header, []).push(at)
     } else {
@@ -127,7 +127,7 @@ fn LostEnding.last_kept_branch(self, all_lines: [Line], chains: Chains, header: 
 }
 
 // Finds the last line before `end` that's code, or a comment that's indented under the header.
-fn last_in_block(all_lines: [Line], header: Size, end: Size) -> Size {
+fn last_in_chain(all_lines: [Line], header: Size, end: Size) -> Size {
   claim header <= result < min(end, all_lines.size)
 
   last = all_lines[header..end].find_last_where(line => {

@@ -1,16 +1,15 @@
-// Says which lines a block of the indented form holds, for claims. None of it runs, and it keeps no
-// stack of open blocks as the reader does. Each number is a position in the list of lines. A
-// chain counts as one block.
+// Says which lines a chain of the indented form holds, for claims. None of it runs, and it keeps no
+// stack of open chains as the reader does. Each number is a position in the list of lines.
 
 import ./grouping { may_continue }
 import ./lines { Line }
 
-// A block holds each line that it reaches, and any comments and blank lines on the way there.
+// A chain holds each line that it reaches, and any comments and blank lines on the way there.
 pub spec fn holds(all_lines: [Line], header: Int, at: Int) -> Bool {
   header < at and any last in at..all_lines.size { reaches(all_lines, header, last) }
 }
 
-// Does all of the code stay in the block, and are the comments after it deeper than the header?
+// Does all of the code stay in the chain, and are the comments after it deeper than the header?
 pub spec fn reaches(all_lines: [Line], header: Int, last: Int) -> Bool {
   header < last < all_lines.size
     and is_open(all_lines, header, last + 1)
@@ -18,7 +17,7 @@ pub spec fn reaches(all_lines: [Line], header: Int, last: Int) -> Bool {
     and keeps_comments(all_lines, header, last + 1)
 }
 
-// Is it a header, and does all of the code from there up to `end` stay in its block?
+// Is it a header, and does all of the code from there up to `end` stay in its chain?
 pub spec fn is_open(all_lines: [Line], header: Int, end: Int) -> Bool {
   0 <= header < end <= all_lines.size
     and all_lines[header].kind == :header
@@ -54,7 +53,7 @@ pub spec fn is_well_indented(all_lines: [Line]) -> Bool {
 }
 
 // Code starts at the margin, or else lines up with the first code of the innermost block it's in.
-// A branch lines up with that block's header, and has to be one that may continue it.
+// A branch lines up with its chain's first header, and has to be one that may continue it.
 pub spec fn is_allowed(all_lines: [Line], at: Int) -> Bool {
   line = all_lines.get(at) else return false
   if line.kind == :ending { return false }
@@ -67,7 +66,7 @@ pub spec fn is_allowed(all_lines: [Line], at: Int) -> Bool {
   line.indent == all_lines[first_code(all_lines, header, at) else at].indent
 }
 
-// The last header before `end` whose block holds the code at `at`.
+// The last header before `end` whose chain holds the code at `at`.
 pub spec fn innermost(all_lines: [Line], at: Int, end: Int) -> Int? {
   claim if result is some(header) { 0 <= header < end and is_open(all_lines, header, at + 1) }
   claim every later in (result else -1) + 1..end { not is_open(all_lines, later, at + 1) }

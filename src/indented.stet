@@ -25,16 +25,16 @@ pub fn read_rows(take all_lines: List<Line>) -> List<Row> {
       and any at, line in given { line.number == problem.line and not is_allowed(given, at) }
   }
 
-  // A line is in just the blocks that hold it.
+  // A line is in just the chains that hold it.
   claim if succeeds {
     has_lines(result, given) and is_tree(result) and shows_indentation(result, given)
   }
 
-  var rows = List<Row>(), open = List<OpenBlock>()
-  var comment_depth: Size = 0  // Once a comment has left a block, the next can't go back in.
+  var rows = List<Row>(), open = List<OpenChain>()
+  var comment_depth: Size = 0  // Once a comment has left a chain, the next can't go back in.
   for at, line in take all_lines {
     invariant has_lines(rows, given[..at]) and every row in 0..at { is_allowed(given, row) }
-    invariant open == open_blocks(given, at) and comment_depth == commented_depth(given, at)
+    invariant open == open_chains(given, at) and comment_depth == commented_depth(given, at)
 
     // The lemmas take it from here, and show that these depths are the right ones.
     invariant every row in 0..at { rows[row].depth == reached_depth(given, row) }
@@ -49,7 +49,7 @@ pub fn read_rows(take all_lines: List<Line>) -> List<Row> {
       :statement | :header | :branch => {
         line_up(edit open, line)
         rows.push(Row { line, depth: open.size })
-        if line.kind == :header { open.push(OpenBlock { header: line }) }
+        if line.kind == :header { open.push(OpenChain { header: line }) }
         comment_depth = open.size
       }
       :ending => fail refusal(line.number, :unexpected_ending)
@@ -62,7 +62,7 @@ pub fn read_rows(take all_lines: List<Line>) -> List<Row> {
   rows
 }
 
-// A comment or a blank line can't end a block that goes on after it.
+// A comment or a blank line can't end a chain that goes on after it.
 fn bridge_gaps(edit rows: List<Row>) {
   claim is_bridged(old rows, rows, 0)
 
@@ -127,24 +127,24 @@ pub fn write(rows: [Row]) -> Text {
 }
 
 // Each branch starts a new body, which may have an indentation of its own.
-type OpenBlock { header: Line, body_indent: Str? = none }
+type OpenChain { header: Line, body_indent: Str? = none }
 
-fn depth_by_indent(open: [OpenBlock], line: Line) -> Size {
-  claim result == blocks_over(open, line)
+fn depth_by_indent(open: [OpenChain], line: Line) -> Size {
+  claim result == chains_over(open, line)
 
-  innermost = open.find_last_where(block => {
-    is_deeper(line.indent, block.header.indent) or is_branch_of(line, block)
+  innermost = open.find_last_where(chain => {
+    is_deeper(line.indent, chain.header.indent) or is_branch_of(line, chain)
   }) else return 0
 
   innermost + 1
 }
 
-fn is_branch_of(line: Line, block: OpenBlock) -> Bool {
-  line.kind == :branch and line.indent == block.header.indent
+fn is_branch_of(line: Line, chain: OpenChain) -> Bool {
+  line.kind == :branch and line.indent == chain.header.indent
 }
 
-// Closes the blocks that a line of code has left, and checks that it lines up with its neighbors.
-fn line_up(edit open: List<OpenBlock>, line: Line) {
+// Closes the chains that a line of code has left, and checks that it lines up with its neighbors.
+fn line_up(edit open: List<OpenChain>, line: Line) {
   from line
   claim succeeds == lines_up(old open, line)
   claim if succeeds { open == around_code(old open, line) }
@@ -157,15 +157,15 @@ fn line_up(edit open: List<OpenBlock>, line: Line) {
 
   var expected: Str = ""
   if depth > 0 {
-    edit block = open[depth - 1]
-    if is_branch_of(line, block) {
-      if not line.may_continue(block.header) { fail stray_branch(line) }
-      block.body_indent = none
+    edit chain = open[depth - 1]
+    if is_branch_of(line, chain) {
+      if not line.may_continue(chain.header) { fail stray_branch(line) }
+      chain.body_indent = none
       return
     }
 
-    expected = block.body_indent else line.indent
-    block.body_indent = expected
+    expected = chain.body_indent else line.indent
+    chain.body_indent = expected
   }
 
   if line.indent != expected {

@@ -6,7 +6,8 @@ import ./grouping {
 import ./problems { refusal }
 import ./tokens { Token, joined }
 
-// A `header` starts a chain. Its other blocks start with a `branch`, which `branches.mark` finds.
+// A `header` is a chain's first header. Its other blocks, if it has any, each start with a
+// `branch`, which `branches.mark` finds.
 pub type LineKind = blank | comment | statement | header | branch | ending
 
 // One line of the file, or several that a bracket, a backslash or a string holds together.

@@ -1,5 +1,4 @@
-// Pairs each ending with the block that it names, and each branch with the one that it continues.
-// A chain counts as one block.
+// Pairs each ending with the chain that it names, and each branch with the one that it continues.
 
 import ./accounts {
   abandoned, found_at, found_in, is_account_of, is_fair, is_fair_step, sounds_like,
@@ -25,14 +24,14 @@ pub fn Mismatch.position(self) -> Size {
   }
 }
 
-// The labels alone decide whether the endings match. But when an ending names several blocks, they
+// The labels alone decide whether the endings match. But when an ending names several chains, they
 // can blame the wrong one, so the indentation's account is preferred if it's no longer than theirs.
 // It has no say in whether a branch has something to continue.
 pub fn find_mismatches(all_lines: [Line]) -> List<Mismatch> {
   // A well-matched file gets no report, and any other file gets one.
   claim result.is_empty() == is_well_matched(all_lines)
 
-  // Whichever account is chosen, it has each block that's left open and each unknown ending.
+  // Whichever account is chosen, it has each chain that's left open and each unknown ending.
   claim is_account_of(all_lines, result)
 
   // Each ending that's missing or spare costs a report, so such a file is never accepted.
@@ -51,9 +50,9 @@ pub fn find_stray(mismatches: [Mismatch]) -> Size? {
   mismatches[try mismatches.find_where(mismatch => mismatch is :stray_branch(_))].position()
 }
 
-type OpenBlock { at: Size, header: List<Word>, sound: Text, outdent: Size? }
+type OpenChain { at: Size, header: List<Word>, sound: Text, outdent: Size? }
 
-type Matcher { open: List<OpenBlock> = [], mismatches: List<Mismatch> = [] }
+type Matcher { open: List<OpenChain> = [], mismatches: List<Mismatch> = [] }
 
 fn match_endings(all_lines: [Line], uses_hints: Bool) -> List<Mismatch> {
   claim result.size >= missing_endings(all_lines).abs()
@@ -81,7 +80,7 @@ fn match_endings(all_lines: [Line], uses_hints: Bool) -> List<Mismatch> {
         outdent = if uses_hints { hints.find_outdent(all_lines, at, row => row) } else { none }
         header = words.of_line(line)
         sound = sounds.of_words(header)
-        matcher.open.push(OpenBlock { at, header, sound, outdent })
+        matcher.open.push(OpenChain { at, header, sound, outdent })
       }
       :ending => matcher.read_ending(all_lines, at, words.of_line(line), uses_hints)
       :branch => matcher.read_branch(all_lines, at)
@@ -97,13 +96,13 @@ fn match_endings(all_lines: [Line], uses_hints: Bool) -> List<Mismatch> {
 
 fn Matcher.read_ending(edit self, all_lines: [Line], at: Size, label: [Word], uses_hints: Bool) {
   spec was_open = old @open
-  spec fits_a_block = any block in was_open { is_start_of(label, block.header) }
+  spec fits_a_chain = any chain in was_open { is_start_of(label, chain.header) }
 
   proved require at < all_lines.size and all_lines[at].kind == :ending
   proved require knows_headers(@open, all_lines) and bytes_of(label) == said_at(all_lines, at)
 
-  // It closes a block that it names, and reports each block inside that one, and nothing else.
-  claim if fits_a_block {
+  // It closes a chain that it names, and reports each chain inside that one, and nothing else.
+  claim if fits_a_chain {
     @open.size < was_open.size
       and @open == was_open[..@open.size]
       and is_start_of(label, was_open[@open.size].header)
@@ -113,7 +112,7 @@ fn Matcher.read_ending(edit self, all_lines: [Line], at: Size, label: [Word], us
       }
   }
 
-  // By the labels alone, a whole header closes the innermost block that has that header.
+  // By the labels alone, a whole header closes the innermost chain that has that header.
   claim if not uses_hints {
     every position in 0..was_open.size {
       if is_same(label, was_open[position].header) {
@@ -127,7 +126,7 @@ fn Matcher.read_ending(edit self, all_lines: [Line], at: Size, label: [Word], us
       == closes_innermost(all_lines, at, positions(was_open))
   }
 
-  claim if not fits_a_block {
+  claim if not fits_a_chain {
     @open == was_open
       and @mismatches
         == old @mismatches + [
@@ -142,11 +141,11 @@ fn Matcher.read_ending(edit self, all_lines: [Line], at: Size, label: [Word], us
   // No earlier report is lost.
   claim every mismatch in old @mismatches { @mismatches.has(mismatch) }
 
-  prove every block in @open {
-    is_start_of(label, block.header) == nesting.fits(all_lines, at, block.at)
-      and is_same(label, block.header) == nesting.repeats(all_lines, at, block.at)
+  prove every chain in @open {
+    is_start_of(label, chain.header) == nesting.fits(all_lines, at, chain.at)
+      and is_same(label, chain.header) == nesting.repeats(all_lines, at, chain.at)
   } by {
-    words.compare_by_bytes(label, block.header)
+    words.compare_by_bytes(label, chain.header)
   }
 
   if find_named(@open, label) is some(innermost) {
@@ -174,20 +173,20 @@ fn Matcher.read_branch(edit self, all_lines: [Line], at: Size) {
   claim (@mismatches.size == (old @mismatches).size) == continues_innermost(all_lines, at, was_open)
 
   branch = all_lines[at]
-  if @open.find_last_where(block => branch.may_continue(all_lines[block.at])) is some(chain) {
-    @abandon_from(chain + 1, at)
+  if @open.find_last_where(chain => branch.may_continue(all_lines[chain.at])) is some(level) {
+    @abandon_from(level + 1, at)
   } else {
     @mismatches.push(:stray_branch(at))
   }
 }
 
-// Reports and closes the open blocks from position `first` inward, the innermost first.
+// Reports and closes the open chains from position `first` inward, the innermost first.
 fn Matcher.abandon_from(edit self, first: Size, outer_ending: Size?) {
   require first <= @open.size
   claim @open == (old @open)[..first]
   claim @mismatches.size == (old @mismatches).size + (old @open).size - first
   claim @mismatches == old @mismatches + abandoned(positions(old @open)[first..], outer_ending)
-  claim every block in (old @open)[first..] { @mismatches.has(:left_open(block.at, outer_ending)) }
+  claim every chain in (old @open)[first..] { @mismatches.has(:left_open(chain.at, outer_ending)) }
   claim every mismatch in old @mismatches { @mismatches.has(mismatch) }
 
   for inner in reverse first..@open.size {
@@ -198,32 +197,32 @@ fn Matcher.abandon_from(edit self, first: Size, outer_ending: Size?) {
 }
 
 // A whole header beats the start of one. Otherwise `end loop` could never name `loop:` from inside
-// `loop over rows:`, and a forgotten ending would be blamed on the wrong block.
-fn find_named(open: [OpenBlock], label: [Word]) -> Size? {
-  innermost = try open.find_last_where(block => starts_with(block.header, label))
-  open[..=innermost].find_last_where(block => are_same(block.header, label)) else innermost
+// `loop over rows:`, and a forgotten ending would be blamed on the wrong chain.
+fn find_named(open: [OpenChain], label: [Word]) -> Size? {
+  innermost = try open.find_last_where(chain => starts_with(chain.header, label))
+  open[..=innermost].find_last_where(chain => are_same(chain.header, label)) else innermost
 }
 
 // Does the same by ear, and returns the position of the header among the lines.
-fn find_sound_alike(open: [OpenBlock], sound: Str) -> Size? {
+fn find_sound_alike(open: [OpenChain], sound: Str) -> Size? {
   if sound.is_empty() { return none }
 
-  innermost = try open.find_last_where(block => block.sound.starts_with(sound))
-  open[open[..=innermost].find_last_where(block => block.sound == sound) else innermost].at
+  innermost = try open.find_last_where(chain => chain.sound.starts_with(sound))
+  open[open[..=innermost].find_last_where(chain => chain.sound == sound) else innermost].at
 }
 
-// The label names the last of these blocks. Of those that it names just as well, this finds the
+// The label names the last of these chains. Of those that it names just as well, this finds the
 // innermost that doesn't look as if it was over already.
-fn find_likely(open: [OpenBlock], label: [Word], all_lines: [Line], ending: Size) -> Size? {
+fn find_likely(open: [OpenChain], label: [Word], all_lines: [Line], ending: Size) -> Size? {
   is_whole = are_same(open[open.size - 1].header, label)
-  open.find_last_where(block => {
+  open.find_last_where(chain => {
     is_named = if is_whole {
-      are_same(block.header, label)
+      are_same(chain.header, label)
     } else {
-      starts_with(block.header, label)
+      starts_with(chain.header, label)
     }
 
-    is_named and not hints.looks_over(all_lines, block.at, block.outdent, ending)
+    is_named and not hints.looks_over(all_lines, chain.at, chain.outdent, ending)
   })
 }
 
@@ -231,10 +230,10 @@ spec fn missing_endings(all_lines: [Line]) -> Int {
   all_lines.count(line => line.kind == :header) - all_lines.count(line => line.kind == :ending)
 }
 
-spec fn positions(open: [OpenBlock]) -> List<Size> { open.map(block => block.at) }
+spec fn positions(open: [OpenChain]) -> List<Size> { open.map(chain => chain.at) }
 
-spec fn knows_headers(open: [OpenBlock], all_lines: [Line]) -> Bool {
-  every block in open {
-    bytes_of(block.header) == said_at(all_lines, block.at) and block.sound == heard(block.header)
+spec fn knows_headers(open: [OpenChain], all_lines: [Line]) -> Bool {
+  every chain in open {
+    bytes_of(chain.header) == said_at(all_lines, chain.at) and chain.sound == heard(chain.header)
   }
 }

@@ -1,11 +1,11 @@
 // Says when the endings of the named form match, for claims. None of it runs, and none of it looks
-// at indentation. Each number is a position in the list of lines. A chain counts as one block.
+// at indentation. Each number is a position in the list of lines.
 
 import ./grouping { may_continue }
 import ./lines { Line }
 import ./words { said_by }
 
-// Does every ending close the innermost open block, every branch continue it, and every block get
+// Does every ending close the innermost open chain, every branch continue it, and every chain get
 // closed?
 pub spec fn is_well_matched(all_lines: [Line]) -> Bool {
   matches_up_to(all_lines, all_lines.size) and open_before(all_lines, all_lines.size).is_empty()
@@ -21,7 +21,7 @@ pub spec fn matches_up_to(all_lines: [Line], end: Int) -> Bool {
   }
 }
 
-// The headers of the blocks that are open, outermost first, if each ending closes just one.
+// The headers of the chains that are open, outermost first, if each ending closes just one.
 pub spec fn open_before(all_lines: [Line], end: Int) -> List<Int> {
   claim every header in result { 0 <= header < min(end, all_lines.size) }
 
@@ -51,7 +51,7 @@ pub spec fn continues(all_lines: [Line], branch: Int, header: Int) -> Bool {
     and may_continue(line, first)
 }
 
-// An ending names the open blocks whose whole header it repeats, or if there are none, all it fits.
+// An ending names the open chains whose whole header it repeats, or if there are none, all it fits.
 pub spec fn names(all_lines: [Line], ending: Int, open: [Int], header: Int) -> Bool {
   repeats(all_lines, ending, header)
     or (fits(all_lines, ending, header) and not open.any(at => repeats(all_lines, ending, at)))

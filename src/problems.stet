@@ -34,9 +34,9 @@ pub type ProblemKind =
   | uneven_indent
   // In the indented form, the line starts with `end`.
   | unexpected_ending
-  // In the named form, the block that starts here has no ending.
+  // In the named form, the chain that starts here has no ending.
   | left_open(LeftOpen)
-  // In the named form, this ending names none of the open blocks.
+  // In the named form, this ending names none of the open chains.
   | unknown_ending(UnknownEnding)
   // This branch has no block to continue. The text is its header.
   | stray_branch(Text)
@@ -50,11 +50,11 @@ pub type ProblemKind =
 // ends in "…".
 pub data Quote { line: Size, text: Text }
 
-// A block whose ending was probably forgotten. A chain counts as one, with its first header.
+// A chain whose ending was probably forgotten. A block with no branches is a chain of one.
 pub data LeftOpen {
-  // The block's header. `end`, a space and this text make an ending for it.
+  // The chain's first header. `end`, a space and this text make an ending for it.
   header: Text,
-  // The ending that named an outer block, or the branch that continued one. It's none if the file
+  // The ending that named an outer chain, or the branch that continued one. It's none if the file
   // ended first.
   outer_ending: Quote?,
   // A guess at the line that the missing ending should follow.
@@ -64,9 +64,9 @@ pub data LeftOpen {
 // An ending that's misspelled, out of date or spare.
 pub data UnknownEnding {
   ending: Text,
-  // The header of the innermost open block, if there is one.
+  // The first header of the innermost open chain, if there is one.
   innermost: Quote?,
-  // The open block that it sounds as if it names, if there is one.
+  // The open chain that it sounds as if it names, if there is one.
   sounds_like: SoundAlike?,
   // Otherwise, a guess at a statement that was meant to be its header, but has no colon.
   lost_colon: Quote?,
@@ -126,14 +126,14 @@ fn explain(kind: ProblemKind) -> Text {
     :unexpected_indent => "This line is indented, but no header comes just before it."
     :uneven_indent => "This line does not line up with any open block. Check its spaces and tabs."
     :unexpected_ending => "This line starts with end, which only the named form allows."
-    :left_open(block) => {
-      event = match block.outer_ending {
+    :left_open(chain) => {
+      event = match chain.outer_ending {
         some(ending) => "line {ending.line} says \"{ending.text}\""
         none => "the file ends"
       }
 
-      "\"{shorten(block.header)}\" is still open when {event}. "
-        + "Its ending probably belongs after line {block.after_line}."
+      "\"{shorten(chain.header)}\" is still open when {event}. "
+        + "Its ending probably belongs after line {chain.after_line}."
     }
     :unknown_ending(UnknownEnding { ending, sounds_like: some(alike), .. }) =>
       "\"{shorten(ending)}\" sounds like \"{alike.header.text}\", on line {alike.header.line}, "
