@@ -146,8 +146,7 @@ export fn check_with(source: Str, form: Form, rules: BranchRules) -> List<Proble
     is_told_by(all_lines, result)
   }
 
-  (_, program) = split_byte_order_mark(source)
-  _ = read_rows(tokens.split(program), form, rules) catch refusal { return refusal.problems }
+  _ = Program(source).read_rows(form, rules) catch refusal { return refusal.problems }
   []
 }
 
@@ -194,9 +193,8 @@ export fn outline_with(source: Str, form: Form, rules: BranchRules) -> List<Bloc
     }
   }
 
-  (_, program) = split_byte_order_mark(source)
-  all_tokens = tokens.split(program)
-  rows = read_rows(all_tokens, form, rules)
+  program = Program(source)
+  rows = program.read_rows(form, rules)
   chains = tree.chains(rows)
   chosen = labels.choose(chains)
   tree.blocks(rows).map(block => {
@@ -225,21 +223,16 @@ export fn guess_form(source: Str) -> Form fails Refusal {
     (result == :named) == any line in all_lines { line.kind == :ending }
   }
 
-  (_, program) = split_byte_order_mark(source)
-  all_tokens = tokens.split(program)
-  grouped = lines.group(all_tokens)
-  slips.check(grouped, no_rules)
-  has_ending = grouped.any(line => line.kind == :ending)
+  has_ending = Program(source).read_lines(no_rules).any(line => line.kind == :ending)
   if has_ending { :named } else { :indented }
 }
 
 fn convert(source: Str, old_form: Form, new_form: Form, rules: BranchRules) -> Text {
   claim if succeeds { is_same_program(source, old_form, result, new_form, rules) }
 
-  (mark, program) = split_byte_order_mark(source)
-  all_tokens = tokens.split(program)
-  rows = read_rows(all_tokens, old_form, rules)
-  converted = mark + match new_form {
+  program = Program(source)
+  rows = program.read_rows(old_form, rules)
+  converted = program.mark + match new_form {
     :indented => indented.write(rows)
     :named => named.write(rows)
   }
@@ -254,32 +247,55 @@ fn convert(source: Str, old_form: Form, new_form: Form, rules: BranchRules) -> T
 }
 
 fn reads_back(converted: Str, form: Form, original: [Row], rules: BranchRules) -> Bool {
-  (_, program) = split_byte_order_mark(converted)
-  contents.are_same(original, read_rows(tokens.split(program), form, rules)) catch _ { false }
+  contents.are_same(original, Program(converted).read_rows(form, rules)) catch _ { false }
 }
 
-fn read_rows(all_tokens: [Token], form: Form, rules: BranchRules) -> List<Row> {
-  claim if fails refusal { not refusal.problems.is_empty() }
-  claim if succeeds { tree.text_of(result) == tokens.joined(all_tokens) }
-  claim if succeeds and lexicon.are_tokens(all_tokens, "") { tree.are_well_formed(result) }
+// A source in tokens, with its byte order mark set aside. Every call starts by making one, and the
+// lines and rows that are read from it borrow its tokens.
+type Program { mark: Str, tokens: List<Token> }
 
-  grouped = lines.group(all_tokens)
+fn Program.new(source: Str) -> Program {
+  (mark, text) = split_byte_order_mark(source)
+  Program { mark, tokens: tokens.split(text) }
+}
+
+// Reads as far as both forms are alike.
+fn Program.read_lines(self, rules: BranchRules) -> List<Line> {
+  claim if fails refusal { not refusal.problems.is_empty() }
+  claim if succeeds {
+    result.flat_map(line => lines.text_of(line)) == tokens.joined(@tokens)
+  }
+
+  claim if succeeds and lexicon.are_tokens(@tokens, "") {
+    every line in result { spelling.is_well_formed(line) }
+  }
+
+  grouped = lines.group(@tokens)
   slips.check(grouped, rules)
   spec unmarked = grouped
   prove every line in unmarked {
-    if lexicon.are_tokens(all_tokens, "") { spelling.is_well_formed(line) }
+    if lexicon.are_tokens(@tokens, "") { spelling.is_well_formed(line) }
   } by {
-    spelling.real_lines_are_well_formed(all_tokens, line)
+    spelling.real_lines_are_well_formed(@tokens, line)
   }
 
-  all_lines = branches.mark(grouped, rules)
+  marked = branches.mark(grouped, rules)
+  proof flat_map_same(marked, line => lines.text_of(line), unmarked, line => lines.text_of(line))
+  marked
+}
+
+fn Program.read_rows(self, form: Form, rules: BranchRules) -> List<Row> {
+  claim if fails refusal { not refusal.problems.is_empty() }
+  claim if succeeds { tree.text_of(result) == tokens.joined(@tokens) }
+  claim if succeeds and lexicon.are_tokens(@tokens, "") { tree.are_well_formed(result) }
+
+  all_lines = @read_lines(rules)
   spec given = all_lines
   rows = match form {
     :indented => indented.read_rows(all_lines)
     :named => named.read_rows(all_lines)
   }
 
-  proof flat_map_same(given, line => lines.text_of(line), unmarked, line => lines.text_of(line))
   proof flat_map_same(rows, row => lines.text_of(row.line), given, line => lines.text_of(line))
   rows
 }
@@ -291,8 +307,8 @@ fn split_byte_order_mark(source: Str) -> (Str, Str) {
 
 // The source's logical lines, or none if one can't be read, as with an unclosed string or a slip.
 spec fn lines_of(source: Str, rules: BranchRules) -> List<Line>? {
-  (_, program) = split_byte_order_mark(source)
-  if tokens.split(program) returns all_tokens
+  (_, text) = split_byte_order_mark(source)
+  if tokens.split(text) returns all_tokens
       and lines.group(all_tokens) returns all_lines
       and not all_lines.any(line => is_slip(line, rules)) {
     branches.marked(all_lines, rules)

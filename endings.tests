@@ -65,8 +65,8 @@ test "a program with a problem isn't converted" {
 }
 
 test "the read-back turns down a text that a faulty writer might give" {
-  all_tokens = tokens.split("a:\n  b \"c\"  # d\ne")
-  rows = read_rows(all_tokens, :indented, no_rules)
+  program = Program("a:\n  b \"c\"  # d\ne")
+  rows = program.read_rows(:indented, no_rules)
   expect reads_back("a:\nb \"c\" # d\nend a\ne", :named, rows, no_rules)
 
   wrong = each(
@@ -174,8 +174,8 @@ test "a branch is accepted once a rule lets it continue the chain" {
 
 test "the read-back turns down a branch or a comment that has moved" {
   rules = usual_rules()
-  all_tokens = tokens.split("if a:\n  if b:\n# c\nelse:")
-  rows = read_rows(all_tokens, :indented, rules)
+  program = Program("if a:\n  if b:\n# c\nelse:")
+  rows = program.read_rows(:indented, rules)
   expect reads_back("if a:\nif b:\nend\n# c\nelse:\nend", :named, rows, rules)
 
   wrong = each(
