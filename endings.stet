@@ -41,18 +41,7 @@ export fn to_named(source: Str) -> Text fails Refusal {
   claim succeeds == is_valid(source, :indented, no_rules)
   claim if fails refusal { refusal.problems == check(source, :indented) }
   claim if succeeds { is_same_program(source, :indented, result, :named, no_rules) }
-
-  // The result is the source with an ending added after each block, and no other change.
-  claim if succeeds and rows_of(source, :indented, no_rules) is some(rows) {
-    (mark, _) = split_byte_order_mark(source)
-    chosen = labels.choose(tree.chains(rows))
-    source == mark + tree.text_of(rows)
-      and result == mark + named.written(rows, chosen)
-      and named.name_their_chains(rows, chosen)
-      and named.sound_apart(rows, chosen)
-      and named.avoid_other_headers(rows, chosen)
-      and every label in chosen { spelling.is_spellable(label) }
-  }
+  claim if succeeds { only_adds_endings(source, result, no_rules) }
 
   to_named_with(source, no_rules)
 }
@@ -62,18 +51,7 @@ export fn to_named_with(source: Str, rules: BranchRules) -> Text fails Refusal {
   claim succeeds == is_valid(source, :indented, rules)
   claim if fails refusal { refusal.problems == check_with(source, :indented, rules) }
   claim if succeeds { is_same_program(source, :indented, result, :named, rules) }
-
-  // The result is the source with an ending added after each chain, and no other change.
-  claim if succeeds and rows_of(source, :indented, rules) is some(rows) {
-    (mark, _) = split_byte_order_mark(source)
-    chosen = labels.choose(tree.chains(rows))
-    source == mark + tree.text_of(rows)
-      and result == mark + named.written(rows, chosen)
-      and named.name_their_chains(rows, chosen)
-      and named.sound_apart(rows, chosen)
-      and named.avoid_other_headers(rows, chosen)
-      and every label in chosen { spelling.is_spellable(label) }
-  }
+  claim if succeeds { only_adds_endings(source, result, rules) }
 
   convert(source, :indented, :named, rules)
 }
@@ -84,14 +62,7 @@ export fn to_indented(source: Str) -> Text fails Refusal {
   claim succeeds == is_valid(source, :named, no_rules)
   claim if fails refusal { refusal.problems == check(source, :named) }
   claim if succeeds { is_same_program(source, :named, result, :indented, no_rules) }
-
-  // The result is the source without its endings, and nothing else changes but indentation.
-  claim if succeeds and rows_of(source, :named, no_rules) is some(rows) {
-    (mark, _) = split_byte_order_mark(source)
-    source == mark + tree.text_of(rows)
-      and result.starts_with(mark)
-      and indented.is_reindented(rows, result.bytes[mark.size..])
-  }
+  claim if succeeds { only_drops_endings(source, result, no_rules) }
 
   // That leaves the choice of indentation open, so this ties it down.
   claim if succeeds { result == to_indented_with(source, no_rules) }
@@ -104,30 +75,15 @@ export fn to_indented_with(source: Str, rules: BranchRules) -> Text fails Refusa
   claim succeeds == is_valid(source, :named, rules)
   claim if fails refusal { refusal.problems == check_with(source, :named, rules) }
   claim if succeeds { is_same_program(source, :named, result, :indented, rules) }
-
-  // The result is the source without its endings, and nothing else changes but indentation.
-  claim if succeeds and rows_of(source, :named, rules) is some(rows) {
-    (mark, _) = split_byte_order_mark(source)
-    source == mark + tree.text_of(rows)
-      and result.starts_with(mark)
-      and indented.is_reindented(rows, result.bytes[mark.size..])
-  }
+  claim if succeeds { only_drops_endings(source, result, rules) }
 
   convert(source, :named, :indented, rules)
 }
 
 // Lists what's wrong with a program. The list is empty if the program can be converted.
 export fn check(source: Str, form: Form) -> List<Problem> {
-  // A file gets a problem only if it has a mistake, and then it always does.
   claim result.is_empty() == is_valid(source, form, no_rules)
-
-  // If the endings don't match, the caller hears of each block that's left open and each unknown
-  // ending.
-  claim if form == :named
-      and lines_of(source, no_rules) is some(all_lines)
-      and not result.is_empty() {
-    is_told_by(all_lines, result)
-  }
+  claim if form == :named { tells_of_mismatches(source, result, no_rules) }
 
   // This covers the other problems, and the guesses.
   claim result == check_with(source, form, no_rules)
@@ -139,12 +95,7 @@ export fn check(source: Str, form: Form) -> List<Problem> {
 export fn check_with(source: Str, form: Form, rules: BranchRules) -> List<Problem> {
   // A file gets a problem only if it has a mistake, and then it always does.
   claim result.is_empty() == is_valid(source, form, rules)
-
-  // If the endings don't match, the caller hears of each chain that's left open and each unknown
-  // ending, or else of the first branch that has nothing to continue.
-  claim if form == :named and lines_of(source, rules) is some(all_lines) and not result.is_empty() {
-    is_told_by(all_lines, result)
-  }
+  claim if form == :named { tells_of_mismatches(source, result, rules) }
 
   _ = Program(source).read_rows(form, rules) catch refusal { return refusal.problems }
   []
@@ -305,6 +256,8 @@ fn split_byte_order_mark(source: Str) -> (Str, Str) {
   if source.strip_prefix(mark) is some(rest) { (mark, rest) } else { ("", source) }
 }
 
+// The rest is for claims.
+
 // The source's logical lines, or none if one can't be read, as with an unclosed string or a slip.
 spec fn lines_of(source: Str, rules: BranchRules) -> List<Line>? {
   (_, text) = split_byte_order_mark(source)
@@ -340,6 +293,37 @@ spec fn is_same_program(
     and comments(before) == comments(after)
     and strings(before) == strings(after)
     and kept_in(before) == kept_in(after)
+}
+
+// Is it the source with an ending added after each chain, and no other change? Each label has to
+// name its own chain, be told apart from the others by eye and by ear, and read back as it's
+// written.
+spec fn only_adds_endings(source: Str, converted: Str, rules: BranchRules) -> Bool {
+  rows = rows_of(source, :indented, rules) else return false
+  (mark, _) = split_byte_order_mark(source)
+  chosen = labels.choose(tree.chains(rows))
+  source == mark + tree.text_of(rows)
+    and converted == mark + named.written(rows, chosen)
+    and named.name_their_chains(rows, chosen)
+    and named.sound_apart(rows, chosen)
+    and named.avoid_other_headers(rows, chosen)
+    and every label in chosen { spelling.is_spellable(label) }
+}
+
+// Is it the source without its endings, and with no other change but to its indentation?
+spec fn only_drops_endings(source: Str, converted: Str, rules: BranchRules) -> Bool {
+  rows = rows_of(source, :named, rules) else return false
+  (mark, _) = split_byte_order_mark(source)
+  source == mark + tree.text_of(rows)
+    and converted.starts_with(mark)
+    and indented.is_reindented(rows, converted.bytes[mark.size..])
+}
+
+// If the lines can be read but the endings don't match, do the problems tell of each chain that's
+// left open and each unknown ending, or else of the first branch that has nothing to continue?
+spec fn tells_of_mismatches(source: Str, found: [Problem], rules: BranchRules) -> Bool {
+  all_lines = lines_of(source, rules) else return true
+  found.is_empty() or is_told_by(all_lines, found)
 }
 
 // The reader's rows, which are those that the language's rules call for.
