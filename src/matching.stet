@@ -1,13 +1,9 @@
 // Pairs each ending with the chain that it names, and each branch with the one that it continues.
 
-import ./accounts {
-  abandoned, found_at, found_in, is_account_of, is_fair, is_fair_step, sounds_like,
-}
+import ./accounts { abandoned, found_at, found_in, is_account_of, is_fair, is_fair_step }
 import ./hints
 import ./lines { Line }
-import ./nesting {
-  closes_innermost, continues_innermost, is_well_matched, matches_up_to, open_before, said_at,
-}
+import ./nesting { closes_innermost, is_well_matched, matches_up_to, open_before, said_at }
 import ./sounds { heard }
 import ./words { Word, are_same, bytes_of, is_same, is_start_of, starts_with }
 
@@ -95,51 +91,29 @@ fn match_endings(all_lines: [Line], uses_hints: Bool) -> List<Mismatch> {
 }
 
 fn Matcher.read_ending(edit self, all_lines: [Line], at: Size, label: [Word], uses_hints: Bool) {
-  spec was_open = old @open
-  spec fits_a_chain = any chain in was_open { is_start_of(label, chain.header) }
+  spec was_open = positions(old @open)
 
   proved require at < all_lines.size and all_lines[at].kind == :ending
   proved require knows_headers(@open, all_lines) and bytes_of(label) == said_at(all_lines, at)
 
-  // It closes a chain that it names, and reports each chain inside that one, and nothing else.
-  claim if fits_a_chain {
-    @open.size < was_open.size
-      and @open == was_open[..@open.size]
-      and is_start_of(label, was_open[@open.size].header)
-      and @mismatches.size == (old @mismatches).size + was_open.size - @open.size - 1
-      and every inner in @open.size + 1..was_open.size {
-        @mismatches.has(:left_open(was_open[inner].at, at))
-      }
-  }
+  // It closes a chain that it names and reports each one inside that, or else is reported itself.
+  claim @open.size <= was_open.size and @open == (old @open)[..@open.size]
+  claim is_fair_step(all_lines, at, was_open, positions(@open))
+  claim @mismatches == old @mismatches + found_at(all_lines, at, was_open, positions(@open))
 
-  // By the labels alone, a whole header closes the innermost chain that has that header.
+  // Those leave open which chain it closes if it names several. By the labels alone, a whole header
+  // closes the innermost that has it, and there's no report just if it names the innermost of all.
   claim if not uses_hints {
-    every position in 0..was_open.size {
-      if is_same(label, was_open[position].header) {
-        position <= @open.size < was_open.size and is_same(label, was_open[@open.size].header)
+    every position, chain in old @open {
+      if is_same(label, chain.header) {
+        position <= @open.size < was_open.size and is_same(label, (old @open)[@open.size].header)
       }
     }
   }
 
   claim if not uses_hints {
-    (@mismatches.size == (old @mismatches).size)
-      == closes_innermost(all_lines, at, positions(was_open))
+    (@mismatches.size == (old @mismatches).size) == closes_innermost(all_lines, at, was_open)
   }
-
-  claim if not fits_a_chain {
-    @open == was_open
-      and @mismatches
-        == old @mismatches + [
-          :unknown_ending(at, was_open.last()?.at, sounds_like(all_lines, at, positions(was_open))),
-        ]
-  }
-
-  claim is_fair_step(all_lines, at, positions(was_open), positions(@open))
-  claim @mismatches
-    == old @mismatches + found_at(all_lines, at, positions(was_open), positions(@open))
-
-  // No earlier report is lost.
-  claim every mismatch in old @mismatches { @mismatches.has(mismatch) }
 
   prove every chain in @open {
     is_start_of(label, chain.header) == nesting.fits(all_lines, at, chain.at)
@@ -169,8 +143,6 @@ fn Matcher.read_branch(edit self, all_lines: [Line], at: Size) {
   claim @open.size <= was_open.size and @open == (old @open)[..@open.size]
   claim is_fair_step(all_lines, at, was_open, positions(@open))
   claim @mismatches == old @mismatches + found_at(all_lines, at, was_open, positions(@open))
-  claim @mismatches.size >= (old @mismatches).size + was_open.size - @open.size
-  claim (@mismatches.size == (old @mismatches).size) == continues_innermost(all_lines, at, was_open)
 
   branch = all_lines[at]
   if @open.find_last_where(chain => branch.may_continue(all_lines[chain.at])) is some(level) {
@@ -184,10 +156,7 @@ fn Matcher.read_branch(edit self, all_lines: [Line], at: Size) {
 fn Matcher.abandon_from(edit self, first: Size, outer_ending: Size?) {
   require first <= @open.size
   claim @open == (old @open)[..first]
-  claim @mismatches.size == (old @mismatches).size + (old @open).size - first
   claim @mismatches == old @mismatches + abandoned(positions(old @open)[first..], outer_ending)
-  claim every chain in (old @open)[first..] { @mismatches.has(:left_open(chain.at, outer_ending)) }
-  claim every mismatch in old @mismatches { @mismatches.has(mismatch) }
 
   for inner in reverse first..@open.size {
     @mismatches.push(:left_open(@open[inner].at, outer_ending))
