@@ -200,16 +200,16 @@ test "an outline lists each branch with its chain's label and first line" {
     == [first, late, Block { ..last, last_line: 7 }]
 }
 
-fn spans(source: Str, form: Form) -> List<(Size, Size, Size?)> {
+fn outlined_lines(source: Str, form: Form) -> List<(Size, Size, Size?)> {
   outline_with(source, form, usual_rules())
     .map(block => (block.first_line, block.last_line, block.branch_of))
 }
 
 test "a block that's followed by a branch ends at its last line that isn't blank" {
-  expect spans(commented_branch, :indented) == [(1, 3, none), (4, 5, 1)]
-  expect spans("{commented_branch}\nend if a", :named) == [(1, 3, none), (4, 6, 1)]
-  expect spans("if (\n):\n\nelse:\n\n", :indented) == [(1, 2, none), (4, 4, 1)]
-  expect spans("if a:\nif b:\nelse:\nend\n\nelse:\nend", :named)
+  expect outlined_lines(commented_branch, :indented) == [(1, 3, none), (4, 5, 1)]
+  expect outlined_lines("{commented_branch}\nend if a", :named) == [(1, 3, none), (4, 6, 1)]
+  expect outlined_lines("if (\n):\n\nelse:\n\n", :indented) == [(1, 2, none), (4, 4, 1)]
+  expect outlined_lines("if a:\nif b:\nelse:\nend\n\nelse:\nend", :named)
     == [(1, 4, none), (2, 2, none), (3, 4, 2), (6, 7, 1)]
 }
 

@@ -1,6 +1,6 @@
 import ../tests/language { rules_of, usual_rules }
 
-fn complaint(pairs: [(Text, Text)]) -> Text {
+fn verdict_on_rules(pairs: [(Text, Text)]) -> Text {
   _ = BranchRules(pairs.map(((opening, branch)) => BranchRule { opening, branch })) catch e {
     return e.text()
   }
@@ -17,26 +17,26 @@ test "a word may be in several pairs" {
 
 test "any name but `end` will do, and a pair may be given twice" {
   word = each("End", "endif", "_", "2", "sinon_si", "\u{E9}")
-  expect complaint([("if", word), ("if", word)]) == "accepted"
+  expect verdict_on_rules([("if", word), ("if", word)]) == "accepted"
 }
 
 test "each word has to be one name" {
   word = each("", "or else", " else", "else\n", "else:", "a=b", "<", "\"a\"", "\"", "#", "\u{A0}")
   sentence = "\"{word}\" cannot be in a branch rule, since it is not one name."
-  expect complaint([("if", word)]) == sentence
-  expect complaint([("if", "else"), (word, "else")]) == sentence
+  expect verdict_on_rules([("if", word)]) == sentence
+  expect verdict_on_rules([("if", "else"), (word, "else")]) == sentence
 }
 
 test "no word may be `end`" {
-  expect complaint([each(("if", "end"), ("end", "else"))])
+  expect verdict_on_rules([each(("if", "end"), ("end", "else"))])
     == `"end" cannot be in a branch rule, since it starts an ending.`
 }
 
 test "no word may be both an opening word and a branch word" {
   sentence = `"else" cannot be both an opening word and a branch word.`
-  expect complaint([("if", "else"), ("else", "then")]) == sentence
-  expect complaint([("else", "then"), ("if", "else")]) == sentence
-  expect complaint([("else", "else")]) == sentence
+  expect verdict_on_rules([("if", "else"), ("else", "then")]) == sentence
+  expect verdict_on_rules([("else", "then"), ("if", "else")]) == sentence
+  expect verdict_on_rules([("else", "else")]) == sentence
 }
 
 fn kinds(source: Str) -> List<lines.LineKind> {

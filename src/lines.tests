@@ -1,12 +1,9 @@
+import ../tests/helpers { sentences }
+
 fn kinds(source: Str) -> List<LineKind> { group(tokens.split(source)).map(line => line.kind) }
 
-fn spans(source: Str) -> List<(Int, Int)> {
+fn line_numbers(source: Str) -> List<(Int, Int)> {
   group(tokens.split(source)).map(line => (Int(line.number), Int(line.last_number)))
-}
-
-fn complaint(source: Str) -> Text {
-  _ = kinds(source) catch e { return e.text() }
-  "accepted"
 }
 
 test "each kind of line is recognized" {
@@ -27,19 +24,19 @@ test "only an `end` that stands apart makes an ending" {
 }
 
 test "brackets, backslashes and strings continue a line" {
-  expect spans("a [\n(b), # )\n\n]\nc") == [(1, 4), (5, 5)]
-  expect spans("a \\ # why\n\n b\nc") == [(1, 3), (4, 4)]
-  expect spans("a \"\"\"\nend\n\"\"\" b\nc") == [(1, 3), (4, 4)]
-  expect spans("a # \\\nb") == [(1, 1), (2, 2)]
+  expect line_numbers("a [\n(b), # )\n\n]\nc") == [(1, 4), (5, 5)]
+  expect line_numbers("a \\ # why\n\n b\nc") == [(1, 3), (4, 4)]
+  expect line_numbers("a \"\"\"\nend\n\"\"\" b\nc") == [(1, 3), (4, 4)]
+  expect line_numbers("a # \\\nb") == [(1, 1), (2, 2)]
 }
 
 test "a line that can't be finished is explained" {
-  expect complaint("a\nb (\nc") == "Line 2: This bracket is never closed."
-  expect complaint("a [\nb (\nc") == "Line 2: This bracket is never closed."
-  expect complaint("a\nb)") == "Line 2: This closing bracket has no opening bracket."
-  expect complaint("a (\n\nb]")
-    == "Line 3: This closing bracket does not match the opening one on line 1."
-  expect complaint(each("a\nb \\ c", "a\nb \\\n# note\n"))
-    == "Line 2: A backslash must end its line, and more code must follow."
-  expect complaint("a\n  :") == "Line 2: This colon has no header before it."
+  expect sentences("a\nb (\nc", :named) == ["Line 2: This bracket is never closed."]
+  expect sentences("a [\nb (\nc", :named) == ["Line 2: This bracket is never closed."]
+  expect sentences("a\nb)", :named) == ["Line 2: This closing bracket has no opening bracket."]
+  expect sentences("a (\n\nb]", :named)
+    == ["Line 3: This closing bracket does not match the opening one on line 1."]
+  expect sentences(each("a\nb \\ c", "a\nb \\\n# note\n"), :named)
+    == ["Line 2: A backslash must end its line, and more code must follow."]
+  expect sentences("a\n  :", :named) == ["Line 2: This colon has no header before it."]
 }

@@ -1,70 +1,57 @@
+import ../endings { check, check_with }
+import ../tests/helpers { depths, sentences }
 import ../tests/language { usual_rules }
-import ./tokens
-import ./branches
-
-fn depths(source: Str) -> List<Int> {
-  all_tokens = tokens.split(source)
-  read_rows(branches.mark(lines.group(all_tokens), usual_rules())).map(row => Int(row.depth))
-}
-
-fn complaints(source: Str) -> List<Text> {
-  _ = depths(source) catch e { return e.problems.map(problem => problem.text()) }
-  []
-}
 
 test "endings make the tree, whatever the indentation" {
-  expect depths("  a:\nb:\n      c\n end b\n# note\n    end a\nd") == [0, 1, 2, 1, 1, 0, 0]
+  expect depths("  a:\nb:\n      c\n end b\n# note\n    end a\nd", :named) == [0, 1, 2, 1, 1, 0, 0]
 }
 
 test "a label may be any start of its header, or be left out" {
-  expect complaints("loop over rows:\n{each("end", "end loop", "end  loop over rows # x")}") == []
+  expect sentences("loop over rows:\n{each("end", "end loop", "end  loop over rows # x")}", :named)
+    == []
 }
 
 test "labels that are too short to tell apart by ear still close their blocks" {
   headers = "for each row, x in the left table:\n  for each row x in the right table:"
-  expect complaints("{headers}\n    say x\n  end for each row x\nend for each row, x") == []
+  expect sentences("{headers}\n    say x\n  end for each row x\nend for each row, x", :named) == []
 }
 
 test "a label that fits several blocks closes the innermost" {
-  expect complaints("loop over rows:\nloop over cells:\nend loop\nend loop over rows") == []
+  expect sentences("loop over rows:\nloop over cells:\nend loop\nend loop over rows", :named) == []
 }
 
 test "an ending that names an outer block reports each inner block, and then reading goes on" {
-  expect complaints("a:\nb:\nc:\nx\n\nend a\nd:\nend d") == [
+  expect sentences("a:\nb:\nc:\nx\n\nend a\nd:\nend d", :named) == [
     `Line 3: "c" is still open when line 6 says "end a". Its ending probably belongs after line 4.`,
     `Line 2: "b" is still open when line 6 says "end a". Its ending probably belongs after line 4.`,
   ]
 }
 
 test "a whole header is preferred to the start of an inner one" {
-  expect complaints("a:\na b:\nend a") == [
+  expect sentences("a:\na b:\nend a", :named) == [
     `Line 2: "a b" is still open when line 3 says "end a". Its ending probably belongs after line 2.`,
   ]
 }
 
 test "each block that's open at the end of the file is reported" {
-  expect complaints("a:\nb:\nf(\n)\n") == [
+  expect sentences("a:\nb:\nf(\n)\n", :named) == [
     `Line 2: "b" is still open when the file ends. Its ending probably belongs after line 4.`,
     `Line 1: "a" is still open when the file ends. Its ending probably belongs after line 4.`,
   ]
 }
 
 test "a spare ending is reported alone" {
-  expect complaints("a:\nb:\nend b\nend b\nend a")
+  expect sentences("a:\nb:\nend b\nend b\nend a", :named)
     == [`Line 4: "end b" names no open block. The innermost is "a", on line 1.`]
-  expect complaints("a:\nend a\nend") == [`Line 3: "end" has no open block to close.`]
+  expect sentences("a:\nend a\nend", :named) == [`Line 3: "end" has no open block to close.`]
 }
 
 // Returns the line of each header that's reported, and the line that its ending should follow.
 fn repairs(source: Str) -> List<(Int, Int)> {
-  _ = depths(source) catch e {
-    return e.problems.map(problem => {
-      :left_open(block) = problem.kind else panic("{problem}")
-      (Int(problem.line), Int(block.after_line))
-    })
-  }
-
-  []
+  check_with(source, :named, usual_rules()).map(problem => {
+    :left_open(chain) = problem.kind else panic("{problem}")
+    (Int(problem.line), Int(chain.after_line))
+  })
 }
 
 test "indentation shows where the missing ending belongs" {
@@ -91,9 +78,9 @@ test "but it does if that ending is its whole header, and only the start of the 
 }
 
 test "misleading indentation doesn't make a mismatch, hide one or add to one" {
-  expect complaints("a:\n  a:\n    x\nend a\nend a") == []
+  expect sentences("a:\n  a:\n    x\nend a\nend a", :named) == []
   expect repairs("a:\n  a:\n    x\nend a\nend a\nb:") == [(6, 6)]
-  expect complaints("a:\n  x\na b:\n  y\nend a\nend a").size == 2
+  expect sentences("a:\n  x\na b:\n  y\nend a\nend a", :named).size == 2
 }
 
 test "an indented comment is enough to show where a block ends" {
@@ -101,14 +88,14 @@ test "an indented comment is enough to show where a block ends" {
 }
 
 test "indentation can't stop an ending from naming the outer block whose header it repeats" {
-  expect complaints("loop:\n    x\nloop over rows:\ny\nend loop\n") == [
+  expect sentences("loop:\n    x\nloop over rows:\ny\nend loop\n", :named) == [
     `Line 3: "loop over rows" is still open when line 5 says "end loop". `
       + "Its ending probably belongs after line 4.",
   ]
 }
 
 test "a mistake later in the file doesn't hide an inner block that was left open" {
-  expect complaints("a:\n  x\na b:\n  y\nend a\nend a\nc:").map(text => text.cut(':').0)
+  expect sentences("a:\n  x\na b:\n  y\nend a\nend a\nc:", :named).map(text => text.cut(':').0)
     == ["Line 3", "Line 6", "Line 7"]
 }
 
@@ -121,7 +108,7 @@ test "an inner block's missing ending isn't placed after that of the block aroun
 }
 
 test "a long header isn't read out in full" {
-  expect complaints("greet [\n" + "  somebody,\n".repeat(200) + "]:\nend great") == [
+  expect sentences("greet [\n" + "  somebody,\n".repeat(200) + "]:\nend great", :named) == [
     `Line 203: "end great" names no open block. `
       + "The innermost is \"greet [{"somebody, ".repeat(6)}somebody,…\", on line 1.",
     "Line 1: \"greet [{"somebody, ".repeat(6)}somebody,…\" is still open when the file ends. "
@@ -131,18 +118,17 @@ test "a long header isn't read out in full" {
 
 test "a problem still has the whole of its own header or ending" {
   long = "word ".repeat(100) + "more"
-  _ = depths("{long}:\nend a {long}") catch e {
-    expect e.problems[0].kind is :unknown_ending(unknown) and unknown.ending == "end a {long}"
-    expect e.problems[1].kind is :left_open(block) and block.header == long
-    return
-  }
-
-  panic("it should be refused")
+  found = check("{long}:\nend a {long}", :named)
+  expect found[0].kind is :unknown_ending(unknown) and unknown.ending == "end a {long}"
+  expect found[1].kind is :left_open(chain) and chain.header == long
 }
 
 test "an ending that sounds like an outer block says so, and still closes nothing" {
   still_open = "is still open when the file ends. Its ending probably belongs after line 4."
-  expect complaints("loop over rows:\n    if ready:\n        say row\n        end Loop over rows")
+  expect sentences(
+    "loop over rows:\n    if ready:\n        say row\n        end Loop over rows",
+    :named,
+  )
     == [
       `Line 4: "end Loop over rows" sounds like "loop over rows", on line 1, but differs in capitals.`,
       "Line 2: \"if ready\" {still_open}",
@@ -160,7 +146,7 @@ test "an unknown ending is explained by how it sounds, if it sounds like an open
     ("end ...", "{unlike}"),
   )
 
-  expect complaints("loop over rows:\n    say row\n{ending}") == [
+  expect sentences("loop over rows:\n    say row\n{ending}", :named) == [
     "Line 3: \"{ending}\" {explanation}",
     `Line 1: "loop over rows" is still open when the file ends. `
       + "Its ending probably belongs after line 2.",
@@ -168,34 +154,36 @@ test "an unknown ending is explained by how it sounds, if it sounds like an open
 }
 
 test "an accent that was typed another way is pointed out" {
-  expect complaints("for each caf\u{E9}:\nend for each cafe\u{301}")[0]
+  expect sentences("for each caf\u{E9}:\nend for each cafe\u{301}", :named)[0]
     .ends_with("on line 1, but differs in how its letters are typed.")
 }
 
 test "a whole header that sounds like the label comes before the start of an inner one" {
-  expect complaints("loop:\n    loop over rows:\n        say row\nend Loop")[0]
+  expect sentences("loop:\n    loop over rows:\n        say row\nend Loop", :named)[0]
     == `Line 4: "end Loop" sounds like "loop", on line 1, but differs in capitals.`
 }
 
 test "a block that's closed already isn't what an ending sounds like" {
-  expect complaints("a:\nb:\nend b\nend B\nend a")
+  expect sentences("a:\nb:\nend b\nend B\nend a", :named)
     == [`Line 4: "end B" names no open block. The innermost is "a", on line 1.`]
 
   // The indentation shows that line 4 closed the outer block, so both are over.
-  expect complaints("a:\n  a:\n    x\nend a\nend A")[1]
+  expect sentences("a:\n  a:\n    x\nend a\nend A", :named)[1]
     == `Line 5: "end A" has no open block to close.`
 }
 
 test "a long ending and the header that it sounds like are both cut" {
   long = "word ".repeat(100)
-  expect complaints("{long}:\nend {long}.")[0]
+  expect sentences("{long}:\nend {long}.", :named)[0]
     == "Line 2: \"end {"word ".repeat(14)}word…\" sounds like \"{"word ".repeat(15)}word…\", "
       + "on line 1, but differs in punctuation."
 }
 
 test "a branch continues the innermost open chain that it may, whatever the indentation" {
-  expect depths("if a:\nif b:\nx\nend if b\n    else:\ny\nend if a") == [0, 1, 2, 1, 1, 1, 0]
-  expect depths("if a:\n  if b:\n    x\nelse:\ny\nend if b\nend if a") == [0, 1, 2, 2, 2, 1, 0]
+  expect depths("if a:\nif b:\nx\nend if b\n    else:\ny\nend if a", :named)
+    == [0, 1, 2, 1, 1, 1, 0]
+  expect depths("if a:\n  if b:\n    x\nelse:\ny\nend if b\nend if a", :named)
+    == [0, 1, 2, 2, 2, 1, 0]
 }
 
 // The lines without their indentation.
@@ -203,12 +191,12 @@ fn flat(source: Str) -> Text { source.lines().map(line => line.trim_start()).joi
 
 test "a branch reports each chain that's still open inside the one that it continues" {
   source = "if ready:\n    loop over rows:\n        say row\nelse:\n    wait\nend if ready"
-  expect complaints(each("{source}", flat(source))) == [
+  expect sentences(each("{source}", flat(source)), :named, usual_rules()) == [
     `Line 2: "loop over rows" is still open when line 4 says "else". `
       + "Its ending probably belongs after line 3.",
   ]
 
-  expect complaints("try:\nif a:\nelse:\nb:\nexcept c:\nend try") == [
+  expect sentences("try:\nif a:\nelse:\nb:\nexcept c:\nend try", :named, usual_rules()) == [
     `Line 4: "b" is still open when line 5 says "except c". Its ending probably belongs after line 4.`,
     `Line 2: "if a" is still open when line 5 says "except c". Its ending probably belongs after line 4.`,
   ]
@@ -221,17 +209,18 @@ test "the first branch with nothing to continue is reported alone" {
     "loop:\nif a:\nend loop\nelse:\nend if a",
   )
 
-  expect complaints(source) == [`Line 4: "else" has no block to continue.`]
+  expect sentences(source, :named, usual_rules()) == [`Line 4: "else" has no block to continue.`]
 }
 
 test "indentation can't leave a branch with nothing to continue" {
-  expect complaints("if a:\n  if a:\n    x\nend if a\nelse:\n  y").map(text => text.cut('.').0)
+  expect sentences("if a:\n  if a:\n    x\nend if a\nelse:\n  y", :named, usual_rules())
+      .map(text => text.cut('.').0)
     == [`Line 1: "if a" is still open when the file ends`]
 }
 
 test "an ending can't name a branch, or sound like one" {
   ending = each("end else", "end Else")
-  expect complaints("if a:\nx\nelse:\ny\n{ending}")[0]
+  expect sentences("if a:\nx\nelse:\ny\n{ending}", :named, usual_rules())[0]
     == "Line 5: \"{ending}\" names no open block. The innermost is \"if a\", on line 1."
 }
 
@@ -242,7 +231,7 @@ test "a branch that's further left suggests that the inner chain was over" {
     ("if a:\nif b:\nx\nelse:\ny\nend if a", 5),
   )
 
-  expect complaints(source) == [
+  expect sentences(source, :named, usual_rules()) == [
     `Line 2: "if b" is still open when line 6 says "end if a". `
       + "Its ending probably belongs after line {after_line}.",
   ]
@@ -277,7 +266,7 @@ test "a branch doesn't make its own chain look over, when an ending names two" {
 }
 
 test "an ending for a branch is unknown, and leaves its chain open" {
-  expect complaints("if a:\n    x\nelse:\n    y\nend else") == [
+  expect sentences("if a:\n    x\nelse:\n    y\nend else", :named, usual_rules()) == [
     `Line 5: "end else" names no open block. The innermost is "if a", on line 1.`,
     `Line 1: "if a" is still open when the file ends. Its ending probably belongs after line 4.`,
   ]
@@ -288,46 +277,49 @@ fn late_order(outer: Str, ending: Str) -> Text {
 }
 
 test "an unknown ending names the statement that was probably its header" {
-  expect complaints(late_order("if paid", "end if late"))
+  expect sentences(late_order("if paid", "end if late"), :named)
     == [`Line 4: "end if late" names no open block. Line 2 says "if late", but has no colon.`]
 }
 
 test "it doesn't if no statement starts with its label, or if it sounds like an open block" {
-  expect complaints(late_order("if paid", "end if lost"))
+  expect sentences(late_order("if paid", "end if lost"), :named)
     == [`Line 4: "end if lost" names no open block. The innermost is "if paid", on line 1.`]
-  expect complaints(late_order("if Late", "end if late"))
+  expect sentences(late_order("if Late", "end if late"), :named)
     == [`Line 4: "end if late" sounds like "if Late", on line 1, but differs in capitals.`]
 }
 
 test "that statement may be outside all blocks, but the ending needs a label" {
   header = "for each cell in the visible columns of row"
-  expect complaints("{header}\n    say cell\nend for each cell") == [
+  expect sentences("{header}\n    say cell\nend for each cell", :named) == [
     "Line 3: \"end for each cell\" names no open block. Line 1 says \"{header}\", but has no colon.",
   ]
 
-  expect complaints("{header}\n    say cell\nend") == [`Line 3: "end" has no open block to close.`]
+  expect sentences("{header}\n    say cell\nend", :named)
+    == [`Line 3: "end" has no open block to close.`]
 }
 
 test "it may be before a branch, which was probably its own" {
-  expect complaints(
-    "if paid:\n  if late\n    remind\n  else:\n    ship\n  end if late\nend if paid"
+  expect sentences(
+    "if paid:\n  if late\n    remind\n  else:\n    ship\n  end if late\nend if paid",
+    :named,
+    usual_rules(),
   ) == [`Line 6: "end if late" names no open block. Line 2 says "if late", but has no colon.`]
 }
 
 test "it's quoted on one line, and is cut if it's long" {
-  expect complaints("x\nf(a:  # b\n  c) {"word ".repeat(100)}\nend f") == [
+  expect sentences("x\nf(a:  # b\n  c) {"word ".repeat(100)}\nend f", :named) == [
     "Line 4: \"end f\" names no open block. "
       + "Line 2 says \"f(a: c) {"word ".repeat(13)}word…\", but has no colon.",
   ]
 }
 
 test "it's in the block that the indentation shows to be open" {
-  expect complaints("b 1\na:\n  b 2\n  a:\n    b 3\nend a\nend b")[1]
+  expect sentences("b 1\na:\n  b 2\n  a:\n    b 3\nend a\nend b", :named)[1]
     == `Line 7: "end b" names no open block. Line 1 says "b 1", but has no colon.`
 }
 
 test "a Turkish word in capitals is said to differ in those" {
-  expect complaints("if ışık:\n    x\nend if IŞIK") == [
+  expect sentences("if ışık:\n    x\nend if IŞIK", :named) == [
     `Line 3: "end if IŞIK" sounds like "if ışık", on line 1, but differs in capitals.`,
     `Line 1: "if ışık" is still open when the file ends. Its ending probably belongs after line 2.`,
   ]
@@ -335,7 +327,7 @@ test "a Turkish word in capitals is said to differ in those" {
 
 test "the chain that an ending sounds like is chosen by sound alone" {
   still_open = "is still open when the file ends. Its ending probably belongs after line 3."
-  expect complaints("if a < b:\n    if a > b:\n        x\nend IF a < b") == [
+  expect sentences("if a < b:\n    if a > b:\n        x\nend IF a < b", :named) == [
     `Line 4: "end IF a < b" sounds like "if a > b", on line 2, `
       + "but differs in capitals and punctuation.",
     "Line 2: \"if a > b\" {still_open}",
@@ -344,6 +336,6 @@ test "the chain that an ending sounds like is chosen by sound alone" {
 }
 
 test "a branch whose first header has lost its colon has nothing to continue" {
-  expect complaints("if paid\n    ship\nelse:\n    wait\nend if paid")
+  expect sentences("if paid\n    ship\nelse:\n    wait\nend if paid", :named, usual_rules())
     == [`Line 3: "else" has no block to continue.`]
 }

@@ -1,11 +1,8 @@
+import ../tests/helpers { sentences }
+
 fn texts(source: Str) -> List<Str> { split(source).map(token => token.text) }
 
 fn kinds(source: Str) -> List<TokenKind> { split(source).map(token => token.kind) }
-
-fn complaint(source: Str) -> Text {
-  _ = split(source) catch e { return e.text() }
-  "accepted"
-}
 
 test "each kind of token is recognized" {
   source = "größe_2 <(\"a\")\\# note\r\n"
@@ -38,33 +35,34 @@ test "a triple-quoted string spans lines, and has no escapes" {
 
 test "an unclosed string is reported where it starts" {
   source = each("a\nb = \"c\nd\"", "a\n\"\"\"b\nc\"\"", "a\n\"b\\", "a\n\"b\\\nc\"")
-  expect complaint(source) == "Line 2: This string is never closed."
+  expect sentences(source, :named) == ["Line 2: This string is never closed."]
 }
 
 test "a problem's line counts the lines inside earlier strings" {
-  expect complaint("\"\"\"a\n\r\nb\"\"\"\n\"c") == "Line 4: This string is never closed."
+  expect sentences("\"\"\"a\n\r\nb\"\"\"\n\"c", :named) == ["Line 4: This string is never closed."]
 }
 
 test "an unusual space is refused in code, and allowed in a string or a comment" {
-  expect complaint("a:\n\u{A0}b")
-    == "Line 2: There is an unusual space, U+00A0. Retype it or remove it."
-  expect complaint("# a\rb") == "Line 1: There is an unusual space, U+000D. Retype it or remove it."
-  expect complaint("\"\u{A0}\" # \u{A0}") == "accepted"
+  expect sentences("a:\n\u{A0}b", :named)
+    == ["Line 2: There is an unusual space, U+00A0. Retype it or remove it."]
+  expect sentences("# a\rb", :named)
+    == ["Line 1: There is an unusual space, U+000D. Retype it or remove it."]
+  expect sentences("\"\u{A0}\" # \u{A0}", :named) == []
 }
 
 test "an invisible mark is refused before indentation, and allowed inside a name" {
-  expect complaint("a:\n\u{200F}  b")
-    == "Line 2: There is an unusual space, U+200F. Retype it or remove it."
+  expect sentences("a:\n\u{200F}  b", :named)
+    == ["Line 2: There is an unusual space, U+200F. Retype it or remove it."]
   expect kinds("a\u{200C}b") == [:name]
 }
 
 test "a control character or a blank braille cell can't pass for indentation, or hide a colon" {
-  expect complaint("a:\n  b\n\u{1B}  c")
-    == "Line 3: There is an unusual space, U+001B. Retype it or remove it."
-  expect complaint("a:\n\u{2800}\u{2800}b")
-    == "Line 2: There is an unusual space, U+2800. Retype it or remove it."
-  expect complaint("a:\u{7F}")
-    == "Line 1: There is an unusual space, U+007F. Retype it or remove it."
+  expect sentences("a:\n  b\n\u{1B}  c", :named)
+    == ["Line 3: There is an unusual space, U+001B. Retype it or remove it."]
+  expect sentences("a:\n\u{2800}\u{2800}b", :named)
+    == ["Line 2: There is an unusual space, U+2800. Retype it or remove it."]
+  expect sentences("a:\u{7F}", :named)
+    == ["Line 1: There is an unusual space, U+007F. Retype it or remove it."]
 }
 
 // This goes by Unicode's categories, and not by a list like the library's.
@@ -78,11 +76,17 @@ fn is_unseen(char: Char) -> Bool {
   }
 }
 
+fn can_split(source: Str) -> Bool {
+  _ = split(source) catch _ { return false }
+  true
+}
+
 test "a line may start with any character that can be seen, and with no other but plain layout" {
   for point in 0..=0x10FFFF {
     char = Char.of(u32(point)) else continue
     if char is ' ' | '\t' | '\n' | '"' { continue }
-    expect (point, complaint("{char} a") != "accepted") == (point, is_unseen(char))
+    is_refused = not can_split("{char} a")
+    expect (point, is_refused) == (point, is_unseen(char))
   }
 }
 
