@@ -275,81 +275,3 @@ test "so two lost endings aren't blamed on the intact blocks that follow them" {
   expect sentences(first + second_named, :named)
     == ["Line 2: \"if self._datawritten\" {still_open}", "Line 1: \"def a\" {still_open}"]
 }
-
-// Each call refuses the source with just this sentence, in either form.
-fn expect_unreadable(source: Str, rules: BranchRules, sentence: Str) {
-  for form in Form.all {
-    expect sentences(source, form, rules) == [sentence]
-    expect ("{outline_with(source, form, rules).size} blocks" catch e { e.text() }) == sentence
-  }
-
-  expect (to_named_with(source, rules) catch e { e.text() }) == sentence
-  expect (to_indented_with(source, rules) catch e { e.text() }) == sentence
-}
-
-test "a branch that has lost its colon is refused" {
-  branch = each("else", "elif rows[1:]")
-  source = "if paid:\n    ship\n{branch}\n    wait\n"
-  sentence = "Line 3: \"{branch}\" starts with a branch word, but has no colon."
-  expect_unreadable(source + each("end if paid\n", ""), usual_rules(), sentence)
-  expect check("{source}end if paid\n", :named) == []
-}
-
-test "it's reported alone, even after a mismatch, and is quoted on one line" {
-  expect_unreadable(
-    "end a\n  except:\nelif (a,  # b:\n  \":\")\nelse",
-    usual_rules(),
-    `Line 3: "elif (a, ":")" starts with a branch word, but has no colon.`,
-  )
-}
-
-test "a statement may start with a branch word if it has a colon" {
-  expect check_with("if paid: ship\nelse: wait\nelsewhere\n", each(Form.all), usual_rules()) == []
-}
-
-test "an ending with a capital in its `end` is refused, and no form is guessed" {
-  line = each("End if a", "END", "END = 1", "eNd if a:")
-  source = "if a:\n    x\n{line}\n"
-  sentence = "Line 3: \"{line}\" sounds like an ending, but \"end\" must be in small letters."
-  expect_unreadable(source, rules_of(each([], usual_pairs, [("if", "END")])), sentence)
-  expect (guess_form(source).name catch e { e.text() }) == sentence
-}
-
-test "a word like `End` is ordinary code wherever `end` would be" {
-  source = "End(x)\nEnd.x\nEnding soon\nsay \"End if a\"  # End if a\n"
-  expect check(source, each(Form.all)) == [] and guess_form(source) == :indented
-  expect to_named("End:\n    x\n") == "End:\n    x\nend End\n"
-}
-
-test "of such an ending and a colonless branch, the first is reported" {
-  expect_unreadable(
-    "if a:\nelse\nEnd",
-    usual_rules(),
-    `Line 2: "else" starts with a branch word, but has no colon.`,
-  )
-
-  expect_unreadable(
-    "if a:\nEnd\nelse",
-    usual_rules(),
-    `Line 2: "End" sounds like an ending, but "end" must be in small letters.`,
-  )
-}
-
-test "an unclosed string or bracket is reported before a slip on an earlier line" {
-  (source, sentence) = ("End\nsay \"a", "Line 2: This string is never closed.")
-  expect_unreadable(source, no_rules, sentence)
-  for form in Form.all {
-    expect check(source, form).map(problem => problem.text()) == [sentence]
-    expect ("{outline(source, form).size} blocks" catch e { e.text() }) == sentence
-  }
-
-  expect (to_named(source) catch e { e.text() }) == sentence
-  expect (to_indented(source) catch e { e.text() }) == sentence
-  expect (guess_form(source).name catch e { e.text() }) == sentence
-
-  expect_unreadable(
-    "if a:\n    x\nelse\n    say (b",
-    rules_of([("if", "else")]),
-    "Line 4: This bracket is never closed.",
-  )
-}

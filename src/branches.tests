@@ -46,5 +46,8 @@ fn kinds(source: Str) -> List<lines.LineKind> {
 test "a branch is a header whose first word is exactly a branch word" {
   expect kinds(each("else:", "  else if b: # c", "elif(a):", "\\\n except:")) == [:branch]
   expect kinds(each("Else:", "else_case:", "\"else\":", "or else:", "if a:")) == [:header]
-  expect kinds(each("else", "else: b")) == [:statement]
+  expect kinds("else: b") == [:statement]
+
+  // Marking leaves this a statement, but in a real call slips.stet has refused it by then.
+  expect kinds("else") == [:statement]
 }

@@ -20,7 +20,10 @@ test "only a colon that ends the code makes a header" {
 
 test "only an `end` that stands apart makes an ending" {
   expect kinds(each("end", "  end loop", "end# note", "end \\\n loop", "end loop:")) == [:ending]
-  expect kinds(each("ending", "end(a)", "end.a", "End", "the end", "f(\nend\n)")) == [:statement]
+  expect kinds(each("ending", "end(a)", "end.a", "the end", "f(\nend\n)")) == [:statement]
+
+  // This is a statement only at this step. slips.stet then refuses it.
+  expect kinds("End") == [:statement]
 }
 
 test "brackets, backslashes and strings continue a line" {

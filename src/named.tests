@@ -318,13 +318,6 @@ test "it's in the block that the indentation shows to be open" {
     == `Line 7: "end b" names no open block. Line 1 says "b 1", but has no colon.`
 }
 
-test "a Turkish word in capitals is said to differ in those" {
-  expect sentences("if ışık:\n    x\nend if IŞIK", :named) == [
-    `Line 3: "end if IŞIK" sounds like "if ışık", on line 1, but differs in capitals.`,
-    `Line 1: "if ışık" is still open when the file ends. Its ending probably belongs after line 2.`,
-  ]
-}
-
 test "the chain that an ending sounds like is chosen by sound alone" {
   still_open = "is still open when the file ends. Its ending probably belongs after line 3."
   expect sentences("if a < b:\n    if a > b:\n        x\nend IF a < b", :named) == [

@@ -14,3 +14,6 @@ pub fn rules_of(pairs: [(Text, Text)]) -> BranchRules {
 }
 
 pub fn usual_rules() -> BranchRules { rules_of(usual_pairs) }
+
+// With no rules, and with some.
+pub const languages: List<List<(Text, Text)>> = [[], shared_pairs]

@@ -7,11 +7,10 @@ import ../endings {
   to_named_with,
 }
 import ../src/problems { LeftOpen }
-import ./language { rules_of, shared_pairs }
-import ./model { Program }
+import ./agreement { expect_converted_or_refused, expect_model_agrees }
+import ./language { languages, rules_of, shared_pairs }
+import ./model
 import ./samples { Sample }
-
-const languages: List<List<(Text, Text)>> = [[], shared_pairs]
 
 fn expect_preserved(sample: Sample, text: Str, form: Form, pairs: [(Text, Text)]) {
   blocks = outline_with(text, form, rules_of(pairs))
@@ -29,77 +28,6 @@ fn expect_preserved(sample: Sample, text: Str, form: Form, pairs: [(Text, Text)]
     (_, after) = rest.cut_text(keepsake)
     rest = after else panic("{keepsake} is lost or out of order")
   }
-}
-
-fn read_plainly(source: Str, form: Form, pairs: [(Text, Text)]) -> Program? {
-  match form {
-    :indented => model.read_indented(source, pairs)
-    :named => model.read_named(source, pairs)
-  }
-}
-
-// The model has to accept the same files, and find each word and comment in the same blocks before
-// and after a conversion.
-fn expect_model_agrees(source: Str, form: Form, pairs: [(Text, Text)] = []) {
-  rules = rules_of(pairs)
-  expected = read_plainly(source, form, pairs)
-  expect check_with(source, form, rules).is_empty() == (expected is not none)
-  original = expected else return
-
-  indented = if form == :indented { "{source}" } else { to_indented_with(source, rules) }
-  expect model.read_indented(indented, pairs)?.items == original.items
-
-  named = model.read_named(to_named_with(indented, rules), pairs)
-    else panic("the written endings don't match")
-  expect named.items == original.items
-
-  long_headers = outline_with(indented, :indented, rules)
-    .filter(block => not model.fits(block.header))
-    .map(block => model.words_in(block.header))
-  expect_distinct_labels(named.endings, long_headers)
-}
-
-// The labels of the long headers may have been cut to fit.
-fn expect_distinct_labels(endings: [model.Ending], long_headers: [List<Text>]) {
-  for at, inner in endings {
-    expect not inner.label.is_empty()
-
-    // No other chain in the file would take a shortened label for its whole header.
-    if inner.label != inner.inside.last() {
-      expect endings.all(other => other.inside.last() != inner.label)
-    }
-
-    for level, header in inner.inside[..inner.inside.size - 1] {
-      outer = endings[at..].first_where(ending => ending.inside.size == level + 1)
-        else panic("each block has an ending")
-      inner_header = inner.inside[inner.inside.size - 1]
-      if inner_header == header { continue }
-
-      expect inner.label != outer.label
-      expect outer.label == header or inner_header.first_items(outer.label.size) != outer.label
-      if not long_headers.has(inner_header) {
-        expect_heard_apart(inner.label, inner_header, header)
-      }
-
-      if not long_headers.has(header) { expect_heard_apart(outer.label, header, inner_header) }
-      if model.sound(inner_header) != model.sound(header) {
-        expect model.sound(inner.label) != model.sound(outer.label)
-      }
-    }
-  }
-}
-
-// A label reaches its header's first word that sounds different, or is whole if there's none.
-fn expect_heard_apart(label: [Text], header: [Text], other_header: [Text]) {
-  (sound, other) = (model.sound(header), model.sound(other_header))
-  for at, word in sound {
-    if other.get(at) != word {
-      expect model.sound(label).size > at
-      return
-    }
-  }
-
-  expect label == header
 }
 
 // Many of these sound the same, alone or run together, and some make no sound.
@@ -237,21 +165,6 @@ const scraps = (
     + "|#| # c|\\|\\\n|(|)|(a)|(\n)|\"|\"\"|\"\"\"|\"\"\"\n\\\"\"\"|é|\u{FEFF}|\r"
 ).split('|').map(scrap => "{scrap}")
 
-// Most of these texts are broken, and the rest are odd.
-fn expect_converted_or_refused(source: Str, pairs: [(Text, Text)] = []) {
-  rules = rules_of(pairs)
-  for form in Form.all {
-    expect_model_agrees(source, form, pairs)
-
-    problems = check_with(source, form, rules)
-    expect problems.all(problem => 1 <= problem.line <= source.count("\n") + 1)
-    if not problems.is_empty() { continue }
-
-    indented = if form == :indented { "{source}" } else { to_indented_with(source, rules) }
-    expect to_indented_with(to_named_with(indented, rules), rules) == indented
-  }
-}
-
 test "any text is either converted or refused at one of its lines" (seed: Int) {
   var rng = random.new(seed), readable = ""
   for _ in 0..60 {
@@ -317,55 +230,6 @@ test "so is every chain with three more short lines" {
       }
     }
   }
-}
-
-// What may follow a line's first word. Only some of the colons are the line's own.
-const tails: List<Text> = [
-  ":",
-  " :",
-  " a",
-  ".b",
-  " = 1",
-  "[1:]",
-  "(\n:\n)",
-  " \{(a): b\}",
-  " \":\"",
-  " \"\"\"\n:\"\"\"",
-  " \\ # c:\n d",
-]
-
-// Puts a drawn line that starts with one of these words in each place of a small program.
-fn expect_any_line_converted_or_refused(first_words: [Text], seed: Int) {
-  var rng = random.new(seed), line = copy first_words[rng.below(first_words.size)]
-  for _ in 0..rng.below(4) { line.add(tails[rng.below(tails.size)]) }
-  if rng.chance(0.3) { line.add(" # e:") }
-
-  for ending in ["", "\nend", "\nend\nend"] {
-    for source in ["{line}\nif a:", "if a:\n  {line}\n  x", "if a:\n  x\n{line}"] {
-      for pairs in languages { expect_converted_or_refused(source + ending, pairs) }
-    }
-  }
-}
-
-test "so is a line that starts with a branch word, wherever its colons are" (seed: Int) {
-  expect_any_line_converted_or_refused(["else", "elif", "\\\n except", "Else", "elsewhere"], seed)
-}
-
-test "so is a line that starts with `end` in any capitals, whatever follows" (seed: Int) {
-  first_words: List<Text> = [
-    "end",
-    "End",
-    "eNd",
-    "enD",
-    "ENd",
-    "EnD",
-    "eND",
-    "END",
-    "\\\n End",
-    "Ends",
-    "\u{C9}nd",
-  ]
-  expect_any_line_converted_or_refused(first_words, seed)
 }
 
 const indents: List<Text> = ["", " ", "  ", "\t", " \t"]
@@ -516,72 +380,4 @@ test "an unknown ending is told of the latest statement that could be its header
       }
     }
   }
-}
-
-fn expect_differs_in(label: Str, header: Str, difference: Str) {
-  expect check("if {header}:\nend if {label}", :named).first()?.text()
-    == "Line 2: \"end if {label}\" sounds like \"if {header}\", on line 1, but differs in {difference}."
-}
-
-test "each letter of every alphabet differs in capitals from its other cases, in any word" {
-  for point in 0x41..0x20000 {
-    char = Char.of(u32(point)) else continue
-    letter = "{char}"
-    for other in [unicode.upper(letter), unicode.lower(letter), "{unicode.title_char(char)}"] {
-      if other == letter { continue }
-
-      for (start, end) in [("", ""), ("a", "B"), ("\"\u{DF}", " x\"")] {
-        expect_differs_in(start + letter + end, start + other + end, "capitals")
-        expect_differs_in(start + other + end, start + letter + end, "capitals")
-      }
-    }
-  }
-}
-
-// Each is a small letter and its capital, in some language.
-const capitals: List<(Text, Text)> = [
-  ("s", "S"),
-  ("\u{DF}", "SS"),
-  ("\u{DF}", "\u{1E9E}"),
-  ("i", "I"),
-  ("\u{131}", "I"),
-  ("i", "\u{130}"),
-  ("i", "I\u{307}"),
-  ("i\u{307}", "\u{130}"),
-  ("\u{3C3}", "\u{3A3}"),
-  ("\u{3C2}", "\u{3A3}"),
-  ("\u{FB01}", "FI"),
-  ("\u{1F0}", "J\u{30C}"),
-  ("\u{1C6}", "\u{1C5}"),
-  ("\u{E9}", "\u{C9}"),
-]
-
-// Each is one sound, typed in two ways that aren't just capitals.
-const typings: List<(Text, Text)> = [
-  ("\u{DF}", "ss"),
-  ("\u{1E9E}", "SS"),
-  ("i", "\u{131}"),
-  ("I", "\u{130}"),
-  ("\u{131}", "\u{130}"),
-  ("\u{3C3}", "\u{3C2}"),
-  ("\u{FB01}", "fi"),
-  ("\u{C9}", "e\u{301}"),
-  ("\u{130}", "I\u{307}"),
-]
-
-test "an ending differs in capitals just if that's all, whichever letters they are" (seed: Int) {
-  var rng = random.new(seed), label = "X", header = "x"
-  for _ in 0..=rng.below(6) {
-    (small, capital) = capitals[rng.below(capitals.size)]
-    after = ["", "", "", "_", " ", "\u{301}", "\u{307}", "\u{323}\u{307}"][rng.below(8)]
-    label.add("{if rng.chance(0.5) { small } else { capital }}{after}")
-    header.add("{if rng.chance(0.5) { small } else { capital }}{after}")
-  }
-
-  expect_differs_in("{label}y", "{header}y", "capitals")
-  expect_differs_in("{label}y_z", "{header}y z", "capitals and punctuation")
-
-  (one, another) = typings[rng.below(typings.size)]
-  expect_differs_in("{label}y{one}", "{header}y{another}", "how its letters are typed")
-  expect_differs_in("{another}{label}y", "{one}{header}y", "how its letters are typed")
 }
