@@ -123,62 +123,6 @@ test "a problem still has the whole of its own header or ending" {
   expect found[1].kind is :left_open(chain) and chain.header == long
 }
 
-test "an ending that sounds like an outer block says so, and still closes nothing" {
-  still_open = "is still open when the file ends. Its ending probably belongs after line 4."
-  expect sentences(
-    "loop over rows:\n    if ready:\n        say row\n        end Loop over rows",
-    :named,
-  )
-    == [
-      `Line 4: "end Loop over rows" sounds like "loop over rows", on line 1, but differs in capitals.`,
-      "Line 2: \"if ready\" {still_open}",
-      "Line 1: \"loop over rows\" {still_open}",
-    ]
-}
-
-test "an unknown ending is explained by how it sounds, if it sounds like an open block" {
-  alike = `sounds like "loop over rows", on line 1, but differs in`
-  unlike = `names no open block. The innermost is "loop over rows", on line 1.`
-  (ending, explanation) = each(
-    ("end loop over rows:", "{alike} punctuation."),
-    ("end Loop.", "{alike} capitals and punctuation."),
-    ("end loop over row", "{unlike}"),
-    ("end ...", "{unlike}"),
-  )
-
-  expect sentences("loop over rows:\n    say row\n{ending}", :named) == [
-    "Line 3: \"{ending}\" {explanation}",
-    `Line 1: "loop over rows" is still open when the file ends. `
-      + "Its ending probably belongs after line 2.",
-  ]
-}
-
-test "an accent that was typed another way is pointed out" {
-  expect sentences("for each caf\u{E9}:\nend for each cafe\u{301}", :named)[0]
-    .ends_with("on line 1, but differs in how its letters are typed.")
-}
-
-test "a whole header that sounds like the label comes before the start of an inner one" {
-  expect sentences("loop:\n    loop over rows:\n        say row\nend Loop", :named)[0]
-    == `Line 4: "end Loop" sounds like "loop", on line 1, but differs in capitals.`
-}
-
-test "a block that's closed already isn't what an ending sounds like" {
-  expect sentences("a:\nb:\nend b\nend B\nend a", :named)
-    == [`Line 4: "end B" names no open block. The innermost is "a", on line 1.`]
-
-  // The indentation shows that line 4 closed the outer block, so both are over.
-  expect sentences("a:\n  a:\n    x\nend a\nend A", :named)[1]
-    == `Line 5: "end A" has no open block to close.`
-}
-
-test "a long ending and the header that it sounds like are both cut" {
-  long = "word ".repeat(100)
-  expect sentences("{long}:\nend {long}.", :named)[0]
-    == "Line 2: \"end {"word ".repeat(14)}word…\" sounds like \"{"word ".repeat(15)}word…\", "
-      + "on line 1, but differs in punctuation."
-}
-
 test "a branch continues the innermost open chain that it may, whatever the indentation" {
   expect depths("if a:\nif b:\nx\nend if b\n    else:\ny\nend if a", :named)
     == [0, 1, 2, 1, 1, 1, 0]
@@ -216,12 +160,6 @@ test "indentation can't leave a branch with nothing to continue" {
   expect sentences("if a:\n  if a:\n    x\nend if a\nelse:\n  y", :named, usual_rules())
       .map(text => text.cut('.').0)
     == [`Line 1: "if a" is still open when the file ends`]
-}
-
-test "an ending can't name a branch, or sound like one" {
-  ending = each("end else", "end Else")
-  expect sentences("if a:\nx\nelse:\ny\n{ending}", :named, usual_rules())[0]
-    == "Line 5: \"{ending}\" names no open block. The innermost is \"if a\", on line 1."
 }
 
 test "a branch that's further left suggests that the inner chain was over" {
@@ -270,65 +208,4 @@ test "an ending for a branch is unknown, and leaves its chain open" {
     `Line 5: "end else" names no open block. The innermost is "if a", on line 1.`,
     `Line 1: "if a" is still open when the file ends. Its ending probably belongs after line 4.`,
   ]
-}
-
-fn late_order(outer: Str, ending: Str) -> Text {
-  "{outer}:\n    if late\n        remind\n    {ending}\n    ship\nend {outer}"
-}
-
-test "an unknown ending names the statement that was probably its header" {
-  expect sentences(late_order("if paid", "end if late"), :named)
-    == [`Line 4: "end if late" names no open block. Line 2 says "if late", but has no colon.`]
-}
-
-test "it doesn't if no statement starts with its label, or if it sounds like an open block" {
-  expect sentences(late_order("if paid", "end if lost"), :named)
-    == [`Line 4: "end if lost" names no open block. The innermost is "if paid", on line 1.`]
-  expect sentences(late_order("if Late", "end if late"), :named)
-    == [`Line 4: "end if late" sounds like "if Late", on line 1, but differs in capitals.`]
-}
-
-test "that statement may be outside all blocks, but the ending needs a label" {
-  header = "for each cell in the visible columns of row"
-  expect sentences("{header}\n    say cell\nend for each cell", :named) == [
-    "Line 3: \"end for each cell\" names no open block. Line 1 says \"{header}\", but has no colon.",
-  ]
-
-  expect sentences("{header}\n    say cell\nend", :named)
-    == [`Line 3: "end" has no open block to close.`]
-}
-
-test "it may be before a branch, which was probably its own" {
-  expect sentences(
-    "if paid:\n  if late\n    remind\n  else:\n    ship\n  end if late\nend if paid",
-    :named,
-    usual_rules(),
-  ) == [`Line 6: "end if late" names no open block. Line 2 says "if late", but has no colon.`]
-}
-
-test "it's quoted on one line, and is cut if it's long" {
-  expect sentences("x\nf(a:  # b\n  c) {"word ".repeat(100)}\nend f", :named) == [
-    "Line 4: \"end f\" names no open block. "
-      + "Line 2 says \"f(a: c) {"word ".repeat(13)}word…\", but has no colon.",
-  ]
-}
-
-test "it's in the block that the indentation shows to be open" {
-  expect sentences("b 1\na:\n  b 2\n  a:\n    b 3\nend a\nend b", :named)[1]
-    == `Line 7: "end b" names no open block. Line 1 says "b 1", but has no colon.`
-}
-
-test "the chain that an ending sounds like is chosen by sound alone" {
-  still_open = "is still open when the file ends. Its ending probably belongs after line 3."
-  expect sentences("if a < b:\n    if a > b:\n        x\nend IF a < b", :named) == [
-    `Line 4: "end IF a < b" sounds like "if a > b", on line 2, `
-      + "but differs in capitals and punctuation.",
-    "Line 2: \"if a > b\" {still_open}",
-    "Line 1: \"if a < b\" {still_open}",
-  ]
-}
-
-test "a branch whose first header has lost its colon has nothing to continue" {
-  expect sentences("if paid\n    ship\nelse:\n    wait\nend if paid", :named, usual_rules())
-    == [`Line 3: "else" has no block to continue.`]
 }

@@ -10,7 +10,7 @@ import ../src/problems { LeftOpen }
 import ./agreement { expect_converted_or_refused, expect_model_agrees }
 import ./language { languages, rules_of, shared_pairs }
 import ./model
-import ./samples { Sample }
+import ./samples { Sample, header_pieces }
 
 fn expect_preserved(sample: Sample, text: Str, form: Form, pairs: [(Text, Text)]) {
   blocks = outline_with(text, form, rules_of(pairs))
@@ -29,12 +29,6 @@ fn expect_preserved(sample: Sample, text: Str, form: Form, pairs: [(Text, Text)]
     rest = after else panic("{keepsake} is lost or out of order")
   }
 }
-
-// Many of these sound the same, alone or run together, and some make no sound.
-const header_pieces = (
-  "a|a|a|b|A|_a|a_b|a,|a.b|<|_|(a)|[a, b]|\"a,\"|\"a  b\"|\"\"|\"\"\"a\nb\"\"\"|a\u{200E}|a\u{FF0C}"
-    + "|\u{E9}|e\u{301}|\u{C9}|a\u{2264}b"
-).split('|').map(piece => "{piece}")
 
 test "nested blocks whose headers sound different get endings that sound different" (seed: Int) {
   var rng = random.new(seed), source = "", depth = 0
@@ -326,58 +320,5 @@ test "every report is short, however long the lines that it quotes" {
     }
 
     expect (repeated?.text.size else 0) <= 400
-  }
-}
-
-test "an unknown ending is told which block it sounds like, and how it differs" (seed: Int) {
-  var rng = random.new(seed)
-  for _ in 0..20 {
-    var source = ""
-    for _ in 0..12 {
-      said = List
-        .filled_by(1 + rng.below(2), _ => header_pieces[rng.below(header_pieces.size)])
-        .join(" ")
-        .replace("\n", " ")
-      source.add(if rng.chance(0.5) { "{said}:\n" } else { "end {said}\n" })
-    }
-
-    problems = check(source, :named).filter(problem => problem.kind is :unknown_ending(_))
-    expected = model.unknown_endings(source)
-    expect problems.map(problem => Int(problem.line)) == expected.map(unknown => unknown.line)
-
-    for at, unknown in expected {
-      sentence = problems[at].text()
-      expect sentence.contains("sounds like") == (unknown.sounds_like is not none)
-      if unknown.sounds_like is some((line, difference)) {
-        expect sentence.ends_with("\", on line {line}, but differs in {difference}.")
-      }
-    }
-  }
-}
-
-test "an unknown ending is told of the latest statement that could be its header" (seed: Int) {
-  starts = ["if a", "if a b", "if A", "if a_b", "c", "c[1:]", "c \":\"", "c: d", "-"]
-  var rng = random.new(seed)
-  for _ in 0..20 {
-    var source = ""
-    for _ in 0..16 {
-      said = starts[rng.below(starts.size)]
-      choices: List<Text> = [said, said, "{said}:", "end {said}", "end {said}", "end", "else:"]
-      longer = "{source}{choices[rng.below(choices.size)]}\n"
-      if model.first_stray_branch(longer, shared_pairs) is none { source = longer }
-    }
-
-    problems = check_with(source, :named, rules_of(shared_pairs))
-      .filter(problem => problem.kind is :unknown_ending(_))
-    expected = model.unknown_endings(source, shared_pairs)
-    expect problems.map(problem => Int(problem.line)) == expected.map(unknown => unknown.line)
-
-    for at, unknown in expected {
-      sentence = problems[at].text()
-      expect sentence.ends_with("but has no colon.") == (unknown.lost_colon is not none)
-      if unknown.lost_colon is some(line) {
-        expect sentence.contains("Line {line} says \"{source.lines()[line - 1]}\"")
-      }
-    }
   }
 }

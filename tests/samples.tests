@@ -140,3 +140,9 @@ fn Writer.keep(edit self, start: Str, end: Str) -> Text {
   @sample.keepsakes.push(keepsake)
   keepsake
 }
+
+// Many of these sound the same, alone or run together, and some make no sound.
+pub const header_pieces = (
+  "a|a|a|b|A|_a|a_b|a,|a.b|<|_|(a)|[a, b]|\"a,\"|\"a  b\"|\"\"|\"\"\"a\nb\"\"\"|a\u{200E}|a\u{FF0C}"
+    + "|\u{E9}|e\u{301}|\u{C9}|a\u{2264}b"
+).split('|').map(piece => "{piece}")
