@@ -1,12 +1,12 @@
 // Short ways to ask the library about a source, which the tests of several modules share.
 
-import ../endings { Form, check_with }
+import ../endings { Block, Form, check_with, outline_with }
 import ../src/branches { BranchRules, no_rules }
 import ../src/indented
 import ../src/lines
 import ../src/named
 import ../src/tokens
-import ./language { usual_rules }
+import ./language { rules_of, usual_rules }
 
 // The sentence of each problem. There are none if the source is accepted.
 pub fn sentences(source: Str, form: Form, rules: BranchRules = no_rules) -> List<Text> {
@@ -23,4 +23,13 @@ pub fn depths(source: Str, form: Form) -> List<Int> {
   }
 
   rows.map(row => Int(row.depth))
+}
+
+// Each chain's first block, with its last line moved on to the chain's ending.
+pub fn chains_of(source: Str, pairs: [(Text, Text)]) -> List<Block> {
+  blocks = outline_with(source, :named, rules_of(pairs))
+  blocks.filter(block => block.branch_of is none).map(first => {
+    last_line = blocks.last_where(block => block.branch_of == first.first_line)?.last_line
+    Block { ..first, last_line: last_line else first.last_line }
+  })
 }

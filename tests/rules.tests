@@ -8,9 +8,10 @@ import ../endings {
 }
 import ../src/problems { LeftOpen }
 import ./agreement { expect_converted_or_refused, expect_model_agrees }
+import ./helpers { chains_of }
 import ./language { languages, rules_of, shared_pairs }
 import ./model
-import ./samples { Sample, header_pieces }
+import ./samples { Sample, header_pieces, indents }
 
 fn expect_preserved(sample: Sample, text: Str, form: Form, pairs: [(Text, Text)]) {
   blocks = outline_with(text, form, rules_of(pairs))
@@ -90,15 +91,6 @@ test "a file with an ending for each branch moves over through the indented form
   expect to_named_with(to_indented(old_file), rules) == to_named_with(sample.indented, rules)
 }
 
-// Each chain as one block, from its first header to its ending.
-fn chains_of(named: Str, pairs: [(Text, Text)]) -> List<Block> {
-  blocks = outline_with(named, :named, rules_of(pairs))
-  blocks.filter(block => block.branch_of is none).map(first => {
-    last_line = blocks.last_where(block => block.branch_of == first.first_line)?.last_line
-    Block { ..first, last_line: last_line else first.last_line }
-  })
-}
-
 test "nested chains with different headers are written with different endings" (seed: Int) {
   pairs = each(languages)
   named = to_named_with(samples.make(seed, pairs).indented, rules_of(pairs))
@@ -112,46 +104,6 @@ test "nested chains with different headers are written with different endings" (
       }
     }
   }
-}
-
-test "a forgotten ending is traced to its chain and its place" (seed: Int, choice: u16) {
-  pairs = each(languages)
-  sample = samples.make(seed, pairs)
-  named = to_named_with(sample.indented, rules_of(pairs))
-  chains = chains_of(named, pairs)
-  if chains.is_empty() { return }
-
-  chain = chains[choice % chains.size]
-  var lines = named.split_inclusive('\n')
-  _ = lines.remove(chain.last_line - 1)
-  (line, report) = only_report(lines.join(""), pairs)
-  expect line == chain.first_line
-
-  // A chain with no code may have no indentation to show where it ended.
-  at = outline_with(named, :named, rules_of(pairs)).find_where(block => block.first_line == line)
-  if sample.blocks.any(block => block.chain == at and block.has_code) {
-    expect report.after_line == chain.last_line - 1
-  }
-
-  // With no indentation at all, the labels still single out the header.
-  (_, flat_report) = only_report(lines.map(text => text.trim_start_chars(blanks)).join(""), pairs)
-  expect flat_report.header == chain.header
-}
-
-const blanks = ascii_set(" \t")
-
-fn only_report(source: Str, pairs: [(Text, Text)]) -> (Size, LeftOpen) {
-  [problem] =
-    check_with(source, :named, rules_of(pairs)) else panic("there should be just one problem")
-  :left_open(report) = problem.kind else panic("{problem}")
-  (problem.line, report)
-}
-
-test "an ending that names the outermost block reports all of the others" (picks: List<u8>) {
-  headers = picks.map(pick => ["a", "a b", "outer b", "c"][pick % 4])
-  source = "outer:\n" + headers.map(header => "{header}:\n").join("") + "end outer"
-  expect check(source, :named).map(problem => Int(problem.line))
-    == List.filled_by(picks.size, at => picks.size + 1 - at)
 }
 
 const scraps = (
@@ -226,8 +178,6 @@ test "so is every chain with three more short lines" {
   }
 }
 
-const indents: List<Text> = ["", " ", "  ", "\t", " \t"]
-
 // Labels here fit several headers, and comments stand next to endings at every indentation.
 test "so is a longer file whose headers and endings are equal in number" (seed: Int) {
   var rng = random.new(seed)
@@ -248,77 +198,5 @@ test "so is a longer file whose headers and endings are equal in number" (seed: 
     }
 
     expect_converted_or_refused(source)
-  }
-}
-
-// Adds each missing ending where it's said to belong, and takes out each unknown one.
-fn follow_advice(source: Str, pairs: [(Text, Text)] = []) -> Text {
-  var lines = source.split('\n').map(line => "{line}"), added = List<Text>.filled(lines.size, "")
-  for problem in check_with(source, :named, rules_of(pairs)) {
-    match problem.kind {
-      :left_open(block) => added[block.after_line - 1].add("\nend {block.header}")
-      :unknown_ending(_) => lines[problem.line - 1] = ""
-      else => panic("{problem}")
-    }
-  }
-
-  List.filled_by(lines.size, at => lines[at] + added[at]).join("\n")
-}
-
-test "doing what the reports say mends a file, however it's indented" (seed: Int) {
-  choices = ["a:", "a b:", "a c:", "d (\n):", "x", "# y", "", "end", "end a", "end a b", "end d"]
-  var rng = random.new(seed)
-  for _ in 0..50 {
-    var source = ""
-    for _ in 0..rng.below(16) {
-      source.add("{indents[rng.below(indents.size)]}{choices[rng.below(choices.size)]}\n")
-    }
-
-    expect model.read_named(follow_advice(source)) is not none
-  }
-}
-
-test "it does so with branches too, unless one has nothing to continue" (seed: Int) {
-  choices = [
-    "if a:", "if a:", "if a b:", "try:", "c:", "else:", "else:", "elif d:", "except:", "x", "# y",
-    "", "end", "end if", "end if a", "end try", "end c", "end else",
-  ]
-
-  var rng = random.new(seed), lines = List<Text>()
-  for _ in 0..100 {
-    if lines.size == 16 { lines.clear() }
-    at = rng.below(lines.size + 1)
-    lines.insert(at, " ".repeat(rng.below(4)) + choices[rng.below(choices.size)])
-    source = lines.join("\n")
-
-    problems = check_with(source, :named, rules_of(shared_pairs))
-    strays = problems.filter(problem => problem.kind is :stray_branch(_))
-    expect strays.first()?.line == model.first_stray_branch(source, shared_pairs)
-    if strays.is_empty() {
-      expect model.read_named(follow_advice(source, shared_pairs), shared_pairs) is not none
-    } else {
-      expect problems.size == 1
-      _ = lines.remove(at)
-    }
-  }
-}
-
-test "every report is short, however long the lines that it quotes" {
-  piece = each("word ", "w", "é", "e\u{301}", "(a,\n b)", "\"\"\"\n\"\"\" ")
-  long = piece.repeat(each(20, 1_000))
-  problems = check("outer {long}:\ninner {long}:\nend {long}\nend outer {long}\n{long}:", :named)
-  expect problems.size == 3
-
-  for problem in problems {
-    expect unicode.grapheme_count(problem.text()) <= 300
-
-    // Any number of reports can have the same quote, so a long one would fill the caller's memory.
-    repeated = match problem.kind {
-      :left_open(block) => block.outer_ending
-      :unknown_ending(unknown) => unknown.innermost
-      else => panic("{problem}")
-    }
-
-    expect (repeated?.text.size else 0) <= 400
   }
 }

@@ -146,3 +146,5 @@ pub const header_pieces = (
   "a|a|a|b|A|_a|a_b|a,|a.b|<|_|(a)|[a, b]|\"a,\"|\"a  b\"|\"\"|\"\"\"a\nb\"\"\"|a\u{200E}|a\u{FF0C}"
     + "|\u{E9}|e\u{301}|\u{C9}|a\u{2264}b"
 ).split('|').map(piece => "{piece}")
+
+pub const indents: List<Text> = ["", " ", "  ", "\t", " \t"]
