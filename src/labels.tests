@@ -3,7 +3,7 @@ import ./indented
 import ./lines
 import ./tokens
 import ../endings { check }
-import ../tests/model
+import ../tests/label_model { Plain, sound }
 import ../tests/samples
 
 fn chains_of(source: Str) -> List<Chain> {
@@ -58,7 +58,7 @@ test "a label doesn't stop at a difference of case" {
   expect labels_of("a b c d e f:\n A b c d e f:") == ["a b c d e f", "A b c d e f"]
 }
 
-test "nor at a Turkish capital" {
+test "a label doesn't stop at a Turkish capital" {
   expect labels_of("for each Işık in the north room:\n for each ışık in the south room:\n  x")
     == ["for each Işık in the north", "for each ışık in the south"]
 }
@@ -122,7 +122,7 @@ test "nested labels go on until a difference that can be heard" (seed: Int) {
   written = labels_of(source)
   expect sound(written[0]) != sound(written[1])
   for at, label in expected {
-    if model.fits(label) { expect written[at] == label }
+    if label_model.fits(label) { expect written[at] == label }
   }
 }
 
@@ -184,7 +184,7 @@ test "a label that's cut to fit goes past each stopping place that's a whole hea
   expect labels_of("f:\n{call}{more}:\na:\n {call}:") == ["f", call + more, "a", call]
 }
 
-test "only a chain's header with just those words makes it go on" {
+test "a cut label goes on only for a header that has just its words" {
   short = "if self.network_address"
   expect labels_of("{above}:\nif  self . network_address:")[0] == above
   expect labels_of("{above}:\n{each("If self.network_address", "if self")}:")[0] == short
@@ -233,69 +233,14 @@ test "a label that fits isn't changed when another is cut" {
   ) == ["for each row in the", "for each row in"]
 }
 
-// A chain as the plain version sees it, with the label that it would get if nothing clashed.
-data Plain { header: Text, usual: Text, cut: Text }
-
-fn sound(text: Str) -> List<Text> { model.sound(model.words_in(text)) }
-
-fn plain_clash(outer: Plain, inner: Plain) -> Bool {
-  outer_words = model.words_in(outer.cut)
-  if outer.cut != outer.header and model.words_in(inner.header).starts_with(outer_words) {
-    return true
-  }
-
-  if model.words_in(inner.cut) == model.words_in(outer.header) { return true }
-  sound(outer.header) != sound(inner.header)
-    and (sound(outer.cut) == sound(inner.cut)
-      or sound(outer.cut) == sound(inner.header)
-      or sound(inner.cut) == sound(outer.header))
-}
-
-// The chains around this one or inside it that have another header.
-fn plain_rivals(chains: [Chain], plain: [Plain], at: Size) -> List<Size> {
-  var found = List<Size>()
-  for other in 0..chains.size {
-    (outer, inner) = (min(at, other), max(at, other))
-    is_nested = chains[outer + 1..inner + 1].all(chain => chain.depth > chains[outer].depth)
-    if is_nested and plain[at].header != plain[other].header { found.push(other) }
-  }
-
-  found
-}
-
-// A label's stopping places. If it clashes, only those that sound different count.
-fn plain_places(chains: [Chain], plain: [Plain], at: Size) -> List<Text> {
-  rivals = plain_rivals(chains, plain, at)
-  has_clash = rivals.any(other => plain_clash(plain[min(at, other)], plain[max(at, other)]))
-  model.stopping_places(plain[at].usual).filter(place => {
-    not (has_clash and rivals.any(other => sound(plain[other].header).starts_with(sound(place))))
-  })
-}
-
 test "labels are cut just as a plain version cuts them" (seed: Int) {
   source = samples.long_headers(seed)
-  chains = chains_of(source)
-  usual = usual_labels_of(source)
+  (chains, usual) = (chains_of(source), usual_labels_of(source))
   plain = List.filled_by(chains.size, at => {
-    cut = model.fitted(usual[at], model.stopping_places(usual[at]))
-    Plain { header: words.spell(chains[at].header), usual: usual[at], cut }
+    Plain { header: words.spell(chains[at].header), depth: chains[at].depth, usual: usual[at] }
   })
 
-  headers = plain.map(chain => model.words_in(chain.header))
-  cuts = List.filled_by(chains.size, at => model.fitted(usual[at], plain_places(chains, plain, at)))
-  moved = List.filled_by(chains.size, at => {
-    cut = model.past_headers(usual[at], cuts[at], model.stopping_places(usual[at]), headers)
-    Plain { ..plain[at], cut }
-  })
-
-  for at, label in labels_of(source) {
-    expect label
-      == if moved[at].cut == cuts[at] {
-        cuts[at]
-      } else {
-        model.past_headers(usual[at], cuts[at], plain_places(chains, moved, at), headers)
-      }
-  }
+  expect labels_of(source) == label_model.cut_labels(plain)
 }
 
 test "a file with the labels that were written before they were cut is accepted" (seed: Int) {

@@ -2,6 +2,7 @@
 // files.
 
 import ../endings { Form, check_with, outline_with, to_indented_with, to_named_with }
+import ./label_model
 import ./language { rules_of }
 import ./model { Program }
 
@@ -36,7 +37,7 @@ pub fn expect_model_agrees(source: Str, form: Form, pairs: [(Text, Text)] = []) 
   expect named.items == original.items
 
   long_headers = outline_with(indented, :indented, rules)
-    .filter(block => not model.fits(block.header))
+    .filter(block => not label_model.fits(block.header))
     .map(block => model.words_in(block.header))
   expect_distinct_labels(named.endings, long_headers)
 }

@@ -168,34 +168,6 @@ fn set_aside(words: [Text], what: Str) -> List<Text> {
   if what.contains("punctuation") { split_at_punctuation(cased.join(" ")) } else { cased }
 }
 
-// The starts of a label that it could be cut back to, shortest first.
-pub fn stopping_places(label: Str) -> List<Text> {
-  var places = List<Text>(), start = ""
-  for part in split_parts(label) else panic("it has no unclosed string") {
-    start.add(part)
-    is_outside = is_outside_brackets(words_in(start))
-    is_whole_thing = is_in_name(part.char_list()[0]) or part[0] is '"' | ')' | ']' | '}'
-    goes_on = label.get(start.size) is some(' ' | ',' | '(' | '[' | '{')
-    if is_outside and is_whole_thing and goes_on { places.push(start) }
-  }
-
-  places
-}
-
-// A label that's too long is cut to the last of these places that fits, or else the first.
-pub fn fitted(label: Str, places: [Text]) -> Text {
-  if fits(label) { return label }
-  places.last_where(place => fits(place)) else places.first() else "{label}"
-}
-
-// A cut that's one of the headers goes on to the next of these places that isn't, if there is one.
-pub fn past_headers(label: Str, cut: Str, places: [Text], headers: [List<Text>]) -> Text {
-  places.first_where(place => place.size >= cut.size and not headers.has(words_in(place)))
-    else "{label}"
-}
-
-pub fn fits(label: Str) -> Bool { unicode.grapheme_count("end {label}") <= 40 }
-
 pub fn words_in(label: Str) -> List<Text> {
   (split_parts(label) else panic("it has no unclosed string")).filter(part => is_word(part))
 }
@@ -302,7 +274,7 @@ fn Line.has_colon(self) -> Bool {
   any at, word in said { word == ":" and is_outside_brackets(said[..at]) }
 }
 
-fn is_outside_brackets(said: [Text]) -> Bool {
+pub fn is_outside_brackets(said: [Text]) -> Bool {
   said.count(word => word is "(" | "[" | "\{") == said.count(word => word is ")" | "]" | "\}")
 }
 
@@ -374,7 +346,7 @@ fn is_word(part: Str) -> Bool {
 }
 
 // Each part is the shortest start of what's left that makes a whole one.
-fn split_parts(source: Str) -> List<Text>? {
+pub fn split_parts(source: Str) -> List<Text>? {
   var parts = List<Text>(), part = "", at = 0
   for char in source.chars {
     part.push_char(char)
@@ -404,7 +376,7 @@ fn is_whole(part: Str, rest: Str) -> Bool {
   is_break(part) or is_blank(part) or (part.size == 1 and chars[0] is '!'..='~')
 }
 
-fn is_in_name(char: Char) -> Bool {
+pub fn is_in_name(char: Char) -> Bool {
   if Int(char) < 128 { return char is 'a'..='z' | 'A'..='Z' | '0'..='9' | '_' }
   Int(char) > 0xA0 and not char.is_space() and char is not '\u{200B}' | '\u{2800}' | '\u{FEFF}'
 }
