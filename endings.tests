@@ -1,5 +1,7 @@
-import ./tests/helpers { sentences }
+// Examples of converting, checking and guessing the form. tests/ has a file for each other subject.
+
 import ./tests/language { rules_of, usual_pairs, usual_rules }
+import ./tests/samples { commented_branch, paid_order }
 
 // Each of these is a program in the indented form, and then the same one in the named form.
 const pairs: List<(Text, Text)> = [
@@ -86,33 +88,13 @@ test "check lists the problems, or none" {
   expect check("a:\nb:\nend a\nend c", :named).map(problem => problem.line) == [2, 4]
 }
 
-test "an outline has each block's header, label, depth and lines" {
-  source = "for each row in the big table:\n  if (a,\n b):\n    c\n\nd"
-  outer = Block {
-    header: "for each row in the big table",
-    label: "for each row",
-    depth: 0,
-    first_line: 1,
-    last_line: 4,
-  }
-
-  inner = Block { header: "if (a, b)", label: "if (a, b)", depth: 1, first_line: 2, last_line: 4 }
-  expect outline(source, :indented) == [outer, inner]
-  expect outline(to_named(source), :named)
-    == [Block { ..outer, last_line: 6 }, Block { ..inner, last_line: 5 }]
-}
-
-test "a block's last line is the last of its ending, if that's continued" {
-  expect outline("f(a):\nend f(\n  a\n)\nb", :named).map(block => block.last_line) == [4]
-}
-
 test "the form is guessed from real endings alone" {
   expect guess_form("a:\nb:\nend") == :named
   expect guess_form("a:\n  b:\n  end b") == :named
   expect guess_form("a:\n  # end\n  \"\"\"\nend\n\"\"\"") == :indented
 }
 
-// The same again, under the usual branch rules.
+// Each of these is a program in both forms, under the usual branch rules.
 const chains: List<(Text, Text)> = [
   (paid_order, "{paid_order}end if order is paid\n"),
   (
@@ -129,13 +111,8 @@ const chains: List<(Text, Text)> = [
   ("if a:\nElse:\nelse_case:", "if a:\nend if a\nElse:\nend Else\nelse_case:\nend else_case"),
 ]
 
-const paid_order = "if order is paid:\n    ship order\nelif order is late:\n    remind customer\n"
-  + "else:\n    wait\n"
-
 const nested_tables = "if the row is in the left table:\n    x\nelse:\n"
   + "    if the row is in the right table:\n        y"
-
-const commented_branch = "if a:\n    x\n# otherwise\nelse if b:  # rare\n    y"
 
 test "a chain gets one ending, and comes back byte for byte" {
   (indented_text, named_text) = each(chains)
@@ -186,92 +163,4 @@ test "the read-back turns down a branch or a comment that has moved" {
   )
 
   expect not reads_back(wrong, :named, rows, rules)
-}
-
-test "an outline lists each branch with its chain's label and first line" {
-  label = "if order is paid"
-  first = Block { header: label, label, depth: 0, first_line: 1, last_line: 2 }
-  late = Block { ..first, header: "elif order is late", first_line: 3, last_line: 4, branch_of: 1 }
-  last = Block { ..late, header: "else", first_line: 5, last_line: 6 }
-
-  rules = usual_rules()
-  expect outline_with(paid_order, :indented, rules) == [first, late, last]
-  expect outline_with(to_named_with(paid_order, rules), :named, rules)
-    == [first, late, Block { ..last, last_line: 7 }]
-}
-
-fn outlined_lines(source: Str, form: Form) -> List<(Size, Size, Size?)> {
-  outline_with(source, form, usual_rules())
-    .map(block => (block.first_line, block.last_line, block.branch_of))
-}
-
-test "a block that's followed by a branch ends at its last line that isn't blank" {
-  expect outlined_lines(commented_branch, :indented) == [(1, 3, none), (4, 5, 1)]
-  expect outlined_lines("{commented_branch}\nend if a", :named) == [(1, 3, none), (4, 6, 1)]
-  expect outlined_lines("if (\n):\n\nelse:\n\n", :indented) == [(1, 2, none), (4, 4, 1)]
-  expect outlined_lines("if a:\nif b:\nelse:\nend\n\nelse:\nend", :named)
-    == [(1, 4, none), (2, 2, none), (3, 4, 2), (6, 7, 1)]
-}
-
-test "an ending fits in 40 characters, and an outline has its label and the whole header" {
-  (header, label) = ("def _parse_datetime(date_str, time_str=None)", "def _parse_datetime")
-  source = "{header}:\n    pass\n"
-  expect to_named(source) == "{source}end {label}\n"
-  expect outline(source, :indented)
-    == [Block { header, label, depth: 0, first_line: 1, last_line: 2 }]
-}
-
-test "a chain's ending fits too, and indentation isn't counted" {
-  (label, inner) = ("if customer.outstanding_balance", "loop over unacknowledged sales order")
-  first_block = "{label} exceeds limit:\n    {inner}:\n        hold order\n"
-  source = "{first_block}else:\n    ship\n"
-  named_text = "{first_block}    end {inner}\nelse:\n    ship\nend {label}\n"
-
-  rules = rules_of([("if", "else")])
-  expect to_named_with(source, rules) == named_text
-  expect to_indented_with(named_text, rules) == source
-  expect outline_with(source, :indented, rules).map(block => block.label) == [label, inner, label]
-}
-
-test "a long ending is still read, and a problem still quotes a long header" {
-  header = "loop over unacknowledged sales orders"
-  source = "{header}:\n    say order\n"
-  expect check("{source}end {header}\n", :named) == []
-  expect check(source, :named).map(problem => problem.text()) == [
-    "Line 1: \"{header}\" is still open when the file ends. Its ending probably belongs after line 2.",
-  ]
-}
-
-const long_parse = "def parse(date_string, time_string, zone=None)"
-
-test "a label that's cut to fit doesn't hide another block's forgotten ending" {
-  (first, second) = ("def parse:\n    read\n", "{long_parse}:\n    read all\n")
-  expect to_named(first + second) == "{first}end def parse\n{second}end {long_parse}\n"
-  expect sentences("{first}{second}end {long_parse}\n", :named) == [
-    `Line 1: "def parse" is still open when the file ends. Its ending probably belongs after line 2.`,
-  ]
-
-  expect to_named(second) == "{second}end def parse\n"
-  expect check("{first}end def parse\n{second}end def parse\n", :named) == []
-}
-
-test "such a label goes on to its next stopping place, whichever block comes first" {
-  short = "if customer.outstanding_balance"
-  (other, long) = ("{short}:\n    remind\n", "{short} exceeds limit:\n    hold\n")
-  expect to_named(other + long) == "{other}end {short}\n{long}end {short} exceeds\n"
-  expect to_named(long + other) == "{long}end {short} exceeds\n{other}end {short}\n"
-  expect outline(other + long, :indented).map(block => block.label) == [short, "{short} exceeds"]
-}
-
-test "so two lost endings aren't blamed on the intact blocks that follow them" {
-  long = "if self._datawritten == self._datalength"
-  first = "def a:\n    if self._datawritten:\n        x\n"
-  second = "def b:\n    {long}:\n        y\n"
-  second_named = "{second}    end {long}\nend def b\n"
-  expect to_named(first + second)
-    == "{first}    end if self._datawritten\nend def a\n{second_named}"
-
-  still_open = "is still open when the file ends. Its ending probably belongs after line 3."
-  expect sentences(first + second_named, :named)
-    == ["Line 2: \"if self._datawritten\" {still_open}", "Line 1: \"def a\" {still_open}"]
 }

@@ -8,26 +8,26 @@ fn verdict_on_rules(pairs: [(Text, Text)]) -> Text {
   "accepted"
 }
 
-test "a word may be in several pairs" {
+test "a word may be in several branch rules" {
   rules = rules_of([("if", "elif"), ("if", "else"), ("try", "else")])
   expect rules.opening_words("else") == ["if", "try"]
   expect rules.opening_words("elif") == ["if"]
   expect rules.opening_words(each("if", "Else", "else_case", "")).is_empty()
 }
 
-test "any name but `end` will do, and a pair may be given twice" {
+test "a rule may have any name but `end`, and a pair may be given twice" {
   word = each("End", "endif", "_", "2", "sinon_si", "\u{E9}")
   expect verdict_on_rules([("if", word), ("if", word)]) == "accepted"
 }
 
-test "each word has to be one name" {
+test "each word of a rule has to be one name" {
   word = each("", "or else", " else", "else\n", "else:", "a=b", "<", "\"a\"", "\"", "#", "\u{A0}")
   sentence = "\"{word}\" cannot be in a branch rule, since it is not one name."
   expect verdict_on_rules([("if", word)]) == sentence
   expect verdict_on_rules([("if", "else"), (word, "else")]) == sentence
 }
 
-test "no word may be `end`" {
+test "no word of a rule may be `end`" {
   expect verdict_on_rules([each(("if", "end"), ("end", "else"))])
     == `"end" cannot be in a branch rule, since it starts an ending.`
 }

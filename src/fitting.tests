@@ -25,17 +25,17 @@ test "a label is measured as it's spelled" {
   expect fitted("a \"\"\"{name[..31]}\n\"\"\"") == "a"
 }
 
-test "it may stop after a name, a string or a closing bracket" {
+test "a cut may stop after a name, a string or a closing bracket" {
   start = each("a b", `a "b c"`, "a (b c)", "a[b]", "a \{b\}")
   rest = each(" {long_name}", ",{long_name}", "({long_name})", "[{long_name}]", " < {long_name}")
   expect fitted(start + rest) == start
 }
 
-test "it may stop between two strings, since a label puts a space there" {
+test "a cut may stop between two strings, since a label puts a space there" {
   expect fitted("a \"b\"\"{long_name}\"") == `a "b"`
 }
 
-test "it doesn't stop after a symbol, inside brackets or a string, or where words run on" {
+test "a cut doesn't stop after a symbol, inside brackets or a string, or where words run on" {
   rest = each(
     "< {long_name}",
     "-({long_name})",
@@ -49,16 +49,16 @@ test "it doesn't stop after a symbol, inside brackets or a string, or where word
   expect fitted("a {rest}") == "a"
 }
 
-test "if no stopping place fits, it uses the first" {
+test "if no stopping place fits, a cut uses the first" {
   expect fitted("{long_name}(a) b c") == long_name
 }
 
-test "with no stopping place, it stays as it is" {
+test "with no stopping place, a long label stays as it is" {
   label = each(long_name, "a.{long_name}", "(a b {long_name})", "- {long_name}")
   expect fitted(label) == label
 }
 
-test "it passes over the stopping places that say too little" {
+test "a cut passes over the stopping places that say too little" {
   expect fitted("a b {long_name} c", fewest: 2) == "a b"
   expect fitted("a b {long_name} c", fewest: 3) == "a b {long_name}"
   expect fitted("a b {long_name} c", fewest: 4) == "a b {long_name} c"

@@ -34,7 +34,7 @@ test "indentation that fits no block is explained" {
     == ["Line 3: This line does not line up with any open block. Check its spaces and tabs."]
 }
 
-test "an ending is refused, since the named form would take it for one of its own" {
+test "an ending is refused in the indented form, since the named form would take it for one of its own" {
   expect sentences(each("a:\nend a", "a:\n  end = 1"), :indented)
     == ["Line 2: This line starts with end, which only the named form allows."]
 }

@@ -17,7 +17,7 @@ test "a triple-quoted string is spelled as an ordinary one" {
   expect respelled(`on """""""a":`) == `on "" "a"`
 }
 
-test "spacing doesn't count, but case and the inside of a string do" {
+test "between words, spacing doesn't count, but case and the inside of a string do" {
   expect are_same(words_in("if a+b:"), words_in("end if a + b"))
   expect not are_same(words_in("if a:"), words_in("end if A"))
   expect not are_same(words_in(`on "a b":`), words_in(`end on "a  b"`))

@@ -36,7 +36,7 @@ fn clash(outer: Plain, inner: Plain) -> Bool {
       or sound(inner.cut) == sound(outer.header))
 }
 
-// The plain around this one or inside it that have another header.
+// The chains around this one or inside it that have another header.
 fn rivals_of(plain: [Plain], at: Size) -> List<Size> {
   var found = List<Size>()
   for other in 0..plain.size {

@@ -148,3 +148,10 @@ pub const header_pieces = (
 ).split('|').map(piece => "{piece}")
 
 pub const indents: List<Text> = ["", " ", "  ", "\t", " \t"]
+
+// Two small chains, in the indented form.
+pub const paid_order =
+  "if order is paid:\n    ship order\nelif order is late:\n    remind customer\n"
+    + "else:\n    wait\n"
+
+pub const commented_branch = "if a:\n    x\n# otherwise\nelse if b:  # rare\n    y"

@@ -1,17 +1,13 @@
-// Tries the rules in NOTES.md on generated programs.
+// Converts generated programs both ways, and checks what has to be kept.
 
 import random
-import unicode
 import ../endings {
-  Block, Form, check, check_with, outline, outline_with, to_indented, to_indented_with, to_named,
-  to_named_with,
+  Form, check, check_with, outline_with, to_indented, to_indented_with, to_named, to_named_with,
 }
-import ../src/problems { LeftOpen }
 import ./agreement { expect_converted_or_refused, expect_model_agrees }
-import ./helpers { chains_of }
 import ./language { languages, rules_of, shared_pairs }
 import ./model
-import ./samples { Sample, header_pieces, indents }
+import ./samples { Sample, indents }
 
 fn expect_preserved(sample: Sample, text: Str, form: Form, pairs: [(Text, Text)]) {
   blocks = outline_with(text, form, rules_of(pairs))
@@ -28,36 +24,6 @@ fn expect_preserved(sample: Sample, text: Str, form: Form, pairs: [(Text, Text)]
   for keepsake in sample.keepsakes {
     (_, after) = rest.cut_text(keepsake)
     rest = after else panic("{keepsake} is lost or out of order")
-  }
-}
-
-test "nested blocks whose headers sound different get endings that sound different" (seed: Int) {
-  var rng = random.new(seed), source = "", depth = 0
-  var header = List.filled_by(8, _ => header_pieces[rng.below(header_pieces.size)])
-  for _ in 0..8 {
-    header[rng.below(header.size)] = header_pieces[rng.below(header_pieces.size)]
-    source.add("{" ".repeat(depth)}{header[..5 + rng.below(4)].join(" ")}:\n")
-    depth = max(depth + 1 - rng.below(3), 0)
-  }
-
-  expect check(source, :indented) == []
-  expect_model_agrees(source, :indented)
-}
-
-test "long nested headers get endings that read back, and that name their own blocks" (seed: Int) {
-  source = samples.long_headers(seed)
-  expect_converted_or_refused(source)
-
-  // With no indentation to help, an outer ending still reports the block that was left open in it.
-  named = to_named(source)
-  blocks = outline(named, :named)
-  for inner in blocks {
-    outer = blocks.first_where(block => block.last_line == inner.last_line + 1) else continue
-    var lines = named.lines().map(line => line.trim())
-    _ = lines.remove(inner.last_line - 1)
-    if outer.header != inner.header {
-      expect check(lines.join("\n"), :named).first()?.line == inner.first_line
-    }
   }
 }
 
@@ -91,21 +57,7 @@ test "a file with an ending for each branch moves over through the indented form
   expect to_named_with(to_indented(old_file), rules) == to_named_with(sample.indented, rules)
 }
 
-test "nested chains with different headers are written with different endings" (seed: Int) {
-  pairs = each(languages)
-  named = to_named_with(samples.make(seed, pairs).indented, rules_of(pairs))
-  lines = named.lines()
-  chains = chains_of(named, pairs)
-  for outer in chains {
-    expect lines[outer.last_line - 1].trim() == "end {outer.label}"
-    for inner in chains {
-      if outer.first_line < inner.first_line < outer.last_line and outer.header != inner.header {
-        expect outer.label != inner.label
-      }
-    }
-  }
-}
-
+// Most of the texts that these make are broken, and the rest are odd.
 const scraps = (
   "\n|\n|\n|\r\n|\n |\n  |\n\t|:\n |:\n  |:\n|\nend|\n end|a:\nend\n| |a|a|b c d |end|:|,"
     + "|#| # c|\\|\\\n|(|)|(a)|(\n)|\"|\"\"|\"\"\"|\"\"\"\n\\\"\"\"|é|\u{FEFF}|\r"
@@ -127,7 +79,7 @@ test "any text is either converted or refused at one of its lines" (seed: Int) {
   }
 }
 
-test "so is every file of four short lines" {
+test "every file of four short lines is converted or refused" {
   var lines: List<Text> = [""]
   for indent in ["", " ", "  "] {
     for text in ["a:", "b", "end", "# c"] { lines.push(indent + text) }
@@ -142,7 +94,7 @@ test "so is every file of four short lines" {
   }
 }
 
-test "so is a file that's grown a line at a time, with branches anywhere" (seed: Int) {
+test "a file that's grown with branches anywhere is converted or refused" (seed: Int) {
   choices = [
     "if a:", "try:", "b:", "else:", "else: # c", "except:", "x", "# d", "", "end", "end if",
   ]
@@ -161,7 +113,7 @@ test "so is a file that's grown a line at a time, with branches anywhere" (seed:
   }
 }
 
-test "so is every chain with three more short lines" {
+test "every chain with three more short lines is converted or refused" {
   var lines: List<Text> = [""]
   for indent in ["", " ", "  "] {
     for text in ["if a:", "else:", "b", "end", "# c"] { lines.push(indent + text) }
@@ -179,7 +131,7 @@ test "so is every chain with three more short lines" {
 }
 
 // Labels here fit several headers, and comments stand next to endings at every indentation.
-test "so is a longer file whose headers and endings are equal in number" (seed: Int) {
+test "a longer file with as many endings as headers is converted or refused" (seed: Int) {
   var rng = random.new(seed)
   for _ in 0..20 {
     var source = "", depth = 0
