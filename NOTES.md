@@ -1,8 +1,6 @@
 # Notes
 
 ## Rules that must always hold
-A block with no branches is a chain of one.
-
 1. Converting never moves a line or a comment into another block, or a branch to another chain, and
    never adds or drops a block.
 2. Converting never loses, changes or reorders a comment, and never changes a byte of a string.
@@ -24,10 +22,6 @@ A block with no branches is a chain of one.
 
 ## Other rules that a user would notice
 **Reading**
-- A line's first word can't be `end` unless it's an ending, so `end = 1` is refused. `end(x)` and
-  `end.x` are ordinary code.
-- The library knows no keywords. Unless a branch rule names it, `else:` has its own `end else`.
-- Single quotes aren't strings, so a header can say `the user's rows`.
 - A header's first word is its first name, symbol, bracket or string, so `else(x):` is a branch too.
 - Labels are compared word by word. Case and spelling count, and spacing between words doesn't.
 - A tab has no width. A line is deeper than another if its indentation starts with all of the other's.
@@ -80,8 +74,7 @@ A block with no branches is a chain of one.
 - A colonless branch and a capital in `end` are looked for once strings, brackets, backslashes and lone
   colons are in order, and before anything else. The first line with either is reported, and one with
   both, as under `if=End`, for its capital.
-- An ending that names no open chain closes nothing. So a misspelled one gets two reports: one for
-  itself, and one for the chain that's left open.
+- A misspelled ending gets two reports: one for itself, and one for the chain that's left open.
 - In the named form, the labels alone decide whether a file is accepted, and whether a branch has
   nothing to continue. Once a file is refused, indentation helps to choose among the chains that an
   ending names, and to guess where a missing ending belongs. With no such hint, the guess is the last
