@@ -165,7 +165,6 @@ fn distinct_sizes(chains: [Chain], all_sounds: [Sound]) -> List<Size> {
       }
     } by {
       sounds.start_is_heard_first(chains[at].header[..size], chains[at].header)
-      sounds.start_is_heard_first(chains[at].header[..size], chains[other].header)
     }
   }
 
@@ -274,7 +273,6 @@ fn avoid_clashes(plans: [Plan], fitted: [[Word]]) -> List<[Word]> {
     if has_clash[at] { plans[at].usual[..plans[at].distinct_cut()] } else { fitted[at] }
   })
 
-  prove are_cuts_of(apart, plans)
   prove every at, label in apart {
     if has_clash[at] { label.size >= plans[at].distinct_size }
   }

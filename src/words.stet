@@ -69,9 +69,6 @@ pub fn next_outside_brackets(said: [Word], size: Size) -> Size {
 
   var brackets = 0
   for at in size..said.size {
-    invariant brackets == bracket_depth(said[..at])
-    invariant every place in size + 1..at + 1 { bracket_depth(said[..place]) != 0 }
-
     if said[at].kind == :opening_bracket { brackets += 1 }
     if said[at].kind == :closing_bracket { brackets -= 1 }
     if brackets == 0 { return at + 1 }

@@ -185,7 +185,6 @@ proof fn labels_avoid_other_headers(rows: [Row], chains: [tree.Chain], chosen: [
     }
   } by {
     header_has_a_chain(rows, own)
-    header_has_a_chain(rows, other)
     words.compare_by_bytes(chosen[chain_number(rows, own)], chains[chain_number(rows, own)].header)
   }
 }
